@@ -1,0 +1,201 @@
+// Reads a catalog from CSV, a batch at a time and on all cores, keeping only the columns it needs.
+import csv
+import parallel
+import xxh
+import csv/split
+import ./sky { Arcseconds, Declination, Point, RightAscension }
+
+// Catalogs often write 99 for an unmeasured magnitude, which then counts as very faint.
+pub type Magnitude = F64 where -30.0 <= it <= 100.0
+pub type Flux = F64 where it > 0.0
+
+pub table Kind | brightness_column: Str | brightness_range: Str {
+  radio        | "flux"                 | "above 0"
+  optical      | "mag"                  | "from -30 to 100"
+}
+
+// The brightness is a Flux in a radio catalog, and a Magnitude in an optical one.
+pub data Source { ra: RightAscension, dec: Declination, error: Arcseconds, brightness: F64 }
+
+pub fn Source.point(self) -> Point { Point(@ra, @dec) }
+
+// The square of the position error along each axis, in radians.
+pub fn Source.variance(self) -> F64 { sky.radians(@error).powi(2) }
+
+// The ids share one text, which saves an allocation for each of millions of rows.
+pub type Catalog {
+  pub readonly sources: List<Source> = [],
+  ids: Text = "",
+  id_ends: List<Size> = [],
+}
+
+pub fn Catalog.id(self, row: Size) -> Str {
+  @ids[(if row == 0 { 0 } else { @id_ends[row - 1] })..@id_ends[row]]
+}
+
+fn Catalog.push(edit self, id: Str, source: Source) {
+  @sources.push(source)
+  @ids.add(id)
+  @id_ends.push(@ids.size)
+}
+
+fn Catalog.extend(edit self, other: Catalog) {
+  for end in other.id_ends { @id_ends.push(@ids.size + end) }
+  @ids.add(other.ids)
+  @sources.extend(other.sources)
+}
+
+// Sorting by hash brings equal ids together, in far less time and memory than a Set of them takes.
+fn Catalog.repeated_id(self) -> Str? {
+  var hashed = parallel.filled_by(@sources.size, row => (Int.wrap(xxh.xxh64(@id(row))), row))
+  parallel.sort_by_int(edit hashed, ((hash, _)) => hash)
+  var suspects = Set<Size>()
+  for at in 1..hashed.size {
+    if hashed[at].0 == hashed[at - 1].0 { suspects.extend([hashed[at - 1].1, hashed[at].1]) }
+  }
+
+  var seen = Set<Text>()
+  for row in suspects.keys().sorted() {
+    if seen.has(@id(row)) { return @id(row) }
+    seen.add(@id(row))
+  }
+
+  none
+}
+
+pub data Invalid { message: Text }
+
+fn invalid_at(line: Int, reason: Str) -> Invalid { Invalid { message: "line {line}: {reason}" } }
+
+// Which cell of a row holds each value.
+type Layout {
+  kind: Kind,
+  width: Size,
+  id: Size,
+  ra: Size,
+  dec: Size,
+  error: Size,
+  brightness: Size,
+}
+
+fn Layout.new(kind: Kind, header: [u8]) -> Layout {
+  text = text_of(header, 1).trim_end()
+  rows = csv.rows(text, ',') catch e { fail invalid_at(1, "{e.kind.message()}") }
+  names = rows.first() else fail invalid_at(1, "expected the names of the columns")
+  Layout {
+    kind,
+    width: names.size,
+    id: find_column(names, "id"),
+    ra: find_column(names, "ra"),
+    dec: find_column(names, "dec"),
+    error: find_column(names, "error"),
+    brightness: find_column(names, kind.brightness_column),
+  }
+}
+
+fn find_column(header: [Text], wanted: Str) -> Size {
+  names = header.map(name => name.trim().lower_ascii())
+  if names.count(name => name == wanted) > 1 {
+    fail invalid_at(1, "more than one column is named {wanted}")
+  }
+
+  names.find_where(name => name == wanted) else fail invalid_at(1, "no column is named {wanted}")
+}
+
+fn text_of(bytes: [u8], first_line: Int) -> Str {
+  bytes.utf8() else {
+    bad = bytes.split('\n').list().find_where(line => line.utf8() is none)
+      else panic("invalid text has an invalid line")
+    fail invalid_at(first_line + bad, "the text isn't UTF-8")
+  }
+}
+
+fn number(cell: Str, convert: fn(F64) -> F64?) -> F64? { convert(try cell.trim().to_float()) }
+
+fn Layout.add_row(self, edit catalog: Catalog, cells: [Text], line: Int) {
+  if cells.size != @width {
+    fail invalid_at(line, "expected {@width} cells, but found {cells.size}")
+  }
+
+  id = cells[@id].trim()
+  if id.is_empty() { fail invalid_at(line, "the id is empty") }
+  ra = number(cells[@ra], n => RightAscension.of(n))
+    else fail invalid_at(line, "ra must be a number of degrees from 0 to 360")
+  dec = number(cells[@dec], n => Declination.of(n))
+    else fail invalid_at(line, "dec must be a number of degrees from -90 to 90")
+  error = number(cells[@error], n => Arcseconds.of(n))
+    else fail invalid_at(line, "error must be a number of arcseconds from 0 to 648000")
+  brightness = number(cells[@brightness], n => if @kind is :radio {
+    Flux.of(n)
+  } else {
+    Magnitude.of(n)
+  })
+    else fail invalid_at(
+      line,
+      "{@kind.brightness_column} must be a number {@kind.brightness_range}",
+    )
+  catalog.push(id, Source { ra, dec, error, brightness })
+}
+
+// A run of whole rows, which one core reads.
+type Piece { bytes: [u8], first_line: Int }
+
+fn Layout.read(self, piece: Piece) -> Catalog {
+  var catalog = Catalog {}, reader = csv.reader(text_of(piece.bytes, piece.first_line), ',')
+  lines_before = piece.first_line - 1
+  loop {
+    has_row = reader.next() catch e { fail invalid_at(lines_before + e.line, "{e.kind.message()}") }
+
+    if not has_row { return catalog }
+    @add_row(edit catalog, reader.row, lines_before + reader.line)
+  }
+}
+
+const pieces_per_batch = 64
+
+// Takes what follows the header line, in chunks that may end anywhere.
+pub type Parser {
+  layout: Layout,
+  piece_bytes: Size,
+  catalog: Catalog = Catalog {},
+  pending: List<u8> = [],
+  left_over: Size = 0,  // This many of the pending bytes were too few for a row in the last batch.
+  next_line: Int = 2,
+}
+
+pub fn Parser.new(kind: Kind, header: [u8], piece_bytes: Size = 1 << 18) -> Parser {
+  Parser { layout: Layout(kind, header), piece_bytes }
+}
+
+pub fn Parser.add(edit self, chunk: [u8]) {
+  @pending.extend(chunk)
+
+  // Waiting for twice what was left over keeps a quote that never closes from costing quadratic
+  // time.
+  if @pending.size >= max(@piece_bytes * pieces_per_batch, 2 * @left_over) {
+    @read_batch(split.split_offsets(@pending, @piece_bytes))
+  }
+}
+
+pub fn Parser.finish(take self) -> Catalog {
+  @read_batch(split.split_offsets(@pending, @piece_bytes) + [@pending.size])
+  if @catalog.repeated_id() is some(id) {
+    fail Invalid { message: "more than one row has the id {id}" }
+  }
+
+  @catalog
+}
+
+fn Parser.read_batch(edit self, piece_ends: [Size]) {
+  var pieces = List<Piece>(), start: Size = 0
+  for end in piece_ends {
+    bytes = @pending[start..end]
+    pieces.push(Piece { bytes, first_line: @next_line })
+    @next_line += bytes.count(byte => byte == '\n')
+    start = end
+  }
+
+  for rows in parallel.map(pieces, piece => @layout.read(piece)) { @catalog.extend(rows) }
+  @pending.remove_range(0, start)
+  @left_over = @pending.size
+}

@@ -1,0 +1,80 @@
+const header = "id,ra,dec,error,flux"
+
+fn parse(kind: Kind, text: [u8], piece_bytes: Size = 1000, chunk_bytes: Size = 1000) -> Catalog {
+  (first, rest) = text.cut('\n')
+  var parser = Parser(kind, first, piece_bytes)
+  if rest is some(rows) {
+    for chunk in rows.chunks(chunk_bytes) { parser.add(chunk) }
+  }
+
+  parser.finish()
+}
+
+fn refusal(kind: Kind, text: [u8], piece_bytes: Size = 1000) -> Text {
+  _ = parse(kind, text, piece_bytes, 7) catch e { return e.message }
+  "accepted"
+}
+
+test "columns are found by name, and others are ignored" {
+  text = "\u{feff}MAG, Dec ,note,RA,error,id\r\n19.5, -30 ,\"a,\nb\",360,0,\"J1,2\"\r\n\r\n99,90,,1e1,0.5,é"
+  found = parse(:optical, text)
+  expect found.sources == [
+    Source { ra: 360.0, dec: -30.0, error: 0.0, brightness: 19.5 },
+    Source { ra: 10.0, dec: 90.0, error: 0.5, brightness: 99.0 },
+  ]
+  expect found.id(0) == "J1,2" and found.id(1) == "é"
+}
+
+test "a catalog may be empty" { expect parse(:radio, header).sources.is_empty() }
+
+test "a bad header is refused" {
+  expect refusal(:radio, "") == "line 1: expected the names of the columns"
+  expect refusal(:optical, header) == "line 1: no column is named mag"
+  expect refusal(:radio, "{header},RA") == "line 1: more than one column is named ra"
+}
+
+test "a bad row is refused, with its line" {
+  (row, reason) = each(
+    ("b,360.1,0,1,1", "ra must be a number of degrees from 0 to 360"),
+    ("b,-1,0,1,1", "ra must be a number of degrees from 0 to 360"),
+    ("b,nan,0,1,1", "ra must be a number of degrees from 0 to 360"),
+    ("b,1,-90.1,1,1", "dec must be a number of degrees from -90 to 90"),
+    ("b,1,0,-1,1", "error must be a number of arcseconds from 0 to 648000"),
+    ("b,1,0,,1", "error must be a number of arcseconds from 0 to 648000"),
+    ("b,1,0,1,0", "flux must be a number above 0"),
+    ("b,1,0,1,1e999", "flux must be a number above 0"),
+    (" ,1,0,1,1", "the id is empty"),
+    ("b,1,0,1", "expected 5 cells, but found 4"),
+    ("\"b,1,0,1,1", "a quote isn't closed"),
+  )
+  text = "{header}\n\"a\na\",1,0,1,1\n\n{row}\nc,1,0,1,1\n"
+  expect refusal(:radio, text, each(1, 1000)) == "line 5: {reason}"
+}
+
+test "a magnitude out of range, invalid text and a repeated id are refused" {
+  expect refusal(:optical, "id,ra,dec,error,mag\na,1,1,1,-99")
+    == "line 2: mag must be a number from -30 to 100"
+  expect refusal(:radio, concat(["{header}\na,1,1,1,1\n", [0xff], ",1,1,1,1"]))
+    == "line 3: the text isn't UTF-8"
+  expect refusal(:radio, "{header}\na,1,1,1,1\nb,1,1,1,1\na,2,2,2,2")
+    == "more than one row has the id a"
+}
+
+type Small = Int where 1 <= it <= 40
+
+test "rows and line numbers don't depend on where chunks and pieces end" (
+  rows: Small,
+  piece_bytes: Small,
+  chunk_bytes: Small,
+) {
+  var text = "{header}\n"
+  for row in 0..rows { text.add("\"two\nlines {row}\",{row},0,1,1\n") }
+  found = parse(:radio, text, piece_bytes, chunk_bytes)
+  expect found.sources.size == rows
+  for row in 0..rows {
+    expect found.id(row) == "two\nlines {row}" and found.sources[row].ra == F64(row)
+  }
+
+  expect refusal(:radio, "{text}x\n{text}", piece_bytes)
+    == "line {2 * rows + 2}: expected 5 cells, but found 1"
+}
