@@ -1,0 +1,138 @@
+// Weighs the radio sources one at a time, and then the pairs of them that could be one galaxy's
+// lobes.
+import math { tau }
+import parallel
+import ./bands { Bands }
+import ./catalog { Source }
+import ./galaxies { Candidate, Galaxies, Target }
+import ./hosts { Hosts }
+import ./settings { Settings }
+import ./sky { Point }
+
+// There's about one pair of lobes for every ten radio sources.
+const pairs_per_source = 0.1
+
+// Lobes are lopsided, so their host misses the midpoint by about this fraction of their span.
+const lopsidedness = 0.05
+
+// Radio crowding is measured over this many times the longest span.
+const field_spans = 10.0
+
+pub type Radio {
+  sources: [Source],
+  bands: Bands,
+  settings: Settings,
+  pub readonly candidates: List<List<Candidate>>,  // for each source by itself
+}
+
+pub fn Radio.new(sources: [Source], galaxies: Galaxies, settings: Settings) -> Radio {
+  bands = Bands(sources, List.filled_by(sources.size, row => row))
+  candidates = parallel.map(sources, source => galaxies.candidates(single_target(source, settings)))
+  Radio { sources, bands, settings, candidates }
+}
+
+pub fn single_target(source: Source, settings: Settings) -> Target {
+  Target { point: source.point(), variance: source.variance() + frame_variance(settings) }
+}
+
+fn pair_target(a: Source, b: Source, settings: Settings) -> Target {
+  lopsided = lopsidedness * lopsidedness * a.point().squared_chord(b.point())
+  Target {
+    point: a.point().midpoint(b.point()),
+    variance: (a.variance() + b.variance()) / 4.0 + lopsided + frame_variance(settings),
+  }
+}
+
+fn frame_variance(settings: Settings) -> F64 { sky.radians(settings.systematic).powi(2) }
+
+// Two sources that may be lobes, and the candidates at their midpoint. The odds are that they're a
+// pair rather than unrelated.
+pub data Link { first: Size, second: Size, midpoint: Point, candidates: List<Candidate>, odds: F64 }
+  where first < second
+
+// Returns a link for every two similar sources whose midpoint probably has a host, in order of
+// rows.
+pub fn Radio.links(self, galaxies: Galaxies, hosts: Hosts) -> List<Link> {
+  if @settings.pair_span == 0.0 { return [] }
+
+  var links = List<Link>()
+  for found in take parallel.filled_by(@sources.size, row => @links_from(row, galaxies, hosts)) {
+    links.append(found)
+  }
+
+  links.sort_by(link => (link.first, link.second))
+  links
+}
+
+// Each pair is tried once, from its brighter source.
+fn Radio.links_from(self, row: Size, galaxies: Galaxies, hosts: Hosts) -> List<Link> {
+  source = @sources[row]
+  var links = List<Link>(), density: F64? = none
+  for other in @similar_within(row, sky.squared_chord_of(@settings.pair_span)) {
+    if (@sources[other].brightness, other) > (source.brightness, row) { continue }
+    target = pair_target(source, @sources[other], @settings)
+    candidates = galaxies.candidates(target)
+    if hosts.weight_of_any(candidates) <= hosts.weight_of_none() { continue }
+
+    neighbor_density = density else @similar_density(row)
+    density = neighbor_density
+    prior_odds = pairs_per_source * @partner_density(source, @sources[other]) / neighbor_density
+    apart = weight_apart(@candidates[row], @candidates[other], hosts)
+    links.push(Link {
+      first: min(row, other),
+      second: max(row, other),
+      midpoint: target.point,
+      odds: prior_odds * hosts.total_weight(candidates) / apart,
+      candidates,
+    })
+  }
+
+  links
+}
+
+// Returns the other sources in a circle whose flux is close enough to this one's.
+fn Radio.similar_within(self, row: Size, squared_chord: F64) -> List<Int> {
+  flux = @sources[row].brightness
+  var rows = @bands.rows_within(@sources[row].point(), squared_chord)
+  rows.retain(other => {
+    other_flux = @sources[other].brightness
+    other != row and max(flux, other_flux) <= @settings.pair_ratio * min(flux, other_flux)
+  })
+
+  rows
+}
+
+// Returns the similar sources per steradian. Bright ones are rare, so they seldom meet by chance.
+fn Radio.similar_density(self, row: Size) -> F64 {
+  field = field_spans * field_spans * sky.squared_chord_of(@settings.pair_span)
+  F64(@similar_within(row, field).size) / sky.area_within(field)
+}
+
+// Returns how likely a lobe's partner is to be just where b is, per steradian, if all spans up to
+// the longest are equally likely. A span that's less than its own error can't be told from that
+// error.
+fn Radio.partner_density(self, a: Source, b: Source) -> F64 {
+  error = (a.variance() + b.variance() + frame_variance(@settings)).sqrt()
+  span = max(a.point().squared_chord(b.point()).sqrt(), error)
+  1.0 / (tau * span * max(sky.radians(@settings.pair_span), error))
+}
+
+// Returns the weight of every way for two sources to be unrelated: each has its own galaxy, or
+// none. One galaxy that both of them fit is no sign of that. Both lists are in the catalog's order.
+fn weight_apart(a: [Candidate], b: [Candidate], hosts: Hosts) -> F64 {
+  b_total = hosts.total_weight(b)
+  var total = hosts.weight_of_none() * b_total
+  for candidate in a {
+    at = b.partition_point(other => other.galaxy < candidate.galaxy)
+    shared = if b.get(at) is some(other) and other.galaxy == candidate.galaxy {
+      hosts.weight(other)
+    } else {
+      0.0
+    }
+
+    // Rounding can lose the weight of none beside a huge shared weight.
+    total += hosts.weight(candidate) * max(b_total - shared, hosts.weight_of_none())
+  }
+
+  total
+}
