@@ -70,3 +70,46 @@ fn choose(source_count: Size, links: [Link]) -> List<Size?> {
 
   chosen
 }
+
+// The other ways to group a group's sources. Odds here are against the way that was chosen.
+pub data Rivals {
+  total_odds: F64 = 0.0,
+  best_odds: F64 = 0.0,
+  best_link: Size? = none,  // none if the best is to split a pair, or if there's no other way
+}
+
+// Returns the rivals of each group. To use a link that lost would break up the groups at both of
+// its ends, so it's no rival if either of those is sure.
+pub fn rivals(source_count: Size, links: [Link], chosen: [Group]) -> List<Rivals> {
+  var found = List.filled(chosen.size, Rivals {})
+  var group_of = List.filled(source_count, 0), held_odds = List.filled(chosen.size, 1.0)
+  for at, group in chosen {
+    match group {
+      :single(row) => group_of[row] = at
+      :pair(first, second, link) => {
+        group_of[first] = at
+        group_of[second] = at
+        held_odds[at] = links[link].odds
+        found[at].add(1.0 / links[link].odds, none)
+      }
+    }
+  }
+
+  for at, link in links {
+    (a, b) = (group_of[link.first], group_of[link.second])
+    if a == b { continue }
+    odds = link.odds / (held_odds[a] * held_odds[b])
+    found[a].add(odds, at)
+    found[b].add(odds, at)
+  }
+
+  found
+}
+
+fn Rivals.add(edit self, odds: F64, link: Size?) {
+  @total_odds += odds
+  if odds > @best_odds {
+    @best_odds = odds
+    @best_link = link
+  }
+}

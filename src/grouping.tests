@@ -14,3 +14,14 @@ test "even odds make no pair, and a tie goes to the earlier link" {
   expect groups(3, [link(0, 1, 2.0), link(1, 2, 2.0)]) == [:pair(0, 1, 0), :single(2)]
   expect groups(0, []).is_empty()
 }
+
+test "a link that lost is a rival to the groups at both of its ends" {
+  links = [link(0, 1, 8.0), link(1, 2, 6.0), link(3, 4, 0.5)]
+  expect rivals(6, links, groups(6, links)) == [
+    Rivals { total_odds: 0.875, best_odds: 0.75, best_link: 1 },
+    Rivals { total_odds: 0.75, best_odds: 0.75, best_link: 1 },
+    Rivals { total_odds: 0.5, best_odds: 0.5, best_link: 2 },
+    Rivals { total_odds: 0.5, best_odds: 0.5, best_link: 2 },
+    Rivals {},
+  ]
+}

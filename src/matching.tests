@@ -1,0 +1,82 @@
+import random
+import ./fixtures { Place, offset, scattered, source_at }
+import ./verdict { Status }
+
+// Sources at these offsets from a place, in arcseconds north and east.
+fn around(place: Place, offsets: [(F64, F64)], error: F64 = 0.0) -> List<Source> {
+  offsets.map(((north, east)) => source_at(offset(place.point(), north, east), error))
+}
+
+fn statuses(matches: Matches) -> List<Status> {
+  matches.entries.map(entry => entry.chances.status(0.8))
+}
+
+test "two galaxies that fit equally well are ambiguous, and both are listed" {
+  place = each(Place.all)
+  found =
+    run(around(place, [(0.0, 0.0)], 1.0), around(place, [(1.0, 0.0), (0.0, -1.1)]), Settings {})
+  expect statuses(found) == [:ambiguous]
+  expect found.entries[0].chances.galaxies.map(chance => chance.galaxy) == [0, 1]
+}
+
+test "a galaxy that's a match in an empty field is not one in a crowd" {
+  place = each(Place.all)
+  sources = around(place, [(0.0, 0.0)], 1.0)
+  galaxy = around(place, [(3.0, 0.0)])
+  crowd = around(place, List.filled_by(100, step => (10.0 + F64(step), 0.0)))
+  expect statuses(run(sources, galaxy, Settings {})) == [:matched]
+  expect statuses(run(sources, galaxy + crowd, Settings {})) == [:ambiguous]
+}
+
+test "a core and its lobes all name their galaxy" {
+  place = each(Place.all)
+  sources = around(place, [(20.0, 0.0), (0.0, 0.0), (-20.0, 0.0)], 1.0)
+  found = run(sources, around(place, [(0.0, 0.0)]), Settings {})
+  expect found.entries.map(entry => entry.group) == [:pair(0, 2, 0), :single(1)]
+  expect statuses(found) == [:matched, :matched]
+}
+
+test "a lobe with two equally good partners makes them all ambiguous" {
+  place = each(Place.all)
+  sources = around(place, [(0.0, 0.0), (50.0, 0.0), (0.0, 51.0)], 1.0)
+  found = run(sources, around(place, [(25.0, 0.0), (0.0, 25.5)]), Settings {})
+  expect found.entries.map(entry => entry.group) == [:pair(0, 1, 0), :single(2)]
+  expect statuses(found) == [:ambiguous, :ambiguous]
+  expect found.entries.map(entry => entry.other_pairing_galaxy) == [1, 1]
+}
+
+test "a pair whose lobe may have a galaxy of its own names that galaxy too" {
+  sources = around(:ordinary, [(20.0, 0.0), (-20.0, 0.0)], 1.0)
+  found = run(sources, around(:ordinary, [(0.0, 0.0), (-20.0, 0.0)]), Settings {})
+  expect found.entries.map(entry => (entry.group, entry.other_pairing_galaxy))
+    == [(:pair(0, 1, 0), 1)]
+}
+
+type Count = Int where 0 <= it <= 12
+type Scale = Int where -30 <= it <= 19
+
+test "any sky can be matched, however tiny or huge its distances and errors" (
+  place: Place,
+  seed: u32,
+  radio_count: Count,
+  optical_count: Count,
+  spread: Scale,
+  error: Scale,
+  settings: Settings,
+) {
+  var rng = random.new(seed)
+  sources = List.filled_by(radio_count + optical_count, _ => {
+    point = scattered(edit rng, place.point(), 2.0.powi(spread))
+    source_at(point, 2.0.powi(error) * rng.float(), 1.0 + 9.0 * rng.float())
+  })
+
+  var rows = List<Int>()
+  for entry in run(sources[..radio_count], sources[radio_count..], settings).entries {
+    match entry.group {
+      :single(row) => rows.push(row)
+      :pair(first, second, _) => rows.extend([first, second])
+    }
+  }
+
+  expect rows.sorted() == List.filled_by(radio_count, row => row)
+}
