@@ -1,13 +1,20 @@
+import cli
 import ./sky { Arcseconds }
 import ./verdict { Confidence }
 
-// Distances are in arcseconds. The comments are the command's help.
 pub data Settings {
   confidence: Confidence = 0.8,  // the probability that an answer needs, or else it's ambiguous
-  systematic: Systematic = 0.1,  // the error between the catalogs' frames, in arcseconds
-  field: Arcseconds = 120.0,     // the radius in which crowding is measured, in arcseconds
-  pair_span: Arcseconds = 60.0,  // how far apart two lobes may be, in arcseconds, or 0 for no pairs
+  systematic: Systematic = 0.1,  // the error between the catalogs' frames
+  field: Arcseconds = 120.0,     // the radius in which crowding is measured
+  pair_span: Arcseconds = 60.0,  // how far apart two lobes may be, or 0 for no pairs
   pair_ratio: Ratio = 4.0,       // how many times brighter one lobe may be than the other
+}
+
+pub Settings is cli.Cli {
+  confidence as "--confidence P",
+  systematic as "--systematic ARCSEC",
+  field as "--field ARCSEC",
+  pair_span as "--pair-span ARCSEC"
 }
 
 // It's never 0, so that sources which claim to have no error can still be weighed.

@@ -3,10 +3,11 @@ import ./galaxies { Candidate }
 import ./hosts { Hosts }
 
 // Decisions are made on the digits that are printed, so a reader can check them.
-pub type Probability = Decimal(4) where 0 <= it <= 1
+pub type Fraction = Decimal(4)
+pub type Probability = Fraction where 0 <= it <= 1
 
 // Below this range, a winner could have a rival with half of its probability.
-pub type Confidence = Probability where 0.7 <= it <= 0.999, "must be from 0.7 to 0.999"
+pub type Confidence = Fraction where 0.7 <= it <= 0.999
 
 pub type Status = matched | ambiguous | unmatched
 
