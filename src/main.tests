@@ -38,6 +38,7 @@ test "with no radio sources, there are no rows" with scenarios {
 test "with no galaxies, every source is unmatched" with scenarios {
   with_catalogs("id,ra,dec,error,flux\na,360,-0.00000001,1,1", "id,ra,dec,error,mag", () => {
     expect rows("r o") == ["single,a,,360.0000000,0.0000000,unmatched,,,,,,1.0000,0.0000,"]
+    expect run_command("r o").stdout.contains("# false_match_rate: undefined\n")
   })
 }
 
@@ -59,6 +60,11 @@ test "each kind of failure has its message and exit code, and prints no matches"
 
     expect run_command("r x")
       == CommandResult { exit_code: 2, stderr: "skymatch: \"x\": no such file or folder\n" }
+    expect run_command("r o --pair-span 61") == CommandResult {
+      exit_code: 2,
+      stderr: "skymatch: --shift must be at least twice --pair-span (see --help)\n",
+    }
+
     expect run_command("r o --confidence 0.5") == CommandResult {
       exit_code: 2,
       stderr: "skymatch: --confidence must be 0.7 to 0.999 (see --help)\n",

@@ -1,12 +1,12 @@
-// Matches a whole radio catalog.
+// Matches a whole radio catalog, and then shifted copies of it, whose matches can only be false.
 import parallel
 import ./catalog { Source }
 import ./galaxies { Candidate, Galaxies }
 import ./grouping { Group, Rivals, times_in }
 import ./hosts { Hosts }
-import ./radio { Link, Radio }
+import ./radio { Link, Radio, single_target }
 import ./settings { Settings }
-import ./sky { Point }
+import ./sky { Heading, Point }
 import ./verdict { Chances }
 
 // A line of the output. The point is the source's own, or a pair's midpoint.
@@ -17,7 +17,21 @@ pub data Entry {
   other_pairing_galaxy: Int?,  // the likeliest host under the likeliest other pairing
 }
 
-pub data Matches { entries: List<Entry>, host_fraction: F64 }
+// A shift is at least this many times a source's error, which takes it well clear of its own host.
+const shift_sigmas = 10.0
+
+pub data Matches {
+  entries: List<Entry>,
+  host_fraction: F64,
+  matched: Int,
+  matched_after_shift: F64,  // the mean over the headings
+}
+
+// This errs on the high side. Every shifted source is open to a false match, while a real one whose
+// host is in the catalog hardly ever is.
+pub fn Matches.false_match_rate(self) -> F64? {
+  if @matched == 0 { none } else { @matched_after_shift / F64(@matched) }
+}
 
 pub fn run(sources: [Source], optical: [Source], settings: Settings) -> Matches {
   // Every radio source appears exactly once, alone or in a pair.
@@ -28,7 +42,37 @@ pub fn run(sources: [Source], optical: [Source], settings: Settings) -> Matches 
   galaxies = Galaxies(optical, settings.field)
   radio = Radio(sources, galaxies, settings)
   hosts = Hosts.learn(optical, radio.candidates)
-  Matches { entries: entries(sources, radio, galaxies, hosts), host_fraction: hosts.fraction }
+  real = entries(sources, radio, galaxies, hosts)
+
+  // The shifted copies keep what was learned from the real one, so that they face the same test.
+  var false_count = 0
+  for heading in Heading.all {
+    moved = shifted(sources, heading, settings)
+    false_count += count_matched(
+      entries(moved, Radio(moved, galaxies, settings), galaxies, hosts),
+      settings,
+    )
+  }
+
+  Matches {
+    host_fraction: hosts.fraction,
+    matched: count_matched(real, settings),
+    matched_after_shift: F64(false_count) / F64(Heading.all.size),
+    entries: real,
+  }
+}
+
+fn count_matched(found: [Entry], settings: Settings) -> Int {
+  found.count(entry => entry.chances.status(settings.confidence) is :matched)
+}
+
+fn shifted(sources: [Source], heading: Heading, settings: Settings) -> List<Source> {
+  parallel.map(sources, source => {
+    target = single_target(source, settings)
+    clearance = sky.arcseconds_of(shift_sigmas * shift_sigmas * target.variance)
+    point = target.point.moved(heading, max(settings.shift, clearance))
+    Source { ..source, ra: point.ra, dec: point.dec }
+  })
 }
 
 fn entries(sources: [Source], radio: Radio, galaxies: Galaxies, hosts: Hosts) -> List<Entry> {

@@ -52,6 +52,28 @@ test "a pair whose lobe may have a galaxy of its own names that galaxy too" {
     == [(:pair(0, 1, 0), 1)]
 }
 
+test "the false match rate counts the galaxies that shifted sources land on" {
+  place = each(Place.all)
+  sources = around(place, [(0.0, 0.0)], 1.0)
+  host = around(place, [(0.0, 0.0)])
+  expect run(sources, host, Settings {}).false_match_rate() == 0.0
+  expect run(sources, [], Settings {}).false_match_rate() is none
+
+  bystander = source_at(sources[0].point().moved(each(Heading.all), 120.0))
+  expect run(sources, host + [bystander], Settings {}).false_match_rate() == 0.25
+}
+
+test "shifted lobes can make a false pair" {
+  sources = around(:ordinary, [(20.0, 0.0), (-20.0, 0.0)], 1.0)
+  found = run(sources, around(:ordinary, [(0.0, 0.0), (0.0, 120.0)]), Settings {})
+  expect found.matched == 1 and found.matched_after_shift == 0.25
+}
+
+test "a source with a large error is shifted clear of its own host" {
+  found = run(around(:ordinary, [(0.0, 0.0)], 100.0), around(:ordinary, [(0.0, 0.0)]), Settings {})
+  expect found.matched == 1 and found.matched_after_shift == 0.0
+}
+
 type Count = Int where 0 <= it <= 12
 type Scale = Int where -30 <= it <= 19
 

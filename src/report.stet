@@ -44,6 +44,9 @@ fn summary(matches: Matches, radio: Catalog, optical: Catalog, confidence: Confi
   }
 
   text.add("# host_fraction: {matches.host_fraction.to_fixed(4)}\n")
+  text.add("# matched_after_shift: {matches.matched_after_shift.to_fixed(2)}\n")
+  rate = matches.false_match_rate().map(rate => rate.to_fixed(6)) else "undefined"
+  text.add("# false_match_rate: {rate}\n")
   text
 }
 

@@ -8,7 +8,8 @@ pub data Settings {
   field: Arcseconds = 120.0,     // the radius in which crowding is measured
   pair_span: Arcseconds = 60.0,  // how far apart two lobes may be, or 0 for no pairs
   pair_ratio: Ratio = 4.0,       // how many times brighter one lobe may be than the other
-}
+  shift: Arcseconds = 120.0,     // how far to move the radio sources, to count false matches
+} where shift >= 2.0 * pair_span, "--shift must be at least twice --pair-span"
 
 pub Settings is cli.Cli {
   confidence as "--confidence P",
