@@ -1,0 +1,116 @@
+"""Makes up a survey whose true hosts are known, and scores the program's output against them.
+
+The survey is a cap around the south pole, so it has every longitude. It has 10,000 galaxies and 500
+radio sources to the square degree, and a fifth of the galaxies are in clusters.
+"""
+import csv
+import math
+import os
+import random
+import subprocess
+import time
+
+ARCSECOND = math.radians(1 / 3600)
+
+
+def moved(place, distance, bearing):
+    """Returns the (ra, dec) that's this many arcseconds away."""
+    ra, dec = map(math.radians, place)
+    out, up = math.sin(distance * ARCSECOND), math.cos(distance * ARCSECOND)
+    north, east = out * math.cos(bearing), out * math.sin(bearing)
+    ring = up * math.cos(dec) - north * math.sin(dec)
+    z = up * math.sin(dec) + north * math.cos(dec)
+    return (math.degrees(ra + math.atan2(east, ring)) % 360,
+            math.degrees(math.atan2(z, math.hypot(ring, east))))
+
+
+def write(radio_count, related=True):
+    """Writes radio.csv and optical.csv. Returns each radio id's true (host, other lobe)."""
+    rng = random.Random(1)
+    height = radio_count / 500 * math.radians(1) ** 2 / math.tau
+    truth, galaxy_count = {}, 0
+
+    def anywhere():
+        return rng.uniform(0, 360), math.degrees(math.asin(rng.random() * height - 1))
+
+    def blurred(place, error):
+        return moved(place, error * math.sqrt(2 * rng.expovariate(1)), rng.uniform(0, math.tau))
+
+    clusters = [anywhere() for _ in range(radio_count // 50 + 1)]
+
+    def galaxy_place():
+        return blurred(rng.choice(clusters), 90) if rng.random() < 0.2 else anywhere()
+
+    with open("radio.csv", "w") as radio, open("optical.csv", "w") as optical:
+        radio.write("id,ra,dec,error,flux\n")
+        optical.write("id,ra,dec,error,mag\n")
+
+        def add_galaxy(place, magnitude):
+            nonlocal galaxy_count
+            galaxy_count += 1
+            optical.write(f"G{galaxy_count},{place[0]:.7f},{place[1]:.7f},0.1,{magnitude:.2f}\n")
+            return f"G{galaxy_count}"
+
+        def add_source(place, flux, host, partner=None):
+            error = 0.3 + 0.4 / flux
+            ra, dec = blurred(place, error)
+            name = f"R{len(truth)}"
+            radio.write(f"{name},{ra:.7f},{dec:.7f},{error:.3f},{flux:.3f}\n")
+            truth[name] = (host, partner)
+
+        while len(truth) < radio_count:
+            place = galaxy_place() if related else anywhere()
+            is_visible = related and rng.random() < 0.7
+            host = add_galaxy(place, min(rng.gauss(20.5, 1.5), 24)) if is_visible else None
+            flux = 0.2 * rng.paretovariate(0.9)
+            if rng.random() < 0.1:
+                span, bearing = rng.uniform(10, 58), rng.uniform(0, math.tau)
+                center, row = blurred(place, 0.04 * span), len(truth)
+                add_source(moved(center, span / 2, bearing), 3 * flux, host, f"R{row + 1}")
+                other_flux = flux * rng.uniform(1, 9)
+                add_source(moved(center, -span / 2, bearing), other_flux, host, f"R{row}")
+            else:
+                add_source(place, flux, host)
+
+        while galaxy_count < 20 * radio_count:
+            add_galaxy(galaxy_place(), 24 - min(rng.expovariate(0.8), 14))
+
+    return truth
+
+
+def run(truth, *options):
+    """Returns the summary and the rows, after checking that each source appears exactly once."""
+    start = time.monotonic()
+    with open("matches.csv", "w") as out:
+        command = [os.environ["PROGRAM"], "radio.csv", "optical.csv", *options]
+        subprocess.run(command, stdout=out, check=True)
+    print(f"matched {len(truth)} radio sources in {time.monotonic() - start:.1f} s")
+
+    with open("matches.csv") as out:
+        lines = out.read().splitlines()
+    summary = dict(line[2:].split(": ") for line in lines if line.startswith("#"))
+    rows = list(csv.DictReader(lines[len(summary):]))
+    listed = [name for row in rows for name in (row["radio"], row["partner"]) if name]
+    assert sorted(listed) == sorted(truth)
+    return summary, rows
+
+
+def check_quality(truth, summary, rows):
+    matched = [row for row in rows if row["status"] == "matched"]
+    right = [row for row in matched
+             if all(truth[name][0] == row["galaxy"] for name in (row["radio"], row["partner"]) if name)]
+    false_rate = 1 - len(right) / len(matched)
+    estimate = float(summary["false_match_rate"])
+    singles = sum(1 for host, partner in truth.values() if host and not partner)
+    singles_found = sum(1 for row in right if not truth[row["radio"]][1]) / singles
+    doubles = sum(1 for host, partner in truth.values() if host and partner) / 2
+    doubles_found = sum(1 for row in right if row["kind"] == "pair") / doubles
+    paired = sum(1 for row in rows if truth[row["radio"]] == (row["galaxy"], row["partner"])) / doubles
+    print(summary)
+    print(f"false: {false_rate:.4f}, estimated: {estimate:.4f}, singles matched: {singles_found:.3f}, "
+          f"doubles matched: {doubles_found:.3f}, or at least named: {paired:.3f}")
+
+    assert len(matched) == int(summary["matched"])
+    assert false_rate < 0.02
+    assert false_rate <= estimate < 5 * false_rate
+    assert singles_found > 0.85 and doubles_found > 0.5 and paired > 0.75

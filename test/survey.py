@@ -1,0 +1,51 @@
+#!/usr/bin/env python3
+"""Runs the built program on made-up surveys, and compares its answers with the truth."""
+import csv
+import math
+import sys
+
+sys.dont_write_bytecode = True
+import mock_survey
+
+
+def read(name):
+    with open(name) as file:
+        return {row["id"]: (math.radians(float(row["ra"])), math.radians(float(row["dec"])),
+                            float(row["error"])) for row in csv.DictReader(file)}
+
+
+def chord(a, b):
+    """Returns the distance in arcseconds, by the haversine formula."""
+    across = math.cos(a[1]) * math.cos(b[1]) * math.sin((a[0] - b[0]) / 2) ** 2
+    return 2 * math.sqrt(math.sin((a[1] - b[1]) / 2) ** 2 + across) / mock_survey.ARCSECOND
+
+
+def check_candidates(rows):
+    """Compares every printed list, for a source or a midpoint, with a full comparison."""
+    radio, optical = read("radio.csv"), read("optical.csv")
+    for row in rows:
+        a = center = radio[row["radio"]]
+        variance = a[2] ** 2
+        if row["partner"]:
+            b = radio[row["partner"]]
+            center = math.radians(float(row["ra"])), math.radians(float(row["dec"]))
+            assert all(abs(chord(center, lobe) - chord(a, b) / 2) < 0.001 for lobe in (a, b)), row
+            variance = (a[2] ** 2 + b[2] ** 2) / 4 + (0.05 * chord(a, b)) ** 2
+        expected = [name for name, galaxy in optical.items()
+                    if chord(center, galaxy) <= 5 * math.sqrt(variance + 0.1 ** 2 + galaxy[2] ** 2)]
+        listed = [name for name in [row["galaxy"], *row["alternatives"].split(";")] if name]
+        assert sorted(listed) == sorted(expected), row
+
+
+truth = mock_survey.write(400)
+check_candidates(mock_survey.run(truth)[1])
+
+truth = mock_survey.write(40_000)
+mock_survey.check_quality(truth, *mock_survey.run(truth))
+
+# When the catalogs have nothing to do with each other, that has to show.
+truth = mock_survey.write(10_000, related=False)
+summary, _ = mock_survey.run(truth)
+print(summary)
+assert float(summary["host_fraction"]) < 0.05
+assert int(summary["matched"]) < 10 or float(summary["false_match_rate"]) > 0.5
