@@ -29,9 +29,9 @@ type Block { xs: [F64; lanes], ys: [F64; lanes], zs: [F64; lanes] }
 // A point's slot is its position in the order of the bands.
 pub type Bands {
   count: BandCount,
-  starts: List<Int>,  // each band's first slot, and then the number of slots
-  steps: List<u32>,   // each slot's right ascension
-  rows: List<Int>,    // each slot's row in the catalog
+  starts: List<Int>,             // each band's first slot, and then the number of slots
+  steps: List<u32>,              // each slot's right ascension
+  pub readonly rows: List<Int>,  // each slot's row in the catalog
   blocks: List<Block>,
 }
 

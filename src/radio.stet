@@ -27,7 +27,12 @@ pub type Radio {
 
 pub fn Radio.new(sources: [Source], galaxies: Galaxies, settings: Settings) -> Radio {
   bands = Bands(sources, List.filled_by(sources.size, row => row))
-  candidates = parallel.map(sources, source => galaxies.candidates(single_target(source, settings)))
+
+  // In the order of the bands, each search finds most of what it reads still in the cache.
+  var found =
+    parallel.map(bands.rows, row => galaxies.candidates(single_target(sources[row], settings)))
+  var candidates = List.filled(sources.size, List<Candidate>())
+  for slot, row in bands.rows { swap(edit candidates[row], edit found[slot]) }
   Radio { sources, bands, settings, candidates }
 }
 
@@ -56,7 +61,7 @@ pub fn Radio.links(self, galaxies: Galaxies, hosts: Hosts) -> List<Link> {
   if @settings.pair_span == 0.0 { return [] }
 
   var links = List<Link>()
-  for found in take parallel.filled_by(@sources.size, row => @links_from(row, galaxies, hosts)) {
+  for found in take parallel.map(@bands.rows, row => @links_from(row, galaxies, hosts)) {
     links.append(found)
   }
 
