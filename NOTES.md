@@ -7,6 +7,9 @@
   is ambiguous.
 - It doesn't say whether two radio sources may name the same galaxy. They may, since a core and its
   pair of lobes do.
+- It doesn't describe lobes. The program assumes one pair for every ten radio sources, all spans up
+  to `--pair-span` equally likely, and a host that misses the midpoint by 5% of the span. An
+  astronomer should check these against the survey.
 
 ## Rules that must always hold
 1. No candidate is missed or made up. Each list equals that of a plain full comparison, including at
@@ -14,5 +17,19 @@
 2. Every radio source appears exactly once, alone or in a pair.
 3. A source with close rivals is never called matched. It's marked as ambiguous.
 4. A galaxy counts for less where a random neighbor is likelier.
-5. The false match rate doesn't flatter the matches.
+5. The false match rate doesn't flatter the matches: shifted sources face the same test as real
+   ones, well clear of their own hosts.
 6. A damaged catalog is refused, with the place of the damage. No row is skipped or guessed at.
+
+## Other rules
+- Column names may be in any case, spaces around a cell are dropped, and blank rows are allowed.
+- A blank value is damage. A magnitude of 99 counts as very faint, and one of -99 is refused.
+- A repeated id is reported by the id, and other damage by its line.
+- Distances are compared as chords, which are within 0.01% of the angles below 2 degrees.
+- Crowding is measured over at least 20 times a source's error, whatever `--field` says, and a
+  source is shifted by at least 10 times its error.
+- Ties between galaxies, or between pairings, go to the earlier row.
+- A pair is listed where its earlier source would be. Lobes with no visible host stay single.
+- In a small catalog, the starting guesses decide: 70% of sources have a host, and hosts are bright.
+- With no matches, the false match rate is `undefined`. For unrelated catalogs it can be above 1.
+- An id in `alternatives` that has a semicolon or a quote is quoted as in CSV.
