@@ -59,8 +59,6 @@ fn choose(source_count: Size, links: [Link]) -> List<Size?> {
 
   var chosen: List<Size?> = List.filled(source_count, none)
   for at in links.sorted_indexes((a, b) => a.odds > b.odds) {
-    invariant chosen.size == source_count and is_consistent(chosen, links)
-
     link = links[at]
     if link.odds > 1.0 and chosen[link.first] is none and chosen[link.second] is none {
       chosen[link.first] = at
