@@ -1,7 +1,7 @@
 // Made-up sources for tests.
 import random
 import ./catalog { Source }
-import ./sky { Point }
+import ./sky { Heading, Point }
 
 // The places where a search is likeliest to go wrong, and an ordinary one.
 pub table Place | ra: F64 | dec: F64 {
@@ -30,4 +30,73 @@ pub fn scattered(edit rng: random.Rng, around: Point, spread: F64) -> Point {
 
 pub fn source_at(point: Point, error: F64 = 0.0, brightness: F64 = 20.0) -> Source {
   Source { ra: point.ra, dec: point.dec, error, brightness }
+}
+
+// The ways that catalogs write their rows.
+pub type Style = printf | shortest | finer | exact | spreadsheet
+
+fn Style.number(self, value: F64, places: Int) -> Text {
+  match self {
+    :printf | :spreadsheet => value.to_fixed(places)
+    :shortest => "{value.round_to(places)}"
+    :finer => value.to_fixed(places + 2)
+    :exact => "{value}"
+  }
+}
+
+pub fn catalog_text(sources: [Source], brightness_column: Str, style: Style) -> Text {
+  var text = match style {
+    :spreadsheet => "note,{brightness_column},error,dec,ra,id\r\n"
+    else => "id,ra,dec,error,{brightness_column}\n"
+  }
+
+  for row, source in sources {
+    (ra, dec) = (style.number(source.ra, 7), style.number(source.dec, 7))
+    (error, brightness) = (style.number(source.error, 3), style.number(source.brightness, 2))
+    text.add(match style {
+      :printf => "G{row + 1},{ra},{dec},{error},{brightness}\n"
+      :shortest => "{row * 7919 % 10_007},{ra},{dec},{error},{brightness}\n"
+      :finer => "SDSS J{(row * 3).zero_pad(9)},{ra},{dec},{error},{brightness}\n"
+      :exact => "{row}é;{row % 3},{ra},{dec},{error},{brightness}\n"
+      :spreadsheet => "\"a\nb\",{brightness}, {error} ,{dec},{ra},\"{row},\"\"\"\r\n"
+    })
+  }
+
+  text
+}
+
+// Makes up radio sources and galaxies, with hosts, lobes, bystanders where shifted sources land,
+// and a few large errors. At a scale of 1, errors are about an arcsecond and the shift is 120.
+pub fn survey(
+  edit rng: random.Rng,
+  center: Point,
+  objects: Int,
+  scale: F64,
+) -> (List<Source>, List<Source>) {
+  var radio = List<Source>(), optical = List<Source>()
+  for _ in 0..objects {
+    place = scattered(edit rng, center, 150.0 * scale)
+    lobe_count = rng.below(3)
+    (north, east) = (25.0 * scale * rng.float(), 25.0 * scale * rng.float())
+    points = [offset(place, north, east), offset(place, -north, -east), place]
+    for point in if lobe_count == 0 { points[..2] } else { points[2..] } {
+      radio.push(source_at(point, any_error(edit rng, scale), F64(1 + rng.below(6))))
+    }
+
+    bystander = place.moved(Heading.all[rng.below(4)], 120.0 * scale)
+    for point in [place, bystander, scattered(edit rng, place, 20.0 * scale)] {
+      near = scattered(edit rng, point, 6.0 * scale * rng.float())
+      optical.push(source_at(near, any_error(edit rng, 0.1 * scale), 18.0 + 4.0 * rng.float()))
+    }
+
+    for _ in 0..4 {
+      optical.push(source_at(scattered(edit rng, center, 300.0 * scale), 0.1, 23.0))
+    }
+  }
+
+  (radio, optical)
+}
+
+fn any_error(edit rng: random.Rng, scale: F64) -> F64 {
+  scale * (0.3 + 1.7 * rng.float()) * (if rng.below(20) == 0 { 30.0 } else { 1.0 })
 }

@@ -1,5 +1,8 @@
 // These tests run the real main on a simulated machine.
+import random
 import server/scenarios { CommandResult, run_command }
+import ./fixtures { Place, Style, catalog_text, survey }
+import ./plain
 
 const example_radio: Str = embed "../example/radio.csv"
 const example_optical: Str = embed "../example/optical.csv"
@@ -70,4 +73,45 @@ test "each kind of failure has its message and exit code, and prints no matches"
       stderr: "skymatch: --confidence must be 0.7 to 0.999 (see --help)\n",
     }
   })
+}
+
+test "the plain version prints the example" {
+  expect plain.output(example_radio, example_optical, Settings {}) == example_matches
+}
+
+fn expect_plain_output(place: Place, style: Style, seed: Int, objects: Int, scale: F64) {
+  var rng = random.new(seed)
+  (sources, galaxies) = survey(edit rng, place.point(), objects, scale)
+  (radio, optical) = (catalog_text(sources, "flux", style), catalog_text(galaxies, "mag", style))
+  settings = Settings {
+    confidence: if seed % 2 == 0 { 0.8 } else { 0.7 },
+    systematic: 0.1 * scale,
+    field: 120.0 * scale,
+    pair_span: 60.0 * scale,
+    shift: 120.0 * scale,
+  }
+
+  options = "--confidence {settings.confidence} --systematic {settings.systematic}"
+    + " --field {settings.field} --pair-span {settings.pair_span} --shift {settings.shift}"
+  with_catalogs(radio, optical, () => {
+    expect run_command("r o {options}")
+      == CommandResult { stdout: plain.output(radio, optical, settings) }
+  })
+}
+
+test "the output is the plain version's, in every place and style" with scenarios {
+  expect_plain_output(each(Place.all), each(Style.all), 1, 20, 1.0)
+}
+
+type Count = Int where 0 <= it <= 25
+type Scale = Int where -12 <= it <= 11
+
+test "the output is the plain version's on any sky" (
+  place: Place,
+  style: Style,
+  seed: u32,
+  objects: Count,
+  scale: Scale,
+) with scenarios {
+  expect_plain_output(place, style, seed, objects, 2.0.powi(scale))
 }

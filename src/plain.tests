@@ -1,0 +1,320 @@
+// The whole program, written plainly: it reads a row at a time, compares every source with every
+// galaxy, and weighs everything in full. The real one has to print exactly the same.
+//
+// Apart from the geometry in sky.stet, this shares no code with the program. Keep it that way.
+import csv
+import math { tau }
+import parallel
+import ./settings { Settings }
+import ./sky { Heading, Point }
+import ./verdict { Fraction }
+
+pub data Row { id: Text, point: Point, error: F64, brightness: F64 }
+
+fn Row.variance(self) -> F64 { sky.radians(@error).powi(2) }
+
+// The text has to be a sound catalog.
+pub fn rows_of(text: Str, brightness_column: Str) -> List<Row> {
+  lines = csv.rows(text, ',') catch e { panic("{e}") }
+  names = lines[0].map(name => name.trim().lower_ascii())
+  lines[1..].map(cells => Row {
+    id: cell(names, cells, "id"),
+    point: Point(number(names, cells, "ra"), number(names, cells, "dec")),
+    error: number(names, cells, "error"),
+    brightness: number(names, cells, brightness_column),
+  })
+}
+
+fn cell(names: [Text], cells: [Text], wanted: Str) -> Text {
+  cells[names.find_where(name => name == wanted) else panic("no {wanted}")].trim()
+}
+
+fn number(names: [Text], cells: [Text], wanted: Str) -> F64 {
+  cell(names, cells, wanted).to_float() else panic("not a number")
+}
+
+data Candidate { galaxy: Int, squared_chord: F64, class: Int, closeness: F64 }
+
+fn class_of(magnitude: F64) -> Int {
+  (2.0 * (magnitude + 30.0)).floor().to_int() else panic("NaN")
+}
+
+data Model { optical: [Row], settings: Settings }
+
+fn Model.frame_variance(self) -> F64 { sky.radians(@settings.systematic).powi(2) }
+
+fn Model.candidates(self, point: Point, target_variance: F64) -> List<Candidate> {
+  field = max(sky.squared_chord_of(@settings.field), 400.0 * target_variance)
+  var found = List<Candidate>(), neighbors = 0
+  for galaxy, row in @optical {
+    squared_chord = point.squared_chord(row.point)
+    variance = target_variance + row.variance()
+    if squared_chord <= field { neighbors += 1 }
+    if squared_chord > 25.0 * variance { continue }
+    closeness = (-squared_chord / (2.0 * variance)).exp() / (tau * variance)
+    found.push(Candidate { galaxy, squared_chord, class: class_of(row.brightness), closeness })
+  }
+
+  density = F64(max(neighbors, found.size)) / sky.area_within(field)
+  for edit candidate in found { candidate.closeness /= density }
+  found
+}
+
+fn Model.singles(self, radio: [Row]) -> List<List<Candidate>> {
+  radio.map(row => @candidates(row.point, row.variance() + @frame_variance()))
+}
+
+type PerClass = [F64; 261]
+data Hosts { fraction: F64, preference: PerClass }
+
+fn Hosts.weight(self, candidate: Candidate) -> F64 {
+  @fraction * @preference[candidate.class] * candidate.closeness
+}
+
+fn Hosts.absent(self) -> F64 { 1.0 - @fraction }
+
+fn Hosts.present(self, candidates: [Candidate]) -> F64 {
+  var total = 0.0
+  for candidate in candidates { total += @weight(candidate) }
+  total
+}
+
+fn Hosts.total(self, candidates: [Candidate]) -> F64 { @absent() + @present(candidates) }
+
+fn learn(optical: [Row], lists: [List<Candidate>]) -> Hosts {
+  var shares = [0.0; 261]
+  for row in optical { shares[class_of(row.brightness)] += 1.0 / F64(optical.size) }
+  var hosts = hosts_from(shares, [0.0; 261], 0)
+  for _ in 0..20 {
+    expected = parallel.fold(
+      lists.size,
+      16,
+      [0.0; 261],
+      (edit counts, row) => {
+        total = hosts.total(lists[row])
+        for candidate in lists[row] { counts[candidate.class] += hosts.weight(candidate) / total }
+      },
+      (edit counts, take part) => {
+        for class in 0..261 { counts[class] += part[class] }
+      },
+    )
+    hosts = hosts_from(shares, expected, lists.size)
+  }
+
+  hosts
+}
+
+fn hosts_from(shares: PerClass, counts: PerClass, radio_count: Int) -> Hosts {
+  var host_count = 0.0, preference = [0.0; 261], brighter = 0.0
+  for count in counts { host_count += count }
+  for class, share in shares {
+    if share == 0.0 { continue }
+    guess = (brighter + share).sqrt() - brighter.sqrt()
+    preference[class] = (counts[class] + 50.0 * guess) / (host_count + 50.0) / share
+    brighter += share
+  }
+
+  Hosts { fraction: (host_count + 50.0 * 0.7) / (F64(radio_count) + 50.0), preference }
+}
+
+data Link { first: Int, second: Int, midpoint: Point, candidates: List<Candidate>, odds: F64 }
+
+fn Model.is_similar(self, a: Row, b: Row, squared_chord: F64) -> Bool {
+  a.point.squared_chord(b.point) <= squared_chord
+    and max(a.brightness, b.brightness) <= @settings.pair_ratio * min(a.brightness, b.brightness)
+}
+
+fn Model.links(self, radio: [Row], singles: [List<Candidate>], hosts: Hosts) -> List<Link> {
+  var links = List<Link>()
+  if @settings.pair_span == 0.0 { return links }
+  longest = sky.squared_chord_of(@settings.pair_span)
+  for first in 0..radio.size {
+    for second in first + 1..radio.size {
+      if not @is_similar(radio[first], radio[second], longest) { continue }
+      (bright, faint) = if radio[first].brightness > radio[second].brightness {
+        (first, second)
+      } else {
+        (second, first)
+      }
+
+      (a, b) = (radio[bright], radio[faint])
+      squared_span = a.point.squared_chord(b.point)
+      midpoint = a.point.midpoint(b.point)
+      variance =
+        (a.variance() + b.variance()) / 4.0 + 0.05 * 0.05 * squared_span + @frame_variance()
+      candidates = @candidates(midpoint, variance)
+      if hosts.present(candidates) <= hosts.absent() { continue }
+
+      field = 100.0 * longest
+      density = F64(radio.count(other => @is_similar(a, other, field)) - 1) / sky.area_within(field)
+      error = (a.variance() + b.variance() + @frame_variance()).sqrt()
+      partner =
+        1.0 / (tau * max(squared_span.sqrt(), error) * max(sky.radians(@settings.pair_span), error))
+      apart = weight_apart(singles[bright], singles[faint], hosts)
+      odds = 0.1 * partner / density * hosts.total(candidates) / apart
+      links.push(Link { first, second, midpoint, candidates, odds })
+    }
+  }
+
+  links
+}
+
+fn weight_apart(a: [Candidate], b: [Candidate], hosts: Hosts) -> F64 {
+  var total = hosts.absent() * hosts.total(b)
+  for candidate in a {
+    shared = hosts.present(b.filter(other => other.galaxy == candidate.galaxy))
+    total += hosts.weight(candidate) * max(hosts.total(b) - shared, hosts.absent())
+  }
+
+  total
+}
+
+// A row of the output. Its rivals' odds add up to `against`, and the best has these candidates.
+data Entry {
+  rows: List<Int>,
+  point: Point,
+  candidates: List<Candidate>,
+  odds: F64 = 1.0,
+  against: F64 = 0.0,
+  best_odds: F64 = 0.0,
+  best_rival: List<Candidate> = [],
+}
+
+fn Entry.add_rival(edit self, odds: F64, candidates: [Candidate]) {
+  @against += odds
+  if odds > @best_odds { (@best_odds, @best_rival) = (odds, candidates.list()) }
+}
+
+fn Model.entries(self, radio: [Row], singles: [List<Candidate>], hosts: Hosts) -> List<Entry> {
+  links = @links(radio, singles, hosts)
+  var entries = List<Entry>()
+  for link in links.sorted_by(link => -link.odds) {
+    is_taken = entries.any(entry => entry.rows.has(link.first) or entry.rows.has(link.second))
+    if is_taken or not (link.odds > 1.0) { continue }
+    var pair = Entry {
+      rows: [link.first, link.second],
+      point: link.midpoint,
+      candidates: link.candidates,
+      odds: link.odds,
+    }
+
+    pair.add_rival(1.0 / link.odds, singles[link.first] + singles[link.second])
+    entries.push(pair)
+  }
+
+  for row, source in radio {
+    if entries.any(entry => entry.rows.has(row)) { continue }
+    entries.push(Entry { rows: [row], point: source.point, candidates: singles[row] })
+  }
+
+  for link in links {
+    a = entries.find_where(entry => entry.rows.has(link.first)) else panic("no entry")
+    b = entries.find_where(entry => entry.rows.has(link.second)) else panic("no entry")
+    if a == b { continue }
+    odds = link.odds / (entries[a].odds * entries[b].odds)
+    entries[a].add_rival(odds, link.candidates)
+    entries[b].add_rival(odds, link.candidates)
+  }
+
+  entries.sorted_by(entry => entry.rows[0])
+}
+
+fn rounded_down(probability: F64) -> Fraction {
+  Fraction.units((probability * 10_000.0).floor().to_int(0, 10_000) else panic("not a probability"))
+}
+
+fn Entry.probability(self, weight: F64, hosts: Hosts) -> Fraction {
+  rounded_down(1.0 / (1.0 + @against) / hosts.total(@candidates) * weight)
+}
+
+fn Model.status(self, entry: Entry, hosts: Hosts) -> Text {
+  if entry.candidates.any(
+    one => entry.probability(hosts.weight(one), hosts) >= @settings.confidence
+  ) {
+    return "matched"
+  }
+
+  if entry.probability(hosts.absent(), hosts) >= @settings.confidence {
+    "unmatched"
+  } else {
+    "ambiguous"
+  }
+}
+
+fn Model.shifted(self, radio: [Row], heading: Heading) -> List<Row> {
+  radio.map(row => {
+    clearance = sky.arcseconds_of(100.0 * (row.variance() + @frame_variance()))
+    Row { ..row, point: row.point.moved(heading, max(@settings.shift, clearance)) }
+  })
+}
+
+fn list_cell(items: [Text]) -> Text {
+  var text = ""
+  if not items.is_empty() { csv.add_exact_row(edit text, items, ';', :lf) }
+  _ = text.pop()
+  text
+}
+
+fn Model.cells(self, radio: [Row], entry: Entry, hosts: Hosts) -> List<Text> {
+  status = @status(entry, hosts)
+  var cells: List<Text> = [if entry.rows.size == 1 { "single" } else { "pair" }]
+  cells.append(entry.rows.map(row => radio[row].id))
+  cells.grow_to(3, "")
+  cells.append([entry.point.ra.round_to(7).to_fixed(7), entry.point.dec.round_to(7).to_fixed(7)])
+  cells.push(status)
+
+  var ranked = entry.candidates.sorted_by(candidate => -hosts.weight(candidate))
+  if status != "unmatched" and not ranked.is_empty() {
+    best = ranked.remove(0)
+    cells.append([@optical[best.galaxy].id, sky.arcseconds_of(best.squared_chord).to_fixed(3)])
+    cells.push("{entry.probability(hosts.weight(best), hosts)}")
+  }
+
+  cells.grow_to(9, "")
+  cells.push(list_cell(ranked.map(candidate => @optical[candidate.galaxy].id)))
+  cells.push(list_cell(ranked.map(one => "{entry.probability(hosts.weight(one), hosts)}")))
+  other_pairing = rounded_down(1.0 - 1.0 / (1.0 + entry.against))
+  cells.append(["{entry.probability(hosts.absent(), hosts)}", "{other_pairing}"])
+  if other_pairing > 0 and entry.best_rival.max_by(one => hosts.weight(one)) is some(rival) {
+    cells.push(@optical[rival.galaxy].id)
+  }
+
+  cells.grow_to(14, "")
+  cells
+}
+
+// Returns what the program should print for two sound catalogs.
+pub fn output(radio_text: Str, optical_text: Str, settings: Settings) -> Text {
+  radio = rows_of(radio_text, "flux")
+  optical = rows_of(optical_text, "mag")
+  model = Model { optical, settings }
+  singles = model.singles(radio)
+  hosts = learn(optical, singles)
+  entries = model.entries(radio, singles, hosts)
+
+  var false_count = 0
+  for heading in Heading.all {
+    moved = model.shifted(radio, heading)
+    found = model.entries(moved, model.singles(moved), hosts)
+    false_count += found.count(entry => model.status(entry, hosts) == "matched")
+  }
+
+  var text = "# radio_sources: {radio.size}\n# galaxies: {optical.size}\n"
+  text.add("# pairs: {radio.size - entries.size}\n")
+  for status in ["matched", "ambiguous", "unmatched"] {
+    text.add("# {status}: {entries.count(entry => model.status(entry, hosts) == status)}\n")
+  }
+
+  matched = entries.count(entry => model.status(entry, hosts) == "matched")
+  mean = F64(false_count) / 4.0
+  rate: Text = if matched == 0 { "undefined" } else { (mean / F64(matched)).to_fixed(6) }
+  text.add("# host_fraction: {hosts.fraction.to_fixed(4)}\n")
+  text.add("# matched_after_shift: {mean.to_fixed(2)}\n# false_match_rate: {rate}\n")
+  text.add("kind,radio,partner,ra,dec,status,galaxy,separation,probability,alternatives,")
+  text.add("alternative_probabilities,no_galaxy,other_pairing,other_pairing_galaxy\n")
+  for entry in entries {
+    csv.add_exact_row(edit text, model.cells(radio, entry, hosts), ',', :lf)
+  }
+
+  text
+}
