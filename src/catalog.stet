@@ -3,15 +3,16 @@ import csv
 import parallel
 import xxh
 import csv/split
+import ./cells { Cells, margin }
 import ./sky { Arcseconds, Declination, Point, RightAscension }
 
 // Catalogs often write 99 for an unmeasured magnitude, which then counts as very faint.
 pub type Magnitude = F64 where -30.0 <= it <= 100.0
 pub type Flux = F64 where it > 0.0
 
-pub table Kind | brightness_column: Str | brightness_range: Str {
-  radio        | "flux"                 | "above 0"
-  optical      | "mag"                  | "from -30 to 100"
+pub table Kind | brightness_column: Str | brightness_range: Str | lowest: F64 | highest: F64 {
+  radio        | "flux"                 | "above 0"             | 5e-324      | F64.max_value()
+  optical      | "mag"                  | "from -30 to 100"     | -30.0       | 100.0
 }
 
 // The brightness is a Flux in a radio catalog, and a Magnitude in an optical one.
@@ -112,20 +113,20 @@ fn text_of(bytes: [u8], first_line: Int) -> Str {
 
 fn number(cell: Str, convert: fn(F64) -> F64?) -> F64? { convert(try cell.trim().to_float()) }
 
-fn Layout.add_row(self, edit catalog: Catalog, cells: [Text], line: Int) {
-  if cells.size != @width {
-    fail invalid_at(line, "expected {@width} cells, but found {cells.size}")
+fn Layout.add_row(self, edit catalog: Catalog, row: [Text], line: Int) {
+  if row.size != @width {
+    fail invalid_at(line, "expected {@width} cells, but found {row.size}")
   }
 
-  id = cells[@id].trim()
+  id = row[@id].trim()
   if id.is_empty() { fail invalid_at(line, "the id is empty") }
-  ra = number(cells[@ra], n => RightAscension.of(n))
+  ra = number(row[@ra], n => RightAscension.of(n))
     else fail invalid_at(line, "ra must be a number of degrees from 0 to 360")
-  dec = number(cells[@dec], n => Declination.of(n))
+  dec = number(row[@dec], n => Declination.of(n))
     else fail invalid_at(line, "dec must be a number of degrees from -90 to 90")
-  error = number(cells[@error], n => Arcseconds.of(n))
+  error = number(row[@error], n => Arcseconds.of(n))
     else fail invalid_at(line, "error must be a number of arcseconds from 0 to 648000")
-  brightness = number(cells[@brightness], n => if @kind is :radio {
+  brightness = number(row[@brightness], n => if @kind is :radio {
     Flux.of(n)
   } else {
     Magnitude.of(n)
@@ -140,7 +141,36 @@ fn Layout.add_row(self, edit catalog: Catalog, cells: [Text], line: Int) {
 // A run of whole rows, which one core reads.
 type Piece { bytes: [u8], first_line: Int }
 
+// Returns none if the text isn't simple, or is damaged.
+fn Layout.read_simple(self, text: [u8]) -> Catalog? {
+  buffer = concat([[u8(0); margin], text, [u8(0); margin]])
+  var cells = Cells()
+  if not cells.find(buffer, @width) { return none }
+  var ras = List.filled(cells.rows, 0.0), decs = List.filled(cells.rows, 0.0)
+  var errors = List.filled(cells.rows, 0.0), brightnesses = List.filled(cells.rows, 0.0)
+  is_sound = cells.numbers(buffer, @ra, 0.0, 360.0, edit ras)
+    and cells.numbers(buffer, @dec, -90.0, 90.0, edit decs)
+    and cells.numbers(buffer, @error, 0.0, 648_000.0, edit errors)
+    and cells.numbers(buffer, @brightness, @kind.lowest, @kind.highest, edit brightnesses)
+  if not is_sound { return none }
+
+  var catalog = Catalog {}
+  for row in 0..cells.rows {
+    id = try cells.trimmed(buffer, row, @id).utf8()
+    if id.is_empty() { return none }
+    catalog.push(id, Source {
+      ra: ras[row],
+      dec: decs[row],
+      error: errors[row],
+      brightness: brightnesses[row],
+    })
+  }
+
+  catalog
+}
+
 fn Layout.read(self, piece: Piece) -> Catalog {
+  if @read_simple(piece.bytes) is some(catalog) { return catalog }
   var catalog = Catalog {}, reader = csv.reader(text_of(piece.bytes, piece.first_line), ',')
   lines_before = piece.first_line - 1
   loop {
