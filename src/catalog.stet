@@ -1,9 +1,9 @@
 // Reads a catalog from CSV, a batch at a time and on all cores, keeping only the columns it needs.
 import csv
 import parallel
-import xxh
 import csv/split
 import ./cells { Cells, margin }
+import ./ids { Ids, Names }
 import ./sky { Arcseconds, Declination, Point, RightAscension }
 
 // Catalogs often write 99 for an unmeasured magnitude, which then counts as very faint.
@@ -23,46 +23,12 @@ pub fn Source.point(self) -> Point { Point(@ra, @dec) }
 // The square of the position error along each axis, in radians.
 pub fn Source.variance(self) -> F64 { sky.radians(@error).powi(2) }
 
-// The ids share one text, which saves an allocation for each of millions of rows.
-pub type Catalog {
-  pub readonly sources: List<Source> = [],
-  ids: Text = "",
-  id_ends: List<Size> = [],
-}
+pub type Catalog { pub readonly sources: List<Source>, ids: Ids }
 
-pub fn Catalog.id(self, row: Size) -> Str {
-  @ids[(if row == 0 { 0 } else { @id_ends[row - 1] })..@id_ends[row]]
-}
+pub fn Catalog.id(self, row: Size) -> Text { @ids.text(@ids.address(row)) }
 
-fn Catalog.push(edit self, id: Str, source: Source) {
-  @sources.push(source)
-  @ids.add(id)
-  @id_ends.push(@ids.size)
-}
-
-fn Catalog.extend(edit self, other: Catalog) {
-  for end in other.id_ends { @id_ends.push(@ids.size + end) }
-  @ids.add(other.ids)
-  @sources.extend(other.sources)
-}
-
-// Sorting by hash brings equal ids together, in far less time and memory than a Set of them takes.
-fn Catalog.repeated_id(self) -> Str? {
-  var hashed = parallel.filled_by(@sources.size, row => (Int.wrap(xxh.xxh64(@id(row))), row))
-  parallel.sort_by_int(edit hashed, ((hash, _)) => hash)
-  var suspects = Set<Size>()
-  for at in 1..hashed.size {
-    if hashed[at].0 == hashed[at - 1].0 { suspects.extend([hashed[at - 1].1, hashed[at].1]) }
-  }
-
-  var seen = Set<Text>()
-  for row in suspects.keys().sorted() {
-    if seen.has(@id(row)) { return @id(row) }
-    seen.add(@id(row))
-  }
-
-  none
-}
+// The rows of one piece.
+data Rows { sources: List<Source>, names: Names }
 
 pub data Invalid { message: Text }
 
@@ -113,7 +79,7 @@ fn text_of(bytes: [u8], first_line: Int) -> Str {
 
 fn number(cell: Str, convert: fn(F64) -> F64?) -> F64? { convert(try cell.trim().to_float()) }
 
-fn Layout.add_row(self, edit catalog: Catalog, row: [Text], line: Int) {
+fn Layout.source(self, row: [Text], line: Int) -> Source {
   if row.size != @width {
     fail invalid_at(line, "expected {@width} cells, but found {row.size}")
   }
@@ -135,14 +101,14 @@ fn Layout.add_row(self, edit catalog: Catalog, row: [Text], line: Int) {
       line,
       "{@kind.brightness_column} must be a number {@kind.brightness_range}",
     )
-  catalog.push(id, Source { ra, dec, error, brightness })
+  Source { ra, dec, error, brightness }
 }
 
 // A run of whole rows, which one core reads.
 type Piece { bytes: [u8], first_line: Int }
 
 // Returns none if the text isn't simple, or is damaged.
-fn Layout.read_simple(self, text: [u8]) -> Catalog? {
+fn Layout.read_simple(self, text: [u8]) -> Rows? {
   buffer = concat([[u8(0); margin], text, [u8(0); margin]])
   var cells = Cells()
   if not cells.find(buffer, @width) { return none }
@@ -154,31 +120,27 @@ fn Layout.read_simple(self, text: [u8]) -> Catalog? {
     and cells.numbers(buffer, @brightness, @kind.lowest, @kind.highest, edit brightnesses)
   if not is_sound { return none }
 
-  var catalog = Catalog {}
-  for row in 0..cells.rows {
-    id = try cells.trimmed(buffer, row, @id).utf8()
-    if id.is_empty() { return none }
-    catalog.push(id, Source {
-      ra: ras[row],
-      dec: decs[row],
-      error: errors[row],
-      brightness: brightnesses[row],
-    })
-  }
+  sources = List.filled_by(cells.rows, row => {
+    Source { ra: ras[row], dec: decs[row], error: errors[row], brightness: brightnesses[row] }
+  })
 
-  catalog
+  Rows { sources, names: try Names(cells, buffer, @id) }
 }
 
-fn Layout.read(self, piece: Piece) -> Catalog {
-  if @read_simple(piece.bytes) is some(catalog) { return catalog }
-  var catalog = Catalog {}, reader = csv.reader(text_of(piece.bytes, piece.first_line), ',')
+fn Layout.read(self, piece: Piece) -> Rows {
+  if @read_simple(piece.bytes) is some(rows) { return rows }
+  var reader = csv.reader(text_of(piece.bytes, piece.first_line), ',')
+  var sources = List<Source>(), ids = List<Text>()
   lines_before = piece.first_line - 1
   loop {
     has_row = reader.next() catch e { fail invalid_at(lines_before + e.line, "{e.kind.message()}") }
 
-    if not has_row { return catalog }
-    @add_row(edit catalog, reader.row, lines_before + reader.line)
+    if not has_row { break }
+    sources.push(@source(reader.row, lines_before + reader.line))
+    ids.push(reader.row[@id])
   }
+
+  Rows { sources, names: Names.of(ids) else panic("empty ids were refused") }
 }
 
 const pieces_per_batch = 64
@@ -187,7 +149,8 @@ const pieces_per_batch = 64
 pub type Parser {
   layout: Layout,
   piece_bytes: Size,
-  catalog: Catalog = Catalog {},
+  sources: List<Source> = [],
+  names: List<Names> = [],
   pending: List<u8> = [],
   left_over: Size = 0,  // This many of the pending bytes were too few for a row in the last batch.
   next_line: Int = 2,
@@ -209,11 +172,12 @@ pub fn Parser.add(edit self, chunk: [u8]) {
 
 pub fn Parser.finish(take self) -> Catalog {
   @read_batch(split.split_offsets(@pending, @piece_bytes) + [@pending.size])
-  if @catalog.repeated_id() is some(id) {
+  ids = Ids(take @names)
+  if ids.repeated() is some(id) {
     fail Invalid { message: "more than one row has the id {id}" }
   }
 
-  @catalog
+  Catalog { sources: take @sources, ids }
 }
 
 fn Parser.read_batch(edit self, piece_ends: [Size]) {
@@ -225,7 +189,11 @@ fn Parser.read_batch(edit self, piece_ends: [Size]) {
     start = end
   }
 
-  for rows in parallel.map(pieces, piece => @layout.read(piece)) { @catalog.extend(rows) }
+  for rows in take parallel.map(pieces, piece => @layout.read(piece)) {
+    @sources.extend(rows.sources)
+    @names.push(rows.names)
+  }
+
   @pending.remove_range(0, start)
   @left_over = @pending.size
 }

@@ -7,6 +7,9 @@ import cpu/simd512
 // ends.
 pub const margin = 64
 
+// Positions are kept in 32 bits, so a longer text isn't simple.
+pub const most_bytes = 1 << 31
+
 // A column is worked through this many rows at a time, which keeps their words in the first cache.
 pub const batch = 256
 
@@ -15,13 +18,26 @@ pub type Cells { ends: List<u32> = [], width: Size = 1, pub readonly rows: Size 
 
 pub fn Cells.new() -> Cells { Cells {} }
 
+// Makes one column of the given cells, and a buffer for it.
+pub fn Cells.of_column(column: [Text]) -> (Cells, List<u8>) {
+  var buffer = List.filled(margin, u8(0)), ends: List<u32> = [margin - 1]
+  for cell in column {
+    buffer.extend(cell)
+    ends.push(u32(buffer.size))
+    buffer.push('\n')
+  }
+
+  buffer.grow_by(margin, 0)
+  (Cells { ends, rows: column.size }, buffer)
+}
+
 // Finds the cells of the text between a buffer's margins. Returns false if it isn't simple.
 pub simd fn Cells.find(edit self, buffer: [u8], width: Size) -> Bool {
   require buffer.size >= 2 * margin, width > 1
 
   simd512.enable()
   end = buffer.size - margin
-  if end > 1 << 31 or buffer[end - 1] != '\n' { return false }
+  if end > most_bytes or buffer[end - 1] != '\n' { return false }
   var count: Size = 1, line_count = 0, unusual: u64 = 0
   @ends.grow_to(1, margin - 1)
   for at in margin..end by 64 {
@@ -48,7 +64,7 @@ pub simd fn Cells.find(edit self, buffer: [u8], width: Size) -> Bool {
 // Writes the position of each set bit, and returns their number. It writes some more after them,
 // since a loop that stopped just there would be mispredicted.
 inline fn list_bits(mask: u64, first: u32, edit out: [u32]) -> Size {
-  require out.size == 80, first <= 1 << 31
+  require out.size == 80, first <= most_bytes
 
   var left = mask
   for round in 0..7 {
