@@ -1,9 +1,7 @@
-// Reads a catalog from CSV, a batch at a time and on all cores, keeping only the columns it needs.
+// Reads the pieces of a catalog from CSV, keeping only the columns it needs.
 import csv
-import parallel
-import csv/split
 import ./cells { Cells, margin }
-import ./ids { Ids, Names }
+import ./ids { Names }
 import ./sky { Arcseconds, Declination, Point, RightAscension }
 
 // Catalogs often write 99 for an unmeasured magnitude, which then counts as very faint.
@@ -23,19 +21,45 @@ pub fn Source.point(self) -> Point { Point(@ra, @dec) }
 // The square of the position error along each axis, in radians.
 pub fn Source.variance(self) -> F64 { sky.radians(@error).powi(2) }
 
-pub type Catalog { pub readonly sources: List<Source>, ids: Ids }
+// The numbers of one piece's rows.
+pub data Rows {
+  ras: List<F64> = [],
+  decs: List<F64> = [],
+  errors: List<F64> = [],
+  brightnesses: List<F64> = [],
+}
 
-pub fn Catalog.id(self, row: Size) -> Text { @ids.text(@ids.address(row)) }
+pub fn Rows.size(self) -> Size { @ras.size }
 
-// The rows of one piece.
-data Rows { sources: List<Source>, names: Names }
+pub fn Rows.source(self, row: Int) -> Source {
+  Source { ra: @ras[row], dec: @decs[row], error: @errors[row], brightness: @brightnesses[row] }
+}
+
+pub fn Rows.push(edit self, source: Source) {
+  @ras.push(source.ra)
+  @decs.push(source.dec)
+  @errors.push(source.error)
+  @brightnesses.push(source.brightness)
+}
+
+fn Rows.resize(edit self, size: Size) {
+  resize(edit @ras, size)
+  resize(edit @decs, size)
+  resize(edit @errors, size)
+  resize(edit @brightnesses, size)
+}
+
+fn resize(edit column: List<F64>, size: Size) {
+  column.truncate(size)
+  column.grow_to(size, 0.0)
+}
 
 pub data Invalid { message: Text }
 
 fn invalid_at(line: Int, reason: Str) -> Invalid { Invalid { message: "line {line}: {reason}" } }
 
 // Which cell of a row holds each value.
-type Layout {
+pub type Layout {
   kind: Kind,
   width: Size,
   id: Size,
@@ -45,7 +69,7 @@ type Layout {
   brightness: Size,
 }
 
-fn Layout.new(kind: Kind, header: [u8]) -> Layout {
+pub fn Layout.new(kind: Kind, header: [u8]) -> Layout {
   text = text_of(header, 1).trim_end()
   rows = csv.rows(text, ',') catch e { fail invalid_at(1, "{e.kind.message()}") }
   names = rows.first() else fail invalid_at(1, "expected the names of the columns")
@@ -104,96 +128,42 @@ fn Layout.source(self, row: [Text], line: Int) -> Source {
   Source { ra, dec, error, brightness }
 }
 
-// A run of whole rows, which one core reads.
-type Piece { bytes: [u8], first_line: Int }
+// Reads one piece after another into the same memory.
+pub type PieceReader { layout: Layout, cells: Cells, pub readonly rows: Rows }
 
-// Returns none if the text isn't simple, or is damaged.
-fn Layout.read_simple(self, text: [u8]) -> Rows? {
-  buffer = concat([[u8(0); margin], text, [u8(0); margin]])
-  var cells = Cells()
-  if not cells.find(buffer, @width) { return none }
-  var ras = List.filled(cells.rows, 0.0), decs = List.filled(cells.rows, 0.0)
-  var errors = List.filled(cells.rows, 0.0), brightnesses = List.filled(cells.rows, 0.0)
-  is_sound = cells.numbers(buffer, @ra, 0.0, 360.0, edit ras)
-    and cells.numbers(buffer, @dec, -90.0, 90.0, edit decs)
-    and cells.numbers(buffer, @error, 0.0, 648_000.0, edit errors)
-    and cells.numbers(buffer, @brightness, @kind.lowest, @kind.highest, edit brightnesses)
-  if not is_sound { return none }
-
-  sources = List.filled_by(cells.rows, row => {
-    Source { ra: ras[row], dec: decs[row], error: errors[row], brightness: brightnesses[row] }
-  })
-
-  Rows { sources, names: try Names(cells, buffer, @id) }
+pub fn PieceReader.new(layout: Layout) -> PieceReader {
+  PieceReader { layout, cells: Cells(), rows: Rows {} }
 }
 
-fn Layout.read(self, piece: Piece) -> Rows {
-  if @read_simple(piece.bytes) is some(rows) { return rows }
-  var reader = csv.reader(text_of(piece.bytes, piece.first_line), ',')
-  var sources = List<Source>(), ids = List<Text>()
-  lines_before = piece.first_line - 1
+// Reads the whole rows that are between a buffer's margins, and returns their ids.
+pub fn PieceReader.read(edit self, buffer: [u8], first_line: Int) -> Names {
+  require buffer.size >= 2 * margin
+
+  @read_simple(buffer) else @read_any(buffer[margin..buffer.size - margin], first_line)
+}
+
+// Returns none if the text isn't simple, or is damaged.
+fn PieceReader.read_simple(edit self, buffer: [u8]) -> Names? {
+  layout = @layout
+  if not @cells.find(buffer, layout.width) { return none }
+  @rows.resize(@cells.rows)
+  (lowest, highest) = (layout.kind.lowest, layout.kind.highest)
+  is_sound = @cells.numbers(buffer, layout.ra, 0.0, 360.0, edit @rows.ras)
+    and @cells.numbers(buffer, layout.dec, -90.0, 90.0, edit @rows.decs)
+    and @cells.numbers(buffer, layout.error, 0.0, 648_000.0, edit @rows.errors)
+    and @cells.numbers(buffer, layout.brightness, lowest, highest, edit @rows.brightnesses)
+  if is_sound { Names(@cells, buffer, layout.id) } else { none }
+}
+
+fn PieceReader.read_any(edit self, text: [u8], first_line: Int) -> Names {
+  @rows.resize(0)
+  var reader = csv.reader(text_of(text, first_line), ','), ids = List<Text>()
+  lines_before = first_line - 1
   loop {
     has_row = reader.next() catch e { fail invalid_at(lines_before + e.line, "{e.kind.message()}") }
 
-    if not has_row { break }
-    sources.push(@source(reader.row, lines_before + reader.line))
-    ids.push(reader.row[@id])
+    if not has_row { return Names.of(ids) else panic("empty ids were refused") }
+    @rows.push(@layout.source(reader.row, lines_before + reader.line))
+    ids.push(reader.row[@layout.id])
   }
-
-  Rows { sources, names: Names.of(ids) else panic("empty ids were refused") }
-}
-
-const pieces_per_batch = 64
-
-// Takes what follows the header line, in chunks that may end anywhere.
-pub type Parser {
-  layout: Layout,
-  piece_bytes: Size,
-  sources: List<Source> = [],
-  names: List<Names> = [],
-  pending: List<u8> = [],
-  left_over: Size = 0,  // This many of the pending bytes were too few for a row in the last batch.
-  next_line: Int = 2,
-}
-
-pub fn Parser.new(kind: Kind, header: [u8], piece_bytes: Size = 1 << 18) -> Parser {
-  Parser { layout: Layout(kind, header), piece_bytes }
-}
-
-pub fn Parser.add(edit self, chunk: [u8]) {
-  @pending.extend(chunk)
-
-  // Waiting for twice what was left over keeps a quote that never closes from costing quadratic
-  // time.
-  if @pending.size >= max(@piece_bytes * pieces_per_batch, 2 * @left_over) {
-    @read_batch(split.split_offsets(@pending, @piece_bytes))
-  }
-}
-
-pub fn Parser.finish(take self) -> Catalog {
-  @read_batch(split.split_offsets(@pending, @piece_bytes) + [@pending.size])
-  ids = Ids(take @names)
-  if ids.repeated() is some(id) {
-    fail Invalid { message: "more than one row has the id {id}" }
-  }
-
-  Catalog { sources: take @sources, ids }
-}
-
-fn Parser.read_batch(edit self, piece_ends: [Size]) {
-  var pieces = List<Piece>(), start: Size = 0
-  for end in piece_ends {
-    bytes = @pending[start..end]
-    pieces.push(Piece { bytes, first_line: @next_line })
-    @next_line += bytes.count(byte => byte == '\n')
-    start = end
-  }
-
-  for rows in take parallel.map(pieces, piece => @layout.read(piece)) {
-    @sources.extend(rows.sources)
-    @names.push(rows.names)
-  }
-
-  @pending.remove_range(0, start)
-  @left_over = @pending.size
 }

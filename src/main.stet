@@ -3,9 +3,11 @@
 // Exits with 1 for a damaged catalog, 2 for a wrong option or a file that can't be read, and 3 if
 // output was lost.
 import cli
+import cores
 import io
 import system
-import ./catalog { Catalog, Invalid, Kind, Parser }
+import ./catalog { Invalid, Kind }
+import ./loading { Catalog, Loaded, SourceLists, Store }
 import ./matching
 import ./report
 import ./settings { Settings }
@@ -21,13 +23,8 @@ Options is cli.Cli { radio as "RADIO", optical as "OPTICAL" }
 
 type Failure { exit_code: u8, message: Text }
 
-fn read_catalog(file: cli.File, kind: Kind) -> Catalog {
-  {
-    var input = io.reader(file.path())
-    var parser = Parser(kind, input.read_line() else [])
-    for chunk in take input { parser.add(chunk) }
-    parser.finish()
-  } catch e {
+fn read_catalog<S: Store + Copy + Owned>(file: cli.File, kind: Kind, empty: S) -> Loaded<S> {
+  loading.load(file.path(), kind, empty) catch e {
     fail match e {
       Invalid(invalid) => Failure { exit_code: 1, message: "{file.text()}: {invalid.message}" }
       io.Error(error) => Failure { exit_code: 2, message: "{error}" }
@@ -36,8 +33,8 @@ fn read_catalog(file: cli.File, kind: Kind) -> Catalog {
 }
 
 fn run(options: Options) {
-  radio = read_catalog(options.radio, :radio)
-  optical = read_catalog(options.optical, :optical)
+  radio = Catalog(read_catalog(options.radio, :radio, SourceLists()))
+  optical = Catalog(read_catalog(options.optical, :optical, SourceLists()))
   matches = matching.run(radio.sources, optical.sources, options.settings)
   pieces = report.pieces(matches, radio, optical, options.settings.confidence)
   io.with_stdout(add => {
@@ -48,6 +45,7 @@ fn run(options: Options) {
 }
 
 fn main() -> u8 {
+  cores.use_huge_pages()
   options = cli.read<Options>("skymatch") catch e { return cli.report(e) }
   run(options) catch failure {
     return io.report(failure.exit_code, "skymatch: {system.unquoted_line(failure.message)}")

@@ -1,7 +1,7 @@
 // Writes the matches as CSV, after a summary in comment lines.
 import csv
 import parallel
-import ./catalog { Catalog }
+import ./loading { Catalog }
 import ./matching { Entry, Matches }
 import ./verdict { Confidence, Status }
 import ./sky

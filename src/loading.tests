@@ -1,17 +1,27 @@
+import system { FakeDisk }
+
+with Fs, Disk, FileInfo, FileControl = FakeDisk.new()
+
 const header = "id,ra,dec,error,flux"
 
-fn parse(kind: Kind, text: [u8], piece_bytes: Size = 1000, chunk_bytes: Size = 1000) -> Catalog {
+fn parse(
+  kind: Kind,
+  text: [u8],
+  piece_size: PieceBytes = 1000,
+  chunk_bytes: Size = 1000,
+) -> Catalog {
   (first, rest) = text.cut('\n')
-  var parser = Parser(kind, first, piece_bytes)
+  worker = Worker { reader: PieceReader(Layout(kind, first)), store: SourceLists() }
+  var stream = Stream { workers: List.filled(3, worker), piece_size }
   if rest is some(rows) {
-    for chunk in rows.chunks(chunk_bytes) { parser.add(chunk) }
+    for chunk in rows.chunks(chunk_bytes) { stream.add(chunk) }
   }
 
-  parser.finish()
+  Catalog(stream.finish())
 }
 
-fn refusal(kind: Kind, text: [u8], piece_bytes: Size = 1000) -> Text {
-  _ = parse(kind, text, piece_bytes, 7) catch e { return e.message }
+fn refusal(kind: Kind, text: [u8], piece_size: PieceBytes = 1000) -> Text {
+  _ = parse(kind, text, piece_size, 7) catch e { return e.message }
   "accepted"
 }
 
@@ -64,17 +74,67 @@ type Small = Int where 1 <= it <= 40
 
 test "rows and line numbers don't depend on where chunks and pieces end" (
   rows: Small,
-  piece_bytes: Small,
+  piece_size: Small,
   chunk_bytes: Small,
 ) {
   var text = "{header}\n"
   for row in 0..rows { text.add("\"two\nlines {row}\",{row},0,1,1\n") }
-  found = parse(:radio, text, piece_bytes, chunk_bytes)
+  found = parse(:radio, text, piece_size, chunk_bytes)
   expect found.sources.size == rows
   for row in 0..rows {
     expect found.id(row) == "two\nlines {row}" and found.sources[row].ra == F64(row)
   }
 
-  expect refusal(:radio, "{text}x\n{text}", piece_bytes)
+  expect refusal(:radio, "{text}x\n{text}", piece_size)
     == "line {2 * rows + 2}: expected 5 cells, but found 1"
+}
+
+test "the fast reader refuses what the library's does" {
+  row = each(
+    "b,360.1,0.0,1.0,1.0",
+    "b,-1.0,0.0,1.0,1.0",
+    "b,1.0,90.1,1.0,1.0",
+    "b,1.0,0.0,-1.0,1.0",
+    "b,1.0,0.0,1.0,0.0",
+    ",1.0,0.0,1.0,1.0",
+    "b\r,1.0,0.0,1.0,1.0",
+  )
+  expect refusal(:radio, "{header}\na,1.0,0.0,1.0,1.0\n{row}\n").starts_with("line 3: ")
+  expect refusal(:optical, "id,ra,dec,error,mag\na,1,1,1,{each("-30.1", "100.1")}\n")
+    .starts_with("line 2: ")
+}
+
+fn outcome(read_it: fn() -> Catalog fails Invalid | io.Error) -> Text {
+  found = read_it() catch e {
+    return match e {
+      Invalid(invalid) => invalid.message
+      io.Error(error) => "{error}"
+    }
+  }
+
+  "{found.sources} {List.filled_by(found.sources.size, row => found.id(row))}"
+}
+
+test "cores that read a file in several places at once get what a stream does" (
+  rows: Small,
+  piece_size: Small,
+  odd_row: Small,
+) {
+  odd = each(
+    "",
+    "\n",
+    "\"x\ny,1,1,1,1\nz\",1,1,1,1\n",
+    "bad\n",
+    "0,1,1,1,1\n",
+    "{"x".repeat(5000)},1,1,1,1\n",
+  )
+  var text = "{header}"
+  for row in 0..rows {
+    text.add("\n{if row == odd_row { odd } else { "" }}{row},{row}.5,0.0,1.0,1.0")
+  }
+
+  text.add(each("", "\n"))
+  Fs.files["radio.csv"] = copy text.bytes
+  expect outcome(() => Catalog(load("radio.csv", :radio, SourceLists(), piece_size)))
+    == outcome(() => parse(:radio, text))
 }
