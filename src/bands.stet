@@ -1,163 +1,319 @@
-// Finds the points of a catalog that lie within a given distance of a center.
+// Finds the points of a catalog that lie in a circle.
 //
-// The sky is divided into bands of declination, and each band's points are sorted by right
-// ascension. A search works out which stretch of which bands its circle can touch, and compares the
-// unit vectors there with the center's, a block at a time. Only that comparison decides what's
-// found, so a stretch may be too long, but never too short.
+// The sky is divided into bands of declination, and each band's points are sorted into cells of
+// right ascension. A search works out which stretch of which bands its circle can touch, and
+// compares the directions there with the center's, 16 at a time. Only that comparison decides
+// what's found, so a stretch may be too long, but never too short.
 import masks
-import parallel
-import ./catalog { Source }
-import ./sky { Point }
+import cpu/simd512
+import ./circles { Circle, Spot, top }
 
 const lanes = 16
 
-// This gives bands that are an arcminute tall, so most searches for candidates touch only one.
-const most_bands = 10_800
+// Points are kept in pages of this many, so that a band grows and is sorted without being moved.
+const page_points = 512
 
-// A circle is widened by this much, both as a fraction and in radians, to choose its stretches.
-// That's far more than rounding can take from it.
-const margin = 1e-7
+const cell_points = 8
 
-// Right ascension is sorted as a whole number of steps.
-const steps_per_turn = 1 << 32
+// A point has 32 bits for its address, which counts from the start of its segment.
+const segment_size = 1 << 31
 
-pub type BandCount = Int where 1 <= it <= most_bands
+// A band is 2^height steps tall. That many bits of a word say where in its band a point is, and the
+// rest are a tag, which the caller chooses.
+pub type Height = Int where 16 <= it <= 31
 
-// The unit vectors of consecutive points, laid out for SIMD.
-type Block { xs: [F64; lanes], ys: [F64; lanes], zs: [F64; lanes] }
+// The address says which point it is, such as by its row.
+pub data Entry { spot: Spot, tag: u32, address: Size }
 
-// A point's slot is its position in the order of the bands.
-pub type Bands {
-  count: BandCount,
-  starts: List<Int>,             // each band's first slot, and then the number of slots
-  steps: List<u32>,              // each slot's right ascension
-  pub readonly rows: List<Int>,  // each slot's row in the catalog
-  blocks: List<Block>,
+// A page has three words for each point: x, y with the tag, and the address. They're together while
+// it's being filled, and are three columns once its band has been sorted.
+type Page = List<u32>
+
+type Filled { band: Int, segment: Int, page: Page }
+
+// Collects the points that one core has.
+pub type Builder {
+  height: Height,
+  segment: Int = 0,
+  open: List<Page>,  // for each band
+  filled: List<Filled> = [],
 }
 
-type Entry { key: Int, row: Int }
+pub fn Builder.new(height: Height) -> Builder {
+  Builder { height, open: List.filled((top >> height) + 1, []) }
+}
 
-// Indexes the given rows. The number of bands affects only the speed.
-pub fn Bands.new(sources: [Source], rows: [Int], band_count: BandCount? = none) -> Bands {
-  count = band_count else rows.size.clamp(1, most_bands)
-  var entries = parallel.map(rows, row => {
-    source = sources[row]
-    key = band_of(source.dec, count) * steps_per_turn + step_of(source.ra) % steps_per_turn
-    Entry { key, row }
+pub inline fn Builder.add(edit self, entry: Entry) {
+  if entry.address / segment_size != @segment { @start_segment(entry.address / segment_size) }
+  band = Int(entry.spot.y >> @height)
+  if @open[band].size == 0 or @open[band].size == 3 * page_points { @turn_page(band) }
+  edit page = @open[band]
+  page.prefetch(page.size + 24)
+  page.extend([
+    entry.spot.x,
+    (entry.spot.y <<% (32 - @height)) | entry.tag,
+    u32(entry.address % segment_size),
+  ])
+}
+
+// A band's first page starts small, since a sparse catalog may never fill it.
+fn Builder.turn_page(edit self, band: Int) {
+  page = @open[band].take()
+  @open[band].reserve_exact(3 * (if page.is_empty() { lanes } else { page_points }))
+  if not page.is_empty() { @filled.push(Filled { band, segment: @segment, page }) }
+}
+
+fn Builder.start_segment(edit self, segment: Int) {
+  for band, edit page in @open {
+    if not page.is_empty() {
+      @filled.push(Filled { band, segment: @segment, page: page.take() })
+    }
+  }
+
+  @segment = segment
+}
+
+// A point's slot is its position in its band. The cells divide the x from `origin` to `extent`
+// steps east of it, which may cross longitude 0.
+type Band {
+  bottom: u32,
+  first_address: Size,
+  origin: u32 = 0,
+  extent: u32 = 0,
+  cell_scale: u64 = 0,     // cells for each 2^32 steps
+  starts: List<u32> = [],  // each cell's first slot, and then the number of slots
+  pages: List<Page> = [],
+}
+
+// Only bands with points are listed, once for each segment.
+pub type Bands {
+  height: Height,
+  bands: List<Band>,
+  firsts: List<Int>,  // for each band's number, how many that are listed lie south of it
+}
+
+pub fn Bands.new(height: Height, take builders: List<Builder>) -> Bands {
+  var filled = List<Filled>()
+  for edit builder in builders {
+    builder.start_segment(0)
+    filled.append(builder.filled.take())
+  }
+
+  if filled.any(one => one.segment > 0) { filled.sort_by_int(one => one.segment) }
+  filled.sort_by_int(one => one.band)
+  var bands = List<Band>(), firsts = List<Int>()
+  for one in take filled {
+    (bottom, first_address) = (u32(one.band << height), one.segment * segment_size)
+    firsts.grow_to(one.band + 1, bands.size)
+    if bands.last() is not some(last)
+        or last.bottom != bottom
+        or last.first_address != first_address {
+      bands.push(Band { bottom, first_address })
+    }
+
+    bands[bands.size - 1].pages.push(take one.page)
+  }
+
+  firsts.grow_to((top >> height) + 2, bands.size)
+  bands.parallel_chunks(bands.size / 64 + 1, (_, edit some_bands) => {
+    var scratch = List<u32>()
+    for edit band in some_bands { band.sort(edit scratch) }
   })
 
-  parallel.sort_by_int(edit entries, entry => entry.key)
+  Bands { height, bands, firsts }
+}
 
-  Bands {
-    count,
-    starts: List.filled_by(count + 1, band => {
-      entries.partition_point(entry => entry.key < band * steps_per_turn)
-    }),
-    steps: parallel.map(entries, entry => u32(entry.key % steps_per_turn)),
-    rows: parallel.map(entries, entry => entry.row),
-    blocks: parallel.filled_by(entries.size.ceil_div(lanes), number => {
-      block_of(sources, entries[number * lanes..].first_items(lanes))
-    }),
+inline fn Band.cell(self, offset: u32) -> Int { Int((u64(offset) *% @cell_scale) >> 32) }
+
+simd fn Band.sort(edit self, edit scratch: List<u32>) {
+  simd512.enable()
+  count = @pages.sum(page => page.size) / 3
+  @measure()
+  cell_count = min(count / cell_points + 1, Int(@extent) + 1)
+  @cell_scale = (u64(cell_count) << 32) / (u64(@extent) + 1)
+
+  var starts = List.filled(cell_count + 1, u32(0))
+  for page in @pages {
+    for at in 0..page.size by 3 { starts[@cell(page[at] -% @origin)] += 1 }
+  }
+
+  var total: u32 = 0
+  for edit start in starts {
+    total += start
+    start = total
+  }
+
+  // Each point goes just before the last that went into its cell.
+  scratch.grow_to(3 * count, 0)
+  for page in @pages {
+    for at in 0..page.size / 3 {
+      point = page[3 * at..3 * at + 3]
+      edit start = starts[@cell(point[0] -% @origin)]
+      start -= 1
+      scratch[3 * Int(start)..3 * Int(start) + 3].copy_from(point)
+    }
+  }
+
+  @starts = starts
+  @refill(scratch[..3 * count])
+}
+
+// Finds the shorter way to span the points: from longitude 0, or from 180.
+inline fn Band.measure(edit self) {
+  var low = u32.max_value()
+  var high: u32 = 0
+  var signed_low = i32.max_value()
+  var signed_high = i32.min_value()
+  for number, page in @pages {
+    if @pages.get(number + 1) is some(next) {
+      for line in 0..next.size by 16 { next.prefetch(line) }
+    }
+
+    for at in 0..page.size / 3 {
+      x = page[3 * at]
+      (low, high) = (min(low, x), max(high, x))
+      (signed_low, signed_high) = (min(signed_low, i32.wrap(x)), max(signed_high, i32.wrap(x)))
+    }
+  }
+
+  signed_extent = u32(Int(signed_high) - Int(signed_low))
+  (@origin, @extent) = if signed_extent < high - low {
+    (u32.wrap(signed_low), signed_extent)
+  } else {
+    (low, high - low)
   }
 }
 
-fn block_of(sources: [Source], entries: [Entry]) -> Block {
-  var block = Block { xs: [0.0; lanes], ys: [0.0; lanes], zs: [0.0; lanes] }
-  for lane, entry in entries {
-    point = sources[entry.row].point()
-    block.xs[lane] = point.x
-    block.ys[lane] = point.y
-    block.zs[lane] = point.z
-  }
-
-  block
-}
-
-// The edge of a circle may be past a pole, which counts as in the pole's band.
-fn band_of(dec: F64, count: BandCount) -> Int {
-  ((dec + 90.0) / 180.0 * F64(count)).to_int_clamped(0, count - 1)
-}
-
-// The edge of a circle may be below 0 or above 360 degrees, and then so is its step.
-fn step_of(ra: F64) -> Int {
-  (ra / 360.0 * F64(steps_per_turn)).floor().to_int() else panic("an angle is finite")
-}
-
-// Returns the first and last step of right ascension that a circle touches. If it crosses longitude
-// 0, the first is the greater. The radius is in degrees.
-fn steps_touched(center: Point, radius: F64) -> (Int, Int) {
-  sine = radius.to_radians().sin() / center.dec.to_radians().cos()
-  has_pole = center.dec.abs() + radius >= 90.0 or sine >= 1.0
-  if has_pole { return (0, steps_per_turn - 1) }
-
-  half_width = sine.asin().to_degrees()
-  (
-    step_of(center.ra - half_width).floor_mod(steps_per_turn),
-    step_of(center.ra + half_width).floor_mod(steps_per_turn),
-  )
-}
-
-// Calls visit with the start and end of each run of slots that the circle may touch.
-inline fn Bands.each_stretch(self, center: Point, squared_chord: F64, visit: fn(Int, Int)) {
-  angle = sky.radians(sky.arcseconds_of(squared_chord))
-  radius = (angle * (1.0 + margin) + margin).to_degrees()
-  (first, last) = steps_touched(center, radius)
-  for band in band_of(center.dec - radius, @count)..=band_of(center.dec + radius, @count) {
-    (start, end) = (@starts[band], @starts[band + 1])
-    steps = @steps[start..end]
-    from = start + steps.partition_point(step => step < first)
-    to = start + steps.partition_point(step => step <= last)
-    if first <= last {
-      visit(from, to)
-    } else {
-      visit(start, to)
-      visit(from, end)
+// Writes the sorted points over the fullest pages. A column is never shorter than a vector.
+inline fn Band.refill(edit self, points: [u32]) {
+  @pages.sort_by_int(page => -page.size)
+  @pages.truncate(points.size.ceil_div(3 * page_points))
+  for number, edit page in @pages {
+    part = points[3 * page_points * number..].first_items(3 * page_points)
+    column = max(part.size / 3, lanes)
+    if page.size != 3 * column { page = List.filled(3 * column, 0) }
+    for word in 0..3 {
+      for at, edit value in page[word * column..word * column + part.size / 3] {
+        value = part[3 * at + word]
+      }
     }
   }
 }
 
-// Calls visit with the first slot of each block of a stretch, and a bit for each of its slots
-// that's both in the stretch and in the circle.
-inline fn Bands.compare(
-  self,
-  from: Int,
-  to: Int,
-  center: Point,
-  squared_chord: F64,
-  visit: fn(Int, u32),
-) {
-  for number in from / lanes..to.ceil_div(lanes) {
-    block = @blocks[number]
-    inside = masks.bitmask_x16(lane => {
-      center.squared_chord_to(block.xs[lane], block.ys[lane], block.zs[lane]) <= squared_chord
-    })
+pub fn Bands.is_empty(self) -> Bool { @bands.is_empty() }
 
-    slot = number * lanes
-    in_stretch = (u32(1) << min(to - slot, lanes)) - (u32(1) << max(from - slot, 0))
-    visit(slot, u32(inside) & in_stretch)
-  }
-}
-
-// Returns the rows whose squared chord from the center is at most the given one, in no set order.
-pub simd fn Bands.rows_within(self, center: Point, squared_chord: F64) -> List<Int> {
-  var found = List<Int>()
-  @each_stretch(center, squared_chord, (from, to) => {
-    @compare(from, to, center, squared_chord, (slot, inside) => {
-      var left = inside
-      while left != 0 {
-        found.push(@rows[slot + left.trailing_zeros()])
-        left &= left - 1
+// Returns every address, with neighbors on the sky near each other.
+pub fn Bands.addresses(self) -> List<Size> {
+  var found = List<Size>()
+  for band in @bands {
+    count = Int(band.starts[band.starts.size - 1])
+    for number, page in band.pages {
+      for address in page[page.size / 3 * 2..].first_items(count - number * page_points) {
+        found.push(band.first_address + address)
       }
-    })
-  })
+    }
+  }
 
   found
 }
 
-pub simd fn Bands.count_within(self, center: Point, squared_chord: F64) -> Int {
+inline fn Bands.between(self, south: Int, north: Int) -> [Band] {
+  @bands[@firsts[max(south, 0) >> @height]..@firsts[(min(north, top) >> @height) + 1]]
+}
+
+// Returns the first slot and the end of those that may be up to `width` steps east of an x. Where
+// that passes the band's origin, those before the third slot may be too.
+inline fn Band.stretches(self, west: u32, width: Int) -> (Int, Int, Int) {
+  first = west -% @origin
+  last = Int(first) + width
+  if last <= @extent {
+    return (@starts[@cell(first)], @starts[@cell(u32(last)) + 1], 0)
+  }
+
+  count = Int(@starts[@starts.size - 1])
+  from = if first <= @extent { Int(@starts[@cell(first)]) } else { count }
+  if last < 1 << 32 { return (from, count, 0) }
+  (from, count, min(Int(@starts[@cell(u32(min(last - (1 << 32), Int(@extent)))) + 1]), from))
+}
+
+// Calls visit with each page of a band's stretches, and where they start and end in it.
+inline fn Band.each_run(self, west: u32, width: Int, visit: fn([u32], Int, Int)) {
+  var (from, to, wrapped) = @stretches(west, width)
+  loop {
+    if from >= to {
+      if wrapped == 0 { return }
+      (from, to, wrapped) = (0, wrapped, 0)
+    }
+
+    (number, at) = (from / page_points, from % page_points)
+    size = min(to - from, page_points - at)
+    visit(@pages[number], at, at + size)
+    from += size
+  }
+}
+
+// Up to 16 points, with a bit for each that's surely in a circle and for each that may be.
+type Block { band: read Band, page: [u32], at: Int, height: Height, sure: u32, possible: u32 }
+
+inline fn Block.word(self, column: Int, lane: Int) -> u32 {
+  @page[@page.size / 3 * column + @at + lane]
+}
+
+inline fn Block.each(self, mask: u32, visit: fn(Entry)) {
+  var left = mask
+  while left != 0 {
+    lane = left.trailing_zeros()
+    word = @word(1, lane)
+    visit(Entry {
+      spot: Spot { x: @word(0, lane), y: @band.bottom + (word >> (32 - @height)) },
+      tag: word & (u32.max_value() >> @height),
+      address: @band.first_address + @word(2, lane),
+    })
+
+    left &= left - 1
+  }
+}
+
+inline fn Bands.compare_by(self, circle: Circle, estimate: fn(u32, u32) -> F32, visit: fn(Block)) {
+  west = circle.center.x -% u32.wrap(circle.half_width)
+  for band in @between(circle.center.y - circle.half_height, circle.center.y + circle.half_height) {
+    band.each_run(west, 2 * circle.half_width, (page, start, end) => {
+      column = page.size / 3
+      for at in start..end by lanes {
+        (xs, words) = (page[at..at + lanes], page[column + at..column + at + lanes])
+        var estimates = [F32(0); lanes]
+        for lane in 0..lanes {
+          estimates[lane] = estimate(xs[lane], band.bottom +% (words[lane] >> (32 - @height)))
+        }
+
+        in_run = (u32(1) << min(end - at, lanes)) - 1
+        sure = masks.bitmask_x16(lane => estimates[lane] <= circle.inner) & in_run
+        possible = masks.bitmask_x16(lane => estimates[lane] <= circle.outer) & in_run
+        visit(Block { band, page, at, height: @height, sure, possible })
+      }
+    })
+  }
+}
+
+inline fn Bands.compare(self, circle: Circle, visit: fn(Block)) {
+  if circle.is_narrow {
+    @compare_by(circle, (x, y) => circle.narrow_estimate(x, y), visit)
+  } else {
+    @compare_by(circle, (x, y) => circle.wide_estimate(x, y), visit)
+  }
+}
+
+// Visits every point in the circle, in no set order, and perhaps some that are just outside it.
+pub inline fn Bands.each_near(self, circle: Circle, visit: fn(Entry)) {
+  @compare(circle, block => block.each(block.possible, visit))
+}
+
+// Counts the points in the circle. It asks about those that are too near the edge to tell.
+pub inline fn Bands.count_within(self, circle: Circle, is_inside: fn(Entry) -> Bool) -> Int {
   var count = 0
-  @each_stretch(center, squared_chord, (from, to) => {
-    @compare(from, to, center, squared_chord, (_, inside) => { count += inside.count_ones() })
+  @compare(circle, block => {
+    count += block.sure.count_ones()
+    block.each(block.possible ^ block.sure, entry => { count += Int(is_inside(entry)) })
   })
 
   count

@@ -19,7 +19,9 @@ pub data Source { ra: RightAscension, dec: Declination, error: Arcseconds, brigh
 pub fn Source.point(self) -> Point { Point(@ra, @dec) }
 
 // The square of the position error along each axis, in radians.
-pub fn Source.variance(self) -> F64 { sky.radians(@error).powi(2) }
+pub fn variance_of(error: F64) -> F64 { sky.radians(error).powi(2) }
+
+pub fn Source.variance(self) -> F64 { variance_of(@error) }
 
 // The numbers of one piece's rows.
 pub data Rows {

@@ -1,6 +1,8 @@
 // Made-up sources for tests.
 import random
-import ./catalog { Source }
+import ./catalog { Rows, Source }
+import ./galaxies { Galaxies, GalaxyStore, class_count, class_of }
+import ./ids { piece_rows }
 import ./sky { Heading, Point }
 
 // The places where a search is likeliest to go wrong, and an ordinary one.
@@ -30,6 +32,24 @@ pub fn scattered(edit rng: random.Rng, around: Point, spread: F64) -> Point {
 
 pub fn source_at(point: Point, error: F64 = 0.0, brightness: F64 = 20.0) -> Source {
   Source { ra: point.ra, dec: point.dec, error, brightness }
+}
+
+// Each galaxy's address is its position in the list.
+pub fn galaxies_of(sources: [Source], field: F64 = 120.0) -> Galaxies {
+  var store = GalaxyStore()
+  for piece, some_sources in sources.chunks(piece_rows).list() {
+    var rows = Rows {}
+    for source in some_sources { rows.push(source) }
+    store.add(piece, rows)
+  }
+
+  Galaxies([store], field)
+}
+
+pub fn class_sizes(magnitudes: [F64]) -> [Int; class_count] {
+  var sizes = [0; class_count]
+  for magnitude in magnitudes { sizes[class_of(magnitude)] += 1 }
+  sizes
 }
 
 // The ways that catalogs write their rows.

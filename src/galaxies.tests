@@ -1,5 +1,6 @@
 import random
-import ./fixtures { Place, offset, scattered, source_at }
+import ./catalog { Source }
+import ./fixtures { Place, galaxies_of, offset, scattered, source_at }
 
 fn target_at(point: Point, error: F64) -> Target {
   Target { point, variance: sky.radians(error).powi(2) }
@@ -34,7 +35,7 @@ test "candidates equal a full comparison, whatever the mix of errors" (
   })
 
   center = scattered(edit rng, place.point(), size)
-  found = Galaxies(sources, 120.0).candidates(target_at(center, size))
+  found = galaxies_of(sources).candidates(target_at(center, size))
   expect found.map(candidate => candidate.galaxy)
     == plain_candidates(sources, center.ra, center.dec, size)
   expect found.all(candidate => candidate.closeness > 0.0 and candidate.closeness.is_finite())
@@ -47,7 +48,7 @@ test "a galaxy's own error can make it a candidate, even from outside the field"
     source_at(offset(center, 0.0, 400.0), error: 100.0),
     source_at(offset(center, 0.0, 510.0), error: 100.0),
   ]
-  [only] = Galaxies(sources, 120.0).candidates(target_at(center, 1.0)) else panic("one candidate")
+  [only] = galaxies_of(sources).candidates(target_at(center, 1.0)) else panic("one candidate")
   expect only.galaxy == 1 and only.closeness.is_finite()
 }
 
@@ -59,12 +60,17 @@ test "closeness falls with distance and with crowding" {
 
   // One galaxy in a circle of 120 arcseconds, against a Gaussian of 1, is 120 * 120 / 2 at its
   // peak.
-  expect Galaxies(sources, 120.0).candidates(target)[0].closeness.is_near(alone, 0.01)
+  expect galaxies_of(sources).candidates(target)[0].closeness.is_near(alone, 0.01)
 
   for step in 1..=9 {
     sources.push(source_at(offset(center, 0.0, 10.0 * F64(step))))
   }
 
   sources.push(source_at(offset(center, 121.0, 0.0)))
-  expect Galaxies(sources, 120.0).candidates(target)[0].closeness.is_near(alone / 10.0, 0.01)
+  expect galaxies_of(sources).candidates(target)[0].closeness.is_near(alone / 10.0, 0.01)
+}
+
+test "the classes cover the ends of the magnitude scale" {
+  expect class_of(-30.0) == 0 and class_of(99.9) == class_count - 2
+  expect class_of(100.0) == class_count - 1
 }

@@ -3,11 +3,7 @@
 // This is the likelihood ratio method of Sutherland and Saunders (1992). Each explanation of a
 // target has a weight, and its probability is its share of their total.
 import parallel
-import ./catalog { Magnitude, Source }
-import ./galaxies { Candidate }
-
-// A class is half a magnitude wide, and the classes cover every Magnitude.
-const class_count = 261
+import ./galaxies { Candidate, class_count }
 
 // The starting guesses count as much as this many sources, so they decide in a small catalog and
 // vanish in a large one.
@@ -26,12 +22,8 @@ pub type Hosts {
   preference: PerClass,        // a class's share of the hosts, over its share of all galaxies
 }
 
-fn class_of(magnitude: Magnitude) -> Int {
-  (2.0 * (magnitude + 30.0)).floor().to_int() else panic("a magnitude is finite")
-}
-
 pub fn Hosts.weight(self, candidate: Candidate) -> F64 {
-  @fraction * @preference[class_of(candidate.magnitude)] * candidate.closeness
+  @fraction * @preference[candidate.class] * candidate.closeness
 }
 
 // The weight of the explanation that the host isn't in the catalog.
@@ -49,8 +41,8 @@ pub fn Hosts.total_weight(self, candidates: [Candidate]) -> F64 {
 
 // Learns by expectation maximization, from a list of candidates for each radio source. Each round
 // counts the hosts that the last one's probabilities imply.
-pub fn Hosts.learn(optical: [Source], candidate_lists: [List<Candidate>]) -> Hosts {
-  shares = shares_of(optical)
+pub fn Hosts.learn(class_sizes: [Int; class_count], candidate_lists: [List<Candidate>]) -> Hosts {
+  shares = shares_of(class_sizes)
   var hosts = Hosts.from_counts(shares, [0.0; class_count], 0)
   for _ in 0..learning_rounds {
     hosts = Hosts.from_counts(shares, hosts.expected_counts(candidate_lists), candidate_lists.size)
@@ -59,10 +51,11 @@ pub fn Hosts.learn(optical: [Source], candidate_lists: [List<Candidate>]) -> Hos
   hosts
 }
 
-fn shares_of(optical: [Source]) -> PerClass {
+fn shares_of(class_sizes: [Int; class_count]) -> PerClass {
   var shares = [0.0; class_count]
-  for source in optical {
-    shares[class_of(source.brightness)] += 1.0 / F64(optical.size)
+  one = 1.0 / F64(class_sizes.sum())
+  for class, size in class_sizes {
+    for _ in 0..size { shares[class] += one }
   }
 
   shares
@@ -76,7 +69,7 @@ fn Hosts.expected_counts(self, candidate_lists: [List<Candidate>]) -> PerClass {
     (edit counts, row) => {
       total = @total_weight(candidate_lists[row])
       for candidate in candidate_lists[row] {
-        counts[class_of(candidate.magnitude)] += @weight(candidate) / total
+        counts[candidate.class] += @weight(candidate) / total
       }
     },
     (edit counts, take part) => {

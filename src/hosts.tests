@@ -1,16 +1,11 @@
-import ./fixtures { source_at }
-import ./sky { Point }
+import ./fixtures { class_sizes }
+import ./galaxies { class_of }
 
 // A quarter of the galaxies have magnitude 18, and the rest 22.
-fn optical() -> List<Source> {
-  List.filled_by(
-    4,
-    row => source_at(Point(0.0, 0.0), brightness: if row == 0 { 18.0 } else { 22.0 }),
-  )
-}
+fn optical() -> [Int; class_count] { class_sizes([18.0, 22.0, 22.0, 22.0]) }
 
-fn candidate(magnitude: Magnitude, closeness: F64) -> Candidate {
-  Candidate { galaxy: 0, squared_chord: 0.0, magnitude, closeness }
+fn candidate(magnitude: F64, closeness: F64) -> Candidate {
+  Candidate { galaxy: 0, squared_chord: 0.0, class: class_of(magnitude), closeness }
 }
 
 test "with nothing to learn from, a bright galaxy counts for more" {
@@ -36,8 +31,4 @@ test "no explanation is ever ruled out, whether every source has a host or none 
   expect hosts.weight_of_none() > 0.0 and hosts.weight(candidate(22.0, 1.0)) > 0.0
 }
 
-test "the classes cover the ends of the magnitude scale, and a catalog may be empty" {
-  expect class_of(-30.0) == 0 and class_of(99.9) == class_count - 2
-  expect class_of(100.0) == class_count - 1
-  expect Hosts.learn([], []).fraction == 0.7
-}
+test "a catalog may be empty" { expect Hosts.learn(class_sizes([]), []).fraction == 0.7 }

@@ -7,6 +7,7 @@ import cores
 import io
 import system
 import ./catalog { Invalid, Kind }
+import ./galaxies { Galaxies, GalaxyStore }
 import ./loading { Catalog, Loaded, SourceLists, Store }
 import ./matching
 import ./report
@@ -34,9 +35,10 @@ fn read_catalog<S: Store + Copy + Owned>(file: cli.File, kind: Kind, empty: S) -
 
 fn run(options: Options) {
   radio = Catalog(read_catalog(options.radio, :radio, SourceLists()))
-  optical = Catalog(read_catalog(options.optical, :optical, SourceLists()))
-  matches = matching.run(radio.sources, optical.sources, options.settings)
-  pieces = report.pieces(matches, radio, optical, options.settings.confidence)
+  optical = read_catalog(options.optical, :optical, GalaxyStore())
+  galaxies = Galaxies(take optical.stores, options.settings.field)
+  matches = matching.run(radio.sources, galaxies, options.settings)
+  pieces = report.pieces(matches, radio, optical.ids, options.settings.confidence)
   io.with_stdout(add => {
     for piece in pieces { add(piece) }
   }) catch e {

@@ -14,7 +14,7 @@ pub data Entry {
   group: Group,
   point: Point,
   chances: Chances,
-  other_pairing_galaxy: Int?,  // the likeliest host under the likeliest other pairing
+  other_pairing_galaxy: Size?,  // the likeliest host under the likeliest other pairing
 }
 
 // A shift is at least this many times a source's error, which takes it well clear of its own host.
@@ -33,15 +33,14 @@ pub fn Matches.false_match_rate(self) -> F64? {
   if @matched == 0 { none } else { @matched_after_shift / F64(@matched) }
 }
 
-pub fn run(sources: [Source], optical: [Source], settings: Settings) -> Matches {
+pub fn run(sources: [Source], galaxies: Galaxies, settings: Settings) -> Matches {
   // Every radio source appears exactly once, alone or in a pair.
   claim every row: Int {
     result.entries.sum(entry => times_in(entry.group, row)) == Int(0 <= row < sources.size)
   }
 
-  galaxies = Galaxies(optical, settings.field)
   radio = Radio(sources, galaxies, settings)
-  hosts = Hosts.learn(optical, radio.candidates)
+  hosts = Hosts.learn(galaxies.class_sizes, radio.candidates)
   real = entries(sources, radio, galaxies, hosts)
 
   // The shifted copies keep what was learned from the real one, so that they face the same test.

@@ -1,10 +1,14 @@
 import random
-import ./fixtures { Place, offset, scattered, source_at }
+import ./fixtures { Place, galaxies_of, offset, scattered, source_at }
 import ./verdict { Status }
 
 // Sources at these offsets from a place, in arcseconds north and east.
 fn around(place: Place, offsets: [(F64, F64)], error: F64 = 0.0) -> List<Source> {
   offsets.map(((north, east)) => source_at(offset(place.point(), north, east), error))
+}
+
+fn run_on(sources: [Source], optical: [Source], settings: Settings) -> Matches {
+  run(sources, galaxies_of(optical, settings.field), settings)
 }
 
 fn statuses(matches: Matches) -> List<Status> {
@@ -14,7 +18,7 @@ fn statuses(matches: Matches) -> List<Status> {
 test "two galaxies that fit equally well are ambiguous, and both are listed" {
   place = each(Place.all)
   found =
-    run(around(place, [(0.0, 0.0)], 1.0), around(place, [(1.0, 0.0), (0.0, -1.1)]), Settings {})
+    run_on(around(place, [(0.0, 0.0)], 1.0), around(place, [(1.0, 0.0), (0.0, -1.1)]), Settings {})
   expect statuses(found) == [:ambiguous]
   expect found.entries[0].chances.galaxies.map(chance => chance.galaxy) == [0, 1]
 }
@@ -24,14 +28,14 @@ test "a galaxy that's a match in an empty field is not one in a crowd" {
   sources = around(place, [(0.0, 0.0)], 1.0)
   galaxy = around(place, [(3.0, 0.0)])
   crowd = around(place, List.filled_by(100, step => (10.0 + F64(step), 0.0)))
-  expect statuses(run(sources, galaxy, Settings {})) == [:matched]
-  expect statuses(run(sources, galaxy + crowd, Settings {})) == [:ambiguous]
+  expect statuses(run_on(sources, galaxy, Settings {})) == [:matched]
+  expect statuses(run_on(sources, galaxy + crowd, Settings {})) == [:ambiguous]
 }
 
 test "a core and its lobes all name their galaxy" {
   place = each(Place.all)
   sources = around(place, [(20.0, 0.0), (0.0, 0.0), (-20.0, 0.0)], 1.0)
-  found = run(sources, around(place, [(0.0, 0.0)]), Settings {})
+  found = run_on(sources, around(place, [(0.0, 0.0)]), Settings {})
   expect found.entries.map(entry => entry.group) == [:pair(0, 2, 0), :single(1)]
   expect statuses(found) == [:matched, :matched]
 }
@@ -39,7 +43,7 @@ test "a core and its lobes all name their galaxy" {
 test "a lobe with two equally good partners makes them all ambiguous" {
   place = each(Place.all)
   sources = around(place, [(0.0, 0.0), (50.0, 0.0), (0.0, 51.0)], 1.0)
-  found = run(sources, around(place, [(25.0, 0.0), (0.0, 25.5)]), Settings {})
+  found = run_on(sources, around(place, [(25.0, 0.0), (0.0, 25.5)]), Settings {})
   expect found.entries.map(entry => entry.group) == [:pair(0, 1, 0), :single(2)]
   expect statuses(found) == [:ambiguous, :ambiguous]
   expect found.entries.map(entry => entry.other_pairing_galaxy) == [1, 1]
@@ -47,7 +51,7 @@ test "a lobe with two equally good partners makes them all ambiguous" {
 
 test "a pair whose lobe may have a galaxy of its own names that galaxy too" {
   sources = around(:ordinary, [(20.0, 0.0), (-20.0, 0.0)], 1.0)
-  found = run(sources, around(:ordinary, [(0.0, 0.0), (-20.0, 0.0)]), Settings {})
+  found = run_on(sources, around(:ordinary, [(0.0, 0.0), (-20.0, 0.0)]), Settings {})
   expect found.entries.map(entry => (entry.group, entry.other_pairing_galaxy))
     == [(:pair(0, 1, 0), 1)]
 }
@@ -56,21 +60,22 @@ test "the false match rate counts the galaxies that shifted sources land on" {
   place = each(Place.all)
   sources = around(place, [(0.0, 0.0)], 1.0)
   host = around(place, [(0.0, 0.0)])
-  expect run(sources, host, Settings {}).false_match_rate() == 0.0
-  expect run(sources, [], Settings {}).false_match_rate() is none
+  expect run_on(sources, host, Settings {}).false_match_rate() == 0.0
+  expect run_on(sources, [], Settings {}).false_match_rate() is none
 
   bystander = source_at(sources[0].point().moved(each(Heading.all), 120.0))
-  expect run(sources, host + [bystander], Settings {}).false_match_rate() == 0.25
+  expect run_on(sources, host + [bystander], Settings {}).false_match_rate() == 0.25
 }
 
 test "shifted lobes can make a false pair" {
   sources = around(:ordinary, [(20.0, 0.0), (-20.0, 0.0)], 1.0)
-  found = run(sources, around(:ordinary, [(0.0, 0.0), (0.0, 120.0)]), Settings {})
+  found = run_on(sources, around(:ordinary, [(0.0, 0.0), (0.0, 120.0)]), Settings {})
   expect found.matched == 1 and found.matched_after_shift == 0.25
 }
 
 test "a source with a large error is shifted clear of its own host" {
-  found = run(around(:ordinary, [(0.0, 0.0)], 100.0), around(:ordinary, [(0.0, 0.0)]), Settings {})
+  found =
+    run_on(around(:ordinary, [(0.0, 0.0)], 100.0), around(:ordinary, [(0.0, 0.0)]), Settings {})
   expect found.matched == 1 and found.matched_after_shift == 0.0
 }
 
@@ -93,7 +98,7 @@ test "any sky can be matched, however tiny or huge its distances and errors" (
   })
 
   var rows = List<Int>()
-  for entry in run(sources[..radio_count], sources[radio_count..], settings).entries {
+  for entry in run_on(sources[..radio_count], sources[radio_count..], settings).entries {
     match entry.group {
       :single(row) => rows.push(row)
       :pair(first, second, _) => rows.extend([first, second])

@@ -56,3 +56,52 @@ pub inline fn Integers.get(self, at: Int) -> Int {
 
   @base +% @slope *% at +% offset
 }
+
+// A catalog's numbers were printed with only so many places, so they're kept as whole numbers of
+// their last place. Each is kept as its difference from a guess, which the caller has to give
+// again.
+pub type Decimals = scaled(scale: F64, differences: Integers) | floats(List<F64>)
+
+const most_places = 12
+
+// A value of -0 comes back as 0.
+pub inline fn Decimals.new(values: [F64], guess: fn(Int) -> F64) -> Decimals {
+  var differences = List.filled(values.size, 0), places = 0, sample = values.first_items(4)
+  loop {
+    while places <= most_places and not sample.all(value => fits(value, 10.0.powi(places))) {
+      places += 1
+    }
+
+    if places > most_places { return :floats(values.list()) }
+
+    scale = 10.0.powi(places)
+    var misfits = 0
+    for at in 0..values.size {
+      differences[at] = units_of(values[at], scale) -% units_of(guess(at), scale)
+      misfits |= Int(not fits(values[at], scale))
+    }
+
+    if misfits == 0 { return :scaled(scale, Integers(differences)) }
+    misfit = values.find_where(value => not fits(value, scale)) else panic("one didn't fit")
+    sample = values[misfit..misfit + 1]
+  }
+}
+
+// Adding this to a number within 2^51 of 0 rounds it, and leaves the result in the low bits.
+const rounder = F64(3 << 51)
+
+inline fn units_of(value: F64, scale: F64) -> Int {
+  Int.wrap((value * scale + rounder).bits() -% rounder.bits())
+}
+
+inline fn fits(value: F64, scale: F64) -> Bool {
+  units = value * scale + rounder - rounder
+  (units / scale == value) & (units.abs() < F64(1 << 51))
+}
+
+pub inline fn Decimals.get(self, at: Int, guess: F64) -> F64 {
+  match self {
+    :scaled(scale, differences) => F64(units_of(guess, scale) +% differences.get(at)) / scale
+    :floats(values) => values[at]
+  }
+}

@@ -16,3 +16,17 @@ test "any integers come back" (values: List<Int>) {
   packed = Integers(values)
   expect List.filled_by(values.size, at => packed.get(at)) == values
 }
+
+test "decimals come back exactly, however many places each has" (
+  numbers: List<(i32, u8)>,
+  guess: F64,
+) {
+  values = numbers.map(((digits, places)) => F64.from_decimal(digits, -Int(places % 15)))
+  packed = Decimals(values, _ => guess)
+  expect List.filled_by(values.size, at => packed.get(at, guess)) == values
+}
+
+test "any floats come back" (values: List<F64>) {
+  packed = Decimals(values, _ => 0.0)
+  for at, value in values { expect packed.get(at, 0.0) == value or value.is_nan() }
+}

@@ -2,7 +2,8 @@
 // lobes.
 import math { tau }
 import parallel
-import ./bands { Bands }
+import ./bands { Bands, Builder, Entry }
+import ./circles { Circle, Spot }
 import ./catalog { Source }
 import ./galaxies { Candidate, Galaxies, Target }
 import ./hosts { Hosts }
@@ -18,22 +19,31 @@ const lopsidedness = 0.05
 // Radio crowding is measured over this many times the longest span.
 const field_spans = 10.0
 
+// Radio sources are sparser than galaxies, so their bands are taller, at 10 arcminutes.
+const band_height = 21
+
 pub type Radio {
   sources: [Source],
   bands: Bands,
+  order: List<Size>,
   settings: Settings,
   pub readonly candidates: List<List<Candidate>>,  // for each source by itself
 }
 
 pub fn Radio.new(sources: [Source], galaxies: Galaxies, settings: Settings) -> Radio {
-  bands = Bands(sources, List.filled_by(sources.size, row => row))
+  var builder = Builder(band_height)
+  for row, source in sources {
+    builder.add(Entry { spot: Spot(source.ra, source.dec), tag: 0, address: row })
+  }
+
+  bands = Bands(band_height, [builder])
+  order = bands.addresses()
 
   // In the order of the bands, each search finds most of what it reads still in the cache.
-  var found =
-    parallel.map(bands.rows, row => galaxies.candidates(single_target(sources[row], settings)))
+  var found = parallel.map(order, row => galaxies.candidates(single_target(sources[row], settings)))
   var candidates = List.filled(sources.size, List<Candidate>())
-  for slot, row in bands.rows { swap(edit candidates[row], edit found[slot]) }
-  Radio { sources, bands, settings, candidates }
+  for slot, row in order { swap(edit candidates[row], edit found[slot]) }
+  Radio { sources, bands, order, settings, candidates }
 }
 
 pub fn single_target(source: Source, settings: Settings) -> Target {
@@ -61,7 +71,7 @@ pub fn Radio.links(self, galaxies: Galaxies, hosts: Hosts) -> List<Link> {
   if @settings.pair_span == 0.0 { return [] }
 
   var links = List<Link>()
-  for found in take parallel.map(@bands.rows, row => @links_from(row, galaxies, hosts)) {
+  for found in take parallel.map(@order, row => @links_from(row, galaxies, hosts)) {
     links.append(found)
   }
 
@@ -96,12 +106,15 @@ fn Radio.links_from(self, row: Size, galaxies: Galaxies, hosts: Hosts) -> List<L
 }
 
 // Returns the other sources in a circle whose flux is close enough to this one's.
-fn Radio.similar_within(self, row: Size, squared_chord: F64) -> List<Int> {
-  flux = @sources[row].brightness
-  var rows = @bands.rows_within(@sources[row].point(), squared_chord)
-  rows.retain(other => {
-    other_flux = @sources[other].brightness
-    other != row and max(flux, other_flux) <= @settings.pair_ratio * min(flux, other_flux)
+simd fn Radio.similar_within(self, row: Size, squared_chord: F64) -> List<Int> {
+  (flux, point) = (@sources[row].brightness, @sources[row].point())
+  var rows = List<Int>()
+  @bands.each_near(Circle(point, squared_chord), entry => {
+    other = @sources[entry.address]
+    is_similar = max(flux, other.brightness) <= @settings.pair_ratio * min(flux, other.brightness)
+    if entry.address != row and is_similar and point.squared_chord(other.point()) <= squared_chord {
+      rows.push(entry.address)
+    }
   })
 
   rows

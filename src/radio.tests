@@ -1,8 +1,8 @@
-import ./fixtures { Place, offset, source_at }
+import ./fixtures { Place, galaxies_of, offset, source_at }
 
 fn links_of(sources: [Source], optical: [Source], settings: Settings = Settings {}) -> List<Link> {
-  galaxies = Galaxies(optical, settings.field)
-  Radio(sources, galaxies, settings).links(galaxies, Hosts.learn(optical, []))
+  galaxies = galaxies_of(optical, settings.field)
+  Radio(sources, galaxies, settings).links(galaxies, Hosts.learn(galaxies.class_sizes, []))
 }
 
 fn lobes(center: Point, span: F64, flux_ratio: F64 = 1.0) -> List<Source> {

@@ -1,6 +1,7 @@
 // Writes the matches as CSV, after a summary in comment lines.
 import csv
 import parallel
+import ./ids { Ids }
 import ./loading { Catalog }
 import ./matching { Entry, Matches }
 import ./verdict { Confidence, Status }
@@ -17,7 +18,7 @@ const rows_per_piece = 4096
 pub fn pieces(
   matches: Matches,
   radio: Catalog,
-  optical: Catalog,
+  optical: Ids,
   confidence: Confidence,
 ) -> List<Text> {
   var head = summary(matches, radio, optical, confidence)
@@ -35,8 +36,8 @@ pub fn pieces(
   texts
 }
 
-fn summary(matches: Matches, radio: Catalog, optical: Catalog, confidence: Confidence) -> Text {
-  var text = "# radio_sources: {radio.sources.size}\n# galaxies: {optical.sources.size}\n"
+fn summary(matches: Matches, radio: Catalog, optical: Ids, confidence: Confidence) -> Text {
+  var text = "# radio_sources: {radio.sources.size}\n# galaxies: {optical.count}\n"
   text.add("# pairs: {matches.entries.count(entry => entry.group is :pair(_, _, _))}\n")
   for status in Status.all {
     count = matches.entries.count(entry => entry.chances.status(confidence) == status)
@@ -50,7 +51,7 @@ fn summary(matches: Matches, radio: Catalog, optical: Catalog, confidence: Confi
   text
 }
 
-fn cells(entry: Entry, radio: Catalog, optical: Catalog, confidence: Confidence) -> List<Text> {
+fn cells(entry: Entry, radio: Catalog, optical: Ids, confidence: Confidence) -> List<Text> {
   chances = entry.chances
   status = chances.status(confidence)
   var row: List<Text> = match entry.group {
@@ -63,17 +64,17 @@ fn cells(entry: Entry, radio: Catalog, optical: Catalog, confidence: Confidence)
   var alternatives = chances.galaxies[..]
   if status is not :unmatched and chances.galaxies.first() is some(best) {
     separation = sky.arcseconds_of(best.squared_chord)
-    row.append([optical.id(best.galaxy), separation.to_fixed(3), "{best.probability}"])
+    row.append([optical.text(best.galaxy), separation.to_fixed(3), "{best.probability}"])
     alternatives = chances.galaxies[1..]
   } else {
     row.append(["", "", ""])
   }
 
-  row.push(list_cell(alternatives.map(chance => "{optical.id(chance.galaxy)}")))
+  row.push(list_cell(alternatives.map(chance => "{optical.text(chance.galaxy)}")))
   row.push(list_cell(alternatives.map(chance => "{chance.probability}")))
   row.append(["{chances.no_galaxy}", "{chances.other_pairing}"])
   if entry.other_pairing_galaxy is some(galaxy) and chances.other_pairing > 0 {
-    row.push(optical.id(galaxy))
+    row.push(optical.text(galaxy))
   } else {
     row.push("")
   }

@@ -37,6 +37,9 @@ fn Point.toward(x: F64, y: F64, z: F64) -> Point {
   Point(y.atan2(x).to_degrees().floor_mod(360.0), z.atan2(x.hypot(y)).to_degrees())
 }
 
+// The distance from the axis through the poles, which is the cosine of the declination.
+pub inline fn Point.ring(self) -> F64 { (@x * @x + @y * @y).sqrt() }
+
 pub inline fn Point.squared_chord_to(self, x: F64, y: F64, z: F64) -> F64 {
   (dx, dy, dz) = (x - @x, y - @y, z - @z)
   dx * dx + dy * dy + dz * dz

@@ -11,7 +11,7 @@ pub type Confidence = Fraction where 0.7 <= it <= 0.999
 
 pub type Status = matched | ambiguous | unmatched
 
-pub data Chance { galaxy: Int, squared_chord: F64, probability: Probability }
+pub data Chance { galaxy: Size, squared_chord: F64, probability: Probability }
 
 // The explanations of a target, which exclude each other: one of the galaxies, likeliest first, or
 // none of them, or that its radio sources should be paired some other way.
