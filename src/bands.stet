@@ -202,19 +202,22 @@ inline fn Band.refill(edit self, points: [u32]) {
 
 pub fn Bands.is_empty(self) -> Bool { @bands.is_empty() }
 
-// Returns every address, with neighbors on the sky near each other.
-pub fn Bands.addresses(self) -> List<Size> {
-  var found = List<Size>()
+// Returns every address, in runs of at most `size` that each go east along one band.
+pub fn Bands.runs(self, size: Size) -> List<List<Size>> {
+  require size > 0
+
+  var runs = List<List<Size>>()
   for band in @bands {
     count = Int(band.starts[band.starts.size - 1])
-    for number, page in band.pages {
-      for address in page[page.size / 3 * 2..].first_items(count - number * page_points) {
-        found.push(band.first_address + address)
-      }
+    for first in 0..count by size {
+      runs.push(List.filled_by(min(count - first, size), at => {
+        page = band.pages[(first + at) / page_points]
+        band.first_address + page[page.size / 3 * 2 + (first + at) % page_points]
+      }))
     }
   }
 
-  found
+  runs
 }
 
 inline fn Bands.between(self, south: Int, north: Int) -> [Band] {
@@ -249,6 +252,31 @@ inline fn Band.each_run(self, west: u32, width: Int, visit: fn([u32], Int, Int))
     size = min(to - from, page_points - at)
     visit(@pages[number], at, at + size)
     from += size
+  }
+}
+
+// Starts to fetch the points within a margin of the given ones, which go east, unless a band has
+// more than `limit` of them there. That's much quicker than for each search to wait for its own.
+pub fn Bands.prefetch(self, spots: [Spot], margin: Size, limit: Int) {
+  require not spots.is_empty()
+
+  var south = top, north = 0, west = 0, east = 0
+  for spot in spots {
+    (south, north) = (min(south, spot.y), max(north, spot.y))
+    across = Int(i32.wrap(spot.x -% spots[0].x))
+    (west, east) = (min(west, across), max(east, across))
+  }
+
+  for band in @between(south - margin, north + margin) {
+    side = (F64(margin) / F64(circles.ring_at(band.bottom))).to_int_clamped(0, top)
+    (first, width) = (spots[0].x +% u32.wrap(west - side), east - west + 2 * side)
+    (from, to, wrapped) = band.stretches(first, width)
+    if to - from + wrapped > limit { continue }
+    band.each_run(first, width, (page, start, end) => {
+      for column in 0..3 {
+        for at in start..end + lanes - 1 by lanes { page.prefetch(page.size / 3 * column + at) }
+      }
+    })
   }
 }
 

@@ -112,7 +112,7 @@ test "a band may have many pages" {
   var rng = random.new(2)
   points = List.filled_by(each(768, 2500), _ => scattered(edit rng, place, 100.0))
   bands = index(points, 24)
-  expect bands.addresses().sorted() == List.filled_by(points.size, address_of).sorted()
+  expect bands.runs(100).flatten().sorted() == List.filled_by(points.size, address_of).sorted()
   for edge in points[..4] {
     expect_full_comparison(bands, points, points[9], points[9].squared_chord(edge))
   }

@@ -25,6 +25,11 @@ inline fn steps_of(degrees: F64) -> u32 {
   u32.wrap((degrees * (1.0 / degrees_per_step) + F64(1 << 52)).bits())
 }
 
+// Returns about how many steps an angle has.
+pub fn steps_in(arcseconds: F64) -> Size {
+  (arcseconds / 3600.0 / degrees_per_step).to_int_clamped(0, top)
+}
+
 // Rounding two points to spots changes their distance by less than 1.5 steps.
 const slack = 2.0
 
@@ -102,7 +107,8 @@ pub inline fn Circle.wide_estimate(self, x: u32, y: u32) -> F32 {
   (across * across).mul_add(ring_at(y) * ring_at(@center.y), up * up)
 }
 
-inline fn ring_at(y: u32) -> F32 {
+// Returns about the cosine of the declination.
+pub inline fn ring_at(y: u32) -> F32 {
   chord_of(2.0 * F32(i32.wrap(min(y, u32(top) -% y)))) * F32(radians_per_step / 2.0)
 }
 

@@ -1,5 +1,4 @@
-// Finds the galaxies that could have produced a radio source, and how crowded the sky is there.
-import math { tau }
+// Keeps the optical catalog, exactly, in about 13 bytes for each galaxy.
 import cpu/simd512
 import ./bands { Bands, Builder, Entry }
 import ./catalog { Rows, variance_of }
@@ -7,19 +6,7 @@ import ./circles { Circle, Spot, degrees_per_step }
 import ./ids { Address, piece_rows }
 import ./loading { Store, in_order }
 import ./packed { Decimals }
-import ./sky { Arcseconds, Point }
-
-// A candidate is within this many times the combined position error. A true host is further away
-// about 4 times in a million.
-const candidate_sigmas = 5.0
-
-// Crowding is measured over at least this many times the target's error, so that the field is
-// mostly outside the circle of candidates.
-const field_sigmas = 20.0
-
-// Where a host is expected: at a radio source, or between two. The variance is along each axis, in
-// square radians.
-pub data Target { point: Point, variance: F64 } where variance > 0.0
+import ./sky { Arcseconds }
 
 // Only a magnitude's class matters. A class is half a magnitude wide, and they cover every
 // Magnitude.
@@ -29,9 +16,6 @@ pub type Class = Int where 0 <= it < class_count
 pub inline fn class_of(magnitude: F64) -> Class {
   (2.0 * (magnitude + 30.0)).to_int_clamped(0, class_count - 1)
 }
-
-// The closeness is how many times likelier a host is to be just there than a random neighbor is.
-pub data Candidate { galaxy: Address, squared_chord: F64, class: Class, closeness: F64 }
 
 // Bands are 79 arcseconds tall, so most searches for candidates touch only one. A tag is a class.
 const band_height = 18
@@ -46,7 +30,7 @@ inline fn dec_near(y: u32) -> F64 { F64(y) * degrees_per_step - 90.0 }
 
 // Galaxies with errors of a similar size. A search has to reach as far as a tier's largest error,
 // so with only one tier, a single badly placed galaxy would slow every search.
-type Tier { bands: Bands, largest_variance: F64 }
+pub data Tier { bands: Bands, largest_variance: F64 }
 type NewTier { builder: Builder, largest_error: F64 = 0.0 }
 
 // Collects the galaxies that one core has read.
@@ -101,10 +85,10 @@ simd fn GalaxyStore.add_rows(edit self, piece: Size, rows: Rows) {
 
 // A field is the circle in which crowding is measured.
 pub type Galaxies {
-  tiers: List<Tier>,
+  pub readonly tiers: List<Tier>,
   details: List<Details>,
   pub readonly class_sizes: [Int; class_count],
-  field_squared_chord: F64,
+  pub readonly field_squared_chord: F64,
 }
 
 pub fn Galaxies.new(take stores: List<GalaxyStore>, field_radius: Arcseconds) -> Galaxies {
@@ -136,13 +120,29 @@ pub fn Galaxies.new(take stores: List<GalaxyStore>, field_radius: Arcseconds) ->
   }
 }
 
-inline fn Galaxies.point(self, entry: Entry) -> Point {
+pub inline fn Galaxies.position(self, entry: Entry) -> (F64, F64) {
   (details, row) = (@details[entry.address / piece_rows], entry.address % piece_rows)
-  Point(details.ras.get(row, ra_near(entry.spot.x)), details.decs.get(row, dec_near(entry.spot.y)))
+  (details.ras.get(row, ra_near(entry.spot.x)), details.decs.get(row, dec_near(entry.spot.y)))
 }
 
-inline fn Galaxies.variance(self, address: Address) -> F64 {
-  variance_of(@details[address / piece_rows].errors.get(address % piece_rows, 0.0))
+pub inline fn Galaxies.error(self, address: Address) -> F64 {
+  @details[address / piece_rows].errors.get(address % piece_rows, 0.0)
+}
+
+// Starts to fetch the galaxies within so many arcseconds of some spots that go east along a band,
+// unless those are too far apart to need most of them.
+pub fn Galaxies.prefetch_around(self, spots: [Spot], arcseconds: F64) {
+  for tier in @tiers {
+    tier.bands.prefetch(spots, circles.steps_in(arcseconds), 16 * spots.size)
+  }
+}
+
+// Starts to fetch a galaxy's position and error.
+pub inline fn Galaxies.prefetch(self, address: Address) {
+  (details, row) = (@details[address / piece_rows], address % piece_rows)
+  details.ras.prefetch(row)
+  details.decs.prefetch(row)
+  details.errors.prefetch(row)
 }
 
 // The first tier has errors of up to 2 arcseconds, and each later one reaches 4 times as far.
@@ -154,53 +154,4 @@ inline fn tier_of(error: F64) -> Int {
   }
 
   tier
-}
-
-fn reach(variance: F64) -> F64 { candidate_sigmas * candidate_sigmas * variance }
-
-// Returns the candidates in the catalog's order.
-pub simd fn Galaxies.candidates(self, target: Target) -> List<Candidate> {
-  simd512.enable()
-  var near = List<Entry>()
-  for tier in @tiers {
-    circle = Circle(target.point, reach(target.variance + tier.largest_variance))
-    tier.bands.each_near(circle, entry => near.push(entry))
-  }
-
-  near.sort_by(entry => entry.address)
-  var found = List<Candidate>()
-  for entry in near {
-    squared_chord = target.point.squared_chord(@point(entry))
-    variance = target.variance + @variance(entry.address)
-    if squared_chord > reach(variance) { continue }
-    host_density = (-squared_chord / (2.0 * variance)).exp() / (tau * variance)
-    found.push(Candidate {
-      galaxy: entry.address,
-      squared_chord,
-      class: entry.tag,
-      closeness: host_density,
-    })
-  }
-
-  if found.is_empty() { return found }
-  neighbor_density = @density(target, found.size)
-  for edit candidate in found { candidate.closeness /= neighbor_density }
-  found
-}
-
-// Returns the galaxies per steradian around a target. Its candidates always count, even those whose
-// own errors reach it from outside the field, so the density is never 0.
-simd fn Galaxies.density(self, target: Target, candidate_count: Int) -> F64 {
-  simd512.enable()
-  field = max(@field_squared_chord, field_sigmas * field_sigmas * target.variance)
-  circle = Circle(target.point, field)
-  var count = 0
-  for tier in @tiers {
-    count += tier.bands.count_within(
-      circle,
-      entry => target.point.squared_chord(@point(entry)) <= field,
-    )
-  }
-
-  F64(max(count, candidate_count)) / sky.area_within(field)
 }

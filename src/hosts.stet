@@ -3,7 +3,8 @@
 // This is the likelihood ratio method of Sutherland and Saunders (1992). Each explanation of a
 // target has a weight, and its probability is its share of their total.
 import parallel
-import ./galaxies { Candidate, class_count }
+import ./galaxies { class_count }
+import ./search { Candidate }
 
 // The starting guesses count as much as this many sources, so they decide in a small catalog and
 // vanish in a large one.
@@ -26,6 +27,13 @@ pub fn Hosts.weight(self, candidate: Candidate) -> F64 {
   @fraction * @preference[candidate.class] * candidate.closeness
 }
 
+// Returns the weight of a candidate of each class whose closeness is 1.
+pub fn Hosts.appeal(self) -> PerClass {
+  var appeal = @preference
+  for edit one in appeal { one *= @fraction }
+  appeal
+}
+
 // The weight of the explanation that the host isn't in the catalog.
 pub fn Hosts.weight_of_none(self) -> F64 { 1.0 - @fraction }
 
@@ -41,11 +49,37 @@ pub fn Hosts.total_weight(self, candidates: [Candidate]) -> F64 {
 
 // Learns by expectation maximization, from a list of candidates for each radio source. Each round
 // counts the hosts that the last one's probabilities imply.
-pub fn Hosts.learn(class_sizes: [Int; class_count], candidate_lists: [List<Candidate>]) -> Hosts {
-  shares = shares_of(class_sizes)
+pub inline fn Hosts.learn(
+  class_sizes: [Int; class_count],
+  radio_count: Size,
+  candidates_of: pure fn(Int) -> [Candidate],
+) -> Hosts {
+  part_size = max(radio_count.ceil_div(parts), 1)
+  evidence = parallel.filled_by(radio_count.ceil_div(part_size), number => {
+    var part = Evidence {}
+    for row in number * part_size..min((number + 1) * part_size, radio_count) {
+      part.add(candidates_of(row))
+    }
+
+    part
+  })
+
+  Hosts.learn_from(shares_of(class_sizes), radio_count, evidence)
+}
+
+fn Hosts.learn_from(shares: PerClass, radio_count: Size, evidence: [Evidence]) -> Hosts {
   var hosts = Hosts.from_counts(shares, [0.0; class_count], 0)
   for _ in 0..learning_rounds {
-    hosts = Hosts.from_counts(shares, hosts.expected_counts(candidate_lists), candidate_lists.size)
+    expected = parallel.fold(
+      evidence.size,
+      parts,
+      [0.0; class_count],
+      (edit counts, part) => evidence[part].count_hosts(hosts, edit counts),
+      (edit counts, take part) => {
+        for class in 0..class_count { counts[class] += part[class] }
+      },
+    )
+    hosts = Hosts.from_counts(shares, expected, radio_count)
   }
 
   hosts
@@ -54,28 +88,58 @@ pub fn Hosts.learn(class_sizes: [Int; class_count], candidate_lists: [List<Candi
 fn shares_of(class_sizes: [Int; class_count]) -> PerClass {
   var shares = [0.0; class_count]
   one = 1.0 / F64(class_sizes.sum())
-  for class, size in class_sizes {
-    for _ in 0..size { shares[class] += one }
-  }
-
+  for class, size in class_sizes { shares[class] = added_up(one, size) }
   shares
 }
 
-fn Hosts.expected_counts(self, candidate_lists: [List<Candidate>]) -> PerClass {
-  parallel.fold(
-    candidate_lists.size,
-    parts,
-    [0.0; class_count],
-    (edit counts, row) => {
-      total = @total_weight(candidate_lists[row])
-      for candidate in candidate_lists[row] {
-        counts[candidate.class] += @weight(candidate) / total
-      }
-    },
-    (edit counts, take part) => {
-      for class in 0..class_count { counts[class] += part[class] }
-    },
-  )
+// Returns just what adding a term so many times does. Between two powers of two, every addition
+// after the first is rounded in the same way, so those are done at once.
+fn added_up(term: F64, times: Int) -> F64 {
+  var sum = 0.0, left = times
+  while left > 0 {
+    power = 1.0.ldexp(sum.frexp().1)
+    is_first = left == times
+    sum += term
+    left -= 1
+    step = sum + term - sum
+    jump = if is_first { 0 } else { ((power - sum) / step - 2.0).to_int_clamped(0, left) }
+    sum += F64(jump) * step
+    left -= jump
+  }
+
+  sum
+}
+
+// The candidates of some sources, one after another, so that a round has no branches to mispredict.
+type Evidence { classes: List<u16> = [], closenesses: List<F64> = [], is_first: List<Bool> = [] }
+
+inline fn Evidence.add(edit self, candidates: [Candidate]) {
+  for at, candidate in candidates {
+    @classes.push(u16(candidate.class))
+    @closenesses.push(candidate.closeness)
+    @is_first.push(at == 0)
+  }
+}
+
+simd fn Evidence.count_hosts(self, hosts: Hosts, edit counts: PerClass) {
+  count = @classes.size
+  (classes, closenesses, is_first) = (@classes[..count], @closenesses[..count], @is_first[..count])
+  appeal = hosts.appeal()
+  var weights = List.filled(count, 0.0), totals = List.filled(count, 0.0), sum = 0.0
+  for at in 0..count {
+    weights[at] = appeal[classes[at]] * closenesses[at]
+    sum = F64.from_bits(sum.bits() & (u64(Int(is_first[at])) -% 1)) + weights[at]
+    totals[at] = sum
+  }
+
+  // Each source's total is at its last candidate.
+  var last = count - 1
+  for at in reverse 0..count {
+    weights[at] /= hosts.weight_of_none() + totals[last]
+    last += (at - 1 - last) * Int(is_first[at])
+  }
+
+  for at in 0..count { counts[classes[at]] += weights[at] }
 }
 
 // The guess is that hosts are bright: half of them are among the brightest quarter of galaxies, a

@@ -1,15 +1,22 @@
+import random
+import ./plain
+import ./sky { Point }
 import ./fixtures { class_sizes }
 import ./galaxies { class_of }
 
 // A quarter of the galaxies have magnitude 18, and the rest 22.
 fn optical() -> [Int; class_count] { class_sizes([18.0, 22.0, 22.0, 22.0]) }
 
+fn learn(sizes: [Int; class_count], lists: [List<Candidate>]) -> Hosts {
+  Hosts.learn(sizes, lists.size, row => lists[row])
+}
+
 fn candidate(magnitude: F64, closeness: F64) -> Candidate {
   Candidate { galaxy: 0, squared_chord: 0.0, class: class_of(magnitude), closeness }
 }
 
 test "with nothing to learn from, a bright galaxy counts for more" {
-  hosts = Hosts.learn(optical(), [])
+  hosts = learn(optical(), [])
   expect hosts.weight_of_none().is_near(0.3, 1e-12)
   expect hosts.weight(candidate(18.0, 10.0)).is_near(0.7 * 2.0 * 10.0, 1e-12)
   expect hosts.weight(candidate(22.0, 10.0)).is_near(0.7 * (0.5 / 0.75) * 10.0, 1e-12)
@@ -20,15 +27,44 @@ test "a large catalog overrules the guesses" {
     if row % 4 == 0 { [candidate(22.0, 1000.0)] } else { [] }
   })
 
-  hosts = Hosts.learn(optical(), lists)
+  hosts = learn(optical(), lists)
   expect hosts.fraction.is_near(0.25, 0.02)
   expect hosts.weight(candidate(22.0, 1.0)) > 5.0 * hosts.weight(candidate(18.0, 1.0))
 }
 
 test "no explanation is ever ruled out, whether every source has a host or none does" {
   list: List<Candidate> = if each(true, false) { [candidate(18.0, 1e12)] } else { [] }
-  hosts = Hosts.learn(optical(), List.filled(500, list))
+  hosts = learn(optical(), List.filled(500, list))
   expect hosts.weight_of_none() > 0.0 and hosts.weight(candidate(22.0, 1.0)) > 0.0
 }
 
-test "a catalog may be empty" { expect Hosts.learn(class_sizes([]), []).fraction == 0.7 }
+test "a catalog may be empty" { expect learn(class_sizes([]), []).fraction == 0.7 }
+
+test "adding up a term at once gives what a loop does" (total: u32, times: u16, tie: u8) {
+  for term in [1.0 / F64(Int(total) + 1), 1.0 + 1.0.ldexp(-40 - Int(tie % 13))] {
+    var sum = 0.0
+    for _ in 0..times { sum += term }
+    expect added_up(term, times) == sum
+  }
+}
+
+test "what's learned is the plain version's, to the last bit" (seed: u32, count: u8) {
+  var rng = random.new(seed)
+  lists = List.filled_by(count, _ => List.filled_by(rng.below(4), _ => {
+    candidate(if rng.below(2) == 0 { 18.0 } else { 22.0 }, 100.0 * rng.float())
+  }))
+
+  rows = [18.0, 22.0, 22.0, 22.0].map(brightness => plain.Row {
+    id: "",
+    point: Point(0.0, 0.0),
+    error: 0.0,
+    brightness,
+  })
+
+  expected = plain.learn(rows, lists.map(list => list.map(one => {
+    plain.Candidate { galaxy: 0, squared_chord: 0.0, class: one.class, closeness: one.closeness }
+  })))
+
+  expect learn(optical(), lists)
+    == Hosts { fraction: expected.fraction, preference: expected.preference }
+}

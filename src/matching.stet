@@ -1,7 +1,8 @@
 // Matches a whole radio catalog, and then shifted copies of it, whose matches can only be false.
 import parallel
 import ./catalog { Source }
-import ./galaxies { Candidate, Galaxies }
+import ./galaxies { Galaxies }
+import ./search { Candidate }
 import ./grouping { Group, Rivals, times_in }
 import ./hosts { Hosts }
 import ./radio { Link, Radio, single_target }
@@ -40,7 +41,7 @@ pub fn run(sources: [Source], galaxies: Galaxies, settings: Settings) -> Matches
   }
 
   radio = Radio(sources, galaxies, settings)
-  hosts = Hosts.learn(galaxies.class_sizes, radio.candidates)
+  hosts = Hosts.learn(galaxies.class_sizes, sources.size, row => radio.singles.get(row))
   real = entries(sources, radio, galaxies, hosts)
 
   // The shifted copies keep what was learned from the real one, so that they face the same test.
@@ -82,7 +83,7 @@ fn entries(sources: [Source], radio: Radio, galaxies: Galaxies, hosts: Hosts) ->
     group = groups[at]
     pairing = 1.0 / (1.0 + rivals[at].total_odds)
     (point, chances) = match group {
-      :single(row) => (sources[row].point(), Chances(radio.candidates[row], hosts, pairing))
+      :single(row) => (sources[row].point(), Chances(radio.singles.get(row), hosts, pairing))
       :pair(_, _, link) => (links[link].midpoint, Chances(links[link].candidates, hosts, pairing))
     }
 
@@ -96,6 +97,6 @@ fn rival_candidates(group: Group, rivals: Rivals, radio: Radio, links: [Link]) -
   if rivals.best_link is some(link) { return links[link].candidates }
   match group {
     :single(_) => []
-    :pair(first, second, _) => radio.candidates[first] + radio.candidates[second]
+    :pair(first, second, _) => radio.singles.get(first) + radio.singles.get(second)
   }
 }

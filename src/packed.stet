@@ -105,3 +105,16 @@ pub inline fn Decimals.get(self, at: Int, guess: F64) -> F64 {
     :floats(values) => values[at]
   }
 }
+
+pub inline fn Decimals.prefetch(self, at: Int) {
+  match self {
+    :floats(values) => values.prefetch(at)
+    :scaled(_, differences) => match differences.offsets {
+      :zeros => {}
+      :bytes(offsets) => offsets.prefetch(at)
+      :shorts(offsets) => offsets.prefetch(at)
+      :words(offsets) => offsets.prefetch(at)
+      :longs(offsets) => offsets.prefetch(at)
+    }
+  }
+}

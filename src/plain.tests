@@ -33,7 +33,7 @@ fn number(names: [Text], cells: [Text], wanted: Str) -> F64 {
   cell(names, cells, wanted).to_float() else panic("not a number")
 }
 
-data Candidate { galaxy: Int, squared_chord: F64, class: Int, closeness: F64 }
+pub data Candidate { galaxy: Int, squared_chord: F64, class: Int, closeness: F64 }
 
 fn class_of(magnitude: F64) -> Int {
   (2.0 * (magnitude + 30.0)).floor().to_int() else panic("NaN")
@@ -64,8 +64,8 @@ fn Model.singles(self, radio: [Row]) -> List<List<Candidate>> {
   radio.map(row => @candidates(row.point, row.variance() + @frame_variance()))
 }
 
-type PerClass = [F64; 261]
-data Hosts { fraction: F64, preference: PerClass }
+pub type PerClass = [F64; 261]
+pub data Hosts { fraction: F64, preference: PerClass }
 
 fn Hosts.weight(self, candidate: Candidate) -> F64 {
   @fraction * @preference[candidate.class] * candidate.closeness
@@ -81,7 +81,7 @@ fn Hosts.present(self, candidates: [Candidate]) -> F64 {
 
 fn Hosts.total(self, candidates: [Candidate]) -> F64 { @absent() + @present(candidates) }
 
-fn learn(optical: [Row], lists: [List<Candidate>]) -> Hosts {
+pub fn learn(optical: [Row], lists: [List<Candidate>]) -> Hosts {
   var shares = [0.0; 261]
   for row in optical { shares[class_of(row.brightness)] += 1.0 / F64(optical.size) }
   var hosts = hosts_from(shares, [0.0; 261], 0)

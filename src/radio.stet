@@ -2,10 +2,12 @@
 // lobes.
 import math { tau }
 import parallel
+import cpu/simd512
 import ./bands { Bands, Builder, Entry }
 import ./circles { Circle, Spot }
 import ./catalog { Source }
-import ./galaxies { Candidate, Galaxies, Target }
+import ./galaxies { Galaxies }
+import ./search { Candidate, Lists, Search, Target }
 import ./hosts { Hosts }
 import ./settings { Settings }
 import ./sky { Point }
@@ -22,31 +24,81 @@ const field_spans = 10.0
 // Radio sources are sparser than galaxies, so their bands are taller, at 10 arcminutes.
 const band_height = 21
 
+// A core takes a run of sources that are near each other, and searches for a batch of them at a
+// time.
+const run_size = 4096
+const batch_size = 128
+
 pub type Radio {
   sources: [Source],
   bands: Bands,
-  order: List<Size>,
+  runs: List<List<Size>>,
   settings: Settings,
-  pub readonly candidates: List<List<Candidate>>,  // for each source by itself
+  pub readonly singles: Singles,
+}
+
+// The candidates of each source by itself.
+pub type Singles { blocks: List<Lists> }
+
+pub inline fn Singles.get(self, row: Int) -> [Candidate] {
+  @blocks[row / run_size].get(row % run_size)
 }
 
 pub fn Radio.new(sources: [Source], galaxies: Galaxies, settings: Settings) -> Radio {
-  var builder = Builder(band_height)
-  for row, source in sources {
-    builder.add(Entry { spot: Spot(source.ra, source.dec), tag: 0, address: row })
+  share = sources.size / 8 + 1
+  bands = Bands(band_height, parallel.filled_by(sources.size.ceil_div(share), part => {
+    var builder = Builder(band_height)
+    for at, source in sources.chunk_up_to(part, share) {
+      builder.add(Entry { spot: Spot(source.ra, source.dec), tag: 0, address: part * share + at })
+    }
+
+    builder
+  }))
+
+  runs = bands.runs(run_size)
+  found = parallel.map(runs, rows => search_run(sources, rows, galaxies, settings))
+  var slots = List.filled(sources.size, 0)
+  for number, rows in runs {
+    for at, row in rows { slots[row] = number * run_size + at }
   }
 
-  bands = Bands(band_height, [builder])
-  order = bands.addresses()
+  blocks = parallel.map(slots.chunks(run_size).list(), some_slots => {
+    var lists = Lists()
+    parts = some_slots.map(slot => found[slot / run_size].get(slot % run_size))
+    lists.reserve(parts.size, parts.sum(part => part.size))
+    for at, part in parts {
+      if parts.get(at + 16) is some(later) { later.prefetch(0) }
+      lists.push(part)
+    }
 
-  // In the order of the bands, each search finds most of what it reads still in the cache.
-  var found = parallel.map(order, row => galaxies.candidates(single_target(sources[row], settings)))
-  var candidates = List.filled(sources.size, List<Candidate>())
-  for slot, row in order { swap(edit candidates[row], edit found[slot]) }
-  Radio { sources, bands, order, settings, candidates }
+    lists
+  })
+
+  Radio { sources, bands, runs, settings, singles: Singles { blocks } }
 }
 
-pub fn single_target(source: Source, settings: Settings) -> Target {
+simd fn search_run(
+  sources: [Source],
+  rows: [Size],
+  galaxies: Galaxies,
+  settings: Settings,
+) -> Lists {
+  simd512.enable()
+  var search = Search(galaxies), lists = Lists()
+  for batch in rows.chunks(batch_size) {
+    some_sources = batch.map(row => sources[row])
+    galaxies.prefetch_around(
+      some_sources.map(source => Spot(source.ra, source.dec)),
+      settings.field,
+    )
+    search.run(some_sources.map(source => single_target(source, settings)))
+    for at in 0..batch.size { lists.push(search.found.get(at)) }
+  }
+
+  lists
+}
+
+pub inline fn single_target(source: Source, settings: Settings) -> Target {
   Target { point: source.point(), variance: source.variance() + frame_variance(settings) }
 }
 
@@ -71,7 +123,7 @@ pub fn Radio.links(self, galaxies: Galaxies, hosts: Hosts) -> List<Link> {
   if @settings.pair_span == 0.0 { return [] }
 
   var links = List<Link>()
-  for found in take parallel.map(@order, row => @links_from(row, galaxies, hosts)) {
+  for found in take parallel.map(@runs.flatten(), row => @links_from(row, galaxies, hosts)) {
     links.append(found)
   }
 
@@ -82,17 +134,18 @@ pub fn Radio.links(self, galaxies: Galaxies, hosts: Hosts) -> List<Link> {
 // Each pair is tried once, from its brighter source.
 fn Radio.links_from(self, row: Size, galaxies: Galaxies, hosts: Hosts) -> List<Link> {
   source = @sources[row]
-  var links = List<Link>(), density: F64? = none
+  var links = List<Link>(), density: F64? = none, search = Search(galaxies)
   for other in @similar_within(row, sky.squared_chord_of(@settings.pair_span)) {
     if (@sources[other].brightness, other) > (source.brightness, row) { continue }
     target = pair_target(source, @sources[other], @settings)
-    candidates = galaxies.candidates(target)
+    search.run([target])
+    candidates = search.found.get(0)
     if hosts.weight_of_any(candidates) <= hosts.weight_of_none() { continue }
 
     neighbor_density = density else @similar_density(row)
     density = neighbor_density
     prior_odds = pairs_per_source * @partner_density(source, @sources[other]) / neighbor_density
-    apart = weight_apart(@candidates[row], @candidates[other], hosts)
+    apart = weight_apart(@singles.get(row), @singles.get(other), hosts)
     links.push(Link {
       first: min(row, other),
       second: max(row, other),

@@ -2,7 +2,7 @@ import ./fixtures { Place, galaxies_of, offset, source_at }
 
 fn links_of(sources: [Source], optical: [Source], settings: Settings = Settings {}) -> List<Link> {
   galaxies = galaxies_of(optical, settings.field)
-  Radio(sources, galaxies, settings).links(galaxies, Hosts.learn(galaxies.class_sizes, []))
+  Radio(sources, galaxies, settings).links(galaxies, Hosts.learn(galaxies.class_sizes, 0, _ => []))
 }
 
 fn lobes(center: Point, span: F64, flux_ratio: F64 = 1.0) -> List<Source> {

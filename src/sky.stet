@@ -25,7 +25,7 @@ pub type Point {
   pub readonly z: F64,
 }
 
-pub fn Point.new(ra: RightAscension, dec: Declination) -> Point {
+pub inline fn Point.new(ra: RightAscension, dec: Declination) -> Point {
   longitude = ra.to_radians()
   latitude = dec.to_radians()
   ring = latitude.cos()

@@ -1,5 +1,5 @@
 // Turns the weights of a target's candidates into probabilities, and decides whether one has won.
-import ./galaxies { Candidate }
+import ./search { Candidate }
 import ./hosts { Hosts }
 
 // Decisions are made on the digits that are printed, so a reader can check them.

@@ -7,7 +7,7 @@ fn chances(closenesses: [F64], pairing: F64 = 1.0) -> Chances {
     Candidate { galaxy, squared_chord: 0.0, class: class_of(20.0), closeness: closenesses[galaxy] }
   })
 
-  Chances(candidates, Hosts.learn(class_sizes([20.0]), []), pairing)
+  Chances(candidates, Hosts.learn(class_sizes([20.0]), 0, _ => []), pairing)
 }
 
 test "candidates are ranked by probability, and a tie keeps the catalog's order" {

@@ -1,0 +1,189 @@
+// Finds the galaxies that could have produced a radio source, and how crowded the sky is there.
+//
+// It takes a batch of targets through each step in turn, so that their arithmetic is done with
+// SIMD, and their waits for memory overlap.
+import hint
+import math { tau }
+import cpu/simd512
+import ./bands { Entry }
+import ./catalog { variance_of }
+import ./circles { Circle }
+import ./galaxies { Class, Galaxies }
+import ./ids { Address }
+import ./sky { Point }
+
+// A candidate is within this many times the combined position error. A true host is further away
+// about 4 times in a million.
+const candidate_sigmas = 5.0
+
+// Crowding is measured over at least this many times the target's error, so that the field is
+// mostly outside the circle of candidates.
+const field_sigmas = 20.0
+
+// Where a host is expected: at a radio source, or between two. The variance is along each axis, in
+// square radians.
+pub data Target { point: Point, variance: F64 } where variance > 0.0
+
+// The closeness is how many times likelier a host is to be just there than a random neighbor is.
+pub data Candidate { galaxy: Address, squared_chord: F64, class: Class, closeness: F64 }
+
+// A list of candidates for each of several targets, in the optical catalog's order.
+pub type Lists { pub readonly all: List<Candidate>, ends: List<Size> }
+
+pub fn Lists.new() -> Lists { Lists { all: [], ends: [] } }
+
+pub fn Lists.size(self) -> Size { @ends.size }
+
+pub inline fn Lists.get(self, at: Int) -> [Candidate] {
+  @all[(if at == 0 { 0 } else { @ends[at - 1] })..@ends[at]]
+}
+
+pub fn Lists.reserve(edit self, lists: Size, candidates: Size) {
+  @ends.reserve_exact(lists)
+  @all.reserve_exact(candidates)
+}
+
+pub inline fn Lists.push(edit self, candidates: [Candidate]) {
+  for candidate in candidates { @all.push(candidate) }
+  @ends.push(@all.size)
+}
+
+// A galaxy that may be a candidate of the target at a position in the batch.
+data Near { target: Size, entry: Entry }
+
+// Its lists are only kept so that their memory is used again.
+pub type Search {
+  galaxies: read Galaxies,
+  circles: List<Circle> = [],
+  near: List<Near> = [],
+  neighbors: List<Int> = [],
+  positions: List<Position> = [],
+  offsets: List<Offset> = [],
+  pub readonly found: Lists,
+}
+
+data Position { ra: F64, dec: F64, variance: F64, x: F64, y: F64, z: F64 }
+data Offset { squared_chord: F64, host_density: F64 }
+
+pub fn Search.new(galaxies: read Galaxies) -> Search { Search { galaxies, found: Lists() } }
+
+// Leaves each target's candidates in `found`.
+pub fn Search.run(edit self, targets: [Target]) {
+  @find_near(targets)
+  @count_neighbors(targets)
+  @measure(targets)
+  @list(targets)
+}
+
+fn reach(variance: F64) -> F64 { candidate_sigmas * candidate_sigmas * variance }
+
+fn field_of(galaxies: Galaxies, target: Target) -> F64 {
+  max(galaxies.field_squared_chord, field_sigmas * field_sigmas * target.variance)
+}
+
+simd fn Search.find_near(edit self, targets: [Target]) {
+  simd512.enable()
+  @near.clear()
+  for tier in @galaxies.tiers {
+    @circles.clear()
+    for target in targets {
+      @circles.push(Circle(target.point, reach(target.variance + tier.largest_variance)))
+    }
+
+    for target, circle in @circles {
+      tier.bands.each_near(circle, entry => @near.push(Near { target, entry }))
+    }
+  }
+
+  if @galaxies.tiers.size > 1 { @near.sort_by_int(near => near.target) }
+}
+
+// Counts the galaxies in the field of each target that has any near it.
+simd fn Search.count_neighbors(edit self, targets: [Target]) {
+  simd512.enable()
+  galaxies = @galaxies
+  @neighbors.clear()
+  @neighbors.grow_to(targets.size, -1)
+  for near in @near {
+    galaxies.prefetch(near.entry.address)
+    if @neighbors[near.target] >= 0 { continue }
+    (center, field) = (targets[near.target].point, field_of(galaxies, targets[near.target]))
+    circle = Circle(center, field)
+    var count = 0
+    for tier in galaxies.tiers {
+      count += tier.bands.count_within(
+        circle,
+        entry => squared_chord_to(galaxies, entry, center) <= field,
+      )
+    }
+
+    @neighbors[near.target] = count
+  }
+}
+
+fn squared_chord_to(galaxies: Galaxies, entry: Entry, center: Point) -> F64 {
+  hint.no_inline()
+  (ra, dec) = galaxies.position(entry)
+  center.squared_chord(Point(ra, dec))
+}
+
+// Works out exactly how far each galaxy is from its target, and how likely a host is to be there.
+simd fn Search.measure(edit self, targets: [Target]) {
+  simd512.enable()
+  @positions.clear()
+  for near in @near {
+    (ra, dec) = @galaxies.position(near.entry)
+    target = targets[near.target]
+    variance = target.variance + variance_of(@galaxies.error(near.entry.address))
+    @positions.push(Position {
+      ra,
+      dec,
+      variance,
+      x: target.point.x,
+      y: target.point.y,
+      z: target.point.z,
+    })
+  }
+
+  @offsets.grow_to(@positions.size, Offset { squared_chord: 0.0, host_density: 0.0 })
+  edit offsets = @offsets[..@positions.size]
+  for at, position in @positions {
+    squared_chord =
+      Point(position.ra, position.dec).squared_chord_to(position.x, position.y, position.z)
+    host_density = (-squared_chord / (2.0 * position.variance)).exp() / (tau * position.variance)
+    offsets[at] = Offset { squared_chord, host_density }
+  }
+}
+
+fn Search.list(edit self, targets: [Target]) {
+  @found.all.clear()
+  @found.ends.clear()
+  var at = 0
+  for number, target in targets {
+    start = @found.all.size
+    while at < @near.size and @near[at].target == number {
+      (entry, offset) = (@near[at].entry, @offsets[at])
+      if offset.squared_chord <= reach(@positions[at].variance) {
+        @found.all.push(Candidate {
+          galaxy: entry.address,
+          squared_chord: offset.squared_chord,
+          class: entry.tag,
+          closeness: offset.host_density,
+        })
+      }
+
+      at += 1
+    }
+
+    @found.ends.push(@found.all.size)
+    edit candidates = @found.all[start..]
+    if candidates.is_empty() { continue }
+    if candidates.size > 1 { candidates.sort_by(candidate => candidate.galaxy) }
+
+    // A target's candidates always count as neighbors, even those whose own errors reach it from
+    // outside the field, so the density is never 0.
+    area = sky.area_within(field_of(@galaxies, target))
+    density = F64(max(@neighbors[number], candidates.size)) / area
+    for edit candidate in candidates { candidate.closeness /= density }
+  }
+}

@@ -1,0 +1,79 @@
+import random
+import ./catalog { Source }
+import ./fixtures { Place, galaxies_of, offset, scattered, source_at }
+
+fn target_at(point: Point, error: F64) -> Target {
+  Target { point, variance: sky.radians(error).powi(2) }
+}
+
+fn candidates(sources: [Source], target: Target) -> List<Candidate> {
+  galaxies = galaxies_of(sources)
+  var search = Search(galaxies)
+  search.run([target, target])
+  expect search.found.get(0) == search.found.get(1)
+  search.found.get(0)
+}
+
+// Tries every galaxy by the haversine formula, and shares no geometry with the search.
+fn plain_candidates(sources: [Source], ra: F64, dec: F64, error: F64) -> List<Int> {
+  var rows = List<Int>()
+  for row, source in sources {
+    across = dec.to_radians().cos() * source.dec.to_radians().cos()
+    haversine = ((source.dec - dec).to_radians() / 2.0).sin().powi(2)
+      + across * ((source.ra - ra).to_radians() / 2.0).sin().powi(2)
+    if 2.0 * haversine.sqrt() <= (5.0 * error.hypot(source.error) / 3600.0).to_radians() {
+      rows.push(row)
+    }
+  }
+
+  rows
+}
+
+type Scale = Int where -4 <= it <= 16
+
+test "candidates equal a full comparison, whatever the mix of errors" (
+  place: Place,
+  seed: u32,
+  scale: Scale,
+) {
+  var rng = random.new(seed)
+  size = 2.0.powi(scale)
+  sources = List.filled_by(40, _ => {
+    source_at(scattered(edit rng, place.point(), 9.0 * size), 2.0 * size * rng.float().powi(4))
+  })
+
+  center = scattered(edit rng, place.point(), size)
+  found = candidates(sources, target_at(center, size))
+  expect found.map(candidate => candidate.galaxy)
+    == plain_candidates(sources, center.ra, center.dec, size)
+  expect found.all(candidate => candidate.closeness > 0.0 and candidate.closeness.is_finite())
+}
+
+test "a galaxy's own error can make it a candidate, even from outside the field" {
+  center = each(Place.all).point()
+  sources = [
+    source_at(offset(center, 5.01, 0.0)),
+    source_at(offset(center, 0.0, 400.0), error: 100.0),
+    source_at(offset(center, 0.0, 510.0), error: 100.0),
+  ]
+  [only] = candidates(sources, target_at(center, 1.0)) else panic("one candidate")
+  expect only.galaxy == 1 and only.closeness.is_finite()
+}
+
+test "closeness falls with distance and with crowding" {
+  center = each(Place.all).point()
+  target = target_at(center, 1.0)
+  (distance, alone) = each((0.0, 7200.0), (2.0, 7200.0 * (-2.0).exp()))
+  var sources: List<Source> = [source_at(offset(center, distance, 0.0))]
+
+  // One galaxy in a circle of 120 arcseconds, against a Gaussian of 1, is 120 * 120 / 2 at its
+  // peak.
+  expect candidates(sources, target)[0].closeness.is_near(alone, 0.01)
+
+  for step in 1..=9 {
+    sources.push(source_at(offset(center, 0.0, 10.0 * F64(step))))
+  }
+
+  sources.push(source_at(offset(center, 121.0, 0.0)))
+  expect candidates(sources, target)[0].closeness.is_near(alone / 10.0, 0.01)
+}
