@@ -22,6 +22,13 @@ const segment_size = 1 << 31
 // rest are a tag, which the caller chooses.
 pub type Height = Int where 16 <= it <= 31
 
+// The tags from `low` to `high`.
+pub data Tags { low: i32, high: i32 }
+
+pub inline fn Tags.has(self, tag: u32) -> Bool {
+  (@low <= i32.wrap(tag)) & (i32.wrap(tag) <= @high)
+}
+
 // The address says which point it is, such as by its row.
 pub data Entry { spot: Spot, tag: u32, address: Size }
 
@@ -302,6 +309,11 @@ inline fn Block.each(self, mask: u32, visit: fn(Entry)) {
   }
 }
 
+inline fn Block.tagged(self, tags: Tags) -> u32 {
+  words = @page[@page.size / 3 + @at..][..lanes]
+  masks.bitmask_x16(lane => tags.has(words[lane] & (u32.max_value() >> @height)))
+}
+
 inline fn Bands.compare_by(self, circle: Circle, estimate: fn(u32, u32) -> F32, visit: fn(Block)) {
   west = circle.center.x -% u32.wrap(circle.half_width)
   for band in @between(circle.center.y - circle.half_height, circle.center.y + circle.half_height) {
@@ -342,6 +354,27 @@ pub inline fn Bands.count_within(self, circle: Circle, is_inside: fn(Entry) -> B
   @compare(circle, block => {
     count += block.sure.count_ones()
     block.each(block.possible ^ block.sure, entry => { count += Int(is_inside(entry)) })
+  })
+
+  count
+}
+
+// Counts only those that pass a test, which all with the `sure` tags do, and none without a
+// `possible` one. It asks about the others too.
+pub inline fn Bands.count_tagged(
+  self,
+  circle: Circle,
+  possible: Tags,
+  sure: Tags,
+  counts: fn(Entry) -> Bool,
+) -> Int {
+  var count = 0
+  @compare(circle, block => {
+    certain = block.sure & block.tagged(sure)
+    count += certain.count_ones()
+    block.each(block.possible & block.tagged(possible) & ~certain, entry => {
+      count += Int(counts(entry))
+    })
   })
 
   count

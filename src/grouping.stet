@@ -1,5 +1,5 @@
 // Chooses which links become pairs, so that each radio source is in exactly one group.
-import ./radio { Link }
+import ./lobes { Link }
 
 // A pair's link is a position in the list of links.
 pub type Group = single(row: Size) | pair(first: Size, second: Size, link: Size)
@@ -75,6 +75,9 @@ pub data Rivals {
   best_odds: F64 = 0.0,
   best_link: Size? = none,  // none if the best is to split a pair, or if there's no other way
 }
+
+// The probability that the way that was chosen is right.
+pub fn Rivals.pairing(self) -> F64 { 1.0 / (1.0 + @total_odds) }
 
 // Returns the rivals of each group. To use a link that lost would break up the groups at both of
 // its ends, so it's no rival if either of those is sure.

@@ -4,7 +4,7 @@
 // target has a weight, and its probability is its share of their total.
 import parallel
 import ./galaxies { class_count }
-import ./search { Candidate }
+import ./search { Bar, Candidate }
 
 // The starting guesses count as much as this many sources, so they decide in a small catalog and
 // vanish in a large one.
@@ -28,7 +28,7 @@ pub fn Hosts.weight(self, candidate: Candidate) -> F64 {
 }
 
 // Returns the weight of a candidate of each class whose closeness is 1.
-pub fn Hosts.appeal(self) -> PerClass {
+fn Hosts.appeal(self) -> PerClass {
   var appeal = @preference
   for edit one in appeal { one *= @fraction }
   appeal
@@ -36,6 +36,11 @@ pub fn Hosts.appeal(self) -> PerClass {
 
 // The weight of the explanation that the host isn't in the catalog.
 pub fn Hosts.weight_of_none(self) -> F64 { 1.0 - @fraction }
+
+// Returns the bar for a target to have a host with these odds.
+pub fn Hosts.bar(self, odds: F64) -> Bar {
+  Bar { appeal: @appeal(), weight: odds * @weight_of_none() }
+}
 
 pub fn Hosts.weight_of_any(self, candidates: [Candidate]) -> F64 {
   var total = 0.0

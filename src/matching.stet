@@ -5,7 +5,9 @@ import ./galaxies { Galaxies }
 import ./search { Candidate }
 import ./grouping { Group, Rivals, times_in }
 import ./hosts { Hosts }
-import ./radio { Link, Radio, single_target }
+import ./lobes { Findings, Link }
+import ./radio { Radio, real }
+import ./singles { Singles }
 import ./settings { Settings }
 import ./sky { Heading, Point }
 import ./verdict { Chances }
@@ -17,9 +19,6 @@ pub data Entry {
   chances: Chances,
   other_pairing_galaxy: Size?,  // the likeliest host under the likeliest other pairing
 }
-
-// A shift is at least this many times a source's error, which takes it well clear of its own host.
-const shift_sigmas = 10.0
 
 pub data Matches {
   entries: List<Entry>,
@@ -40,25 +39,24 @@ pub fn run(sources: [Source], galaxies: Galaxies, settings: Settings) -> Matches
     result.entries.sum(entry => times_in(entry.group, row)) == Int(0 <= row < sources.size)
   }
 
-  radio = Radio(sources, galaxies, settings)
-  hosts = Hosts.learn(galaxies.class_sizes, sources.size, row => radio.singles.get(row))
-  real = entries(sources, radio, galaxies, hosts)
+  radio = Radio(sources, settings)
+  singles = Singles(radio, galaxies)
+  hosts = Hosts.learn(galaxies.class_sizes, sources.size, row => singles.get(row))
 
   // The shifted copies keep what was learned from the real one, so that they face the same test.
-  var false_count = 0
-  for heading in Heading.all {
-    moved = shifted(sources, heading, settings)
-    false_count += count_matched(
-      entries(moved, Radio(moved, galaxies, settings), galaxies, hosts),
-      settings,
-    )
-  }
+  var shifted = lobes.find(radio, galaxies, hosts)
+  links = shifted.remove(real).links
+  found = entries(sources, singles, links, hosts)
+  var false_counts = List.filled(shifted.size, 0)
+  parallel.each_index(shifted.size, at => {
+    false_counts[at] = count_false(edit shifted[at], hosts, settings)
+  })
 
   Matches {
     host_fraction: hosts.fraction,
-    matched: count_matched(real, settings),
-    matched_after_shift: F64(false_count) / F64(Heading.all.size),
-    entries: real,
+    matched: count_matched(found, settings),
+    matched_after_shift: F64(false_counts.sum()) / F64(Heading.all.size),
+    entries: found,
   }
 }
 
@@ -66,37 +64,61 @@ fn count_matched(found: [Entry], settings: Settings) -> Int {
   found.count(entry => entry.chances.status(settings.confidence) is :matched)
 }
 
-fn shifted(sources: [Source], heading: Heading, settings: Settings) -> List<Source> {
-  parallel.map(sources, source => {
-    target = single_target(source, settings)
-    clearance = sky.arcseconds_of(shift_sigmas * shift_sigmas * target.variance)
-    point = target.point.moved(heading, max(settings.shift, clearance))
-    Source { ..source, ra: point.ra, dec: point.dec }
-  })
+// Counts the matches in a shifted copy. Only its prospects and the ends of its links can be in one,
+// so it numbers those afresh, with the prospects first, and groups just them.
+fn count_false(edit findings: Findings, hosts: Hosts, settings: Settings) -> Int {
+  var numbers = Map<Size, Size>()
+  for number, prospect in findings.prospects { numbers[prospect.row] = number }
+  for edit link in findings.links {
+    a: Size = numbers.get_or_insert(link.first, numbers.size)
+    b: Size = numbers.get_or_insert(link.second, numbers.size)
+    link = Link { ..link, first: min(a, b), second: max(a, b) }
+  }
+
+  groups = grouping.groups(numbers.size, findings.links)
+  rivals = grouping.rivals(numbers.size, findings.links, groups)
+  var count = 0
+  for at, group in groups {
+    candidates = match group {
+      :single(number) if number < findings.prospects.size => findings.prospects[number].candidates
+      :single(_) => continue
+      :pair(_, _, link) => findings.links[link].candidates
+    }
+
+    count += Int(
+      Chances(candidates, hosts, rivals[at].pairing()).status(settings.confidence) is :matched
+    )
+  }
+
+  count
 }
 
-fn entries(sources: [Source], radio: Radio, galaxies: Galaxies, hosts: Hosts) -> List<Entry> {
-  links = radio.links(galaxies, hosts)
+fn entries(sources: [Source], singles: Singles, links: [Link], hosts: Hosts) -> List<Entry> {
   groups = grouping.groups(sources.size, links)
   rivals = grouping.rivals(sources.size, links, groups)
   parallel.filled_by(groups.size, at => {
     group = groups[at]
-    pairing = 1.0 / (1.0 + rivals[at].total_odds)
+    pairing = rivals[at].pairing()
     (point, chances) = match group {
-      :single(row) => (sources[row].point(), Chances(radio.singles.get(row), hosts, pairing))
+      :single(row) => (sources[row].point(), Chances(singles.get(row), hosts, pairing))
       :pair(_, _, link) => (links[link].midpoint, Chances(links[link].candidates, hosts, pairing))
     }
 
-    candidates = rival_candidates(group, rivals[at], radio, links)
+    candidates = rival_candidates(group, rivals[at], singles, links)
     other_pairing_galaxy = candidates.max_by(candidate => hosts.weight(candidate))?.galaxy
     Entry { group, point, chances, other_pairing_galaxy }
   })
 }
 
-fn rival_candidates(group: Group, rivals: Rivals, radio: Radio, links: [Link]) -> List<Candidate> {
+fn rival_candidates(
+  group: Group,
+  rivals: Rivals,
+  singles: Singles,
+  links: [Link],
+) -> List<Candidate> {
   if rivals.best_link is some(link) { return links[link].candidates }
   match group {
     :single(_) => []
-    :pair(first, second, _) => radio.singles.get(first) + radio.singles.get(second)
+    :pair(first, second, _) => singles.get(first) + singles.get(second)
   }
 }

@@ -139,7 +139,7 @@ fn Model.links(self, radio: [Row], singles: [List<Candidate>], hosts: Hosts) -> 
 
       (a, b) = (radio[bright], radio[faint])
       squared_span = a.point.squared_chord(b.point)
-      midpoint = a.point.midpoint(b.point)
+      midpoint = Point.toward(a.point.x + b.point.x, a.point.y + b.point.y, a.point.z + b.point.z)
       variance =
         (a.variance() + b.variance()) / 4.0 + 0.05 * 0.05 * squared_span + @frame_variance()
       candidates = @candidates(midpoint, variance)

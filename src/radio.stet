@@ -1,209 +1,260 @@
-// Weighs the radio sources one at a time, and then the pairs of them that could be one galaxy's
-// lobes.
-import math { tau }
+// Arranges the radio sources for searching, both where they are and in each shifted copy.
+//
+// A shift hardly changes the distances between most sources, so one index of those steady ones
+// serves every copy. The rest are strays, which have an index for each: those near a pole, and
+// those whose errors are so large that they're shifted further.
+import hint
 import parallel
 import cpu/simd512
-import ./bands { Bands, Builder, Entry }
-import ./circles { Circle, Spot }
+import ./bands { Bands, Builder, Entry, Tags }
 import ./catalog { Source }
-import ./galaxies { Galaxies }
-import ./search { Candidate, Lists, Search, Target }
-import ./hosts { Hosts }
+import ./circles { Circle, Spot }
 import ./settings { Settings }
-import ./sky { Point }
+import ./sky { Arcseconds, Heading, Point }
 
-// There's about one pair of lobes for every ten radio sources.
-const pairs_per_source = 0.1
+// A shift is at least this many times a source's error, which takes it well clear of its own host.
+const shift_sigmas = 10.0
 
-// Lobes are lopsided, so their host misses the midpoint by about this fraction of their span.
-const lopsidedness = 0.05
-
-// Radio crowding is measured over this many times the longest span.
-const field_spans = 10.0
+// A steady source is shifted by at most this fraction of its distance from the polar axis.
+const steady_shift = 0.01
 
 // Radio sources are sparser than galaxies, so their bands are taller, at 10 arcminutes.
 const band_height = 21
 
-// A core takes a run of sources that are near each other, and searches for a batch of them at a
-// time.
-const run_size = 4096
-const batch_size = 128
+// A tag is a flux on a logarithmic scale, with 64 to an octave, around the catalog's typical flux.
+const tag_count = 1 << (32 - band_height)
+
+// The copies of the catalog, by number: the real one, and then one for each heading.
+pub const real = 0
+pub const copy_count = 1 + Heading.all.size
+
+// A core takes a run of sources that are near each other.
+pub const run_size = 4096
+pub data Run { rows: List<Size>, is_steady: Bool }
+
+// Says where each source goes, and which tag it has.
+type Plan { settings: Settings, steady_dec: F64, steady_variance: F64, typical_flux: F64 }
+
+fn Plan.new(sources: [Source], settings: Settings) -> Plan {
+  least_ring = sky.radians(settings.shift) / steady_shift
+  fluxes = sources.first_items(15).map(source => source.brightness).sorted_by(flux => flux)
+  Plan {
+    settings,
+    steady_dec: if least_ring < 1.0 { least_ring.acos().to_degrees() } else { -1.0 },
+    steady_variance: 0.999 * sky.squared_chord_of(settings.shift) / (shift_sigmas * shift_sigmas),
+    typical_flux: fluxes.get(fluxes.size / 2) else 1.0,
+  }
+}
+
+inline fn Plan.is_steady(self, source: Source) -> Bool {
+  source.dec.abs() <= @steady_dec and single_variance(source, @settings) <= @steady_variance
+}
+
+fn Plan.point(self, source: Source, copy_number: Int) -> Point {
+  hint.no_inline()
+  if copy_number == real { return source.point() }
+  clearance = sky.arcseconds_of(shift_sigmas * shift_sigmas * single_variance(source, @settings))
+  source.point().moved(Heading.all[copy_number - 1], max(@settings.shift, clearance))
+}
+
+// A greater flux never has a lower tag. The first and last tags have all that are far from typical.
+inline fn Plan.tag(self, flux: F64) -> i32 {
+  (i32(flux.bits() >> 46) - i32(@typical_flux.bits() >> 46) + tag_count / 2).clamp(0, tag_count - 1)
+}
+
+// Returns the tags of fluxes that may be similar to this one, and of those that surely are.
+inline fn Plan.similar_tags(self, flux: F64) -> (Tags, Tags) {
+  (low, high) = (flux / @settings.pair_ratio, flux * @settings.pair_ratio)
+  (down, up) = (1.0 - 1e-9, 1.0 + 1e-9)
+  (
+    Tags { low: @tag(low * down), high: @tag(high * up) },
+    Tags { low: @tag(low * up) + 1, high: @tag(high * down) - 1 },
+  )
+}
 
 pub type Radio {
-  sources: [Source],
-  bands: Bands,
-  runs: List<List<Size>>,
-  settings: Settings,
-  pub readonly singles: Singles,
+  pub readonly sources: [Source],
+  plan: Plan,
+  steady: Bands,
+  strays: List<Bands>,  // for each copy
+  pub readonly runs: List<Run>,
 }
 
-// The candidates of each source by itself.
-pub type Singles { blocks: List<Lists> }
-
-pub inline fn Singles.get(self, row: Int) -> [Candidate] {
-  @blocks[row / run_size].get(row % run_size)
-}
-
-pub fn Radio.new(sources: [Source], galaxies: Galaxies, settings: Settings) -> Radio {
-  share = sources.size / 8 + 1
-  bands = Bands(band_height, parallel.filled_by(sources.size.ceil_div(share), part => {
-    var builder = Builder(band_height)
+pub fn Radio.new(sources: [Source], settings: Settings) -> Radio {
+  plan = Plan(sources, settings)
+  share = max(sources.size / 4 + 1, run_size)
+  parts = parallel.filled_by(sources.size.ceil_div(share), part => {
+    var builders = List.filled(1 + copy_count, Builder(band_height))
     for at, source in sources.chunk_up_to(part, share) {
-      builder.add(Entry { spot: Spot(source.ra, source.dec), tag: 0, address: part * share + at })
+      (tag, address) = (u32(plan.tag(source.brightness)), part * share + at)
+      if plan.is_steady(source) {
+        builders[copy_count].add(Entry { spot: Spot(source.ra, source.dec), tag, address })
+        continue
+      }
+
+      for copy_number in 0..copy_count {
+        point = plan.point(source, copy_number)
+        builders[copy_number].add(Entry { spot: Spot(point.ra, point.dec), tag, address })
+      }
     }
 
-    builder
-  }))
-
-  runs = bands.runs(run_size)
-  found = parallel.map(runs, rows => search_run(sources, rows, galaxies, settings))
-  var slots = List.filled(sources.size, 0)
-  for number, rows in runs {
-    for at, row in rows { slots[row] = number * run_size + at }
-  }
-
-  blocks = parallel.map(slots.chunks(run_size).list(), some_slots => {
-    var lists = Lists()
-    parts = some_slots.map(slot => found[slot / run_size].get(slot % run_size))
-    lists.reserve(parts.size, parts.sum(part => part.size))
-    for at, part in parts {
-      if parts.get(at + 16) is some(later) { later.prefetch(0) }
-      lists.push(part)
-    }
-
-    lists
+    builders
   })
 
-  Radio { sources, bands, runs, settings, singles: Singles { blocks } }
+  var strays = List<Bands>()
+  for builders in take transposed(parts, 1 + copy_count) {
+    strays.push(Bands(band_height, builders))
+  }
+
+  steady = strays.remove(copy_count)
+  var runs = List<Run>()
+  for rows in take steady.runs(run_size) { runs.push(Run { rows, is_steady: true }) }
+  for rows in take strays[real].runs(run_size) { runs.push(Run { rows, is_steady: false }) }
+  Radio { sources, plan, steady, strays, runs }
 }
 
-simd fn search_run(
-  sources: [Source],
-  rows: [Size],
-  galaxies: Galaxies,
-  settings: Settings,
-) -> Lists {
+// Turns lists that each have `size` items into `size` lists.
+pub fn transposed<T>(take lists: List<List<T>>, size: Size) -> List<List<T>> {
+  var columns = List.filled_by(size, _ => List<T>())
+  for list in take lists {
+    for at, item in take list { columns[at].push(item) }
+  }
+
+  columns
+}
+
+pub fn Radio.settings(self) -> read Settings { @plan.settings }
+
+pub fn frame_variance(settings: Settings) -> F64 { sky.radians(settings.systematic).powi(2) }
+
+pub fn single_variance(source: Source, settings: Settings) -> F64 {
+  source.variance() + frame_variance(settings)
+}
+
+pub fn Radio.point(self, row: Size, copy_number: Int) -> Point {
+  @plan.point(@sources[row], copy_number)
+}
+
+// The rows are in no order, so this fetches ahead.
+pub fn Radio.sources_at(self, rows: [Size]) -> List<Source> {
+  for row in rows { @sources.prefetch(row) }
+  rows.map(row => @sources[row])
+}
+
+pub simd fn points_of(sources: [Source]) -> List<Point> {
   simd512.enable()
-  var search = Search(galaxies), lists = Lists()
-  for batch in rows.chunks(batch_size) {
-    some_sources = batch.map(row => sources[row])
-    galaxies.prefetch_around(
-      some_sources.map(source => Spot(source.ra, source.dec)),
-      settings.field,
-    )
-    search.run(some_sources.map(source => single_target(source, settings)))
-    for at in 0..batch.size { lists.push(search.found.get(at)) }
-  }
-
-  lists
+  sources.map(source => source.point())
 }
 
-pub inline fn single_target(source: Source, settings: Settings) -> Target {
-  Target { point: source.point(), variance: source.variance() + frame_variance(settings) }
+// Shifts steady sources.
+pub simd fn moved(points: [Point], heading: Heading, distance: Arcseconds) -> List<Point> {
+  simd512.enable()
+  points.map(point => point.moved(heading, distance))
 }
 
-fn pair_target(a: Source, b: Source, settings: Settings) -> Target {
-  lopsided = lopsidedness * lopsidedness * a.point().squared_chord(b.point())
-  Target {
-    point: a.point().midpoint(b.point()),
-    variance: (a.variance() + b.variance()) / 4.0 + lopsided + frame_variance(settings),
-  }
+pub fn Radio.is_similar(self, a: Source, b: Source) -> Bool {
+  max(a.brightness, b.brightness) <= @plan.settings.pair_ratio * min(a.brightness, b.brightness)
 }
 
-fn frame_variance(settings: Settings) -> F64 { sky.radians(settings.systematic).powi(2) }
-
-// Two sources that may be lobes, and the candidates at their midpoint. The odds are that they're a
-// pair rather than unrelated.
-pub data Link { first: Size, second: Size, midpoint: Point, candidates: List<Candidate>, odds: F64 }
-  where first < second
-
-// Returns a link for every two similar sources whose midpoint probably has a host, in order of
-// rows.
-pub fn Radio.links(self, galaxies: Galaxies, hosts: Hosts) -> List<Link> {
-  if @settings.pair_span == 0.0 { return [] }
-
-  var links = List<Link>()
-  for found in take parallel.map(@runs.flatten(), row => @links_from(row, galaxies, hosts)) {
-    links.append(found)
-  }
-
-  links.sort_by(link => (link.first, link.second))
-  links
+// Returns a circle that has the real places of the steady sources near a steady one, in any copy.
+// It may be up to five shifts in radius. Within that, a shift stretches or shears the sky by less
+// than 1.2 times its length over the distance from the polar axis.
+inline fn Radio.steady_circle(self, real_point: Point, squared_chord: F64) -> Circle {
+  Circle(
+    real_point,
+    squared_chord,
+    doubt: 2.0 * sky.radians(@plan.settings.shift) / real_point.ring(),
+  )
 }
 
-// Each pair is tried once, from its brighter source.
-fn Radio.links_from(self, row: Size, galaxies: Galaxies, hosts: Hosts) -> List<Link> {
-  source = @sources[row]
-  var links = List<Link>(), density: F64? = none, search = Search(galaxies)
-  for other in @similar_within(row, sky.squared_chord_of(@settings.pair_span)) {
-    if (@sources[other].brightness, other) > (source.brightness, row) { continue }
-    target = pair_target(source, @sources[other], @settings)
-    search.run([target])
-    candidates = search.found.get(0)
-    if hosts.weight_of_any(candidates) <= hosts.weight_of_none() { continue }
+// Returns one that has those near any point of a copy.
+fn Radio.loose_circle(self, point: Point, squared_chord: F64, copy_number: Int) -> Circle {
+  shift = if copy_number == real { 0.0 } else { sky.radians(@plan.settings.shift) }
+  Circle { ..Circle(point, (squared_chord.sqrt() + shift).powi(2)), inner: -1.0 }
+}
 
-    neighbor_density = density else @similar_density(row)
-    density = neighbor_density
-    prior_odds = pairs_per_source * @partner_density(source, @sources[other]) / neighbor_density
-    apart = weight_apart(@singles.get(row), @singles.get(other), hosts)
-    links.push(Link {
-      first: min(row, other),
-      second: max(row, other),
-      midpoint: target.point,
-      odds: prior_odds * hosts.total_weight(candidates) / apart,
-      candidates,
+// Two sources that may be similar and near enough to be a pair: one by its position in a batch, and
+// the other by its row.
+pub data Couple { at: Size, row: Size }
+
+// Returns the couples of a batch of steady sources with others that are steady, for every copy.
+// They are given where they really are, and each couple is found from just one of its ends.
+pub simd fn Radio.steady_couples(
+  self,
+  rows: [Size],
+  points: [Point],
+  squared_chord: F64,
+) -> List<Couple> {
+  simd512.enable()
+  var couples = List<Couple>()
+  for at, circle in points.map(point => @steady_circle(point, squared_chord)) {
+    (tags, _) = @plan.similar_tags(@sources[rows[at]].brightness)
+    @steady.each_near(circle, entry => {
+      if (entry.address > rows[at]) & tags.has(entry.tag) {
+        couples.push(Couple { at, row: entry.address })
+      }
     })
   }
 
-  links
+  couples
 }
 
-// Returns the other sources in a circle whose flux is close enough to this one's.
-simd fn Radio.similar_within(self, row: Size, squared_chord: F64) -> List<Int> {
-  (flux, point) = (@sources[row].brightness, @sources[row].point())
-  var rows = List<Int>()
-  @bands.each_near(Circle(point, squared_chord), entry => {
-    other = @sources[entry.address]
-    is_similar = max(flux, other.brightness) <= @settings.pair_ratio * min(flux, other.brightness)
-    if entry.address != row and is_similar and point.squared_chord(other.point()) <= squared_chord {
-      rows.push(entry.address)
-    }
-  })
+// Returns the rest of one copy's couples: those of a batch of strays, which are given where they
+// are in that copy.
+pub simd fn Radio.stray_couples(
+  self,
+  rows: [Size],
+  points: [Point],
+  squared_chord: F64,
+  copy_number: Int,
+) -> List<Couple> {
+  simd512.enable()
+  var couples = List<Couple>()
+  for at, point in points {
+    (tags, _) = @plan.similar_tags(@sources[rows[at]].brightness)
+    @strays[copy_number].each_near(Circle(point, squared_chord), entry => {
+      if entry.address > rows[at] and tags.has(entry.tag) {
+        couples.push(Couple { at, row: entry.address })
+      }
+    })
 
-  rows
-}
-
-// Returns the similar sources per steradian. Bright ones are rare, so they seldom meet by chance.
-fn Radio.similar_density(self, row: Size) -> F64 {
-  field = field_spans * field_spans * sky.squared_chord_of(@settings.pair_span)
-  F64(@similar_within(row, field).size) / sky.area_within(field)
-}
-
-// Returns how likely a lobe's partner is to be just where b is, per steradian, if all spans up to
-// the longest are equally likely. A span that's less than its own error can't be told from that
-// error.
-fn Radio.partner_density(self, a: Source, b: Source) -> F64 {
-  error = (a.variance() + b.variance() + frame_variance(@settings)).sqrt()
-  span = max(a.point().squared_chord(b.point()).sqrt(), error)
-  1.0 / (tau * span * max(sky.radians(@settings.pair_span), error))
-}
-
-// Returns the weight of every way for two sources to be unrelated: each has its own galaxy, or
-// none. One galaxy that both of them fit is no sign of that. Both lists are in the catalog's order.
-fn weight_apart(a: [Candidate], b: [Candidate], hosts: Hosts) -> F64 {
-  b_total = hosts.total_weight(b)
-  var total = hosts.weight_of_none() * b_total
-  for candidate in a {
-    at = b.partition_point(other => other.galaxy < candidate.galaxy)
-    shared = if b.get(at) is some(other) and other.galaxy == candidate.galaxy {
-      hosts.weight(other)
-    } else {
-      0.0
-    }
-
-    // Rounding can lose the weight of none beside a huge shared weight.
-    total += hosts.weight(candidate) * max(b_total - shared, hosts.weight_of_none())
+    if @steady.is_empty() { continue }
+    @steady.each_near(@loose_circle(point, squared_chord, copy_number), entry => {
+      if tags.has(entry.tag) { couples.push(Couple { at, row: entry.address }) }
+    })
   }
 
-  total
+  couples
+}
+
+// Counts the other sources of a copy that are similar to one and in a circle around it, of up to
+// five shifts in radius. The point is where it is in that copy.
+pub simd fn Radio.count_similar(
+  self,
+  source: Source,
+  point: Point,
+  squared_chord: F64,
+  copy_number: Int,
+) -> Int {
+  simd512.enable()
+  (possible, sure) = @plan.similar_tags(source.brightness)
+  var count = -1
+  for is_steady in [true, false] {
+    bands = if is_steady { @steady } else { @strays[copy_number] }
+    if bands.is_empty() { continue }
+    circle = if not is_steady or copy_number == real {
+      Circle(point, squared_chord)
+    } else if @plan.is_steady(source) {
+      @steady_circle(source.point(), squared_chord)
+    } else {
+      @loose_circle(point, squared_chord, copy_number)
+    }
+
+    count += bands.count_tagged(circle, possible, sure, entry => {
+      @is_similar(source, @sources[entry.address])
+        and point.squared_chord(@point(entry.address, copy_number)) <= squared_chord
+    })
+  }
+
+  count
 }

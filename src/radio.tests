@@ -1,55 +1,77 @@
-import ./fixtures { Place, galaxies_of, offset, source_at }
+import random
+import ./fixtures { offset, scattered, source_at }
 
-fn links_of(sources: [Source], optical: [Source], settings: Settings = Settings {}) -> List<Link> {
-  galaxies = galaxies_of(optical, settings.field)
-  Radio(sources, galaxies, settings).links(galaxies, Hosts.learn(galaxies.class_sizes, 0, _ => []))
+// Sources lie on the edges of both circles around the first, and their fluxes are on the edge of
+// being similar. Some are strays, for their errors or for being past where steady sources end.
+fn expect_full_comparison(dec: F64, shift: F64, seed: Int) {
+  var rng = random.new(seed)
+  settings = Settings { shift, pair_span: shift / 2.0 }
+  center = Point(0.0, dec)
+  sources = List.filled_by(40, row => {
+    distance = (if row % 2 == 0 { 0.5 } else { 5.0 }) * shift
+      * (1.0 + 0.02 * (2.0 * rng.float() - 1.0).powi(3))
+    bearing = 6.3 * rng.float()
+    point = if row == 0 {
+      center
+    } else if row < 30 {
+      offset(center, distance * bearing.cos(), distance * bearing.sin())
+    } else {
+      scattered(edit rng, center, shift)
+    }
+
+    flux = [1.0, 1.0, 4.0, 4.000_001, 0.25, 0.249_999, 1e-300, 2e-300, 1e9][rng.below(9)]
+    source_at(point, if rng.below(6) == 0 { 0.3 * shift * rng.float() } else { 0.0 }, flux)
+  })
+
+  radio = Radio(sources, settings)
+  longest = sky.squared_chord_of(settings.pair_span)
+  for copy_number in 0..copy_count {
+    points = List.filled_by(sources.size, row => radio.point(row, copy_number))
+    var couples = List<(Size, Size)>()
+    for run in radio.runs {
+      found = if run.is_steady {
+        radio.steady_couples(run.rows, run.rows.map(row => sources[row].point()), longest)
+      } else {
+        radio.stray_couples(run.rows, run.rows.map(row => points[row]), longest, copy_number)
+      }
+
+      couples.append(
+        found.map(
+          couple => (min(run.rows[couple.at], couple.row), max(run.rows[couple.at], couple.row))
+        )
+      )
+    }
+
+    expect Set.of(couples).size == couples.size
+    for row, source in sources {
+      var count = 0
+      for other in 0..sources.size {
+        if other == row or not radio.is_similar(source, sources[other]) { continue }
+        squared_chord = points[row].squared_chord(points[other])
+        if squared_chord <= 100.0 * longest { count += 1 }
+        if squared_chord <= longest { expect couples.has((min(row, other), max(row, other))) }
+      }
+
+      expect radio.count_similar(source, points[row], 100.0 * longest, copy_number) == count
+    }
+  }
 }
 
-fn lobes(center: Point, span: F64, flux_ratio: F64 = 1.0) -> List<Source> {
-  [
-    source_at(offset(center, 0.0, span / 2.0), 1.0, 10.0),
-    source_at(offset(center, 0.0, -span / 2.0), 1.0, 10.0 * flux_ratio),
-  ]
+test "every copy's neighbors are those of a full comparison" {
+  expect_full_comparison(each(-90.0, -86.67, -86.4, 0.0, 60.0, 86.6), each(120.0, 1000.0), 1)
 }
 
-test "two lobes are linked through their galaxy, even across a pole or longitude 0" {
-  center = each(Place.all).point()
-  [link] =
-    links_of(lobes(center, 40.0, each(0.25, 1.0, 4.0)), [source_at(center)]) else panic("one link")
-  expect link.first == 0 and link.second == 1 and link.odds > 100.0
-  expect sky.arcseconds_of(link.midpoint.squared_chord(center)) < 1e-6
-  expect link.candidates.map(candidate => candidate.galaxy) == [0]
-}
+type Scale = Int where -3 <= it <= 13
 
-test "there's no link without similar fluxes, a short enough span and a galaxy between" {
-  center = Place.ordinary.point()
-  host = [source_at(center)]
-  expect links_of(lobes(center, 40.0, each(0.24, 4.01)), host).is_empty()
-  expect links_of(lobes(center, 60.1), host).is_empty()
-  expect links_of(lobes(center, 40.0), [source_at(offset(center, 15.0, 0.0))]).is_empty()
-  expect links_of(lobes(center, 0.0), host, Settings { pair_span: 0.0 }).is_empty()
-}
-
-test "the odds are against a pair whose sources each have a galaxy of their own" {
-  center = Place.ordinary.point()
-  sources = lobes(center, 40.0)
-  optical = [source_at(center)] + sources.map(source => source_at(source.point()))
-  expect links_of(sources, optical)[0].odds < 0.1
-}
-
-test "the odds favor a pair of sources on top of one galaxy, even with no errors" {
-  center = Place.ordinary.point()
-  source = source_at(center, each(0.0, 1.0))
-  settings = Settings { systematic: each(1e-6, 0.1), field: each(120.0, 648_000.0) }
-  odds = links_of([source, source], [source_at(center)], settings)[0].odds
-  expect odds > 100.0 and odds.is_finite()
-}
-
-test "the odds fall where similar radio sources are common" {
-  center = Place.ordinary.point()
-  pair = lobes(center, 40.0)
-  crowd =
-    List.filled_by(4, step => source_at(offset(center, 100.0 * F64(step + 1), 0.0), 1.0, 10.0))
-  alone = links_of(pair, [source_at(center)])[0].odds
-  expect (alone / links_of(pair + crowd, [source_at(center)])[0].odds).is_near(5.0, 1e-9)
+test "that holds just where a shift bends the sky the most" (
+  seed: u32,
+  scale: Scale,
+  is_south: Bool,
+) {
+  shift = 2.0.powi(scale)
+  dec = max(
+    Plan([], Settings { shift, pair_span: 0.0 }).steady_dec - F64(seed % 7) * shift / 3600.0,
+    0.0,
+  )
+  expect_full_comparison(if is_south { -dec } else { dec }, shift, seed)
 }

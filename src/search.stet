@@ -8,7 +8,7 @@ import cpu/simd512
 import ./bands { Entry }
 import ./catalog { variance_of }
 import ./circles { Circle }
-import ./galaxies { Class, Galaxies }
+import ./galaxies { Class, Galaxies, class_count }
 import ./ids { Address }
 import ./sky { Point }
 
@@ -19,6 +19,9 @@ const candidate_sigmas = 5.0
 // Crowding is measured over at least this many times the target's error, so that the field is
 // mostly outside the circle of candidates.
 const field_sigmas = 20.0
+
+// About this many targets are enough to share the costs, and their galaxies fit in the cache.
+pub const batch_size = 128
 
 // Where a host is expected: at a radio source, or between two. The variance is along each axis, in
 // square radians.
@@ -48,14 +51,20 @@ pub inline fn Lists.push(edit self, candidates: [Candidate]) {
   @ends.push(@all.size)
 }
 
-// A galaxy that may be a candidate of the target at a position in the batch.
-data Near { target: Size, entry: Entry }
+// A target is of interest only if its candidates' weights add up to this much. A weight is a
+// closeness times the appeal of its class.
+pub data Bar { appeal: [F64; class_count], weight: F64 }
+
+// A galaxy that may be a candidate of the target at a position in the batch. If so, their squared
+// chord is at least `least`, and their combined variance at most `variance`.
+data Near { target: Size, entry: Entry, least: F64, variance: F64 }
 
 // Its lists are only kept so that their memory is used again.
 pub type Search {
   galaxies: read Galaxies,
   circles: List<Circle> = [],
   near: List<Near> = [],
+  ceilings: List<F64> = [],
   neighbors: List<Int> = [],
   positions: List<Position> = [],
   offsets: List<Offset> = [],
@@ -75,6 +84,48 @@ pub fn Search.run(edit self, targets: [Target]) {
   @list(targets)
 }
 
+// Does the same, but may leave a target's list empty if it doesn't reach the bar. Most of those are
+// ruled out without counting their neighbors, and nearly all without exact arithmetic.
+pub fn Search.run_above(edit self, targets: [Target], bar: Bar) {
+  @find_near(targets)
+  @find_ceilings(targets, bar)
+  keep(edit @near, near => @ceilings[near.target] >= 1.0)
+  @count_neighbors(targets)
+  keep(edit @near, near => @ceilings[near.target] >= F64(@neighbors[near.target]))
+  @measure(targets)
+  @list(targets)
+}
+
+// Finds how many neighbors each target could have at most, and still reach the bar.
+simd fn Search.find_ceilings(edit self, targets: [Target], bar: Bar) {
+  simd512.enable()
+  exponents = @near.map(near => -max(near.least, 0.0) / (2.0 * near.variance))
+  falloffs = exponents.map(exponent => exponent.exp())
+  @ceilings.clear()
+  @ceilings.grow_to(targets.size, 0.0)
+  for at, near in @near {
+    @ceilings[near.target] += bar.appeal[near.entry.tag] * falloffs[at]
+  }
+
+  // The margin is far more than rounding can take.
+  for at, edit ceiling in @ceilings {
+    ceiling *= 1.000_001 * sky.area_within(field_of(@galaxies, targets[at]))
+      / (tau * targets[at].variance * bar.weight)
+  }
+}
+
+// This is `retain`, without a branch to mispredict.
+inline fn keep(edit list: List<Near>, is_kept: fn(Near) -> Bool) {
+  var count: Size = 0
+  for at in 0..list.size {
+    near = list[at]
+    list[count] = near
+    count += Int(is_kept(near))
+  }
+
+  list.truncate(count)
+}
+
 fn reach(variance: F64) -> F64 { candidate_sigmas * candidate_sigmas * variance }
 
 fn field_of(galaxies: Galaxies, target: Target) -> F64 {
@@ -91,7 +142,10 @@ simd fn Search.find_near(edit self, targets: [Target]) {
     }
 
     for target, circle in @circles {
-      tier.bands.each_near(circle, entry => @near.push(Near { target, entry }))
+      variance = targets[target].variance + tier.largest_variance
+      tier.bands.each_near(circle, entry => {
+        @near.push(Near { target, entry, least: circle.least_squared_chord(entry.spot), variance })
+      })
     }
   }
 

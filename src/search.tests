@@ -77,3 +77,24 @@ test "closeness falls with distance and with crowding" {
   sources.push(source_at(offset(center, 121.0, 0.0)))
   expect candidates(sources, target)[0].closeness.is_near(alone / 10.0, 0.01)
 }
+
+test "a bar only leaves out targets that don't reach it" (place: Place, seed: u32, scale: Scale) {
+  var rng = random.new(seed)
+  size = 2.0.powi(scale)
+  galaxies = galaxies_of(List.filled_by(20, _ => {
+    source_at(
+      scattered(edit rng, place.point(), 9.0 * size),
+      size * rng.float().powi(4) * F64(seed % 2),
+    )
+  }))
+
+  targets = List.filled_by(5, _ => target_at(scattered(edit rng, place.point(), 9.0 * size), size))
+  var full = Search(galaxies), screened = Search(galaxies)
+  full.run(targets)
+  for at in 0..targets.size {
+    var weight = 0.0
+    for candidate in full.found.get(at) { weight += 3.0 * candidate.closeness }
+    screened.run_above(targets, Bar { appeal: [3.0; class_count], weight })
+    expect screened.found.get(at) == full.found.get(at)
+  }
+}

@@ -33,7 +33,7 @@ pub inline fn Point.new(ra: RightAscension, dec: Declination) -> Point {
 }
 
 // The vector may have any length.
-fn Point.toward(x: F64, y: F64, z: F64) -> Point {
+pub inline fn Point.toward(x: F64, y: F64, z: F64) -> Point {
   Point(y.atan2(x).to_degrees().floor_mod(360.0), z.atan2(x.hypot(y)).to_degrees())
 }
 
@@ -49,8 +49,9 @@ pub fn Point.squared_chord(self, other: Point) -> F64 {
   @squared_chord_to(other.x, other.y, other.z)
 }
 
-pub fn Point.midpoint(self, other: Point) -> Point {
-  Point.toward(@x + other.x, @y + other.y, @z + other.z)
+// The sum of two unit vectors points toward their midpoint.
+pub inline fn Point.plus(self, other: Point) -> (F64, F64, F64) {
+  (@x + other.x, @y + other.y, @z + other.z)
 }
 
 pub table Heading | northward: F64 | eastward: F64 {
@@ -61,7 +62,7 @@ pub table Heading | northward: F64 | eastward: F64 {
 }
 
 // Follows a great circle, so the distance is the same everywhere, and may lead over a pole.
-pub fn Point.moved(self, heading: Heading, distance: Arcseconds) -> Point {
+pub inline fn Point.moved(self, heading: Heading, distance: Arcseconds) -> Point {
   longitude = @ra.to_radians()
   angle = radians(distance)
   stay = angle.cos()

@@ -12,6 +12,11 @@ test "a milliarcsecond isn't lost to rounding" {
   expect separation(Point(45.0, 30.0), Point(45.0, 30.0 + 0.001 / 3600.0)).is_near(0.001, 1e-9)
 }
 
+fn Point.midpoint(self, other: Point) -> Point {
+  (x, y, z) = @plus(other)
+  Point.toward(x, y, z)
+}
+
 test "a midpoint is on the short way between its ends" {
   expect separation(Point(359.0, 0.0).midpoint(Point(3.0, 0.0)), Point(1.0, 0.0)) < 1e-6
   expect separation(Point(10.0, 89.0).midpoint(Point(190.0, 89.0)), Point(0.0, 90.0)) < 1e-6

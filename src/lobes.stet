@@ -1,0 +1,252 @@
+// Weighs the pairs of radio sources that could be one galaxy's lobes, in the real catalog and in
+// its shifted copies, and picks out the shifted sources that could be matched by themselves.
+//
+// Each batch of sources goes through every copy, while the galaxies around it are in the cache.
+import math { tau }
+import parallel
+import cpu/simd512
+import ./catalog { Source }
+import ./circles { Spot }
+import ./galaxies { Galaxies }
+import ./hosts { Hosts }
+import ./radio {
+  Couple, Radio, Run, copy_count, frame_variance, moved, points_of, real, single_variance,
+  transposed,
+}
+import ./search { Bar, Candidate, Search, Target, batch_size }
+import ./settings { Settings }
+import ./sky { Heading, Point }
+
+// There's about one pair of lobes for every ten radio sources.
+const pairs_per_source = 0.1
+
+// Lobes are lopsided, so their host misses the midpoint by about this fraction of their span.
+const lopsidedness = 0.05
+
+// Radio crowding is measured over this many times the longest span.
+const field_spans = 10.0
+
+// Two sources that may be lobes, and the candidates at their midpoint. The odds are that they're a
+// pair rather than unrelated.
+pub data Link { first: Size, second: Size, midpoint: Point, candidates: List<Candidate>, odds: F64 }
+  where first < second
+
+// A shifted source whose candidates may be enough for a match.
+pub data Prospect { row: Size, candidates: List<Candidate> }
+
+// A copy has a link for every two similar sources whose midpoint probably has a host, in order of
+// rows.
+pub data Findings { links: List<Link> = [], prospects: List<Prospect> = [] }
+
+// Returns the findings for each copy.
+pub fn find(radio: Radio, galaxies: Galaxies, hosts: Hosts) -> List<Findings> {
+  var parts = transposed(
+    parallel.map(radio.runs, run => find_in_run(radio, run, galaxies, hosts)),
+    copy_count,
+  )
+  var found = List.filled(copy_count, Findings {})
+  parallel.each_index(copy_count, copy_number => {
+    found[copy_number] = joined(parts[copy_number].take())
+  })
+
+  found
+}
+
+fn joined(take parts: List<Findings>) -> Findings {
+  var all = Findings {}
+  all.links.reserve_exact(parts.sum(part => part.links.size))
+  for part in take parts {
+    all.links.append(take part.links)
+    all.prospects.append(take part.prospects)
+  }
+
+  all.links.sort_by_int(link => link.second)
+  all.links.sort_by_int(link => link.first)
+  all
+}
+
+// Some sources, with their rows and where they are in one copy.
+data Placed { rows: List<Size>, sources: List<Source>, points: List<Point> }
+
+fn Placed.new(radio: Radio, take rows: List<Size>) -> Placed {
+  sources = radio.sources_at(rows)
+  Placed { rows, points: points_of(sources), sources }
+}
+
+fn Placed.shift(edit self, radio: Radio, real_points: [Point], is_steady: Bool, copy_number: Int) {
+  if copy_number == real { return }
+  @points = if is_steady {
+    moved(real_points, Heading.all[copy_number - 1], radio.settings().shift)
+  } else {
+    @rows.map(row => radio.point(row, copy_number))
+  }
+}
+
+data Lobe { row: Size, source: Source, point: Point }
+
+inline fn Placed.lobe(self, at: Int) -> Lobe {
+  Lobe { row: @rows[at], source: @sources[at], point: @points[at] }
+}
+
+inline fn Lobe.target(self, settings: Settings) -> Target {
+  Target { point: @point, variance: single_variance(@source, settings) }
+}
+
+fn find_in_run(radio: Radio, run: Run, galaxies: Galaxies, hosts: Hosts) -> List<Findings> {
+  settings = radio.settings()
+  longest = sky.squared_chord_of(settings.pair_span)
+  has_pairs = settings.pair_span > 0.0
+  confidence = F64(settings.confidence.units) / 10_000.0
+  match_bar = hosts.bar(odds: confidence / (1.0 - confidence))
+  var found = List.filled(copy_count, Findings {}), search = Search(galaxies)
+  for rows in run.rows.chunks(batch_size) {
+    var batch = Placed(radio, rows)
+    var couples: List<Couple> = if has_pairs and run.is_steady {
+      radio.steady_couples(rows, batch.points, longest)
+    } else {
+      []
+    }
+
+    var partners = Placed(radio, couples.map(couple => couple.row))
+    (real_points, real_partners) = (batch.points.list(), partners.points.list())
+    galaxies.prefetch_around(
+      batch.points.map(point => Spot(point.ra, point.dec)),
+      settings.shift + settings.field,
+    )
+    for copy_number, edit findings in found {
+      batch.shift(radio, real_points, run.is_steady, copy_number)
+      if has_pairs and not run.is_steady {
+        couples = radio.stray_couples(rows, batch.points, longest, copy_number)
+        partners = Placed(radio, couples.map(couple => couple.row))
+      }
+
+      partners.shift(radio, real_partners, run.is_steady, copy_number)
+      pairs = pairs_of(radio, batch, couples, partners, longest)
+      add_links(edit findings.links, edit search, radio, hosts, pairs, copy_number)
+      if copy_number == real { continue }
+
+      search.run_above(List.filled_by(rows.size, at => batch.lobe(at).target(settings)), match_bar)
+      for at, row in rows {
+        candidates = search.found.get(at)
+        if not candidates.is_empty() { findings.prospects.push(Prospect { row, candidates }) }
+      }
+    }
+  }
+
+  found
+}
+
+// If their fluxes are the same, the later row counts as the brighter.
+data Pair { bright: Lobe, faint: Lobe }
+
+// Returns the couples that really are similar and near enough.
+fn pairs_of(
+  radio: Radio,
+  batch: Placed,
+  couples: [Couple],
+  partners: Placed,
+  longest: F64,
+) -> List<Pair> {
+  var pairs = List<Pair>()
+  pairs.reserve(couples.size)
+  for number, couple in couples {
+    lobes = [batch.lobe(couple.at), partners.lobe(number)]
+    (a, b) = (lobes[0], lobes[1])
+    if not radio.is_similar(a.source, b.source) or a.point.squared_chord(b.point) > longest {
+      continue
+    }
+
+    bright = Int(
+      (b.source.brightness > a.source.brightness)
+        | ((b.source.brightness == a.source.brightness) & (b.row > a.row))
+    )
+    pairs.push(Pair { bright: lobes[bright], faint: lobes[1 - bright] })
+  }
+
+  pairs
+}
+
+simd fn targets_of(pairs: [Pair], settings: Settings) -> List<Target> {
+  simd512.enable()
+  sums = pairs.map(pair => pair.bright.point.plus(pair.faint.point))
+  midpoints = sums.map(((x, y, z)) => Point.toward(x, y, z))
+  List.filled_by(pairs.size, at => {
+    (a, b) = (pairs[at].bright, pairs[at].faint)
+    lopsided = lopsidedness * lopsidedness * a.point.squared_chord(b.point)
+    Target {
+      point: midpoints[at],
+      variance: (a.source.variance() + b.source.variance()) / 4.0
+        + lopsided
+        + frame_variance(settings),
+    }
+  })
+}
+
+fn add_links(
+  edit links: List<Link>,
+  edit search: Search,
+  radio: Radio,
+  hosts: Hosts,
+  pairs: [Pair],
+  copy_number: Int,
+) {
+  settings = radio.settings()
+  targets = targets_of(pairs, settings)
+  search.run_above(targets, hosts.bar(odds: 1.0))
+  var ends = List<Target>()
+  start = links.size
+  for at, pair in pairs {
+    candidates = search.found.get(at)
+    if hosts.weight_of_any(candidates) <= hosts.weight_of_none() { continue }
+
+    // Bright sources are rare, so they seldom meet by chance.
+    field = field_spans * field_spans * sky.squared_chord_of(settings.pair_span)
+    similar = radio.count_similar(pair.bright.source, pair.bright.point, field, copy_number)
+    prior_odds =
+      pairs_per_source * partner_density(pair, settings) / (F64(similar) / sky.area_within(field))
+    links.push(Link {
+      first: min(pair.bright.row, pair.faint.row),
+      second: max(pair.bright.row, pair.faint.row),
+      midpoint: targets[at].point,
+      odds: prior_odds * hosts.total_weight(candidates),
+      candidates,
+    })
+
+    ends.extend([pair.bright.target(settings), pair.faint.target(settings)])
+  }
+
+  search.run(ends)
+  for at, edit link in links[start..] {
+    link.odds /= weight_apart(search.found.get(2 * at), search.found.get(2 * at + 1), hosts)
+  }
+}
+
+// Returns how likely a lobe's partner is to be just where it is, per steradian, if all spans up to
+// the longest are equally likely. A span that's less than its own error can't be told from that
+// error.
+fn partner_density(pair: Pair, settings: Settings) -> F64 {
+  (a, b) = (pair.bright, pair.faint)
+  error = (a.source.variance() + b.source.variance() + frame_variance(settings)).sqrt()
+  span = max(a.point.squared_chord(b.point).sqrt(), error)
+  1.0 / (tau * span * max(sky.radians(settings.pair_span), error))
+}
+
+// Returns the weight of every way for two sources to be unrelated: each has its own galaxy, or
+// none. One galaxy that both of them fit is no sign of that. Both lists are in the catalog's order.
+fn weight_apart(a: [Candidate], b: [Candidate], hosts: Hosts) -> F64 {
+  b_total = hosts.total_weight(b)
+  var total = hosts.weight_of_none() * b_total
+  for candidate in a {
+    at = b.partition_point(other => other.galaxy < candidate.galaxy)
+    shared = if b.get(at) is some(other) and other.galaxy == candidate.galaxy {
+      hosts.weight(other)
+    } else {
+      0.0
+    }
+
+    // Rounding can lose the weight of none beside a huge shared weight.
+    total += hosts.weight(candidate) * max(b_total - shared, hosts.weight_of_none())
+  }
+
+  total
+}

@@ -1,0 +1,55 @@
+// Finds the candidates of each radio source by itself.
+import parallel
+import ./circles { Spot }
+import ./galaxies { Galaxies }
+import ./radio { Radio, points_of, run_size, single_variance }
+import ./search { Candidate, Lists, Search, Target, batch_size }
+
+pub type Singles { blocks: List<Lists> }
+
+pub inline fn Singles.get(self, row: Int) -> [Candidate] {
+  @blocks[row / run_size].get(row % run_size)
+}
+
+// Searches in the order of the bands, and then puts the lists in the order of the rows.
+pub fn Singles.new(radio: Radio, galaxies: Galaxies) -> Singles {
+  found = parallel.map(radio.runs, run => search_run(radio, run.rows, galaxies))
+  var slots = List.filled(radio.sources.size, 0)
+  for number, run in radio.runs {
+    for at, row in run.rows { slots[row] = number * run_size + at }
+  }
+
+  blocks = parallel.map(slots.chunks(run_size).list(), some_slots => {
+    var lists = Lists()
+    parts = some_slots.map(slot => found[slot / run_size].get(slot % run_size))
+    lists.reserve(parts.size, parts.sum(part => part.size))
+    for at, part in parts {
+      if parts.get(at + 16) is some(later) { later.prefetch(0) }
+      lists.push(part)
+    }
+
+    lists
+  })
+
+  Singles { blocks }
+}
+
+fn search_run(radio: Radio, rows: [Size], galaxies: Galaxies) -> Lists {
+  var search = Search(galaxies), lists = Lists()
+  for batch in rows.chunks(batch_size) {
+    sources = radio.sources_at(batch)
+    galaxies.prefetch_around(
+      sources.map(source => Spot(source.ra, source.dec)),
+      radio.settings().field,
+    )
+    points = points_of(sources)
+    search.run(List.filled_by(batch.size, at => Target {
+      point: points[at],
+      variance: single_variance(sources[at], radio.settings()),
+    }))
+
+    for at in 0..batch.size { lists.push(search.found.get(at)) }
+  }
+
+  lists
+}
