@@ -3,6 +3,7 @@ import parallel
 import xxh
 import cpu/simd512
 import ./cells { Cells, batch, digits_of, most_bytes, non_digits, number_of }
+import ./digits { add_whole }
 import ./packed { Integers }
 
 // A catalog is read in pieces, on all cores, and no core knows how many rows came before its own.
@@ -23,12 +24,18 @@ data Numbered {
 type Spelling = numbered(Numbered) | spelled(text: List<u8>, ends: Integers)
 
 // The ids of one piece.
-pub type Names { pub readonly count: Size, spelling: Spelling }
+// If they're plain, none needs quotes, even in a list.
+pub type Names { pub readonly count: Size, spelling: Spelling, is_plain: Bool }
+
+// A byte-order mark starts with 0xef.
+simd fn is_plain(text: [u8]) -> Bool {
+  text.count(byte => byte is ',' | ';' | '"' | '\r' | '\n' | '\\' | 0xef) == 0
+}
 
 // Returns none if an id is empty.
 pub fn Names.new(cells: Cells, buffer: [u8], column: Size) -> Names? {
   if cells.rows > 0 and numbered(cells, buffer, column) is some(found) {
-    return Names { count: cells.rows, spelling: :numbered(found) }
+    return Names { count: cells.rows, spelling: :numbered(found), is_plain: is_plain(found.stem) }
   }
 
   spelled(cells.rows, row => cells.trimmed(buffer, row, column))
@@ -51,7 +58,7 @@ inline fn spelled(count: Size, id_of: fn(Int) -> [u8]) -> Names? {
   }
 
   text.shrink_to_fit()
-  Names { count, spelling: :spelled(text, Integers(ends)) }
+  Names { count, is_plain: is_plain(text), spelling: :spelled(text, Integers(ends)) }
 }
 
 const digit = ascii_set("0123456789")
@@ -126,10 +133,8 @@ fn Names.write(self, row: Int, edit out: List<u8>) {
   match @spelling {
     :spelled(text, ends) => out.extend(spelled_at(text, ends, row))
     :numbered(ids) => {
-      out.extend(ids.stem)
-      start = out.size
-      out.extend_number(ids.numbers.get(row), 10)
-      while out.size - start < ids.width { out.insert(start, '0') }
+      for byte in ids.stem { out.push(byte) }
+      add_whole(edit out, ids.numbers.get(row), ids.width)
     }
   }
 }
@@ -155,6 +160,9 @@ pub fn Ids.address(self, row: Size) -> Address {
 pub fn Ids.write(self, address: Address, edit out: List<u8>) {
   @pieces[address / piece_rows].write(address % piece_rows, edit out)
 }
+
+// Returns true only if the id can be written in CSV as it is.
+pub fn Ids.is_plain(self, address: Address) -> Bool { @pieces[address / piece_rows].is_plain }
 
 pub fn Ids.text(self, address: Address) -> Text {
   var id = List<u8>()

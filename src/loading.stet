@@ -232,5 +232,3 @@ pub fn Catalog.new(take loaded: Loaded<SourceLists>) -> Catalog {
   parallel.parts(edit sources, bounds, (piece, edit part) => part.copy_from(pieces[piece]))
   Catalog { sources, ids: take loaded.ids }
 }
-
-pub fn Catalog.id(self, row: Size) -> Text { @ids.text(@ids.address(row)) }

@@ -20,6 +20,8 @@ fn parse(
   Catalog(stream.finish())
 }
 
+fn Catalog.id(self, row: Size) -> Text { @ids.text(@ids.address(row)) }
+
 fn refusal(kind: Kind, text: [u8], piece_size: PieceBytes = 1000) -> Text {
   _ = parse(kind, text, piece_size, 7) catch e { return e.message }
   "accepted"

@@ -10,7 +10,7 @@ import ./catalog { Invalid, Kind }
 import ./galaxies { Galaxies, GalaxyStore }
 import ./loading { Catalog, Loaded, SourceLists, Store }
 import ./matching
-import ./report
+import ./report { Report }
 import ./settings { Settings }
 
 // Says which galaxy produced each radio source.
@@ -38,10 +38,10 @@ fn run(options: Options) {
   optical = read_catalog(options.optical, :optical, GalaxyStore())
   galaxies = Galaxies(take optical.stores, options.settings.field)
   matches = matching.run(radio.sources, galaxies, options.settings)
-  pieces = report.pieces(matches, radio, optical.ids, options.settings.confidence)
-  io.with_stdout(add => {
-    for piece in pieces { add(piece) }
-  }) catch e {
+  report = Report { matches, radio, optical: optical.ids, confidence: options.settings.confidence }
+
+  // This fails if any output was lost.
+  io.with_stdout(_ => report.print()) catch e {
     fail Failure { exit_code: 3, message: "the output is incomplete: {e}" }
   }
 }

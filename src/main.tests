@@ -115,3 +115,13 @@ test "the output is the plain version's on any sky" (
 ) with scenarios {
   expect_plain_output(place, style, seed, objects, 2.0.powi(scale))
 }
+
+test "an id is quoted as the library quotes it, wherever it's printed" with scenarios {
+  id = each(`\.`, "\u{feff}a", "a\rb", "a;1", "a,1", "a b")
+  radio = "id,ra,dec,error,flux\n\"{id}\",0,0,1,1\n"
+  near = each("0.0001", "0.0005")
+  optical = "id,ra,dec,error,mag\n\"{id}\",0,{near},0,20\n" + each("", "z,0,0.0003,0,20\n")
+  with_catalogs(radio, optical, () => {
+    expect run_command("r o") == CommandResult { stdout: plain.output(radio, optical, Settings {}) }
+  })
+}

@@ -5,26 +5,23 @@ import ./galaxies { Galaxies }
 import ./search { Candidate }
 import ./grouping { Group, Rivals, times_in }
 import ./hosts { Hosts }
+import ./ids { Address }
 import ./lobes { Findings, Link }
 import ./radio { Radio, real }
 import ./singles { Singles }
 import ./settings { Settings }
-import ./sky { Heading, Point }
+import ./sky { Heading }
 import ./verdict { Chances }
 
-// A line of the output. The point is the source's own, or a pair's midpoint.
-pub data Entry {
-  group: Group,
-  point: Point,
-  chances: Chances,
-  other_pairing_galaxy: Size?,  // the likeliest host under the likeliest other pairing
-}
-
-pub data Matches {
-  entries: List<Entry>,
-  host_fraction: F64,
-  matched: Int,
-  matched_after_shift: F64,  // the mean over the headings
+pub type Matches {
+  pub readonly groups: List<Group>,  // one for each line of the output
+  pub readonly links: List<Link>,
+  rivals: List<Rivals>,
+  singles: Singles,
+  pub readonly hosts: Hosts,
+  pub readonly matched: Int = 0,
+  pub readonly unmatched: Int = 0,
+  pub readonly matched_after_shift: F64 = 0.0,  // the mean over the headings
 }
 
 // This errs on the high side. Every shifted source is open to a false match, while a real one whose
@@ -33,35 +30,63 @@ pub fn Matches.false_match_rate(self) -> F64? {
   if @matched == 0 { none } else { @matched_after_shift / F64(@matched) }
 }
 
-pub fn run(sources: [Source], galaxies: Galaxies, settings: Settings) -> Matches {
+pub fn run(sources: [Source], take galaxies: Galaxies, settings: Settings) -> Matches {
   // Every radio source appears exactly once, alone or in a pair.
   claim every row: Int {
-    result.entries.sum(entry => times_in(entry.group, row)) == Int(0 <= row < sources.size)
+    result.groups.sum(group => times_in(group, row)) == Int(0 <= row < sources.size)
   }
 
+  var (singles, hosts, shifted) = weigh(sources, galaxies, settings)
+  links = shifted.remove(real).links
+  (false_count, (groups, rivals)) = parallel.both_complete(
+    () => count_all_false(edit shifted, hosts, settings),
+    () => {
+      chosen = grouping.groups(sources.size, links)
+      (chosen, grouping.rivals(sources.size, links, chosen))
+    },
+  )
+
+  var matches = Matches { groups, links, rivals, singles, hosts }
+  (matches.matched, matches.unmatched) = matches.tally(settings)
+  matches.matched_after_shift = F64(false_count) / F64(Heading.all.size)
+  matches
+}
+
+// Does all that needs the galaxies, so that their memory is free for what follows.
+fn weigh(
+  sources: [Source],
+  take galaxies: Galaxies,
+  settings: Settings,
+) -> (Singles, Hosts, List<Findings>) {
   radio = Radio(sources, settings)
   singles = Singles(radio, galaxies)
   hosts = Hosts.learn(galaxies.class_sizes, sources.size, row => singles.get(row))
 
   // The shifted copies keep what was learned from the real one, so that they face the same test.
-  var shifted = lobes.find(radio, galaxies, hosts)
-  links = shifted.remove(real).links
-  found = entries(sources, singles, links, hosts)
-  var false_counts = List.filled(shifted.size, 0)
-  parallel.each_index(shifted.size, at => {
-    false_counts[at] = count_false(edit shifted[at], hosts, settings)
-  })
-
-  Matches {
-    host_fraction: hosts.fraction,
-    matched: count_matched(found, settings),
-    matched_after_shift: F64(false_counts.sum()) / F64(Heading.all.size),
-    entries: found,
-  }
+  (singles, hosts, lobes.find(radio, galaxies, hosts))
 }
 
-fn count_matched(found: [Entry], settings: Settings) -> Int {
-  found.count(entry => entry.chances.status(settings.confidence) is :matched)
+// Returns how many groups are matched, and how many are unmatched.
+fn Matches.tally(self, settings: Settings) -> (Int, Int) {
+  parallel.fold(
+    @groups.size,
+    64,
+    (0, 0),
+    (edit counts, at) => {
+      status = @chances(at).status(settings.confidence)
+      counts = (counts.0 + Int(status is :matched), counts.1 + Int(status is :unmatched))
+    },
+    (edit counts, take more) => { counts = (counts.0 + more.0, counts.1 + more.1) },
+  )
+}
+
+fn count_all_false(edit shifted: [Findings], hosts: Hosts, settings: Settings) -> Int {
+  var counts = List.filled(shifted.size, 0)
+  parallel.each_index(shifted.size, at => {
+    counts[at] = count_false(edit shifted[at], hosts, settings)
+  })
+
+  counts.sum()
 }
 
 // Counts the matches in a shifted copy. Only its prospects and the ends of its links can be in one,
@@ -93,32 +118,25 @@ fn count_false(edit findings: Findings, hosts: Hosts, settings: Settings) -> Int
   count
 }
 
-fn entries(sources: [Source], singles: Singles, links: [Link], hosts: Hosts) -> List<Entry> {
-  groups = grouping.groups(sources.size, links)
-  rivals = grouping.rivals(sources.size, links, groups)
-  parallel.filled_by(groups.size, at => {
-    group = groups[at]
-    pairing = rivals[at].pairing()
-    (point, chances) = match group {
-      :single(row) => (sources[row].point(), Chances(singles.get(row), hosts, pairing))
-      :pair(_, _, link) => (links[link].midpoint, Chances(links[link].candidates, hosts, pairing))
-    }
+// Returns the explanations of the group at a position.
+pub fn Matches.chances(self, at: Int) -> Chances {
+  candidates = match @groups[at] {
+    :single(row) => @singles.get(row)
+    :pair(_, _, link) => @links[link].candidates[..]
+  }
 
-    candidates = rival_candidates(group, rivals[at], singles, links)
-    other_pairing_galaxy = candidates.max_by(candidate => hosts.weight(candidate))?.galaxy
-    Entry { group, point, chances, other_pairing_galaxy }
-  })
+  Chances(candidates, @hosts, @rivals[at].pairing())
 }
 
-fn rival_candidates(
-  group: Group,
-  rivals: Rivals,
-  singles: Singles,
-  links: [Link],
-) -> List<Candidate> {
-  if rivals.best_link is some(link) { return links[link].candidates }
-  match group {
-    :single(_) => []
-    :pair(first, second, _) => singles.get(first) + singles.get(second)
+// Returns a group's likeliest host under the likeliest other pairing.
+pub fn Matches.other_pairing_galaxy(self, at: Int) -> Address? {
+  if @rivals[at].best_link is some(link) { return @likeliest(@links[link].candidates) }
+  match @groups[at] {
+    :single(_) => none
+    :pair(first, second, _) => @likeliest(@singles.get(first) + @singles.get(second))
   }
+}
+
+fn Matches.likeliest(self, candidates: [Candidate]) -> Address? {
+  candidates.max_by(candidate => @hosts.weight(candidate))?.galaxy
 }

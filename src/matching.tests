@@ -12,7 +12,7 @@ fn run_on(sources: [Source], optical: [Source], settings: Settings) -> Matches {
 }
 
 fn statuses(matches: Matches) -> List<Status> {
-  matches.entries.map(entry => entry.chances.status(0.8))
+  List.filled_by(matches.groups.size, at => matches.chances(at).status(0.8))
 }
 
 test "two galaxies that fit equally well are ambiguous, and both are listed" {
@@ -20,7 +20,7 @@ test "two galaxies that fit equally well are ambiguous, and both are listed" {
   found =
     run_on(around(place, [(0.0, 0.0)], 1.0), around(place, [(1.0, 0.0), (0.0, -1.1)]), Settings {})
   expect statuses(found) == [:ambiguous]
-  expect found.entries[0].chances.galaxies.map(chance => chance.galaxy) == [0, 1]
+  expect found.chances(0).galaxies.map(chance => chance.galaxy) == [0, 1]
 }
 
 test "a galaxy that's a match in an empty field is not one in a crowd" {
@@ -36,7 +36,7 @@ test "a core and its lobes all name their galaxy" {
   place = each(Place.all)
   sources = around(place, [(20.0, 0.0), (0.0, 0.0), (-20.0, 0.0)], 1.0)
   found = run_on(sources, around(place, [(0.0, 0.0)]), Settings {})
-  expect found.entries.map(entry => entry.group) == [:pair(0, 2, 0), :single(1)]
+  expect found.groups == [:pair(0, 2, 0), :single(1)]
   expect statuses(found) == [:matched, :matched]
 }
 
@@ -44,16 +44,15 @@ test "a lobe with two equally good partners makes them all ambiguous" {
   place = each(Place.all)
   sources = around(place, [(0.0, 0.0), (50.0, 0.0), (0.0, 51.0)], 1.0)
   found = run_on(sources, around(place, [(25.0, 0.0), (0.0, 25.5)]), Settings {})
-  expect found.entries.map(entry => entry.group) == [:pair(0, 1, 0), :single(2)]
+  expect found.groups == [:pair(0, 1, 0), :single(2)]
   expect statuses(found) == [:ambiguous, :ambiguous]
-  expect found.entries.map(entry => entry.other_pairing_galaxy) == [1, 1]
+  expect found.other_pairing_galaxy(0) == 1 and found.other_pairing_galaxy(1) == 1
 }
 
 test "a pair whose lobe may have a galaxy of its own names that galaxy too" {
   sources = around(:ordinary, [(20.0, 0.0), (-20.0, 0.0)], 1.0)
   found = run_on(sources, around(:ordinary, [(0.0, 0.0), (-20.0, 0.0)]), Settings {})
-  expect found.entries.map(entry => (entry.group, entry.other_pairing_galaxy))
-    == [(:pair(0, 1, 0), 1)]
+  expect found.groups == [:pair(0, 1, 0)] and found.other_pairing_galaxy(0) == 1
 }
 
 test "the false match rate counts the galaxies that shifted sources land on" {
@@ -98,8 +97,8 @@ test "any sky can be matched, however tiny or huge its distances and errors" (
   })
 
   var rows = List<Int>()
-  for entry in run_on(sources[..radio_count], sources[radio_count..], settings).entries {
-    match entry.group {
+  for group in run_on(sources[..radio_count], sources[radio_count..], settings).groups {
+    match group {
       :single(row) => rows.push(row)
       :pair(first, second, _) => rows.extend([first, second])
     }

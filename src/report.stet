@@ -1,10 +1,12 @@
 // Writes the matches as CSV, after a summary in comment lines.
 import csv
 import parallel
-import ./ids { Ids }
+import system { Stdout }
+import ./digits { add_arcseconds, add_degrees, add_units }
+import ./ids { Address, Ids }
 import ./loading { Catalog }
-import ./matching { Entry, Matches }
-import ./verdict { Confidence, Status }
+import ./matching { Matches }
+import ./verdict { Chance, Confidence, Probability }
 import ./sky
 
 const columns: List<Text> = [
@@ -12,84 +14,138 @@ const columns: List<Text> = [
   "alternatives", "alternative_probabilities", "no_galaxy", "other_pairing", "other_pairing_galaxy",
 ]
 
-const rows_per_piece = 4096
+const rows_per_piece = 1024
+const pieces_per_batch = 32
 
-// Returns the output in pieces, which are formatted on all cores.
-pub fn pieces(
-  matches: Matches,
-  radio: Catalog,
-  optical: Ids,
+pub data Report {
+  matches: read Matches,
+  radio: read Catalog,
+  optical: read Ids,
   confidence: Confidence,
-) -> List<Text> {
-  var head = summary(matches, radio, optical, confidence)
-  csv.add_exact_row(edit head, columns, ',', :lf)
-  var texts: List<Text> = [head]
-  texts.append(parallel.map(matches.entries.chunks(rows_per_piece).list(), entries => {
-    var text = ""
-    for entry in entries {
-      csv.add_exact_row(edit text, cells(entry, radio, optical, confidence), ',', :lf)
-    }
-
-    text
-  }))
-
-  texts
 }
 
-fn summary(matches: Matches, radio: Catalog, optical: Ids, confidence: Confidence) -> Text {
-  var text = "# radio_sources: {radio.sources.size}\n# galaxies: {optical.count}\n"
-  text.add("# pairs: {matches.entries.count(entry => entry.group is :pair(_, _, _))}\n")
-  for status in Status.all {
-    count = matches.entries.count(entry => entry.chances.status(confidence) == status)
-    text.add("# {status.name}: {count}\n")
+// While one batch of pieces is written, the other cores format the next. It stops if output is
+// lost.
+pub fn Report.print(self) {
+  Stdout.write(@head())
+  var ready = List.filled(pieces_per_batch, List<u8>())
+  var next = List.filled(pieces_per_batch, List<u8>())
+  for batch in 0..=@matches.groups.size.ceil_div(pieces_per_batch * rows_per_piece) {
+    _ = parallel.both_complete(
+      () => for piece in ready { Stdout.write(piece) },
+      () => next.parallel_each(
+        (at, edit piece) => @fill(edit piece, batch * pieces_per_batch + at)
+      ),
+    )
+    if Stdout.flush() is :failed(_) { return }
+    swap(edit ready, edit next)
   }
+}
 
-  text.add("# host_fraction: {matches.host_fraction.to_fixed(4)}\n")
+fn Report.head(self) -> Text {
+  matches = @matches
+  var text = "# radio_sources: {@radio.sources.size}\n# galaxies: {@optical.count}\n"
+  text.add("# pairs: {@radio.sources.size - matches.groups.size}\n# matched: {matches.matched}\n")
+  text.add("# ambiguous: {matches.groups.size - matches.matched - matches.unmatched}\n")
+  text.add("# unmatched: {matches.unmatched}\n")
+  text.add("# host_fraction: {matches.hosts.fraction.to_fixed(4)}\n")
   text.add("# matched_after_shift: {matches.matched_after_shift.to_fixed(2)}\n")
   rate = matches.false_match_rate().map(rate => rate.to_fixed(6)) else "undefined"
   text.add("# false_match_rate: {rate}\n")
+  csv.add_exact_row(edit text, columns, ',', :lf)
   text
 }
 
-fn cells(entry: Entry, radio: Catalog, optical: Ids, confidence: Confidence) -> List<Text> {
-  chances = entry.chances
-  status = chances.status(confidence)
-  var row: List<Text> = match entry.group {
-    :single(only) => ["single", radio.id(only), ""]
-    :pair(first, second, _) => ["pair", radio.id(first), radio.id(second)]
+fn Report.fill(self, edit out: List<u8>, piece: Int) {
+  out.clear()
+  for at in piece * rows_per_piece..min((piece + 1) * rows_per_piece, @matches.groups.size) {
+    @add_row(edit out, at)
   }
+}
 
-  row.append([degrees(entry.point.ra), degrees(entry.point.dec), status.name])
+inline fn Report.add_row(self, edit out: List<u8>, at: Int) {
+  (ra, dec) = @add_sources(edit out, at)
+  add_degrees(edit out, ra)
+  out.push(',')
+  add_degrees(edit out, dec)
+
+  chances = @matches.chances(at)
+  status = chances.status(@confidence)
+  out.push(',')
+  out.extend(status.name)
+  out.push(',')
 
   var alternatives = chances.galaxies[..]
   if status is not :unmatched and chances.galaxies.first() is some(best) {
-    separation = sky.arcseconds_of(best.squared_chord)
-    row.append([optical.text(best.galaxy), separation.to_fixed(3), "{best.probability}"])
+    add_id(edit out, @optical, best.galaxy)
+    add_arcseconds(edit out, sky.arcseconds_of(best.squared_chord))
+    out.push(',')
+    add_probability(edit out, best.probability, ',')
     alternatives = chances.galaxies[1..]
   } else {
-    row.append(["", "", ""])
+    out.extend(",,,")
   }
 
-  row.push(list_cell(alternatives.map(chance => "{optical.text(chance.galaxy)}")))
-  row.push(list_cell(alternatives.map(chance => "{chance.probability}")))
-  row.append(["{chances.no_galaxy}", "{chances.other_pairing}"])
-  if entry.other_pairing_galaxy is some(galaxy) and chances.other_pairing > 0 {
-    row.push(optical.text(galaxy))
+  @add_alternatives(edit out, alternatives)
+  add_probability(edit out, chances.no_galaxy, ',')
+  add_probability(edit out, chances.other_pairing, ',')
+  if chances.other_pairing > 0 and @matches.other_pairing_galaxy(at) is some(galaxy) {
+    add_id(edit out, @optical, galaxy, '\n')
   } else {
-    row.push("")
+    out.push('\n')
   }
-
-  row
 }
 
-// Rounding first keeps a midpoint on the equator from being written as -0.
-fn degrees(angle: F64) -> Text { angle.round_to(7).to_fixed(7) }
+// Adds a group's kind and ids, and returns its position: the source's own, or a pair's midpoint.
+inline fn Report.add_sources(self, edit out: List<u8>, at: Int) -> (F64, F64) {
+  ids = @radio.ids
+  match @matches.groups[at] {
+    :single(row) => {
+      out.extend("single,")
+      add_id(edit out, ids, ids.address(row))
+      out.push(',')
+      (@radio.sources[row].ra, @radio.sources[row].dec)
+    }
+    :pair(first, second, link) => {
+      out.extend("pair,")
+      add_id(edit out, ids, ids.address(first))
+      add_id(edit out, ids, ids.address(second))
+      (@matches.links[link].midpoint.ra, @matches.links[link].midpoint.dec)
+    }
+  }
+}
 
 // A list is a row of CSV itself, with semicolons, so that an id may contain anything.
-fn list_cell(items: [Text]) -> Text {
-  var cell = ""
-  if items.is_empty() { return cell }
-  csv.add_exact_row(edit cell, items, ';', :lf)
-  _ = cell.pop()
-  cell
+inline fn Report.add_alternatives(self, edit out: List<u8>, alternatives: [Chance]) {
+  if alternatives.is_empty() { return out.extend(",,") }
+  if alternatives.all(chance => @optical.is_plain(chance.galaxy)) {
+    for chance in alternatives { add_id(edit out, @optical, chance.galaxy, ';') }
+    out[out.size - 1] = ','
+  } else {
+    var list = ""
+    csv.add_exact_row(edit list, alternatives.map(chance => @optical.text(chance.galaxy)), ';', :lf)
+    add_cell(edit out, list[..list.size - 1], ',')
+  }
+
+  for chance in alternatives { add_probability(edit out, chance.probability, ';') }
+  out[out.size - 1] = ','
+}
+
+fn add_id(edit out: List<u8>, ids: Ids, address: Address, end: u8 = ',') {
+  if not ids.is_plain(address) { return add_cell(edit out, ids.text(address), end) }
+  ids.write(address, edit out)
+  out.push(end)
+}
+
+// The library quotes a row's only cell in more cases, so this gives it an empty one too.
+fn add_cell(edit out: List<u8>, take cell: Text, end: u8) {
+  var row = ""
+  csv.add_exact_row(edit row, [cell, ""], ',', :lf)
+  out.extend(row[..row.size - 2])
+  out.push(end)
+}
+
+inline fn add_probability(edit out: List<u8>, probability: Probability, end: u8) {
+  add_units<4>(edit out, probability.units)
+  out.push(end)
 }
