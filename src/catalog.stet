@@ -16,7 +16,7 @@ pub table Kind | brightness_column: Str | brightness_range: Str | lowest: F64 | 
 // The brightness is a Flux in a radio catalog, and a Magnitude in an optical one.
 pub data Source { ra: RightAscension, dec: Declination, error: Arcseconds, brightness: F64 }
 
-pub inline fn Source.point(self) -> Point { Point(@ra, @dec) }
+pub fn Source.point(self) -> Point { Point(@ra, @dec) }
 
 // The square of the position error along each axis, in radians.
 pub fn variance_of(error: F64) -> F64 { sky.radians(error).powi(2) }

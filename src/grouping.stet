@@ -58,15 +58,26 @@ fn choose(source_count: Size, links: [Link]) -> List<Size?> {
   claim result.size == source_count and is_consistent(result, links)
 
   var chosen: List<Size?> = List.filled(source_count, none)
-  for at in links.sorted_indexes((a, b) => a.odds > b.odds) {
+  for at in best_first(links) {
     link = links[at]
-    if link.odds > 1.0 and chosen[link.first] is none and chosen[link.second] is none {
+    if chosen[link.first] is none and chosen[link.second] is none {
       chosen[link.first] = at
       chosen[link.second] = at
     }
   }
 
   chosen
+}
+
+fn best_first(links: [Link]) -> List<Size> {
+  var ranked = List<(Int, Size)>()
+  for at, link in links {
+    // The bits of positive numbers are in the same order as the numbers.
+    if link.odds > 1.0 { ranked.push((-Int(link.odds.bits()), at)) }
+  }
+
+  ranked.sort_by_int(item => item.0)
+  ranked.map(item => item.1)
 }
 
 // The other ways to group a group's sources. Odds here are against the way that was chosen.

@@ -116,35 +116,36 @@ fn added_up(term: F64, times: Int) -> F64 {
 }
 
 // The candidates of some sources, one after another, so that a round has no branches to mispredict.
-type Evidence { classes: List<u16> = [], closenesses: List<F64> = [], is_first: List<Bool> = [] }
+// Each has the number of its source, and a `carry` that's 0 for a source's first and 1 for the
+// rest.
+type Evidence { clues: List<Clue> = [], source_count: Size = 0 }
+type Clue { closeness: F64, source: Size, carry: F32, class: u16 }
 
 inline fn Evidence.add(edit self, candidates: [Candidate]) {
   for at, candidate in candidates {
-    @classes.push(u16(candidate.class))
-    @closenesses.push(candidate.closeness)
-    @is_first.push(at == 0)
+    @clues.push(Clue {
+      closeness: candidate.closeness,
+      source: @source_count,
+      carry: F32(min(at, 1)),
+      class: u16(candidate.class),
+    })
   }
+
+  @source_count += Int(not candidates.is_empty())
 }
 
 simd fn Evidence.count_hosts(self, hosts: Hosts, edit counts: PerClass) {
-  count = @classes.size
-  (classes, closenesses, is_first) = (@classes[..count], @closenesses[..count], @is_first[..count])
-  appeal = hosts.appeal()
-  var weights = List.filled(count, 0.0), totals = List.filled(count, 0.0), sum = 0.0
-  for at in 0..count {
-    weights[at] = appeal[classes[at]] * closenesses[at]
-    sum = F64.from_bits(sum.bits() & (u64(Int(is_first[at])) -% 1)) + weights[at]
-    totals[at] = sum
+  (appeal, weight_of_none) = (hosts.appeal(), hosts.weight_of_none())
+  var totals = List.filled(@source_count, 0.0), sum = 0.0
+  for clue in @clues {
+    sum = sum.mul_add(F64(clue.carry), appeal[clue.class] * clue.closeness)
+    totals[clue.source] = sum
   }
 
-  // Each source's total is at its last candidate.
-  var last = count - 1
-  for at in reverse 0..count {
-    weights[at] /= hosts.weight_of_none() + totals[last]
-    last += (at - 1 - last) * Int(is_first[at])
+  for clue in @clues {
+    counts[clue.class] += appeal[clue.class] * clue.closeness
+      / (weight_of_none + totals[clue.source])
   }
-
-  for at in 0..count { counts[classes[at]] += weights[at] }
 }
 
 // The guess is that hosts are bright: half of them are among the brightest quarter of galaxies, a

@@ -4,18 +4,16 @@
 // Each batch of sources goes through every copy, while the galaxies around it are in the cache.
 import math { tau }
 import parallel
-import cpu/simd512
 import ./catalog { Source }
 import ./circles { Spot }
 import ./galaxies { Galaxies }
 import ./hosts { Hosts }
 import ./radio {
-  Couple, Radio, Run, copy_count, frame_variance, moved, points_of, real, single_variance,
-  transposed,
+  Couple, Radio, Run, copy_count, frame_variance, points_of, real, single_variance, transposed,
 }
 import ./search { Bar, Candidate, Search, Target, batch_size }
 import ./settings { Settings }
-import ./sky { Heading, Point }
+import ./sky { Compass, Heading, Point }
 
 // There's about one pair of lobes for every ten radio sources.
 const pairs_per_source = 0.1
@@ -65,18 +63,25 @@ fn joined(take parts: List<Findings>) -> Findings {
   all
 }
 
-// Some sources, with their rows and where they are in one copy.
-data Placed { rows: List<Size>, sources: List<Source>, points: List<Point> }
+// Some sources, with their rows, where they really are, and where they are in one copy.
+data Placed {
+  rows: List<Size>,
+  sources: List<Source>,
+  homes: List<Point>,
+  compasses: List<Compass>,
+  points: List<Point>,
+}
 
 fn Placed.new(radio: Radio, take rows: List<Size>) -> Placed {
   sources = radio.sources_at(rows)
-  Placed { rows, points: points_of(sources), sources }
+  homes = points_of(sources)
+  Placed { rows, sources, compasses: sky.compasses_of(homes), points: homes, homes }
 }
 
-fn Placed.shift(edit self, radio: Radio, real_points: [Point], is_steady: Bool, copy_number: Int) {
+fn Placed.shift(edit self, radio: Radio, is_steady: Bool, copy_number: Int) {
   if copy_number == real { return }
   @points = if is_steady {
-    moved(real_points, Heading.all[copy_number - 1], radio.settings().shift)
+    sky.all_moved(@homes, @compasses, Heading.all[copy_number - 1], radio.settings().shift)
   } else {
     @rows.map(row => radio.point(row, copy_number))
   }
@@ -108,19 +113,18 @@ fn find_in_run(radio: Radio, run: Run, galaxies: Galaxies, hosts: Hosts) -> List
     }
 
     var partners = Placed(radio, couples.map(couple => couple.row))
-    (real_points, real_partners) = (batch.points.list(), partners.points.list())
     galaxies.prefetch_around(
       batch.points.map(point => Spot(point.ra, point.dec)),
       settings.shift + settings.field,
     )
     for copy_number, edit findings in found {
-      batch.shift(radio, real_points, run.is_steady, copy_number)
+      batch.shift(radio, run.is_steady, copy_number)
       if has_pairs and not run.is_steady {
         couples = radio.stray_couples(rows, batch.points, longest, copy_number)
         partners = Placed(radio, couples.map(couple => couple.row))
       }
 
-      partners.shift(radio, real_partners, run.is_steady, copy_number)
+      partners.shift(radio, run.is_steady, copy_number)
       pairs = pairs_of(radio, batch, couples, partners, longest)
       add_links(edit findings.links, edit search, radio, hosts, pairs, copy_number)
       if copy_number == real { continue }
@@ -166,10 +170,8 @@ fn pairs_of(
   pairs
 }
 
-simd fn targets_of(pairs: [Pair], settings: Settings) -> List<Target> {
-  simd512.enable()
-  sums = pairs.map(pair => pair.bright.point.plus(pair.faint.point))
-  midpoints = sums.map(((x, y, z)) => Point.toward(x, y, z))
+fn targets_of(pairs: [Pair], settings: Settings) -> List<Target> {
+  midpoints = sky.points_toward(pairs.map(pair => pair.bright.point.plus(pair.faint.point)))
   List.filled_by(pairs.size, at => {
     (a, b) = (pairs[at].bright, pairs[at].faint)
     lopsided = lopsidedness * lopsidedness * a.point.squared_chord(b.point)

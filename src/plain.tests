@@ -1,7 +1,8 @@
 // The whole program, written plainly: it reads a row at a time, compares every source with every
 // galaxy, and weighs everything in full. The real one has to print exactly the same.
 //
-// Apart from the geometry in sky.stet, this shares no code with the program. Keep it that way.
+// Apart from the basic geometry in sky.stet, this shares no code with the program. Keep it that
+// way.
 import csv
 import math { tau }
 import parallel
@@ -31,6 +32,21 @@ fn cell(names: [Text], cells: [Text], wanted: Str) -> Text {
 
 fn number(names: [Text], cells: [Text], wanted: Str) -> F64 {
   cell(names, cells, wanted).to_float() else panic("not a number")
+}
+
+fn toward(x: F64, y: F64, z: F64) -> Point {
+  Point(y.atan2(x).to_degrees().floor_mod(360.0), z.atan2(x.hypot(y)).to_degrees())
+}
+
+pub fn moved(from: Point, heading: Heading, distance: F64) -> Point {
+  (longitude, angle) = (from.ra.to_radians(), sky.radians(distance))
+  (stay, north, east) =
+    (angle.cos(), heading.northward * angle.sin(), heading.eastward * angle.sin())
+  toward(
+    stay * from.x - north * from.z * longitude.cos() - east * longitude.sin(),
+    stay * from.y - north * from.z * longitude.sin() + east * longitude.cos(),
+    stay * from.z + north * from.x.hypot(from.y),
+  )
 }
 
 pub data Candidate { galaxy: Int, squared_chord: F64, class: Int, closeness: F64 }
@@ -139,7 +155,7 @@ fn Model.links(self, radio: [Row], singles: [List<Candidate>], hosts: Hosts) -> 
 
       (a, b) = (radio[bright], radio[faint])
       squared_span = a.point.squared_chord(b.point)
-      midpoint = Point.toward(a.point.x + b.point.x, a.point.y + b.point.y, a.point.z + b.point.z)
+      midpoint = toward(a.point.x + b.point.x, a.point.y + b.point.y, a.point.z + b.point.z)
       variance =
         (a.variance() + b.variance()) / 4.0 + 0.05 * 0.05 * squared_span + @frame_variance()
       candidates = @candidates(midpoint, variance)
@@ -244,7 +260,7 @@ fn Model.status(self, entry: Entry, hosts: Hosts) -> Text {
 fn Model.shifted(self, radio: [Row], heading: Heading) -> List<Row> {
   radio.map(row => {
     clearance = sky.arcseconds_of(100.0 * (row.variance() + @frame_variance()))
-    Row { ..row, point: row.point.moved(heading, max(@settings.shift, clearance)) }
+    Row { ..row, point: moved(row.point, heading, max(@settings.shift, clearance)) }
   })
 }
 
@@ -294,8 +310,8 @@ pub fn output(radio_text: Str, optical_text: Str, settings: Settings) -> Text {
 
   var false_count = 0
   for heading in Heading.all {
-    moved = model.shifted(radio, heading)
-    found = model.entries(moved, model.singles(moved), hosts)
+    shifted = model.shifted(radio, heading)
+    found = model.entries(shifted, model.singles(shifted), hosts)
     false_count += found.count(entry => model.status(entry, hosts) == "matched")
   }
 

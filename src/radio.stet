@@ -10,7 +10,7 @@ import ./bands { Bands, Builder, Entry, Tags }
 import ./catalog { Source }
 import ./circles { Circle, Spot }
 import ./settings { Settings }
-import ./sky { Arcseconds, Heading, Point }
+import ./sky { Degrees, Heading, Point }
 
 // A shift is at least this many times a source's error, which takes it well clear of its own host.
 const shift_sigmas = 10.0
@@ -141,15 +141,8 @@ pub fn Radio.sources_at(self, rows: [Size]) -> List<Source> {
   rows.map(row => @sources[row])
 }
 
-pub simd fn points_of(sources: [Source]) -> List<Point> {
-  simd512.enable()
-  sources.map(source => source.point())
-}
-
-// Shifts steady sources.
-pub simd fn moved(points: [Point], heading: Heading, distance: Arcseconds) -> List<Point> {
-  simd512.enable()
-  points.map(point => point.moved(heading, distance))
+pub fn points_of(sources: [Source]) -> List<Point> {
+  sky.points_at(sources.map(source => Degrees { ra: source.ra, dec: source.dec }))
 }
 
 pub fn Radio.is_similar(self, a: Source, b: Source) -> Bool {

@@ -4,6 +4,7 @@
 // no special case at a pole or at longitude 0, and keeps its precision at tiny angles, where a dot
 // product rounds to 1.
 import math { pi }
+import cpu/simd512
 
 pub type RightAscension = F64 where 0.0 <= it <= 360.0
 pub type Declination = F64 where -90.0 <= it <= 90.0
@@ -25,16 +26,53 @@ pub type Point {
   pub readonly z: F64,
 }
 
-pub inline fn Point.new(ra: RightAscension, dec: Declination) -> Point {
-  longitude = ra.to_radians()
-  latitude = dec.to_radians()
-  ring = latitude.cos()
-  Point { ra, dec, x: ring * longitude.cos(), y: ring * longitude.sin(), z: latitude.sin() }
+pub fn Point.new(ra: RightAscension, dec: Declination) -> Point {
+  Vector { x, y, z } = Degrees { ra, dec }.vector()
+  Point { ra, dec, x, y, z }
 }
 
+pub data Vector { x: F64, y: F64, z: F64 }
+pub data Degrees { ra: F64, dec: F64 }
+
 // The vector may have any length.
-pub inline fn Point.toward(x: F64, y: F64, z: F64) -> Point {
-  Point(y.atan2(x).to_degrees().floor_mod(360.0), z.atan2(x.hypot(y)).to_degrees())
+pub inline fn Vector.direction(self) -> Degrees {
+  // This is `floor_mod`, in a form that SIMD can do.
+  signed = @y.atan2(@x).to_degrees()
+  turned = if signed < 0.0 { signed + 360.0 } else { signed }
+  Degrees {
+    ra: if turned < 360.0 { turned } else { 0.0 },
+    dec: @z.atan2(@x.hypot(@y)).to_degrees(),
+  }
+}
+
+inline fn Degrees.vector(self) -> Vector {
+  (longitude, latitude) = (@ra.to_radians(), @dec.to_radians())
+  ring = latitude.cos()
+  Vector { x: ring * longitude.cos(), y: ring * longitude.sin(), z: latitude.sin() }
+}
+
+pub simd fn vectors_of(places: [Degrees]) -> List<Vector> {
+  simd512.enable()
+  places.map(place => place.vector())
+}
+
+// Gives the same as `Point.new` of each.
+pub fn points_at(places: [Degrees]) -> List<Point> {
+  vectors = vectors_of(places)
+  List.filled_by(places.size, at => {
+    Point {
+      ra: places[at].ra,
+      dec: places[at].dec,
+      x: vectors[at].x,
+      y: vectors[at].y,
+      z: vectors[at].z,
+    }
+  })
+}
+
+pub simd fn points_toward(vectors: [Vector]) -> List<Point> {
+  simd512.enable()
+  points_at(vectors.map(vector => vector.direction()))
 }
 
 // The distance from the axis through the poles, which is the cosine of the declination.
@@ -50,8 +88,8 @@ pub fn Point.squared_chord(self, other: Point) -> F64 {
 }
 
 // The sum of two unit vectors points toward their midpoint.
-pub inline fn Point.plus(self, other: Point) -> (F64, F64, F64) {
-  (@x + other.x, @y + other.y, @z + other.z)
+pub inline fn Point.plus(self, other: Point) -> Vector {
+  Vector { x: @x + other.x, y: @y + other.y, z: @z + other.z }
 }
 
 pub table Heading | northward: F64 | eastward: F64 {
@@ -61,18 +99,55 @@ pub table Heading | northward: F64 | eastward: F64 {
   west            | 0.0            | -1.0
 }
 
-// Follows a great circle, so the distance is the same everywhere, and may lead over a pole.
-pub inline fn Point.moved(self, heading: Heading, distance: Arcseconds) -> Point {
-  longitude = @ra.to_radians()
+// What a move from a point needs, whatever its heading.
+pub type Compass { cosine: F64, sine: F64, ring: F64 }
+
+inline fn Compass.new(point: Point) -> Compass {
+  longitude = point.ra.to_radians()
+  Compass { cosine: longitude.cos(), sine: longitude.sin(), ring: point.x.hypot(point.y) }
+}
+
+pub simd fn compasses_of(points: [Point]) -> List<Compass> {
+  simd512.enable()
+  points.map(point => Compass(point))
+}
+
+type Stride { stay: F64, north: F64, east: F64 }
+
+fn Stride.new(heading: Heading, distance: Arcseconds) -> Stride {
   angle = radians(distance)
-  stay = angle.cos()
-  north = heading.northward * angle.sin()
-  east = heading.eastward * angle.sin()
-  Point.toward(
-    stay * @x - north * @z * longitude.cos() - east * longitude.sin(),
-    stay * @y - north * @z * longitude.sin() + east * longitude.cos(),
-    stay * @z + north * @x.hypot(@y),
-  )
+  Stride {
+    stay: angle.cos(),
+    north: heading.northward * angle.sin(),
+    east: heading.eastward * angle.sin(),
+  }
+}
+
+inline fn Stride.from(self, point: Point, compass: Compass) -> Vector {
+  Vector {
+    x: @stay * point.x - @north * point.z * compass.cosine - @east * compass.sine,
+    y: @stay * point.y - @north * point.z * compass.sine + @east * compass.cosine,
+    z: @stay * point.z + @north * compass.ring,
+  }
+}
+
+// Follows a great circle, so the distance is the same everywhere, and may lead over a pole.
+pub fn Point.moved(self, heading: Heading, distance: Arcseconds) -> Point {
+  place = Stride(heading, distance).from(self, Compass(self)).direction()
+  Point(place.ra, place.dec)
+}
+
+// Gives the same as `Point.moved` of each.
+pub fn all_moved(
+  points: [Point],
+  compasses: [Compass],
+  heading: Heading,
+  distance: Arcseconds,
+) -> List<Point> {
+  require compasses.size == points.size
+
+  stride = Stride(heading, distance)
+  points_toward(List.filled_by(points.size, at => stride.from(points[at], compasses[at])))
 }
 
 pub fn radians(arcseconds: F64) -> F64 { arcseconds * radians_per_arcsecond }

@@ -1,3 +1,5 @@
+import ./plain
+
 fn separation(a: Point, b: Point) -> F64 { arcseconds_of(a.squared_chord(b)) }
 
 test "separations are right at the equator, across longitude 0 and over a pole" {
@@ -12,10 +14,7 @@ test "a milliarcsecond isn't lost to rounding" {
   expect separation(Point(45.0, 30.0), Point(45.0, 30.0 + 0.001 / 3600.0)).is_near(0.001, 1e-9)
 }
 
-fn Point.midpoint(self, other: Point) -> Point {
-  (x, y, z) = @plus(other)
-  Point.toward(x, y, z)
-}
+fn Point.midpoint(self, other: Point) -> Point { points_toward([@plus(other)])[0] }
 
 test "a midpoint is on the short way between its ends" {
   expect separation(Point(359.0, 0.0).midpoint(Point(3.0, 0.0)), Point(1.0, 0.0)) < 1e-6
@@ -37,4 +36,16 @@ test "a move covers the same distance everywhere" {
 test "areas" {
   expect area_within(squared_chord_of(324_000.0)).is_near(2.0 * pi, 1e-12)
   expect area_within(100.0) == 4.0 * pi
+}
+
+test "moves are the plain version's, to the last bit" (
+  ra: RightAscension,
+  dec: Declination,
+  distance: Arcseconds,
+  heading: Heading,
+) {
+  points = [Point(ra, dec), Point(0.0, dec), Point(360.0, dec), Point(1e-20, dec)]
+  expected = points.map(point => plain.moved(point, heading, distance))
+  expect points.map(point => point.moved(heading, distance)) == expected
+  expect all_moved(points, compasses_of(points), heading, distance) == expected
 }
