@@ -4,6 +4,7 @@
 // right ascension. A search works out which stretch of which bands its circle can touch, and
 // compares the directions there with the center's, 16 at a time. Only that comparison decides
 // what's found, so a stretch may be too long, but never too short.
+import hint
 import masks
 import cpu/simd512
 import ./circles { Circle, Spot, top }
@@ -12,6 +13,8 @@ const lanes = 16
 
 // Points are kept in pages of this many, so that a band grows and is sorted without being moved.
 const page_points = 512
+const page_blocks = page_points / lanes
+const block_words = 3 * lanes
 
 const cell_points = 8
 
@@ -33,7 +36,8 @@ pub inline fn Tags.has(self, tag: u32) -> Bool {
 pub data Entry { spot: Spot, tag: u32, address: Size }
 
 // A page has three words for each point: x, y with the tag, and the address. They're together while
-// it's being filled, and are three columns once its band has been sorted.
+// it's being filled. Once its band is sorted, it has blocks of 16 points, with a vector for each
+// word.
 type Page = List<u32>
 
 type Filled { band: Int, segment: Int, page: Page }
@@ -63,8 +67,31 @@ pub inline fn Builder.add(edit self, entry: Entry) {
   ])
 }
 
+// Adds points with consecutive addresses.
+pub simd fn Builder.add_all(edit self, xs: [u32], ys: [u32], tags: [u32], first_address: Size) {
+  require ys.size == xs.size,
+    tags.size == xs.size,
+    first_address % segment_size + xs.size <= segment_size
+
+  if first_address / segment_size != @segment { @start_segment(first_address / segment_size) }
+  height = @height
+  for at in 0..xs.size {
+    band = Int(ys[at] >> height)
+    size = @open[band].size
+    if size == 0 or size == 3 * page_points { @turn_page(band) }
+    edit page = @open[band]
+    page.prefetch(size + 24)
+    page.extend([
+      xs[at],
+      (ys[at] <<% (32 - height)) | tags[at],
+      u32(first_address % segment_size + at),
+    ])
+  }
+}
+
 // A band's first page starts small, since a sparse catalog may never fill it.
 fn Builder.turn_page(edit self, band: Int) {
+  hint.no_inline()
   page = @open[band].take()
   @open[band].reserve_exact(3 * (if page.is_empty() { lanes } else { page_points }))
   if not page.is_empty() { @filled.push(Filled { band, segment: @segment, page }) }
@@ -87,7 +114,9 @@ type Band {
   first_address: Size,
   origin: u32 = 0,
   extent: u32 = 0,
-  cell_scale: u64 = 0,     // cells for each 2^32 steps
+  cell_scale: u64 = 0,  // cells for each 2^32 steps
+  block_count: u32 = 0,
+  last_lanes: u32 = 0,     // a bit for each point of the last block
   starts: List<u32> = [],  // each cell's first slot, and then the number of slots
   pages: List<Page> = [],
 }
@@ -151,7 +180,7 @@ simd fn Band.sort(edit self, edit scratch: List<u32>) {
   }
 
   // Each point goes just before the last that went into its cell.
-  scratch.grow_to(3 * count, 0)
+  scratch.grow_to(3 * count + block_words, 0)
   for page in @pages {
     for at in 0..page.size / 3 {
       point = page[3 * at..3 * at + 3]
@@ -162,7 +191,9 @@ simd fn Band.sort(edit self, edit scratch: List<u32>) {
   }
 
   @starts = starts
-  @refill(scratch[..3 * count])
+  @block_count = u32(count.ceil_div(lanes))
+  @last_lanes = 0xffff >> (lanes * Int(@block_count) - count)
+  @refill(scratch[..block_words * Int(@block_count)])
 }
 
 // Finds the shorter way to span the points: from longitude 0, or from 180.
@@ -191,20 +222,27 @@ inline fn Band.measure(edit self) {
   }
 }
 
-// Writes the sorted points over the fullest pages. A column is never shorter than a vector.
+// Writes the sorted points over the fullest pages.
 inline fn Band.refill(edit self, points: [u32]) {
   @pages.sort_by_int(page => -page.size)
   @pages.truncate(points.size.ceil_div(3 * page_points))
   for number, edit page in @pages {
     part = points[3 * page_points * number..].first_items(3 * page_points)
-    column = max(part.size / 3, lanes)
-    if page.size != 3 * column { page = List.filled(3 * column, 0) }
-    for word in 0..3 {
-      for at, edit value in page[word * column..word * column + part.size / 3] {
-        value = part[3 * at + word]
+    if page.size != part.size { page = List.filled(part.size, 0) }
+    for at in 0..part.size by block_words {
+      from = part[at..at + block_words]
+      edit block = page[at..at + block_words]
+      for lane in 0..lanes {
+        (block[lane], block[lanes + lane], block[2 * lanes + lane]) =
+          (from[3 * lane], from[3 * lane + 1], from[3 * lane + 2])
       }
     }
   }
+}
+
+inline fn Band.block(self, number: Size) -> [u32] {
+  at = number % page_blocks * block_words
+  @pages[number / page_blocks][at..at + block_words]
 }
 
 pub fn Bands.is_empty(self) -> Bool { @bands.is_empty() }
@@ -218,8 +256,7 @@ pub fn Bands.runs(self, size: Size) -> List<List<Size>> {
     count = Int(band.starts[band.starts.size - 1])
     for first in 0..count by size {
       runs.push(List.filled_by(min(count - first, size), at => {
-        page = band.pages[(first + at) / page_points]
-        band.first_address + page[page.size / 3 * 2 + (first + at) % page_points]
+        band.first_address + band.block((first + at) / lanes)[2 * lanes + (first + at) % lanes]
       }))
     }
   }
@@ -227,38 +264,36 @@ pub fn Bands.runs(self, size: Size) -> List<List<Size>> {
   runs
 }
 
-inline fn Bands.between(self, south: Int, north: Int) -> [Band] {
-  @bands[@firsts[max(south, 0) >> @height]..@firsts[(min(north, top) >> @height) + 1]]
+inline fn Bands.between(self, south: u32, north: u32) -> [Band] {
+  @bands[@firsts[south >> @height]..@firsts[Int(north >> @height) + 1]]
 }
 
-// Returns the first slot and the end of those that may be up to `width` steps east of an x. Where
-// that passes the band's origin, those before the third slot may be too.
-inline fn Band.stretches(self, west: u32, width: Int) -> (Int, Int, Int) {
+// Returns the first of the blocks that may have an x from `west` to `width` steps east of it, and
+// how many there are. If that passes the band's origin, they go on from its last block to its
+// first.
+inline fn Band.stretch(self, west: u32, width: u32) -> (Size, Size) {
   first = west -% @origin
   last = Int(first) + width
-  if last <= @extent {
-    return (@starts[@cell(first)], @starts[@cell(u32(last)) + 1], 0)
-  }
-
-  count = Int(@starts[@starts.size - 1])
-  from = if first <= @extent { Int(@starts[@cell(first)]) } else { count }
-  if last < 1 << 32 { return (from, count, 0) }
-  (from, count, min(Int(@starts[@cell(u32(min(last - (1 << 32), Int(@extent)))) + 1]), from))
+  if last > @extent { return @stretch_at_edge(first, last) }
+  from = Int(@starts[@cell(first)]) / lanes
+  (from, Int(@starts[@cell(u32(last)) + 1]).ceil_div(lanes) - from)
 }
 
-// Calls visit with each page of a band's stretches, and where they start and end in it.
-inline fn Band.each_run(self, west: u32, width: Int, visit: fn([u32], Int, Int)) {
-  var (from, to, wrapped) = @stretches(west, width)
-  loop {
-    if from >= to {
-      if wrapped == 0 { return }
-      (from, to, wrapped) = (0, wrapped, 0)
-    }
+fn Band.stretch_at_edge(self, first: u32, last: Int) -> (Size, Size) {
+  hint.no_inline()
+  from = if first <= @extent { Int(@starts[@cell(first)]) / lanes } else { Int(@block_count) }
+  if last < 1 << 32 { return (from, @block_count - from) }
+  wrapped = Int(@starts[@cell(u32(min(last - (1 << 32), Int(@extent)))) + 1]).ceil_div(lanes)
+  (from, @block_count - from + min(wrapped, from))
+}
 
-    (number, at) = (from / page_points, from % page_points)
-    size = min(to - from, page_points - at)
-    visit(@pages[number], at, at + size)
-    from += size
+// Calls visit with each block of a stretch, and a bit for each of its lanes that has a point.
+inline fn Band.each_block(self, stretch: (Size, Size), visit: fn([u32], u32)) {
+  var number = stretch.0
+  for _ in 0..stretch.1 {
+    if number == @block_count { number = 0 }
+    visit(@block(number), if number + 1 == @block_count { @last_lanes } else { 0xffff })
+    number += 1
   }
 }
 
@@ -274,35 +309,31 @@ pub fn Bands.prefetch(self, spots: [Spot], margin: Size, limit: Int) {
     (west, east) = (min(west, across), max(east, across))
   }
 
-  for band in @between(south - margin, north + margin) {
+  for band in @between(u32(max(south - margin, 0)), u32(min(north + margin, top))) {
     side = (F64(margin) / F64(circles.ring_at(band.bottom))).to_int_clamped(0, top)
-    (first, width) = (spots[0].x +% u32.wrap(west - side), east - west + 2 * side)
-    (from, to, wrapped) = band.stretches(first, width)
-    if to - from + wrapped > limit { continue }
-    band.each_run(first, width, (page, start, end) => {
-      for column in 0..3 {
-        for at in start..end + lanes - 1 by lanes { page.prefetch(page.size / 3 * column + at) }
-      }
+    stretch = band.stretch(
+      spots[0].x +% u32.wrap(west - side),
+      u32.of(east - west + 2 * side) else u32.max_value(),
+    )
+    if stretch.1 * lanes > limit { continue }
+    band.each_block(stretch, (block, _) => {
+      for word in 0..3 { block.prefetch(word * lanes) }
     })
   }
 }
 
 // Up to 16 points, with a bit for each that's surely in a circle and for each that may be.
-type Block { band: read Band, page: [u32], at: Int, height: Height, sure: u32, possible: u32 }
-
-inline fn Block.word(self, column: Int, lane: Int) -> u32 {
-  @page[@page.size / 3 * column + @at + lane]
-}
+type Block { band: read Band, words: [u32], height: Height, sure: u32, possible: u32 }
 
 inline fn Block.each(self, mask: u32, visit: fn(Entry)) {
   var left = mask
   while left != 0 {
-    lane = left.trailing_zeros()
-    word = @word(1, lane)
+    lane = left.trailing_zeros() % lanes
+    word = @words[lanes + lane]
     visit(Entry {
-      spot: Spot { x: @word(0, lane), y: @band.bottom + (word >> (32 - @height)) },
+      spot: Spot { x: @words[lane], y: @band.bottom | (word >> (32 - @height)) },
       tag: word & (u32.max_value() >> @height),
-      address: @band.first_address + @word(2, lane),
+      address: @band.first_address + @words[2 * lanes + lane],
     })
 
     left &= left - 1
@@ -310,27 +341,21 @@ inline fn Block.each(self, mask: u32, visit: fn(Entry)) {
 }
 
 inline fn Block.tagged(self, tags: Tags) -> u32 {
-  words = @page[@page.size / 3 + @at..][..lanes]
-  masks.bitmask_x16(lane => tags.has(words[lane] & (u32.max_value() >> @height)))
+  masks.bitmask_x16(lane => tags.has(@words[lanes + lane] & (u32.max_value() >> @height)))
 }
 
 inline fn Bands.compare_by(self, circle: Circle, estimate: fn(u32, u32) -> F32, visit: fn(Block)) {
-  west = circle.center.x -% u32.wrap(circle.half_width)
-  for band in @between(circle.center.y - circle.half_height, circle.center.y + circle.half_height) {
-    band.each_run(west, 2 * circle.half_width, (page, start, end) => {
-      column = page.size / 3
-      for at in start..end by lanes {
-        (xs, words) = (page[at..at + lanes], page[column + at..column + at + lanes])
-        var estimates = [F32(0); lanes]
-        for lane in 0..lanes {
-          estimates[lane] = estimate(xs[lane], band.bottom +% (words[lane] >> (32 - @height)))
-        }
-
-        in_run = (u32(1) << min(end - at, lanes)) - 1
-        sure = masks.bitmask_x16(lane => estimates[lane] <= circle.inner) & in_run
-        possible = masks.bitmask_x16(lane => estimates[lane] <= circle.outer) & in_run
-        visit(Block { band, page, at, height: @height, sure, possible })
+  for band in @between(circle.south, circle.north) {
+    band.each_block(band.stretch(circle.west, circle.width), (words, filled) => {
+      var estimates = [F32(0); lanes]
+      for lane in 0..lanes {
+        estimates[lane] =
+          estimate(words[lane], band.bottom | (words[lanes + lane] >> (32 - @height)))
       }
+
+      sure = masks.bitmask_x16(lane => estimates[lane] <= circle.inner) & filled
+      possible = masks.bitmask_x16(lane => estimates[lane] <= circle.outer) & filled
+      visit(Block { band, words, height: @height, sure, possible })
     })
   }
 }
@@ -346,6 +371,23 @@ inline fn Bands.compare(self, circle: Circle, visit: fn(Block)) {
 // Visits every point in the circle, in no set order, and perhaps some that are just outside it.
 pub inline fn Bands.each_near(self, circle: Circle, visit: fn(Entry)) {
   @compare(circle, block => block.each(block.possible, visit))
+}
+
+// Returns how many points are in a narrow circle, unless one is too near the edge to tell. With no
+// calls in it, this keeps everything in registers.
+pub inline fn Bands.count_quickly(self, circle: Circle) -> Int? {
+  if not circle.is_narrow { return none }
+  var count = 0, doubts: u32 = 0
+  @compare_by(
+    circle,
+    (x, y) => circle.narrow_estimate(x, y),
+    block => {
+      count += block.sure.count_ones()
+      doubts |= block.sure ^ block.possible
+    },
+  )
+
+  if doubts == 0 { count } else { none }
 }
 
 // Counts the points in the circle. It asks about those that are too near the edge to tell.

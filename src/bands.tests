@@ -26,7 +26,7 @@ fn expect_full_comparison(bands: Bands, points: [Point], center: Point, squared_
     circle,
     entry => center.squared_chord(points[entry.address % segment_size]) <= squared_chord,
   )
-  expect count == expected.size
+  expect count == expected.size and (bands.count_quickly(circle) else count) == count
 }
 
 fn index(points: [Point], height: Height) -> Bands {

@@ -2,6 +2,7 @@
 //
 // An estimate says that a point is surely inside, surely outside, or too near the edge to tell.
 // Only those few need their exact unit vectors, which are costly both to keep and to compute.
+import hint
 import math { pi, tau }
 import ./sky { Point }
 
@@ -45,8 +46,10 @@ const narrow_ring = 0.01
 // and outside if it's above `outer`.
 pub data Circle {
   center: Spot,
-  half_width: Int,   // steps of x that it may reach on each side
-  half_height: Int,  // and of y
+  west: u32,  // The box around it starts here, and goes `width` steps east.
+  width: u32,
+  south: u32,
+  north: u32,
   is_narrow: Bool,
   ring: F32,   // the cosine of the center's declination
   slope: F32,  // how that changes with each step of y
@@ -71,10 +74,15 @@ pub inline fn Circle.new(center: Point, squared_chord: F64, doubt: F64 = 0.0) ->
 
   flatness = if is_narrow { (half_width * radians_per_step).powi(2) } else { 0.0 }
   outer = most * most * (1.0 + rounding + flatness)
+  spot = Spot(center.ra, center.dec)
+  across = half_width.to_int_clamped(0, top) + 2
+  up = half_height.to_int_clamped(0, top) + 2
   Circle {
-    center: Spot(center.ra, center.dec),
-    half_width: half_width.to_int_clamped(0, top) + 2,
-    half_height: half_height.to_int_clamped(0, top) + 2,
+    center: spot,
+    west: spot.x -% u32(across),
+    width: u32(min(2 * across, steps_per_turn - 1)),
+    south: u32(max(spot.y - up, 0)),
+    north: u32(min(spot.y + up, top)),
     is_narrow,
     ring: F32(ring),
     slope: F32(-center.z * radians_per_step),
@@ -86,6 +94,7 @@ pub inline fn Circle.new(center: Point, squared_chord: F64, doubt: F64 = 0.0) ->
 
 // Returns how many steps of x and of y a chord of so many steps reaches.
 fn wide_reach(center: Point, chord: F64) -> (F64, F64) {
+  hint.no_inline()
   angle = (1.0 + rounding) * sky.radians(sky.arcseconds_of((chord * radians_per_step).powi(2)))
   sine = angle.sin() / center.ring()
   has_pole = center.dec.abs().to_radians() + angle >= pi / 2.0 or sine >= 1.0
@@ -115,11 +124,11 @@ pub inline fn ring_at(y: u32) -> F32 {
 // Returns the chord of an arc of up to half a turn, both in steps, by the series for a sine.
 inline fn chord_of(arc: F32) -> F32 {
   square = (arc * F32(radians_per_step / 2.0)).powi(2)
-  var sum = F32(-1.0 / 39_916_800.0)
-  for term in [1.0 / 362_880.0, -1.0 / 5040.0, 1.0 / 120.0, -1.0 / 6.0, 1.0] {
-    sum = sum.mul_add(square, F32(term))
-  }
-
+  var sum = square.mul_add(F32(-1.0 / 39_916_800.0), F32(1.0 / 362_880.0))
+  sum = sum.mul_add(square, F32(-1.0 / 5040.0))
+  sum = sum.mul_add(square, F32(1.0 / 120.0))
+  sum = sum.mul_add(square, F32(-1.0 / 6.0))
+  sum = sum.mul_add(square, 1.0)
   arc * sum
 }
 

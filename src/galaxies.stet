@@ -5,8 +5,8 @@ import ./catalog { Rows, variance_of }
 import ./circles { Circle, Spot, degrees_per_step }
 import ./ids { Address, piece_rows }
 import ./loading { Store, in_order }
-import ./packed { Decimals }
-import ./sky { Arcseconds }
+import ./packed { Decimals, rounded }
+import ./sky { Arcseconds, Degrees }
 
 // Only a magnitude's class matters. A class is half a magnitude wide, and they cover every
 // Magnitude.
@@ -20,9 +20,12 @@ pub inline fn class_of(magnitude: F64) -> Class {
 // Bands are 79 arcseconds tall, so most searches for candidates touch only one. A tag is a class.
 const band_height = 18
 
-// What a piece's galaxies have beyond their entries in the bands. With up to seven places, a
-// position follows from its spot, and takes no room here.
-type Details { ras: Decimals, decs: Decimals, errors: Decimals }
+// What a piece's galaxies have beyond their entries in the bands. A position with up to seven
+// places follows from its spot, so most pieces need no `finer` ones.
+type Details { errors: Decimals, finer: Box<Positions>? }
+type Positions { ras: Decimals, decs: Decimals }
+
+const usual_scale = 1e7
 
 inline fn ra_near(x: u32) -> F64 { F64(x) * degrees_per_step }
 
@@ -56,31 +59,62 @@ simd fn GalaxyStore.add_rows(edit self, piece: Size, rows: Rows) {
   var xs = List.filled(count, u32(0))
   var ys = List.filled(count, u32(0))
   var classes = List.filled(count, u32(0))
+  var misfits = 0
   for row in 0..count {
-    spot = Spot(ras[row], decs[row])
-    (xs[row], ys[row], classes[row]) = (spot.x, spot.y, u32(class_of(magnitudes[row])))
+    Spot { x, y } = Spot(ras[row], decs[row])
+    (xs[row], ys[row], classes[row]) = (x, y, u32(class_of(magnitudes[row])))
+    misfits |= Int(
+      (rounded(ra_near(x), usual_scale) != ras[row])
+        | (rounded(dec_near(y), usual_scale) != decs[row])
+    )
   }
 
-  for class in classes { @class_sizes[class] += 1 }
-  @details.push(
-    (
-      piece,
-      Details {
-        ras: Decimals(ras, row => ra_near(xs[row])),
-        decs: Decimals(decs, row => dec_near(ys[row])),
-        errors: Decimals(errors, _ => 0.0),
-      },
-    )
-  )
+  var details = Details { errors: Decimals(errors, _ => 0.0), finer: none }
+  if misfits != 0 {
+    details.finer = Box.of(Positions {
+      ras: Decimals(ras, row => ra_near(xs[row])),
+      decs: Decimals(decs, row => dec_near(ys[row])),
+    })
+  }
 
-  for row in 0..count {
-    number = tier_of(errors[row])
+  @details.push((piece, details))
+  for class in classes { @class_sizes[class] += 1 }
+
+  // Each run of rows in the same tier is added at once, and that's usually the whole piece.
+  var start: Size = 0
+  while start < count {
+    number = tier_of(errors[start])
+    (end, largest) = run_of_tier(errors, start, number)
     while @tiers.size <= number { @tiers.push(NewTier { builder: Builder(band_height) }) }
     edit tier = @tiers[number]
-    if errors[row] > tier.largest_error { tier.largest_error = errors[row] }
-    spot = Spot { x: xs[row], y: ys[row] }
-    tier.builder.add(Entry { spot, tag: classes[row], address: piece * piece_rows + row })
+    tier.largest_error = max(tier.largest_error, largest)
+    tier.builder.add_all(
+      xs[start..end],
+      ys[start..end],
+      classes[start..end],
+      piece * piece_rows + start,
+    )
+    start = end
   }
+}
+
+// Returns where the errors of a tier that begin at `start` end, and the largest of them.
+inline fn run_of_tier(errors: [F64], start: Size, tier: Int) -> (Size, F64) {
+  if start == 0 and tier == 0 {
+    // The bits of positive numbers are in the same order as the numbers.
+    var bits = 0
+    for error in errors { bits = max(bits, Int.wrap(error.bits())) }
+    largest = F64.from_bits(u64(bits))
+    if tier_of(largest) == 0 { return (errors.size, largest) }
+  }
+
+  var end = start, largest = 0.0
+  while end < errors.size and tier_of(errors[end]) == tier {
+    largest = max(largest, errors[end])
+    end += 1
+  }
+
+  (end, largest)
 }
 
 // A field is the circle in which crowding is measured.
@@ -120,9 +154,14 @@ pub fn Galaxies.new(take stores: List<GalaxyStore>, field_radius: Arcseconds) ->
   }
 }
 
-pub inline fn Galaxies.position(self, entry: Entry) -> (F64, F64) {
-  (details, row) = (@details[entry.address / piece_rows], entry.address % piece_rows)
-  (details.ras.get(row, ra_near(entry.spot.x)), details.decs.get(row, dec_near(entry.spot.y)))
+pub inline fn Galaxies.position(self, entry: Entry) -> Degrees {
+  (ra, dec) = (ra_near(entry.spot.x), dec_near(entry.spot.y))
+  if @details[entry.address / piece_rows].finer is some(finer) {
+    row = entry.address % piece_rows
+    return Degrees { ra: finer.ras.get(row, ra), dec: finer.decs.get(row, dec) }
+  }
+
+  Degrees { ra: rounded(ra, usual_scale), dec: rounded(dec, usual_scale) }
 }
 
 pub inline fn Galaxies.error(self, address: Address) -> F64 {
@@ -137,12 +176,19 @@ pub fn Galaxies.prefetch_around(self, spots: [Spot], arcseconds: F64) {
   }
 }
 
+// Starts to fetch what `prefetch` itself needs.
+pub inline fn Galaxies.prefetch_piece(self, address: Address) {
+  @details.prefetch(address / piece_rows)
+}
+
 // Starts to fetch a galaxy's position and error.
 pub inline fn Galaxies.prefetch(self, address: Address) {
   (details, row) = (@details[address / piece_rows], address % piece_rows)
-  details.ras.prefetch(row)
-  details.decs.prefetch(row)
   details.errors.prefetch(row)
+  if details.finer is some(finer) {
+    finer.ras.prefetch(row)
+    finer.decs.prefetch(row)
+  }
 }
 
 // The first tier has errors of up to 2 arcseconds, and each later one reaches 4 times as far.

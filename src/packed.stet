@@ -1,11 +1,10 @@
 // Keeps a column of numbers exactly, in as few bytes as it can, and still reads any one at once.
 import cpu/simd512
 
-type Offsets = zeros | bytes(List<u8>) | shorts(List<u16>) | words(List<u32>) | longs(List<Int>)
-
 // Each is kept as its offset above a straight line, so numbers that are all the same, or that count
 // up, take no room at all. The sums wrap in both directions, so any Int comes back.
-pub type Integers { base: Int, slope: Int, offsets: Offsets }
+pub type Integers { base: Int, slope: Int, width: Width, offsets: List<u8> }
+type Width = Int where 0 <= it <= 8
 
 pub simd fn Integers.new(values: [Int]) -> Integers {
   simd512.enable()
@@ -21,40 +20,32 @@ pub simd fn Integers.new(values: [Int]) -> Integers {
     high = max(high, value -% slope *% at)
   }
 
-  offsets: Offsets = match high -% low {
-    0 => :zeros
-    1..=0xff => :bytes(offsets_of(values, low, slope, u8(0), offset => u8.wrap(offset)))
-    0x100..=0xffff => :shorts(offsets_of(values, low, slope, u16(0), offset => u16.wrap(offset)))
-    0x1_0000..=0xffff_ffff =>
-      :words(offsets_of(values, low, slope, u32(0), offset => u32.wrap(offset)))
-    else => :longs(offsets_of(values, low, slope, 0, offset => offset))
+  width = u64.wrap(high -% low).bit_width().ceil_div(8)
+  if width == 0 { return Integers { base: low, slope, width, offsets: [] } }
+
+  // Each is written and read as a whole word, which runs over into the next.
+  var offsets = List.filled(values.size * width + 8, u8(0))
+  if width == 1 {
+    for at, edit offset in offsets[..values.size] {
+      offset = u8.wrap(values[at] -% slope *% at -% low)
+    }
+  } else {
+    for at, value in values {
+      offsets.store_le64(at * width, u64.wrap(value -% slope *% at -% low))
+    }
   }
 
-  Integers { base: low, slope, offsets }
-}
-
-inline fn offsets_of<T: Plain>(
-  values: [Int],
-  base: Int,
-  slope: Int,
-  zero: T,
-  narrow: fn(Int) -> T,
-) -> List<T> {
-  var offsets = List.filled(values.size, zero)
-  for at, value in values { offsets[at] = narrow(value -% slope *% at -% base) }
-  offsets
+  Integers { base: low, slope, width, offsets }
 }
 
 pub inline fn Integers.get(self, at: Int) -> Int {
-  offset = match @offsets {
-    :zeros => 0
-    :bytes(offsets) => Int(offsets[at])
-    :shorts(offsets) => Int(offsets[at])
-    :words(offsets) => Int(offsets[at])
-    :longs(offsets) => offsets[at]
+  offset = if @width == 0 {
+    u64(0)
+  } else {
+    @offsets.load_le64(at * @width) & (u64.max_value() >> (64 - 8 * @width))
   }
 
-  @base +% @slope *% at +% offset
+  @base +% @slope *% at +% Int.wrap(offset)
 }
 
 // A catalog's numbers were printed with only so many places, so they're kept as whole numbers of
@@ -90,13 +81,15 @@ pub inline fn Decimals.new(values: [F64], guess: fn(Int) -> F64) -> Decimals {
 // Adding this to a number within 2^51 of 0 rounds it, and leaves the result in the low bits.
 const rounder = F64(3 << 51)
 
+// Returns the number with so many places that's nearest to a value.
+pub inline fn rounded(value: F64, scale: F64) -> F64 { (value * scale + rounder - rounder) / scale }
+
 inline fn units_of(value: F64, scale: F64) -> Int {
   Int.wrap((value * scale + rounder).bits() -% rounder.bits())
 }
 
 inline fn fits(value: F64, scale: F64) -> Bool {
-  units = value * scale + rounder - rounder
-  (units / scale == value) & (units.abs() < F64(1 << 51))
+  (rounded(value, scale) == value) & ((value * scale).abs() < F64(1 << 50))
 }
 
 pub inline fn Decimals.get(self, at: Int, guess: F64) -> F64 {
@@ -109,12 +102,6 @@ pub inline fn Decimals.get(self, at: Int, guess: F64) -> F64 {
 pub inline fn Decimals.prefetch(self, at: Int) {
   match self {
     :floats(values) => values.prefetch(at)
-    :scaled(_, differences) => match differences.offsets {
-      :zeros => {}
-      :bytes(offsets) => offsets.prefetch(at)
-      :shorts(offsets) => offsets.prefetch(at)
-      :words(offsets) => offsets.prefetch(at)
-      :longs(offsets) => offsets.prefetch(at)
-    }
+    :scaled(_, differences) => differences.offsets.prefetch(at * differences.width)
   }
 }

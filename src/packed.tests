@@ -6,11 +6,11 @@ test "integers come back as they were" (offsets: List<i32>, slope: i16, size: u8
 }
 
 test "an offset at the edge of a width is kept" {
-  edge = each(0xff, 0xffff, 0xffff_ffff) + each(0, 1)
+  edge = each(0xff, 0xffff, 0xff_ffff, 0xffff_ffff) + each(0, 1)
   expect Integers([-5, edge - 5, -5]).get(1) == edge - 5
 }
 
-test "numbers that count up take no room" { expect Integers([7, 10, 13]).offsets is :zeros }
+test "numbers that count up take no room" { expect Integers([7, 10, 13]).offsets.is_empty() }
 
 test "any integers come back" (values: List<Int>) {
   packed = Integers(values)

@@ -8,7 +8,7 @@ import cpu/simd512
 import ./bands { Entry }
 import ./catalog { variance_of }
 import ./circles { Circle }
-import ./galaxies { Class, Galaxies, class_count }
+import ./galaxies { Class, Galaxies, Tier, class_count }
 import ./ids { Address }
 import ./sky { Point }
 
@@ -66,13 +66,11 @@ pub type Search {
   near: List<Near> = [],
   ceilings: List<F64> = [],
   neighbors: List<Int> = [],
-  positions: List<Position> = [],
   offsets: List<Offset> = [],
   pub readonly found: Lists,
 }
 
-data Position { ra: F64, dec: F64, variance: F64, x: F64, y: F64, z: F64 }
-data Offset { squared_chord: F64, host_density: F64 }
+data Offset { squared_chord: F64, variance: F64, host_density: F64 }
 
 pub fn Search.new(galaxies: read Galaxies) -> Search { Search { galaxies, found: Lists() } }
 
@@ -156,56 +154,57 @@ simd fn Search.find_near(edit self, targets: [Target]) {
 simd fn Search.count_neighbors(edit self, targets: [Target]) {
   simd512.enable()
   galaxies = @galaxies
-  @neighbors.clear()
-  @neighbors.grow_to(targets.size, -1)
+  var numbers = List.filled(@near.size + 1, -1), count = 0
   for near in @near {
-    galaxies.prefetch(near.entry.address)
-    if @neighbors[near.target] >= 0 { continue }
-    (center, field) = (targets[near.target].point, field_of(galaxies, targets[near.target]))
-    circle = Circle(center, field)
-    var count = 0
-    for tier in galaxies.tiers {
-      count += tier.bands.count_within(
-        circle,
-        entry => squared_chord_to(galaxies, entry, center) <= field,
-      )
-    }
+    galaxies.prefetch_piece(near.entry.address)
+    count += Int(near.target != numbers[count])
+    numbers[count] = near.target
+  }
 
-    @neighbors[near.target] = count
+  wanted = numbers[1..count + 1]
+  @circles.clear()
+  for number in wanted {
+    @circles.push(Circle(targets[number].point, field_of(galaxies, targets[number])))
+  }
+
+  @neighbors.clear()
+  @neighbors.grow_to(targets.size, 0)
+  for tier in galaxies.tiers {
+    for at, circle in @circles {
+      @neighbors[wanted[at]] += tier.bands.count_quickly(circle)
+        else count_exactly(galaxies, tier, targets[wanted[at]])
+    }
   }
 }
 
-fn squared_chord_to(galaxies: Galaxies, entry: Entry, center: Point) -> F64 {
+simd fn count_exactly(galaxies: Galaxies, tier: Tier, target: Target) -> Int {
   hint.no_inline()
-  (ra, dec) = galaxies.position(entry)
-  center.squared_chord(Point(ra, dec))
+  simd512.enable()
+  field = field_of(galaxies, target)
+  tier.bands.count_within(Circle(target.point, field), entry => {
+    place = galaxies.position(entry)
+    target.point.squared_chord(Point(place.ra, place.dec)) <= field
+  })
 }
 
 // Works out exactly how far each galaxy is from its target, and how likely a host is to be there.
 simd fn Search.measure(edit self, targets: [Target]) {
   simd512.enable()
-  @positions.clear()
-  for near in @near {
-    (ra, dec) = @galaxies.position(near.entry)
-    target = targets[near.target]
-    variance = target.variance + variance_of(@galaxies.error(near.entry.address))
-    @positions.push(Position {
-      ra,
-      dec,
-      variance,
-      x: target.point.x,
-      y: target.point.y,
-      z: target.point.z,
+  for near in @near { @galaxies.prefetch(near.entry.address) }
+  vectors = sky.vectors_of(@near.map(near => @galaxies.position(near.entry)))
+  @offsets.clear()
+  for at, near in @near {
+    (target, vector) = (targets[near.target], vectors[at])
+    @offsets.push(Offset {
+      squared_chord: target.point.squared_chord_to(vector.x, vector.y, vector.z),
+      variance: target.variance + variance_of(@galaxies.error(near.entry.address)),
+      host_density: 0.0,
     })
   }
 
-  @offsets.grow_to(@positions.size, Offset { squared_chord: 0.0, host_density: 0.0 })
-  edit offsets = @offsets[..@positions.size]
-  for at, position in @positions {
-    squared_chord =
-      Point(position.ra, position.dec).squared_chord_to(position.x, position.y, position.z)
-    host_density = (-squared_chord / (2.0 * position.variance)).exp() / (tau * position.variance)
-    offsets[at] = Offset { squared_chord, host_density }
+  for edit offset in @offsets {
+    offset.host_density =
+      (-offset.squared_chord / (2.0 * offset.variance)).exp() / (tau * offset.variance)
   }
 }
 
@@ -217,7 +216,7 @@ fn Search.list(edit self, targets: [Target]) {
     start = @found.all.size
     while at < @near.size and @near[at].target == number {
       (entry, offset) = (@near[at].entry, @offsets[at])
-      if offset.squared_chord <= reach(@positions[at].variance) {
+      if offset.squared_chord <= reach(offset.variance) {
         @found.all.push(Candidate {
           galaxy: entry.address,
           squared_chord: offset.squared_chord,
