@@ -7,7 +7,7 @@
 import hint
 import masks
 import cpu/simd512
-import ./circles { Circle, Spot, top }
+import ./circles { Circle, Circles, Number, Spot, top }
 
 const lanes = 16
 
@@ -245,6 +245,11 @@ inline fn Band.block(self, number: Size) -> [u32] {
   @pages[number / page_blocks][at..at + block_words]
 }
 
+// Returns a bit for each lane of a block that has a point.
+inline fn Band.filled(self, number: Size) -> u32 {
+  if number + 1 == @block_count { @last_lanes } else { 0xffff }
+}
+
 pub fn Bands.is_empty(self) -> Bool { @bands.is_empty() }
 
 // Returns every address, in runs of at most `size` that each go east along one band.
@@ -275,8 +280,8 @@ inline fn Band.stretch(self, west: u32, width: u32) -> (Size, Size) {
   first = west -% @origin
   last = Int(first) + width
   if last > @extent { return @stretch_at_edge(first, last) }
-  from = Int(@starts[@cell(first)]) / lanes
-  (from, Int(@starts[@cell(u32(last)) + 1]).ceil_div(lanes) - from)
+  from = @starts[@cell(first)] / lanes
+  (from, (Int(@starts[@cell(u32(last)) + 1]) + lanes - 1) / lanes - from)
 }
 
 fn Band.stretch_at_edge(self, first: u32, last: Int) -> (Size, Size) {
@@ -292,7 +297,7 @@ inline fn Band.each_block(self, stretch: (Size, Size), visit: fn([u32], u32)) {
   var number = stretch.0
   for _ in 0..stretch.1 {
     if number == @block_count { number = 0 }
-    visit(@block(number), if number + 1 == @block_count { @last_lanes } else { 0xffff })
+    visit(@block(number), @filled(number))
     number += 1
   }
 }
@@ -344,18 +349,30 @@ inline fn Block.tagged(self, tags: Tags) -> u32 {
   masks.bitmask_x16(lane => tags.has(@words[lanes + lane] & (u32.max_value() >> @height)))
 }
 
+inline fn Bands.compare_block(
+  self,
+  band: Band,
+  words: [u32],
+  filled: u32,
+  circle: Circle,
+  estimate: fn(u32, u32) -> F32,
+) -> Block {
+  require words.size == block_words
+
+  var estimates = [F32(0); lanes]
+  for lane in 0..lanes {
+    estimates[lane] = estimate(words[lane], band.bottom | (words[lanes + lane] >> (32 - @height)))
+  }
+
+  sure = masks.bitmask_x16(lane => estimates[lane] <= circle.inner) & filled
+  possible = masks.bitmask_x16(lane => estimates[lane] <= circle.outer) & filled
+  Block { band, words, height: @height, sure, possible }
+}
+
 inline fn Bands.compare_by(self, circle: Circle, estimate: fn(u32, u32) -> F32, visit: fn(Block)) {
   for band in @between(circle.south, circle.north) {
     band.each_block(band.stretch(circle.west, circle.width), (words, filled) => {
-      var estimates = [F32(0); lanes]
-      for lane in 0..lanes {
-        estimates[lane] =
-          estimate(words[lane], band.bottom | (words[lanes + lane] >> (32 - @height)))
-      }
-
-      sure = masks.bitmask_x16(lane => estimates[lane] <= circle.inner) & filled
-      possible = masks.bitmask_x16(lane => estimates[lane] <= circle.outer) & filled
-      visit(Block { band, words, height: @height, sure, possible })
+      visit(@compare_block(band, words, filled, circle, estimate))
     })
   }
 }
@@ -371,6 +388,99 @@ inline fn Bands.compare(self, circle: Circle, visit: fn(Block)) {
 // Visits every point in the circle, in no set order, and perhaps some that are just outside it.
 pub inline fn Bands.each_near(self, circle: Circle, visit: fn(Entry)) {
   @compare(circle, block => block.each(block.possible, visit))
+}
+
+// A block that a circle has yet to be compared with, or has points in. It has a bit for each of
+// those.
+type Visit { circle: Number, points: u32, band: Size, block: Size }
+
+// Memory for `each_near_any` to use again.
+pub type Visits { list: List<Visit> }
+
+pub fn Visits.new() -> Visits { Visits { list: [] } }
+
+// Does what `each_near` does for a batch of circles, in their order. A small circle's search is
+// mostly waits and branches that can't be predicted, so this takes them all through one step at a
+// time.
+pub inline fn Bands.each_near_any(
+  self,
+  circles: Circles,
+  edit visits: Visits,
+  visit: fn(Number, Entry),
+) {
+  if not circles.are_narrow {
+    for number in 0..circles.size {
+      @each_near(circles.get(number), entry => visit(number, entry))
+    }
+
+    return
+  }
+
+  planned = @plan(circles, edit visits.list)
+  found = @compare_all(circles, edit visits.list[..planned])
+  for one in visits.list[..found] {
+    band = @bands[one.band]
+    block = Block {
+      band,
+      words: band.block(one.block),
+      height: @height,
+      sure: 0,
+      possible: one.points,
+    }
+
+    block.each(one.points, entry => visit(one.circle, entry))
+  }
+}
+
+// Lists the blocks to compare, and returns how many there are.
+fn Bands.plan(self, circles: Circles, edit visits: List<Visit>) -> Size {
+  hint.no_inline()
+  var count: Size = 0
+  for number in 0..circles.size {
+    circle = circles.get(number)
+    for band in @firsts[circle.south >> @height]..@firsts[Int(circle.north >> @height) + 1] {
+      (first, size) = @bands[band].stretch(circle.west, circle.width)
+      if visits.size < count + size + 3 {
+        visits.grow_by(size + 256, Visit { circle: 0, points: 0, band: 0, block: 0 })
+      }
+
+      // It's quicker to write a few too many than to stop at just the right one.
+      for step in 0..3 {
+        visits[count + step] = Visit { circle: number, points: 0, band, block: first + step }
+      }
+
+      for step in 3..size {
+        visits[count + step] = Visit { circle: number, points: 0, band, block: first + step }
+      }
+
+      count += size
+    }
+  }
+
+  count
+}
+
+// Moves the visits that find any points to the front, and returns how many there are.
+simd fn Bands.compare_all(self, circles: Circles, edit visits: [Visit]) -> Size {
+  hint.no_inline()
+  simd512.enable()
+  var count: Size = 0
+  for at in 0..visits.size {
+    one = visits[at]
+    (band, circle) = (@bands[one.band], circles.get(one.circle))
+    number = if one.block < band.block_count { one.block } else { one.block - band.block_count }
+    block = @compare_block(
+      band,
+      band.block(number),
+      band.filled(number),
+      circle,
+      (x, y) => circle.narrow_estimate(x, y),
+    )
+    visits[count] = Visit { ..one, points: block.possible, block: number }
+    count += Int(block.possible != 0)
+  }
+
+  count
 }
 
 // Returns how many points are in a narrow circle, unless one is too near the edge to tell. With no

@@ -22,6 +22,15 @@ fn expect_full_comparison(bands: Bands, points: [Point], center: Point, squared_
   })
 
   expect found.sorted() == expected
+
+  var circles = Circles(), visits = Visits(), in_batch = List<Int>()
+  circles.fill([0.0, squared_chord], chord => (center, chord, 0.0))
+  bands.each_near_any(circles, edit visits, (number, entry) => {
+    row = entry.address % segment_size
+    if number == 1 and center.squared_chord(points[row]) <= squared_chord { in_batch.push(row) }
+  })
+
+  expect in_batch.sorted() == expected
   count = bands.count_within(
     circle,
     entry => center.squared_chord(points[entry.address % segment_size]) <= squared_chord,

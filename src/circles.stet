@@ -2,7 +2,6 @@
 //
 // An estimate says that a point is surely inside, surely outside, or too near the edge to tell.
 // Only those few need their exact unit vectors, which are costly both to keep and to compute.
-import hint
 import math { pi, tau }
 import ./sky { Point }
 
@@ -21,10 +20,10 @@ pub inline fn Spot.new(ra: F64, dec: F64) -> Spot {
   Spot { x: steps_of(ra), y: steps_of(dec + 90.0) }
 }
 
+inline fn steps_of(degrees: F64) -> u32 { nearest(degrees * (1.0 / degrees_per_step)) }
+
 // Adding 2^52 rounds to a whole number, and leaves that in the low bits.
-inline fn steps_of(degrees: F64) -> u32 {
-  u32.wrap((degrees * (1.0 / degrees_per_step) + F64(1 << 52)).bits())
-}
+inline fn nearest(steps: F64) -> u32 { u32.wrap((steps + F64(1 << 52)).bits()) }
 
 // Returns about how many steps an angle has.
 pub fn steps_in(arcseconds: F64) -> Size {
@@ -59,46 +58,134 @@ pub data Circle {
 }
 
 // With some `doubt`, the radius may really be longer or shorter by that fraction.
-pub inline fn Circle.new(center: Point, squared_chord: F64, doubt: F64 = 0.0) -> Circle {
-  ring = center.ring()
+pub fn Circle.new(center: Point, squared_chord: F64, doubt: F64 = 0.0) -> Circle {
+  narrow = Circle.if_narrow(center, squared_chord, doubt)
+  if narrow.is_narrow { return narrow }
+
+  radii = Radii(squared_chord, doubt)
+  angle = (1.0 + rounding) * sky.radians(sky.arcseconds_of((radii.most * radians_per_step).powi(2)))
+  sine = angle.sin() / center.ring()
+  has_pole = center.dec.abs().to_radians() + angle >= pi / 2.0 or sine >= 1.0
+  half_width = if has_pole { pi } else { sine.asin() }
+  Circle.reaching(
+    center,
+    radii,
+    min(half_width, pi) / radians_per_step,
+    min(angle, pi) / radians_per_step,
+    is_narrow: false,
+  )
+}
+
+// The shortest and longest that the chord from the center to the edge may be, in steps.
+type Radii { least: F64, most: F64 }
+
+inline fn Radii.new(squared_chord: F64, doubt: F64) -> Radii {
   radius = squared_chord.sqrt() * (1.0 / radians_per_step)
-  (least, most) = (radius * (1.0 - doubt) - slack, radius * (1.0 + doubt) + slack)
-  is_narrow = ring >= narrow_ring and most * radians_per_step <= narrow_width * ring
+  Radii { least: radius * (1.0 - doubt) - slack, most: radius * (1.0 + doubt) + slack }
+}
+
+// If the circle isn't narrow, that's all that the result says.
+inline fn Circle.if_narrow(center: Point, squared_chord: F64, doubt: F64) -> Circle {
+  (ring, radii) = (center.ring(), Radii(squared_chord, doubt))
+  is_narrow = (ring >= narrow_ring) & (radii.most * radians_per_step <= narrow_width * ring)
 
   // A narrow circle's angles are within a thousandth of their sines and chords.
-  (half_width, half_height) = if is_narrow {
-    (1.001 * most / ring, 1.001 * most)
-  } else {
-    wide_reach(center, most)
-  }
+  Circle.reaching(center, radii, 1.001 * radii.most / ring, 1.001 * radii.most, is_narrow)
+}
 
+// It reaches so many steps to each side, and so many up and down, which are at most half a turn.
+inline fn Circle.reaching(
+  center: Point,
+  radii: Radii,
+  half_width: F64,
+  half_height: F64,
+  is_narrow: Bool,
+) -> Circle {
   flatness = if is_narrow { (half_width * radians_per_step).powi(2) } else { 0.0 }
-  outer = most * most * (1.0 + rounding + flatness)
+  outer = radii.most * radii.most * (1.0 + rounding + flatness)
   spot = Spot(center.ra, center.dec)
-  across = half_width.to_int_clamped(0, top) + 2
-  up = half_height.to_int_clamped(0, top) + 2
+  (across, up) = (nearest(half_width + 2.0), nearest(half_height + 2.0))
   Circle {
     center: spot,
-    west: spot.x -% u32(across),
-    width: u32(min(2 * across, steps_per_turn - 1)),
-    south: u32(max(spot.y - up, 0)),
-    north: u32(min(spot.y + up, top)),
+    west: spot.x -% across,
+    width: if across < top { 2 * across } else { u32.max_value() },
+    south: spot.y -% min(up, spot.y),
+    north: spot.y +% min(up, top -% spot.y),
     is_narrow,
-    ring: F32(ring),
+    ring: F32(center.ring()),
     slope: F32(-center.z * radians_per_step),
-    inner: F32(least * least.abs() * (1.0 - rounding)),
+    inner: F32(radii.least * radii.least.abs() * (1.0 - rounding)),
     outer: F32(outer),
-    excess: F32(outer * (rounding + flatness) + 2.0 * slack * most),
+    excess: F32(outer * (rounding + flatness) + 2.0 * slack * radii.most),
   }
 }
 
-// Returns how many steps of x and of y a chord of so many steps reaches.
-fn wide_reach(center: Point, chord: F64) -> (F64, F64) {
-  hint.no_inline()
-  angle = (1.0 + rounding) * sky.radians(sky.arcseconds_of((chord * radians_per_step).powi(2)))
-  sine = angle.sin() / center.ring()
-  has_pole = center.dec.abs().to_radians() + angle >= pi / 2.0 or sine >= 1.0
-  ((if has_pole { pi } else { sine.asin() }) / radians_per_step, angle / radians_per_step)
+// About this many circles are enough to share the costs of a search, and their points fit in the
+// cache.
+pub const batch_size = 128
+pub type Number = Int where 0 <= it < batch_size
+
+// A batch of circles, with a column for each field, so that they're made with SIMD.
+pub type Circles {
+  pub readonly size: Int where 0 <= it <= batch_size = 0,
+  xs: [u32; batch_size] = [0; batch_size],
+  ys: [u32; batch_size] = [0; batch_size],
+  wests: [u32; batch_size] = [0; batch_size],
+  widths: [u32; batch_size] = [0; batch_size],
+  souths: [u32; batch_size] = [0; batch_size],
+  norths: [u32; batch_size] = [0; batch_size],
+  rings: [F32; batch_size] = [0.0; batch_size],  // 0 if the circle isn't narrow
+  slopes: [F32; batch_size] = [0.0; batch_size],
+  inners: [F32; batch_size] = [0.0; batch_size],
+  outers: [F32; batch_size] = [0.0; batch_size],
+  excesses: [F32; batch_size] = [0.0; batch_size],
+  pub readonly are_narrow: Bool = true,
+}
+
+pub fn Circles.new() -> Circles { Circles {} }
+
+// Makes a circle for each item, from its center, squared chord and doubt.
+pub inline fn Circles.fill<T: Plain>(edit self, items: [T], outline: fn(T) -> (Point, F64, F64)) {
+  require items.size <= batch_size
+
+  var wide: u32 = 0
+  for at in 0..items.size {
+    (center, squared_chord, doubt) = outline(items[at])
+    circle = Circle.if_narrow(center, squared_chord, doubt)
+    @set(at, circle)
+    wide |= if circle.is_narrow { 0 } else { 1 }
+  }
+
+  (@size, @are_narrow) = (items.size, wide == 0)
+  if wide == 0 { return }
+  for at, item in items {
+    (center, squared_chord, doubt) = outline(item)
+    if @rings[at] == 0.0 { @set(at, Circle(center, squared_chord, doubt)) }
+  }
+}
+
+inline fn Circles.set(edit self, at: Number, circle: Circle) {
+  (@xs[at], @ys[at], @wests[at], @widths[at]) =
+    (circle.center.x, circle.center.y, circle.west, circle.width)
+  (@souths[at], @norths[at], @slopes[at]) = (circle.south, circle.north, circle.slope)
+  (@inners[at], @outers[at], @excesses[at]) = (circle.inner, circle.outer, circle.excess)
+  @rings[at] = if circle.is_narrow { circle.ring } else { 0.0 }
+}
+
+pub inline fn Circles.get(self, at: Number) -> Circle {
+  Circle {
+    center: Spot { x: @xs[at], y: @ys[at] },
+    west: @wests[at],
+    width: @widths[at],
+    south: @souths[at],
+    north: @norths[at],
+    is_narrow: @rings[at] != 0.0,
+    ring: @rings[at],
+    slope: @slopes[at],
+    inner: @inners[at],
+    outer: @outers[at],
+    excess: @excesses[at],
+  }
 }
 
 // Treats the sky as flat, apart from how meridians close in. That's never too low, and inside the

@@ -5,13 +5,13 @@
 import math { tau }
 import parallel
 import ./catalog { Source }
-import ./circles { Spot }
+import ./circles { Spot, batch_size }
 import ./galaxies { Galaxies }
 import ./hosts { Hosts }
 import ./radio {
   Couple, Radio, Run, copy_count, frame_variance, points_of, real, single_variance, transposed,
 }
-import ./search { Bar, Candidate, Search, Target, batch_size }
+import ./search { Bar, Candidate, Search, Target }
 import ./settings { Settings }
 import ./sky { Compass, Heading, Point }
 

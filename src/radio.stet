@@ -6,9 +6,9 @@
 import hint
 import parallel
 import cpu/simd512
-import ./bands { Bands, Builder, Entry, Tags }
+import ./bands { Bands, Builder, Entry, Tags, Visits }
 import ./catalog { Source }
-import ./circles { Circle, Spot }
+import ./circles { Circle, Circles, Spot }
 import ./settings { Settings }
 import ./sky { Degrees, Heading, Point }
 
@@ -149,18 +149,15 @@ pub fn Radio.is_similar(self, a: Source, b: Source) -> Bool {
   max(a.brightness, b.brightness) <= @plan.settings.pair_ratio * min(a.brightness, b.brightness)
 }
 
-// Returns a circle that has the real places of the steady sources near a steady one, in any copy.
-// It may be up to five shifts in radius. Within that, a shift stretches or shears the sky by less
-// than 1.2 times its length over the distance from the polar axis.
-inline fn Radio.steady_circle(self, real_point: Point, squared_chord: F64) -> Circle {
-  Circle(
-    real_point,
-    squared_chord,
-    doubt: 2.0 * sky.radians(@plan.settings.shift) / real_point.ring(),
-  )
+// Returns the doubt in a circle around where a steady source really is, if it's to have the steady
+// sources that are near it in any copy. It may be up to five shifts in radius. Within that, a shift
+// stretches or shears the sky by less than 1.2 times its length over the distance from the polar
+// axis.
+inline fn Radio.doubt(self, home: Point) -> F64 {
+  2.0 * sky.radians(@plan.settings.shift) / home.ring()
 }
 
-// Returns one that has those near any point of a copy.
+// Returns a circle that has the real places of the steady sources near any point of a copy.
 fn Radio.loose_circle(self, point: Point, squared_chord: F64, copy_number: Int) -> Circle {
   shift = if copy_number == real { 0.0 } else { sky.radians(@plan.settings.shift) }
   Circle { ..Circle(point, (squared_chord.sqrt() + shift).powi(2)), inner: -1.0 }
@@ -179,15 +176,14 @@ pub simd fn Radio.steady_couples(
   squared_chord: F64,
 ) -> List<Couple> {
   simd512.enable()
-  var couples = List<Couple>()
-  for at, circle in points.map(point => @steady_circle(point, squared_chord)) {
-    (tags, _) = @plan.similar_tags(@sources[rows[at]].brightness)
-    @steady.each_near(circle, entry => {
-      if (entry.address > rows[at]) & tags.has(entry.tag) {
-        couples.push(Couple { at, row: entry.address })
-      }
-    })
-  }
+  var couples = List<Couple>(), circles = Circles(), visits = Visits()
+  circles.fill(points, point => (point, squared_chord, @doubt(point)))
+  @steady.each_near_any(circles, edit visits, (at, entry) => {
+    if entry.address > rows[at]
+        and @plan.similar_tags(@sources[rows[at]].brightness).0.has(entry.tag) {
+      couples.push(Couple { at, row: entry.address })
+    }
+  })
 
   couples
 }
@@ -238,7 +234,8 @@ pub simd fn Radio.count_similar(
     circle = if not is_steady or copy_number == real {
       Circle(point, squared_chord)
     } else if @plan.is_steady(source) {
-      @steady_circle(source.point(), squared_chord)
+      home = source.point()
+      Circle(home, squared_chord, @doubt(home))
     } else {
       @loose_circle(point, squared_chord, copy_number)
     }

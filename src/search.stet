@@ -5,9 +5,9 @@
 import hint
 import math { tau }
 import cpu/simd512
-import ./bands { Entry }
+import ./bands { Entry, Visits }
 import ./catalog { variance_of }
-import ./circles { Circle }
+import ./circles { Circle, Circles, batch_size }
 import ./galaxies { Class, Galaxies, Tier, class_count }
 import ./ids { Address }
 import ./sky { Point }
@@ -19,9 +19,6 @@ const candidate_sigmas = 5.0
 // Crowding is measured over at least this many times the target's error, so that the field is
 // mostly outside the circle of candidates.
 const field_sigmas = 20.0
-
-// About this many targets are enough to share the costs, and their galaxies fit in the cache.
-pub const batch_size = 128
 
 // Where a host is expected: at a radio source, or between two. The variance is along each axis, in
 // square radians.
@@ -62,7 +59,8 @@ data Near { target: Size, entry: Entry, least: F64, variance: F64 }
 // Its lists are only kept so that their memory is used again.
 pub type Search {
   galaxies: read Galaxies,
-  circles: List<Circle> = [],
+  circles: Circles = Circles(),
+  visits: Visits = Visits(),
   near: List<Near> = [],
   ceilings: List<F64> = [],
   neighbors: List<Int> = [],
@@ -134,15 +132,20 @@ simd fn Search.find_near(edit self, targets: [Target]) {
   simd512.enable()
   @near.clear()
   for tier in @galaxies.tiers {
-    @circles.clear()
-    for target in targets {
-      @circles.push(Circle(target.point, reach(target.variance + tier.largest_variance)))
-    }
-
-    for target, circle in @circles {
-      variance = targets[target].variance + tier.largest_variance
-      tier.bands.each_near(circle, entry => {
-        @near.push(Near { target, entry, least: circle.least_squared_chord(entry.spot), variance })
+    for first in 0..targets.size by batch_size {
+      batch = targets[first..].first_items(batch_size)
+      @circles.fill(
+        batch,
+        target => (target.point, reach(target.variance + tier.largest_variance), 0.0),
+      )
+      tier.bands.each_near_any(@circles, edit @visits, (number, entry) => {
+        least = @circles.get(number).least_squared_chord(entry.spot)
+        @near.push(Near {
+          target: first + number,
+          entry,
+          least,
+          variance: batch[number].variance + tier.largest_variance,
+        })
       })
     }
   }
@@ -161,18 +164,18 @@ simd fn Search.count_neighbors(edit self, targets: [Target]) {
     numbers[count] = near.target
   }
 
-  wanted = numbers[1..count + 1]
-  @circles.clear()
-  for number in wanted {
-    @circles.push(Circle(targets[number].point, field_of(galaxies, targets[number])))
-  }
-
   @neighbors.clear()
   @neighbors.grow_to(targets.size, 0)
-  for tier in galaxies.tiers {
-    for at, circle in @circles {
-      @neighbors[wanted[at]] += tier.bands.count_quickly(circle)
-        else count_exactly(galaxies, tier, targets[wanted[at]])
+  for wanted in numbers[1..count + 1].chunks(batch_size) {
+    @circles.fill(
+      wanted.map(number => targets[number]),
+      target => (target.point, field_of(galaxies, target), 0.0),
+    )
+    for tier in galaxies.tiers {
+      for at, number in wanted {
+        @neighbors[number] += tier.bands.count_quickly(@circles.get(at))
+          else count_exactly(galaxies, tier, targets[number])
+      }
     }
   }
 }

@@ -1,9 +1,9 @@
 // Finds the candidates of each radio source by itself.
 import parallel
-import ./circles { Spot }
+import ./circles { Spot, batch_size }
 import ./galaxies { Galaxies }
 import ./radio { Radio, points_of, run_size, single_variance }
-import ./search { Candidate, Lists, Search, Target, batch_size }
+import ./search { Candidate, Lists, Search, Target }
 
 pub type Singles { blocks: List<Lists> }
 
