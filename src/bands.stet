@@ -483,21 +483,46 @@ simd fn Bands.compare_all(self, circles: Circles, edit visits: [Visit]) -> Size 
   count
 }
 
-// Returns how many points are in a narrow circle, unless one is too near the edge to tell. With no
-// calls in it, this keeps everything in registers.
+// Returns how many points are in a circle, in the usual case: it's narrow, it's clear of the ends
+// of its bands, none is too near its edge to tell, and the count fits in 32 bits. With no calls in
+// it, this keeps everything in registers.
 pub inline fn Bands.count_quickly(self, circle: Circle) -> Int? {
   if not circle.is_narrow { return none }
-  var count = 0, doubts: u32 = 0
-  @compare_by(
-    circle,
-    (x, y) => circle.narrow_estimate(x, y),
-    block => {
-      count += block.sure.count_ones()
-      doubts |= block.sure ^ block.possible
-    },
-  )
+  var sure = [u32(0); lanes], possible = [u32(0); lanes], blocks = 0
+  for band in @between(circle.south, circle.north) {
+    var (block, left) = band.stretch(circle.west, circle.width)
+    blocks += left
+    if block + left >= band.block_count or blocks >= (1 << 32) / lanes { return none }
+    while left > 0 {
+      size = min(left, page_blocks - block % page_blocks)
+      run = band.pages[block / page_blocks][block % page_blocks * block_words..][..size
+        * block_words]
+      for at in 0..size {
+        words = run[at * block_words..at * block_words + block_words]
+        for lane in 0..lanes {
+          estimate = circle.narrow_estimate(
+            words[lane],
+            band.bottom +% (words[lanes + lane] >> (32 - @height)),
+          )
+          sure[lane] = if estimate <= circle.inner { sure[lane] +% 1 } else { sure[lane] }
+          possible[lane] = if estimate <= circle.outer {
+            possible[lane] +% 1
+          } else {
+            possible[lane]
+          }
+        }
+      }
 
-  if doubts == 0 { count } else { none }
+      (block, left) = (block + size, left - size)
+    }
+  }
+
+  var count: u32 = 0, doubts: u32 = 0
+  for lane in 0..lanes {
+    (count, doubts) = (count +% sure[lane], doubts | (sure[lane] ^ possible[lane]))
+  }
+
+  if doubts == 0 { Int(count) } else { none }
 }
 
 // Counts the points in the circle. It asks about those that are too near the edge to tell.

@@ -2,7 +2,9 @@
 //
 // An estimate says that a point is surely inside, surely outside, or too near the edge to tell.
 // Only those few need their exact unit vectors, which are costly both to keep and to compute.
+import hint
 import math { pi, tau }
+import cpu/simd512
 import ./sky { Point }
 
 const steps_per_turn = 1 << 32
@@ -58,13 +60,14 @@ pub data Circle {
 }
 
 // With some `doubt`, the radius may really be longer or shorter by that fraction.
-pub fn Circle.new(center: Point, squared_chord: F64, doubt: F64 = 0.0) -> Circle {
+pub fn Circle.new(point: Point, squared_chord: F64, doubt: F64 = 0.0) -> Circle {
+  center = Center { ra: point.ra, dec: point.dec, ring: point.ring(), z: point.z }
   narrow = Circle.if_narrow(center, squared_chord, doubt)
   if narrow.is_narrow { return narrow }
 
   radii = Radii(squared_chord, doubt)
   angle = (1.0 + rounding) * sky.radians(sky.arcseconds_of((radii.most * radians_per_step).powi(2)))
-  sine = angle.sin() / center.ring()
+  sine = angle.sin() / center.ring
   has_pole = center.dec.abs().to_radians() + angle >= pi / 2.0 or sine >= 1.0
   half_width = if has_pole { pi } else { sine.asin() }
   Circle.reaching(
@@ -76,6 +79,8 @@ pub fn Circle.new(center: Point, squared_chord: F64, doubt: F64 = 0.0) -> Circle
   )
 }
 
+type Center { ra: F64, dec: F64, ring: F64, z: F64 }
+
 // The shortest and longest that the chord from the center to the edge may be, in steps.
 type Radii { least: F64, most: F64 }
 
@@ -85,8 +90,8 @@ inline fn Radii.new(squared_chord: F64, doubt: F64) -> Radii {
 }
 
 // If the circle isn't narrow, that's all that the result says.
-inline fn Circle.if_narrow(center: Point, squared_chord: F64, doubt: F64) -> Circle {
-  (ring, radii) = (center.ring(), Radii(squared_chord, doubt))
+inline fn Circle.if_narrow(center: Center, squared_chord: F64, doubt: F64) -> Circle {
+  (ring, radii) = (center.ring, Radii(squared_chord, doubt))
   is_narrow = (ring >= narrow_ring) & (radii.most * radians_per_step <= narrow_width * ring)
 
   // A narrow circle's angles are within a thousandth of their sines and chords.
@@ -95,7 +100,7 @@ inline fn Circle.if_narrow(center: Point, squared_chord: F64, doubt: F64) -> Cir
 
 // It reaches so many steps to each side, and so many up and down, which are at most half a turn.
 inline fn Circle.reaching(
-  center: Point,
+  center: Center,
   radii: Radii,
   half_width: F64,
   half_height: F64,
@@ -112,7 +117,7 @@ inline fn Circle.reaching(
     south: spot.y -% min(up, spot.y),
     north: spot.y +% min(up, top -% spot.y),
     is_narrow,
-    ring: F32(center.ring()),
+    ring: F32(center.ring),
     slope: F32(-center.z * radians_per_step),
     inner: F32(radii.least * radii.least.abs() * (1.0 - rounding)),
     outer: F32(outer),
@@ -140,6 +145,14 @@ pub type Circles {
   outers: [F32; batch_size] = [0.0; batch_size],
   excesses: [F32; batch_size] = [0.0; batch_size],
   pub readonly are_narrow: Bool = true,
+
+  // What they're made from.
+  ras: [F64; batch_size] = [0.0; batch_size],
+  decs: [F64; batch_size] = [0.0; batch_size],
+  squared_rings: [F64; batch_size] = [0.0; batch_size],
+  zs: [F64; batch_size] = [0.0; batch_size],
+  squared_chords: [F64; batch_size] = [0.0; batch_size],
+  doubts: [F64; batch_size] = [0.0; batch_size],
 }
 
 pub fn Circles.new() -> Circles { Circles {} }
@@ -148,20 +161,34 @@ pub fn Circles.new() -> Circles { Circles {} }
 pub inline fn Circles.fill<T: Plain>(edit self, items: [T], outline: fn(T) -> (Point, F64, F64)) {
   require items.size <= batch_size
 
+  for at, item in items {
+    (point, squared_chord, doubt) = outline(item)
+    (@ras[at], @decs[at], @squared_rings[at], @zs[at]) =
+      (point.ra, point.dec, point.x * point.x + point.y * point.y, point.z)
+    (@squared_chords[at], @doubts[at]) = (squared_chord, doubt)
+  }
+
+  @size = items.size
+  @shape_narrow()
+  if @are_narrow { return }
+  for at, item in items {
+    (point, squared_chord, doubt) = outline(item)
+    if @rings[at] == 0.0 { @set(at, Circle(point, squared_chord, doubt)) }
+  }
+}
+
+simd fn Circles.shape_narrow(edit self) {
+  hint.no_inline()
+  simd512.enable()
   var wide: u32 = 0
-  for at in 0..items.size {
-    (center, squared_chord, doubt) = outline(items[at])
-    circle = Circle.if_narrow(center, squared_chord, doubt)
+  for at in 0..@size {
+    center = Center { ra: @ras[at], dec: @decs[at], ring: @squared_rings[at].sqrt(), z: @zs[at] }
+    circle = Circle.if_narrow(center, @squared_chords[at], @doubts[at])
     @set(at, circle)
     wide |= if circle.is_narrow { 0 } else { 1 }
   }
 
-  (@size, @are_narrow) = (items.size, wide == 0)
-  if wide == 0 { return }
-  for at, item in items {
-    (center, squared_chord, doubt) = outline(item)
-    if @rings[at] == 0.0 { @set(at, Circle(center, squared_chord, doubt)) }
-  }
+  @are_narrow = wide == 0
 }
 
 inline fn Circles.set(edit self, at: Number, circle: Circle) {
