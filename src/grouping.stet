@@ -20,6 +20,7 @@ pub fn groups(source_count: Size, links: [Link]) -> List<Group> {
 
   chosen = choose(source_count, links)
   var found = List<Group>()
+  found.reserve_exact(source_count)
   for row in 0..source_count {
     invariant every other: Int {
       found.sum(group => times_in(group, other))
@@ -90,32 +91,47 @@ pub data Rivals {
 // The probability that the way that was chosen is right.
 pub fn Rivals.pairing(self) -> F64 { 1.0 / (1.0 + @total_odds) }
 
-// Returns the rivals of each group. To use a link that lost would break up the groups at both of
-// its ends, so it's no rival if either of those is sure.
-pub fn rivals(source_count: Size, links: [Link], chosen: [Group]) -> List<Rivals> {
-  var found = List.filled(chosen.size, Rivals {})
-  var group_of = List.filled(source_count, 0), held_odds = List.filled(chosen.size, 1.0)
-  for at, group in chosen {
-    match group {
-      :single(row) => group_of[row] = at
-      :pair(first, second, link) => {
-        group_of[first] = at
-        group_of[second] = at
-        held_odds[at] = links[link].odds
-        found[at].add(1.0 / links[link].odds, none)
-      }
-    }
+// Most groups have no rivals, and share the first entry. The odds are those of the group itself.
+pub type Rivalries { entry_of: List<Size>, entries: List<Rivalry> }
+type Rivalry { odds: F64 = 1.0, rivals: Rivals = Rivals {} }
+
+// To use a link that lost would break up the groups at both of its ends, so it's no rival if either
+// of those is sure.
+pub fn Rivalries.new(source_count: Size, links: [Link], chosen: [Group]) -> Rivalries {
+  var found = Rivalries { entry_of: List.filled(source_count, 0), entries: [Rivalry {}] }
+  found.entries.reserve_exact(min(2 * links.size, chosen.size))
+  for group in chosen {
+    :pair(first, second, link) = group else continue
+    entry = found.own_entry(first)
+    found.entry_of[second] = entry
+    found.entries[entry].odds = links[link].odds
+    found.entries[entry].rivals.add(1.0 / links[link].odds, none)
   }
 
   for at, link in links {
-    (a, b) = (group_of[link.first], group_of[link.second])
+    (a, b) = (found.own_entry(link.first), found.own_entry(link.second))
     if a == b { continue }
-    odds = link.odds / (held_odds[a] * held_odds[b])
-    found[a].add(odds, at)
-    found[b].add(odds, at)
+    odds = link.odds / (found.entries[a].odds * found.entries[b].odds)
+    found.entries[a].rivals.add(odds, at)
+    found.entries[b].rivals.add(odds, at)
   }
 
   found
+}
+
+fn Rivalries.own_entry(edit self, row: Size) -> Size {
+  if @entry_of[row] == 0 {
+    @entry_of[row] = @entries.size
+    @entries.push(Rivalry {})
+  }
+
+  @entry_of[row]
+}
+
+pub inline fn Rivalries.of(self, group: Group) -> Rivals {
+  match group {
+    :single(row) | :pair(row, _, _) => @entries[@entry_of[row]].rivals
+  }
 }
 
 fn Rivals.add(edit self, odds: F64, link: Size?) {

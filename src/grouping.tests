@@ -1,7 +1,7 @@
-import ./sky { Point }
+import ./sky { Degrees }
 
 fn link(first: Size, second: Size, odds: F64) -> Link {
-  Link { first, second, odds, midpoint: Point(0.0, 0.0), candidates: [] }
+  Link { first, second, odds, midpoint: Degrees { ra: 0.0, dec: 0.0 }, candidates: [] }
 }
 
 test "the best link wins a source, and the loser's other source is free to pair" {
@@ -17,7 +17,8 @@ test "even odds make no pair, and a tie goes to the earlier link" {
 
 test "a link that lost is a rival to the groups at both of its ends" {
   links = [link(0, 1, 8.0), link(1, 2, 6.0), link(3, 4, 0.5)]
-  expect rivals(6, links, groups(6, links)) == [
+  rivalries = Rivalries(6, links, groups(6, links))
+  expect groups(6, links).map(group => rivalries.of(group)) == [
     Rivals { total_odds: 0.875, best_odds: 0.75, best_link: 1 },
     Rivals { total_odds: 0.75, best_odds: 0.75, best_link: 1 },
     Rivals { total_odds: 0.5, best_odds: 0.5, best_link: 2 },

@@ -66,6 +66,7 @@ pub inline fn Hosts.learn(
       part.add(candidates_of(row))
     }
 
+    part.clues.shrink_to_fit()
     part
   })
 

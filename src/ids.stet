@@ -156,6 +156,9 @@ pub fn Ids.address(self, row: Size) -> Address {
   piece * piece_rows + row - @first_rows[piece]
 }
 
+// Starts to fetch what `write` needs.
+pub inline fn Ids.prefetch(self, address: Address) { @pieces.prefetch(address / piece_rows) }
+
 // Adds a row's id to `out`.
 pub fn Ids.write(self, address: Address, edit out: List<u8>) {
   @pieces[address / piece_rows].write(address % piece_rows, edit out)

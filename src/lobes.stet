@@ -13,7 +13,7 @@ import ./radio {
 }
 import ./search { Bar, Candidate, Search, Target }
 import ./settings { Settings }
-import ./sky { Compass, Heading, Point }
+import ./sky { Compass, Degrees, Heading, Point }
 
 // There's about one pair of lobes for every ten radio sources.
 const pairs_per_source = 0.1
@@ -26,40 +26,43 @@ const field_spans = 10.0
 
 // Two sources that may be lobes, and the candidates at their midpoint. The odds are that they're a
 // pair rather than unrelated.
-pub data Link { first: Size, second: Size, midpoint: Point, candidates: List<Candidate>, odds: F64 }
-  where first < second
+pub data Link {
+  first: Size,
+  second: Size,
+  midpoint: Degrees,
+  candidates: List<Candidate>,
+  odds: F64,
+} where first < second
 
 // A shifted source whose candidates may be enough for a match.
 pub data Prospect { row: Size, candidates: List<Candidate> }
 
-// A copy has a link for every two similar sources whose midpoint probably has a host, in order of
-// rows.
+// A copy has a link for every two similar sources whose midpoint probably has a host.
 pub data Findings { links: List<Link> = [], prospects: List<Prospect> = [] }
 
-// Returns the findings for each copy.
-pub fn find(radio: Radio, galaxies: Galaxies, hosts: Hosts) -> List<Findings> {
-  var parts = transposed(
-    parallel.map(radio.runs, run => find_in_run(radio, run, galaxies, hosts)),
-    copy_count,
-  )
-  var found = List.filled(copy_count, Findings {})
-  parallel.each_index(copy_count, copy_number => {
-    found[copy_number] = joined(parts[copy_number].take())
-  })
-
-  found
+// Returns the findings for each copy, in parts that have yet to be joined.
+pub fn find(radio: Radio, galaxies: Galaxies, hosts: Hosts) -> List<List<Findings>> {
+  transposed(parallel.map(radio.runs, run => find_in_run(radio, run, galaxies, hosts)), copy_count)
 }
 
-fn joined(take parts: List<Findings>) -> Findings {
+// Puts the links in order of rows.
+pub fn joined(take parts: List<Findings>) -> Findings {
   var all = Findings {}
   all.links.reserve_exact(parts.sum(part => part.links.size))
+  all.prospects.reserve_exact(parts.sum(part => part.prospects.size))
   for part in take parts {
     all.links.append(take part.links)
     all.prospects.append(take part.prospects)
   }
 
-  all.links.sort_by_int(link => link.second)
   all.links.sort_by_int(link => link.first)
+  var start: Size = 0
+  for end in 1..=all.links.size {
+    if end < all.links.size and all.links[end].first == all.links[start].first { continue }
+    if end - start > 1 { all.links[start..end].sort_by(link => link.second) }
+    start = end
+  }
+
   all
 }
 
@@ -137,6 +140,11 @@ fn find_in_run(radio: Radio, run: Run, galaxies: Galaxies, hosts: Hosts) -> List
     }
   }
 
+  for edit findings in found {
+    findings.links.shrink_to_fit()
+    findings.prospects.shrink_to_fit()
+  }
+
   found
 }
 
@@ -209,7 +217,7 @@ fn add_links(
     links.push(Link {
       first: min(pair.bright.row, pair.faint.row),
       second: max(pair.bright.row, pair.faint.row),
-      midpoint: targets[at].point,
+      midpoint: Degrees { ra: targets[at].point.ra, dec: targets[at].point.dec },
       odds: prior_odds * hosts.total_weight(candidates),
       candidates,
     })

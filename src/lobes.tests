@@ -2,11 +2,8 @@ import ./fixtures { Place, galaxies_of, offset, source_at }
 
 fn links_of(sources: [Source], optical: [Source], settings: Settings = Settings {}) -> List<Link> {
   galaxies = galaxies_of(optical, settings.field)
-  find(
-    Radio(sources, settings),
-    galaxies,
-    Hosts.learn(galaxies.class_sizes, 0, _ => []),
-  )[real].links
+  hosts = Hosts.learn(galaxies.class_sizes, 0, _ => [])
+  joined(find(Radio(sources, settings), galaxies, hosts)[real]).links
 }
 
 fn lobes(center: Point, span: F64, flux_ratio: F64 = 1.0) -> List<Source> {
@@ -21,7 +18,7 @@ test "two lobes are linked through their galaxy, even across a pole or longitude
   [link] =
     links_of(lobes(center, 40.0, each(0.25, 1.0, 4.0)), [source_at(center)]) else panic("one link")
   expect link.first == 0 and link.second == 1 and link.odds > 100.0
-  expect sky.arcseconds_of(link.midpoint.squared_chord(center)) < 1e-6
+  expect sky.arcseconds_of(Point(link.midpoint.ra, link.midpoint.dec).squared_chord(center)) < 1e-6
   expect link.candidates.map(candidate => candidate.galaxy) == [0]
 }
 

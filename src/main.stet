@@ -6,6 +6,7 @@ import cli
 import cores
 import io
 import system
+import tasks
 import ./catalog { Invalid, Kind }
 import ./galaxies { Galaxies, GalaxyStore }
 import ./loading { Catalog, Loaded, SourceLists, Store }
@@ -44,6 +45,9 @@ fn run(options: Options) {
   io.with_stdout(_ => report.print()) catch e {
     fail Failure { exit_code: 3, message: "the output is incomplete: {e}" }
   }
+
+  // All is written, and freeing the galaxies page by page would only waste time.
+  tasks.quit(0)
 }
 
 fn main() -> u8 {

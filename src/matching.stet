@@ -3,7 +3,7 @@ import parallel
 import ./catalog { Source }
 import ./galaxies { Galaxies }
 import ./search { Candidate }
-import ./grouping { Group, Rivals, times_in }
+import ./grouping { Group, Rivalries, times_in }
 import ./hosts { Hosts }
 import ./ids { Address }
 import ./lobes { Findings, Link }
@@ -16,7 +16,7 @@ import ./verdict { Chances }
 pub type Matches {
   pub readonly groups: List<Group>,  // one for each line of the output
   pub readonly links: List<Link>,
-  rivals: List<Rivals>,
+  rivalries: Rivalries,
   singles: Singles,
   pub readonly hosts: Hosts,
   pub readonly matched: Int = 0,
@@ -30,34 +30,35 @@ pub fn Matches.false_match_rate(self) -> F64? {
   if @matched == 0 { none } else { @matched_after_shift / F64(@matched) }
 }
 
-pub fn run(sources: [Source], take galaxies: Galaxies, settings: Settings) -> Matches {
+pub fn run(sources: [Source], galaxies: Galaxies, settings: Settings) -> Matches {
   // Every radio source appears exactly once, alone or in a pair.
   claim every row: Int {
     result.groups.sum(group => times_in(group, row)) == Int(0 <= row < sources.size)
   }
 
   var (singles, hosts, shifted) = weigh(sources, galaxies, settings)
-  links = shifted.remove(real).links
-  (false_count, (groups, rivals)) = parallel.both_complete(
+  var parts = shifted.remove(real)
+  (false_count, (links, groups, rivalries)) = parallel.both_complete(
     () => count_all_false(edit shifted, hosts, settings),
     () => {
-      chosen = grouping.groups(sources.size, links)
-      (chosen, grouping.rivals(sources.size, links, chosen))
+      found = lobes.joined(parts.take()).links
+      chosen = grouping.groups(sources.size, found)
+      found_rivalries = Rivalries(sources.size, found, chosen)
+      (found, chosen, found_rivalries)
     },
   )
 
-  var matches = Matches { groups, links, rivals, singles, hosts }
+  var matches = Matches { groups, links, rivalries, singles, hosts }
   (matches.matched, matches.unmatched) = matches.tally(settings)
   matches.matched_after_shift = F64(false_count) / F64(Heading.all.size)
   matches
 }
 
-// Does all that needs the galaxies, so that their memory is free for what follows.
 fn weigh(
   sources: [Source],
-  take galaxies: Galaxies,
+  galaxies: Galaxies,
   settings: Settings,
-) -> (Singles, Hosts, List<Findings>) {
+) -> (Singles, Hosts, List<List<Findings>>) {
   radio = Radio(sources, settings)
   singles = Singles(radio, galaxies)
   hosts = Hosts.learn(galaxies.class_sizes, sources.size, row => singles.get(row))
@@ -68,22 +69,25 @@ fn weigh(
 
 // Returns how many groups are matched, and how many are unmatched.
 fn Matches.tally(self, settings: Settings) -> (Int, Int) {
-  parallel.fold(
-    @groups.size,
-    64,
-    (0, 0),
-    (edit counts, at) => {
-      status = @chances(at).status(settings.confidence)
-      counts = (counts.0 + Int(status is :matched), counts.1 + Int(status is :unmatched))
-    },
-    (edit counts, take more) => { counts = (counts.0 + more.0, counts.1 + more.1) },
-  )
+  counts = parallel.map(@groups.chunks(1024).list(), groups => {
+    @prefetch(groups)
+    var matched = 0, unmatched = 0
+    for group in groups {
+      status = @chances(group).status(settings.confidence)
+      (matched, unmatched) =
+        (matched + Int(status is :matched), unmatched + Int(status is :unmatched))
+    }
+
+    (matched, unmatched)
+  })
+
+  (counts.sum(count => count.0), counts.sum(count => count.1))
 }
 
-fn count_all_false(edit shifted: [Findings], hosts: Hosts, settings: Settings) -> Int {
+fn count_all_false(edit shifted: [List<Findings>], hosts: Hosts, settings: Settings) -> Int {
   var counts = List.filled(shifted.size, 0)
   parallel.each_index(shifted.size, at => {
-    counts[at] = count_false(edit shifted[at], hosts, settings)
+    counts[at] = count_false(lobes.joined(shifted[at].take()), hosts, settings)
   })
 
   counts.sum()
@@ -91,7 +95,7 @@ fn count_all_false(edit shifted: [Findings], hosts: Hosts, settings: Settings) -
 
 // Counts the matches in a shifted copy. Only its prospects and the ends of its links can be in one,
 // so it numbers those afresh, with the prospects first, and groups just them.
-fn count_false(edit findings: Findings, hosts: Hosts, settings: Settings) -> Int {
+fn count_false(take findings: Findings, hosts: Hosts, settings: Settings) -> Int {
   var numbers = Map<Size, Size>()
   for number, prospect in findings.prospects { numbers[prospect.row] = number }
   for edit link in findings.links {
@@ -101,9 +105,9 @@ fn count_false(edit findings: Findings, hosts: Hosts, settings: Settings) -> Int
   }
 
   groups = grouping.groups(numbers.size, findings.links)
-  rivals = grouping.rivals(numbers.size, findings.links, groups)
+  rivalries = Rivalries(numbers.size, findings.links, groups)
   var count = 0
-  for at, group in groups {
+  for group in groups {
     candidates = match group {
       :single(number) if number < findings.prospects.size => findings.prospects[number].candidates
       :single(_) => continue
@@ -111,27 +115,34 @@ fn count_false(edit findings: Findings, hosts: Hosts, settings: Settings) -> Int
     }
 
     count += Int(
-      Chances(candidates, hosts, rivals[at].pairing()).status(settings.confidence) is :matched
+      Chances(candidates, hosts, rivalries.of(group).pairing()).status(settings.confidence)
+        is :matched
     )
   }
 
   count
 }
 
-// Returns the explanations of the group at a position.
-pub fn Matches.chances(self, at: Int) -> Chances {
-  candidates = match @groups[at] {
+inline fn Matches.candidates(self, group: Group) -> [Candidate] {
+  match group {
     :single(row) => @singles.get(row)
     :pair(_, _, link) => @links[link].candidates[..]
   }
+}
 
-  Chances(candidates, @hosts, @rivals[at].pairing())
+// Starts to fetch what `chances` needs for some groups.
+pub fn Matches.prefetch(self, groups: [Group]) {
+  for group in groups { @candidates(group).prefetch(0) }
+}
+
+pub fn Matches.chances(self, group: Group) -> Chances {
+  Chances(@candidates(group), @hosts, @rivalries.of(group).pairing())
 }
 
 // Returns a group's likeliest host under the likeliest other pairing.
-pub fn Matches.other_pairing_galaxy(self, at: Int) -> Address? {
-  if @rivals[at].best_link is some(link) { return @likeliest(@links[link].candidates) }
-  match @groups[at] {
+pub fn Matches.other_pairing_galaxy(self, group: Group) -> Address? {
+  if @rivalries.of(group).best_link is some(link) { return @likeliest(@links[link].candidates) }
+  match group {
     :single(_) => none
     :pair(first, second, _) => @likeliest(@singles.get(first) + @singles.get(second))
   }

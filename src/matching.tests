@@ -12,7 +12,7 @@ fn run_on(sources: [Source], optical: [Source], settings: Settings) -> Matches {
 }
 
 fn statuses(matches: Matches) -> List<Status> {
-  List.filled_by(matches.groups.size, at => matches.chances(at).status(0.8))
+  matches.groups.map(group => matches.chances(group).status(0.8))
 }
 
 test "two galaxies that fit equally well are ambiguous, and both are listed" {
@@ -20,7 +20,7 @@ test "two galaxies that fit equally well are ambiguous, and both are listed" {
   found =
     run_on(around(place, [(0.0, 0.0)], 1.0), around(place, [(1.0, 0.0), (0.0, -1.1)]), Settings {})
   expect statuses(found) == [:ambiguous]
-  expect found.chances(0).galaxies.map(chance => chance.galaxy) == [0, 1]
+  expect found.chances(found.groups[0]).galaxies.map(chance => chance.galaxy) == [0, 1]
 }
 
 test "a galaxy that's a match in an empty field is not one in a crowd" {
@@ -46,13 +46,14 @@ test "a lobe with two equally good partners makes them all ambiguous" {
   found = run_on(sources, around(place, [(25.0, 0.0), (0.0, 25.5)]), Settings {})
   expect found.groups == [:pair(0, 1, 0), :single(2)]
   expect statuses(found) == [:ambiguous, :ambiguous]
-  expect found.other_pairing_galaxy(0) == 1 and found.other_pairing_galaxy(1) == 1
+  expect found.other_pairing_galaxy(found.groups[0]) == 1
+    and found.other_pairing_galaxy(found.groups[1]) == 1
 }
 
 test "a pair whose lobe may have a galaxy of its own names that galaxy too" {
   sources = around(:ordinary, [(20.0, 0.0), (-20.0, 0.0)], 1.0)
   found = run_on(sources, around(:ordinary, [(0.0, 0.0), (-20.0, 0.0)]), Settings {})
-  expect found.groups == [:pair(0, 1, 0)] and found.other_pairing_galaxy(0) == 1
+  expect found.groups == [:pair(0, 1, 0)] and found.other_pairing_galaxy(found.groups[0]) == 1
 }
 
 test "the false match rate counts the galaxies that shifted sources land on" {

@@ -3,10 +3,11 @@ import csv
 import parallel
 import system { Stdout }
 import ./digits { add_arcseconds, add_degrees, add_units }
+import ./grouping { Group }
 import ./ids { Address, Ids }
 import ./loading { Catalog }
 import ./matching { Matches }
-import ./verdict { Chance, Confidence, Probability }
+import ./verdict { Chance, Chances, Confidence, Probability }
 import ./sky
 
 const columns: List<Text> = [
@@ -14,8 +15,8 @@ const columns: List<Text> = [
   "alternatives", "alternative_probabilities", "no_galaxy", "other_pairing", "other_pairing_galaxy",
 ]
 
-const rows_per_piece = 1024
-const pieces_per_batch = 32
+const rows_per_piece = 512
+const pieces_per_batch = 64
 
 pub data Report {
   matches: read Matches,
@@ -58,18 +59,25 @@ fn Report.head(self) -> Text {
 
 fn Report.fill(self, edit out: List<u8>, piece: Int) {
   out.clear()
-  for at in piece * rows_per_piece..min((piece + 1) * rows_per_piece, @matches.groups.size) {
-    @add_row(edit out, at)
+  groups =
+    @matches.groups[min(piece * rows_per_piece, @matches.groups.size)..].first_items(rows_per_piece)
+  @matches.prefetch(groups)
+
+  // Each step is done for all of the rows first, so that their waits for memory overlap.
+  explanations = groups.map(group => @matches.chances(group))
+  for chances in explanations {
+    for chance in chances.galaxies { @optical.prefetch(chance.galaxy) }
   }
+
+  for at, group in groups { @add_row(edit out, group, explanations[at]) }
 }
 
-inline fn Report.add_row(self, edit out: List<u8>, at: Int) {
-  (ra, dec) = @add_sources(edit out, at)
+inline fn Report.add_row(self, edit out: List<u8>, group: Group, chances: Chances) {
+  (ra, dec) = @add_sources(edit out, group)
   add_degrees(edit out, ra)
   out.push(',')
   add_degrees(edit out, dec)
 
-  chances = @matches.chances(at)
   status = chances.status(@confidence)
   out.push(',')
   out.extend(status.name)
@@ -89,7 +97,7 @@ inline fn Report.add_row(self, edit out: List<u8>, at: Int) {
   @add_alternatives(edit out, alternatives)
   add_probability(edit out, chances.no_galaxy, ',')
   add_probability(edit out, chances.other_pairing, ',')
-  if chances.other_pairing > 0 and @matches.other_pairing_galaxy(at) is some(galaxy) {
+  if chances.other_pairing > 0 and @matches.other_pairing_galaxy(group) is some(galaxy) {
     add_id(edit out, @optical, galaxy, '\n')
   } else {
     out.push('\n')
@@ -97,9 +105,9 @@ inline fn Report.add_row(self, edit out: List<u8>, at: Int) {
 }
 
 // Adds a group's kind and ids, and returns its position: the source's own, or a pair's midpoint.
-inline fn Report.add_sources(self, edit out: List<u8>, at: Int) -> (F64, F64) {
+inline fn Report.add_sources(self, edit out: List<u8>, group: Group) -> (F64, F64) {
   ids = @radio.ids
-  match @matches.groups[at] {
+  match group {
     :single(row) => {
       out.extend("single,")
       add_id(edit out, ids, ids.address(row))

@@ -43,6 +43,8 @@ pub fn Lists.reserve(edit self, lists: Size, candidates: Size) {
   @all.reserve_exact(candidates)
 }
 
+pub fn Lists.shrink_to_fit(edit self) { @all.shrink_to_fit() }
+
 pub inline fn Lists.push(edit self, candidates: [Candidate]) {
   for candidate in candidates { @all.push(candidate) }
   @ends.push(@all.size)

@@ -51,5 +51,6 @@ fn search_run(radio: Radio, rows: [Size], galaxies: Galaxies) -> Lists {
     for at in 0..batch.size { lists.push(search.found.get(at)) }
   }
 
+  lists.shrink_to_fit()
   lists
 }

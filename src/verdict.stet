@@ -22,8 +22,15 @@ pub data Chances { galaxies: List<Chance>, no_galaxy: Probability, other_pairing
 // `pairing` is the probability that the target's radio sources are paired as they should be.
 pub fn Chances.new(candidates: [Candidate], hosts: Hosts, pairing: F64) -> Chances {
   scale = pairing / hosts.total_weight(candidates)
+  sorted: List<Candidate> = if candidates.size > 1 {
+    candidates.sorted_by(candidate => -hosts.weight(candidate))
+  } else {
+    []
+  }
+
+  ranked = if candidates.size > 1 { sorted[..] } else { candidates }
   Chances {
-    galaxies: candidates.sorted_by(candidate => -hosts.weight(candidate)).map(candidate => Chance {
+    galaxies: ranked.map(candidate => Chance {
       galaxy: candidate.galaxy,
       squared_chord: candidate.squared_chord,
       probability: rounded_down(scale * hosts.weight(candidate)),
