@@ -1,6 +1,5 @@
 // Keeps the ids of a catalog's rows, and finds any that's repeated.
 import parallel
-import xxh
 import cpu/simd512
 import ./cells { Cells, batch, digits_of, most_bytes, non_digits, number_of }
 import ./digits { add_whole }
@@ -57,6 +56,7 @@ inline fn spelled(count: Size, id_of: fn(Int) -> [u8]) -> Names? {
     end = text.size
   }
 
+  text.grow_by(8, 0)  // `hash_of` reads whole words.
   text.shrink_to_fit()
   Names { count, is_plain: is_plain(text), spelling: :spelled(text, Integers(ends)) }
 }
@@ -156,8 +156,24 @@ pub fn Ids.address(self, row: Size) -> Address {
   piece * piece_rows + row - @first_rows[piece]
 }
 
-// Starts to fetch what `write` needs.
-pub inline fn Ids.prefetch(self, address: Address) { @pieces.prefetch(address / piece_rows) }
+// Starts to fetch what `write` needs for some rows. Each pass needs what the one before has
+// fetched.
+pub fn Ids.prefetch(self, addresses: [Address]) {
+  for address in addresses { @pieces.prefetch(address / piece_rows) }
+  for address in addresses {
+    match @pieces[address / piece_rows].spelling {
+      :numbered(ids) => ids.numbers.prefetch(address % piece_rows)
+      :spelled(_, ends) => ends.prefetch(address % piece_rows)
+    }
+  }
+
+  for address in addresses {
+    match @pieces[address / piece_rows].spelling {
+      :numbered(ids) => ids.stem.prefetch(0)
+      :spelled(text, ends) => text.prefetch(ends.get(address % piece_rows) - 1)
+    }
+  }
+}
 
 // Adds a row's id to `out`.
 pub fn Ids.write(self, address: Address, edit out: List<u8>) {
@@ -238,20 +254,40 @@ fn are_plainly_distinct(runs: [Run], count: Size) -> Bool {
 // If all of a catalog's ids have one stem, it's enough to hash their numbers.
 fn Names.hashes(self, has_one_stem: Bool) -> List<u64> {
   if @spelling is :spelled(text, ends) {
-    return List.filled_by(@count, row => xxh.xxh64(spelled_at(text, ends, row)))
+    var start = 0
+    return List.filled_by(@count, row => {
+      end = ends.get(row)
+      hash_of(text, replace(edit start, end), end)
+    })
   }
 
   if has_one_stem and @spelling is :numbered(ids) {
-    return List.filled_by(@count, row => xxh.xxh64(u64(ids.numbers.get(row)).le_bytes()))
+    return List.filled_by(@count, row => mix(mix(u64(ids.numbers.get(row)))))
   }
 
   var id = List<u8>()
   List.filled_by(@count, row => {
     id.clear()
     @write(row, edit id)
-    xxh.xxh64(id)
+    id.put_le64(0)
+    hash_of(id, 0, id.size - 8)
   })
 }
+
+// Ids with equal hashes are compared in full, so a clash only costs time.
+inline fn hash_of(text: [u8], start: Int, end: Int) -> u64 {
+  var hash = mix(u64(end - start)), at = start
+  while end - at > 8 {
+    hash = mix(hash ^ text.load_le64(at))
+    at += 8
+  }
+
+  mix(mix(hash ^ (text.load_le64(at) <<% (64 - 8 * (end - at)))))
+}
+
+const golden: u64 = 0x9e37_79b9_7f4a_7c15
+
+inline fn mix(word: u64) -> u64 { (word *% golden) ^ word.mul_high(golden) }
 
 // Hashes are dealt into buckets of about this many, so that a bucket's table stays in the cache.
 const bucket_rows = 1 << 14

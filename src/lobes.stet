@@ -37,7 +37,8 @@ pub data Link {
 // A shifted source whose candidates may be enough for a match.
 pub data Prospect { row: Size, candidates: List<Candidate> }
 
-// A copy has a link for every two similar sources whose midpoint probably has a host.
+// A copy has a link for every two similar sources whose midpoint probably has a host. A shifted
+// one's links keep their candidates only if those could give a match.
 pub data Findings { links: List<Link> = [], prospects: List<Prospect> = [] }
 
 // Returns the findings for each copy, in parts that have yet to be joined.
@@ -100,11 +101,21 @@ inline fn Lobe.target(self, settings: Settings) -> Target {
   Target { point: @point, variance: single_variance(@source, settings) }
 }
 
+fn confidence_of(settings: Settings) -> F64 { F64(settings.confidence.units) / 10_000.0 }
+
+// Returns false only if these can't give a match, even with no rival pairing. The margin is far
+// more than rounding can take.
+fn could_match(candidates: [Candidate], hosts: Hosts, settings: Settings) -> Bool {
+  if candidates.is_empty() { return false }
+  needed = 0.999_999 * confidence_of(settings) * hosts.total_weight(candidates)
+  candidates.any(candidate => hosts.weight(candidate) >= needed)
+}
+
 fn find_in_run(radio: Radio, run: Run, galaxies: Galaxies, hosts: Hosts) -> List<Findings> {
   settings = radio.settings()
   longest = sky.squared_chord_of(settings.pair_span)
   has_pairs = settings.pair_span > 0.0
-  confidence = F64(settings.confidence.units) / 10_000.0
+  confidence = confidence_of(settings)
   match_bar = hosts.bar(odds: confidence / (1.0 - confidence))
   var found = List.filled(copy_count, Findings {}), search = Search(galaxies)
   for rows in run.rows.chunks(batch_size) {
@@ -135,7 +146,9 @@ fn find_in_run(radio: Radio, run: Run, galaxies: Galaxies, hosts: Hosts) -> List
       search.run_above(List.filled_by(rows.size, at => batch.lobe(at).target(settings)), match_bar)
       for at, row in rows {
         candidates = search.found.get(at)
-        if not candidates.is_empty() { findings.prospects.push(Prospect { row, candidates }) }
+        if could_match(candidates, hosts, settings) {
+          findings.prospects.push(Prospect { row, candidates })
+        }
       }
     }
   }
@@ -203,7 +216,7 @@ fn add_links(
   settings = radio.settings()
   targets = targets_of(pairs, settings)
   search.run_above(targets, hosts.bar(odds: 1.0))
-  var ends = List<Target>()
+  var ends = List<Target>(), similar_counts = Map<Size, Int>()
   start = links.size
   for at, pair in pairs {
     candidates = search.found.get(at)
@@ -211,7 +224,10 @@ fn add_links(
 
     // Bright sources are rare, so they seldom meet by chance.
     field = field_spans * field_spans * sky.squared_chord_of(settings.pair_span)
-    similar = radio.count_similar(pair.bright.source, pair.bright.point, field, copy_number)
+    similar = similar_counts.get_or_insert_by(
+      pair.bright.row,
+      () => radio.count_similar(pair.bright.source, pair.bright.point, field, copy_number),
+    )
     prior_odds =
       pairs_per_source * partner_density(pair, settings) / (F64(similar) / sky.area_within(field))
     links.push(Link {
@@ -228,6 +244,8 @@ fn add_links(
   search.run(ends)
   for at, edit link in links[start..] {
     link.odds /= weight_apart(search.found.get(2 * at), search.found.get(2 * at + 1), hosts)
+    is_hopeless = not (link.odds > 1.0 and could_match(link.candidates, hosts, settings))
+    if copy_number != real and is_hopeless { link.candidates = [] }
   }
 }
 

@@ -48,6 +48,8 @@ pub inline fn Integers.get(self, at: Int) -> Int {
   @base +% @slope *% at +% Int.wrap(offset)
 }
 
+pub inline fn Integers.prefetch(self, at: Int) { @offsets.prefetch(at * @width) }
+
 // A catalog's numbers were printed with only so many places, so they're kept as whole numbers of
 // their last place. Each is kept as its difference from a guess, which the caller has to give
 // again.
@@ -102,6 +104,6 @@ pub inline fn Decimals.get(self, at: Int, guess: F64) -> F64 {
 pub inline fn Decimals.prefetch(self, at: Int) {
   match self {
     :floats(values) => values.prefetch(at)
-    :scaled(_, differences) => differences.offsets.prefetch(at * differences.width)
+    :scaled(_, differences) => differences.prefetch(at)
   }
 }

@@ -107,9 +107,12 @@ pub fn Radio.new(sources: [Source], settings: Settings) -> Radio {
   }
 
   steady = strays.remove(copy_count)
+
+  // A small catalog has shorter runs, so that there are some for every core.
+  size = (sources.size / 64).clamp(16, run_size)
   var runs = List<Run>()
-  for rows in take steady.runs(run_size) { runs.push(Run { rows, is_steady: true }) }
-  for rows in take strays[real].runs(run_size) { runs.push(Run { rows, is_steady: false }) }
+  for rows in take steady.runs(size) { runs.push(Run { rows, is_steady: true }) }
+  for rows in take strays[real].runs(size) { runs.push(Run { rows, is_steady: false }) }
   Radio { sources, plan, steady, strays, runs }
 }
 

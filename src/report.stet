@@ -65,10 +65,12 @@ fn Report.fill(self, edit out: List<u8>, piece: Int) {
 
   // Each step is done for all of the rows first, so that their waits for memory overlap.
   explanations = groups.map(group => @matches.chances(group))
+  var galaxies = List<Address>()
   for chances in explanations {
-    for chance in chances.galaxies { @optical.prefetch(chance.galaxy) }
+    for chance in chances.galaxies { galaxies.push(chance.galaxy) }
   }
 
+  @optical.prefetch(galaxies)
   for at, group in groups { @add_row(edit out, group, explanations[at]) }
 }
 
