@@ -4,7 +4,6 @@
 // right ascension. A search works out which stretch of which bands its circle can touch, and
 // compares the directions there with the center's, 16 at a time. Only that comparison decides
 // what's found, so a stretch may be too long, but never too short.
-import hint
 import masks
 import cpu/simd512
 import ./circles { Circle, Circles, Number, Spot, top }
@@ -91,7 +90,6 @@ pub simd fn Builder.add_all(edit self, xs: [u32], ys: [u32], tags: [u32], first_
 
 // A band's first page starts small, since a sparse catalog may never fill it.
 fn Builder.turn_page(edit self, band: Int) {
-  hint.no_inline()
   page = @open[band].take()
   @open[band].reserve_exact(3 * (if page.is_empty() { lanes } else { page_points }))
   if not page.is_empty() { @filled.push(Filled { band, segment: @segment, page }) }
@@ -285,7 +283,6 @@ inline fn Band.stretch(self, west: u32, width: u32) -> (Size, Size) {
 }
 
 fn Band.stretch_at_edge(self, first: u32, last: Int) -> (Size, Size) {
-  hint.no_inline()
   from = if first <= @extent { Int(@starts[@cell(first)]) / lanes } else { Int(@block_count) }
   if last < 1 << 32 { return (from, @block_count - from) }
   wrapped = Int(@starts[@cell(u32(min(last - (1 << 32), Int(@extent)))) + 1]).ceil_div(lanes)
@@ -434,7 +431,6 @@ pub inline fn Bands.each_near_any(
 
 // Lists the blocks to compare, and returns how many there are.
 fn Bands.plan(self, circles: Circles, edit visits: List<Visit>) -> Size {
-  hint.no_inline()
   var count: Size = 0
   for number in 0..circles.size {
     circle = circles.get(number)
@@ -462,7 +458,6 @@ fn Bands.plan(self, circles: Circles, edit visits: List<Visit>) -> Size {
 
 // Moves the visits that find any points to the front, and returns how many there are.
 simd fn Bands.compare_all(self, circles: Circles, edit visits: [Visit]) -> Size {
-  hint.no_inline()
   simd512.enable()
   var count: Size = 0
   for at in 0..visits.size {

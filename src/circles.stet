@@ -2,7 +2,6 @@
 //
 // An estimate says that a point is surely inside, surely outside, or too near the edge to tell.
 // Only those few need their exact unit vectors, which are costly both to keep and to compute.
-import hint
 import math { pi, tau }
 import cpu/simd512
 import ./sky { Point }
@@ -178,7 +177,6 @@ pub inline fn Circles.fill<T: Plain>(edit self, items: [T], outline: fn(T) -> (P
 }
 
 simd fn Circles.shape_narrow(edit self) {
-  hint.no_inline()
   simd512.enable()
   var wide: u32 = 0
   for at in 0..@size {

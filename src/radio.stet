@@ -3,7 +3,6 @@
 // A shift hardly changes the distances between most sources, so one index of those steady ones
 // serves every copy. The rest are strays, which have an index for each: those near a pole, and
 // those whose errors are so large that they're shifted further.
-import hint
 import parallel
 import cpu/simd512
 import ./bands { Bands, Builder, Entry, Tags, Visits }
@@ -51,7 +50,6 @@ inline fn Plan.is_steady(self, source: Source) -> Bool {
 }
 
 fn Plan.point(self, source: Source, copy_number: Int) -> Point {
-  hint.no_inline()
   if copy_number == real { return source.point() }
   clearance = sky.arcseconds_of(shift_sigmas * shift_sigmas * single_variance(source, @settings))
   source.point().moved(Heading.all[copy_number - 1], max(@settings.shift, clearance))

@@ -2,7 +2,6 @@
 //
 // It takes a batch of targets through each step in turn, so that their arithmetic is done with
 // SIMD, and their waits for memory overlap.
-import hint
 import math { tau }
 import cpu/simd512
 import ./bands { Entry, Visits }
@@ -31,8 +30,6 @@ pub data Candidate { galaxy: Address, squared_chord: F64, class: Class, closenes
 pub type Lists { pub readonly all: List<Candidate>, ends: List<Size> }
 
 pub fn Lists.new() -> Lists { Lists { all: [], ends: [] } }
-
-pub fn Lists.size(self) -> Size { @ends.size }
 
 pub inline fn Lists.get(self, at: Int) -> [Candidate] {
   @all[(if at == 0 { 0 } else { @ends[at - 1] })..@ends[at]]
@@ -183,7 +180,6 @@ simd fn Search.count_neighbors(edit self, targets: [Target]) {
 }
 
 simd fn count_exactly(galaxies: Galaxies, tier: Tier, target: Target) -> Int {
-  hint.no_inline()
   simd512.enable()
   field = field_of(galaxies, target)
   tier.bands.count_within(Circle(target.point, field), entry => {
