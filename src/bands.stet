@@ -54,16 +54,8 @@ pub fn Builder.new(height: Height) -> Builder {
 }
 
 pub inline fn Builder.add(edit self, entry: Entry) {
-  if entry.address / segment_size != @segment { @start_segment(entry.address / segment_size) }
-  band = Int(entry.spot.y >> @height)
-  if @open[band].size == 0 or @open[band].size == 3 * page_points { @turn_page(band) }
-  edit page = @open[band]
-  page.prefetch(page.size + 24)
-  page.extend([
-    entry.spot.x,
-    (entry.spot.y <<% (32 - @height)) | entry.tag,
-    u32(entry.address % segment_size),
-  ])
+  @start_segment(entry.address / segment_size)
+  @put(@height, entry.spot, entry.tag, u32(entry.address % segment_size))
 }
 
 // Adds points with consecutive addresses.
@@ -72,20 +64,20 @@ pub simd fn Builder.add_all(edit self, xs: [u32], ys: [u32], tags: [u32], first_
     tags.size == xs.size,
     first_address % segment_size + xs.size <= segment_size
 
-  if first_address / segment_size != @segment { @start_segment(first_address / segment_size) }
+  @start_segment(first_address / segment_size)
   height = @height
   for at in 0..xs.size {
-    band = Int(ys[at] >> height)
-    size = @open[band].size
-    if size == 0 or size == 3 * page_points { @turn_page(band) }
-    edit page = @open[band]
-    page.prefetch(size + 24)
-    page.extend([
-      xs[at],
-      (ys[at] <<% (32 - height)) | tags[at],
-      u32(first_address % segment_size + at),
-    ])
+    @put(height, Spot { x: xs[at], y: ys[at] }, tags[at], u32(first_address % segment_size + at))
   }
+}
+
+inline fn Builder.put(edit self, height: Height, spot: Spot, tag: u32, offset: u32) {
+  band = Int(spot.y >> height)
+  size = @open[band].size
+  if size == 0 or size == 3 * page_points { @turn_page(band) }
+  edit page = @open[band]
+  page.prefetch(size + 24)
+  page.extend([spot.x, (spot.y <<% (32 - height)) | tag, offset])
 }
 
 // A band's first page starts small, since a sparse catalog may never fill it.
@@ -95,14 +87,17 @@ fn Builder.turn_page(edit self, band: Int) {
   if not page.is_empty() { @filled.push(Filled { band, segment: @segment, page }) }
 }
 
-fn Builder.start_segment(edit self, segment: Int) {
+inline fn Builder.start_segment(edit self, segment: Int) {
+  if segment != @segment { @close_pages() }
+  @segment = segment
+}
+
+fn Builder.close_pages(edit self) {
   for band, edit page in @open {
     if not page.is_empty() {
       @filled.push(Filled { band, segment: @segment, page: page.take() })
     }
   }
-
-  @segment = segment
 }
 
 // A point's slot is its position in its band. The cells divide the x from `origin` to `extent`
@@ -129,7 +124,7 @@ pub type Bands {
 pub fn Bands.new(height: Height, take builders: List<Builder>) -> Bands {
   var filled = List<Filled>()
   for edit builder in builders {
-    builder.start_segment(0)
+    builder.close_pages()
     filled.append(builder.filled.take())
   }
 
@@ -489,22 +484,16 @@ pub inline fn Bands.count_quickly(self, circle: Circle) -> Int? {
     blocks += left
     if block + left >= band.block_count or blocks >= (1 << 32) / lanes { return none }
     while left > 0 {
-      size = min(left, page_blocks - block % page_blocks)
-      run = band.pages[block / page_blocks][block % page_blocks * block_words..][..size
-        * block_words]
+      (page, first) = (block / page_blocks, block % page_blocks)
+      size = min(left, page_blocks - first)
+      run = band.pages[page][first * block_words..][..size * block_words]
       for at in 0..size {
         words = run[at * block_words..at * block_words + block_words]
         for lane in 0..lanes {
-          estimate = circle.narrow_estimate(
-            words[lane],
-            band.bottom +% (words[lanes + lane] >> (32 - @height)),
-          )
-          sure[lane] = if estimate <= circle.inner { sure[lane] +% 1 } else { sure[lane] }
-          possible[lane] = if estimate <= circle.outer {
-            possible[lane] +% 1
-          } else {
-            possible[lane]
-          }
+          y = band.bottom +% (words[lanes + lane] >> (32 - @height))
+          estimate = circle.narrow_estimate(words[lane], y)
+          sure[lane] = raised_if(estimate <= circle.inner, sure[lane])
+          possible[lane] = raised_if(estimate <= circle.outer, possible[lane])
         }
       }
 
@@ -518,6 +507,11 @@ pub inline fn Bands.count_quickly(self, circle: Circle) -> Int? {
   }
 
   if doubts == 0 { Int(count) } else { none }
+}
+
+// This is one masked addition for a whole vector. `count_quickly` gives up before a count can wrap.
+inline fn raised_if(condition: Bool, count: u32) -> u32 {
+  if condition { count +% 1 } else { count }
 }
 
 // Counts the points in the circle. It asks about those that are too near the edge to tell.

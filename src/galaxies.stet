@@ -13,6 +13,7 @@ import ./sky { Arcseconds, Degrees }
 pub const class_count = 261
 pub type Class = Int where 0 <= it < class_count
 
+// The caller checks that it's a Magnitude.
 pub inline fn class_of(magnitude: F64) -> Class {
   (2.0 * (magnitude + 30.0)).to_int_clamped(0, class_count - 1)
 }
@@ -59,15 +60,19 @@ simd fn GalaxyStore.add_rows(edit self, piece: Size, rows: Rows) {
   var xs = List.filled(count, u32(0))
   var ys = List.filled(count, u32(0))
   var classes = List.filled(count, u32(0))
-  var misfits = 0
+  var misfits = 0, strays = 0
   for row in 0..count {
     Spot { x, y } = Spot(ras[row], decs[row])
     (xs[row], ys[row], classes[row]) = (x, y, u32(class_of(magnitudes[row])))
+    strays |= Int(not ((-30.0 <= magnitudes[row]) & (magnitudes[row] <= 100.0)))
     misfits |= Int(
       (rounded(ra_near(x), usual_scale) != ras[row])
         | (rounded(dec_near(y), usual_scale) != decs[row])
     )
   }
+
+  // This is checked after the loop, so that the loop has no branch.
+  if strays != 0 { panic("a magnitude is out of range") }
 
   var details = Details { errors: Decimals(errors, _ => 0.0), finer: none }
   if misfits != 0 {
