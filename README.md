@@ -6,8 +6,13 @@ and pairs of radio lobes, and estimates how many of its matches are false.
     stet build
     tmp/main example/radio.csv example/optical.csv
 
-That prints [example/matches.csv](example/matches.csv). A million radio sources and 20 million
-galaxies take about 8 seconds on four cores, and 2.3 GB of memory.
+That prints [example/matches.csv](example/matches.csv). A million radio sources and 40 million
+galaxies take about 0.7 seconds on four cores with AVX-512, and 0.8 GB of memory, if the files are
+already cached. A pipe takes about twice as long. Positions with more than seven decimal places, or
+ids that aren't simply numbered in order, take more memory: 1.1 to 1.6 GB in trials.
+
+The build uses the profile in src/main.counts, which saves about 3%. After rewriting the busiest
+code, take it again with `stet build --profile`, on small catalogs and with `STET_CORES=1`.
 
 ## Input
 Each catalog is a CSV file or a pipe, whose first line names its columns. Other columns are ignored.
@@ -50,7 +55,9 @@ A row's probabilities add up to 1, before they're rounded down.
 
 ## Method
 1. **Candidates** are the galaxies within five times the combined error. The sky is divided into
-   bands of declination, and the unit vectors in reach are compared 16 at a time with SIMD.
+   bands of declination, and the directions in reach, rounded to 32 bits, are compared 16 at a time
+   with SIMD. Exact unit vectors then decide for each candidate, and for each neighbor that's too
+   near the edge of the field to tell. So the rounding changes no answer.
 2. **Each is weighed against a random neighbor** by a likelihood ratio, from its offset, its
    magnitude and the density of galaxies around it. How many sources have a host (`host_fraction`),
    and how bright hosts are, is learned from the catalogs.
@@ -66,16 +73,20 @@ arcminutes past the radio sources.
 
 ## What's proved and what's tested
 **Proved:**
-- In the list of rows that the matching produces, every radio source appears exactly once, alone or
-  in a pair. Reading the catalogs and printing that list are only tested.
+- In the list of singles and pairs that the matching produces, every radio source appears exactly
+  once. Reading the catalogs, and printing a row for each item of that list, are only tested.
 - A status follows from its row's probabilities as the table above says. At any confidence, no rival
   of a match has even half of its probability, be it another galaxy, no galaxy or another pairing.
   An unmatched row has no galaxy above 0.3. Working out the probabilities is only tested, and that
   they add up to at most 1 is checked at run time.
 
 **Only tested:**
+- The whole output equals that of a plain version of the program, src/plain.tests, which compares
+  everything with everything. That's tried on generated surveys, in several styles of CSV.
 - Candidate lists equal those of a full comparison, at the poles, where longitude wraps, and for
-  circles from a milliarcsecond to the whole sky.
+  circles from a milliarcsecond to the whole sky. So do the neighbors of shifted radio sources.
+- The shortcut that skips a hopeless midpoint or shifted source skips nothing that could count.
+- Cores that read one file in several places get what reading it from the start does.
 - Crowding, brightness, the choice of pairs and the false match rate, on small cases and on made-up
   surveys whose hosts are known. No real survey has been tried. slow/large_survey.py is the largest.
 - Damaged catalogs are refused.
