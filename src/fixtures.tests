@@ -36,14 +36,23 @@ pub fn source_at(point: Point, error: F64 = 0.0, brightness: F64 = 20.0) -> Sour
 
 // Each galaxy's address is its position in the list.
 pub fn galaxies_of(sources: [Source], field: F64 = 120.0) -> Galaxies {
-  var store = GalaxyStore()
-  for piece, some_sources in sources.chunks(piece_rows).list() {
+  Galaxies(dealt(sources, piece_rows, 1), field)
+}
+
+// Deals pieces of so many rows to the stores in turn, as if each were a core's.
+pub fn dealt(sources: [Source], piece_size: Size, store_count: Size) -> List<GalaxyStore> {
+  var stores = List.filled(store_count, GalaxyStore())
+  for piece, some_sources in sources.chunks(piece_size).list() {
     var rows = Rows {}
     for source in some_sources { rows.push(source) }
-    store.add(piece, rows)
+    stores[piece % store_count].add(piece, rows)
   }
 
-  Galaxies([store], field)
+  stores
+}
+
+pub fn dealt_address(row: Size, piece_size: Size) -> Size {
+  row / piece_size * piece_rows + row % piece_size
 }
 
 pub fn class_sizes(magnitudes: [F64]) -> [Int; class_count] {

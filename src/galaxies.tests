@@ -1,4 +1,65 @@
+import random
+import ./catalog { Source }
+import ./fixtures { class_sizes, dealt, dealt_address }
+import ./sky { Point }
+
 test "the classes cover the ends of the magnitude scale" {
   expect class_of(-30.0) == 0 and class_of(99.9) == class_count - 2
   expect class_of(100.0) == class_count - 1
+}
+
+// Every galaxy is in the bands once, with its own position, error and class, and in a tier that
+// reaches as far as that error.
+fn expect_kept(sources: [Source], piece_size: Size, store_count: Size) {
+  galaxies = Galaxies(dealt(sources, piece_size, store_count), 120.0)
+  var kept = List<(Size, Degrees, F64, Int)>()
+  for tier in galaxies.tiers {
+    var largest = 0.0
+    tier.bands.each_near(Circle(Point(0.0, 0.0), sky.whole_sky), entry => {
+      error = galaxies.error(entry.address)
+      kept.push((entry.address, galaxies.position(entry), error, Int(entry.tag)))
+      largest = max(largest, error)
+    })
+
+    expect tier.largest_variance == variance_of(largest)
+  }
+
+  expect kept.sorted_by(one => one.0) == List.filled_by(sources.size, row => {
+    Source { ra, dec, error, brightness } = sources[row]
+    (dealt_address(row, piece_size), Degrees { ra, dec }, F64(error), Int(class_of(brightness)))
+  })
+
+  expect galaxies.class_sizes == class_sizes(sources.map(source => source.brightness))
+}
+
+type Count = Int where 0 <= it <= 40
+type Few = Int where 1 <= it <= 5
+
+test "every galaxy is kept as it was, however the pieces are shared among cores" (
+  seed: u32,
+  count: Count,
+  piece_size: Few,
+  store_count: Few,
+) {
+  var rng = random.new(seed)
+  sources = List.filled_by(count, _ => {
+    places = [0, 7, 7, 7, 7, 9, 15][rng.below(7)]
+    Source {
+      ra: (400.0 * rng.float() - 20.0).round_to(places).clamp(0.0, 360.0),
+      dec: (200.0 * rng.float() - 100.0).round_to(places).clamp(-90.0, 90.0),
+      error: (40.0 * rng.float().powi(6)).round_to(places),
+      brightness: 18.0 + 2.0 * rng.float(),
+    }
+  })
+
+  expect_kept(sources, piece_size, store_count)
+}
+
+test "a tier reaches as far as its largest error, whichever row, piece and core that's in" {
+  var sources = List.filled_by(12, row => {
+    Source { ra: F64(row), dec: 0.0, error: 0.1 + 0.01 * F64(row), brightness: 20.0 }
+  })
+
+  sources[each(0..12)].error = each(-0.0, 2.0, 2.000_001, 8.0)
+  expect_kept(sources, 2, 3)
 }

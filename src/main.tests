@@ -125,3 +125,27 @@ test "an id is quoted as the library quotes it, wherever it's printed" with scen
     expect run_command("r o") == CommandResult { stdout: plain.output(radio, optical, Settings {}) }
   })
 }
+
+// Adds a column that's ignored, and so wide that a piece has fewer than 70 rows.
+fn widened(catalog: Str) -> Text {
+  padding = "x".repeat(3900)
+  catalog.lines().map(line => "{line},{padding}\n").join("")
+}
+
+test "the output is the plain version's when several cores each read some pieces" with scenarios {
+  var rng = random.new(3)
+  (place, style) = each((Place.north_pole, Style.printf), (Place.full_turn, Style.finer))
+  (sources, galaxies) = survey(edit rng, place.point(), 60, 1.0)
+  (radio, optical) = (catalog_text(sources, "flux", style), catalog_text(galaxies, "mag", style))
+  expected = plain.output(radio, optical, Settings {})
+  (wide_radio, wide_optical) = (widened(radio), widened(optical))
+  scenarios.run(
+    main,
+    autostart: false,
+    settings: ["STET_CORES=3"],
+    files: [("r", wide_radio), ("o", wide_optical)],
+    () => {
+      expect run_command("r o") == CommandResult { stdout: expected }
+    },
+  )
+}

@@ -1,6 +1,6 @@
 import random
 import ./catalog { Source }
-import ./fixtures { Place, galaxies_of, offset, scattered, source_at }
+import ./fixtures { Place, dealt, dealt_address, galaxies_of, offset, scattered, source_at }
 
 fn target_at(point: Point, error: F64) -> Target {
   Target { point, variance: sky.radians(error).powi(2) }
@@ -47,6 +47,13 @@ test "candidates equal a full comparison, whatever the mix of errors" (
   expect found.map(candidate => candidate.galaxy)
     == plain_candidates(sources, center.ra, center.dec, size)
   expect found.all(candidate => candidate.closeness > 0.0 and candidate.closeness.is_finite())
+
+  // Only the addresses differ if three cores each read some pieces.
+  galaxies = Galaxies(dealt(sources, 3, 3), 120.0)
+  var search = Search(galaxies)
+  search.run([target_at(center, size)])
+  expect search.found.get(0)
+    == found.map(candidate => Candidate { ..candidate, galaxy: dealt_address(candidate.galaxy, 3) })
 }
 
 test "a galaxy's own error can make it a candidate, even from outside the field" {
