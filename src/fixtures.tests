@@ -95,12 +95,13 @@ pub fn catalog_text(sources: [Source], brightness_column: Str, style: Style) -> 
 }
 
 // Makes up radio sources and galaxies, with hosts, lobes, bystanders where shifted sources land,
-// and a few large errors. At a scale of 1, errors are about an arcsecond and the shift is 120.
+// and a few large errors. At a scale of 1, errors are about an arcsecond. The shift is scaled too.
 pub fn survey(
   edit rng: random.Rng,
   center: Point,
   objects: Int,
   scale: F64,
+  shift: F64 = 120.0,
 ) -> (List<Source>, List<Source>) {
   var radio = List<Source>(), optical = List<Source>()
   for _ in 0..objects {
@@ -112,7 +113,7 @@ pub fn survey(
       radio.push(source_at(point, any_error(edit rng, scale), F64(1 + rng.below(6))))
     }
 
-    bystander = place.moved(Heading.all[rng.below(4)], 120.0 * scale)
+    bystander = place.moved(Heading.all[rng.below(4)], shift * scale)
     for point in [place, bystander, scattered(edit rng, place, 20.0 * scale)] {
       near = scattered(edit rng, point, 6.0 * scale * rng.float())
       optical.push(source_at(near, any_error(edit rng, 0.1 * scale), 18.0 + 4.0 * rng.float()))

@@ -1,8 +1,10 @@
 // These tests run the real main on a simulated machine.
 import random
 import server/scenarios { CommandResult, run_command }
+import ./catalog { Source }
 import ./fixtures { Place, Style, catalog_text, survey }
 import ./plain
+import ./verdict { Confidence }
 
 const example_radio: Str = embed "../example/radio.csv"
 const example_optical: Str = embed "../example/optical.csv"
@@ -79,10 +81,20 @@ test "the plain version prints the example" {
   expect plain.output(example_radio, example_optical, Settings {}) == example_matches
 }
 
+fn expect_as_plain(sources: [Source], galaxies: [Source], style: Style, settings: Settings) {
+  (radio, optical) = (catalog_text(sources, "flux", style), catalog_text(galaxies, "mag", style))
+  options = "--confidence {settings.confidence} --systematic {settings.systematic}"
+    + " --field {settings.field} --pair-span {settings.pair_span}"
+    + " --pair-ratio {settings.pair_ratio} --shift {settings.shift}"
+  with_catalogs(radio, optical, () => {
+    expect run_command("r o {options}")
+      == CommandResult { stdout: plain.output(radio, optical, settings) }
+  })
+}
+
 fn expect_plain_output(place: Place, style: Style, seed: Int, objects: Int, scale: F64) {
   var rng = random.new(seed)
   (sources, galaxies) = survey(edit rng, place.point(), objects, scale)
-  (radio, optical) = (catalog_text(sources, "flux", style), catalog_text(galaxies, "mag", style))
   settings = Settings {
     confidence: if seed % 2 == 0 { 0.8 } else { 0.7 },
     systematic: 0.1 * scale,
@@ -91,12 +103,7 @@ fn expect_plain_output(place: Place, style: Style, seed: Int, objects: Int, scal
     shift: 120.0 * scale,
   }
 
-  options = "--confidence {settings.confidence} --systematic {settings.systematic}"
-    + " --field {settings.field} --pair-span {settings.pair_span} --shift {settings.shift}"
-  with_catalogs(radio, optical, () => {
-    expect run_command("r o {options}")
-      == CommandResult { stdout: plain.output(radio, optical, settings) }
-  })
+  expect_as_plain(sources, galaxies, style, settings)
 }
 
 test "the output is the plain version's, in every place and style" with scenarios {
@@ -114,6 +121,48 @@ test "the output is the plain version's on any sky" (
   scale: Scale,
 ) with scenarios {
   expect_plain_output(place, style, seed, objects, 2.0.powi(scale))
+}
+
+fn expect_plain_output_with(settings: Settings, place: Place, seed: Int) {
+  var rng = random.new(seed)
+  (sources, galaxies) = survey(edit rng, place.point(), 25, 1.0, settings.shift)
+  expect_as_plain(sources, galaxies, :printf, settings)
+}
+
+test "the output is the plain version's with each option far from its default" with scenarios {
+  settings = each(
+    Settings { pair_ratio: 1.0 },
+    Settings { pair_ratio: 1.5 },
+    Settings { pair_ratio: 6.0 },
+    Settings { pair_ratio: 1e308 },
+    Settings { confidence: 0.95 },
+    Settings { confidence: 0.999, field: 3000.0 },
+    Settings { systematic: 15.0 },
+    Settings { field: 0.0 },
+    Settings { field: 648_000.0 },
+    Settings { pair_span: 0.0, shift: 0.0 },
+    Settings { pair_span: 20.0, shift: 40.0 },
+    Settings { pair_span: 200.0, shift: 400.0, field: 30.0 },
+    Settings { shift: 1500.0 },
+    Settings { shift: 648_000.0 },
+  )
+  expect_plain_output_with(settings, :before_wrap, 1)
+}
+
+test "the output is the plain version's with any mix of options" (place: Place, seed: u32)
+    with scenarios {
+  var rng = random.new(seed)
+  pair_span = [0.0, 5.0, 30.0, 60.0, 150.0][rng.below(5)]
+  settings = Settings {
+    confidence: Confidence.units([7000, 8500, 9500, 9900, 9990][rng.below(5)]),
+    systematic: [1e-6, 0.1, 1.0, 10.0][rng.below(4)],
+    field: [0.0, 40.0, 120.0, 900.0, 20_000.0][rng.below(5)],
+    pair_span,
+    pair_ratio: [1.0, 1.2, 2.0, 2.5, 5.0, 100.0][rng.below(6)],
+    shift: 2.0 * pair_span + [0.0, 10.0, 100.0, 1000.0][rng.below(4)],
+  }
+
+  expect_plain_output_with(settings, place, seed)
 }
 
 test "an id is quoted as the library quotes it, wherever it's printed" with scenarios {

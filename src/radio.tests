@@ -3,9 +3,9 @@ import ./fixtures { offset, scattered, source_at }
 
 // Sources lie on the edges of both circles around the first, and their fluxes are on the edge of
 // being similar. Some are strays, for their errors or for being past where steady sources end.
-fn expect_full_comparison(dec: F64, shift: F64, seed: Int) {
+fn expect_full_comparison(dec: F64, shift: F64, seed: Int, pair_ratio: F64 = 4.0) {
   var rng = random.new(seed)
-  settings = Settings { shift, pair_span: shift / 2.0 }
+  settings = Settings { shift, pair_span: shift / 2.0, pair_ratio }
   center = Point(0.0, dec)
   sources = List.filled_by(40, row => {
     distance = (if row % 2 == 0 { 0.5 } else { 5.0 }) * shift
@@ -19,7 +19,8 @@ fn expect_full_comparison(dec: F64, shift: F64, seed: Int) {
       scattered(edit rng, center, shift)
     }
 
-    flux = [1.0, 1.0, 4.0, 4.000_001, 0.25, 0.249_999, 1e-300, 2e-300, 1e9][rng.below(9)]
+    (high, low) = (pair_ratio, 1.0 / pair_ratio)
+    flux = [1.0, 1.0, high, high + 1e-6, low, low - 1e-6, 1e-300, 2e-300, 1e9][rng.below(9)]
     source_at(point, if rng.below(6) == 0 { 0.3 * shift * rng.float() } else { 0.0 }, flux)
   })
 
@@ -59,6 +60,10 @@ fn expect_full_comparison(dec: F64, shift: F64, seed: Int) {
 
 test "every copy's neighbors are those of a full comparison" {
   expect_full_comparison(each(-90.0, -86.67, -86.4, 0.0, 60.0, 86.6), each(120.0, 1000.0), 1)
+}
+
+test "that holds at any pair ratio" {
+  expect_full_comparison(each(0.0, 89.0), 120.0, 1, each(1.0, 1.01, 3.0, 10.0, 1e5))
 }
 
 type Scale = Int where -3 <= it <= 13
