@@ -2,6 +2,9 @@
 """Runs the built program on made-up surveys, and compares its answers with the truth."""
 import csv
 import math
+import os
+import random
+import subprocess
 import sys
 
 sys.dont_write_bytecode = True
@@ -37,11 +40,40 @@ def check_candidates(rows):
         assert sorted(listed) == sorted(expected), row
 
 
+def vary_errors():
+    """Gives each galaxy its own error. They shrink through the file, and a few are large."""
+    rng = random.Random(2)
+    with open("optical.csv") as file:
+        header, *rows = csv.reader(file)
+    for at, row in enumerate(rows):
+        largest = 40 if rng.random() < 0.005 else 2 * (1 - at / len(rows))
+        row[header.index("error")] = f"{largest * rng.random():.3f}"
+    with open("optical.csv", "w") as file:
+        csv.writer(file, lineterminator="\n").writerows([header, *rows])
+
+
+def check_any_cores():
+    """The last run's output doesn't depend on how many cores read the galaxies, or from what."""
+    with open("matches.csv", "rb") as matches, open("optical.csv", "rb") as optical:
+        expected, galaxies = matches.read(), optical.read()
+    for cores in "1", "3", "7":
+        for path, piped in ("optical.csv", None), ("/dev/stdin", galaxies):
+            output = subprocess.check_output([os.environ["PROGRAM"], "radio.csv", path], input=piped,
+                                             env={**os.environ, "STET_CORES": cores})
+            assert output == expected, (cores, path)
+
+
 truth = mock_survey.write(400)
 check_candidates(mock_survey.run(truth)[1])
+vary_errors()
+check_candidates(mock_survey.run(truth)[1])
+check_any_cores()
 
 truth = mock_survey.write(40_000)
 mock_survey.check_quality(truth, *mock_survey.run(truth))
+vary_errors()
+check_candidates(mock_survey.run(truth)[1][::8000])
+check_any_cores()
 
 # When the catalogs have nothing to do with each other, that has to show.
 truth = mock_survey.write(10_000, related=False)
