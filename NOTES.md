@@ -10,6 +10,9 @@
 - It doesn't describe lobes. The program assumes one pair for every ten radio sources, all spans up
   to `--pair-span` equally likely, and a host that misses the midpoint by 5% of the span. An
   astronomer should check these against the survey.
+- It doesn't say which galaxies a shifted source has to clear. Here a candidate may be the host if
+  its odds against no galaxy are at least 1 to 10. Clearing every candidate would let one galaxy
+  with a huge error shift all the sources off the survey, and so give a false match rate of 0.
 
 ## Rules that must always hold
 1. No candidate is missed or made up. Each list equals that of a plain full comparison, including at
@@ -26,8 +29,10 @@
 - A blank value is damage. A magnitude of 99 counts as very faint, and one of -99 is refused.
 - A repeated id is reported by the id, and other damage by its line.
 - Distances are compared as chords, which are within 0.01% of the angles below 2 degrees.
-- Crowding is measured over at least 20 times a source's error, whatever `--field` says, and a
-  source is shifted by at least 10 times its error.
+- Crowding is measured over at least 20 times a source's error, whatever `--field` says.
+- Whatever `--shift` says, a source is shifted by at least 10 times its error, combined with that of
+  any galaxy that may be its host. For a host at their midpoint, two possible lobes both go further
+  still, by up to their span. No shift is over 180 degrees.
 - Ties between galaxies, or between pairings, go to the earlier row.
 - A pair is listed where its earlier source would be. Lobes with no visible host stay single.
 - In a small catalog, the starting guesses decide: 70% of sources have a host, and hosts are bright.

@@ -8,9 +8,7 @@ import ./catalog { Source }
 import ./circles { Spot, batch_size }
 import ./galaxies { Galaxies }
 import ./hosts { Hosts }
-import ./radio {
-  Couple, Radio, Run, copy_count, frame_variance, points_of, real, single_variance, transposed,
-}
+import ./radio { Couple, Radio, Run, frame_variance, points_of, real, single_variance, transposed }
 import ./search { Bar, Candidate, Search, Target }
 import ./settings { Settings }
 import ./sky { Compass, Degrees, Heading, Point }
@@ -20,6 +18,8 @@ const pairs_per_source = 0.1
 
 // Lobes are lopsided, so their host misses the midpoint by about this fraction of their span.
 const lopsidedness = 0.05
+
+pub fn lopsided_variance(squared_span: F64) -> F64 { lopsidedness * lopsidedness * squared_span }
 
 // Radio crowding is measured over this many times the longest span.
 const field_spans = 10.0
@@ -41,9 +41,12 @@ pub data Prospect { row: Size, candidates: List<Candidate> }
 // one's links keep their candidates only if those could give a match.
 pub data Findings { links: List<Link> = [], prospects: List<Prospect> = [] }
 
-// Returns the findings for each copy, in parts that have yet to be joined.
-pub fn find(radio: Radio, galaxies: Galaxies, hosts: Hosts) -> List<List<Findings>> {
-  transposed(parallel.map(radio.runs, run => find_in_run(radio, run, galaxies, hosts)), copy_count)
+// Returns the findings for some copies, given in order, in parts that have yet to be joined.
+pub fn find(radio: Radio, galaxies: Galaxies, hosts: Hosts, copies: [Int]) -> List<List<Findings>> {
+  transposed(
+    parallel.map(radio.runs, run => find_in_run(radio, run, galaxies, hosts, copies)),
+    copies.size,
+  )
 }
 
 // Puts the links in order of rows.
@@ -111,13 +114,19 @@ fn could_match(candidates: [Candidate], hosts: Hosts, settings: Settings) -> Boo
   candidates.any(candidate => hosts.weight(candidate) >= needed)
 }
 
-fn find_in_run(radio: Radio, run: Run, galaxies: Galaxies, hosts: Hosts) -> List<Findings> {
+fn find_in_run(
+  radio: Radio,
+  run: Run,
+  galaxies: Galaxies,
+  hosts: Hosts,
+  copies: [Int],
+) -> List<Findings> {
   settings = radio.settings()
   longest = sky.squared_chord_of(settings.pair_span)
   has_pairs = settings.pair_span > 0.0
   confidence = confidence_of(settings)
   match_bar = hosts.bar(odds: confidence / (1.0 - confidence))
-  var found = List.filled(copy_count, Findings {}), search = Search(galaxies)
+  var found = List.filled(copies.size, Findings {}), search = Search(galaxies)
   for rows in run.rows.chunks(batch_size) {
     var batch = Placed(radio, rows)
     var couples: List<Couple> = if has_pairs and run.is_steady {
@@ -131,7 +140,8 @@ fn find_in_run(radio: Radio, run: Run, galaxies: Galaxies, hosts: Hosts) -> List
       batch.points.map(point => Spot(point.ra, point.dec)),
       settings.shift + settings.field,
     )
-    for copy_number, edit findings in found {
+    for position, edit findings in found {
+      copy_number = copies[position]
       batch.shift(radio, run.is_steady, copy_number)
       if has_pairs and not run.is_steady {
         couples = radio.stray_couples(rows, batch.points, longest, copy_number)
@@ -195,11 +205,10 @@ fn targets_of(pairs: [Pair], settings: Settings) -> List<Target> {
   midpoints = sky.points_toward(pairs.map(pair => pair.bright.point.plus(pair.faint.point)))
   List.filled_by(pairs.size, at => {
     (a, b) = (pairs[at].bright, pairs[at].faint)
-    lopsided = lopsidedness * lopsidedness * a.point.squared_chord(b.point)
     Target {
       point: midpoints[at],
       variance: (a.source.variance() + b.source.variance()) / 4.0
-        + lopsided
+        + lopsided_variance(a.point.squared_chord(b.point))
         + frame_variance(settings),
     }
   })
@@ -226,7 +235,7 @@ fn add_links(
     field = field_spans * field_spans * sky.squared_chord_of(settings.pair_span)
     similar = similar_counts.get_or_insert_by(
       pair.bright.row,
-      () => radio.count_similar(pair.bright.source, pair.bright.point, field, copy_number),
+      () => radio.count_similar(pair.bright.row, pair.bright.point, field, copy_number),
     )
     prior_odds =
       pairs_per_source * partner_density(pair, settings) / (F64(similar) / sky.area_within(field))

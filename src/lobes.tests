@@ -3,7 +3,7 @@ import ./fixtures { Place, galaxies_of, offset, source_at }
 fn links_of(sources: [Source], optical: [Source], settings: Settings = Settings {}) -> List<Link> {
   galaxies = galaxies_of(optical, settings.field)
   hosts = Hosts.learn(galaxies.class_sizes, 0, _ => [])
-  joined(find(Radio(sources, settings), galaxies, hosts)[real]).links
+  joined(find(Radio(sources, settings), galaxies, hosts, [real])[0]).links
 }
 
 fn lobes(center: Point, span: F64, flux_ratio: F64 = 1.0) -> List<Source> {

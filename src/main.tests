@@ -56,6 +56,13 @@ test "an unmatched source lists all its candidates, and odd ids are quoted" with
   })
 }
 
+test "a host's own error doesn't make it a false match" with scenarios {
+  with_catalogs("id,ra,dec,error,flux\nR,10,10,0.1,1", "id,ra,dec,error,mag\nG,10,10,1,20", () => {
+    expect run_command("r o --pair-span 0 --shift 0").stdout
+      .contains("# false_match_rate: 0.000000\n")
+  })
+}
+
 test "each kind of failure has its message and exit code, and prints no matches" with scenarios {
   with_catalogs(example_radio, "{example_optical}G8,1,91,0,20\n", () => {
     expect run_command("r o") == CommandResult {

@@ -1,13 +1,14 @@
 // Matches a whole radio catalog, and then shifted copies of it, whose matches can only be false.
 import parallel
 import ./catalog { Source }
+import ./clearance
 import ./galaxies { Galaxies }
 import ./search { Candidate }
 import ./grouping { Group, Rivalries, times_in }
 import ./hosts { Hosts }
 import ./ids { Address }
 import ./lobes { Findings, Link }
-import ./radio { Radio, real }
+import ./radio { Radio, real, shifted_copies }
 import ./singles { Singles }
 import ./settings { Settings }
 import ./sky { Heading }
@@ -64,7 +65,29 @@ fn weigh(
   hosts = Hosts.learn(galaxies.class_sizes, sources.size, row => singles.get(row))
 
   // The shifted copies keep what was learned from the real one, so that they face the same test.
-  (singles, hosts, lobes.find(radio, galaxies, hosts))
+  (singles, hosts, find_in_copies(radio, singles, galaxies, hosts))
+}
+
+// It's quickest to go through all the copies at once. But if some errors are large, how far to
+// shift a source depends on what's found in the real one.
+fn find_in_copies(
+  radio: Radio,
+  singles: Singles,
+  galaxies: Galaxies,
+  hosts: Hosts,
+) -> List<List<Findings>> {
+  if clearance.usual_shift_clears_all(radio, galaxies) {
+    return lobes.find(radio, galaxies, hosts, [real] + shifted_copies)
+  }
+
+  found = lobes.find(radio, galaxies, hosts, [real])
+  shifts = clearance.longer_shifts(radio, singles, found[real], galaxies, hosts)
+  if shifts.is_empty() {
+    return found + lobes.find(radio, galaxies, hosts, shifted_copies)
+  }
+
+  further = Radio(radio.sources, radio.settings(), shifts)
+  found + lobes.find(further, galaxies, hosts, shifted_copies)
 }
 
 // Returns how many groups are matched, and how many are unmatched.

@@ -79,6 +79,32 @@ test "a source with a large error is shifted clear of its own host" {
   expect found.matched == 1 and found.matched_after_shift == 0.0
 }
 
+test "a source is shifted clear of a host with a large error, however short --shift is" {
+  place = each(Place.all)
+  (error, settings) = each(
+    (1.0, Settings { pair_span: 0.0, shift: 0.0 }),
+    (5.0, Settings { pair_span: 2.0, shift: 4.0 }),
+    (60.0, Settings { field: 3000.0 }),
+  )
+  host = around(place, [(each(0.0, 2.0) * error, 0.0)], error)
+  found = run_on(around(place, [(0.0, 0.0)], 0.1), host, settings)
+  expect found.matched == 1 and found.matched_after_shift == 0.0
+}
+
+test "a source that's shifted further can still land on a galaxy" {
+  sources = around(:ordinary, [(0.0, 0.0)], 0.1)
+  optical = around(:ordinary, [(0.0, 0.0), (10.0, 0.0)], 1.0)
+  expect run_on(sources, optical, Settings { pair_span: 0.0, shift: 0.0 }).false_match_rate()
+    == 0.25
+}
+
+test "a galaxy that could be anywhere doesn't shift the sources off the survey" {
+  sources = around(:ordinary, [(0.0, 0.0)], 1.0)
+  vague = around(:ordinary, [(0.0, 500.0)], each(1000.0, 648_000.0))
+  optical = around(:ordinary, [(0.0, 0.0), (120.0, 0.0)]) + vague
+  expect run_on(sources, optical, Settings {}).false_match_rate() == 0.25
+}
+
 type Count = Int where 0 <= it <= 12
 type Scale = Int where -30 <= it <= 19
 

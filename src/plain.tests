@@ -257,11 +257,34 @@ fn Model.status(self, entry: Entry, hosts: Hosts) -> Text {
   }
 }
 
-fn Model.shifted(self, radio: [Row], heading: Heading) -> List<Row> {
-  radio.map(row => {
-    clearance = sky.arcseconds_of(100.0 * (row.variance() + @frame_variance()))
-    Row { ..row, point: moved(row.point, heading, max(@settings.shift, clearance)) }
-  })
+// Returns the variances of the candidates that may be the host.
+fn Model.host_variances(self, candidates: [Candidate], hosts: Hosts) -> List<F64> {
+  likely = candidates.filter(candidate => hosts.weight(candidate) >= 0.1 * hosts.absent())
+  likely.map(candidate => @optical[candidate.galaxy].variance())
+}
+
+// Returns how far each source is shifted.
+fn Model.shifts(self, radio: [Row], singles: [List<Candidate>], hosts: Hosts) -> List<F64> {
+  variances = radio.map(row => row.variance() + @frame_variance())
+  var shifts =
+    variances.map(variance => max(F64(@settings.shift), sky.arcseconds_of(100.0 * variance)))
+  for row, candidates in singles {
+    for host in @host_variances(candidates, hosts) {
+      shifts[row] = max(shifts[row], sky.arcseconds_of(100.0 * (variances[row] + host)))
+    }
+  }
+
+  for link in @links(radio, singles, hosts) {
+    squared_span = radio[link.first].point.squared_chord(radio[link.second].point)
+    for host in @host_variances(link.candidates, hosts) {
+      variance =
+        max(variances[link.first], variances[link.second]) + host + 0.05 * 0.05 * squared_span
+      shift = sky.arcseconds_of(100.0 * variance) + sky.arcseconds_of(squared_span) / 2.0
+      for row in [link.first, link.second] { shifts[row] = max(shifts[row], min(shift, 648_000.0)) }
+    }
+  }
+
+  shifts
 }
 
 fn list_cell(items: [Text]) -> Text {
@@ -308,9 +331,13 @@ pub fn output(radio_text: Str, optical_text: Str, settings: Settings) -> Text {
   hosts = learn(optical, singles)
   entries = model.entries(radio, singles, hosts)
 
+  shifts = model.shifts(radio, singles, hosts)
   var false_count = 0
   for heading in Heading.all {
-    shifted = model.shifted(radio, heading)
+    shifted = List.filled_by(radio.size, row => {
+      Row { ..radio[row], point: moved(radio[row].point, heading, shifts[row]) }
+    })
+
     found = model.entries(shifted, model.singles(shifted), hosts)
     false_count += found.count(entry => model.status(entry, hosts) == "matched")
   }

@@ -2,7 +2,7 @@
 //
 // A shift hardly changes the distances between most sources, so one index of those steady ones
 // serves every copy. The rest are strays, which have an index for each: those near a pole, and
-// those whose errors are so large that they're shifted further.
+// those whose errors, or whose hosts' errors, are so large that they're shifted further.
 import parallel
 import cpu/simd512
 import ./bands { Bands, Builder, Entry, Tags, Visits }
@@ -11,8 +11,16 @@ import ./circles { Circle, Circles, Spot }
 import ./settings { Settings }
 import ./sky { Degrees, Heading, Point }
 
-// A shift is at least this many times a source's error, which takes it well clear of its own host.
+// A shift is at least this many times an error, which is twice as far as candidates reach.
 const shift_sigmas = 10.0
+
+// Returns the least shift for an error, in arcseconds.
+pub fn clearance_of(variance: F64) -> F64 {
+  sky.arcseconds_of(shift_sigmas * shift_sigmas * variance)
+}
+
+// A source has to be shifted by at least this many arcseconds.
+pub data Shift { row: Size, distance: F64 }
 
 // A steady source is shifted by at most this fraction of its distance from the polar axis.
 const steady_shift = 0.01
@@ -26,32 +34,51 @@ const tag_count = 1 << (32 - band_height)
 // The copies of the catalog, by number: the real one, and then one for each heading.
 pub const real = 0
 pub const copy_count = 1 + Heading.all.size
+pub const shifted_copies: List<Int> = List.filled_by(Heading.all.size, at => 1 + at)
 
 // A core takes a run of sources that are near each other.
 pub const run_size = 4096
 pub data Run { rows: List<Size>, is_steady: Bool }
 
 // Says where each source goes, and which tag it has.
-type Plan { settings: Settings, steady_dec: F64, steady_variance: F64, typical_flux: F64 }
+type Plan {
+  settings: Settings,
+  least_shifts: List<F64>,  // for each row, or empty if none has one
+  steady_dec: F64,
+  steady_variance: F64,
+  typical_flux: F64,
+}
 
-fn Plan.new(sources: [Source], settings: Settings) -> Plan {
+fn Plan.new(sources: [Source], settings: Settings, shifts: [Shift] = []) -> Plan {
+  var least_shifts = List.filled(if shifts.is_empty() { 0 } else { sources.size }, 0.0)
+  for shift in shifts {
+    least_shifts[shift.row] = max(least_shifts[shift.row], shift.distance)
+  }
+
   least_ring = sky.radians(settings.shift) / steady_shift
   fluxes = sources.first_items(15).map(source => source.brightness).sorted_by(flux => flux)
   Plan {
     settings,
+    least_shifts,
     steady_dec: if least_ring < 1.0 { least_ring.acos().to_degrees() } else { -1.0 },
     steady_variance: 0.999 * sky.squared_chord_of(settings.shift) / (shift_sigmas * shift_sigmas),
     typical_flux: fluxes.get(fluxes.size / 2) else 1.0,
   }
 }
 
-inline fn Plan.is_steady(self, source: Source) -> Bool {
-  source.dec.abs() <= @steady_dec and single_variance(source, @settings) <= @steady_variance
+inline fn Plan.least_shift(self, row: Size) -> F64 {
+  if @least_shifts.is_empty() { 0.0 } else { @least_shifts[row] }
 }
 
-fn Plan.point(self, source: Source, copy_number: Int) -> Point {
+inline fn Plan.is_steady(self, row: Size, source: Source) -> Bool {
+  source.dec.abs() <= @steady_dec
+    and single_variance(source, @settings) <= @steady_variance
+    and @least_shift(row) <= @settings.shift
+}
+
+fn Plan.point(self, row: Size, source: Source, copy_number: Int) -> Point {
   if copy_number == real { return source.point() }
-  clearance = sky.arcseconds_of(shift_sigmas * shift_sigmas * single_variance(source, @settings))
+  clearance = max(clearance_of(single_variance(source, @settings)), @least_shift(row))
   source.point().moved(Heading.all[copy_number - 1], max(@settings.shift, clearance))
 }
 
@@ -78,20 +105,20 @@ pub type Radio {
   pub readonly runs: List<Run>,
 }
 
-pub fn Radio.new(sources: [Source], settings: Settings) -> Radio {
-  plan = Plan(sources, settings)
+pub fn Radio.new(sources: [Source], settings: Settings, shifts: [Shift] = []) -> Radio {
+  plan = Plan(sources, settings, shifts)
   share = max(sources.size / 4 + 1, run_size)
   parts = parallel.filled_by(sources.size.ceil_div(share), part => {
     var builders = List.filled(1 + copy_count, Builder(band_height))
     for at, source in sources.chunk_up_to(part, share) {
       (tag, address) = (u32(plan.tag(source.brightness)), part * share + at)
-      if plan.is_steady(source) {
+      if plan.is_steady(address, source) {
         builders[copy_count].add(Entry { spot: Spot(source.ra, source.dec), tag, address })
         continue
       }
 
       for copy_number in 0..copy_count {
-        point = plan.point(source, copy_number)
+        point = plan.point(address, source, copy_number)
         builders[copy_number].add(Entry { spot: Spot(point.ra, point.dec), tag, address })
       }
     }
@@ -133,7 +160,7 @@ pub fn single_variance(source: Source, settings: Settings) -> F64 {
 }
 
 pub fn Radio.point(self, row: Size, copy_number: Int) -> Point {
-  @plan.point(@sources[row], copy_number)
+  @plan.point(row, @sources[row], copy_number)
 }
 
 // The rows are in no order, so this fetches ahead.
@@ -221,12 +248,13 @@ pub simd fn Radio.stray_couples(
 // five shifts in radius. The point is where it is in that copy.
 pub simd fn Radio.count_similar(
   self,
-  source: Source,
+  row: Size,
   point: Point,
   squared_chord: F64,
   copy_number: Int,
 ) -> Int {
   simd512.enable()
+  source = @sources[row]
   (possible, sure) = @plan.similar_tags(source.brightness)
   var count = -1
   for is_steady in [true, false] {
@@ -234,7 +262,7 @@ pub simd fn Radio.count_similar(
     if bands.is_empty() { continue }
     circle = if not is_steady or copy_number == real {
       Circle(point, squared_chord)
-    } else if @plan.is_steady(source) {
+    } else if @plan.is_steady(row, source) {
       home = source.point()
       Circle(home, squared_chord, @doubt(home))
     } else {

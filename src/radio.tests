@@ -2,7 +2,8 @@ import random
 import ./fixtures { offset, scattered, source_at }
 
 // Sources lie on the edges of both circles around the first, and their fluxes are on the edge of
-// being similar. Some are strays, for their errors or for being past where steady sources end.
+// being similar. Some are strays, for their errors, for their hosts' or for being past where steady
+// sources end.
 fn expect_full_comparison(dec: F64, shift: F64, seed: Int, pair_ratio: F64 = 4.0) {
   var rng = random.new(seed)
   settings = Settings { shift, pair_span: shift / 2.0, pair_ratio }
@@ -24,7 +25,8 @@ fn expect_full_comparison(dec: F64, shift: F64, seed: Int, pair_ratio: F64 = 4.0
     source_at(point, if rng.below(6) == 0 { 0.3 * shift * rng.float() } else { 0.0 }, flux)
   })
 
-  radio = Radio(sources, settings)
+  shifts = List.filled_by(4, at => Shift { row: 9 * at + 3, distance: shift * (1.0 + rng.float()) })
+  radio = Radio(sources, settings, shifts)
   longest = sky.squared_chord_of(settings.pair_span)
   for copy_number in 0..copy_count {
     points = List.filled_by(sources.size, row => radio.point(row, copy_number))
@@ -53,7 +55,7 @@ fn expect_full_comparison(dec: F64, shift: F64, seed: Int, pair_ratio: F64 = 4.0
         if squared_chord <= longest { expect couples.has((min(row, other), max(row, other))) }
       }
 
-      expect radio.count_similar(source, points[row], 100.0 * longest, copy_number) == count
+      expect radio.count_similar(row, points[row], 100.0 * longest, copy_number) == count
     }
   }
 }
