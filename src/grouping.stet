@@ -11,12 +11,20 @@ pub spec fn times_in(group: Group, row: Int) -> Int {
   }
 }
 
+pub spec fn has_own_link(group: Group, links: [Link]) -> Bool {
+  if group is :pair(first, second, at) {
+    links.get(at) is some(link) and link.first == first and link.second == second
+  }
+}
+
 // Returns the groups in the order of their first rows.
 pub fn groups(source_count: Size, links: [Link]) -> List<Group> {
   // Every source appears exactly once, and nothing else does.
   claim every row: Int {
     result.sum(group => times_in(group, row)) == Int(0 <= row < source_count)
   }
+
+  claim every group in result { has_own_link(group, links) }
 
   chosen = choose(source_count, links)
   var found = List<Group>()

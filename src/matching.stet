@@ -4,7 +4,7 @@ import ./catalog { Source }
 import ./clearance
 import ./galaxies { Galaxies }
 import ./search { Candidate }
-import ./grouping { Group, Rivalries, times_in }
+import ./grouping { Group, Rivalries, has_own_link, times_in }
 import ./hosts { Hosts }
 import ./ids { Address }
 import ./lobes { Findings, Link }
@@ -12,7 +12,7 @@ import ./radio { Radio, real, shifted_copies }
 import ./singles { Singles }
 import ./settings { Settings }
 import ./sky { Heading }
-import ./verdict { Chances }
+import ./verdict { Chances, lists_just }
 
 pub type Matches {
   pub readonly groups: List<Group>,  // one for each line of the output
@@ -36,6 +36,8 @@ pub fn run(sources: [Source], galaxies: Galaxies, settings: Settings) -> Matches
   claim every row: Int {
     result.groups.sum(group => times_in(group, row)) == Int(0 <= row < sources.size)
   }
+
+  claim every group in result.groups { has_own_link(group, result.links) }
 
   var (singles, hosts, shifted) = weigh(sources, galaxies, settings)
   var parts = shifted.remove(real)
@@ -159,6 +161,12 @@ pub fn Matches.prefetch(self, groups: [Group]) {
 }
 
 pub fn Matches.chances(self, group: Group) -> Chances {
+  // A single's are those of its own candidates, and a pair's are those at its midpoint.
+  claim match group {
+    :single(row) => lists_just(result.galaxies, @singles.get(row))
+    :pair(_, _, link) => lists_just(result.galaxies, @links[link].candidates)
+  }
+
   Chances(@candidates(group), @hosts, @rivalries.of(group).pairing())
 }
 
