@@ -1,5 +1,6 @@
 // Writes the matches as CSV, after a summary in comment lines.
 import csv
+import io
 import parallel
 import system { Stdout }
 import ./digits { add_arcseconds, add_degrees, add_units }
@@ -25,22 +26,96 @@ pub data Report {
   confidence: Confidence,
 }
 
-// While one batch of pieces is written, the other cores format the next. It stops if output is
-// lost.
+// It stops if output is lost.
 pub fn Report.print(self) {
-  Stdout.write(@head())
+  var printer = Printer {}
+  @print_with(edit printer)
+}
+
+// A proof can't follow what's written beside a parallel loop, so this remembers it.
+type Printer { written: ProofOnly<List<u8>> = proof_only([]), has_lost_output: Bool = false }
+
+fn Printer.write(edit self, bytes: [u8]) {
+  claim io.printed() == bytes and @written == old @written + bytes
+  claim @has_lost_output == old @has_lost_output
+
+  Stdout.write(bytes)
+  @written = proof_only(@written + bytes)
+}
+
+fn Printer.write_all(edit self, pieces: [List<u8>]) {
+  claim @written == old @written + pieces.flat_map(piece => piece)
+
+  for piece in pieces { @write(piece) }
+}
+
+fn Printer.flush(edit self) {
+  claim @has_lost_output == Stdout.flush returned :failed(_) and @written == old @written
+
+  @has_lost_output = Stdout.flush() is :failed(_)
+}
+
+// While one batch of pieces is written, the other cores format the next.
+fn Report.print_with(self, edit printer: Printer) {
+  // It writes the head, then each group's row once and in order, and nothing else.
+  claim printer.has_lost_output
+    or printer.written == old printer.written + @head().bytes + @rows(@matches.groups)
+  claim never uses Stdout except [Printer.write, Printer.flush]
+
+  printer.write(@head())
+  spec start = printer.written
   var ready = List.filled(pieces_per_batch, List<u8>())
   var next = List.filled(pieces_per_batch, List<u8>())
-  for batch in 0..=@matches.groups.size.ceil_div(pieces_per_batch * rows_per_piece) {
+  batches = @matches.groups.size.ceil_div(pieces_per_batch * rows_per_piece)
+  for batch in 0..batches + 1 {
+    invariant ready.size == pieces_per_batch and next.size == pieces_per_batch
+    invariant printer.written == start + @rows_between(0, max(batch - 1, 0) * pieces_per_batch)
+    invariant printer.written + ready.flat_map(piece => piece)
+      == start + @rows_between(0, batch * pieces_per_batch)
+
     _ = parallel.both_complete(
-      () => for piece in ready { Stdout.write(piece) },
-      () => next.parallel_each(
-        (at, edit piece) => @fill(edit piece, batch * pieces_per_batch + at)
-      ),
+      () => printer.write_all(ready),
+      () => @fill_all(edit next, batch * pieces_per_batch),
     )
-    if Stdout.flush() is :failed(_) { return }
+    proof pieces_join(self, 0, batch * pieces_per_batch, (batch + 1) * pieces_per_batch)
+    printer.flush()
+    if printer.has_lost_output { return }
     swap(edit ready, edit next)
   }
+}
+
+spec fn Report.rows(self, groups: [Group]) -> [u8] { groups.flat_map(group => @row(group) else []) }
+
+// The rows of the pieces from `first` up to `end`.
+spec fn Report.rows_between(self, first: Int, end: Int) -> [u8] {
+  require 0 <= first <= end
+
+  groups = @matches.groups
+  @rows(groups[min(first * rows_per_piece, groups.size)..min(end * rows_per_piece, groups.size)])
+}
+
+proof fn pieces_join(report: Report, first: Int, middle: Int, end: Int) {
+  require 0 <= first <= middle <= end
+  claim report.rows_between(first, middle) + report.rows_between(middle, end)
+    == report.rows_between(first, end)
+}
+
+// This is for claims, to which it's none if the call doesn't return.
+fn Report.row(self, group: Group) -> List<u8>? {
+  var row = List<u8>()
+  @add_row(edit row, group, @matches.chances(group))
+  row
+}
+
+fn Report.fill_all(self, edit pieces: [List<u8>], first: Size) {
+  claim pieces.flat_map(piece => piece) == @rows_between(first, first + pieces.size)
+
+  pieces.parallel_each((at, edit piece) => {
+    invariant pieces[..at].flat_map(one => one) == @rows_between(first, first + at)
+
+    @fill(edit piece, first + at)
+    proof pieces_join(self, first, first + at, first + at + 1)
+  })
 }
 
 fn Report.head(self) -> Text {
@@ -57,10 +132,18 @@ fn Report.head(self) -> Text {
   text
 }
 
-fn Report.fill(self, edit out: List<u8>, piece: Int) {
+fn Report.fill(self, edit out: List<u8>, piece: Size) {
+  claim out == @rows_between(piece, piece + 1)
+
+  start = min(piece * rows_per_piece, @matches.groups.size)
+  groups = @matches.groups[start..].first_items(rows_per_piece)
+  @format(edit out, groups)
+}
+
+fn Report.format(self, edit out: List<u8>, groups: [Group]) {
+  claim out == @rows(groups)
+
   out.clear()
-  groups =
-    @matches.groups[min(piece * rows_per_piece, @matches.groups.size)..].first_items(rows_per_piece)
   @matches.prefetch(groups)
 
   // Each step is done for all of the rows first, so that their waits for memory overlap.
@@ -71,10 +154,18 @@ fn Report.fill(self, edit out: List<u8>, piece: Int) {
   }
 
   @optical.prefetch(galaxies)
-  for at, group in groups { @add_row(edit out, group, explanations[at]) }
+  var row = List<u8>()
+  for at, group in groups {
+    invariant out == @rows(groups[..at])
+
+    row.clear()
+    @add_row(edit row, group, explanations[at])
+    prove @row(group) == row
+    out.extend(row)
+  }
 }
 
-inline fn Report.add_row(self, edit out: List<u8>, group: Group, chances: Chances) {
+fn Report.add_row(self, edit out: List<u8>, group: Group, chances: Chances) {
   (ra, dec) = @add_sources(edit out, group)
   add_degrees(edit out, ra)
   out.push(',')
