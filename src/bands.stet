@@ -4,6 +4,8 @@
 // right ascension. A search works out which stretch of which bands its circle can touch, and
 // compares the directions there with the center's, 16 at a time. Only that comparison decides
 // what's found, so a stretch may be too long, but never too short.
+part proofs/bands_building
+
 import masks
 import cpu/simd512
 import ./circles { Circle, Circles, Number, Spot, top }
@@ -38,22 +40,43 @@ pub data Entry { spot: Spot, tag: u32, address: Size }
 // it's being filled. Once its band is sorted, it has blocks of 16 points, with a vector for each
 // word.
 type Page = List<u32>
+data Words { x: u32, tagged_y: u32, offset: u32 }
 
 type Filled { band: Int, segment: Int, page: Page }
 
 // Collects the points that one core has.
 pub type Builder {
-  height: Height,
+  pub readonly height: Height,
   segment: Int = 0,
   open: List<Page>,  // for each band
   filled: List<Filled> = [],
 }
+  claim every page in @open { is_page(page) }
+  claim every one in @filled { is_page(one.page) and not one.page.is_empty() }
+
+// How many times it has a point.
+pub spec fn Builder.times(self, entry: Entry) -> Int {
+  times_filled(@filled, @height, entry) + times_open(@open, @height, @segment, entry)
+}
+
+pub spec fn has_room(height: Height, tag: u32) -> Bool { tag <= u32.max_value() >> height }
 
 pub fn Builder.new(height: Height) -> Builder {
+  claim result.height == height
+  claim every entry: Entry { result.times(entry) == 0 } by {
+    empty_pages(result.open, height, 0, entry)
+  }
+
   Builder { height, open: List.filled((top >> height) + 1, []) }
 }
 
 pub inline fn Builder.add(edit self, entry: Entry) {
+  claim if has_room(@height, entry.tag) {
+    every other: Entry {
+      @times(other) == (old self).times(other) + Int(other == entry)
+    }
+  }
+
   @start_segment(entry.address / segment_size)
   @put(@height, entry.spot, entry.tag, u32(entry.address % segment_size))
 }
@@ -62,38 +85,108 @@ pub inline fn Builder.add(edit self, entry: Entry) {
 pub simd fn Builder.add_all(edit self, xs: [u32], ys: [u32], tags: [u32], first_address: Size) {
   require ys.size == xs.size,
     tags.size == xs.size,
-    first_address % segment_size + xs.size <= segment_size
+    first_address % segment_size + xs.size <= segment_size,
+    first_address + xs.size <= 1 << 56
+  spec tags_fit = every tag in tags { has_room(old @height, tag) }
+  claim if tags_fit {
+    every entry: Entry {
+      @times(entry) == (old self).times(entry) + Int(is_among(entry, xs, ys, tags, first_address))
+    }
+  }
 
   @start_segment(first_address / segment_size)
   height = @height
   for at in 0..xs.size {
+    invariant @segment == first_address / segment_size and @height == height
+    invariant if tags_fit {
+      every entry: Entry {
+        @times(entry)
+          == (old self).times(entry) + Int(is_among(entry, xs[..at], ys, tags, first_address))
+      }
+    }
+
     @put(height, Spot { x: xs[at], y: ys[at] }, tags[at], u32(first_address % segment_size + at))
   }
 }
 
+pub spec fn is_among(entry: Entry, xs: [u32], ys: [u32], tags: [u32], first_address: Int) -> Bool {
+  at = entry.address - first_address
+  xs.get(at) == entry.spot.x and ys.get(at) == entry.spot.y and tags.get(at) == entry.tag
+}
+
 inline fn Builder.put(edit self, height: Height, spot: Spot, tag: u32, offset: u32) {
+  claim if height == @height
+      and has_room(height, tag)
+      and Size.of(@segment * segment_size + offset) is some(address) {
+    every entry: Entry {
+      @times(entry) == (old self).times(entry) + Int(entry == Entry { spot, tag, address })
+    }
+  }
+
   band = Int(spot.y >> height)
   size = @open[band].size
   if size == 0 or size == 3 * page_points { @turn_page(band) }
-  edit page = @open[band]
-  page.prefetch(size + 24)
-  page.extend([spot.x, (spot.y <<% (32 - height)) | tag, offset])
+  @open[band].prefetch(size + 24)
+  words = Words { x: spot.x, tagged_y: (spot.y <<% (32 - height)) | tag, offset }
+  @append(band, words)
+  proof if has_room(height, tag) and Size.of(@segment * segment_size + offset) is some(address) {
+    entry_comes_back(height, Entry { spot, tag, address }, words, @segment)
+  }
+}
+
+inline fn Builder.append(edit self, band: Int, words: Words) {
+  proved require @open.get(band) is some(page) and page.size < 3 * page_points
+  claim every entry: Entry {
+    @times(entry)
+      == (old self).times(entry) + Int(entry == frame_of(@height, band, @segment).entry(words))
+  } by {
+    page_grows((old @open)[band], words)
+    one_page_changes(old @open, @open, band, @height, @segment, entry)
+  }
+
+  @open[band].extend([words.x, words.tagged_y, words.offset])
 }
 
 // A band's first page starts small, since a sparse catalog may never fill it.
 fn Builder.turn_page(edit self, band: Int) {
+  claim @open.get(band) is some(next) and next.is_empty()
+  claim every entry: Entry { @times(entry) == (old self).times(entry) } by {
+    one_page_changes(old @open, @open, band, @height, @segment, entry)
+  }
+
   page = @open[band].take()
   @open[band].reserve_exact(3 * (if page.is_empty() { lanes } else { page_points }))
   if not page.is_empty() { @filled.push(Filled { band, segment: @segment, page }) }
 }
 
 inline fn Builder.start_segment(edit self, segment: Int) {
+  claim @segment == segment
+  claim every entry: Entry { @times(entry) == (old self).times(entry) } by {
+    if segment != old @segment { empty_pages(@open, @height, segment, entry) }
+  }
+
   if segment != @segment { @close_pages() }
   @segment = segment
 }
 
 fn Builder.close_pages(edit self) {
+  claim every page in @open { page.is_empty() }
+  claim every entry: Entry {
+    times_filled(@filled, @height, entry) == (old self).times(entry)
+  }
+
   for band, edit page in @open {
+    invariant every other in 0..@open.size {
+      if other < band { @open[other].is_empty() } else { @open[other] == (old @open)[other] }
+    }
+
+    invariant every one in @filled { is_page(one.page) and not one.page.is_empty() }
+    invariant every entry: Entry {
+      times_filled(@filled, @height, entry)
+        == times_filled(old @filled, @height, entry)
+          + times_open((old @open)[..band], @height, @segment, entry)
+    }
+
     if not page.is_empty() {
       @filled.push(Filled { band, segment: @segment, page: page.take() })
     }
