@@ -4,7 +4,7 @@
 // right ascension. A search works out which stretch of which bands its circle can touch, and
 // compares the directions there with the center's, 16 at a time. Only that comparison decides
 // what's found, so a stretch may be too long, but never too short.
-part proofs/bands_building
+part proofs/bands_building, proofs/bands_sorting
 
 import masks
 import cpu/simd512
@@ -52,7 +52,6 @@ pub type Builder {
   filled: List<Filled> = [],
 }
   claim every page in @open { is_page(page) }
-  claim every one in @filled { is_page(one.page) and not one.page.is_empty() }
 
 // How many times it has a point.
 pub spec fn Builder.times(self, entry: Entry) -> Int {
@@ -180,7 +179,6 @@ fn Builder.close_pages(edit self) {
       if other < band { @open[other].is_empty() } else { @open[other] == (old @open)[other] }
     }
 
-    invariant every one in @filled { is_page(one.page) and not one.page.is_empty() }
     invariant every entry: Entry {
       times_filled(@filled, @height, entry)
         == times_filled(old @filled, @height, entry)
@@ -205,6 +203,7 @@ type Band {
   last_lanes: u32 = 0,     // a bit for each point of the last block
   starts: List<u32> = [],  // each cell's first slot, and then the number of slots
   pages: List<Page> = [],
+  points: ProofOnly<List<Words>> = proof_only([]),  // what's in each slot, once it's sorted
 }
 
 // Only bands with points are listed, once for each segment.
@@ -213,87 +212,279 @@ pub type Bands {
   bands: List<Band>,
   firsts: List<Int>,  // for each band's number, how many that are listed lie south of it
 }
+  claim every band in @bands { band.is_sorted() }
+  claim are_firsts(@firsts, @bands.map(band => band.bottom), @height)
+
+// How many times it has a point.
+pub spec fn Bands.times(self, entry: Entry) -> Int {
+  @bands.sum(band => band.frame(@height).times(band.points, entry))
+}
 
 pub fn Bands.new(height: Height, take builders: List<Builder>) -> Bands {
-  var filled = List<Filled>()
-  for edit builder in builders {
-    builder.close_pages()
-    filled.append(builder.filled.take())
+  // It has just the points that the builders had.
+  claim every entry: Entry {
+    result.times(entry) == (old builders).sum(builder => builder.times(entry))
   }
 
+  var filled = pages_of(height, builders)
   if filled.any(one => one.segment > 0) { filled.sort_by_int(one => one.segment) }
   filled.sort_by_int(one => one.band)
-  var bands = List<Band>(), firsts = List<Int>()
-  for one in take filled {
-    (bottom, first_address) = (u32(one.band << height), one.segment * segment_size)
-    firsts.grow_to(one.band + 1, bands.size)
-    if bands.last() is not some(last)
-        or last.bottom != bottom
-        or last.first_address != first_address {
-      bands.push(Band { bottom, first_address })
+  var (bands, firsts) = gather(height, filled)
+  spec unsorted = bands
+  sort_all(edit bands)
+  prove bands.map(band => band.bottom) == unsorted.map(band => band.bottom)
+  prove every entry: Entry {
+    bands.sum(band => band.frame(height).times(band.points, entry))
+      == times_unsorted(unsorted, height, entry)
+  } by {
+    sorting_keeps_points(bands, unsorted, height, entry)
+  }
+
+  Bands { height, bands, firsts }
+}
+
+fn pages_of(height: Height, take builders: List<Builder>) -> List<Filled> {
+  require builders.all(builder => builder.height == height)
+  claim every entry: Entry {
+    times_filled(result, height, entry) == (old builders).sum(builder => builder.times(entry))
+  }
+
+  var filled = List<Filled>()
+  for at, builder in take builders {
+    invariant every entry: Entry {
+      times_filled(filled, height, entry) == (old builders)[..at].sum(done => done.times(entry))
     }
 
-    bands[bands.size - 1].pages.push(take one.page)
+    filled.append(builder.into_pages())
+  }
+
+  filled
+}
+
+fn Builder.into_pages(take self) -> List<Filled> {
+  claim every entry: Entry {
+    times_filled(result, old @height, entry) == (old self).times(entry)
+  }
+
+  @close_pages()
+  take @filled
+}
+
+// Returns the bands, with their pages unsorted, and their `firsts`.
+fn gather(height: Height, take filled: List<Filled>) -> (List<Band>, List<Int>) {
+  proved require filled.sorted((a, b) => a.band < b.band)
+  claim are_firsts(result.1, result.0.map(band => band.bottom), height)
+  claim every entry: Entry {
+    times_unsorted(result.0, height, entry) == times_filled(old filled, height, entry)
+  }
+
+  var bands = List<Band>(), firsts = List<Int>()
+  for at, one in take filled {
+    invariant every band in bands { band.bottom >> height < firsts.size }
+    invariant firsts.size == if at == 0 { 0 } else { (old filled)[at - 1].band + 1 }
+    invariant are_firsts(firsts, bands.map(band => band.bottom), height)
+    invariant every entry: Entry {
+      times_unsorted(bands, height, entry) == times_filled((old filled)[..at], height, entry)
+    }
+
+    bottom = u32(one.band << height)
+    prove bottom >> height == one.band by { cases height }
+    firsts.grow_to(one.band + 1, bands.size)
+    add_page(edit bands, bottom, one.segment * segment_size, take one.page)
   }
 
   firsts.grow_to((top >> height) + 2, bands.size)
-  bands.parallel_chunks(bands.size / 64 + 1, (_, edit some_bands) => {
-    var scratch = List<u32>()
-    for edit band in some_bands { band.sort(edit scratch) }
-  })
+  (bands, firsts)
+}
 
-  Bands { height, bands, firsts }
+// Adds a page to the last band, or else to a new one.
+inline fn add_page(edit bands: List<Band>, bottom: u32, first_address: Size, take page: Page) {
+  claim bands.size >= old bands.size and every at, band in bands {
+    band.bottom == if at < old bands.size { (old bands)[at].bottom } else { bottom }
+  }
+
+  claim every height: Height {
+    every entry: Entry {
+      times_unsorted(bands, height, entry)
+        == times_unsorted(old bands, height, entry)
+          + Frame { height, bottom, first_address }.times(points_in(old page), entry)
+    }
+  }
+
+  if bands.last() is not some(last)
+      or last.bottom != bottom
+      or last.first_address != first_address {
+    bands.push(Band { bottom, first_address })
+  }
+
+  bands[bands.size - 1].pages.push(page)
+}
+
+fn sort_all(edit bands: [Band]) {
+  claim every at in 0..bands.size { bands[at].is_sorted_from((old bands)[at]) }
+
+  bands.parallel_chunks(bands.size / 64 + 1, (first, edit some_bands) => {
+    invariant every at in 0..bands.size {
+      if at < first {
+        bands[at].is_sorted_from((old bands)[at])
+      } else {
+        identical(bands[at], (old bands)[at])
+      }
+    }
+
+    sort_each(edit some_bands)
+  })
+}
+
+fn sort_each(edit bands: [Band]) {
+  claim every at in 0..bands.size { bands[at].is_sorted_from((old bands)[at]) }
+
+  var scratch = List<u32>()
+  for done, edit band in bands {
+    invariant every at in 0..bands.size {
+      if at < done {
+        bands[at].is_sorted_from((old bands)[at])
+      } else {
+        identical(bands[at], (old bands)[at])
+      }
+    }
+
+    band.sort(edit scratch)
+  }
 }
 
 inline fn Band.cell(self, offset: u32) -> Int { Int((u64(offset) *% @cell_scale) >> 32) }
 
 simd fn Band.sort(edit self, edit scratch: List<u32>) {
+  require @pages.all(page => page.size % 3 == 0 and page.size <= 3 * page_points)
+  claim @is_sorted_from(old self)
+
   simd512.enable()
   count = @pages.sum(page => page.size) / 3
+  proof size_of_pages(@pages)
   @measure()
   cell_count = min(count / cell_points + 1, Int(@extent) + 1)
   @cell_scale = (u64(cell_count) << 32) / (u64(@extent) + 1)
+  prove @cell_scale <= 1 << 32
 
-  var starts = List.filled(cell_count + 1, u32(0))
-  for page in @pages {
-    for at in 0..page.size by 3 { starts[@cell(page[at] -% @origin)] += 1 }
-  }
-
-  var total: u32 = 0
-  for edit start in starts {
-    total += start
-    start = total
-  }
-
-  // Each point goes just before the last that went into its cell.
+  var starts = @cell_ends(cell_count)
   scratch.grow_to(3 * count + block_words, 0)
-  for page in @pages {
-    for at in 0..page.size / 3 {
-      point = page[3 * at..3 * at + 3]
-      edit start = starts[@cell(point[0] -% @origin)]
-      start -= 1
-      scratch[3 * Int(start)..3 * Int(start) + 3].copy_from(point)
-    }
-  }
-
+  @points = @deal(edit starts, edit scratch)
+  prove every point in @points { point.x -% @origin <= @extent }
   @starts = starts
   @block_count = u32(count.ceil_div(lanes))
   @last_lanes = 0xffff >> (lanes * Int(@block_count) - count)
-  @refill(scratch[..block_words * Int(@block_count)])
+  refill(edit @pages, scratch[..block_words * Int(@block_count)])
+  prove are_in_blocks(@pages, @points)
+  proof unfold @is_sorted()
+}
+
+// Returns the slot where each cell will end, and then the number of slots.
+inline fn Band.cell_ends(self, cell_count: Size) -> List<u32> {
+  spec points = all_points(@pages)
+  spec grid = @grid()
+  claim every cell in 0..result.size { result[cell] == grid.before(points, cell + 1) }
+
+  var ends = List.filled(cell_count + 1, u32(0))
+  spec var done = 0
+  for number, page in @pages {
+    invariant done == all_points(@pages[..number]).size and done <= points.size
+    invariant every cell in 0..ends.size { ends[cell] == grid.inside(points[..done], cell) }
+
+    for at in 0..page.size / 3 {
+      invariant done == all_points(@pages[..number]).size + at and done <= points.size
+      invariant every cell in 0..ends.size { ends[cell] == grid.inside(points[..done], cell) }
+
+      proof point_of_page(@pages, number, at)
+      proof unfold grid.cell(points[done])
+      ends[@cell(page[3 * at] -% @origin)] += 1
+      spec done += 1
+    }
+  }
+
+  var total: u32 = 0
+  for cell, edit end in ends {
+    invariant total == grid.before(points, cell)
+    invariant every other in 0..ends.size {
+      ends[other]
+        == if other < cell { grid.before(points, other + 1) } else { grid.inside(points, other) }
+    }
+
+    proof cells_follow_on(grid, points, cell)
+    total += end
+    end = total
+  }
+
+  ends
+}
+
+// Copies each point to just before the last that went into its cell, which turns the cells' ends
+// into their starts. Returns what's in each slot.
+inline fn Band.deal(self, edit starts: [u32], edit scratch: [u32]) -> ProofOnly<List<Words>> {
+  spec points = all_points(@pages)
+  spec grid = @grid()
+  proved require scratch.size >= 3 * points.size
+  proved require every cell in 0..starts.size { starts[cell] == grid.before(points, cell + 1) }
+  claim is_permutation(result, points) and grid.is_indexed(result, starts)
+  claim result.size == points.size
+    and every slot in 0..result.size { result[slot] == words_at(scratch, slot) }
+
+  spec var done = 0
+  spec var slots = empty_slots(points.size)
+  prove every cell in 0..starts.size {
+    starts[cell] == grid.before(points, cell) + grid.inside(points, cell)
+  } by {
+    cells_follow_on(grid, points, cell)
+  }
+
+  for number, page in @pages {
+    invariant done == all_points(@pages[..number]).size
+    invariant grid.is_dealt(points, done, starts, slots) and has_slots(scratch, slots)
+
+    for at in 0..page.size / 3 {
+      invariant done == all_points(@pages[..number]).size + at
+      invariant grid.is_dealt(points, done, starts, slots) and has_slots(scratch, slots)
+
+      proof point_of_page(@pages, number, at)
+      proof unfold grid.cell(points[done])
+      point = page[3 * at..3 * at + 3]
+      cell = @cell(point[0] -% @origin)
+      slot = starts[cell] - 1
+      proof next_slot_is_free(grid, points, done, starts, slots, slot)
+      starts[cell] = slot
+      scratch[3 * Int(slot)..3 * Int(slot) + 3].copy_from(point)
+      spec slots = slots.with_item_at(slot, some(points[done]))
+      spec done += 1
+    }
+  }
+
+  spec sorted = points_in(scratch)[..points.size]
+  proof all_are_dealt(grid, points, starts, slots, sorted)
+  proof_only(sorted)
 }
 
 // Finds the shorter way to span the points: from longitude 0, or from 180.
 inline fn Band.measure(edit self) {
+  claim every point in all_points(@pages) { point.x -% @origin <= @extent }
+
   var low = u32.max_value()
   var high: u32 = 0
   var signed_low = i32.max_value()
   var signed_high = i32.min_value()
   for number, page in @pages {
+    invariant every point in all_points(@pages[..number]) {
+      low <= point.x <= high and signed_low <= i32.wrap(point.x) <= signed_high
+    }
+
     if @pages.get(number + 1) is some(next) {
       for line in 0..next.size by 16 { next.prefetch(line) }
     }
 
     for at in 0..page.size / 3 {
+      invariant every point in all_points(@pages[..number]) + points_in(page)[..at] {
+        low <= point.x <= high and signed_low <= i32.wrap(point.x) <= signed_high
+      }
+
       x = page[3 * at]
       (low, high) = (min(low, x), max(high, x))
       (signed_low, signed_high) = (min(signed_low, i32.wrap(x)), max(signed_high, i32.wrap(x)))
@@ -309,20 +500,44 @@ inline fn Band.measure(edit self) {
 }
 
 // Writes the sorted points over the fullest pages.
-inline fn Band.refill(edit self, points: [u32]) {
-  @pages.sort_by_int(page => -page.size)
-  @pages.truncate(points.size.ceil_div(3 * page_points))
-  for number, edit page in @pages {
+inline fn refill(edit pages: List<Page>, points: [u32]) {
+  proved require points.size % block_words == 0 and points.size <= 3 * page_points * pages.size
+  claim are_in_blocks(pages, points_in(points))
+
+  pages.sort_by_int(page => -page.size)
+  pages.truncate(points.size.ceil_div(3 * page_points))
+  for number, edit page in pages {
+    invariant every slot in 0..min(number * page_points, points.size / 3) {
+      slot_of(pages[slot / page_points], slot % page_points) == words_at(points, slot)
+    }
+
     part = points[3 * page_points * number..].first_items(3 * page_points)
     if page.size != part.size { page = List.filled(part.size, 0) }
-    for at in 0..part.size by block_words {
-      from = part[at..at + block_words]
-      edit block = page[at..at + block_words]
-      for lane in 0..lanes {
-        (block[lane], block[lanes + lane], block[2 * lanes + lane]) =
-          (from[3 * lane], from[3 * lane + 1], from[3 * lane + 2])
-      }
-    }
+    fill_page(edit page, part)
+  }
+}
+
+inline fn fill_page(edit page: [u32], points: [u32]) {
+  proved require points.size % block_words == 0
+  claim every slot in 0..points.size / 3 { slot_of(page, slot) == words_at(points, slot) }
+
+  for number in 0..points.size / block_words {
+    invariant every slot in 0..number * lanes { slot_of(page, slot) == words_at(points, slot) }
+
+    at = number * block_words
+    fill_block(edit page[at..at + block_words], points[at..at + block_words])
+  }
+}
+
+inline fn fill_block(edit block: [u32], points: [u32]) {
+  require block.size == block_words, points.size == block_words
+  claim every lane in 0..lanes { lane_of(block, lane) == words_at(points, lane) }
+
+  for lane in 0..lanes {
+    invariant every done in 0..lane { lane_of(block, done) == words_at(points, done) }
+
+    (block[lane], block[lanes + lane], block[2 * lanes + lane]) =
+      (points[3 * lane], points[3 * lane + 1], points[3 * lane + 2])
   }
 }
 
