@@ -4,7 +4,7 @@
 // right ascension. A search works out which stretch of which bands its circle can touch, and
 // compares the directions there with the center's, 16 at a time. Only that comparison decides
 // what's found, so a stretch may be too long, but never too short.
-part proofs/bands_building, proofs/bands_sorting
+part proofs/bands_building, proofs/bands_sorting, proofs/bands_searching
 
 import masks
 import cpu/simd512
@@ -244,7 +244,6 @@ pub fn Bands.new(height: Height, take builders: List<Builder>) -> Bands {
 }
 
 fn pages_of(height: Height, take builders: List<Builder>) -> List<Filled> {
-  require builders.all(builder => builder.height == height)
   claim every entry: Entry {
     times_filled(result, height, entry) == (old builders).sum(builder => builder.times(entry))
   }
@@ -255,6 +254,7 @@ fn pages_of(height: Height, take builders: List<Builder>) -> List<Filled> {
       times_filled(filled, height, entry) == (old builders)[..at].sum(done => done.times(entry))
     }
 
+    if builder.height != height { panic("a builder has bands of another height") }
     filled.append(builder.into_pages())
   }
 
@@ -542,12 +542,23 @@ inline fn fill_block(edit block: [u32], points: [u32]) {
 }
 
 inline fn Band.block(self, number: Size) -> [u32] {
+  claim result.size == block_words
+    and every lane in 0..lanes { lane_of(result, lane) == @point_at(lanes * number + lane) }
+
   at = number % page_blocks * block_words
   @pages[number / page_blocks][at..at + block_words]
 }
 
 // Returns a bit for each lane of a block that has a point.
 inline fn Band.filled(self, number: Size) -> u32 {
+  claim if @is_sorted() and number < @block_count {
+    every lane in 0..lanes {
+      has_lane(result, lane) == (lanes * number + lane < @points.size)
+    }
+  } by {
+    unfold @is_sorted()
+  }
+
   if number + 1 == @block_count { @last_lanes } else { 0xffff }
 }
 
@@ -578,14 +589,30 @@ inline fn Bands.between(self, south: u32, north: u32) -> [Band] {
 // how many there are. If that passes the band's origin, they go on from its last block to its
 // first.
 inline fn Band.stretch(self, west: u32, width: u32) -> (Size, Size) {
+  claim if @is_sorted() { @is_stretch(result.0, result.1, west, width) }
+
   first = west -% @origin
   last = Int(first) + width
-  if last > @extent { return @stretch_at_edge(first, last) }
+  if last > @extent { return @stretch_at_edge(west, width) }
+  proof if @is_sorted() {
+    cells_go_east(self, first)
+    cells_go_east(self, u32(last))
+  }
+
   from = @starts[@cell(first)] / lanes
   (from, (Int(@starts[@cell(u32(last)) + 1]) + lanes - 1) / lanes - from)
 }
 
-fn Band.stretch_at_edge(self, first: u32, last: Int) -> (Size, Size) {
+fn Band.stretch_at_edge(self, west: u32, width: u32) -> (Size, Size) {
+  claim if @is_sorted() { @is_stretch(result.0, result.1, west, width) }
+
+  first = west -% @origin
+  last = Int(first) + width
+  proof if @is_sorted() {
+    cells_go_east(self, first)
+    cells_go_east(self, u32.wrap(min(last - (1 << 32), Int(@extent))))
+  }
+
   from = if first <= @extent { Int(@starts[@cell(first)]) / lanes } else { Int(@block_count) }
   if last < 1 << 32 { return (from, @block_count - from) }
   wrapped = Int(@starts[@cell(u32(min(last - (1 << 32), Int(@extent)))) + 1]).ceil_div(lanes)
@@ -627,20 +654,26 @@ pub fn Bands.prefetch(self, spots: [Spot], margin: Size, limit: Int) {
   }
 }
 
+inline fn Band.entry(self, height: Height, block: [u32], lane: Size) -> Entry {
+  claim result == @frame(height).entry(lane_of(block, lane)) by {
+    unfold @frame(height).entry(lane_of(block, lane))
+  }
+
+  word = block[lanes + lane]
+  Entry {
+    spot: Spot { x: block[lane], y: @bottom | (word >> (32 - height)) },
+    tag: word & (u32.max_value() >> height),
+    address: @first_address + block[2 * lanes + lane],
+  }
+}
+
 // Up to 16 points, with a bit for each that's surely in a circle and for each that may be.
 type Block { band: read Band, words: [u32], height: Height, sure: u32, possible: u32 }
 
 inline fn Block.each(self, mask: u32, visit: fn(Entry)) {
   var left = mask
   while left != 0 {
-    lane = left.trailing_zeros() % lanes
-    word = @words[lanes + lane]
-    visit(Entry {
-      spot: Spot { x: @words[lane], y: @band.bottom | (word >> (32 - @height)) },
-      tag: word & (u32.max_value() >> @height),
-      address: @band.first_address + @words[2 * lanes + lane],
-    })
-
+    visit(@band.entry(@height, @words, left.trailing_zeros() % lanes))
     left &= left - 1
   }
 }
@@ -658,6 +691,12 @@ inline fn Bands.compare_block(
   estimate: fn(u32, u32) -> F32,
 ) -> Block {
   require words.size == block_words
+  claim every lane in 0..lanes {
+    has_lane(result.possible, lane)
+      == (has_lane(filled, lane)
+        and estimate(words[lane], band.bottom | (words[lanes + lane] >> (32 - @height)))
+          <= circle.outer)
+  }
 
   var estimates = [F32(0); lanes]
   for lane in 0..lanes {
@@ -692,93 +731,266 @@ pub inline fn Bands.each_near(self, circle: Circle, visit: fn(Entry)) {
 
 // A block that a circle has yet to be compared with, or has points in. It has a bit for each of
 // those.
-type Visit { circle: Number, points: u32, band: Size, block: Size }
+type Visit { circle: Number, points: u16, band: Size, block: Size }
 
-// Memory for `each_near_any` to use again.
-pub type Visits { list: List<Visit> }
+// A point that may be in one of a batch of circles.
+pub data Hit { circle: Number, entry: Entry }
 
-pub fn Visits.new() -> Visits { Visits { list: [] } }
+// What `find_hits` has found. The visits are only kept so that their memory is used again.
+pub type Hits { pub readonly list: List<Hit> = [], visits: List<Visit> = [] }
 
-// Does what `each_near` does for a batch of circles, in their order. A small circle's search is
+pub fn Hits.new() -> Hits { Hits {} }
+
+// Lists what `each_near` visits for a batch of circles, in their order. A small circle's search is
 // mostly waits and branches that can't be predicted, so this takes them all through one step at a
 // time.
-pub inline fn Bands.each_near_any(
-  self,
-  circles: Circles,
-  edit visits: Visits,
-  visit: fn(Number, Entry),
-) {
-  if not circles.are_narrow {
-    for number in 0..circles.size {
-      @each_near(circles.get(number), entry => visit(number, entry))
-    }
-
-    return
+pub fn Bands.find_hits(self, circles: Circles, edit hits: Hits) {
+  // No point is made up or repeated.
+  claim every hit: Hit {
+    hits.list.count_of(hit) <= if hit.circle < circles.size { @times(hit.entry) } else { 0 }
   }
 
-  planned = @plan(circles, edit visits.list)
-  found = @compare_all(circles, edit visits.list[..planned])
-  for one in visits.list[..found] {
-    band = @bands[one.band]
-    block = Block {
-      band,
-      words: band.block(one.block),
-      height: @height,
-      sure: 0,
-      possible: one.points,
+  // None is missed, if it's in a circle's box and its estimate doesn't rule it out.
+  claim every hit: Hit {
+    if hit.circle < circles.size
+        and circles.get(hit.circle).has_in_box(hit.entry.spot)
+        and circles.get(hit.circle).may_have(hit.entry.spot) {
+      hits.list.count_of(hit) == @times(hit.entry)
     }
-
-    block.each(one.points, entry => visit(one.circle, entry))
   }
+
+  planned = @plan(circles, edit hits.visits)
+  found = @compare_all(circles, edit hits.visits[..planned])
+  @list_hits(hits.visits[..found], edit hits.list)
 }
 
 // Lists the blocks to compare, and returns how many there are.
 fn Bands.plan(self, circles: Circles, edit visits: List<Visit>) -> Size {
+  claim result <= visits.size and @is_plan(visits[..result], circles, circles.size)
+
   var count: Size = 0
   for number in 0..circles.size {
-    circle = circles.get(number)
-    for band in @firsts[circle.south >> @height]..@firsts[Int(circle.north >> @height) + 1] {
-      (first, size) = @bands[band].stretch(circle.west, circle.width)
-      if visits.size < count + size + 3 {
-        visits.grow_by(size + 256, Visit { circle: 0, points: 0, band: 0, block: 0 })
-      }
+    invariant count <= visits.size and @is_plan(visits[..count], circles, number)
 
-      // It's quicker to write a few too many than to stop at just the right one.
-      for step in 0..3 {
-        visits[count + step] = Visit { circle: number, points: 0, band, block: first + step }
-      }
+    count = @plan_circle(circles.get(number), number, edit visits, count)
+  }
 
-      for step in 3..size {
-        visits[count + step] = Visit { circle: number, points: 0, band, block: first + step }
-      }
+  count
+}
 
-      count += size
+// Adds a circle's visits to the first `start`, and returns how many there are then.
+inline fn Bands.plan_circle(
+  self,
+  circle: Circle,
+  number: Number,
+  edit visits: List<Visit>,
+  start: Size,
+) -> Size {
+  proved require start <= visits.size
+  spec earlier = (old visits)[..start]
+  claim result <= visits.size and every hit: Hit {
+    is_found(
+      @times_planned(visits[..result], hit) - @times_planned(earlier, hit),
+      if hit.circle == number { @times(hit.entry) } else { 0 },
+      circle.has_in_box(hit.entry.spot),
+    )
+  }
+
+  (south, north) = (@firsts[circle.south >> @height], @firsts[Int(circle.north >> @height) + 1])
+  var count = start
+  for band in south..north {
+    invariant count <= visits.size and every hit: Hit {
+      is_found(
+        @times_planned(visits[..count], hit) - @times_planned(earlier, hit),
+        if hit.circle == number { @times_between(south, band, hit.entry) } else { 0 },
+        circle.has_in_box(hit.entry.spot),
+      )
+    }
+
+    count = @plan_band(circle, number, band, edit visits, count)
+  }
+
+  prove every entry: Entry {
+    is_found(@times_between(south, north, entry), @times(entry), circle.has_in_box(entry.spot))
+  } by {
+    other_bands_lack(self, south, north, circle, entry)
+  }
+
+  count
+}
+
+inline fn Bands.plan_band(
+  self,
+  circle: Circle,
+  number: Number,
+  band: Size,
+  edit visits: List<Visit>,
+  start: Size,
+) -> Size {
+  proved require start <= visits.size
+  spec earlier = (old visits)[..start]
+  claim result <= visits.size and band < @bands.size and every hit: Hit {
+    is_found(
+      @times_planned(visits[..result], hit) - @times_planned(earlier, hit),
+      if hit.circle == number {
+        @bands[band].frame(@height).times(@bands[band].points, hit.entry)
+      } else {
+        0
+      },
+      circle.has_in_box(hit.entry.spot),
+    )
+  }
+
+  (first, size) = @bands[band].stretch(circle.west, circle.width)
+  add_visits(edit visits, start, Visit { circle: number, points: 0, band, block: first }, size)
+  prove visits[..start + size] == earlier + visits[start..start + size]
+  prove every hit: Hit {
+    is_found(
+      @times_planned(visits[start..start + size], hit),
+      if hit.circle == number {
+        @bands[band].frame(@height).times(@bands[band].points, hit.entry)
+      } else {
+        0
+      },
+      circle.has_in_box(hit.entry.spot),
+    )
+  } by {
+    visits_add_up(self, visits[start..start + size], number, band, first, hit)
+    stretch_finds(@bands[band], @height, first, size, circle, hit.entry)
+  }
+
+  start + size
+}
+
+// Writes visits to so many blocks in a row, after the first `start` of the list.
+inline fn add_visits(edit visits: List<Visit>, start: Size, first: Visit, size: Size) {
+  proved require start <= visits.size
+  claim start + size <= visits.size and visits[..start] == (old visits)[..start]
+  claim every step in 0..size { visits[start + step].is_after(first, step) }
+
+  if visits.size < start + size + 3 { visits.grow_by(size + 256, first) }
+
+  // It's quicker to write a few too many than to stop at just the right one.
+  for step in 0..3 {
+    visits[start + step] = Visit { ..first, block: first.block + step }
+  }
+
+  for step in 3..size {
+    visits[start + step] = Visit { ..first, block: first.block + step }
+  }
+}
+
+// Moves the visits that find any points to the front, and returns how many there are.
+simd fn Bands.compare_all(self, circles: Circles, edit visits: [Visit]) -> Size {
+  claim result <= visits.size and @are_compared(visits[..result], old visits, circles)
+
+  simd512.enable()
+  var count: Size = 0
+  for at in 0..visits.size {
+    invariant count <= at and visits[at..] == (old visits)[at..]
+    invariant @are_compared(visits[..count], (old visits)[..at], circles)
+
+    marked = @marked(visits[at], circles)
+    visits[count] = marked
+    count += Int(marked.points != 0)
+    prove every hit: Hit { marked.points != 0 or @times_marked(marked, hit) == 0 } by {
+      no_marks(self, marked, hit)
     }
   }
 
   count
 }
 
-// Moves the visits that find any points to the front, and returns how many there are.
-simd fn Bands.compare_all(self, circles: Circles, edit visits: [Visit]) -> Size {
-  simd512.enable()
-  var count: Size = 0
-  for at in 0..visits.size {
-    one = visits[at]
-    (band, circle) = (@bands[one.band], circles.get(one.circle))
-    number = if one.block < band.block_count { one.block } else { one.block - band.block_count }
-    block = @compare_block(
-      band,
-      band.block(number),
-      band.filled(number),
-      circle,
-      (x, y) => circle.narrow_estimate(x, y),
-    )
-    visits[count] = Visit { ..one, points: block.possible, block: number }
-    count += Int(block.possible != 0)
+inline fn Bands.marked(self, visit: Visit, circles: Circles) -> Visit {
+  claim every hit: Hit {
+    @times_marked(result, hit)
+      == if circles.get(hit.circle).may_have(hit.entry.spot) {
+        @times_visited(visit, hit)
+      } else {
+        0
+      }
+  } by {
+    marks_add_up(self, visit, result, circles.get(visit.circle), hit)
   }
 
-  count
+  band = @bands[visit.band]
+  block = if visit.block < band.block_count { visit.block } else { visit.block - band.block_count }
+  Visit { ..visit, points: @possible_in(band, block, circles.get(visit.circle)), block }
+}
+
+inline fn Bands.possible_in(self, band: Band, number: Size, circle: Circle) -> u16 {
+  require number < band.block_count
+  proved require band.is_sorted()
+  claim band.is_marked(@height, number, result, circle)
+
+  (words, filled) = (band.block(number), band.filled(number))
+  possible = if circle.is_narrow {
+    @compare_block(band, words, filled, circle, (x, y) => circle.narrow_estimate(x, y)).possible
+  } else {
+    @compare_block(band, words, filled, circle, (x, y) => circle.wide_estimate(x, y)).possible
+  }
+
+  prove every lane in 0..lanes {
+    has_lane(possible, lane)
+      == (has_lane(filled, lane)
+        and circle.may_have(band.frame(@height).entry(lane_of(words, lane)).spot))
+  } by {
+    unfold band.frame(@height).entry(lane_of(words, lane))
+    unfold circle.may_have(band.frame(@height).entry(lane_of(words, lane)).spot)
+  }
+
+  prove every lane in 0..lanes {
+    has_lane(u16.wrap(possible), lane) == has_lane(possible, lane)
+  } by bits
+
+  u16.wrap(possible)
+}
+
+fn Bands.list_hits(self, visits: [Visit], edit hits: List<Hit>) {
+  claim every hit: Hit {
+    hits.count_of(hit) == visits.sum(visit => @times_marked(visit, hit))
+  }
+
+  hits.clear()
+  for at, one in visits {
+    invariant every hit: Hit {
+      hits.count_of(hit) == visits[..at].sum(visit => @times_marked(visit, hit))
+    }
+
+    @add_hits(one, edit hits)
+  }
+}
+
+inline fn Bands.add_hits(self, visit: Visit, edit hits: List<Hit>) {
+  claim every hit: Hit {
+    hits.count_of(hit) == (old hits).count_of(hit) + @times_marked(visit, hit)
+  }
+
+  band = @bands[visit.band]
+  words = band.block(visit.block)
+  var left = visit.points
+  while left != 0 {
+    invariant every hit: Hit {
+      hits.count_of(hit) + @times_marked(Visit { ..visit, points: left }, hit)
+        == (old hits).count_of(hit) + @times_marked(visit, hit)
+    }
+
+    next = Hit { circle: visit.circle, entry: band.entry(@height, words, left.trailing_zeros()) }
+    rest = left & (left - 1)
+    prove every hit: Hit {
+      @times_marked(Visit { ..visit, points: left }, hit)
+        == @times_marked(Visit { ..visit, points: rest }, hit) + Int(hit == next)
+    } by {
+      lowest_mark_goes(self, Visit { ..visit, points: left }, Visit { ..visit, points: rest }, hit)
+    }
+
+    hits.push(next)
+    left = rest
+  }
+
+  prove every hit: Hit { @times_marked(Visit { ..visit, points: left }, hit) == 0 } by {
+    no_marks(self, Visit { ..visit, points: left }, hit)
+  }
 }
 
 // Returns how many points are in a circle, in the usual case: it's narrow, it's clear of the ends

@@ -23,12 +23,13 @@ fn expect_full_comparison(bands: Bands, points: [Point], center: Point, squared_
 
   expect found.sorted() == expected
 
-  var circles = Circles(), visits = Visits(), in_batch = List<Int>()
+  var circles = Circles(), hits = Hits(), in_batch = List<Int>()
   circles.fill([0.0, squared_chord], chord => (center, chord, 0.0))
-  bands.each_near_any(circles, edit visits, (number, entry) => {
+  bands.find_hits(circles, edit hits)
+  for Hit { circle: number, entry } in hits.list {
     row = entry.address % segment_size
     if number == 1 and center.squared_chord(points[row]) <= squared_chord { in_batch.push(row) }
-  })
+  }
 
   expect in_batch.sorted() == expected
   count = bands.count_within(

@@ -58,6 +58,19 @@ pub data Circle {
   excess: F32,  // the most by which an estimate up to `outer` can be too high
 }
 
+// The box goes on past longitude 360.
+pub spec fn Circle.has_in_box(self, spot: Spot) -> Bool {
+  @south <= spot.y <= @north and spot.x -% @west <= @width
+}
+
+// Its estimate doesn't rule the point out.
+pub spec fn Circle.may_have(self, spot: Spot) -> Bool {
+  opaque
+
+  (if @is_narrow { @narrow_estimate(spot.x, spot.y) } else { @wide_estimate(spot.x, spot.y) })
+    <= @outer
+}
+
 // With some `doubt`, the radius may really be longer or shorter by that fraction.
 pub fn Circle.new(point: Point, squared_chord: F64, doubt: F64 = 0.0) -> Circle {
   center = Center { ra: point.ra, dec: point.dec, ring: point.ring(), z: point.z }

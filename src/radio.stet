@@ -5,7 +5,7 @@
 // those whose errors, or whose hosts' errors, are so large that they're shifted further.
 import parallel
 import cpu/simd512
-import ./bands { Bands, Builder, Entry, Tags, Visits }
+import ./bands { Bands, Builder, Entry, Hit, Hits, Tags }
 import ./catalog { Source }
 import ./circles { Circle, Circles, Spot }
 import ./settings { Settings }
@@ -204,14 +204,15 @@ pub simd fn Radio.steady_couples(
   squared_chord: F64,
 ) -> List<Couple> {
   simd512.enable()
-  var couples = List<Couple>(), circles = Circles(), visits = Visits()
+  var couples = List<Couple>(), circles = Circles(), hits = Hits()
   circles.fill(points, point => (point, squared_chord, @doubt(point)))
-  @steady.each_near_any(circles, edit visits, (at, entry) => {
+  @steady.find_hits(circles, edit hits)
+  for Hit { circle: at, entry } in hits.list {
     if entry.address > rows[at]
         and @plan.similar_tags(@sources[rows[at]].brightness).0.has(entry.tag) {
       couples.push(Couple { at, row: entry.address })
     }
-  })
+  }
 
   couples
 }

@@ -4,7 +4,7 @@
 // SIMD, and their waits for memory overlap.
 import math { tau }
 import cpu/simd512
-import ./bands { Entry, Visits }
+import ./bands { Entry, Hit, Hits }
 import ./catalog { variance_of }
 import ./circles { Circle, Circles, batch_size }
 import ./galaxies { Class, Galaxies, Tier, class_count }
@@ -59,7 +59,7 @@ data Near { target: Size, entry: Entry, least: F64, variance: F64 }
 pub type Search {
   galaxies: read Galaxies,
   circles: Circles = Circles(),
-  visits: Visits = Visits(),
+  hits: Hits = Hits(),
   near: List<Near> = [],
   ceilings: List<F64> = [],
   neighbors: List<Int> = [],
@@ -137,7 +137,8 @@ simd fn Search.find_near(edit self, targets: [Target]) {
         batch,
         target => (target.point, reach(target.variance + tier.largest_variance), 0.0),
       )
-      tier.bands.each_near_any(@circles, edit @visits, (number, entry) => {
+      tier.bands.find_hits(@circles, edit @hits)
+      for Hit { circle: number, entry } in @hits.list {
         least = @circles.get(number).least_squared_chord(entry.spot)
         @near.push(Near {
           target: first + number,
@@ -145,7 +146,7 @@ simd fn Search.find_near(edit self, targets: [Target]) {
           least,
           variance: batch[number].variance + tier.largest_variance,
         })
-      })
+      }
     }
   }
 
