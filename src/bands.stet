@@ -356,10 +356,13 @@ fn sort_each(edit bands: [Band]) {
 inline fn Band.cell(self, offset: u32) -> Int { Int((u64(offset) *% @cell_scale) >> 32) }
 
 simd fn Band.sort(edit self, edit scratch: List<u32>) {
-  require @pages.all(page => page.size % 3 == 0 and page.size <= 3 * page_points)
   claim @is_sorted_from(old self)
 
   simd512.enable()
+  if @pages.any(page => page.size % 3 != 0 or page.size > 3 * page_points) {
+    panic("a page has the wrong size")
+  }
+
   count = @pages.sum(page => page.size) / 3
   proof size_of_pages(@pages)
   @measure()

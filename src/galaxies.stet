@@ -1,4 +1,6 @@
 // Keeps the optical catalog, exactly, in about 13 bytes for each galaxy.
+part proofs/galaxies
+
 import cpu/simd512
 import ./bands { Bands, Builder, Entry }
 import ./catalog { Rows, variance_of }
@@ -32,10 +34,83 @@ inline fn ra_near(x: u32) -> F64 { F64(x) * degrees_per_step }
 
 inline fn dec_near(y: u32) -> F64 { F64(y) * degrees_per_step - 90.0 }
 
+// A galaxy as it was given.
+pub spec data Galaxy { entry: Entry, ra: F64, dec: F64, error: F64 }
+
+pub spec fn galaxies_in(piece: Size, rows: Rows) -> [Galaxy] {
+  range_list(0, rows.ras.size).map(row => galaxy_in(piece, rows, row))
+}
+
+spec fn galaxy_in(piece: Size, rows: Rows, row: Int) -> Galaxy {
+  (ra, dec) = (rows.ras.get(row) else 0.0, rows.decs.get(row) else 0.0)
+  entry = Entry {
+    spot: Spot(ra, dec),
+    tag: u32(class_of(rows.brightnesses.get(row) else 0.0)),
+    address: Size.of(piece * piece_rows + row) else 0,
+  }
+
+  Galaxy { entry, ra, dec, error: rows.errors.get(row) else 0.0 }
+}
+
+pub spec fn entries_of(given: [Galaxy]) -> [Entry] { given.map(galaxy => galaxy.entry) }
+
 // Galaxies with errors of a similar size. A search has to reach as far as a tier's largest error,
 // so with only one tier, a single badly placed galaxy would slow every search.
-pub data Tier { bands: Bands, largest_variance: F64 }
-type NewTier { builder: Builder, largest_error: F64 = 0.0 }
+pub type Tier {
+  pub readonly bands: Bands,
+  pub readonly largest_variance: F64,
+  pub readonly given: ProofOnly<List<Galaxy>>,
+}
+  claim every entry: Entry { @bands.times(entry) == entries_of(@given).count_of(entry) }
+  claim every galaxy in @given {
+    if galaxy.error >= 0.0 { variance_of(galaxy.error) <= @largest_variance }
+  }
+
+// One core's part of a tier.
+type NewTier {
+  builder: Builder,
+  largest_error: Arcseconds = 0.0,
+  given: ProofOnly<List<Galaxy>> = proof_only([]),
+}
+  claim @builder.height == band_height
+  claim every entry: Entry { @builder.times(entry) == entries_of(@given).count_of(entry) }
+  claim every galaxy in @given { not (galaxy.error > @largest_error) }
+
+fn Tier.new(take parts: List<NewTier>) -> Tier {
+  claim every galaxy: Galaxy {
+    result.given.count_of(galaxy) == times_among(old parts, galaxy)
+  }
+
+  var builders = List<Builder>(), largest_error: Arcseconds = 0.0
+  spec var given: List<Galaxy> = []
+  for at, part in take parts {
+    invariant every galaxy: Galaxy {
+      given.count_of(galaxy) == times_among((old parts)[..at], galaxy)
+    }
+
+    invariant every entry: Entry {
+      builders.sum(builder => builder.times(entry)) == entries_of(given).count_of(entry)
+    }
+
+    invariant every galaxy in given { not (galaxy.error > largest_error) }
+
+    spec given = given + part.given
+    largest_error = max(largest_error, part.largest_error)
+    builders.push(take part.builder)
+  }
+
+  prove every galaxy in given {
+    if galaxy.error >= 0.0 { variance_of(galaxy.error) <= variance_of(largest_error) }
+  } by {
+    variance_rises(galaxy.error, largest_error)
+  }
+
+  Tier {
+    bands: Bands(band_height, builders),
+    largest_variance: variance_of(largest_error),
+    given: proof_only(given),
+  }
+}
 
 // Collects the galaxies that one core has read.
 pub type GalaxyStore {
@@ -43,6 +118,12 @@ pub type GalaxyStore {
   details: List<(Size, Details)> = [],
   class_sizes: [Int; class_count] = [0; class_count],
 }
+  claim every galaxy: Galaxy {
+    times_among(@tiers, galaxy) == 0 or has_details(@details, galaxy)
+  }
+
+// How many times it has a galaxy.
+pub spec fn GalaxyStore.times(self, galaxy: Galaxy) -> Int { times_among(@tiers, galaxy) }
 
 pub fn GalaxyStore.new() -> GalaxyStore { GalaxyStore {} }
 
@@ -51,69 +132,194 @@ pub GalaxyStore is Store {
 }
 
 simd fn GalaxyStore.add_rows(edit self, piece: Size, rows: Rows) {
-  require rows.ras.size <= piece_rows
+  require rows.ras.size <= piece_rows, piece < (1 << 56) / piece_rows
+
+  // Each row is kept once, and counted once in its class.
+  claim every galaxy: Galaxy {
+    @times(galaxy) == (old self).times(galaxy) + galaxies_in(piece, rows).count_of(galaxy)
+  }
+
+  claim every class in 0..class_count {
+    @class_sizes[class]
+      == (old @class_sizes)[class]
+        + galaxies_in(piece, rows).map(galaxy => galaxy.entry.tag).count_of(u32(class))
+  }
 
   simd512.enable()
+  columns = Columns(rows)
+  spec given = galaxies_in(piece, rows)
+  prove columns.have(piece * piece_rows, given)
+  prove columns.classes == given.map(galaxy => galaxy.entry.tag)
+  @details.push((piece, Details(piece, rows, columns)))
+  prove every galaxy in given { has_details(@details, galaxy) }
+  prove every galaxy: Galaxy {
+    if has_details(old @details, galaxy) { has_details(@details, galaxy) }
+  }
+
+  count_classes(edit @class_sizes, columns.classes)
+  add_to_tiers(
+    edit @tiers,
+    columns,
+    rows.errors[..rows.ras.size],
+    piece * piece_rows,
+    proof_only(given),
+  )
+}
+
+// What the bands keep of a piece's rows, and whether any position needs more than that.
+type Columns { xs: List<u32>, ys: List<u32>, classes: List<u32>, has_finer: Bool }
+
+inline fn Columns.new(rows: Rows) -> Columns {
+  claim result.are_of(rows)
+
   count = rows.ras.size
-  (ras, decs, errors, magnitudes) =
-    (rows.ras[..count], rows.decs[..count], rows.errors[..count], rows.brightnesses[..count])
+  (ras, decs, magnitudes) = (rows.ras[..count], rows.decs[..count], rows.brightnesses[..count])
   var xs = List.filled(count, u32(0))
   var ys = List.filled(count, u32(0))
   var classes = List.filled(count, u32(0))
   var misfits = 0, strays = 0
   for row in 0..count {
-    Spot { x, y } = Spot(ras[row], decs[row])
-    (xs[row], ys[row], classes[row]) = (x, y, u32(class_of(magnitudes[row])))
+    invariant every done in 0..row {
+      Spot { x: xs[done], y: ys[done] } == Spot(ras[done], decs[done])
+        and classes[done] == class_of(magnitudes[done])
+        and (misfits != 0 or is_usual(Spot { x: xs[done], y: ys[done] }, ras[done], decs[done]))
+    }
+
+    spot = Spot(ras[row], decs[row])
+    (xs[row], ys[row], classes[row]) = (spot.x, spot.y, u32(class_of(magnitudes[row])))
     strays |= Int(not ((-30.0 <= magnitudes[row]) & (magnitudes[row] <= 100.0)))
-    misfits |= Int(
-      (rounded(ra_near(x), usual_scale) != ras[row])
-        | (rounded(dec_near(y), usual_scale) != decs[row])
-    )
+    misfits |= Int(not is_usual(spot, ras[row], decs[row]))
   }
 
   // This is checked after the loop, so that the loop has no branch.
   if strays != 0 { panic("a magnitude is out of range") }
+  Columns { xs, ys, classes, has_finer: misfits != 0 }
+}
 
-  var details = Details { errors: Decimals(errors, _ => 0.0), finer: none }
-  if misfits != 0 {
-    details.finer = Box.of(Positions {
-      ras: Decimals(ras, row => ra_near(xs[row])),
-      decs: Decimals(decs, row => dec_near(ys[row])),
-    })
+// Says whether a position follows from its spot.
+inline fn is_usual(spot: Spot, ra: F64, dec: F64) -> Bool {
+  (rounded(ra_near(spot.x), usual_scale) == ra) & (rounded(dec_near(spot.y), usual_scale) == dec)
+}
+
+inline fn Details.new(_piece: Size, rows: Rows, columns: Columns) -> Details {
+  proved require columns.are_of(rows)
+    and rows.ras.size <= piece_rows
+    and _piece < (1 << 56) / piece_rows
+  claim every row in 0..rows.ras.size { result.give(galaxy_in(_piece, rows, row)) } by {
+    unfold result.give(galaxy_in(_piece, rows, row))
+    prove galaxy_in(_piece, rows, row).entry.address % piece_rows == row
   }
 
-  @details.push((piece, details))
-  for class in classes { @class_sizes[class] += 1 }
+  count = rows.ras.size
+  errors = Decimals(rows.errors[..count], _ => 0.0)
+  if not columns.has_finer { return Details { errors, finer: none } }
+  (xs, ys) = (columns.xs[..count], columns.ys[..count])
+  finer = Positions {
+    ras: Decimals(rows.ras, row => ra_near(xs[row])),
+    decs: Decimals(rows.decs[..count], row => dec_near(ys[row])),
+  }
 
-  // Each run of rows in the same tier is added at once, and that's usually the whole piece.
+  Details { errors, finer: Box.of(finer) }
+}
+
+inline fn count_classes(edit sizes: [Int; class_count], classes: [u32]) {
+  claim every class in 0..class_count {
+    sizes[class] == (old sizes)[class] + classes.count_of(u32(class))
+  }
+
+  for at, one in classes {
+    invariant every class in 0..class_count {
+      sizes[class] == (old sizes)[class] + classes[..at].count_of(u32(class))
+    }
+
+    sizes[one] += 1
+  }
+}
+
+// Each run of rows in the same tier is added at once, and that's usually the whole piece.
+inline fn add_to_tiers(
+  edit tiers: List<NewTier>,
+  columns: Columns,
+  errors: [F64],
+  first_address: Size,
+  given: ProofOnly<List<Galaxy>>,
+) {
+  proved require columns.have(first_address, given) and errors.size == given.size
+  proved require every row in 0..errors.size { identical(given[row].error, errors[row]) }
+  claim every galaxy: Galaxy {
+    times_among(tiers, galaxy) == times_among(old tiers, galaxy) + given.count_of(galaxy)
+  }
+
   var start: Size = 0
-  while start < count {
+  while start < errors.size {
+    invariant start <= errors.size and every galaxy: Galaxy {
+      times_among(tiers, galaxy) == times_among(old tiers, galaxy) + given[..start].count_of(galaxy)
+    }
+
     number = tier_of(errors[start])
     (end, largest) = run_of_tier(errors, start, number)
-    while @tiers.size <= number { @tiers.push(NewTier { builder: Builder(band_height) }) }
-    edit tier = @tiers[number]
-    tier.largest_error = max(tier.largest_error, largest)
-    tier.builder.add_all(
-      xs[start..end],
-      ys[start..end],
-      classes[start..end],
-      piece * piece_rows + start,
-    )
+    add_empty_tiers(edit tiers, number + 1)
+    tiers[number].add(columns, first_address, start, end, largest, given)
+    prove identical(given[..end], given[..start] + given[start..end])
     start = end
   }
 }
 
+inline fn add_empty_tiers(edit tiers: List<NewTier>, count: Int) {
+  claim every galaxy: Galaxy { times_among(tiers, galaxy) == times_among(old tiers, galaxy) }
+
+  while tiers.size < count { tiers.push(NewTier { builder: Builder(band_height) }) }
+}
+
+// Adds a piece's rows from `start` to `end`.
+inline fn NewTier.add(
+  edit self,
+  columns: Columns,
+  first_address: Size,
+  start: Size,
+  end: Size,
+  largest_error: Arcseconds,
+  given: ProofOnly<List<Galaxy>>,
+) {
+  proved require columns.have(first_address, given) and start <= end <= given.size
+  proved require every row in start..end { not (given[row].error > largest_error) }
+  claim identical(@given, old @given + given[start..end])
+
+  @largest_error = max(@largest_error, largest_error)
+  @builder.add_all(
+    columns.xs[start..end],
+    columns.ys[start..end],
+    columns.classes[start..end],
+    first_address + start,
+  )
+  prove every entry: Entry {
+    @builder.times(entry)
+      == (old @builder).times(entry) + entries_of(given[start..end]).count_of(entry)
+  } by {
+    one_to_an_address(given[start..end], first_address + start, entry)
+  }
+
+  @given = proof_only(@given + given[start..end])
+}
+
 // Returns where the errors of a tier that begin at `start` end, and the largest of them.
-inline fn run_of_tier(errors: [F64], start: Size, tier: Int) -> (Size, F64) {
+inline fn run_of_tier(errors: [F64], start: Size, tier: Int) -> (Size, Arcseconds) {
+  require start <= errors.size
+  claim start <= result.0 <= errors.size
+    and every row in start..result.0 { not (errors[row] > result.1) }
+
   if start == 0 and tier == 0 {
-    // The bits of positive numbers are in the same order as the numbers.
+    // The bits of positive numbers are in the same order as the numbers. A proof doesn't know
+    // that, so it takes the count too.
     var bits = 0
     for error in errors { bits = max(bits, Int.wrap(error.bits())) }
     largest = F64.from_bits(u64(bits))
-    if tier_of(largest) == 0 { return (errors.size, largest) }
+    if tier_of(largest) == 0 and errors.count(error => error > largest) == 0 {
+      return (errors.size, largest)
+    }
   }
 
-  var end = start, largest = 0.0
+  var end = start, largest: Arcseconds = 0.0
   while end < errors.size and tier_of(errors[end]) == tier {
     largest = max(largest, errors[end])
     end += 1
@@ -129,37 +335,111 @@ pub type Galaxies {
   pub readonly class_sizes: [Int; class_count],
   pub readonly field_squared_chord: F64,
 }
-
-pub fn Galaxies.new(take stores: List<GalaxyStore>, field_radius: Arcseconds) -> Galaxies {
-  var details = List<(Size, Details)>(), class_sizes = [0; class_count]
-  var builders = List<List<Builder>>(), largest_errors = List<F64>()
-  for store in take stores {
-    for class, size in store.class_sizes { class_sizes[class] += size }
-    details.append(take store.details)
-    builders.grow_to(store.tiers.size, [])
-    largest_errors.grow_to(store.tiers.size, 0.0)
-    for number, tier in take store.tiers {
-      largest_errors[number] = max(largest_errors[number], tier.largest_error)
-      builders[number].push(take tier.builder)
-    }
+  // Every galaxy's position and error come back as they were given.
+  claim every galaxy in @tiers.flat_map(tier => tier.given) {
+    @details.get(galaxy.entry.address / piece_rows) is some(piece) and piece.give(galaxy)
   }
 
-  var tiers = List<Tier>()
-  for number, some_builders in take builders {
-    bands = Bands(band_height, some_builders)
-    if bands.is_empty() { continue }
-    tiers.push(Tier { bands, largest_variance: variance_of(largest_errors[number]) })
+pub spec fn Galaxies.all(self) -> [Galaxy] { @tiers.flat_map(tier => tier.given) }
+
+pub fn Galaxies.new(take stores: List<GalaxyStore>, field_radius: Arcseconds) -> Galaxies {
+  // It has each core's galaxies once, and counts them all.
+  claim every galaxy: Galaxy {
+    result.all().count_of(galaxy) == (old stores).sum(store => store.times(galaxy))
+  }
+
+  claim every class in 0..class_count {
+    result.class_sizes[class] == (old stores).sum(store => store.class_sizes[class])
+  }
+
+  var details = List<(Size, Details)>(), class_sizes = [0; class_count]
+  var parts = List<List<NewTier>>()
+  for at, store in take stores {
+    invariant every galaxy: Galaxy {
+      times_in_lists(parts, galaxy) == (old stores)[..at].sum(done => done.times(galaxy))
+    }
+
+    invariant every galaxy: Galaxy {
+      times_in_lists(parts, galaxy) == 0 or has_details(details, galaxy)
+    }
+
+    invariant every class in 0..class_count {
+      class_sizes[class] == (old stores)[..at].sum(done => done.class_sizes[class])
+    }
+
+    add_sizes(edit class_sizes, store.class_sizes)
+    prove every galaxy: Galaxy {
+      if has_details(details, galaxy) or has_details(store.details, galaxy) {
+        has_details(details + store.details, galaxy)
+      }
+    }
+
+    details.append(take store.details)
+    add_parts(edit parts, take store.tiers)
   }
 
   Galaxies {
-    tiers,
+    tiers: tiers_of(parts),
     details: in_order(details),
     class_sizes,
     field_squared_chord: sky.squared_chord_of(field_radius),
   }
 }
 
+fn add_sizes(edit sizes: [Int; class_count], more: [Int; class_count]) {
+  claim every class in 0..class_count { sizes[class] == (old sizes)[class] + more[class] }
+
+  for class, size in more { sizes[class] += size }
+}
+
+// Adds one core's part of each tier.
+fn add_parts(edit parts: List<List<NewTier>>, take tiers: List<NewTier>) {
+  claim every galaxy: Galaxy {
+    times_in_lists(parts, galaxy)
+      == times_in_lists(old parts, galaxy) + times_among(old tiers, galaxy)
+  }
+
+  for number, tier in take tiers {
+    invariant every galaxy: Galaxy {
+      times_in_lists(parts, galaxy)
+        == times_in_lists(old parts, galaxy) + times_among((old tiers)[..number], galaxy)
+    }
+
+    if number == parts.size { parts.push([]) }
+    parts[number].push(tier)
+  }
+}
+
+// Leaves out those that are empty.
+fn tiers_of(take parts: List<List<NewTier>>) -> List<Tier> {
+  claim every galaxy: Galaxy {
+    result.flat_map(tier => tier.given).count_of(galaxy) == times_in_lists(old parts, galaxy)
+  }
+
+  var tiers = List<Tier>()
+  for at, some_parts in take parts {
+    invariant every galaxy: Galaxy {
+      tiers.flat_map(tier => tier.given).count_of(galaxy)
+        == times_in_lists((old parts)[..at], galaxy)
+    }
+
+    next = Tier(some_parts)
+    prove if next.given.first() is some(first) { next.bands.times(first.entry) > 0 }
+    if not next.bands.is_empty() { tiers.push(next) }
+  }
+
+  tiers
+}
+
 pub inline fn Galaxies.position(self, entry: Entry) -> Degrees {
+  claim every galaxy in @all() {
+    if galaxy.entry == entry {
+      is_same(result.ra, galaxy.ra) and is_same(result.dec, galaxy.dec)
+    }
+  } by {
+    unfold @details[entry.address / piece_rows].give(galaxy)
+  }
+
   (ra, dec) = (ra_near(entry.spot.x), dec_near(entry.spot.y))
   if @details[entry.address / piece_rows].finer is some(finer) {
     row = entry.address % piece_rows
@@ -170,6 +450,12 @@ pub inline fn Galaxies.position(self, entry: Entry) -> Degrees {
 }
 
 pub inline fn Galaxies.error(self, address: Address) -> F64 {
+  claim every galaxy in @all() {
+    if galaxy.entry.address == address { is_same(result, galaxy.error) }
+  } by {
+    unfold @details[address / piece_rows].give(galaxy)
+  }
+
   @details[address / piece_rows].errors.get(address % piece_rows, 0.0)
 }
 

@@ -40,9 +40,20 @@ fn finish<S>(take workers: List<Worker<S>>) -> Loaded<S> {
 
 // Takes something for each piece, with its number.
 pub fn in_order<T>(take numbered: List<(Size, T)>) -> List<T> {
+  claim every one in old numbered { one.0 < result.size and identical(result[one.0], one.1) }
+
   numbered.sort_by_int(item => item.0)
+  spec sorted = numbered
   var items = List<T>()
-  for (_, item) in take numbered { items.push(item) }
+  for at, (number, item) in take numbered {
+    invariant items.size == at and every done in 0..at {
+      sorted[done].0 == done and identical(items[done], sorted[done].1)
+    }
+
+    if number != at { panic("a piece was lost or read twice") }
+    items.push(item)
+  }
+
   items
 }
 

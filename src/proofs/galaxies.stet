@@ -1,0 +1,82 @@
+// Proves that every galaxy is kept once, as it was given.
+part of galaxies
+
+spec fn Details.position(self, entry: Entry) -> Degrees {
+  (ra, dec, row) = (ra_near(entry.spot.x), dec_near(entry.spot.y), entry.address % piece_rows)
+  finer = @finer
+    else return Degrees { ra: rounded(ra, usual_scale), dec: rounded(dec, usual_scale) }
+  Degrees { ra: finer.ras.value(row, ra), dec: finer.decs.value(row, dec) }
+}
+
+spec fn is_same(kept: F64, given: F64) -> Bool { kept == given or given.is_nan() }
+
+spec fn Details.give(self, galaxy: Galaxy) -> Bool {
+  opaque
+
+  is_same(@position(galaxy.entry).ra, galaxy.ra)
+    and is_same(@position(galaxy.entry).dec, galaxy.dec)
+    and is_same(@errors.value(galaxy.entry.address % piece_rows, 0.0), galaxy.error)
+}
+
+spec fn has_details(details: [(Size, Details)], galaxy: Galaxy) -> Bool {
+  any one in details {
+    one.0 == galaxy.entry.address / piece_rows and one.1.give(galaxy)
+  }
+}
+
+spec fn Columns.are_of(self, rows: Rows) -> Bool {
+  count = rows.ras.size
+  @xs.size == count
+    and @ys.size == count
+    and @classes.size == count
+    and rows.decs.size >= count
+    and rows.brightnesses.size >= count
+    and every row in 0..count {
+      Spot { x: @xs[row], y: @ys[row] } == Spot(rows.ras[row], rows.decs[row])
+        and @classes[row] == class_of(rows.brightnesses[row])
+        and (@has_finer
+          or is_usual(Spot { x: @xs[row], y: @ys[row] }, rows.ras[row], rows.decs[row]))
+    }
+}
+
+spec fn Columns.have(self, first_address: Int, given: [Galaxy]) -> Bool {
+  @xs.size == given.size
+    and @ys.size == given.size
+    and @classes.size == given.size
+    and every row, galaxy in given {
+      galaxy.entry.address == first_address + row
+        and galaxy.entry.spot == Spot { x: @xs[row], y: @ys[row] }
+        and galaxy.entry.tag == @classes[row]
+        and @classes[row] < class_count
+    }
+}
+
+proof fn one_to_an_address(given: [Galaxy], first_address: Int, entry: Entry) {
+  require every row, galaxy in given { galaxy.entry.address == first_address + row }
+  decreases given.size
+  claim entries_of(given).count_of(entry)
+    == Int(given.get(entry.address - first_address) is some(galaxy) and galaxy.entry == entry)
+
+  if given.size > 0 {
+    one_to_an_address(given[..given.size - 1], first_address, entry)
+  }
+}
+
+spec fn times_among(tiers: [NewTier], galaxy: Galaxy) -> Int {
+  tiers.sum(tier => tier.given.count_of(galaxy))
+}
+
+spec fn times_in_lists(lists: [List<NewTier>], galaxy: Galaxy) -> Int {
+  lists.sum(tiers => times_among(tiers, galaxy))
+}
+
+proof fn variance_rises(error: F64, largest: Arcseconds) {
+  claim if 0.0 <= error <= largest { variance_of(error) <= variance_of(largest) }
+
+  if 0.0 <= error <= largest {
+    (low, high) = (sky.radians(error), sky.radians(largest))
+    prove 0.0 <= low <= high
+    prove low * low <= low * high
+    prove low * high <= high * high
+  }
+}
