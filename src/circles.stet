@@ -156,7 +156,7 @@ pub type Circles {
   inners: [F32; batch_size] = [0.0; batch_size],
   outers: [F32; batch_size] = [0.0; batch_size],
   excesses: [F32; batch_size] = [0.0; batch_size],
-  pub readonly are_narrow: Bool = true,
+  are_narrow: Bool = true,
 
   // What they're made from.
   ras: [F64; batch_size] = [0.0; batch_size],
@@ -172,8 +172,16 @@ pub fn Circles.new() -> Circles { Circles {} }
 // Makes a circle for each item, from its center, squared chord and doubt.
 pub inline fn Circles.fill<T: Plain>(edit self, items: [T], outline: fn(T) -> (Point, F64, F64)) {
   require items.size <= batch_size
+  claim @size == items.size
+  claim every at, item in items { identical(@get(at), batch_circle(outline(item))) } by {
+    unfold batch_circle(outline(item))
+  }
 
   for at, item in items {
+    invariant every done in 0..at {
+      identical(@narrow_at(done), narrow_circle(outline(items[done])))
+    }
+
     (point, squared_chord, doubt) = outline(item)
     (@ras[at], @decs[at], @squared_rings[at], @zs[at]) =
       (point.ra, point.dec, point.x * point.x + point.y * point.y, point.z)
@@ -184,25 +192,77 @@ pub inline fn Circles.fill<T: Plain>(edit self, items: [T], outline: fn(T) -> (P
   @shape_narrow()
   if @are_narrow { return }
   for at, item in items {
+    invariant every other in 0..items.size {
+      identical(
+        @get(other),
+        if other < at {
+          batch_circle(outline(items[other]))
+        } else {
+          narrow_circle(outline(items[other])).stored()
+        },
+      )
+    }
+
     (point, squared_chord, doubt) = outline(item)
+    proof unfold batch_circle(outline(item))
     if @rings[at] == 0.0 { @set(at, Circle(point, squared_chord, doubt)) }
   }
 }
 
+// The circle that a batch has for a center, a squared chord and a doubt.
+pub spec fn batch_circle(outline: (Point, F64, F64)) -> Circle {
+  opaque
+
+  narrow = narrow_circle(outline).stored()
+  if narrow.is_narrow { narrow } else { Circle(outline.0, outline.1, outline.2).stored() }
+}
+
+spec fn narrow_circle(outline: (Point, F64, F64)) -> Circle {
+  point = outline.0
+  Circle.if_narrow(
+    Center { ra: point.ra, dec: point.dec, ring: point.ring(), z: point.z },
+    outline.1,
+    outline.2,
+  )
+}
+
+inline fn Circle.stored(self) -> Circle {
+  ring: F32 = if @is_narrow { @ring } else { 0.0 }
+  Circle { ..self, ring, is_narrow: ring != 0.0 }
+}
+
+inline fn Circles.narrow_at(self, at: Number) -> Circle {
+  center = Center { ra: @ras[at], dec: @decs[at], ring: @squared_rings[at].sqrt(), z: @zs[at] }
+  Circle.if_narrow(center, @squared_chords[at], @doubts[at])
+}
+
 simd fn Circles.shape_narrow(edit self) {
+  claim every at in 0..@size {
+    identical(@get(at), (old self).narrow_at(at).stored())
+      and (@get(at).is_narrow or not @are_narrow)
+  }
+
   simd512.enable()
   var wide: u32 = 0
   for at in 0..@size {
-    center = Center { ra: @ras[at], dec: @decs[at], ring: @squared_rings[at].sqrt(), z: @zs[at] }
-    circle = Circle.if_narrow(center, @squared_chords[at], @doubts[at])
+    invariant every done in 0..at {
+      identical(@get(done), (old self).narrow_at(done).stored())
+        and (@get(done).is_narrow or wide != 0)
+    }
+
+    circle = @narrow_at(at)
     @set(at, circle)
-    wide |= if circle.is_narrow { 0 } else { 1 }
+    wide |= if circle.stored().is_narrow { 0 } else { 1 }
   }
 
   @are_narrow = wide == 0
 }
 
 inline fn Circles.set(edit self, at: Number, circle: Circle) {
+  claim every other in 0..batch_size {
+    identical(@get(other), if other == at { circle.stored() } else { (old self).get(other) })
+  }
+
   (@xs[at], @ys[at], @wests[at], @widths[at]) =
     (circle.center.x, circle.center.y, circle.west, circle.width)
   (@souths[at], @norths[at], @slopes[at]) = (circle.south, circle.north, circle.slope)

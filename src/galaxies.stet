@@ -431,7 +431,18 @@ fn tiers_of(take parts: List<List<NewTier>>) -> List<Tier> {
   tiers
 }
 
+pub spec fn Galaxies.position_of(self, entry: Entry) -> Degrees {
+  piece = @details.get(entry.address / piece_rows) else return Degrees { ra: 0.0, dec: 0.0 }
+  piece.position(entry)
+}
+
+pub spec fn Galaxies.error_of(self, address: Address) -> F64 {
+  piece = @details.get(address / piece_rows) else return 0.0
+  piece.errors.value(address % piece_rows, 0.0)
+}
+
 pub inline fn Galaxies.position(self, entry: Entry) -> Degrees {
+  claim identical(result, @position_of(entry))
   claim every galaxy in @all() {
     if galaxy.entry == entry {
       is_same(result.ra, galaxy.ra) and is_same(result.dec, galaxy.dec)
@@ -450,6 +461,7 @@ pub inline fn Galaxies.position(self, entry: Entry) -> Degrees {
 }
 
 pub inline fn Galaxies.error(self, address: Address) -> F64 {
+  claim identical(result, @error_of(address))
   claim every galaxy in @all() {
     if galaxy.entry.address == address { is_same(result, galaxy.error) }
   } by {

@@ -2,12 +2,14 @@
 //
 // It takes a batch of targets through each step in turn, so that their arithmetic is done with
 // SIMD, and their waits for memory overlap.
+part proofs/search
+
 import math { tau }
 import cpu/simd512
 import ./bands { Entry, Hit, Hits }
 import ./catalog { variance_of }
-import ./circles { Circle, Circles, batch_size }
-import ./galaxies { Class, Galaxies, Tier, class_count }
+import ./circles { Circle, Circles, batch_circle, batch_size }
+import ./galaxies { Class, Galaxies, Tier, class_count, entries_of }
 import ./ids { Address }
 import ./sky { Point }
 
@@ -32,7 +34,19 @@ pub type Lists { pub readonly all: List<Candidate>, ends: List<Size> }
 pub fn Lists.new() -> Lists { Lists { all: [], ends: [] } }
 
 pub inline fn Lists.get(self, at: Int) -> [Candidate] {
+  claim addresses_of(result) == @galaxies(at)
+
   @all[(if at == 0 { 0 } else { @ends[at - 1] })..@ends[at]]
+}
+
+// The galaxies that `get` gives.
+spec fn Lists.galaxies(self, at: Int) -> [Address] {
+  (start, end) = (@ends.get(at - 1) else 0, @ends.get(at) else 0)
+  if start <= end <= @all.size { addresses_of(@all[start..end]) } else { [] }
+}
+
+spec fn addresses_of(candidates: [Candidate]) -> [Address] {
+  candidates.map(candidate => candidate.galaxy)
 }
 
 pub fn Lists.reserve(edit self, lists: Size, candidates: Size) {
@@ -69,10 +83,49 @@ pub type Search {
 
 data Offset { squared_chord: F64, variance: F64, host_density: F64 }
 
+inline fn Offset.is_in_reach(self) -> Bool { @squared_chord <= reach(@variance) }
+
+// The galaxy is within five times the combined error.
+spec fn is_candidate(galaxies: Galaxies, target: Target, entry: Entry) -> Bool {
+  opaque
+
+  vector = galaxies.position_of(entry).vector()
+  target.point.squared_chord_to(vector.x, vector.y, vector.z)
+    <= 25.0 * (target.variance + variance_of(galaxies.error_of(entry.address)))
+}
+
+spec fn candidates_among(galaxies: Galaxies, target: Target, entries: [Entry]) -> [Address] {
+  entries.filter(entry => is_candidate(galaxies, target, entry)).map(entry => entry.address)
+}
+
+spec fn full_comparison(galaxies: Galaxies, target: Target) -> [Address] {
+  candidates_among(galaxies, target, entries_of(galaxies.all()))
+}
+
+// The circle that's drawn for a tier has each of its candidates in its box, and its estimate rules
+// none out. This is trigonometry on floats, and is only tested.
+spec fn is_encircled(galaxies: Galaxies, tier: Tier, target: Target) -> Bool {
+  circle = batch_circle(outline_of(target, tier.largest_variance))
+  every entry: Entry {
+    if tier.bands.times(entry) > 0 and is_candidate(galaxies, target, entry) {
+      circle.has_in_box(entry.spot) and circle.may_have(entry.spot)
+    }
+  }
+}
+
 pub fn Search.new(galaxies: read Galaxies) -> Search { Search { galaxies, found: Lists() } }
 
 // Leaves each target's candidates in `found`.
 pub fn Search.run(edit self, targets: [Target]) {
+  // No candidate is missed, made up or repeated, if the circles are drawn large enough.
+  claim every number, target in targets {
+    if every tier in @galaxies.tiers { is_encircled(@galaxies, tier, target) } {
+      is_permutation(@found.galaxies(number), full_comparison(@galaxies, target))
+    }
+  } by {
+    near_is_enough(@near, @galaxies, target, number)
+  }
+
   @find_near(targets)
   @count_neighbors(targets)
   @measure(targets)
@@ -127,30 +180,118 @@ fn field_of(galaxies: Galaxies, target: Target) -> F64 {
   max(galaxies.field_squared_chord, field_sigmas * field_sigmas * target.variance)
 }
 
+inline fn outline_of(target: Target, largest_variance: F64) -> (Point, F64, F64) {
+  (target.point, reach(target.variance + largest_variance), 0.0)
+}
+
 simd fn Search.find_near(edit self, targets: [Target]) {
+  claim every number, target in targets {
+    if every tier in @galaxies.tiers { is_encircled(@galaxies, tier, target) } {
+      has_candidates(@near, @galaxies, target, number)
+    }
+  }
+
   simd512.enable()
   @near.clear()
-  for tier in @galaxies.tiers {
-    for first in 0..targets.size by batch_size {
-      batch = targets[first..].first_items(batch_size)
-      @circles.fill(
-        batch,
-        target => (target.point, reach(target.variance + tier.largest_variance), 0.0),
-      )
-      tier.bands.find_hits(@circles, edit @hits)
-      for Hit { circle: number, entry } in @hits.list {
-        least = @circles.get(number).least_squared_chord(entry.spot)
-        @near.push(Near {
-          target: first + number,
-          entry,
-          least,
-          variance: batch[number].variance + tier.largest_variance,
-        })
+  galaxies = @galaxies
+  for at, tier in galaxies.tiers {
+    invariant every number, target in targets {
+      if every one in galaxies.tiers { is_encircled(galaxies, one, target) } {
+        every entry: Entry {
+          if is_candidate(galaxies, target, entry) {
+            times_near(@near, number, entry) == entries_in(galaxies.tiers[..at]).count_of(entry)
+          }
+        }
+      }
+    }
+
+    @find_in_tier(targets, tier)
+    prove entries_in(galaxies.tiers[..at + 1])
+      == entries_in(galaxies.tiers[..at]) + entries_of(tier.given)
+  }
+
+  if galaxies.tiers.size > 1 { sort_by_target(edit @near) }
+}
+
+fn sort_by_target(edit near: [Near]) {
+  claim every number: Size {
+    every entry: Entry {
+      times_near(near, number, entry) == times_near(old near, number, entry)
+    }
+  } by {
+    permutation_filter(near, old near, one => one.target == number and one.entry == entry)
+  }
+
+  near.sort_by_int(one => one.target)
+}
+
+inline fn Search.find_in_tier(edit self, targets: [Target], tier: Tier) {
+  claim every number, target in targets {
+    every entry: Entry {
+      if is_encircled(@galaxies, tier, target) and is_candidate(@galaxies, target, entry) {
+        times_near(@near, number, entry)
+          == times_near(old @near, number, entry) + tier.bands.times(entry)
       }
     }
   }
 
-  if @galaxies.tiers.size > 1 { @near.sort_by_int(near => near.target) }
+  for batch in 0..targets.size.ceil_div(batch_size) {
+    invariant every number, target in targets {
+      every entry: Entry {
+        if is_encircled(@galaxies, tier, target) and is_candidate(@galaxies, target, entry) {
+          times_near(@near, number, entry)
+            == times_near(old @near, number, entry)
+              + if number < batch * batch_size { tier.bands.times(entry) } else { 0 }
+        }
+      }
+    }
+
+    @find_in_batch(targets, batch * batch_size, tier)
+  }
+}
+
+inline fn Search.find_in_batch(edit self, targets: [Target], first: Size, tier: Tier) {
+  claim every number, target in targets {
+    every entry: Entry {
+      if is_encircled(@galaxies, tier, target) and is_candidate(@galaxies, target, entry) {
+        times_near(@near, number, entry)
+          == times_near(old @near, number, entry)
+            + if first <= number < first + batch_size { tier.bands.times(entry) } else { 0 }
+      }
+    }
+  } by {
+    if first <= number < first + batch_size {
+      prove identical(
+        @circles.get(number - first),
+        batch_circle(outline_of(target, tier.largest_variance)),
+      )
+      prove @hits.list.count_of(Hit { circle: number - first, entry }) == tier.bands.times(entry)
+    }
+  }
+
+  batch = targets[first..].first_items(batch_size)
+  @circles.fill(batch, target => outline_of(target, tier.largest_variance))
+  tier.bands.find_hits(@circles, edit @hits)
+  for at, hit in @hits.list {
+    invariant every number: Size {
+      every entry: Entry {
+        times_near(@near, number, entry)
+          == times_near(old @near, number, entry)
+            + if first <= number < first + batch_size {
+              @hits.list[..at].count_of(Hit { circle: number - first, entry })
+            } else {
+              0
+            }
+      }
+    }
+
+    @near.push(Near {
+      target: first + hit.circle,
+      entry: hit.entry,
+      least: @circles.get(hit.circle).least_squared_chord(hit.entry.spot),
+      variance: batch[hit.circle].variance + tier.largest_variance,
+    })
+  }
 }
 
 // Counts the galaxies in the field of each target that has any near it.
@@ -191,12 +332,17 @@ simd fn count_exactly(galaxies: Galaxies, tier: Tier, target: Target) -> Int {
 
 // Works out exactly how far each galaxy is from its target, and how likely a host is to be there.
 simd fn Search.measure(edit self, targets: [Target]) {
+  claim are_measured(@near, @offsets, @galaxies, targets)
+
   simd512.enable()
   for near in @near { @galaxies.prefetch(near.entry.address) }
   vectors = sky.vectors_of(@near.map(near => @galaxies.position(near.entry)))
   @offsets.clear()
   for at, near in @near {
+    invariant are_measured(@near[..at], @offsets, @galaxies, targets)
+
     (target, vector) = (targets[near.target], vectors[at])
+    proof unfold is_candidate(@galaxies, target, near.entry)
     @offsets.push(Offset {
       squared_chord: target.point.squared_chord_to(vector.x, vector.y, vector.z),
       variance: target.variance + variance_of(@galaxies.error(near.entry.address)),
@@ -205,40 +351,116 @@ simd fn Search.measure(edit self, targets: [Target]) {
   }
 
   for edit offset in @offsets {
+    invariant are_measured(@near, @offsets, @galaxies, targets)
+
     offset.host_density =
       (-offset.squared_chord / (2.0 * offset.variance)).exp() / (tau * offset.variance)
   }
 }
 
 fn Search.list(edit self, targets: [Target]) {
+  proved require are_measured(@near, @offsets, @galaxies, targets)
+  claim every number, target in targets {
+    is_permutation(
+      @found.galaxies(number),
+      candidates_among(@galaxies, target, entries_near(@near, number)),
+    )
+  }
+
   @found.all.clear()
   @found.ends.clear()
-  var at = 0
+  var start: Size = 0
   for number, target in targets {
-    start = @found.all.size
-    while at < @near.size and @near[at].target == number {
-      (entry, offset) = (@near[at].entry, @offsets[at])
-      if offset.squared_chord <= reach(offset.variance) {
-        @found.all.push(Candidate {
-          galaxy: entry.address,
-          squared_chord: offset.squared_chord,
-          class: entry.tag,
-          closeness: offset.host_density,
-        })
-      }
-
-      at += 1
+    invariant start <= @near.size and every one in @near[..start] { one.target < number }
+    invariant @found.ends.size == number and (@found.ends.last() else 0) == @found.all.size
+    invariant every end in @found.ends { end <= @found.all.size }
+    invariant every done in 0..number {
+      is_permutation(
+        @found.galaxies(done),
+        candidates_among(@galaxies, targets[done], entries_near(@near[..start], done)),
+      )
     }
 
-    @found.ends.push(@found.all.size)
-    edit candidates = @found.all[start..]
-    if candidates.is_empty() { continue }
-    if candidates.size > 1 { candidates.sort_by(candidate => candidate.galaxy) }
+    end = @add_list(number, target, start)
+    prove identical(@near[..end], @near[..start] + @near[start..end])
+    prove every done in 0..number + 1 {
+      entries_near(@near[..end], done)
+        == if done < number {
+          entries_near(@near[..start], done)
+        } else {
+          @near[start..end].map(one => one.entry)
+        }
+    } by {
+      others_add_nothing(@near[..start], @near[start..end], done)
+    }
 
-    // A target's candidates always count as neighbors, even those whose own errors reach it from
-    // outside the field, so the density is never 0.
-    area = sky.area_within(field_of(@galaxies, target))
-    density = F64(max(@neighbors[number], candidates.size)) / area
-    for edit candidate in candidates { candidate.closeness /= density }
+    start = end
+  }
+
+  if start != @near.size { panic("the galaxies aren't in the order of their targets") }
+}
+
+// Lists the candidates of a target, whose near galaxies begin at `start`. Returns where those end.
+inline fn Search.add_list(edit self, number: Size, target: Target, start: Size) -> Size {
+  proved require start <= @near.size and @offsets.size == @near.size
+  proved require @found.ends.size == number and (@found.ends.last() else 0) == @found.all.size
+  proved require every end in @found.ends { end <= @found.all.size }
+  proved require every at in 0..@near.size {
+    if @near[at].target == number {
+      @offsets[at].is_in_reach() == is_candidate(@galaxies, target, @near[at].entry)
+    }
+  }
+
+  claim start <= result <= @near.size and every one in @near[start..result] { one.target == number }
+  claim @found.ends == old @found.ends + [@found.all.size]
+    and @found.all.size >= old @found.all.size
+  claim every done in 0..number { @found.galaxies(done) == (old @found).galaxies(done) }
+  claim is_permutation(
+    @found.galaxies(number),
+    candidates_among(@galaxies, target, @near[start..result].map(one => one.entry)),
+  )
+
+  first = @found.all.size
+  var at = start
+  while at < @near.size and @near[at].target == number {
+    invariant start <= at <= @near.size and every one in @near[start..at] { one.target == number }
+    invariant first <= @found.all.size and identical(@found.all[..first], old @found.all)
+    invariant addresses_of(@found.all[first..])
+      == candidates_among(@galaxies, target, @near[start..at].map(one => one.entry))
+
+    (entry, offset) = (@near[at].entry, @offsets[at])
+    if offset.is_in_reach() {
+      @found.all.push(Candidate {
+        galaxy: entry.address,
+        squared_chord: offset.squared_chord,
+        class: entry.tag,
+        closeness: offset.host_density,
+      })
+    }
+
+    at += 1
+  }
+
+  @found.ends.push(@found.all.size)
+  weigh_against_neighbors(edit @found.all[first..], @neighbors[number], field_of(@galaxies, target))
+  at
+}
+
+// Sorts a target's candidates, and divides each one's host density by that of the field.
+inline fn weigh_against_neighbors(edit candidates: [Candidate], neighbors: Int, field: F64) {
+  claim is_permutation(addresses_of(candidates), addresses_of(old candidates))
+
+  if candidates.is_empty() { return }
+  if candidates.size > 1 { candidates.sort_by(candidate => candidate.galaxy) }
+  proof permutation_map(candidates, old candidates, candidate => candidate.galaxy)
+  spec sorted = addresses_of(candidates)
+
+  // A target's candidates always count as neighbors, even those whose own errors reach it from
+  // outside the field, so the density is never 0.
+  density = F64(max(neighbors, candidates.size)) / sky.area_within(field)
+  for edit candidate in candidates {
+    invariant addresses_of(candidates) == sorted
+
+    candidate.closeness /= density
   }
 }

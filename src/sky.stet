@@ -45,7 +45,7 @@ pub inline fn Vector.direction(self) -> Degrees {
   }
 }
 
-inline fn Degrees.vector(self) -> Vector {
+pub inline fn Degrees.vector(self) -> Vector {
   (longitude, latitude) = (@ra.to_radians(), @dec.to_radians())
   ring = latitude.cos()
   Vector { x: ring * longitude.cos(), y: ring * longitude.sin(), z: latitude.sin() }
