@@ -20,8 +20,19 @@ pub fn Cells.new() -> Cells { Cells {} }
 
 // Makes one column of the given cells, and a buffer for it.
 pub fn Cells.of_column(column: [Text]) -> (Cells, List<u8>) {
+  claim result.0.rows == column.size
+  claim every row, cell in column { result.0.text(result.1, row, 0) == cell.bytes } by {
+    unfold result.0.bounds(row, 0)
+  }
+
   var buffer = List.filled(margin, u8(0)), ends: List<u32> = [margin - 1]
-  for cell in column {
+  for row, cell in column {
+    invariant ends.size == row + 1 and ends[row] + 1 == buffer.size
+    invariant every done in 0..row {
+      ends[done] < ends[done + 1] < buffer.size
+        and buffer[Int(ends[done]) + 1..Int(ends[done + 1])] == column[done].bytes
+    }
+
     buffer.extend(cell)
     ends.push(u32(buffer.size))
     buffer.push('\n')
@@ -89,19 +100,45 @@ simd fn is_harmless(text: [u8]) -> Bool {
   harm == 0 and not text.starts_with("\u{feff}") and text.utf8() is not none
 }
 
+pub spec fn Cells.bounds(self, row: Int, column: Int) -> (Int, Int) {
+  opaque
+
+  claim 1 <= result.0 <= 1 << 32 and 0 <= result.1 < 1 << 32
+
+  (
+    Int(@ends.get(row * @width + column) else 0) + 1,
+    Int(@ends.get(row * @width + column + 1) else 0),
+  )
+}
+
+pub spec fn Cells.text(self, buffer: [u8], row: Int, column: Int) -> [u8] {
+  (start, end) = @bounds(row, column)
+  if start <= end <= buffer.size { buffer[start..end] } else { [] }
+}
+
 // Returns where a cell starts and ends, with any spaces and CR.
 pub inline fn Cells.span(self, row: Int, column: Size) -> (Size, Size) {
+  claim result.0 == @bounds(row, column).0 and result.1 == @bounds(row, column).1 by {
+    unfold @bounds(row, column)
+  }
+
   at = row * @width + column
   (Int(@ends[at]) + 1, Int(@ends[at + 1]))
 }
 
 pub fn Cells.trimmed(self, buffer: [u8], row: Int, column: Size) -> [u8] {
+  claim result == @text(buffer, row, column).trim()
+
   (start, end) = @span(row, column)
   buffer[start..end].trim()
 }
 
 // Says whether a column's cells end in CR, as the last do in a file from Windows.
 pub fn Cells.has_returns(self, buffer: [u8], column: Size) -> Bool {
+  claim if result {
+    every row in 0..@rows { buffer.get(@bounds(row, column).1 - 1) == '\r' }
+  }
+
   if column != @width - 1 { return false }
   for row in 0..@rows {
     if buffer[@span(row, column).1 - 1] != '\r' { return false }
