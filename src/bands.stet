@@ -62,9 +62,7 @@ pub spec fn has_room(height: Height, tag: u32) -> Bool { tag <= u32.max_value() 
 
 pub fn Builder.new(height: Height) -> Builder {
   claim result.height == height
-  claim every entry: Entry { result.times(entry) == 0 } by {
-    empty_pages(result.open, height, 0, entry)
-  }
+  claim every entry: Entry { result.times(entry) == 0 }
 
   Builder { height, open: List.filled((top >> height) + 1, []) }
 }
@@ -96,14 +94,6 @@ pub simd fn Builder.add_all(edit self, xs: [u32], ys: [u32], tags: [u32], first_
   @start_segment(first_address / segment_size)
   height = @height
   for at in 0..xs.size {
-    invariant @segment == first_address / segment_size and @height == height
-    invariant if tags_fit {
-      every entry: Entry {
-        @times(entry)
-          == (old self).times(entry) + Int(is_among(entry, xs[..at], ys, tags, first_address))
-      }
-    }
-
     @put(height, Spot { x: xs[at], y: ys[at] }, tags[at], u32(first_address % segment_size + at))
   }
 }
@@ -160,9 +150,7 @@ fn Builder.turn_page(edit self, band: Int) {
 
 inline fn Builder.start_segment(edit self, segment: Int) {
   claim @segment == segment
-  claim every entry: Entry { @times(entry) == (old self).times(entry) } by {
-    if segment != old @segment { empty_pages(@open, @height, segment, entry) }
-  }
+  claim every entry: Entry { @times(entry) == (old self).times(entry) }
 
   if segment != @segment { @close_pages() }
   @segment = segment
@@ -177,12 +165,6 @@ fn Builder.close_pages(edit self) {
   for band, edit page in @open {
     invariant every other in 0..@open.size {
       if other < band { @open[other].is_empty() } else { @open[other] == (old @open)[other] }
-    }
-
-    invariant every entry: Entry {
-      times_filled(@filled, @height, entry)
-        == times_filled(old @filled, @height, entry)
-          + times_open((old @open)[..band], @height, @segment, entry)
     }
 
     if not page.is_empty() {
@@ -232,7 +214,6 @@ pub fn Bands.new(height: Height, take builders: List<Builder>) -> Bands {
   var (bands, firsts) = gather(height, filled)
   spec unsorted = bands
   sort_all(edit bands)
-  prove bands.map(band => band.bottom) == unsorted.map(band => band.bottom)
   prove every entry: Entry {
     bands.sum(band => band.frame(height).times(band.points, entry))
       == times_unsorted(unsorted, height, entry)
@@ -249,11 +230,7 @@ fn pages_of(height: Height, take builders: List<Builder>) -> List<Filled> {
   }
 
   var filled = List<Filled>()
-  for at, builder in take builders {
-    invariant every entry: Entry {
-      times_filled(filled, height, entry) == (old builders)[..at].sum(done => done.times(entry))
-    }
-
+  for builder in take builders {
     if builder.height != height { panic("a builder has bands of another height") }
     filled.append(builder.into_pages())
   }
@@ -283,12 +260,8 @@ fn gather(height: Height, take filled: List<Filled>) -> (List<Band>, List<Int>) 
     invariant every band in bands { band.bottom >> height < firsts.size }
     invariant firsts.size == if at == 0 { 0 } else { (old filled)[at - 1].band + 1 }
     invariant are_firsts(firsts, bands.map(band => band.bottom), height)
-    invariant every entry: Entry {
-      times_unsorted(bands, height, entry) == times_filled((old filled)[..at], height, entry)
-    }
 
     bottom = u32(one.band << height)
-    prove bottom >> height == one.band by { cases height }
     firsts.grow_to(one.band + 1, bands.size)
     add_page(edit bands, bottom, one.segment * segment_size, take one.page)
   }
@@ -340,17 +313,7 @@ fn sort_each(edit bands: [Band]) {
   claim every at in 0..bands.size { bands[at].is_sorted_from((old bands)[at]) }
 
   var scratch = List<u32>()
-  for done, edit band in bands {
-    invariant every at in 0..bands.size {
-      if at < done {
-        bands[at].is_sorted_from((old bands)[at])
-      } else {
-        identical(bands[at], (old bands)[at])
-      }
-    }
-
-    band.sort(edit scratch)
-  }
+  for edit band in bands { band.sort(edit scratch) }
 }
 
 inline fn Band.cell(self, offset: u32) -> Int { Int((u64(offset) *% @cell_scale) >> 32) }
@@ -368,18 +331,18 @@ simd fn Band.sort(edit self, edit scratch: List<u32>) {
   @measure()
   cell_count = min(count / cell_points + 1, Int(@extent) + 1)
   @cell_scale = (u64(cell_count) << 32) / (u64(@extent) + 1)
+
+  // So `cell` never wraps, and a point that's further east is never in an earlier cell.
   prove @cell_scale <= 1 << 32
 
   var starts = @cell_ends(cell_count)
   scratch.grow_to(3 * count + block_words, 0)
   @points = @deal(edit starts, edit scratch)
-  prove every point in @points { point.x -% @origin <= @extent }
   @starts = starts
   @block_count = u32(count.ceil_div(lanes))
   @last_lanes = 0xffff >> (lanes * Int(@block_count) - count)
   refill(edit @pages, scratch[..block_words * Int(@block_count)])
   prove are_in_blocks(@pages, @points)
-  proof unfold @is_sorted()
 }
 
 // Returns the slot where each cell will end, and then the number of slots.
@@ -396,7 +359,6 @@ inline fn Band.cell_ends(self, cell_count: Size) -> List<u32> {
 
     for at in 0..page.size / 3 {
       invariant done == all_points(@pages[..number]).size + at and done <= points.size
-      invariant every cell in 0..ends.size { ends[cell] == grid.inside(points[..done], cell) }
 
       proof point_of_page(@pages, number, at)
       proof unfold grid.cell(points[done])
@@ -413,7 +375,6 @@ inline fn Band.cell_ends(self, cell_count: Size) -> List<u32> {
         == if other < cell { grid.before(points, other + 1) } else { grid.inside(points, other) }
     }
 
-    proof cells_follow_on(grid, points, cell)
     total += end
     end = total
   }
@@ -434,11 +395,6 @@ inline fn Band.deal(self, edit starts: [u32], edit scratch: [u32]) -> ProofOnly<
 
   spec var done = 0
   spec var slots = empty_slots(points.size)
-  prove every cell in 0..starts.size {
-    starts[cell] == grid.before(points, cell) + grid.inside(points, cell)
-  } by {
-    cells_follow_on(grid, points, cell)
-  }
 
   for number, page in @pages {
     invariant done == all_points(@pages[..number]).size
@@ -449,7 +405,6 @@ inline fn Band.deal(self, edit starts: [u32], edit scratch: [u32]) -> ProofOnly<
       invariant grid.is_dealt(points, done, starts, slots) and has_slots(scratch, slots)
 
       proof point_of_page(@pages, number, at)
-      proof unfold grid.cell(points[done])
       point = page[3 * at..3 * at + 3]
       cell = @cell(point[0] -% @origin)
       slot = starts[cell] - 1
@@ -475,10 +430,6 @@ inline fn Band.measure(edit self) {
   var signed_low = i32.max_value()
   var signed_high = i32.min_value()
   for number, page in @pages {
-    invariant every point in all_points(@pages[..number]) {
-      low <= point.x <= high and signed_low <= i32.wrap(point.x) <= signed_high
-    }
-
     if @pages.get(number + 1) is some(next) {
       for line in 0..next.size by 16 { next.prefetch(line) }
     }
@@ -537,8 +488,6 @@ inline fn fill_block(edit block: [u32], points: [u32]) {
   claim every lane in 0..lanes { lane_of(block, lane) == words_at(points, lane) }
 
   for lane in 0..lanes {
-    invariant every done in 0..lane { lane_of(block, done) == words_at(points, done) }
-
     (block[lane], block[lanes + lane], block[2 * lanes + lane]) =
       (points[3 * lane], points[3 * lane + 1], points[3 * lane + 2])
   }
@@ -558,8 +507,6 @@ inline fn Band.filled(self, number: Size) -> u32 {
     every lane in 0..lanes {
       has_lane(result, lane) == (lanes * number + lane < @points.size)
     }
-  } by {
-    unfold @is_sorted()
   }
 
   if number + 1 == @block_count { @last_lanes } else { 0xffff }
@@ -658,9 +605,7 @@ pub fn Bands.prefetch(self, spots: [Spot], margin: Size, limit: Int) {
 }
 
 inline fn Band.entry(self, height: Height, block: [u32], lane: Size) -> Entry {
-  claim result == @frame(height).entry(lane_of(block, lane)) by {
-    unfold @frame(height).entry(lane_of(block, lane))
-  }
+  claim result == @frame(height).entry(lane_of(block, lane))
 
   word = block[lanes + lane]
   Entry {
@@ -773,6 +718,7 @@ fn Bands.plan(self, circles: Circles, edit visits: List<Visit>) -> Size {
 
   var count: Size = 0
   for number in 0..circles.size {
+    // The earlier circles' visits are complete, and the later ones have none.
     invariant count <= visits.size and @is_plan(visits[..count], circles, number)
 
     count = @plan_circle(circles.get(number), number, edit visits, count)
@@ -846,7 +792,6 @@ inline fn Bands.plan_band(
 
   (first, size) = @bands[band].stretch(circle.west, circle.width)
   add_visits(edit visits, start, Visit { circle: number, points: 0, band, block: first }, size)
-  prove visits[..start + size] == earlier + visits[start..start + size]
   prove every hit: Hit {
     is_found(
       @times_planned(visits[start..start + size], hit),
@@ -896,9 +841,7 @@ simd fn Bands.compare_all(self, circles: Circles, edit visits: [Visit]) -> Size 
     marked = @marked(visits[at], circles)
     visits[count] = marked
     count += Int(marked.points != 0)
-    prove every hit: Hit { marked.points != 0 or @times_marked(marked, hit) == 0 } by {
-      no_marks(self, marked, hit)
-    }
+    prove every hit: Hit { marked.points != 0 or @times_marked(marked, hit) == 0 }
   }
 
   count
@@ -933,19 +876,6 @@ inline fn Bands.possible_in(self, band: Band, number: Size, circle: Circle) -> u
     @compare_block(band, words, filled, circle, (x, y) => circle.wide_estimate(x, y)).possible
   }
 
-  prove every lane in 0..lanes {
-    has_lane(possible, lane)
-      == (has_lane(filled, lane)
-        and circle.may_have(band.frame(@height).entry(lane_of(words, lane)).spot))
-  } by {
-    unfold band.frame(@height).entry(lane_of(words, lane))
-    unfold circle.may_have(band.frame(@height).entry(lane_of(words, lane)).spot)
-  }
-
-  prove every lane in 0..lanes {
-    has_lane(u16.wrap(possible), lane) == has_lane(possible, lane)
-  } by bits
-
   u16.wrap(possible)
 }
 
@@ -955,13 +885,7 @@ fn Bands.list_hits(self, visits: [Visit], edit hits: List<Hit>) {
   }
 
   hits.clear()
-  for at, one in visits {
-    invariant every hit: Hit {
-      hits.count_of(hit) == visits[..at].sum(visit => @times_marked(visit, hit))
-    }
-
-    @add_hits(one, edit hits)
-  }
+  for one in visits { @add_hits(one, edit hits) }
 }
 
 inline fn Bands.add_hits(self, visit: Visit, edit hits: List<Hit>) {

@@ -21,9 +21,7 @@ pub fn Cells.new() -> Cells { Cells {} }
 // Makes one column of the given cells, and a buffer for it.
 pub fn Cells.of_column(column: [Text]) -> (Cells, List<u8>) {
   claim result.0.rows == column.size
-  claim every row, cell in column { result.0.text(result.1, row, 0) == cell.bytes } by {
-    unfold result.0.bounds(row, 0)
-  }
+  claim every row, cell in column { result.0.text(result.1, row, 0) == cell.bytes }
 
   var buffer = List.filled(margin, u8(0)), ends: List<u32> = [margin - 1]
   for row, cell in column {
@@ -118,9 +116,7 @@ pub spec fn Cells.text(self, buffer: [u8], row: Int, column: Int) -> [u8] {
 
 // Returns where a cell starts and ends, with any spaces and CR.
 pub inline fn Cells.span(self, row: Int, column: Size) -> (Size, Size) {
-  claim result.0 == @bounds(row, column).0 and result.1 == @bounds(row, column).1 by {
-    unfold @bounds(row, column)
-  }
+  claim result.0 == @bounds(row, column).0 and result.1 == @bounds(row, column).1
 
   at = row * @width + column
   (Int(@ends[at]) + 1, Int(@ends[at + 1]))

@@ -204,7 +204,6 @@ pub inline fn Circles.fill<T: Plain>(edit self, items: [T], outline: fn(T) -> (P
     }
 
     (point, squared_chord, doubt) = outline(item)
-    proof unfold batch_circle(outline(item))
     if @rings[at] == 0.0 { @set(at, Circle(point, squared_chord, doubt)) }
   }
 }

@@ -13,7 +13,7 @@ pub spec fn padded(number: Int, width: Int) -> [u8] {
 // step splits every part in two, by multiplying in place of dividing.
 inline fn eight_digits(number: u64) -> u64 {
   require number < 100_000_000
-  claim has_digits_of(result, Int(number)) by { unfold has_digits_of(result, Int(number)) }
+  claim has_digits_of(result, Int(number))
 
   twice_four_digits(number / 10_000, number % 10_000)
 }
@@ -34,7 +34,7 @@ inline fn twice_four_digits(first: u64, second: u64) -> u64 {
 // Adds the last `count` of a number's eight digits.
 inline fn add_last(edit out: List<u8>, digits: u64, count: Int) {
   require 1 <= count <= 8
-  claim out == old out + bytes_of(digits)[8 - count..] by { cases count }
+  claim out == old out + bytes_of(digits)[8 - count..]
 
   out.put_le64(digits >> (64 - 8 * count))
   out.truncate(out.size - 8 + count)

@@ -83,11 +83,7 @@ fn Tier.new(take parts: List<NewTier>) -> Tier {
 
   var builders = List<Builder>(), largest_error: Arcseconds = 0.0
   spec var given: List<Galaxy> = []
-  for at, part in take parts {
-    invariant every galaxy: Galaxy {
-      given.count_of(galaxy) == times_among((old parts)[..at], galaxy)
-    }
-
+  for part in take parts {
     invariant every entry: Entry {
       builders.sum(builder => builder.times(entry)) == entries_of(given).count_of(entry)
     }
@@ -150,7 +146,7 @@ simd fn GalaxyStore.add_rows(edit self, piece: Size, rows: Rows) {
   spec given = galaxies_in(piece, rows)
   prove columns.have(piece * piece_rows, given)
   prove columns.classes == given.map(galaxy => galaxy.entry.tag)
-  @details.push((piece, Details(piece, rows, columns)))
+  @details.push((piece, Details(proof_only(piece), rows, columns)))
   prove every galaxy in given { has_details(@details, galaxy) }
   prove every galaxy: Galaxy {
     if has_details(old @details, galaxy) { has_details(@details, galaxy) }
@@ -201,14 +197,11 @@ inline fn is_usual(spot: Spot, ra: F64, dec: F64) -> Bool {
   (rounded(ra_near(spot.x), usual_scale) == ra) & (rounded(dec_near(spot.y), usual_scale) == dec)
 }
 
-inline fn Details.new(_piece: Size, rows: Rows, columns: Columns) -> Details {
+inline fn Details.new(piece: ProofOnly<Size>, rows: Rows, columns: Columns) -> Details {
   proved require columns.are_of(rows)
     and rows.ras.size <= piece_rows
-    and _piece < (1 << 56) / piece_rows
-  claim every row in 0..rows.ras.size { result.give(galaxy_in(_piece, rows, row)) } by {
-    unfold result.give(galaxy_in(_piece, rows, row))
-    prove galaxy_in(_piece, rows, row).entry.address % piece_rows == row
-  }
+    and piece < (1 << 56) / piece_rows
+  claim every row in 0..rows.ras.size { result.give(galaxy_in(piece, rows, row)) }
 
   count = rows.ras.size
   errors = Decimals(rows.errors[..count], _ => 0.0)
@@ -227,13 +220,7 @@ inline fn count_classes(edit sizes: [Int; class_count], classes: [u32]) {
     sizes[class] == (old sizes)[class] + classes.count_of(u32(class))
   }
 
-  for at, one in classes {
-    invariant every class in 0..class_count {
-      sizes[class] == (old sizes)[class] + classes[..at].count_of(u32(class))
-    }
-
-    sizes[one] += 1
-  }
+  for one in classes { sizes[one] += 1 }
 }
 
 // Each run of rows in the same tier is added at once, and that's usually the whole piece.
@@ -252,15 +239,10 @@ inline fn add_to_tiers(
 
   var start: Size = 0
   while start < errors.size {
-    invariant start <= errors.size and every galaxy: Galaxy {
-      times_among(tiers, galaxy) == times_among(old tiers, galaxy) + given[..start].count_of(galaxy)
-    }
-
     number = tier_of(errors[start])
     (end, largest) = run_of_tier(errors, start, number)
     add_empty_tiers(edit tiers, number + 1)
     tiers[number].add(columns, first_address, start, end, largest, given)
-    prove identical(given[..end], given[..start] + given[start..end])
     start = end
   }
 }
@@ -295,8 +277,6 @@ inline fn NewTier.add(
   prove every entry: Entry {
     @builder.times(entry)
       == (old @builder).times(entry) + entries_of(given[start..end]).count_of(entry)
-  } by {
-    one_to_an_address(given[start..end], first_address + start, entry)
   }
 
   @given = proof_only(@given + given[start..end])
@@ -363,16 +343,7 @@ pub fn Galaxies.new(take stores: List<GalaxyStore>, field_radius: Arcseconds) ->
       times_in_lists(parts, galaxy) == 0 or has_details(details, galaxy)
     }
 
-    invariant every class in 0..class_count {
-      class_sizes[class] == (old stores)[..at].sum(done => done.class_sizes[class])
-    }
-
     add_sizes(edit class_sizes, store.class_sizes)
-    prove every galaxy: Galaxy {
-      if has_details(details, galaxy) or has_details(store.details, galaxy) {
-        has_details(details + store.details, galaxy)
-      }
-    }
 
     details.append(take store.details)
     add_parts(edit parts, take store.tiers)
@@ -447,8 +418,6 @@ pub inline fn Galaxies.position(self, entry: Entry) -> Degrees {
     if galaxy.entry == entry {
       is_same(result.ra, galaxy.ra) and is_same(result.dec, galaxy.dec)
     }
-  } by {
-    unfold @details[entry.address / piece_rows].give(galaxy)
   }
 
   (ra, dec) = (ra_near(entry.spot.x), dec_near(entry.spot.y))
@@ -464,8 +433,6 @@ pub inline fn Galaxies.error(self, address: Address) -> F64 {
   claim identical(result, @error_of(address))
   claim every galaxy in @all() {
     if galaxy.entry.address == address { is_same(result, galaxy.error) }
-  } by {
-    unfold @details[address / piece_rows].give(galaxy)
   }
 
   @details[address / piece_rows].errors.get(address % piece_rows, 0.0)

@@ -95,7 +95,6 @@ inline fn spelled(count: Size, id_of: fn(Int) -> [u8]) -> Names? {
   names = Names.spelled(text, ends)
   prove every row in 0..count { names.id(row) == id_of(row) } by {
     prove all[(ends.get(row - 1) else 0)..ends[row]] == id_of(row)
-    prove names.id(row) == all[(ends.get(row - 1) else 0)..ends[row]]
   }
 
   names
@@ -258,16 +257,6 @@ inline fn Batch.load<words>(edit self, column: Column, first: Size, count: Size,
 
   (cells, buffer, returns) = (column.cells, column.buffer, Int(column.has_returns))
   for k in 0..count {
-    invariant every done in 0..k {
-      column.is_loaded(first + done, stem, @leads[done], @sizes[done])
-    }
-
-    invariant every done in 0..k {
-      every word in 0..words {
-        @groups[word][done] == word_before(buffer, column.end(first + done), word)
-      }
-    }
-
     (start, end) = cells.span(first + k, column.number)
     @leads[k] = buffer.load_le64(start)
     window = buffer[end - returns - 16..end - returns]
@@ -390,12 +379,7 @@ pub fn Ids.new(take pieces: List<Names>) -> Ids {
   claim identical(result.pieces, old pieces)
 
   var first_rows = List<Size>(), count: Size = 0
-  for at, names in pieces {
-    invariant first_rows.size == at and count == rows_in(pieces[..at])
-    invariant every piece, first in first_rows {
-      first == rows_in(pieces[..piece]) and pieces[piece].count <= piece_rows
-    }
-
+  for names in pieces {
     if names.count > piece_rows { panic("a piece has more rows than addresses") }
     first_rows.push(count)
     count += names.count

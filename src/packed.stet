@@ -26,11 +26,7 @@ pub simd fn Integers.new(values: [Int]) -> Integers {
   }
 
   width = width_for(u64.wrap(high -% low))
-  prove every at, value in values {
-    u64.wrap(value -% slope *% at -% low) <= largest_of(width)
-  } by {
-    offset_fits(low, value -% slope *% at, high)
-  }
+  prove every at, value in values { u64.wrap(value -% slope *% at -% low) <= largest_of(width) }
 
   if width == 0 { return Integers { base: low, slope, width, offsets: [] } }
 
@@ -42,7 +38,6 @@ pub simd fn Integers.new(values: [Int]) -> Integers {
     }
   } else {
     for at, value in values {
-      invariant offsets.size == values.size * width + 8
       invariant every done in 0..at {
         offset_at(offsets, width, done) == u64.wrap(values[done] -% slope *% done -% low)
       }
@@ -67,14 +62,7 @@ inline fn store(edit offsets: [u8], width: Width, at: Size, offset: u64) {
     offset_at(offsets, width, earlier) == offset_at(old offsets, width, earlier)
   }
 
-  spec before = offsets
   offsets.store_le64(at * width, offset)
-  prove offset_at(offsets, width, at) == offset by { cases width }
-  prove every earlier in 0..at {
-    offset_at(offsets, width, earlier) == offset_at(before, width, earlier)
-  } by {
-    cases width
-  }
 }
 
 spec fn largest_of(width: Width) -> u64 {
@@ -84,11 +72,6 @@ spec fn largest_of(width: Width) -> u64 {
 spec fn offset_at(offsets: [u8], width: Width, at: Int) -> u64 {
   if at < 0 or at * width + 8 > offsets.size { return 0 }
   offsets.load_le64(at * width) & largest_of(width)
-}
-
-proof fn offset_fits(low: Int, value: Int, high: Int) {
-  require low <= value <= high
-  claim u64.wrap(value -% low) <= u64.wrap(high -% low)
 }
 
 pub spec fn Integers.value(self, at: Size) -> Int {

@@ -68,7 +68,6 @@ fn Report.print_with(self, edit printer: Printer) {
   var next = List.filled(pieces_per_batch, List<u8>())
   batches = @matches.groups.size.ceil_div(pieces_per_batch * rows_per_piece)
   for batch in 0..batches + 1 {
-    invariant ready.size == pieces_per_batch and next.size == pieces_per_batch
     invariant printer.written == start + @rows_between(0, max(batch - 1, 0) * pieces_per_batch)
     invariant printer.written + ready.flat_map(piece => piece)
       == start + @rows_between(0, batch * pieces_per_batch)
@@ -77,7 +76,6 @@ fn Report.print_with(self, edit printer: Printer) {
       () => printer.write_all(ready),
       () => @fill_all(edit next, batch * pieces_per_batch),
     )
-    proof pieces_join(self, 0, batch * pieces_per_batch, (batch + 1) * pieces_per_batch)
     printer.flush()
     if printer.has_lost_output { return }
     swap(edit ready, edit next)

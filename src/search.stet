@@ -218,8 +218,6 @@ fn sort_by_target(edit near: [Near]) {
     every entry: Entry {
       times_near(near, number, entry) == times_near(old near, number, entry)
     }
-  } by {
-    permutation_filter(near, old near, one => one.target == number and one.entry == entry)
   }
 
   near.sort_by_int(one => one.target)
@@ -261,10 +259,6 @@ inline fn Search.find_in_batch(edit self, targets: [Target], first: Size, tier: 
     }
   } by {
     if first <= number < first + batch_size {
-      prove identical(
-        @circles.get(number - first),
-        batch_circle(outline_of(target, tier.largest_variance)),
-      )
       prove @hits.list.count_of(Hit { circle: number - first, entry }) == tier.bands.times(entry)
     }
   }
@@ -452,15 +446,9 @@ inline fn weigh_against_neighbors(edit candidates: [Candidate], neighbors: Int, 
 
   if candidates.is_empty() { return }
   if candidates.size > 1 { candidates.sort_by(candidate => candidate.galaxy) }
-  proof permutation_map(candidates, old candidates, candidate => candidate.galaxy)
-  spec sorted = addresses_of(candidates)
 
   // A target's candidates always count as neighbors, even those whose own errors reach it from
   // outside the field, so the density is never 0.
   density = F64(max(neighbors, candidates.size)) / sky.area_within(field)
-  for edit candidate in candidates {
-    invariant addresses_of(candidates) == sorted
-
-    candidate.closeness /= density
-  }
+  for edit candidate in candidates { candidate.closeness /= density }
 }

@@ -74,11 +74,6 @@ proof fn one_page_changes(
   }
 }
 
-proof fn empty_pages(open: [Page], height: Height, segment: Int, entry: Entry) {
-  require every page in open { page.is_empty() }
-  claim times_open(open, height, segment, entry) == 0
-}
-
 proof fn page_grows(page: [u32], words: Words) {
   require page.size % 3 == 0
   claim points_in(page + [words.x, words.tagged_y, words.offset]) == points_in(page) + [words]
@@ -87,8 +82,5 @@ proof fn page_grows(page: [u32], words: Words) {
 proof fn entry_comes_back(height: Height, entry: Entry, words: Words, segment: Int) {
   require has_room(height, entry.tag), entry.address == segment * segment_size + words.offset
   require words.x == entry.spot.x, words.tagged_y == (entry.spot.y <<% (32 - height)) | entry.tag
-  claim frame_of(height, Int(entry.spot.y >> height), segment).entry(words) == entry by {
-    unfold frame_of(height, Int(entry.spot.y >> height), segment).entry(words)
-    cases height
-  }
+  claim frame_of(height, Int(entry.spot.y >> height), segment).entry(words) == entry
 }

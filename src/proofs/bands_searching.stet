@@ -30,29 +30,6 @@ proof fn cells_go_east(band: Band, offset: u32) {
     end <= band.points.size
       and every slot in Int(end)..band.points.size { band.points[slot].x -% band.origin > offset }
   }
-
-  unfold band.is_sorted()
-  prove every slot in 0..band.points.size {
-    (if band.points[slot].x -% band.origin <= offset {
-      band.grid().cell(band.points[slot]) <= band.cell(offset)
-    })
-      and (if band.points[slot].x -% band.origin >= offset {
-        band.grid().cell(band.points[slot]) >= band.cell(offset)
-      })
-  } by {
-    unfold band.grid().cell(band.points[slot])
-    cell_rises(band, offset, band.points[slot].x -% band.origin)
-    cell_rises(band, band.points[slot].x -% band.origin, offset)
-  }
-}
-
-proof fn cell_rises(band: Band, low: u32, high: u32) {
-  require band.cell_scale <= 1 << 32
-  claim if low <= high { band.cell(low) <= band.cell(high) }
-
-  if low <= high {
-    prove Int(low) * Int(band.cell_scale) <= Int(high) * Int(band.cell_scale) < 1 << 64
-  }
 }
 
 spec fn Band.times_in_first(self, height: Height, blocks: Int, entry: Entry) -> Int {
@@ -77,12 +54,6 @@ proof fn none_between(frame: Frame, points: [Words], from: Int, to: Int, entry: 
   claim if every slot in from..to { points[slot].x != entry.spot.x } {
     frame.times(points[..from], entry) == frame.times(points[..to], entry)
   }
-
-  prove every slot in from..to { frame.entry(points[slot]).spot.x == points[slot].x } by {
-    unfold frame.entry(points[slot])
-  }
-
-  prove points[..to] == points[..from] + points[from..to]
 }
 
 proof fn stretch_finds(
@@ -100,15 +71,11 @@ proof fn stretch_finds(
     circle.has_in_box(entry.spot),
   )
 
-  cells_go_east(band, 0)
-  unfold band.times_up_to(height, first + size, entry)
-  unfold band.times_up_to(height, first, entry)
   count = band.points.size
   wrapped = min(max(lanes * (first + size - band.block_count), 0), count)
   start = min(lanes * first, count)
   end = min(lanes * (first + size), count)
   none_between(band.frame(height), band.points, wrapped, start, entry)
-  none_between(band.frame(height), band.points, start, end, entry)
   none_between(band.frame(height), band.points, end, count, entry)
 }
 
@@ -120,14 +87,6 @@ spec fn Bands.times_between(self, first: Int, end: Int, entry: Entry) -> Int {
 proof fn only_its_own_band_has(band: Band, height: Height, entry: Entry) {
   claim band.bottom >> height == entry.spot.y >> height
     or band.frame(height).times(band.points, entry) == 0
-
-  prove every point in band.points {
-    band.frame(height).entry(point).spot.y >> height == band.bottom >> height
-  } by {
-    unfold band.frame(height).entry(point)
-    prove (band.bottom | (point.tagged_y >> (32 - height))) >> height
-      == band.bottom >> height by bits
-  }
 }
 
 proof fn other_bands_lack(all: Bands, first: Int, end: Int, circle: Circle, entry: Entry) {
@@ -140,7 +99,6 @@ proof fn other_bands_lack(all: Bands, first: Int, end: Int, circle: Circle, entr
   )
 
   (bands, height) = (all.bands, all.height)
-  prove 0 <= first <= bands.size and 0 <= end <= bands.size
   if first <= end {
     prove identical(bands, bands[..first] + bands[first..end] + bands[end..])
   }
@@ -252,17 +210,8 @@ proof fn lanes_add_up(
   }
 }
 
-proof fn no_lanes(band: Band, height: Height, block: Int, count: Int, entry: Entry) {
-  claim band.times_in_lanes(height, block, 0, count, entry) == 0
-}
-
 proof fn no_marks(all: Bands, visit: Visit, hit: Hit) {
   claim if visit.points == 0 { all.times_marked(visit, hit) == 0 }
-
-  unfold all.times_marked(visit, hit)
-  if all.bands.get(visit.band) is some(band) {
-    no_lanes(band, all.height, visit.block, lanes, hit.entry)
-  }
 }
 
 proof fn marks_add_up(all: Bands, planned: Visit, marked: Visit, circle: Circle, hit: Hit) {
@@ -281,13 +230,6 @@ proof fn marks_add_up(all: Bands, planned: Visit, marked: Visit, circle: Circle,
   claim all.times_marked(marked, hit)
     == if circle.may_have(hit.entry.spot) { all.times_visited(planned, hit) } else { 0 }
 
-  unfold all.times_marked(marked, hit)
-  prove are_in_blocks(band.pages, band.points) and band.points.size <= lanes * band.block_count by {
-    unfold band.is_sorted()
-  }
-
-  unfold band.times_up_to(all.height, planned.block, hit.entry)
-  unfold band.times_up_to(all.height, planned.block + 1, hit.entry)
   lanes_add_up(band, all.height, marked.block, marked.points, lanes, circle, hit.entry)
 }
 
@@ -309,14 +251,7 @@ proof fn lowest_lane_goes(
 
   if count > 0 {
     lowest_lane_goes(band, height, block, mask, count - 1, entry)
-    lowest_bit(mask, count - 1)
   }
-}
-
-proof fn lowest_bit(mask: u16, lane: Int) {
-  require mask != 0, 0 <= lane < lanes
-  claim Int(has_lane(mask, lane))
-    == Int(has_lane(mask & (mask - 1), lane)) + Int(lane == mask.trailing_zeros()) by bits
 }
 
 proof fn lowest_mark_goes(all: Bands, visit: Visit, rest: Visit, hit: Hit) {
@@ -330,8 +265,6 @@ proof fn lowest_mark_goes(all: Bands, visit: Visit, rest: Visit, hit: Hit) {
   claim all.times_marked(visit, hit)
     == all.times_marked(rest, hit) + Int(hit == Hit { circle: visit.circle, entry })
 
-  unfold all.times_marked(visit, hit)
-  unfold all.times_marked(rest, hit)
   lowest_lane_goes(band, all.height, visit.block, visit.points, lanes, hit.entry)
 }
 

@@ -6,10 +6,6 @@ spec fn all_points(pages: [Page]) -> [Words] { pages.flat_map(page => points_in(
 proof fn point_of_page(pages: [Page], number: Int, at: Int) {
   require 0 <= number < pages.size, 0 <= at < pages[number].size / 3
   claim all_points(pages).get(all_points(pages[..number]).size + at) == words_at(pages[number], at)
-
-  prove pages == pages[..number] + [pages[number]] + pages[number + 1..]
-  prove all_points(pages)
-    == all_points(pages[..number]) + points_in(pages[number]) + all_points(pages[number + 1..])
 }
 
 proof fn size_of_pages(pages: [Page]) {
@@ -108,10 +104,7 @@ proof fn next_slot_is_free(
   prove 1 <= grid.inside(points[done..], cell) <= grid.inside(points, cell)
   cells_follow_on(grid, points, cell)
   prove grid.before(points, cell) <= at < grid.before(points, cell + 1) <= slots.size
-  if slots[at] is some(other) {
-    cells_are_in_order(grid, points, cell + 1, grid.cell(other))
-    cells_are_in_order(grid, points, grid.cell(other) + 1, cell)
-  }
+  if slots[at] is some(other) { cells_are_in_order(grid, points, cell + 1, grid.cell(other)) }
 
   prove slots[at] is none
 }
@@ -147,8 +140,6 @@ proof fn all_are_dealt(
   prove every cell in 0..starts.size {
     every at in 0..sorted.size { (at < starts[cell]) == (grid.cell(sorted[at]) < cell) }
   } by {
-    prove slots[at] == some(sorted[at])
-    cells_are_in_order(grid, points, cell, grid.cell(sorted[at]))
     cells_are_in_order(grid, points, grid.cell(sorted[at]) + 1, cell)
   }
 }

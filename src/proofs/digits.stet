@@ -18,8 +18,6 @@ pub proof fn digits_come_back(number: Int, digits: [u8], width: Int) {
 
   if digits.size > 0 {
     digits_come_back(number, digits[..digits.size - 1], width - 1)
-    prove followed_by(number, digits) / 10 == followed_by(number, digits[..digits.size - 1])
-    prove followed_by(number, digits) % 10 == Int(digits[digits.size - 1]) - 48
   }
 }
 
@@ -54,9 +52,6 @@ proof fn word_follows(first: Int, word: u64, number: Int) {
   require has_digits_of(word, number)
   claim every digit in bytes_of(word) { '0' <= digit <= '9' }
   claim followed_by(first, bytes_of(word)) == 100_000_000 * first + number
-
-  unfold has_digits_of(word, number)
-  unfold followed_by(first, bytes_of(word)) 9
 }
 
 proof fn zeros_add_nothing(digits: [u8], zeros: Int) {
@@ -81,7 +76,6 @@ proof fn last_digits_are_enough(word: u64, number: Int, width: Int) {
     (at >= zeros or byte_of(word, at) & 15 == 0) and (at != zeros or byte_of(word, at) != '0')
   } by bits
 
-  prove every at in 0..skipped { bytes_of(word)[at] == '0' }
   zeros_add_nothing(bytes_of(word), skipped)
   digits_come_back(0, bytes_of(word)[skipped..], width)
 }

@@ -51,17 +51,6 @@ spec fn Columns.have(self, first_address: Int, given: [Galaxy]) -> Bool {
     }
 }
 
-proof fn one_to_an_address(given: [Galaxy], first_address: Int, entry: Entry) {
-  require every row, galaxy in given { galaxy.entry.address == first_address + row }
-  decreases given.size
-  claim entries_of(given).count_of(entry)
-    == Int(given.get(entry.address - first_address) is some(galaxy) and galaxy.entry == entry)
-
-  if given.size > 0 {
-    one_to_an_address(given[..given.size - 1], first_address, entry)
-  }
-}
-
 spec fn times_among(tiers: [NewTier], galaxy: Galaxy) -> Int {
   tiers.sum(tier => tier.given.count_of(galaxy))
 }

@@ -73,13 +73,6 @@ proof fn place_is_read(buffer: [u8], end: Int, size: u32, word: Word, place: Wor
     == 10 * number_above(buffer, end, size, places + 1) + byte_in(digits, place)
 
   own_digits_are_kept(word_before(buffer, end, word), size, word, place)
-  prove digit_in(word_before(buffer, end, word), size, word, place)
-      == digit_before(buffer, end, size, places) by {
-    cases place
-  }
-
-  unfold number_above(buffer, end, size, places)
-  unfold number_above(buffer, end, size, places + 1)
 }
 
 spec fn are_digits(buffer: [u8], end: Int, size: u32, words: Int) -> Bool {
@@ -93,9 +86,7 @@ proof fn words_are_read(buffer: [u8], end: Int, size: u32, word: Int, words: Int
   decreases words - word
   claim number_before(buffer, end, size, word, words) == number_above(buffer, end, size, 4 * word)
 
-  if word == words {
-    unfold number_above(buffer, end, size, 4 * word)
-  } else {
+  if word < words {
     words_are_read(buffer, end, size, word + 1, words)
     four_digits_are_joined(own_digits(word_before(buffer, end, word), size, word))
     place_is_read(buffer, end, size, word, 0)
@@ -117,7 +108,6 @@ proof fn number_is_read(buffer: [u8], end: Int, size: u32, words: Int, width: In
   }
 
   words_are_read(buffer, end, size, 0, words)
-  unfold number_above(buffer, end, size, 0)
   if width == size or buffer[end - size] != '0' {
     digits_come_back(0, buffer[end - size..end], width)
   }
@@ -131,19 +121,7 @@ proof fn stem_is_read(buffer: [u8], start: Int, stem: Stem, text: [u8]) {
   claim stem.is_before_zero(buffer.load_le64(start)) == (buffer[start + text.size] == '0')
 
   lead = buffer.load_le64(start)
-  prove every at in 0..8 { u8.wrap(lead >> (8 * at)) == buffer[start + at] } by { cases at }
-  stem_is_compared(stem, lead)
-  prove every at in 0..text.size { buffer[start + at] == text[at] } by { cases at }
-  prove u8.wrap(lead >> (8 * stem.size)) == buffer[start + stem.size] by { cases stem.size }
-}
-
-proof fn stem_is_compared(stem: Stem, lead: u64) {
-  require stem.differences(lead) == 0
-  claim every at in 0..8 {
-    at >= stem.size or u8.wrap(lead >> (8 * at)) == u8.wrap(stem.word >> (8 * at))
-  } by bits
-
-  claim stem.is_before_zero(lead) == (u8.wrap(lead >> (8 * stem.size)) == '0') by bits
+  prove every at in 0..8 { u8.wrap(lead >> (8 * at)) == buffer[start + at] }
 }
 
 spec fn Stem.is_of(self, text: [u8]) -> Bool {
@@ -211,14 +189,8 @@ proof fn id_is_read(
   prove size == end - start - text.size
   stem_is_read(buffer, start, stem, text)
   number_is_read(buffer, end, size, words, size)
-  prove not buffer[start].is_space() by {
-    if text.size > 0 { prove buffer[start..start + text.size][0] == text[0] }
-  }
 
   only_a_return_is_trimmed(buffer[start..end])
-  prove column.cells.text(buffer, row, column.number)
-    == if column.has_returns { buffer[start..end] + ['\r'] } else { buffer[start..end] }
-  prove column.cells.text(buffer, row, column.number).trim() == text + buffer[end - size..end]
   prove every width: u32 {
     if widths.least <= width <= widths.most {
       padded(number_before(buffer, end, size, 0, words), width) == buffer[end - size..end]

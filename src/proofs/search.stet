@@ -41,7 +41,6 @@ proof fn near_is_enough(near: [Near], galaxies: Galaxies, target: Target, number
   prove every entry: Entry { few.count_of(entry) == all.count_of(entry) } by {
     times_near_counts(near, number, entry)
     filter_keeps_counts(galaxies, target, entries_near(near, number), entry)
-    filter_keeps_counts(galaxies, target, entries_in(galaxies.tiers), entry)
   }
 
   permutation_map(few, all, entry => entry.address)
