@@ -48,3 +48,11 @@ test "a repeat is found among enough ids to fill several buckets" {
   pieces[39][7] = pieces[2][499]
   expect ids_of(pieces).repeated() == pieces[2][499]
 }
+
+// The claims would also hold if no ids were ever kept as numbers.
+test "numbered ids are kept as numbers, even over several batches" {
+  (stem, width) = (each("", "SDSS J"), each(1, 8, 16))
+  piece = List.filled_by(2 * batch + 1, row => "{stem}{row.zero_pad(width)}")
+  expect ids_of([piece]).pieces[0].spelling is :numbered(_)
+  expect_as_a_list([piece])
+}

@@ -197,6 +197,16 @@ fn Report.add_row(self, edit out: List<u8>, group: Group, chances: Chances) {
 
 // Adds a group's kind and ids, and returns its position: the source's own, or a pair's midpoint.
 inline fn Report.add_sources(self, edit out: List<u8>, group: Group) -> (F64, F64) {
+  // A row names its own group's sources. Quoting an id is only tested.
+  claim match group {
+    :single(row) => if @has_plain_id(row) {
+      out == old out + "single,".bytes + @id(row) + ",,".bytes
+    }
+    :pair(first, second, _) => if @has_plain_id(first) and @has_plain_id(second) {
+      out == old out + "pair,".bytes + @id(first) + [','] + @id(second) + [',']
+    }
+  }
+
   ids = @radio.ids
   match group {
     :single(row) => {
@@ -212,6 +222,14 @@ inline fn Report.add_sources(self, edit out: List<u8>, group: Group) -> (F64, F6
       (@matches.links[link].midpoint.ra, @matches.links[link].midpoint.dec)
     }
   }
+}
+
+spec fn Report.has_plain_id(self, row: Size) -> Bool {
+  row < @radio.ids.count and @radio.ids.is_plain(@radio.ids.address(row))
+}
+
+spec fn Report.id(self, row: Size) -> [u8] {
+  if row < @radio.ids.count { @radio.ids.id(@radio.ids.address(row)) } else { [] }
 }
 
 // A list is a row of CSV itself, with semicolons, so that an id may contain anything.
@@ -231,6 +249,8 @@ inline fn Report.add_alternatives(self, edit out: List<u8>, alternatives: [Chanc
 }
 
 fn add_id(edit out: List<u8>, ids: Ids, address: Address, end: u8 = ',') {
+  claim if ids.is_plain(address) { out == old out + ids.id(address) + [end] }
+
   if not ids.is_plain(address) { return add_cell(edit out, ids.text(address), end) }
   ids.write(address, edit out)
   out.push(end)
