@@ -135,11 +135,30 @@ pub fn Search.run(edit self, targets: [Target]) {
 // Does the same, but may leave a target's list empty if it doesn't reach the bar. Most of those are
 // ruled out without counting their neighbors, and nearly all without exact arithmetic.
 pub fn Search.run_above(edit self, targets: [Target], bar: Bar) {
+  // A list is never left with only some of its candidates.
+  claim every number, target in targets {
+    if every tier in @galaxies.tiers { is_encircled(@galaxies, tier, target) } {
+      @found.galaxies(number).is_empty()
+        or is_permutation(@found.galaxies(number), full_comparison(@galaxies, target))
+    }
+  }
+
   @find_near(targets)
+  prove every number, target in targets {
+    if every tier in @galaxies.tiers { is_encircled(@galaxies, tier, target) } {
+      is_permutation(
+        candidates_among(@galaxies, target, entries_near(@near, number)),
+        full_comparison(@galaxies, target),
+      )
+    }
+  } by {
+    near_is_enough(@near, @galaxies, target, number)
+  }
+
   @find_ceilings(targets, bar)
-  keep(edit @near, near => @ceilings[near.target] >= 1.0)
+  keep(edit @near, proof_only(targets.size), target => @ceilings[target] >= 1.0)
   @count_neighbors(targets)
-  keep(edit @near, near => @ceilings[near.target] >= F64(@neighbors[near.target]))
+  keep(edit @near, proof_only(targets.size), target => @ceilings[target] >= F64(@neighbors[target]))
   @measure(targets)
   @list(targets)
 }
@@ -162,13 +181,24 @@ simd fn Search.find_ceilings(edit self, targets: [Target], bar: Bar) {
   }
 }
 
-// This is `retain`, without a branch to mispredict.
-inline fn keep(edit list: List<Near>, is_kept: fn(Near) -> Bool) {
+// Keeps what's near some of the targets. This is `retain`, without a branch to mispredict.
+inline fn keep(edit list: List<Near>, targets: ProofOnly<Size>, is_kept: fn(Size) -> Bool) {
+  claim every target in 0..targets {
+    entries_near(list, target).is_empty()
+      or entries_near(list, target) == entries_near(old list, target)
+  }
+
   var count: Size = 0
   for at in 0..list.size {
+    invariant count <= at and identical(list[at..], (old list)[at..])
+    invariant every target in 0..targets {
+      entries_near(list[..count], target)
+        == if is_kept(target) { entries_near((old list)[..at], target) } else { [] }
+    }
+
     near = list[at]
     list[count] = near
-    count += Int(is_kept(near))
+    count += Int(is_kept(near.target))
   }
 
   list.truncate(count)
