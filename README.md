@@ -9,7 +9,9 @@ and pairs of radio lobes, and estimates how many of its matches are false.
 That prints [example/matches.csv](example/matches.csv). A million radio sources and 40 million
 galaxies take about 0.7 seconds on four cores with AVX-512, and 0.8 GB of memory, if the files are
 already cached. A pipe takes about twice as long. Positions with more than seven decimal places, or
-ids that aren't simply numbered in order, take more memory: 1.1 to 1.6 GB in trials.
+ids that aren't simply numbered in order, take more memory: 1.1 to 1.6 GB in trials. If any error is
+large enough that it might lengthen a shift, which by default is above 8″, a run takes
+about 10% longer.
 
 The build uses the profile in src/main.counts, which saves about 3%. After rewriting the busiest
 code, take it again with `stet build --profile`, on small catalogs and with `STET_CORES=1`.
@@ -65,27 +67,57 @@ A row's probabilities add up to 1, before they're rounded down.
    them better than being unrelated does. The best odds go first.
 4. **The false match rate** is the mean number of matches when the radio catalog is shifted north,
    east, south and west, over the number of real matches. It usually errs high, since every shifted
-   source lacks a host: on the made-up survey in the tests it says 3.3%, and the truth is 1.1%.
+   source lacks a host: on the made-up survey in the tests it says 3.3%, and the truth is 1.1%. A
+   source is shifted further than `--shift` if its own error or its host's calls for that.
 
 The program doesn't know a survey's outline. Within `--field` of an edge it sees too few neighbors,
 and a source that's shifted off the edge matches nothing. So give it optical data that reaches a few
 arcminutes past the radio sources.
 
 ## What's proved and what's tested
-**Proved:**
-- In the list of singles and pairs that the matching produces, every radio source appears exactly
-  once. Reading the catalogs, and printing a row for each item of that list, are only tested.
-- A status follows from its row's probabilities as the table above says. At any confidence, no rival
-  of a match has even half of its probability, be it another galaxy, no galaxy or another pairing.
-  An unmatched row has no galaxy above 0.3. Working out the probabilities is only tested, and that
-  they add up to at most 1 is checked at run time.
+**Proved,** for every input on which the program doesn't panic:
+- **Candidate lists equal those of a full comparison, if the search circles are large enough.** No
+  galaxy is missed, made up or listed twice, in any band, and where longitude wraps. A midpoint or a
+  shifted source gets either that list or, if it's skipped as hopeless, none. The proof assumes that
+  each circle's box and its rounded test take in all of its candidates. That's trigonometry, which
+  is where the poles come in, and it's only tested. So are which targets are skipped, and filing
+  each list under its own source or pair.
+- **Every galaxy is kept once,** with its own position, error and class of magnitude, however the
+  pieces of the catalog are shared among cores. The counts of magnitudes take in every core's, and
+  a tier of errors reaches as far as its largest. The proof starts from each piece's numbers.
+  Cutting a file into pieces, and parsing them, are only tested.
+- **Packed numbers and ids come back as they were,** except that -0 is 0 and the spaces around an id
+  are dropped. Finding an id's cell, and finding a repeated id, are only tested.
+- **Every radio source appears exactly once** in the list of singles and pairs. Unless output is
+  lost, the report writes its head and then one row for each of those, in order. The cells that
+  name a row's sources have their ids, if none in that piece of the catalog needs quotes. Quoting,
+  the rest of a row's text and the totals are only tested.
+- **A row's probabilities are for just its own candidates, likeliest first,** and its status follows
+  from them as the table above says. At any confidence, no rival of a match has even half of its
+  probability, be it another galaxy, no galaxy or another pairing. An unmatched row has no galaxy
+  above 0.3. Working out the probabilities is only tested, and so is the order of two that round to
+  the same digits.
+
+Each of those is about one stage. That main hands each stage's result to the next is only tested.
+The claims are beside the code, and most of their lemmas are in src/proofs/. To read a file without
+them, run `stet doc FILE --code`.
+
+**Checked on every run,** by a panic:
+- A row's probabilities add up to at most 1.
+- The pieces of a catalog are numbered with no gap or repeat, and none has too many rows.
+- The galaxies that a search finds are in the order of their targets, so none is passed over.
 
 **Only tested:**
 - The whole output equals that of a plain version of the program, src/plain.tests, which compares
-  everything with everything. That's tried on generated surveys, in several styles of CSV.
-- Candidate lists equal those of a full comparison, at the poles, where longitude wraps, and for
-  circles from a milliarcsecond to the whole sky. So do the neighbors of shifted radio sources.
+  everything with everything. That's tried on generated surveys, in several styles of CSV, with
+  every option varied, and on catalogs that three cores read in pieces.
+- The built program prints the same on 1, 3 and 7 cores, from a file or a pipe, for 800,000 galaxies
+  with differing errors.
+- Search circles take in the points on their edges, at the poles, where longitude wraps, and from a
+  milliarcsecond to the whole sky. Counts of neighbors equal those of a full comparison, and so do
+  the neighbors of shifted radio sources.
 - The shortcut that skips a hopeless midpoint or shifted source skips nothing that could count.
+- A likely host of a source, or of its pair, is no candidate of that source once it's shifted.
 - Cores that read one file in several places get what reading it from the start does.
 - Crowding, brightness, the choice of pairs and the false match rate, on small cases and on made-up
   surveys whose hosts are known. No real survey has been tried. slow/large_survey.py is the largest.
