@@ -11,7 +11,7 @@ galaxies take about 0.7 seconds on four cores with AVX-512, and 0.8 GB of memory
 already cached. A pipe takes about twice as long. Positions with more than seven decimal places, or
 ids that aren't simply numbered in order, take more memory: 1.1 to 1.6 GB in trials. If any error is
 large enough that it might lengthen a shift, which by default is above 8″, a run takes
-about 10% longer.
+10% to 15% longer.
 
 The build uses the profile in src/main.counts, which saves about 3%. After rewriting the busiest
 code, take it again with `stet build --profile`, on small catalogs and with `STET_CORES=1`.
@@ -84,8 +84,8 @@ arcminutes past the radio sources.
   each list under its own source or pair.
 - **Every galaxy is kept once,** with its own position, error and class of magnitude, however the
   pieces of the catalog are shared among cores. The counts of magnitudes take in every core's, and
-  a tier of errors reaches as far as its largest. The proof starts from each piece's numbers.
-  Cutting a file into pieces, and parsing them, are only tested.
+  so do the largest errors, which set how far a search looks. The proof starts from each piece's
+  numbers. Cutting a file into pieces, and parsing them, are only tested.
 - **Packed numbers and ids come back as they were,** except that -0 is 0 and the spaces around an id
   are dropped. Finding an id's cell, and finding a repeated id, are only tested.
 - **Every radio source appears exactly once** in the list of singles and pairs. Unless output is
