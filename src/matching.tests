@@ -50,6 +50,21 @@ test "a lobe with two equally good partners makes them all ambiguous" {
     and found.other_pairing_galaxy(found.groups[1]) == 1
 }
 
+test "four sources that pair equally well in two ways are ambiguous" {
+  place = each(Place.all)
+  corners = around(place, [(0.0, 0.0), (0.0, 50.0), (50.0, 0.0), (50.0, 50.0)], 1.0)
+  between = around(place, [(0.0, 25.0), (50.0, 25.0), (25.0, 0.0), (25.0, 50.0)])
+  expect statuses(run_on(corners, between, Settings {})) == [:ambiguous, :ambiguous]
+}
+
+test "the inner lobes of two doubles in a line aren't matched to a galaxy between them" {
+  sources = around(:ordinary, [(0.0, 0.0), (50.0, 0.0), (70.0, 0.0), (120.0, 0.0)], 1.0)
+  found = run_on(sources, around(:ordinary, [(25.0, 0.0), (60.0, 0.0), (95.0, 0.0)]), Settings {})
+  expect statuses(found) == [:ambiguous, :ambiguous, :ambiguous]
+  expect found.other_pairing_galaxy(found.groups[0]) == 0
+    and found.other_pairing_galaxy(found.groups[2]) == 2
+}
+
 test "a pair whose lobe may have a galaxy of its own names that galaxy too" {
   sources = around(:ordinary, [(20.0, 0.0), (-20.0, 0.0)], 1.0)
   found = run_on(sources, around(:ordinary, [(0.0, 0.0), (-20.0, 0.0)]), Settings {})
