@@ -64,7 +64,9 @@ A row's probabilities add up to 1, before they're rounded down.
    magnitude and the density of galaxies around it. How many sources have a host (`host_fraction`),
    and how bright hosts are, is learned from the catalogs.
 3. **Two similar sources become a pair** if their midpoint probably has a host, and that explains
-   them better than being unrelated does. The best odds go first.
+   them better than being unrelated does. The best odds go first. `other_pairing` then weighs every
+   other way to pair the sources nearby, including those that change several pairs at once. Where
+   more than six sources are tangled it may err high, which can only make a row ambiguous.
 4. **The false match rate** is the mean number of matches when the radio catalog is shifted north,
    east, south and west, over the number of real matches. It usually errs high, since every shifted
    source lacks a host: on the made-up survey in the tests it says 3.3%, and the truth is 1.1%. A
@@ -117,6 +119,8 @@ them, run `stet doc FILE --code`.
   milliarcsecond to the whole sky. Counts of neighbors equal those of a full comparison, and so do
   the neighbors of shifted radio sources.
 - The shortcut that skips a hopeless midpoint or shifted source skips nothing that could count.
+- `other_pairing` is what trying every pairing gives, among up to six sources, and never less among
+  ten.
 - A likely host of a source, or of its pair, is no candidate of that source once it's shifted.
 - Cores that read one file in several places get what reading it from the start does.
 - Crowding, brightness, the choice of pairs and the false match rate, on small cases and on made-up

@@ -1,4 +1,5 @@
-// Chooses which links become pairs, so that each radio source is in exactly one group.
+// Chooses which links become pairs, so that each radio source is in exactly one group, and weighs
+// each group against the other ways to pair its sources.
 import ./lobes { Link }
 
 // A pair's link is a position in the list of links.
@@ -99,52 +100,122 @@ pub data Rivals {
 // The probability that the way that was chosen is right.
 pub fn Rivals.pairing(self) -> F64 { 1.0 / (1.0 + @total_odds) }
 
-// Most groups have no rivals, and share the first entry. The odds are those of the group itself.
-pub type Rivalries { entry_of: List<Size>, entries: List<Rivalry> }
-type Rivalry { odds: F64 = 1.0, rivals: Rivals = Rivals {} }
+// Each source's links, in order. A way to pair the sources weighs its links' odds multiplied, so a
+// link that lost may still be a close rival, if the sources that it would free can pair up too.
+pub type Rivalries { starts: List<Size>, ends: List<End> }
 
-// To use a link that lost would break up the groups at both of its ends, so it's no rival if either
-// of those is sure.
-pub fn Rivalries.new(source_count: Size, links: [Link], chosen: [Group]) -> Rivalries {
-  var found = Rivalries { entry_of: List.filled(source_count, 0), entries: [Rivalry {}] }
-  found.entries.reserve_exact(min(2 * links.size, chosen.size))
-  for group in chosen {
-    :pair(first, second, link) = group else continue
-    entry = found.own_entry(first)
-    found.entry_of[second] = entry
-    found.entries[entry].odds = links[link].odds
-    found.entries[entry].rivals.add(1.0 / links[link].odds, none)
+// A link, as seen from one of its sources.
+type End { link: Size, other: Size, odds: F64 }
+
+pub fn Rivalries.new(source_count: Size, links: [Link]) -> Rivalries {
+  var starts: List<Size> = List.filled(source_count + 1, 0)
+  for link in links {
+    starts[link.first] += 1
+    starts[link.second] += 1
   }
 
-  for at, link in links {
-    (a, b) = (found.own_entry(link.first), found.own_entry(link.second))
-    if a == b { continue }
-    odds = link.odds / (found.entries[a].odds * found.entries[b].odds)
-    found.entries[a].rivals.add(odds, at)
-    found.entries[b].rivals.add(odds, at)
+  for row in 0..source_count { starts[row + 1] += starts[row] }
+
+  // Filling each source's part from its back moves its entry in `starts` to its front.
+  var ends = List.filled(2 * links.size, End { link: 0, other: 0, odds: 0.0 })
+  for at, link in reverse links {
+    for (row, other) in [(link.first, link.second), (link.second, link.first)] {
+      starts[row] -= 1
+      ends[starts[row]] = End { link: at, other, odds: link.odds }
+    }
   }
 
-  found
+  Rivalries { starts, ends }
 }
 
-fn Rivalries.own_entry(edit self, row: Size) -> Size {
-  if @entry_of[row] == 0 {
-    @entry_of[row] = @entries.size
-    @entries.push(Rivalry {})
-  }
+inline fn Rivalries.ends_of(self, row: Size) -> [End] { @ends[@starts[row]..@starts[row + 1]] }
 
-  @entry_of[row]
-}
-
+// The odds may be too high in a large tangle of links, but they're never too low.
 pub inline fn Rivalries.of(self, group: Group) -> Rivals {
   match group {
-    :single(row) | :pair(row, _, _) => @entries[@entry_of[row]].rivals
+    :single(row) => if @ends_of(row).is_empty() { Rivals {} } else { @of_single(row) }
+    :pair(first, second, link) => @of_pair(first, second, link)
   }
 }
 
-fn Rivals.add(edit self, odds: F64, link: Size?) {
-  @total_odds += odds
-  if odds > @best_odds {
+fn Rivalries.of_single(self, row: Size) -> Rivals {
+  var rivals = Rivals {}, taken: List<Size> = [row]
+  ends = @ends_of(row)
+  for end in ends {
+    odds = @link_odds(end, edit taken, Effort {}.toward(end, ends.size))
+    rivals.total_odds += odds
+    rivals.consider(odds, end.link)
+  }
+
+  rivals
+}
+
+// If a pair is wrong, its first source is single or uses another link, and so is its second. So
+// each source gives a bound on the total, and the lower is kept.
+fn Rivalries.of_pair(self, first: Size, second: Size, link: Size) -> Rivals {
+  own = @ends_of(first).first_where(end => end.link == link) else panic("a pair has its own link")
+  var rivals = Rivals { total_odds: F64.infinity(), best_odds: 1.0 / own.odds }
+  for (row, partner) in [(first, second), (second, first)] {
+    var taken: List<Size> = [row]
+    single = (1.0 + @paired_odds(partner, edit taken, Effort {})) / own.odds
+    var total = single
+    ends = @ends_of(row)
+    for end in ends {
+      if end.link == link { continue }
+      odds = single * @link_odds(end, edit taken, Effort {}.toward(end, ends.size))
+      total += odds
+      rivals.consider(odds, end.link)
+    }
+
+    rivals.total_odds = min(rivals.total_odds, total)
+  }
+
+  rivals
+}
+
+// Returns the odds that a source is paired rather than single, if the taken ones weren't there.
+fn Rivalries.paired_odds(self, row: Size, edit taken: List<Size>, effort: Effort) -> F64 {
+  taken.push(row)
+  var total = 0.0
+  ends = @ends_of(row)
+  for end in ends {
+    if taken.has(end.other) { continue }
+    total += @link_odds(end, edit taken, effort.toward(end, ends.size))
+  }
+
+  _ = taken.pop()
+  total
+}
+
+// Returns the odds that the last source taken uses a link rather than being single. Those are the
+// link's own, times the probability that its other source is free. If the effort runs out, that's
+// taken as 1 or 0, and to err high here it has to err low on the links that compete with this one.
+fn Rivalries.link_odds(self, end: End, edit taken: List<Size>, effort: Effort) -> F64 {
+  if effort.steps < @ends_of(end.other).size or effort.influence < least_influence {
+    return if effort.errs_high { end.odds } else { 0.0 }
+  }
+
+  opposed = Effort { ..effort, errs_high: not effort.errs_high }
+  end.odds / (1.0 + @paired_odds(end.other, edit taken, opposed))
+}
+
+// This is enough for six sources that each have a link to all the others.
+const most_steps = 5 * 5 * 5 * 5 * 5 * 5
+
+// What lies beyond links whose odds multiply to less than this is too slight to be worth its time.
+const least_influence = 1e-7
+
+// Weighing every pairing takes exponential time, so a source's links share out its steps. The
+// influence says how much what lies ahead can matter.
+type Effort { steps: Size = most_steps, influence: F64 = 1.0, errs_high: Bool = true }
+
+inline fn Effort.toward(self, end: End, link_count: Size) -> Effort {
+  Effort { ..self, steps: @steps / link_count, influence: @influence * min(end.odds, 1.0) }
+}
+
+// A tie goes to the earlier link.
+fn Rivals.consider(edit self, odds: F64, link: Size) {
+  if odds > @best_odds or (odds == @best_odds and @best_link is some(best) and link < best) {
     @best_odds = odds
     @best_link = link
   }

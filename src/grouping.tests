@@ -18,10 +18,10 @@ test "even odds make no pair, and a tie goes to the earlier link" {
 
 test "a link that lost is a rival to the groups at both of its ends" {
   links = [link(0, 1, 8.0), link(1, 2, 6.0), link(3, 4, 0.5)]
-  rivalries = Rivalries(6, links, groups(6, links))
+  rivalries = Rivalries(6, links)
   expect groups(6, links).map(group => rivalries.of(group)) == [
     Rivals { total_odds: 0.875, best_odds: 0.75, best_link: 1 },
-    Rivals { total_odds: 0.75, best_odds: 0.75, best_link: 1 },
+    Rivals { total_odds: 6.0 / 9.0, best_odds: 6.0 / 9.0, best_link: 1 },
     Rivals { total_odds: 0.5, best_odds: 0.5, best_link: 2 },
     Rivals { total_odds: 0.5, best_odds: 0.5, best_link: 2 },
     Rivals {},
@@ -81,7 +81,7 @@ fn any_links(seed: Int, source_count: Size, most_percent: Int) -> List<Link> {
 test "among six sources, rivals are as likely as trying every pairing says" (seed: u32) {
   links = any_links(seed, 6, 100)
   (chosen, ways) = (groups(6, links), pairings(links))
-  rivalries = Rivalries(6, links, chosen)
+  rivalries = Rivalries(6, links)
   for group in chosen {
     rivals = rivalries.of(group)
     expect rivals.pairing().is_near(probability(links, ways, way => is_in(group, links, way)), 1e-5)
@@ -114,9 +114,20 @@ fn rows_of(group: Group) -> List<Size> {
 test "in a larger tangle, a group is never surer than trying every pairing says" (seed: u32) {
   links = any_links(seed, 10, 70)
   (chosen, ways) = (groups(10, links), pairings(links))
-  rivalries = Rivalries(10, links, chosen)
+  rivalries = Rivalries(10, links)
   for group in chosen {
     expect rivalries.of(group).pairing()
       <= probability(links, ways, way => is_in(group, links, way)) + 1e-12
   }
+}
+
+test "a heap of sources that could all pair with each other takes little time, and none is sure" {
+  count = each(7, 20, 300)
+  var links = List<Link>()
+  for first in 0..count {
+    for second in first + 1..count { links.push(link(first, second, 1000.0)) }
+  }
+
+  rivalries = Rivalries(count, links)
+  expect groups(count, links).all(group => rivalries.of(group).pairing() <= 1.0 / F64(count - 1))
 }

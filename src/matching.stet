@@ -46,7 +46,7 @@ pub fn run(sources: [Source], galaxies: Galaxies, settings: Settings) -> Matches
     () => {
       found = lobes.joined(parts.take()).links
       chosen = grouping.groups(sources.size, found)
-      found_rivalries = Rivalries(sources.size, found, chosen)
+      found_rivalries = Rivalries(sources.size, found)
       (found, chosen, found_rivalries)
     },
   )
@@ -130,7 +130,7 @@ fn count_false(take findings: Findings, hosts: Hosts, settings: Settings) -> Int
   }
 
   groups = grouping.groups(numbers.size, findings.links)
-  rivalries = Rivalries(numbers.size, findings.links, groups)
+  rivalries = Rivalries(numbers.size, findings.links)
   var count = 0
   for group in groups {
     candidates = match group {
@@ -139,6 +139,7 @@ fn count_false(take findings: Findings, hosts: Hosts, settings: Settings) -> Int
       :pair(_, _, link) => findings.links[link].candidates
     }
 
+    if candidates.is_empty() { continue }
     count += Int(
       Chances(candidates, hosts, rivalries.of(group).pairing()).status(settings.confidence)
         is :matched

@@ -1,5 +1,6 @@
 import random
 import ./fixtures { Place, galaxies_of, offset, scattered, source_at }
+import ./sky
 import ./verdict { Status }
 
 // Sources at these offsets from a place, in arcseconds north and east.
@@ -52,8 +53,9 @@ test "a lobe with two equally good partners makes them all ambiguous" {
 
 test "four sources that pair equally well in two ways are ambiguous" {
   place = each(Place.all)
-  corners = around(place, [(0.0, 0.0), (0.0, 50.0), (50.0, 0.0), (50.0, 50.0)], 1.0)
-  between = around(place, [(0.0, 25.0), (50.0, 25.0), (25.0, 0.0), (25.0, 50.0)])
+  corners = around(place, [(35.0, 0.0), (0.0, 35.0), (-35.0, 0.0), (0.0, -35.0)], 1.0)
+  sides = List.filled_by(4, at => corners[at].point().plus(corners[(at + 1) % 4].point()))
+  between = sky.points_toward(sides).map(point => source_at(point))
   expect statuses(run_on(corners, between, Settings {})) == [:ambiguous, :ambiguous]
 }
 

@@ -190,46 +190,99 @@ data Entry {
   rows: List<Int>,
   point: Point,
   candidates: List<Candidate>,
-  odds: F64 = 1.0,
   against: F64 = 0.0,
-  best_odds: F64 = 0.0,
   best_rival: List<Candidate> = [],
 }
 
-fn Entry.add_rival(edit self, odds: F64, candidates: [Candidate]) {
-  @against += odds
-  if odds > @best_odds { (@best_odds, @best_rival) = (odds, candidates.list()) }
+// For each source, the other source and the odds of each of its links.
+type Partners = List<List<(Int, F64)>>
+
+// Returns the odds of each link of the last source on a path, against its being single, if the rest
+// of the path weren't there. grouping.tests compares this rule with trying every pairing.
+fn link_odds(
+  partners: Partners,
+  path: [Int],
+  steps: Int = 15_625,
+  influence: F64 = 1.0,
+  errs_high: Bool = true,
+) -> List<F64> {
+  own = partners[path[path.size - 1]]
+  own.map(((other, odds)) => {
+    (share, weaker) = (steps / own.size, influence * min(odds, 1.0))
+    if path.has(other) { return 0.0 }
+    if share < partners[other].size or weaker < 1e-7 {
+      return if errs_high { odds } else { 0.0 }
+    }
+
+    odds / (1.0 + added(0.0, link_odds(partners, path + [other], share, weaker, not errs_high)))
+  })
+}
+
+fn added(start: F64, terms: [F64]) -> F64 {
+  var total = start
+  for term in terms { total += term }
+  total
+}
+
+fn single_entry(
+  row: Int,
+  point: Point,
+  candidates: [Candidate],
+  links: [Link],
+  partners: Partners,
+) -> Entry {
+  odds = link_odds(partners, [row])
+  var entry = Entry { rows: [row], point, candidates, against: added(0.0, odds) }
+  if odds.find_max_by(one => one) is some(best) {
+    entry.best_rival =
+      links.filter(link => link.first == row or link.second == row)[best].candidates
+  }
+
+  entry
+}
+
+fn pair_entry(pair: Link, apart: [Candidate], links: [Link], partners: Partners) -> Entry {
+  var against = F64.infinity(), rivals = List<(F64, Int, Int)>()
+  for (row, partner) in [(pair.first, pair.second), (pair.second, pair.first)] {
+    single = (1.0 + added(0.0, link_odds(partners, [row, partner]))) / pair.odds
+    var total = single
+    for at, odds in link_odds(partners, [row]) {
+      other = partners[row][at].0
+      if other == partner { continue }
+      total += single * odds
+      rivals.push((-single * odds, min(row, other), max(row, other)))
+    }
+
+    against = min(against, total)
+  }
+
+  var best_rival = apart.list()
+  if rivals.min_by(rival => rival) is some((odds, first, second)) and -odds > 1.0 / pair.odds {
+    best_rival = links.filter(link => link.first == first and link.second == second)[0].candidates
+  }
+
+  rows: List<Int> = [pair.first, pair.second]
+  Entry { rows, point: pair.midpoint, candidates: pair.candidates, against, best_rival }
 }
 
 fn Model.entries(self, radio: [Row], singles: [List<Candidate>], hosts: Hosts) -> List<Entry> {
   links = @links(radio, singles, hosts)
+  var partners: Partners = List.filled(radio.size, [])
+  for link in links {
+    partners[link.first].push((link.second, link.odds))
+    partners[link.second].push((link.first, link.odds))
+  }
+
   var entries = List<Entry>()
   for link in links.sorted_by(link => -link.odds) {
     is_taken = entries.any(entry => entry.rows.has(link.first) or entry.rows.has(link.second))
     if is_taken or not (link.odds > 1.0) { continue }
-    var pair = Entry {
-      rows: [link.first, link.second],
-      point: link.midpoint,
-      candidates: link.candidates,
-      odds: link.odds,
-    }
-
-    pair.add_rival(1.0 / link.odds, singles[link.first] + singles[link.second])
-    entries.push(pair)
+    entries.push(pair_entry(link, singles[link.first] + singles[link.second], links, partners))
   }
 
   for row, source in radio {
     if entries.any(entry => entry.rows.has(row)) { continue }
-    entries.push(Entry { rows: [row], point: source.point, candidates: singles[row] })
-  }
-
-  for link in links {
-    a = entries.find_where(entry => entry.rows.has(link.first)) else panic("no entry")
-    b = entries.find_where(entry => entry.rows.has(link.second)) else panic("no entry")
-    if a == b { continue }
-    odds = link.odds / (entries[a].odds * entries[b].odds)
-    entries[a].add_rival(odds, link.candidates)
-    entries[b].add_rival(odds, link.candidates)
+    entries.push(single_entry(row, source.point, singles[row], links, partners))
   }
 
   entries.sorted_by(entry => entry.rows[0])
