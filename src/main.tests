@@ -1,5 +1,6 @@
 // These tests run the real main on a simulated machine.
 import random
+import sim
 import server/scenarios { CommandResult, run_command }
 import ./catalog { Source }
 import ./fixtures { Place, Style, catalog_text, survey }
@@ -204,4 +205,21 @@ test "the output is the plain version's when several cores each read some pieces
       expect run_command("r o") == CommandResult { stdout: expected }
     },
   )
+}
+
+test "a large catalog that's replaced as it's opened isn't read by the old one's columns"
+    with scenarios {
+  rows = List.filled_by(70, row => "G{row},10,20,1,20\n").join("")
+  before = widened("id,ra,dec,error,mag\n{rows}")
+  after = widened("id,dec,ra,error,mag\n{rows.replace("10,20,1", "20,10,1")}")
+  with_catalogs("id,ra,dec,error,flux\nR,10,20,1,1\n", before, () => {
+    expected = run_command("r o")
+    (outcome, _) = sim.pause_at_file_operation(
+      each(1..=14),
+      1m,
+      () => run_command("r o"),
+      _ => io.save("o", after) catch e { panic("{e}") },
+    )
+    expect outcome == expected
+  })
 }
