@@ -1,7 +1,7 @@
 // These tests run the real main on a simulated machine.
 import random
 import sim
-import server/scenarios { CommandResult, run_command }
+import server/scenarios { CommandResult, main_host, run_command }
 import ./catalog { Source }
 import ./fixtures { Place, Style, catalog_text, survey }
 import ./plain
@@ -209,9 +209,8 @@ test "the output is the plain version's when several cores each read some pieces
 
 test "a large catalog that's replaced as it's opened isn't read by the old one's columns"
     with scenarios {
-  rows = List.filled_by(70, row => "G{row},10,20,1,20\n").join("")
-  before = widened("id,ra,dec,error,mag\n{rows}")
-  after = widened("id,dec,ra,error,mag\n{rows.replace("10,20,1", "20,10,1")}")
+  before = widened("id,ra,dec,error,mag\n" + numbered_rows("G", "10,20,1,20", 70))
+  after = widened("id,dec,ra,error,mag\n" + numbered_rows("G", "20,10,1,20", 70))
   with_catalogs("id,ra,dec,error,flux\nR,10,20,1,1\n", before, () => {
     expected = run_command("r o")
     (outcome, _) = sim.pause_at_file_operation(
@@ -222,4 +221,50 @@ test "a large catalog that's replaced as it's opened isn't read by the old one's
     )
     expect outcome == expected
   })
+}
+
+type Change = replaced | overwritten | cut_short | grown
+
+test "whenever a catalog changes, a run answers for one version of it, or refuses" with scenarios {
+  (change, row_count) = (each(Change.all), each(3, 70))
+  before = widened("id,ra,dec,error,mag\n" + numbered_rows("G", "10,20,1,20", row_count))
+  after = widened(match change {
+    :replaced => "id,dec,ra,error,mag\n" + numbered_rows("H", "20,10,1,20", row_count + 5)
+    :overwritten => "id,dec,ra,error,mag\n" + numbered_rows("H", "20,10,1,20", row_count)
+    :cut_short => "id,ra,dec,error,mag\n" + numbered_rows("G", "10,20,1,20", row_count - 1)
+    :grown => "id,ra,dec,error,mag\n" + numbered_rows("G", "10,20,1,20", row_count + 5)
+  })
+
+  radio = "id,ra,dec,error,flux\nR,10,20,1,1\n"
+  answers = [before, after].map(optical => CommandResult {
+    stdout: plain.output(radio, optical, Settings {}),
+  })
+
+  with_catalogs(radio, before, () => {
+    operation = each(1..=24)
+    (outcome, changed) = sim.pause_at_file_operation(
+      operation,
+      1m,
+      () => run_command("r o"),
+      _ => {
+        if change is :replaced {
+          io.save("o", after) catch e { panic("{e}") }
+        } else {
+          main_host().edit_disk(disk => disk.write_file("o", after))
+        }
+      },
+    )
+
+    if operation == 24 { expect changed is none }  // So no operation was left out.
+    is_refused = outcome == CommandResult {
+      exit_code: 2,
+      stderr: "skymatch: \"o\": it changed while it was being read\n",
+    }
+
+    expect answers.has(outcome) or (is_refused and change is not :replaced)
+  })
+}
+
+fn numbered_rows(stem: Str, cells: Str, count: Size) -> Text {
+  List.filled_by(count, row => "{stem}{row},{cells}\n").join("")
 }
