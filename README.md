@@ -37,7 +37,7 @@ Each catalog is a CSV file or a pipe, whose first line names its columns. Other 
 | `--shift` | 120″ | How far to shift the radio sources. It must be at least twice the pair span |
 
 The exit code is 1 for a damaged catalog, 2 for a wrong option or a file that can't be read, and 3
-if output was lost.
+if output was lost. A file that's written to while it's being read counts as one that can't be read.
 
 ## Output
 Lines that begin with `#` give the totals and the false match rate. Then comes CSV, with a row for
@@ -123,6 +123,7 @@ them, run `stet doc FILE --code`.
   ten.
 - A likely host of a source, or of its pair, is no candidate of that source once it's shifted.
 - Cores that read one file in several places get what reading it from the start does.
+- If a catalog is replaced or written to during a run, the run answers for one version or refuses.
 - Crowding, brightness, the choice of pairs and the false match rate, on small cases and on made-up
   surveys whose hosts are known. No real survey has been tried. slow/large_survey.py is the largest.
 - Damaged catalogs are refused.

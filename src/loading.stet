@@ -63,11 +63,34 @@ pub fn load<S: Store + Copy + Owned>(
   empty: S,
   piece_size: PieceBytes = piece_bytes,
 ) -> Loaded<S> {
-  var input = io.reader(path)
+  // It's opened only once, since its name may be given to another file meanwhile.
+  file = io.open(path)
+  before = file.stat()
+  loaded = read_file(file, kind, empty, piece_size) catch e {
+    // A change can look like damage.
+    refuse_if_changed(file, before)
+    fail e
+  }
+
+  refuse_if_changed(file, before)
+  loaded
+}
+
+fn refuse_if_changed(file: io.File, before: io.Stat) {
+  if before.kind is :file and file.stat() != before { fail file.error(:changed) }
+}
+
+fn read_file<S: Store + Copy + Owned>(
+  file: io.File,
+  kind: Kind,
+  empty: S,
+  piece_size: PieceBytes,
+) -> Loaded<S> {
+  var input = file.reader()
   worker = Worker { reader: PieceReader(Layout(kind, input.read_line() else [])), store: empty }
   start = input.position()
   if input.size() is some(end) and end - start > piece_size {
-    if read_at_once(path, start, end, piece_size, worker) is some(workers) {
+    if read_at_once(file, start, end, piece_size, worker) is some(workers) {
       return finish(workers)
     }
   }
@@ -99,7 +122,7 @@ type Unsuitable {}
 // quoted cell misleads it, the piece before has a quote that isn't closed. It returns none after
 // that or any other trouble, which a Stream then either gets past or reports, with its line.
 fn read_at_once<S: Store + Copy + Owned>(
-  path: Path,
+  file: io.File,
   start: Int,
   end: Int,
   piece_size: PieceBytes,
@@ -107,7 +130,6 @@ fn read_at_once<S: Store + Copy + Owned>(
 ) -> List<Worker<S>>? {
   count = (end - start).ceil_div(piece_size)
   {
-    file = io.open(path)
     with Pieces = Counter { count } {
       cores.map(List.filled(min(cores.count(), count), 0), _ => {
         var worker = copy blank, buffer = List.filled(piece_size + overhang + 2 * margin, u8(0))

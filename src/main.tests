@@ -258,7 +258,7 @@ test "whenever a catalog changes, a run answers for one version of it, or refuse
     if operation == 24 { expect changed is none }  // So no operation was left out.
     is_refused = outcome == CommandResult {
       exit_code: 2,
-      stderr: "skymatch: \"o\": it changed while it was being read\n",
+      stderr: "skymatch: \"o\": it has changed since it was read\n",
     }
 
     expect answers.has(outcome) or (is_refused and change is not :replaced)
