@@ -72,6 +72,12 @@ test "a magnitude out of range, invalid text and a repeated id are refused" {
     == "more than one row has the id a"
 }
 
+test "a byte-order mark is part of its id, even at the start of a piece" {
+  row = "\u{feff}a,1,1,1,1\n"
+  expect refusal(:radio, "{header}\n{row}{row}") == "more than one row has the id \u{feff}a"
+  expect parse(:radio, "{header}\n{row}").id(0) == "\u{feff}a"
+}
+
 type Small = Int where 1 <= it <= 40
 
 test "rows and line numbers don't depend on where chunks and pieces end" (
