@@ -1,3 +1,5 @@
+import csv
+import random
 import system { FakeDisk }
 
 with Fs, Disk, FileInfo, FileControl = FakeDisk.new()
@@ -145,4 +147,45 @@ test "cores that read a file in several places at once get what a stream does" (
   Fs.files["radio.csv"] = copy text.bytes
   expect outcome(() => Catalog(load("radio.csv", :radio, SourceLists(), piece_size)))
     == outcome(() => parse(:radio, text))
+}
+
+// Returns the rows that the library finds in a whole text, or none if any is damaged.
+fn whole_rows(text: Str) -> List<(Text, F64)>? {
+  lines = csv.rows(text, ',') catch _ { return none }
+  (id_at, ra_at) = (try lines[0].find("id"), try lines[0].find("ra"))
+  var rows = List<(Text, F64)>()
+  for cells in lines[1..] {
+    if cells.size != 5 { return none }
+    id = cells[id_at].trim()
+    if id.is_empty() or rows.any(row => row.0 == id) { return none }
+    ra = try cells[ra_at].trim().to_float()
+    if not (0.0 <= ra <= 360.0) { return none }
+    rows.push((id, ra))
+  }
+
+  rows
+}
+
+const oddities = "\u{feff} \t\r\n\",#\u{0}\u{a0}é0-+"
+
+test "a row means what it does in the whole text, wherever its piece begins" (seed: u32) {
+  var rng = random.new(seed)
+  is_id_first = rng.below(2) == 0
+  for oddity in oddities.chars {
+    var text = "{if is_id_first { "id,ra" } else { "ra,id" }},dec,error,flux\n"
+    for row in 0..3 {
+      var cells: List<Text> = ["{row + rng.below(2)}", "{row}.5"]
+      edit cell = cells[rng.below(2)]
+      cell = [cell, cell, "{oddity}{cell}", "{cell}{oddity}", "\"{oddity}{cell}\""][rng.below(5)]
+      if not is_id_first { cells.reverse() }
+      text.add("{cells.join(",")},0.0,1.0,1.0\n")
+    }
+
+    for piece_size in [1, 25, 1000] { expect rows_read(text, piece_size) == whole_rows(text) }
+  }
+}
+
+fn rows_read(text: Str, piece_size: PieceBytes) -> List<(Text, F64)>? {
+  found = parse(:radio, text, piece_size) catch _ { return none }
+  List.filled_by(found.sources.size, row => (found.id(row), F64(found.sources[row].ra)))
 }
