@@ -159,8 +159,12 @@ fn PieceReader.read_simple(edit self, buffer: [u8]) -> Names? {
 
 fn PieceReader.read_any(edit self, text: [u8], first_line: Int) -> Names {
   @rows.resize(0)
-  var reader = csv.reader(text_of(text, first_line), ','), ids = List<Text>()
-  lines_before = first_line - 1
+
+  // The library drops a byte-order mark from the start of its text, but a piece isn't the start of
+  // the file. So a blank line goes first.
+  lines = "\n{text_of(text, first_line)}"
+  var reader = csv.reader(lines, ','), ids = List<Text>()
+  lines_before = first_line - 2
   loop {
     has_row = reader.next() catch e { fail invalid_at(lines_before + e.line, "{e.kind.message()}") }
 

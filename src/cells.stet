@@ -95,7 +95,7 @@ simd fn is_harmless(text: [u8]) -> Bool {
     harm |= u8(Int(text[at - 1] == '"')) | u8(Int((text[at - 1] == '\r') & (text[at] != '\n')))
   }
 
-  harm == 0 and not text.starts_with("\u{feff}") and text.utf8() is not none
+  harm == 0 and text.utf8() is not none
 }
 
 pub spec fn Cells.bounds(self, row: Int, column: Int) -> (Int, Int) {

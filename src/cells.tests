@@ -8,10 +8,8 @@ fn is_simple(text: [u8]) -> Bool {
 }
 
 test "only whole rows of the right width, with no quotes or stray bytes, are simple" {
-  expect is_simple(each("a,b\n", ",\n,\n", "é,b\r\nc,d\n", ",\n".repeat(100)))
-  expect not is_simple(
-    each("", "a,b", "a,b\n\n", "a\nb,c,d\n", "a,\"b\"\n", "a\r,b\n", "\u{feff}a,b\n")
-  )
+  expect is_simple(each("a,b\n", ",\n,\n", "é,b\r\nc,d\n", "\u{feff}a,b\n", ",\n".repeat(100)))
+  expect not is_simple(each("", "a,b", "a,b\n\n", "a\nb,c,d\n", "a,\"b\"\n", "a\r,b\n"))
   expect not is_simple([0xff, ',', '\n'])
 }
 
