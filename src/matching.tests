@@ -73,6 +73,13 @@ test "a pair whose lobe may have a galaxy of its own names that galaxy too" {
   expect found.groups == [:pair(0, 1, 0)] and found.other_pairing_galaxy(found.groups[0]) == 1
 }
 
+test "if a pair's lobes have equally good galaxies of their own, it names the earlier" {
+  sources = around(:origin, [(20.0, 0.0), (-20.0, 0.0)], 1.0)
+  optical = around(:origin, [(0.0, 0.0), (-23.0, 0.0), (23.0, 0.0)])
+  found = run_on(sources, optical, Settings {})
+  expect found.groups == [:pair(0, 1, 0)] and found.other_pairing_galaxy(found.groups[0]) == 1
+}
+
 test "the false match rate counts the galaxies that shifted sources land on" {
   place = each(Place.all)
   sources = around(place, [(0.0, 0.0)], 1.0)
