@@ -80,6 +80,30 @@ test "if a pair's lobes have equally good galaxies of their own, it names the ea
   expect found.groups == [:pair(0, 1, 0)] and found.other_pairing_galaxy(found.groups[0]) == 1
 }
 
+// The sky is mirrored in the equator, so each galaxy ties with its twin wherever both are in reach.
+test "of galaxies that tie, a row names the earlier, however the catalogs are ordered" (seed: u32) {
+  var rng = random.new(seed)
+  lobe = 25.0 * rng.float()
+  var sources = around(:origin, [(lobe, 0.0), (-lobe, 0.0), (0.0, 50.0)], 1.0)
+  var optical = List<Source>()
+  for (north, east) in [(rng.float(), 0.0), (lobe + 4.0 * rng.float(), 0.0), (rng.float(), 50.0)] {
+    [galaxy] = around(:origin, [(north, east)]) else panic("one galaxy")
+    optical.extend([galaxy, Source { ..galaxy, dec: -galaxy.dec }])
+  }
+
+  rng.shuffle(edit sources)
+  rng.shuffle(edit optical)
+  found = run_on(sources, optical, Settings { pair_span: 50.0 })
+  for group in found.groups {
+    if group is :single(row) and sources[row].dec != 0.0 { continue }
+    best = found.chances(group).galaxies.first()?.galaxy
+    for named in [best, found.other_pairing_galaxy(group)] {
+      row = named else continue
+      expect not optical[..row].has(Source { ..optical[row], dec: -optical[row].dec })
+    }
+  }
+}
+
 test "the false match rate counts the galaxies that shifted sources land on" {
   place = each(Place.all)
   sources = around(place, [(0.0, 0.0)], 1.0)
