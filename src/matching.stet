@@ -180,6 +180,7 @@ pub fn Matches.other_pairing_galaxy(self, group: Group) -> Address? {
   }
 }
 
+// A tie goes to the earlier galaxy.
 fn Matches.likeliest(self, candidates: [Candidate]) -> Address? {
-  candidates.max_by(candidate => @hosts.weight(candidate))?.galaxy
+  candidates.min_by(candidate => (-@hosts.weight(candidate), candidate.galaxy))?.galaxy
 }

@@ -367,7 +367,8 @@ fn Model.cells(self, radio: [Row], entry: Entry, hosts: Hosts) -> List<Text> {
   cells.push(list_cell(ranked.map(one => "{entry.probability(hosts.weight(one), hosts)}")))
   other_pairing = rounded_down(1.0 - 1.0 / (1.0 + entry.against))
   cells.append(["{entry.probability(hosts.absent(), hosts)}", "{other_pairing}"])
-  if other_pairing > 0 and entry.best_rival.max_by(one => hosts.weight(one)) is some(rival) {
+  rivals = entry.best_rival.sorted_by(one => one.galaxy)
+  if other_pairing > 0 and rivals.max_by(one => hosts.weight(one)) is some(rival) {
     cells.push(@optical[rival.galaxy].id)
   }
 
