@@ -13,6 +13,20 @@
 - It doesn't say which galaxies a shifted source has to clear. Here a candidate may be the host if
   its odds against no galaxy are at least 1 to 10. Clearing every candidate would let one galaxy
   with a huge error shift all the sources off the survey, and so give a false match rate of 0.
+- It doesn't say how far the optical catalog reaches, and rule 5 holds only if shifted sources stay
+  inside it. With just the galaxies within 30″ of each source, as a cone search gives, a made-up
+  survey's false match rate came out as 0.09% when the truth was 2.6%, with no warning. A `--shift`
+  near the survey's own size flatters it too. Should the program take an outline, or else warn?
+- It doesn't say what becomes of lobes whose host is in doubt. Here a midpoint counts only if it's
+  likelier than not to have a host. Just short of that, both lobes can be `unmatched` with
+  `no_galaxy` at 1. On a made-up survey, 0.9% of the lobes that had a host were `unmatched`. Should
+  such a pair count as a rival? More rows would be ambiguous.
+- It doesn't say which pairs to list when they compete. Here the best odds go first, even if two
+  other pairs are likelier together. Those rows are then ambiguous, and name the other hosts. The
+  alternative is to list the likeliest whole pairing.
+- It doesn't say whether a catalog must end in a line feed. Here it needn't, so one that was cut
+  short inside a row's last cell is accepted, and a magnitude of 20 may be read as 2. Requiring one
+  would catch that, though not a cut between rows, and would refuse some sound files.
 
 ## Rules that must always hold
 1. No candidate is missed or made up. Each list equals that of a plain full comparison, including at
@@ -25,7 +39,10 @@
 6. A damaged catalog is refused, with the place of the damage. No row is skipped or guessed at.
 
 ## Other rules
-- Column names may be in any case, spaces around a cell are dropped, and blank rows are allowed.
+- Column names may be in any case, and spaces around a value are dropped. A quoted cell can have
+  none outside its quotes.
+- Empty lines are allowed after the first. A line of just spaces or commas is damage.
+- A byte-order mark is dropped at the start of a file. Anywhere else it's part of its cell.
 - A blank value is damage. A magnitude of 99 counts as very faint, and one of -99 is refused.
 - A repeated id is reported by the id, and other damage by its line.
 - Distances are compared as chords, which are within 0.01% of the angles below 2 degrees.

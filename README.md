@@ -73,8 +73,12 @@ A row's probabilities add up to 1, before they're rounded down.
    source is shifted further than `--shift` if its own error or its host's calls for that.
 
 The program doesn't know a survey's outline. Within `--field` of an edge it sees too few neighbors,
-and a source that's shifted off the edge matches nothing. So give it optical data that reaches a few
-arcminutes past the radio sources.
+and a source that's shifted off the edge matches nothing, which makes the false match rate too low.
+So give it optical data that reaches a few arcminutes past the radio sources, and not just the
+galaxies nearest to each.
+
+Every two similar sources within `--pair-span` are tried, so take out any rows that share a
+placeholder position. 3,000 at one spot take about 6 seconds, and that grows as their square.
 
 ## What's proved and what's tested
 **Proved,** for every input on which the program doesn't panic:
