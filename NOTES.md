@@ -1,18 +1,6 @@
 # Notes
 
 ## Open questions about the spec
-- The spec names no file format. Both catalogs and the output are CSV.
-- It doesn't say how near a candidate is. Here it's within five times the combined position error.
-- It doesn't say how close a rival is. Here an answer needs a probability of 0.8, and anything less
-  is ambiguous.
-- It doesn't say whether two radio sources may name the same galaxy. They may, since a core and its
-  pair of lobes do.
-- It doesn't describe lobes. The program assumes one pair for every ten radio sources, all spans up
-  to `--pair-span` equally likely, and a host that misses the midpoint by 5% of the span. An
-  astronomer should check these against the survey.
-- It doesn't say which galaxies a shifted source has to clear. Here a candidate may be the host if
-  its odds against no galaxy are at least 1 to 10. Clearing every candidate would let one galaxy
-  with a huge error shift all the sources off the survey, and so give a false match rate of 0.
 - It doesn't say how far the optical catalog reaches, and rule 5 holds only if shifted sources stay
   inside it. With just the galaxies within 30″ of each source, as a cone search gives, a made-up
   survey's false match rate came out as 0.09% when the truth was 2.6%, with no warning. A `--shift`
@@ -21,9 +9,6 @@
   likelier than not to have a host. Just short of that, both lobes can be `unmatched` with
   `no_galaxy` at 1. On a made-up survey, 0.9% of the lobes that had a host were `unmatched`. Should
   such a pair count as a rival? More rows would be ambiguous.
-- It doesn't say which pairs to list when they compete. Here the best odds go first, even if two
-  other pairs are likelier together. Those rows are then ambiguous, and name the other hosts. The
-  alternative is to list the likeliest whole pairing.
 - It doesn't say whether a catalog must end in a line feed. Here it needn't, so one that was cut
   short inside a row's last cell is accepted, and a magnitude of 20 may be read as 2. Requiring one
   would catch that, though not a cut between rows, and would refuse some sound files.
@@ -39,6 +24,19 @@
 6. A damaged catalog is refused, with the place of the damage. No row is skipped or guessed at.
 
 ## Other rules
+The owner has decided these, which the spec leaves open:
+- Both catalogs and the output are CSV.
+- A candidate is within five times the combined position error.
+- By default an answer needs a probability of 0.8, and anything less is ambiguous.
+- Two radio sources may name the same galaxy, since a core and its pair of lobes do.
+- There's taken to be one pair of lobes for every ten radio sources, with all spans up to
+  `--pair-span` equally likely, and a host that misses the midpoint by 5% of the span.
+- A shifted source has to clear each candidate whose odds against no galaxy are at least 1 to 10.
+  Clearing them all would let one galaxy with a huge error shift every source off the survey.
+- Among competing pairs the best odds go first, even if two other pairs are likelier together. Those
+  rows are then ambiguous, and name the other hosts.
+
+The rest:
 - Column names may be in any case, and spaces around a value are dropped. A quoted cell can have
   none outside its quotes.
 - Empty lines are allowed after the first. A line of just spaces or commas is damage.
