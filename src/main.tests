@@ -268,3 +268,90 @@ test "whenever a catalog changes, a run answers for one version of it, or refuse
 fn numbered_rows(stem: Str, cells: Str, count: Size) -> Text {
   List.filled_by(count, row => "{stem}{row},{cells}\n").join("")
 }
+
+// Five sources that are 3 arcseconds from one spot, and their hosts.
+const huddle_radio = """
+  id,ra,dec,error,flux
+  R1,150.0,-29.999167,0.3,1
+  R2,150.000915,-29.999742,0.3,5
+  R3,150.000566,-30.000674,0.3,25
+  R4,149.999434,-30.000674,0.3,125
+  R5,149.999085,-29.999742,0.3,625
+
+  """
+
+const huddle_hosts = """
+  id,ra,dec,error,mag
+  H1,150.000054,-29.999137,0.1,20
+  H2,150.000969,-29.999712,0.1,20
+  H3,150.00062,-30.000644,0.1,20
+  H4,149.999488,-30.000644,0.1,20
+  H5,149.999139,-29.999712,0.1,20
+
+  """
+
+const huddle_totals = """
+  # pairs: 0
+  # matched: 5
+  # ambiguous: 0
+  # unmatched: 0
+  # host_fraction: 0.7273
+  # matched_after_shift: 0.00
+  # false_match_rate: 0.000000
+
+  """
+
+const huddle_rows = """
+  single,R1,,150.0000000,-29.9991670,matched,H1,0.200,0.9999,,,0.0000,0.0000,
+  single,R2,,150.0009150,-29.9997420,matched,H2,0.200,0.9999,,,0.0000,0.0000,
+  single,R3,,150.0005660,-30.0006740,matched,H3,0.200,0.9999,,,0.0000,0.0000,
+  single,R4,,149.9994340,-30.0006740,matched,H4,0.200,0.9999,,,0.0000,0.0000,
+  single,R5,,149.9990850,-29.9997420,matched,H5,0.200,0.9999,,,0.0000,0.0000,
+
+  """
+
+const column_names = "kind,radio,partner,ra,dec,status,galaxy,separation,probability,alternatives,"
+  + "alternative_probabilities,no_galaxy,other_pairing,other_pairing_galaxy\n"
+
+const emptier_sky =
+  "warning: shifted sources land in emptier sky, so the false match rate may be too low\n"
+
+// Returns the rows of galaxies that are spread around a circle, 20 arcseconds in radius.
+fn ring(stem: Str, count: Size, ra: F64, dec: F64) -> List<Text> {
+  List.filled_by(count, at => {
+    (bearing, radius) = ((360.0 * F64(at) / F64(count)).to_radians(), 20.0 / 3600.0)
+    (east, north) = (radius * bearing.sin() / dec.to_radians().cos(), radius * bearing.cos())
+    "{stem}{at + 1},{(ra + east).to_fixed(6)},{(dec + north).to_fixed(6)},0.1,22\n"
+  })
+}
+
+// The rows are the same with a warning as without.
+fn expect_huddle(others: [Text], last_totals: Str, stderr: Str = "") {
+  head = "# radio_sources: 5\n# galaxies: {5 + others.size}\n{huddle_totals}{last_totals}"
+  with_catalogs(huddle_radio, huddle_hosts + others.join(""), () => {
+    expect run_command("r o") == CommandResult { stdout: head + column_names + huddle_rows, stderr }
+  })
+}
+
+test "there's a warning if 100 bystanders are gone after the shift" with scenarios {
+  expect_huddle(
+    ring("B", 16, 150.0, -30.0),
+    "# bystanders: 100\n# bystanders_after_shift: 0.00\n# {emptier_sky}",
+    stderr: "skymatch: {emptier_sky}",
+  )
+}
+
+test "99 bystanders are too few for a warning" with scenarios {
+  var others = ring("B", 16, 150.0, -30.0)
+  others[15] = "B16,150.0,-30.007778,0.1,22\n"
+  expect_huddle(others, "# bystanders: 99\n# bystanders_after_shift: 0.00\n")
+}
+
+test "there's no warning if three quarters of the bystanders are left" with scenarios {
+  others = ring("B", 16, 150.0, -30.0)
+    + ring("N", 15, 150.0, -29.966_667)
+    + ring("E", 15, 150.038_49, -29.999_994)
+    + ring("S", 15, 150.0, -30.033_333)
+    + ring("W", 15, 149.961_51, -29.999_994)
+  expect_huddle(others, "# bystanders: 100\n# bystanders_after_shift: 75.00\n")
+}
