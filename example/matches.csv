@@ -7,6 +7,8 @@
 # host_fraction: 0.6786
 # matched_after_shift: 0.00
 # false_match_rate: 0.000000
+# bystanders: 2
+# bystanders_after_shift: 0.00
 kind,radio,partner,ra,dec,status,galaxy,separation,probability,alternatives,alternative_probabilities,no_galaxy,other_pairing,other_pairing_galaxy
 single,compact,,150.0000000,-30.0000000,matched,G1,0.476,0.9998,G2,0.0000,0.0000,0.0000,
 single,blended,,150.1000000,-30.0000000,ambiguous,G3,1.440,0.5354,G4,0.4642,0.0003,0.0000,

@@ -3,8 +3,9 @@ import random
 import sim
 import server/scenarios { CommandResult, main_host, run_command }
 import ./catalog { Source }
-import ./fixtures { Place, Style, catalog_text, survey }
+import ./fixtures { Place, Style, catalog_text, scattered, source_at, survey }
 import ./plain
+import ./sky
 import ./verdict { Confidence }
 
 const example_radio: Str = embed "../example/radio.csv"
@@ -89,14 +90,21 @@ test "the plain version prints the example" {
   expect plain.output(example_radio, example_optical, Settings {}) == example_matches
 }
 
+// Returns how a run on the files r and o should end.
+fn plain_result(radio: Str, optical: Str, settings: Settings = Settings {}) -> CommandResult {
+  stdout = plain.output(radio, optical, settings)
+  var stderr = ""
+  if stdout.contains("\n# {emptier_sky}") { stderr.add("skymatch: {emptier_sky}") }
+  CommandResult { stdout, stderr }
+}
+
 fn expect_as_plain(sources: [Source], galaxies: [Source], style: Style, settings: Settings) {
   (radio, optical) = (catalog_text(sources, "flux", style), catalog_text(galaxies, "mag", style))
   options = "--confidence {settings.confidence} --systematic {settings.systematic}"
     + " --field {settings.field} --pair-span {settings.pair_span}"
     + " --pair-ratio {settings.pair_ratio} --shift {settings.shift}"
   with_catalogs(radio, optical, () => {
-    expect run_command("r o {options}")
-      == CommandResult { stdout: plain.output(radio, optical, settings) }
+    expect run_command("r o {options}") == plain_result(radio, optical, settings)
   })
 }
 
@@ -178,9 +186,7 @@ test "an id is quoted as the library quotes it, wherever it's printed" with scen
   radio = "id,ra,dec,error,flux\n\"{id}\",0,0,1,1\n"
   near = each("0.0001", "0.0005")
   optical = "id,ra,dec,error,mag\n\"{id}\",0,{near},0,20\n" + each("", "z,0,0.0003,0,20\n")
-  with_catalogs(radio, optical, () => {
-    expect run_command("r o") == CommandResult { stdout: plain.output(radio, optical, Settings {}) }
-  })
+  with_catalogs(radio, optical, () => { expect run_command("r o") == plain_result(radio, optical) })
 }
 
 // Adds a column that's ignored, and so wide that a piece has fewer than 70 rows.
@@ -194,16 +200,14 @@ test "the output is the plain version's when several cores each read some pieces
   (place, style) = each((Place.north_pole, Style.printf), (Place.full_turn, Style.finer))
   (sources, galaxies) = survey(edit rng, place.point(), 60, 1.0)
   (radio, optical) = (catalog_text(sources, "flux", style), catalog_text(galaxies, "mag", style))
-  expected = plain.output(radio, optical, Settings {})
+  expected = plain_result(radio, optical)
   (wide_radio, wide_optical) = (widened(radio), widened(optical))
   scenarios.run(
     main,
     autostart: false,
     settings: ["STET_CORES=3"],
     files: [("r", wide_radio), ("o", wide_optical)],
-    () => {
-      expect run_command("r o") == CommandResult { stdout: expected }
-    },
+    () => { expect run_command("r o") == expected },
   )
 }
 
@@ -236,10 +240,7 @@ test "whenever a catalog changes, a run answers for one version of it, or refuse
   })
 
   radio = "id,ra,dec,error,flux\nR,10,20,1,1\n"
-  answers = [before, after].map(optical => CommandResult {
-    stdout: plain.output(radio, optical, Settings {}),
-  })
-
+  answers = [before, after].map(optical => plain_result(radio, optical))
   with_catalogs(radio, before, () => {
     operation = each(1..=24)
     (outcome, changed) = sim.pause_at_file_operation(
@@ -347,11 +348,74 @@ test "99 bystanders are too few for a warning" with scenarios {
   expect_huddle(others, "# bystanders: 99\n# bystanders_after_shift: 0.00\n")
 }
 
-test "there's no warning if three quarters of the bystanders are left" with scenarios {
-  others = ring("B", 16, 150.0, -30.0)
+test "a warning takes the loss of more than a quarter of the bystanders" with scenarios {
+  var others = ring("B", 16, 150.0, -30.0)
     + ring("N", 15, 150.0, -29.966_667)
     + ring("E", 15, 150.038_49, -29.999_994)
     + ring("S", 15, 150.0, -30.033_333)
     + ring("W", 15, 149.961_51, -29.999_994)
   expect_huddle(others, "# bystanders: 100\n# bystanders_after_shift: 75.00\n")
+
+  // This takes a galaxy out of just one shifted source's reach.
+  others[16] = "N1,150.0,-29.974445,0.1,22\n"
+  expect_huddle(
+    others,
+    "# bystanders: 100\n# bystanders_after_shift: 74.75\n# {emptier_sky}",
+    stderr: "skymatch: {emptier_sky}",
+  )
+}
+
+test "lost bystanders give a warning even with no matches" with scenarios {
+  with_catalogs(
+    huddle_radio,
+    "id,ra,dec,error,mag\n" + ring("B", 20, 150.0, -30.0).join(""),
+    () => {
+      outcome = run_command("r o")
+      expect outcome.stdout.contains(
+        "undefined\n# bystanders: 100\n# bystanders_after_shift: 0.00\n# {emptier_sky}kind,"
+      )
+      expect outcome.exit_code == 0 and outcome.stderr == "skymatch: {emptier_sky}"
+    },
+  )
+}
+
+// The second galaxy is that far from where the source lands when it's shifted toward the equator.
+test "bystanders include a galaxy at just 30 arcseconds, and none beyond" with scenarios {
+  place = each(Place.all)
+  (distance, count) = each((30.0, 1), (30.000_001, 0))
+  toward_equator = if place.dec > 0.0 { -1.0 } else { 1.0 }
+  galaxies = [distance, 120.0 - distance].map(arcseconds => {
+    Source { ..source_at(place.point()), dec: place.dec + toward_equator * arcseconds / 3600.0 }
+  })
+
+  radio = catalog_text([source_at(place.point())], "flux", :exact)
+  with_catalogs(radio, catalog_text(galaxies, "mag", :exact), () => {
+    mean = (F64(count) / 4.0).to_fixed(2)
+    expect run_command("r o").stdout
+      .contains("# bystanders: {count}\n# bystanders_after_shift: {mean}\n")
+  })
+}
+
+// Every galaxy near a radio source is kept, and some share of the rest. Some errors are so large
+// that candidates reach past the bystanders, and that sources are shifted further.
+test "bystanders and their warning are the plain version's, however the galaxies thin out" (
+  place: Place,
+  seed: u32,
+) with scenarios {
+  var rng = random.new(seed)
+  var (sources, galaxies) = survey(edit rng, place.point(), 10, 0.2)
+  sources[0].error = 20.0 * rng.float()
+  for _ in 0..500 {
+    point = scattered(edit rng, place.point(), 180.0)
+    galaxies.push(source_at(point, 12.0 * rng.float().powi(8), 24.0))
+  }
+
+  (cone, share) = (sky.squared_chord_of(10.0 + 50.0 * rng.float()), 1.2 * rng.float())
+  var kept = List<Source>()
+  for galaxy in galaxies {
+    is_near = sources.any(source => source.point().squared_chord(galaxy.point()) <= cone)
+    if is_near or rng.float() < share { kept.push(galaxy) }
+  }
+
+  expect_as_plain(sources, kept, :printf, Settings { pair_span: 15.0 })
 }

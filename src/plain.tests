@@ -80,6 +80,20 @@ fn Model.singles(self, radio: [Row]) -> List<List<Candidate>> {
   radio.map(row => @candidates(row.point, row.variance() + @frame_variance()))
 }
 
+// A galaxy that's just 30 arcseconds away counts, however its distance is rounded.
+fn Model.bystanders(self, radio: [Row], singles: [List<Candidate>]) -> Int {
+  edge = sky.squared_chord_of(30.000_000_001)
+  var count = 0
+  for at, source in radio {
+    for galaxy, row in @optical {
+      is_near = source.point.squared_chord(row.point) <= edge
+      if is_near and not singles[at].any(candidate => candidate.galaxy == galaxy) { count += 1 }
+    }
+  }
+
+  count
+}
+
 pub type PerClass = [F64; 261]
 pub data Hosts { fraction: F64, preference: PerClass }
 
@@ -386,13 +400,15 @@ pub fn output(radio_text: Str, optical_text: Str, settings: Settings) -> Text {
   entries = model.entries(radio, singles, hosts)
 
   shifts = model.shifts(radio, singles, hosts)
-  var false_count = 0
+  var false_count = 0, after_shift = 0.0
   for heading in Heading.all {
     shifted = List.filled_by(radio.size, row => {
       Row { ..radio[row], point: moved(radio[row].point, heading, shifts[row]) }
     })
 
-    found = model.entries(shifted, model.singles(shifted), hosts)
+    shifted_singles = model.singles(shifted)
+    after_shift += F64(model.bystanders(shifted, shifted_singles)) / 4.0
+    found = model.entries(shifted, shifted_singles, hosts)
     false_count += found.count(entry => model.status(entry, hosts) == "matched")
   }
 
@@ -407,6 +423,13 @@ pub fn output(radio_text: Str, optical_text: Str, settings: Settings) -> Text {
   rate: Text = if matched == 0 { "undefined" } else { (mean / F64(matched)).to_fixed(6) }
   text.add("# host_fraction: {hosts.fraction.to_fixed(4)}\n")
   text.add("# matched_after_shift: {mean.to_fixed(2)}\n# false_match_rate: {rate}\n")
+  bystanders = model.bystanders(radio, singles)
+  text.add("# bystanders: {bystanders}\n# bystanders_after_shift: {after_shift.to_fixed(2)}\n")
+  if bystanders >= 100 and after_shift < 0.75 * F64(bystanders) {
+    text.add("# warning: shifted sources land in emptier sky,")
+    text.add(" so the false match rate may be too low\n")
+  }
+
   text.add("kind,radio,partner,ra,dec,status,galaxy,separation,probability,alternatives,")
   text.add("alternative_probabilities,no_galaxy,other_pairing,other_pairing_galaxy\n")
   for entry in entries {

@@ -83,7 +83,8 @@ def run(truth, *options):
     start = time.monotonic()
     with open("matches.csv", "w") as out:
         command = [os.environ["PROGRAM"], "radio.csv", "optical.csv", *options]
-        subprocess.run(command, stdout=out, check=True)
+        done = subprocess.run(command, stdout=out, stderr=subprocess.PIPE, text=True)
+    assert done.returncode == 0, done.stderr
     print(f"matched {len(truth)} radio sources in {time.monotonic() - start:.1f} s")
 
     with open("matches.csv") as out:
@@ -92,6 +93,8 @@ def run(truth, *options):
     rows = list(csv.DictReader(lines[len(summary):]))
     listed = [name for row in rows for name in (row["radio"], row["partner"]) if name]
     assert sorted(listed) == sorted(truth)
+    warnings = [f"skymatch: {line[2:]}" for line in lines if line.startswith("# warning")]
+    assert done.stderr.splitlines() == warnings
     return summary, rows
 
 
@@ -111,6 +114,7 @@ def check_quality(truth, summary, rows):
           f"doubles matched: {doubles_found:.3f}, or at least named: {paired:.3f}")
 
     assert len(matched) == int(summary["matched"])
+    assert "warning" not in summary
     assert false_rate < 0.02
     assert false_rate <= estimate < 5 * false_rate
     assert singles_found > 0.85 and doubles_found > 0.5 and paired > 0.75

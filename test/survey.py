@@ -1,5 +1,6 @@
 #!/usr/bin/env python3
 """Runs the built program on made-up surveys, and compares its answers with the truth."""
+import bisect
 import csv
 import math
 import os
@@ -40,6 +41,48 @@ def check_candidates(rows):
         assert sorted(listed) == sorted(expected), row
 
 
+def cone_search(optical):
+    """Returns a function that gives the ids of the galaxies within some arcseconds of a place."""
+    names = sorted(optical, key=lambda name: optical[name][1])
+    decs = [optical[name][1] for name in names]
+
+    def within(center, radius):
+        south, north = (bisect.bisect(decs, center[1] + side * (radius + 1) * mock_survey.ARCSECOND)
+                        for side in (-1, 1))
+        return [name for name in names[south:north] if chord(center, optical[name]) <= radius]
+
+    return within
+
+
+def check_bystanders(summary):
+    """Counts them afresh. No error may be so large that it lengthens a shift."""
+    radio, optical = read("radio.csv"), read("optical.csv")
+    within = cone_search(optical)
+
+    def total(shift, bearing):
+        count = 0
+        for ra, dec, error in radio.values():
+            place = mock_survey.moved((math.degrees(ra), math.degrees(dec)), shift, bearing)
+            center = tuple(map(math.radians, place))
+            count += sum(chord(center, optical[name]) > 5 * math.hypot(error, 0.1, optical[name][2])
+                         for name in within(center, 30))
+        return count
+
+    assert int(summary["bystanders"]) == total(0, 0)
+    shifted = [total(120, quarter * math.tau / 4) for quarter in range(4)]
+    assert float(summary["bystanders_after_shift"]) == sum(shifted) / 4
+
+
+def keep_cones(radius):
+    """Keeps only the galaxies within some arcseconds of a radio source."""
+    within = cone_search(read("optical.csv"))
+    kept = {name for source in read("radio.csv").values() for name in within(source, radius)}
+    with open("optical.csv") as file:
+        header, *lines = file
+    with open("optical.csv", "w") as file:
+        file.writelines([header, *(line for line in lines if line.split(",")[0] in kept)])
+
+
 def vary_errors():
     """Gives each galaxy its own error. They shrink through the file, and a few are large."""
     rng = random.Random(2)
@@ -64,7 +107,9 @@ def check_any_cores():
 
 
 truth = mock_survey.write(400)
-check_candidates(mock_survey.run(truth)[1])
+summary, rows = mock_survey.run(truth)
+check_candidates(rows)
+check_bystanders(summary)
 vary_errors()
 check_candidates(mock_survey.run(truth)[1])
 check_any_cores()
@@ -81,3 +126,12 @@ summary, _ = mock_survey.run(truth)
 print(summary)
 assert float(summary["host_fraction"]) < 0.05
 assert int(summary["matched"]) < 10 or float(summary["false_match_rate"]) > 0.5
+
+# Cone searches make the false match rate too low, which mustn't pass without a word.
+truth = mock_survey.write(2000)
+for radius in 60, 30, 10:
+    keep_cones(radius)
+    summary, _ = mock_survey.run(truth)
+    print(summary)
+    assert "emptier sky" in summary["warning"]
+check_bystanders(summary)
