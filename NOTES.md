@@ -1,10 +1,6 @@
 # Notes
 
 ## Open questions about the spec
-- It doesn't say how far the optical catalog reaches, and rule 5 holds only if shifted sources stay
-  inside it. With just the galaxies within 30″ of each source, as a cone search gives, a made-up
-  survey's false match rate came out as 0.09% when the truth was 2.6%, with no warning. A `--shift`
-  near the survey's own size flatters it too. Should the program take an outline, or else warn?
 - It doesn't say what becomes of lobes whose host is in doubt. Here a midpoint counts only if it's
   likelier than not to have a host. Just short of that, both lobes can be `unmatched` with
   `no_galaxy` at 1. On a made-up survey, 0.9% of the lobes that had a host were `unmatched`. Should
@@ -20,8 +16,12 @@
 3. A source with close rivals is never called matched. It's marked as ambiguous.
 4. A galaxy counts for less where a random neighbor is likelier.
 5. The false match rate doesn't flatter the matches: shifted sources face the same test as real
-   ones, well clear of their own hosts.
+   ones, well clear of their own hosts. The catalogs can't show where the optical data ends, so for
+   that there's just the warning of rule 7.
 6. A damaged catalog is refused, with the place of the damage. No row is skipped or guessed at.
+7. Both bystander totals equal those of a plain full comparison, including at the poles and where
+   longitude wraps, and the warning appears exactly when they call for it.
+8. A warning never changes a row.
 
 ## Other rules
 The owner has decided these, which the spec leaves open:
@@ -44,6 +44,7 @@ The rest:
 - A blank value is damage. A magnitude of 99 counts as very faint, and one of -99 is refused.
 - A repeated id is reported by the id, and other damage by its line.
 - Distances are compared as chords, which are within 0.01% of the angles below 2 degrees.
+- Bystanders reach a billionth of an arcsecond past 30″, so rounding can't lose one at just 30″.
 - Crowding is measured over at least 20 times a source's error, whatever `--field` says.
 - Whatever `--shift` says, a source is shifted by at least 10 times its error, combined with that of
   any galaxy that may be its host. For a host at their midpoint, two possible lobes both go further

@@ -38,6 +38,7 @@ Each catalog is a CSV file or a pipe, whose first line names its columns. Other 
 
 The exit code is 1 for a damaged catalog, 2 for a wrong option or a file that can't be read, and 3
 if output was lost. A file that's written to while it's being read counts as one that can't be read.
+Warnings leave the exit code at 0. A successful run with none writes nothing on standard error.
 
 ## Output
 Lines that begin with `#` give the totals and the false match rate. Then comes CSV, with a row for
@@ -54,6 +55,15 @@ each single source or pair, in the radio catalog's order.
 | `other_pairing`, `other_pairing_galaxy` | The probability that these sources should be paired some other way, or split, and the likeliest host if so |
 
 A row's probabilities add up to 1, before they're rounded down.
+
+A *bystander* of a radio source is a galaxy within 30″ of it, inclusive, that isn't one of its own
+candidates. `bystanders` is the sum over all sources, paired or not, and `bystanders_after_shift` is
+the mean of that sum over the four shifted copies. If the first is at least 100, and the second is
+less than three quarters of it, this line follows them, and standard error says the same:
+
+    # warning: shifted sources land in emptier sky, so the false match rate may be too low
+
+Small catalogs and mild losses pass unwarned, and strong clustering may set it off.
 
 ## Method
 1. **Candidates** are the galaxies within five times the combined error. The sky is divided into
@@ -75,7 +85,7 @@ A row's probabilities add up to 1, before they're rounded down.
 The program doesn't know a survey's outline. Within `--field` of an edge it sees too few neighbors,
 and a source that's shifted off the edge matches nothing, which makes the false match rate too low.
 So give it optical data that reaches a few arcminutes past the radio sources, and not just the
-galaxies nearest to each.
+galaxies nearest to each. The warning above catches only a large loss.
 
 Every two similar sources within `--pair-span` are tried, so take out any rows that share a
 placeholder position. 3,000 at one spot take about 6 seconds, and that grows as their square.
@@ -83,11 +93,11 @@ placeholder position. 3,000 at one spot take about 6 seconds, and that grows as 
 ## What's proved and what's tested
 **Proved,** for every input on which the program doesn't panic:
 - **Candidate lists equal those of a full comparison, if the search circles are large enough.** No
-  galaxy is missed, made up or listed twice, in any band, and where longitude wraps. A midpoint or a
-  shifted source gets either that list or, if it's skipped as hopeless, none. The proof assumes that
-  each circle's box and its rounded test take in all of its candidates. That's trigonometry, which
-  is where the poles come in, and it's only tested. So are which targets are skipped, and filing
-  each list under its own source or pair.
+  galaxy is missed, made up or listed twice, in any band, and where longitude wraps. A midpoint gets
+  either that list or, if it's skipped as hopeless, none. The proof assumes that each circle's box
+  and its rounded test take in all of its candidates. That's trigonometry, which is where the poles
+  come in, and it's only tested. So are which midpoints are skipped, and filing each list under its
+  own source or pair.
 - **Every galaxy is kept once,** with its own position, error and class of magnitude, however the
   pieces of the catalog are shared among cores. The counts of magnitudes take in every core's, and
   so do the largest errors, which set how far a search looks. The proof starts from each piece's
@@ -103,6 +113,8 @@ placeholder position. 3,000 at one spot take about 6 seconds, and that grows as 
   probability, be it another galaxy, no galaxy or another pairing. An unmatched row has no galaxy
   above 0.3. Working out the probabilities is only tested, and so is the order of two that round to
   the same digits.
+- **The warning of emptier sky is chosen just when the bystander totals call for it.** Counting the
+  bystanders, and printing the warning, are only tested.
 
 Each of those is about one stage. That main hands each stage's result to the next is only tested.
 The claims are beside the code, and most of their lemmas are in src/proofs/. To read a file without
@@ -122,7 +134,9 @@ them, run `stet doc FILE --code`.
 - Search circles take in the points on their edges, at the poles, where longitude wraps, and from a
   milliarcsecond to the whole sky. Counts of neighbors equal those of a full comparison, and so do
   the neighbors of shifted radio sources.
-- The shortcut that skips a hopeless midpoint or shifted source skips nothing that could count.
+- Both bystander totals equal those of a full comparison, at the poles, where longitude wraps and
+  however the galaxies thin out. Rows are the plain version's with a warning or without.
+- The shortcut that skips a hopeless midpoint skips nothing that could count.
 - `other_pairing` is what trying every pairing gives, among up to six sources, and never less among
   ten.
 - A likely host of a source, or of its pair, is no candidate of that source once it's shifted.

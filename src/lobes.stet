@@ -1,9 +1,11 @@
 // Weighs the pairs of radio sources that could be one galaxy's lobes, in the real catalog and in
-// its shifted copies, and picks out the shifted sources that could be matched by themselves.
+// its shifted copies, and picks out the shifted sources that could be matched by themselves. It
+// counts the shifted sources' bystanders too.
 //
 // Each batch of sources goes through every copy, while the galaxies around it are in the cache.
 import math { tau }
 import parallel
+import ./bystanders
 import ./catalog { Source }
 import ./circles { Spot, batch_size }
 import ./galaxies { Galaxies }
@@ -39,7 +41,11 @@ pub data Prospect { row: Size, candidates: List<Candidate> }
 
 // A copy has a link for every two similar sources whose midpoint probably has a host. A shifted
 // one's links keep their candidates only if those could give a match.
-pub data Findings { links: List<Link> = [], prospects: List<Prospect> = [] }
+pub data Findings {
+  links: List<Link> = [],
+  prospects: List<Prospect> = [],
+  shifted_bystanders: Int = 0,
+}
 
 // Returns the findings for some copies, given in order, in parts that have yet to be joined.
 pub fn find(radio: Radio, galaxies: Galaxies, hosts: Hosts, copies: [Int]) -> List<List<Findings>> {
@@ -57,6 +63,7 @@ pub fn joined(take parts: List<Findings>) -> Findings {
   for part in take parts {
     all.links.append(take part.links)
     all.prospects.append(take part.prospects)
+    all.shifted_bystanders += part.shifted_bystanders
   }
 
   all.links.sort_by_int(link => link.first)
@@ -124,8 +131,6 @@ fn find_in_run(
   settings = radio.settings()
   longest = sky.squared_chord_of(settings.pair_span)
   has_pairs = settings.pair_span > 0.0
-  confidence = confidence_of(settings)
-  match_bar = hosts.bar(odds: confidence / (1.0 - confidence))
   var found = List.filled(copies.size, Findings {}), search = Search(galaxies)
   for rows in run.rows.chunks(batch_size) {
     var batch = Placed(radio, rows)
@@ -153,7 +158,10 @@ fn find_in_run(
       add_links(edit findings.links, edit search, radio, hosts, pairs, copy_number)
       if copy_number == real { continue }
 
-      search.run_above(List.filled_by(rows.size, at => batch.lobe(at).target(settings)), match_bar)
+      // Even a hopeless source needs its whole list, since no candidate is a bystander.
+      targets = List.filled_by(rows.size, at => batch.lobe(at).target(settings))
+      search.run(targets)
+      findings.shifted_bystanders += bystanders.count(galaxies, targets, search.found.all)
       for at, row in rows {
         candidates = search.found.get(at)
         if could_match(candidates, hosts, settings) {

@@ -25,6 +25,10 @@ Options is cli.Cli { radio as "RADIO", optical as "OPTICAL" }
 
 type Failure { exit_code: u8, message: Text }
 
+fn warn(message: Str) {
+  Log.line("skymatch: warning: {system.unquoted_line(message)}")
+}
+
 fn read_catalog<S: Store + Copy + Owned>(file: cli.File, kind: Kind, empty: S) -> Loaded<S> {
   loading.load(file.path(), kind, empty) catch e {
     fail match e {
@@ -39,6 +43,7 @@ fn run(options: Options) {
   optical = read_catalog(options.optical, :optical, GalaxyStore())
   galaxies = Galaxies(take optical.stores, options.settings.field)
   matches = matching.run(radio.sources, galaxies, options.settings)
+  if matches.bystanders.warning() is some(warning) { warn(warning) }
   report = Report { matches, radio, optical: optical.ids, confidence: options.settings.confidence }
 
   // This fails if any output was lost.

@@ -1,5 +1,6 @@
 // Matches a whole radio catalog, and then shifted copies of it, whose matches can only be false.
 import parallel
+import ./bystanders { Bystanders }
 import ./catalog { Source }
 import ./clearance
 import ./galaxies { Galaxies }
@@ -20,6 +21,7 @@ pub type Matches {
   rivalries: Rivalries,
   singles: Singles,
   pub readonly hosts: Hosts,
+  pub readonly bystanders: Bystanders,
   pub readonly matched: Int = 0,
   pub readonly unmatched: Int = 0,
   pub readonly matched_after_shift: F64 = 0.0,  // the mean over the headings
@@ -41,6 +43,11 @@ pub fn run(sources: [Source], galaxies: Galaxies, settings: Settings) -> Matches
 
   var (singles, hosts, shifted) = weigh(sources, galaxies, settings)
   var parts = shifted.remove(real)
+  bystanders = Bystanders {
+    real: singles.bystander_count,
+    shifted: shifted.sum(found => found.sum(part => part.shifted_bystanders)),
+  }
+
   (false_count, (links, groups, rivalries)) = parallel.both_complete(
     () => count_all_false(edit shifted, hosts, settings),
     () => {
@@ -51,7 +58,7 @@ pub fn run(sources: [Source], galaxies: Galaxies, settings: Settings) -> Matches
     },
   )
 
-  var matches = Matches { groups, links, rivalries, singles, hosts }
+  var matches = Matches { groups, links, rivalries, singles, hosts, bystanders }
   (matches.matched, matches.unmatched) = matches.tally(settings)
   matches.matched_after_shift = F64(false_count) / F64(Heading.all.size)
   matches

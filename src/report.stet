@@ -126,6 +126,10 @@ fn Report.head(self) -> Text {
   text.add("# matched_after_shift: {matches.matched_after_shift.to_fixed(2)}\n")
   rate = matches.false_match_rate().map(rate => rate.to_fixed(6)) else "undefined"
   text.add("# false_match_rate: {rate}\n")
+  bystanders = matches.bystanders
+  text.add("# bystanders: {bystanders.real}\n")
+  text.add("# bystanders_after_shift: {bystanders.mean_after_shift().to_fixed(2)}\n")
+  if bystanders.warning() is some(warning) { text.add("# warning: {warning}\n") }
   csv.add_exact_row(edit text, columns, ',', :lf)
   text
 }

@@ -338,19 +338,35 @@ simd fn Search.count_neighbors(edit self, targets: [Target]) {
     )
     for tier in galaxies.tiers {
       for at, number in wanted {
-        @neighbors[number] += tier.bands.count_quickly(@circles.get(at))
-          else count_exactly(galaxies, tier, targets[number])
+        target = targets[number]
+        @neighbors[number] += count_within(
+          galaxies,
+          tier,
+          @circles.get(at),
+          target.point,
+          field_of(galaxies, target),
+        )
       }
     }
   }
 }
 
-simd fn count_exactly(galaxies: Galaxies, tier: Tier, target: Target) -> Int {
+// Counts a tier's galaxies within a squared chord of a point, given the circle for those.
+pub inline fn count_within(
+  galaxies: Galaxies,
+  tier: Tier,
+  circle: Circle,
+  center: Point,
+  squared_chord: F64,
+) -> Int {
+  tier.bands.count_quickly(circle) else count_exactly(galaxies, tier, center, squared_chord)
+}
+
+simd fn count_exactly(galaxies: Galaxies, tier: Tier, center: Point, squared_chord: F64) -> Int {
   simd512.enable()
-  field = field_of(galaxies, target)
-  tier.bands.count_within(Circle(target.point, field), entry => {
+  tier.bands.count_within(Circle(center, squared_chord), entry => {
     place = galaxies.position(entry)
-    target.point.squared_chord(Point(place.ra, place.dec)) <= field
+    center.squared_chord(Point(place.ra, place.dec)) <= squared_chord
   })
 }
 

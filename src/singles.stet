@@ -1,11 +1,12 @@
-// Finds the candidates of each radio source by itself.
+// Finds the candidates of each radio source by itself, and counts their bystanders.
 import parallel
+import ./bystanders
 import ./circles { Spot, batch_size }
 import ./galaxies { Galaxies }
 import ./radio { Radio, points_of, run_size, single_variance }
 import ./search { Candidate, Lists, Search, Target }
 
-pub type Singles { blocks: List<Lists> }
+pub type Singles { blocks: List<Lists>, pub readonly bystander_count: Int }
 
 pub inline fn Singles.get(self, row: Int) -> [Candidate] {
   @blocks[row / run_size].get(row % run_size)
@@ -21,7 +22,7 @@ pub fn Singles.new(radio: Radio, galaxies: Galaxies) -> Singles {
 
   blocks = parallel.map(slots.chunks(run_size).list(), some_slots => {
     var lists = Lists()
-    parts = some_slots.map(slot => found[slot / run_size].get(slot % run_size))
+    parts = some_slots.map(slot => found[slot / run_size].lists.get(slot % run_size))
     lists.reserve(parts.size, parts.sum(part => part.size))
     for at, part in parts {
       if parts.get(at + 16) is some(later) { later.prefetch(0) }
@@ -31,11 +32,13 @@ pub fn Singles.new(radio: Radio, galaxies: Galaxies) -> Singles {
     lists
   })
 
-  Singles { blocks }
+  Singles { blocks, bystander_count: found.sum(run => run.bystander_count) }
 }
 
-fn search_run(radio: Radio, rows: [Size], galaxies: Galaxies) -> Lists {
-  var search = Search(galaxies), lists = Lists()
+type Searched { lists: Lists, bystander_count: Int }
+
+fn search_run(radio: Radio, rows: [Size], galaxies: Galaxies) -> Searched {
+  var search = Search(galaxies), lists = Lists(), bystander_count = 0
   for batch in rows.chunks(batch_size) {
     sources = radio.sources_at(batch)
     galaxies.prefetch_around(
@@ -43,14 +46,16 @@ fn search_run(radio: Radio, rows: [Size], galaxies: Galaxies) -> Lists {
       radio.settings().field,
     )
     points = points_of(sources)
-    search.run(List.filled_by(batch.size, at => Target {
+    targets = List.filled_by(batch.size, at => Target {
       point: points[at],
       variance: single_variance(sources[at], radio.settings()),
-    }))
+    })
 
+    search.run(targets)
+    bystander_count += bystanders.count(galaxies, targets, search.found.all)
     for at in 0..batch.size { lists.push(search.found.get(at)) }
   }
 
   lists.shrink_to_fit()
-  lists
+  Searched { lists, bystander_count }
 }

@@ -1,0 +1,46 @@
+// Notices when shifted sources land in emptier sky than the real ones, as they do if the optical
+// data ends there. They then find too few false matches.
+//
+// A bystander of a radio source is a galaxy that's near it, but isn't one of its own candidates.
+import cpu/simd512
+import ./circles { Circles }
+import ./galaxies { Galaxies }
+import ./search { Candidate, Target, count_within }
+import ./sky { Heading }
+
+// Rounding moves a distance by less than this margin, so a galaxy at just 30 arcseconds counts.
+const edge = sky.squared_chord_of(30.0 + 1e-9)
+
+// With fewer bystanders, a loss may well be chance.
+const enough_to_judge = 100
+
+// Counts the bystanders of a batch of sources, given every candidate of each.
+pub simd fn count(galaxies: Galaxies, sources: [Target], candidates: [Candidate]) -> Int {
+  simd512.enable()
+  var circles = Circles(), nearby = 0
+  circles.fill(sources, source => (source.point, edge, 0.0))
+  for tier in galaxies.tiers {
+    for at, source in sources {
+      nearby += count_within(galaxies, tier, circles.get(at), source.point, edge)
+    }
+  }
+
+  nearby - candidates.count(candidate => candidate.squared_chord <= edge)
+}
+
+// The sums over the real sources, and over those of all the shifted copies.
+pub data Bystanders { real: Int, shifted: Int }
+
+pub fn Bystanders.mean_after_shift(self) -> F64 { F64(@shifted) / F64(Heading.all.size) }
+
+pub fn Bystanders.warning(self) -> Str? {
+  // The mean of four copies is below three quarters just if their sum is below three times.
+  claim (result is not none) == (@real >= 100 and @shifted < 3 * @real)
+
+  // Sky that's as full gives no false alarm, and a large loss never passes without a word.
+  claim if @shifted >= Heading.all.size * @real { result is none }
+  claim if @real >= 100 and 2 * @shifted <= Heading.all.size * @real { result is not none }
+
+  if @real < enough_to_judge or 4 * @shifted >= 3 * Heading.all.size * @real { return none }
+  "shifted sources land in emptier sky, so the false match rate may be too low"
+}
