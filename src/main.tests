@@ -419,3 +419,45 @@ test "bystanders and their warning are the plain version's, however the galaxies
 
   expect_as_plain(sources, kept, :printf, Settings { pair_span: 15.0 })
 }
+
+const two_lobes = "id,ra,dec,error,flux\nnorth,150,-29.995,1,10\nsouth,150,-30.005,1,10\n"
+
+// A catalog with a galaxy that's east of their midpoint.
+fn doubtful_host(ra: Str) -> Text { "id,ra,dec,error,mag\nG1,{ra},-30,0.1,20\n" }
+
+test "lobes whose host is in doubt are an ambiguous pair" with scenarios {
+  with_catalogs(two_lobes, doubtful_host("150.00262"), () => {
+    stdout = "# radio_sources: 2\n# galaxies: 1\n# pairs: 1\n# matched: 0\n# ambiguous: 1\n"
+      + "# unmatched: 0\n# host_fraction: 0.6731\n# matched_after_shift: 0.00\n"
+      + "# false_match_rate: undefined\n# bystanders: 2\n# bystanders_after_shift: 0.00\n"
+      + column_names
+      + "pair,north,south,150.0000000,-30.0000000,ambiguous,G1,8.168,0.3471,,,0.6281,0.0246,\n"
+    expect run_command("r o" + each("", " --confidence 0.7", " --confidence 0.999"))
+      == CommandResult { stdout }
+  })
+}
+
+test "lobes stay single if the odds of a host are below 1 to 4" with scenarios {
+  with_catalogs(two_lobes, doubtful_host("150.00281"), () => {
+    expect rows("r o" + each("", " --confidence 0.7", " --confidence 0.999")) == [
+      "single,north,,150.0000000,-29.9950000,unmatched,,,,,,1.0000,0.0000,",
+      "single,south,,150.0000000,-30.0050000,unmatched,,,,,,1.0000,0.0000,",
+    ]
+  })
+}
+
+test "a pair can be unmatched" with scenarios {
+  with_catalogs(two_lobes, doubtful_host("150.00273"), () => {
+    expect rows("r o --confidence 0.7")
+      == ["pair,north,south,150.0000000,-30.0000000,unmatched,,,,G1,0.1990,0.7707,0.0302,"]
+    expect run_command("r o --confidence 0.7").stdout
+      .contains("# pairs: 1\n# matched: 0\n# ambiguous: 0\n# unmatched: 1\n")
+  })
+}
+
+test "a lobe isn't matched by itself if a pair with a doubtful host is likelier" with scenarios {
+  with_catalogs(two_lobes, doubtful_host("150.00262") + "G2,150,-29.99395,0.1,20\n", () => {
+    expect rows("r o")
+      == ["pair,north,south,150.0000000,-30.0000000,ambiguous,G1,8.168,0.1865,,,0.6245,0.1889,G2"]
+  })
+}
