@@ -5,8 +5,8 @@ import ./radio { copy_count, real }
 import ./settings { Settings }
 import ./sky
 
-// No copy of a source has a galaxy for a candidate that's likelier than none to be its host, or the
-// host of a pair that it may be in. Returns how many such hosts there are.
+// No copy of a source has a galaxy for a candidate that has odds of 1 to 10 of being its host, or
+// the host of a pair that it may be in. Returns how many such hosts there are.
 fn expect_clear(sources: [Source], optical: [Source], settings: Settings) -> Int {
   galaxies = galaxies_of(optical, settings.field)
   unshifted = Radio(sources, settings)
@@ -23,7 +23,7 @@ fn expect_clear(sources: [Source], optical: [Source], settings: Settings) -> Int
   shifted = Radio(sources, settings, shifts)
   var count = 0
   for row, list in lists {
-    for candidate in list.filter(one => hosts.weight(one) > hosts.weight_of_none()) {
+    for candidate in list.filter(one => 10.0 * hosts.weight(one) >= hosts.weight_of_none()) {
       host = optical[candidate.galaxy]
       reach = 5.0 * sources[row].error.hypot(host.error).hypot(settings.systematic)
       for copy_number in 1..copy_count {
@@ -43,6 +43,15 @@ test "lobes clear a host that's a candidate of neither, but only of their midpoi
   sources = [source_at(offset(center, 29.9, 0.0)), source_at(offset(center, -29.9, 0.0))]
   host = source_at(offset(center, 0.0, 70.0), error: 15.0)
   expect expect_clear(sources, [host], Settings { field: 100_000.0 }) == 2
+}
+
+test "lobes clear a host that's in doubt" {
+  center = each(Place.all).point()
+  sources = [source_at(offset(center, 29.9, 0.0)), source_at(offset(center, -29.9, 0.0))]
+  host = source_at(offset(center, 0.0, 70.0), error: 15.0)
+
+  // In this field its odds are about 1 to 2.
+  expect expect_clear(sources, [host], Settings { field: 1900.0 }) == 2
 }
 
 test "shifted sources are clear of their hosts on any sky" (place: Place, seed: u32) {

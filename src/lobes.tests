@@ -1,4 +1,7 @@
-import ./fixtures { Place, galaxies_of, offset, source_at }
+import random
+import ./fixtures { Place, galaxies_of, offset, scattered, source_at }
+import ./galaxies { class_of }
+import ./radio { shifted_copies }
 
 fn links_of(sources: [Source], optical: [Source], settings: Settings = Settings {}) -> List<Link> {
   galaxies = galaxies_of(optical, settings.field)
@@ -53,4 +56,55 @@ test "the odds fall where similar radio sources are common" {
     List.filled_by(4, step => source_at(offset(center, 100.0 * F64(step + 1), 0.0), 1.0, 10.0))
   alone = links_of(pair, [source_at(center)])[0].odds
   expect (alone / links_of(pair + crowd, [source_at(center)])[0].odds).is_near(5.0, 1e-9)
+}
+
+// Weighs every galaxy at the midpoint of two places whose errors are an arcsecond, with no search.
+fn host_odds(a: Point, b: Point, optical: [Source], hosts: Hosts, settings: Settings) -> F64 {
+  midpoint = sky.points_toward([a.plus(b)])[0]
+  variance = sky.radians(1.0).powi(2) * (0.5 + 0.01) + 0.0025 * a.squared_chord(b)
+  field = sky.squared_chord_of(settings.field)
+  neighbors = optical.count(source => midpoint.squared_chord(source.point()) <= field)
+  var total = 0.0
+  for galaxy, source in optical {
+    squared_chord = midpoint.squared_chord(source.point())
+    if squared_chord > 25.0 * variance { continue }
+    density = (-squared_chord / (2.0 * variance)).exp() / (tau * variance)
+    closeness = density * sky.area_within(field) / F64(neighbors)
+    class = class_of(source.brightness)
+    total += hosts.weight(Candidate { galaxy, squared_chord, class, closeness })
+  }
+
+  total / hosts.weight_of_none()
+}
+
+// Each copy's midpoint has a few galaxies about four errors away, so its odds are on either side of
+// the limit, and may pass it only when they're added up.
+test "in every copy, a midpoint counts just if its odds are at least 1 to 4" (
+  place: Place,
+  seed: u32,
+) {
+  var rng = random.new(seed)
+  settings = Settings { confidence: each(0.7, 0.999) }
+  span = 5.0 + 50.0 * rng.float()
+  sources = lobes(scattered(edit rng, place.point(), 300.0), span)
+  radio = Radio(sources, settings)
+  copies = [real] + shifted_copies
+  ends = copies.map(number => (radio.point(0, number), radio.point(1, number)))
+  var optical = List<Source>()
+  for (a, b) in ends {
+    for heading in Heading.all[..1 + rng.below(4)] {
+      distance = (3.6 + rng.float()) * (0.05 * span).hypot(0.7)
+      point = sky.points_toward([a.plus(b)])[0].moved(heading, distance)
+      optical.push(source_at(point, brightness: 19.0 + 2.0 * rng.float()))
+    }
+  }
+
+  galaxies = galaxies_of(optical)
+  hosts = Hosts.learn(galaxies.class_sizes, 0, _ => [])
+  for number, parts in find(radio, galaxies, hosts, copies) {
+    (a, b) = ends[number]
+    counts = a.squared_chord(b) <= sky.squared_chord_of(settings.pair_span)
+      and host_odds(a, b, optical, hosts, settings) >= 0.25
+    expect joined(parts).links.size == Int(counts)
+  }
 }

@@ -121,6 +121,16 @@ test "shifted lobes can make a false pair" {
   expect found.matched == 1 and found.matched_after_shift == 0.25
 }
 
+test "a midpoint with a doubtful host is a rival, where the sources are and once shifted" {
+  sources = around(:origin, [(18.0, 0.0), (-18.0, 0.0)], 1.0)
+  east = each(0.0, 120.0, -120.0)
+  (own, doubtful) = (around(:origin, [(21.8, east)]), around(:origin, [(0.0, east + 8.1)]))
+  for (optical, count) in [(own, 1.0), (own + doubtful, 0.0)] {
+    found = run_on(sources, optical, Settings {})
+    expect F64(found.matched) + 4.0 * found.matched_after_shift == count
+  }
+}
+
 test "a source with a large error is shifted clear of its own host" {
   found =
     run_on(around(:ordinary, [(0.0, 0.0)], 100.0), around(:ordinary, [(0.0, 0.0)]), Settings {})

@@ -173,7 +173,7 @@ fn Model.links(self, radio: [Row], singles: [List<Candidate>], hosts: Hosts) -> 
       variance =
         (a.variance() + b.variance()) / 4.0 + 0.05 * 0.05 * squared_span + @frame_variance()
       candidates = @candidates(midpoint, variance)
-      if hosts.present(candidates) <= hosts.absent() { continue }
+      if 4.0 * hosts.present(candidates) < hosts.absent() { continue }
 
       field = 100.0 * longest
       density = F64(radio.count(other => @is_similar(a, other, field)) - 1) / sky.area_within(field)
