@@ -1,10 +1,6 @@
 # Notes
 
 ## Open questions about the spec
-- It doesn't say what becomes of lobes whose host is in doubt. Here a midpoint counts only if it's
-  likelier than not to have a host. Just short of that, both lobes can be `unmatched` with
-  `no_galaxy` at 1. On a made-up survey, 0.9% of the lobes that had a host were `unmatched`. Should
-  such a pair count as a rival? More rows would be ambiguous.
 - It doesn't say whether a catalog must end in a line feed. Here it needn't, so one that was cut
   short inside a row's last cell is accepted, and a magnitude of 20 may be read as 2. Requiring one
   would catch that, though not a cut between rows, and would refuse some sound files.
@@ -22,6 +18,7 @@
 7. Both bystander totals equal those of a plain full comparison, including at the poles and where
    longitude wraps, and the warning appears exactly when they call for it.
 8. A warning never changes a row.
+9. No midpoint with odds of at least 1 to 4 is overlooked, real or shifted.
 
 ## Other rules
 The owner has decided these, which the spec leaves open:
@@ -50,7 +47,7 @@ The rest:
   any galaxy that may be its host. For a host at their midpoint, two possible lobes both go further
   still, by up to their span. No shift is over 180 degrees.
 - Ties between galaxies, or between pairings, go to the earlier row.
-- A pair is listed where its earlier source would be. Lobes with no visible host stay single.
+- A pair is listed where its earlier source would be.
 - In a small catalog, the starting guesses decide: 70% of sources have a host, and hosts are bright.
 - With no matches, the false match rate is `undefined`. For unrelated catalogs it can be above 1.
 - An id in `alternatives` that has a semicolon or a quote is quoted as in CSV.

@@ -73,10 +73,13 @@ Small catalogs and mild losses pass unwarned, and strong clustering may set it o
 2. **Each is weighed against a random neighbor** by a likelihood ratio, from its offset, its
    magnitude and the density of galaxies around it. How many sources have a host (`host_fraction`),
    and how bright hosts are, is learned from the catalogs.
-3. **Two similar sources become a pair** if their midpoint probably has a host, and that explains
-   them better than being unrelated does. The best odds go first. `other_pairing` then weighs every
-   other way to pair the sources nearby, including those that change several pairs at once. Where
-   more than six sources are tangled it may err high, which can only make a row ambiguous.
+3. **Two similar sources become a pair** if their midpoint may have a host, and that explains them
+   better than being unrelated does. Its candidates together need odds of at least 1 to 4 against no
+   galaxy, whatever `--confidence` says, so a pair can have any status. Below that the pair isn't
+   weighed at all, and its lobes may be `unmatched` with `no_galaxy` at 1, or matched by themselves.
+   The best odds go first. `other_pairing` then weighs every other way to pair the sources nearby,
+   including those that change several pairs at once. Where more than six sources are tangled it may
+   err high, which can only make a row ambiguous.
 4. **The false match rate** is the mean number of matches when the radio catalog is shifted north,
    east, south and west, over the number of real matches. It usually errs high, since every shifted
    source lacks a host: on the made-up survey in the tests it says 3.3%, and the truth is 1.1%. A
@@ -136,7 +139,8 @@ them, run `stet doc FILE --code`.
   the neighbors of shifted radio sources.
 - Both bystander totals equal those of a full comparison, at the poles, where longitude wraps and
   however the galaxies thin out. Rows are the plain version's with a warning or without.
-- The shortcut that skips a hopeless midpoint skips nothing that could count.
+- A midpoint counts just if its odds are at least 1 to 4, real or shifted. The shortcut that skips a
+  hopeless one skips nothing that could count.
 - `other_pairing` is what trying every pairing gives, among up to six sources, and never less among
   ten.
 - A likely host of a source, or of its pair, is no candidate of that source once it's shifted.

@@ -23,6 +23,9 @@ const lopsidedness = 0.05
 
 pub fn lopsided_variance(squared_span: F64) -> F64 { lopsidedness * lopsidedness * squared_span }
 
+// A midpoint counts if its candidates together have at least these odds against no galaxy.
+const least_midpoint_odds = 0.25
+
 // Radio crowding is measured over this many times the longest span.
 const field_spans = 10.0
 
@@ -39,8 +42,8 @@ pub data Link {
 // A shifted source whose candidates may be enough for a match.
 pub data Prospect { row: Size, candidates: List<Candidate> }
 
-// A copy has a link for every two similar sources whose midpoint probably has a host. A shifted
-// one's links keep their candidates only if those could give a match.
+// A copy has a link for every two similar sources whose midpoint counts. A shifted one's links keep
+// their candidates only if those could give a match.
 pub data Findings {
   links: List<Link> = [],
   prospects: List<Prospect> = [],
@@ -232,12 +235,13 @@ fn add_links(
 ) {
   settings = radio.settings()
   targets = targets_of(pairs, settings)
-  search.run_above(targets, hosts.bar(odds: 1.0))
+  bar = hosts.bar(odds: least_midpoint_odds)
+  search.run_above(targets, bar)
   var ends = List<Target>(), similar_counts = Map<Size, Int>()
   start = links.size
   for at, pair in pairs {
     candidates = search.found.get(at)
-    if hosts.weight_of_any(candidates) <= hosts.weight_of_none() { continue }
+    if hosts.weight_of_any(candidates) < bar.weight { continue }
 
     // Bright sources are rare, so they seldom meet by chance.
     field = field_spans * field_spans * sky.squared_chord_of(settings.pair_span)
