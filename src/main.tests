@@ -461,3 +461,20 @@ test "a lobe isn't matched by itself if a pair with a doubtful host is likelier"
       == ["pair,north,south,150.0000000,-30.0000000,ambiguous,G1,8.168,0.1865,,,0.6245,0.1889,G2"]
   })
 }
+
+fn cut_short(name: Str) -> Text {
+  "skymatch: warning: {name} doesn't end in a line feed, so it may have been cut short\n"
+}
+
+test "a catalog that stops inside its last cell is accepted, with a warning" with scenarios {
+  (radio, optical) =
+    ("id,ra,dec,error,flux\nR1,150,-30,1,10\n", "id,ra,dec,error,mag\nG1,150.0002,-30,0.1,2")
+  stdout = "# radio_sources: 1\n# galaxies: 1\n# pairs: 0\n# matched: 1\n# ambiguous: 0\n"
+    + "# unmatched: 0\n# host_fraction: 0.7059\n# matched_after_shift: 0.00\n"
+    + "# false_match_rate: 0.000000\n# bystanders: 0\n# bystanders_after_shift: 0.00\n"
+    + column_names
+    + "single,R1,,150.0000000,-30.0000000,matched,G1,0.624,0.9999,,,0.0000,0.0000,\n"
+  with_catalogs(radio, optical, () => {
+    expect run_command("r o") == CommandResult { stdout, stderr: cut_short("o") }
+  })
+}
