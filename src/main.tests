@@ -94,6 +94,8 @@ test "the plain version prints the example" {
 fn plain_result(radio: Str, optical: Str, settings: Settings = Settings {}) -> CommandResult {
   stdout = plain.output(radio, optical, settings)
   var stderr = ""
+  if not radio.ends_with("\n") { stderr.add(cut_short("r")) }
+  if not optical.ends_with("\n") { stderr.add(cut_short("o")) }
   if stdout.contains("\n# {emptier_sky}") { stderr.add("skymatch: {emptier_sky}") }
   CommandResult { stdout, stderr }
 }
@@ -476,5 +478,43 @@ test "a catalog that stops inside its last cell is accepted, with a warning" wit
     + "single,R1,,150.0000000,-30.0000000,matched,G1,0.624,0.9999,,,0.0000,0.0000,\n"
   with_catalogs(radio, optical, () => {
     expect run_command("r o") == CommandResult { stdout, stderr: cut_short("o") }
+  })
+}
+
+test "wherever a catalog is cut inside a line, it's refused or named in a warning" with scenarios {
+  whole = each("", "\u{feff}")
+    + "id,ra,dec,error,flux,mag,note\n"
+    + "a,1,1,1,10,20,\"b\nc\"\n\nd,1,1,1,10,20,ef\n"
+  text = whole.replace("\n", each("\n", "\r\n"))
+  cut = text.first_bytes(each(0..=text.size))
+  (radio, optical) = each((cut, text[..]), (text[..], cut), (cut, cut))
+  with_catalogs(radio, optical, () => {
+    outcome = run_command("r o")
+    if outcome.exit_code == 1 {
+      refused = if outcome.stderr.contains("skymatch: r: ") { "r" } else { "o" }
+      expect outcome.stdout == "" and not outcome.stderr.contains(cut_short(refused))
+    } else {
+      expect outcome == plain_result(radio, optical)
+    }
+  })
+}
+
+test "a cut is noticed in a large catalog, and in a long line of names" with scenarios {
+  names = "id,ra,dec,error,mag"
+  catalog = each(
+    widened("{names}\n" + numbered_rows("G", "10,20,1,20", 70)),
+    "{names},note\n" + numbered_rows("G", "10,20,1,20,\"{"x\n".repeat(2000)}\"", 70),
+    "{names},{"x".repeat(10_000)}\n",
+  )
+  optical = catalog[..catalog.size - each(0, 1)]
+  with_catalogs(example_radio, optical, () => {
+    expect run_command("r o") == plain_result(example_radio, optical)
+  })
+}
+
+test "an accepted catalog's warning stands if the other is refused" with scenarios {
+  with_catalogs("id,ra,dec,error,flux", "id", () => {
+    stderr = cut_short("r") + "skymatch: o: line 1: no column is named ra\n"
+    expect run_command("r o") == CommandResult { exit_code: 1, stderr }
   })
 }

@@ -14,9 +14,9 @@ pub data Row { id: Text, point: Point, error: F64, brightness: F64 }
 
 fn Row.variance(self) -> F64 { sky.radians(@error).powi(2) }
 
-// The text has to be a sound catalog.
+// The text has to be a sound catalog. One with no rows may stop at the CR after its names.
 pub fn rows_of(text: Str, brightness_column: Str) -> List<Row> {
-  lines = csv.rows(text, ',') catch e { panic("{e}") }
+  lines = csv.rows(text.trim_suffix("\r"), ',') catch e { panic("{e}") }
   names = lines[0].map(name => name.trim().lower_ascii())
   lines[1..].map(cells => Row {
     id: cell(names, cells, "id"),

@@ -21,9 +21,25 @@ expect_text() {
 example=$(dirname "$0")/../example
 expect_exit 0 "$PROGRAM" "$example/radio.csv" "$example/optical.csv"
 diff "$example/matches.csv" out
+test ! -s err
 
 # A catalog may come through a pipe, as from zcat.
 cat "$example/optical.csv" | expect_exit 0 "$PROGRAM" "$example/radio.csv" /dev/stdin
+diff "$example/matches.csv" out
+test ! -s err
+
+# A pipe that's cut short gets a warning, even in its first line.
+head -c -1 "$example/optical.csv" | expect_exit 0 "$PROGRAM" "$example/radio.csv" /dev/stdin
+expect_text err "/dev/stdin doesn't end in a line feed, so it may have been cut short"
+diff "$example/matches.csv" out
+printf 'id,ra,dec,error,flux' | expect_exit 0 "$PROGRAM" /dev/stdin "$example/optical.csv"
+expect_text err 'cut short'
+printf 'id,ra,dec,error,flux\n' | expect_exit 0 "$PROGRAM" /dev/stdin "$example/optical.csv"
+test ! -s err
+
+# A warning that can't be written changes nothing else.
+head -c -1 "$example/radio.csv" > cut.csv
+"$PROGRAM" cut.csv "$example/optical.csv" > out 2> /dev/full
 diff "$example/matches.csv" out
 
 expect_exit 1 "$PROGRAM" "$example/optical.csv" "$example/radio.csv"
