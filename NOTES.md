@@ -1,9 +1,7 @@
 # Notes
 
 ## Open questions about the spec
-- It doesn't say whether a catalog must end in a line feed. Here it needn't, so one that was cut
-  short inside a row's last cell is accepted, and a magnitude of 20 may be read as 2. Requiring one
-  would catch that, though not a cut between rows, and would refuse some sound files.
+None.
 
 ## Rules that must always hold
 1. No candidate is missed or made up. Each list equals that of a plain full comparison, including at
@@ -14,7 +12,8 @@
 5. The false match rate doesn't flatter the matches: shifted sources face the same test as real
    ones, well clear of their own hosts. The catalogs can't show where the optical data ends, so for
    that there's just the warning of rule 7.
-6. A damaged catalog is refused, with the place of the damage. No row is skipped or guessed at.
+6. A damaged catalog is refused, with the place of the damage. No row is skipped or guessed at. A
+   missing last line feed isn't damage, and only gets a warning.
 7. Both bystander totals equal those of a plain full comparison, including at the poles and where
    longitude wraps, and the warning appears exactly when they call for it.
 8. A warning never changes a row.
@@ -38,6 +37,7 @@ The rest:
   none outside its quotes.
 - Empty lines are allowed after the first. A line of just spaces or commas is damage.
 - A byte-order mark is dropped at the start of a file. Anywhere else it's part of its cell.
+- A radio catalog that lacks its last line feed gets its warning even if the optical one is refused.
 - A blank value is damage. A magnitude of 99 counts as very faint, and one of -99 is refused.
 - A repeated id is reported by the id, and other damage by its line.
 - Distances are compared as chords, which are within 0.01% of the angles below 2 degrees.

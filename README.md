@@ -27,6 +27,9 @@ Each catalog is a CSV file or a pipe, whose first line names its columns. Other 
 | `flux` | Radio only: above 0, in any one unit |
 | `mag` | Optical only: from -30 to 100 |
 
+A catalog whose last byte isn't a line feed is accepted, with a warning on standard error that it
+may have been cut short. A cut between rows goes unnoticed.
+
 | Option | Default | Meaning |
 |-|-|-|
 | `--confidence` | 0.8 | The probability that an answer needs, from 0.7 to 0.999 |
@@ -148,4 +151,4 @@ them, run `stet doc FILE --code`.
 - If a catalog is replaced or written to during a run, the run answers for one version or refuses.
 - Crowding, brightness, the choice of pairs and the false match rate, on small cases and on made-up
   surveys whose hosts are known. No real survey has been tried. slow/large_survey.py is the largest.
-- Damaged catalogs are refused.
+- Damaged catalogs are refused. One that's cut inside a line is refused, or named in a warning.

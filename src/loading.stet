@@ -14,7 +14,7 @@ type PieceBytes = Int where 1 <= it <= piece_bytes
 // Keeps what's needed of the pieces that one core has read.
 pub trait Store { add(edit self, piece: Size, rows: Rows) }
 
-pub data Loaded<S> { stores: List<S>, ids: Ids }
+pub data Loaded<S> { stores: List<S>, ids: Ids, ends_in_line_feed: Bool }
 
 type Worker<S> { reader: PieceReader, store: S, names: List<(Size, Names)> = [] }
 
@@ -23,7 +23,7 @@ fn Worker.read<S: Store>(edit self, piece: Size, buffer: [u8], first_line: Int) 
   @store.add(piece, @reader.rows)
 }
 
-fn finish<S>(take workers: List<Worker<S>>) -> Loaded<S> {
+fn finish<S>(take workers: List<Worker<S>>, ends_in_line_feed: Bool) -> Loaded<S> {
   var stores = List<S>(), names = List<(Size, Names)>()
   for worker in take workers {
     names.append(take worker.names)
@@ -35,7 +35,7 @@ fn finish<S>(take workers: List<Worker<S>>) -> Loaded<S> {
     fail Invalid { message: "more than one row has the id {id}" }
   }
 
-  Loaded { stores, ids }
+  Loaded { stores, ids, ends_in_line_feed }
 }
 
 // Takes something for each piece, with its number.
@@ -87,17 +87,29 @@ fn read_file<S: Store + Copy + Owned>(
   piece_size: PieceBytes,
 ) -> Loaded<S> {
   var input = file.reader()
+  ends_in_line_feed = has_line_feed(edit input)
   worker = Worker { reader: PieceReader(Layout(kind, input.read_line() else [])), store: empty }
   start = input.position()
   if input.size() is some(end) and end - start > piece_size {
     if read_at_once(file, start, end, piece_size, worker) is some(workers) {
-      return finish(workers)
+      last = file.read_exact(end - 1, 1) else fail file.error(:changed)
+      return finish(workers, last.ends_with("\n"))
     }
   }
 
-  var stream = Stream { workers: List.filled(cores.count(), worker), piece_size }
+  var stream = Stream { workers: List.filled(cores.count(), worker), piece_size, ends_in_line_feed }
   for chunk in take input { stream.add(chunk) }
   stream.finish()
+}
+
+// Looks ahead, since `read_line` doesn't say whether its line had an ending.
+fn has_line_feed(edit input: io.Reader) -> Bool {
+  while not input.buffered().has('\n') {
+    size = input.buffered().size
+    if input.fill(2 * size + 1) == size { return false }
+  }
+
+  true
 }
 
 // Hands out the numbers of a file's pieces.
@@ -175,6 +187,7 @@ const pieces_per_batch = 64
 type Stream<S> {
   workers: List<Worker<S>>,
   piece_size: PieceBytes,
+  ends_in_line_feed: Bool,  // so far, starting with the header line
   pending: List<u8> = List.filled(margin, 0),
   // This many of the pending bytes were too few for a piece in the last batch.
   left_over: Size = 0,
@@ -186,6 +199,7 @@ data Piece { number: Size, start: Size, end: Size, first_line: Int }
 
 fn Stream.add<S: Store>(edit self, chunk: [u8]) {
   @pending.extend(chunk)
+  if chunk.last() is some(last) { @ends_in_line_feed = last == '\n' }
 
   // Waiting for twice what was left over keeps a quote that never closes from costing quadratic
   // time.
@@ -196,7 +210,7 @@ fn Stream.add<S: Store>(edit self, chunk: [u8]) {
 
 fn Stream.finish<S: Store>(take self) -> Loaded<S> {
   @read_batch(is_last: true)
-  finish(take @workers)
+  finish(take @workers, @ends_in_line_feed)
 }
 
 fn Stream.read_batch<S: Store>(edit self, is_last: Bool) {

@@ -14,7 +14,12 @@ fn parse(
 ) -> Catalog {
   (first, rest) = text.cut('\n')
   worker = Worker { reader: PieceReader(Layout(kind, first)), store: SourceLists() }
-  var stream = Stream { workers: List.filled(3, worker), piece_size }
+  var stream = Stream {
+    workers: List.filled(3, worker),
+    piece_size,
+    ends_in_line_feed: rest is not none,
+  }
+
   if rest is some(rows) {
     for chunk in rows.chunks(chunk_bytes) { stream.add(chunk) }
   }

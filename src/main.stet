@@ -30,12 +30,18 @@ fn warn(message: Str) {
 }
 
 fn read_catalog<S: Store + Copy + Owned>(file: cli.File, kind: Kind, empty: S) -> Loaded<S> {
-  loading.load(file.path(), kind, empty) catch e {
+  loaded = loading.load(file.path(), kind, empty) catch e {
     fail match e {
       Invalid(invalid) => Failure { exit_code: 1, message: "{file.text()}: {invalid.message}" }
       io.Error(error) => Failure { exit_code: 2, message: "{error}" }
     }
   }
+
+  if not loaded.ends_in_line_feed {
+    warn("{file.text()} doesn't end in a line feed, so it may have been cut short")
+  }
+
+  loaded
 }
 
 fn run(options: Options) {
