@@ -407,6 +407,9 @@ test "bystanders and their warning are the plain version's, however the galaxies
   var rng = random.new(seed)
   var (sources, galaxies) = survey(edit rng, place.point(), 10, 0.2)
   sources[0].error = 20.0 * rng.float()
+
+  // The survey's own galaxies are clustered enough to set off the warning by themselves.
+  if rng.below(3) > 0 { galaxies.truncate(3) }
   for _ in 0..500 {
     point = scattered(edit rng, place.point(), 180.0)
     galaxies.push(source_at(point, 12.0 * rng.float().powi(8), 24.0))
