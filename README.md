@@ -7,11 +7,11 @@ and pairs of radio lobes, and estimates how many of its matches are false.
     tmp/main example/radio.csv example/optical.csv
 
 That prints [example/matches.csv](example/matches.csv). A million radio sources and 40 million
-galaxies take about 0.7 seconds on four cores with AVX-512, and 0.8 GB of memory, if the files are
-already cached. A pipe takes about twice as long. Positions with more than seven decimal places, or
-ids that aren't simply numbered in order, take more memory: 1.1 to 1.6 GB in trials. If any error is
-large enough that it might lengthen a shift, which by default is above 8″, a run takes
-10% to 15% longer.
+galaxies take about 1.2 seconds on four cores with AVX-512, and 0.8 GB of memory, if the files are
+already cached. About 6% of that is for counting bystanders. A pipe takes about twice as long.
+Positions with more than seven decimal places, or ids that aren't simply numbered in order, take
+more memory: 1.1 to 1.6 GB in trials. If any error is large enough that it might lengthen a shift,
+which by default is above 8″, a run takes 10% to 15% longer.
 
 The build uses the profile in src/main.counts, which saves about 3%. After rewriting the busiest
 code, take it again with `stet build --profile`, on small catalogs and with `STET_CORES=1`.
@@ -85,7 +85,7 @@ Small catalogs and mild losses pass unwarned, and strong clustering may set it o
    err high, which can only make a row ambiguous.
 4. **The false match rate** is the mean number of matches when the radio catalog is shifted north,
    east, south and west, over the number of real matches. It usually errs high, since every shifted
-   source lacks a host: on the made-up survey in the tests it says 3.3%, and the truth is 1.1%. A
+   source lacks a host: on the made-up survey in the tests it says 3.4%, and the truth is 1.2%. A
    source is shifted further than `--shift` if its own error or its host's calls for that.
 
 The program doesn't know a survey's outline. Within `--field` of an edge it sees too few neighbors,
