@@ -5,19 +5,28 @@ None.
 
 ## Rules that must always hold
 1. No candidate is missed or made up. Each list equals that of a plain full comparison, including at
-   the poles and where longitude wraps.
+   the poles and where longitude wraps. Only covered galaxies are candidates, and only of covered
+   positions.
 2. Every radio source appears exactly once, alone or in a pair.
-3. A source with close rivals is never called matched. It's marked as ambiguous.
+3. A source with close rivals is never called matched. It's marked as ambiguous, unless its row is
+   `uncovered`.
 4. A galaxy counts for less where a random neighbor is likelier.
 5. The false match rate doesn't flatter the matches: shifted sources face the same test as real
-   ones, well clear of their own hosts. The catalogs can't show where the optical data ends, so for
-   that there's just the warning of rule 7.
+   ones, well clear of their own hosts. The catalogs can't show where the optical data ends, so
+   unless `--coverage` or `--mask` says, there's just the warning of rule 7.
 6. A damaged catalog is refused, with the place of the damage. No row is skipped or guessed at. A
    missing last line feed isn't damage, and only gets a warning.
 7. Both bystander totals equal those of a plain full comparison, including at the poles and where
-   longitude wraps, and the warning appears exactly when they call for it.
+   longitude wraps, and the warning appears exactly when they call for it, once they're scaled for
+   coverage.
 8. A warning never changes a row.
-9. No midpoint with odds of at least 1 to 4 is overlooked, real or shifted.
+9. No covered midpoint with odds of at least 1 to 4 is overlooked, real or shifted, and no uncovered
+   one counts.
+10. A position is covered exactly when trying every box and circle says so, including at the poles
+    and where longitude wraps, in any order of rows.
+11. A row is `uncovered` exactly when its position isn't covered, so sky that nobody observed is
+    never called `unmatched`.
+12. Adding or removing sound rows for uncovered galaxies changes nothing but the `galaxies` total.
 
 ## Other rules
 The owner has decided these, which the spec leaves open:
@@ -37,7 +46,12 @@ The rest:
   none outside its quotes.
 - Empty lines are allowed after the first. A line of just spaces or commas is damage.
 - A byte-order mark is dropped at the start of a file. Anywhere else it's part of its cell.
-- A radio catalog that lacks its last line feed gets its warning even if the optical one is refused.
+- Files are read in the order radio, coverage, mask, optical, and the first damage ends the run. One
+  that lacks its last line feed gets its warning even if a later one is refused.
+- An `id` column in a coverage or mask file is ignored. An uncovered galaxy's id still mustn't repeat.
+- A box from 360 to 0, or with `ra_min` equal to `ra_max`, is just a stretch of one meridian.
+- A mask's circles reach a billionth of an arcsecond further, so rounding can't lose their edges.
+- At a pole, north is the way that the position's own meridian would carry on.
 - A blank value is damage. A magnitude of 99 counts as very faint, and one of -99 is refused.
 - A repeated id is reported by the id, and other damage by its line.
 - Distances are compared as chords, which are within 0.01% of the angles below 2 degrees.
