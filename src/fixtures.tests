@@ -1,6 +1,6 @@
 // Made-up sources for tests.
 import random
-import ./catalog { Rows, Source }
+import ./catalog { Numbers, Source }
 import ./galaxies { Galaxies, GalaxyStore, class_count, class_of }
 import ./ids { piece_rows }
 import ./sky { Heading, Point }
@@ -43,9 +43,15 @@ pub fn galaxies_of(sources: [Source], field: F64 = 120.0) -> Galaxies {
 pub fn dealt(sources: [Source], piece_size: Size, store_count: Size) -> List<GalaxyStore> {
   var stores = List.filled(store_count, GalaxyStore())
   for piece, some_sources in sources.chunks(piece_size).list() {
-    var rows = Rows {}
-    for source in some_sources { rows.push(source) }
-    stores[piece % store_count].add(piece, rows)
+    var numbers = Numbers(:optical)
+    for source in some_sources {
+      numbers.push(:ra, source.ra)
+      numbers.push(:dec, source.dec)
+      numbers.push(:error, source.error)
+      numbers.push(:mag, source.brightness)
+    }
+
+    stores[piece % store_count].add(piece, numbers)
   }
 
   stores

@@ -3,7 +3,7 @@ part proofs/galaxies
 
 import cpu/simd512
 import ./bands { Bands, Builder, Entry }
-import ./catalog { Rows, variance_of }
+import ./catalog { Numbers, Rows, variance_of }
 import ./circles { Circle, Spot, degrees_per_step }
 import ./ids { Address, piece_rows }
 import ./loading { Store, in_order }
@@ -11,11 +11,11 @@ import ./packed { Decimals, rounded }
 import ./sky { Arcseconds, Degrees }
 
 // Only a magnitude's class matters. A class is half a magnitude wide, and they cover every
-// Magnitude.
+// magnitude that a catalog may have.
 pub const class_count = 261
 pub type Class = Int where 0 <= it < class_count
 
-// The caller checks that it's a Magnitude.
+// The caller checks that it's in range.
 pub inline fn class_of(magnitude: F64) -> Class {
   (2.0 * (magnitude + 30.0)).to_int_clamped(0, class_count - 1)
 }
@@ -124,7 +124,7 @@ pub spec fn GalaxyStore.times(self, galaxy: Galaxy) -> Int { times_among(@tiers,
 pub fn GalaxyStore.new() -> GalaxyStore { GalaxyStore {} }
 
 pub GalaxyStore is Store {
-  fn add(edit self, piece: Size, rows: Rows) { @add_rows(piece, rows) }
+  fn add(edit self, piece: Size, numbers: Numbers) { @add_rows(piece, numbers.rows()) }
 }
 
 simd fn GalaxyStore.add_rows(edit self, piece: Size, rows: Rows) {

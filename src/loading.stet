@@ -2,7 +2,7 @@
 import cores
 import io
 import parallel
-import ./catalog { Invalid, Kind, Layout, PieceReader, Rows, Source }
+import ./catalog { Invalid, Kind, Layout, Numbers, PieceReader, Source }
 import ./cells { margin }
 import ./ids { Ids, Names, piece_rows }
 
@@ -12,7 +12,7 @@ const piece_bytes = 8 * piece_rows
 type PieceBytes = Int where 1 <= it <= piece_bytes
 
 // Keeps what's needed of the pieces that one core has read.
-pub trait Store { add(edit self, piece: Size, rows: Rows) }
+pub trait Store { add(edit self, piece: Size, numbers: Numbers) }
 
 pub data Loaded<S> { stores: List<S>, ids: Ids, ends_in_line_feed: Bool }
 
@@ -20,7 +20,7 @@ type Worker<S> { reader: PieceReader, store: S, names: List<(Size, Names)> = [] 
 
 fn Worker.read<S: Store>(edit self, piece: Size, buffer: [u8], first_line: Int) {
   @names.push((piece, @reader.read(buffer, first_line)))
-  @store.add(piece, @reader.rows)
+  @store.add(piece, @reader.numbers)
 }
 
 fn finish<S>(take workers: List<Worker<S>>, ends_in_line_feed: Bool) -> Loaded<S> {
@@ -261,7 +261,8 @@ pub type SourceLists { pieces: List<(Size, List<Source>)> }
 pub fn SourceLists.new() -> SourceLists { SourceLists { pieces: [] } }
 
 pub SourceLists is Store {
-  fn add(edit self, piece: Size, rows: Rows) {
+  fn add(edit self, piece: Size, numbers: Numbers) {
+    rows = numbers.rows()
     @pieces.push((piece, List.filled_by(rows.size(), row => rows.source(row))))
   }
 }
