@@ -1,0 +1,78 @@
+// The boxes that a survey observed, and the holes in them. Each includes its edges.
+import ./circles { Circle, degrees_per_step }
+import ./grid { Rectangle }
+import ./sky { Arcseconds, Declination, Degrees, Point, RightAscension }
+
+// It wraps through longitude 0 if `ra_min` exceeds `ra_max`.
+pub data SkyBox {
+  ra_min: RightAscension,
+  ra_max: RightAscension,
+  dec_min: Declination,
+  dec_max: Declination,
+}
+
+// Gives each place just one pair of coordinates. Longitude 360 becomes 0, and so does a pole's.
+pub inline fn normalized(place: Degrees) -> Degrees {
+  Degrees {
+    ra: if (place.ra == 360.0) | (place.dec.abs() == 90.0) { 0.0 } else { place.ra },
+    dec: place.dec,
+  }
+}
+
+// Returns rectangles that have just the normalized positions in the box.
+pub fn SkyBox.rectangles(self) -> List<Rectangle> {
+  whole = Rectangle { west: @ra_min, east: @ra_max, south: @dec_min, north: @dec_max }
+  if @ra_min > @ra_max {
+    return [Rectangle { ..whole, east: 360.0 }, Rectangle { ..whole, west: 0.0 }]
+  }
+
+  if @ra_max == 360.0 { return [whole, Rectangle { ..whole, west: 0.0, east: 0.0 }] }
+
+  var parts: List<Rectangle> = [whole]
+  if @dec_min == -90.0 { parts.push(pole(-90.0)) }
+  if @dec_max == 90.0 { parts.push(pole(90.0)) }
+  parts
+}
+
+fn pole(dec: Declination) -> Rectangle {
+  Rectangle { west: 0.0, east: 0.0, south: dec, north: dec }
+}
+
+// A circle that's masked. A chord hardly changes with its angle near 180 degrees, so a hole that
+// takes up most of the sky is inverted: it's measured from the point opposite its center.
+pub type Hole { pub readonly bounds: SkyBox, origin: Point, edge: F64, is_inverted: Bool }
+
+// Rounding moves a distance by fewer arcseconds than this, so a position on the edge is inside.
+const margin = 1e-9
+
+pub fn Hole.new(center: Point, radius: Arcseconds) -> Hole {
+  bounds = box_around(Circle(center, sky.squared_chord_of(radius)))
+  reach = min(radius + margin, 648_000.0)
+  if reach <= 324_000.0 {
+    return Hole { bounds, origin: center, edge: sky.squared_chord_of(reach), is_inverted: false }
+  }
+
+  opposite = Point((center.ra + 180.0).floor_mod(360.0), -center.dec)
+  Hole {
+    bounds,
+    origin: opposite,
+    edge: sky.squared_chord_of(648_000.0 - reach),
+    is_inverted: true,
+  }
+}
+
+fn box_around(circle: Circle) -> SkyBox {
+  is_all_around = circle.width == u32.max_value()
+  SkyBox {
+    ra_min: if is_all_around { 0.0 } else { F64(circle.west) * degrees_per_step },
+    ra_max: if is_all_around { 360.0 } else { F64(circle.west +% circle.width) * degrees_per_step },
+    dec_min: F64(circle.south) * degrees_per_step - 90.0,
+    dec_max: F64(circle.north) * degrees_per_step - 90.0,
+  }
+}
+
+pub fn Hole.has(self, place: Degrees) -> Bool {
+  vector = place.vector()
+  squared_chord = @origin.squared_chord_to(vector.x, vector.y, vector.z)
+  if @is_inverted { squared_chord >= @edge } else { squared_chord <= @edge }
+}
