@@ -3,6 +3,9 @@ import random
 import ./catalog { Numbers, Source }
 import ./galaxies { Galaxies, GalaxyStore, class_count, class_of }
 import ./ids { piece_rows }
+import ./outline { Outline }
+import ./plain { Bounds, Circle, Shapes }
+import ./shapes { Hole, SkyBox }
 import ./sky { Heading, Point }
 
 // The places where a search is likeliest to go wrong, and an ordinary one.
@@ -135,4 +138,34 @@ pub fn survey(
 
 fn any_error(edit rng: random.Rng, scale: F64) -> F64 {
   scale * (0.3 + 1.7 * rng.float()) * (if rng.below(20) == 0 { 30.0 } else { 1.0 })
+}
+
+// Makes up boxes, circles or both, which cover about half of a survey of the same scale.
+pub fn patchwork(edit rng: random.Rng, center: Point, count: Size, scale: F64) -> Shapes {
+  var boxes = List<Bounds>(), circles = List<Circle>()
+  size = 300.0 * scale / F64(count).sqrt()
+  for _ in 0..count {
+    middle = scattered(edit rng, center, 200.0 * scale)
+    up = size * rng.float() / 3600.0
+    across = size * rng.float() / 3600.0 / middle.ring()
+    boxes.push(Bounds {
+      ra_min: if across < 180.0 { (middle.ra - across).floor_mod(360.0) } else { 0.0 },
+      ra_max: if across < 180.0 { (middle.ra + across).floor_mod(360.0) } else { 360.0 },
+      dec_min: max(middle.dec - up, -90.0),
+      dec_max: min(middle.dec + up, 90.0),
+    })
+
+    star = scattered(edit rng, center, 200.0 * scale)
+    circles.push(Circle { center: star, radius: 0.5 * size * rng.float().powi(2) })
+  }
+
+  [Shapes { boxes }, Shapes { circles }, Shapes { boxes, circles }][rng.below(3)]
+}
+
+pub fn outline_of(given: Shapes) -> Outline {
+  boxes = given.boxes.map(list => list.map(box => {
+    SkyBox { ra_min: box.ra_min, ra_max: box.ra_max, dec_min: box.dec_min, dec_max: box.dec_max }
+  }))
+
+  Outline(boxes, (given.circles else []).map(circle => Hole(circle.center, circle.radius)))
 }

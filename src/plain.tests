@@ -49,6 +49,34 @@ pub fn moved(from: Point, heading: Heading, distance: F64) -> Point {
   )
 }
 
+pub data Bounds { ra_min: F64, ra_max: F64, dec_min: F64, dec_max: F64 }
+
+fn Bounds.has(self, point: Point) -> Bool {
+  if not (@dec_min <= point.dec <= @dec_max) { return false }
+  if point.dec.abs() == 90.0 { return true }
+  if point.ra == 0.0 or point.ra == 360.0 { @spans(0.0) or @spans(360.0) } else { @spans(point.ra) }
+}
+
+fn Bounds.spans(self, ra: F64) -> Bool {
+  if @ra_min > @ra_max { ra >= @ra_min or ra <= @ra_max } else { @ra_min <= ra <= @ra_max }
+}
+
+pub data Circle { center: Point, radius: F64 }
+
+// The chords to a point and to its opposite give the angle precisely at any size.
+fn Circle.has(self, point: Point) -> Bool {
+  far = @center.squared_chord_to(-point.x, -point.y, -point.z)
+  2.0 * @center.squared_chord(point).sqrt().atan2(far.sqrt()) <= sky.radians(@radius + 1e-9)
+}
+
+// The rows of --coverage and --mask, if those are given.
+pub data Shapes { boxes: List<Bounds>? = none, circles: List<Circle>? = none }
+
+pub fn Shapes.cover(self, point: Point) -> Bool {
+  if @boxes is some(boxes) and not boxes.any(box => box.has(point)) { return false }
+  not (@circles is some(circles) and circles.any(circle => circle.has(point)))
+}
+
 pub data Candidate { galaxy: Int, squared_chord: F64, class: Int, closeness: F64 }
 
 fn class_of(magnitude: F64) -> Int {

@@ -34,6 +34,8 @@ pub fn Point.new(ra: RightAscension, dec: Declination) -> Point {
 pub data Vector { x: F64, y: F64, z: F64 }
 pub data Degrees { ra: F64, dec: F64 }
 
+pub inline fn Point.degrees(self) -> Degrees { Degrees { ra: @ra, dec: @dec } }
+
 // The vector may have any length.
 pub inline fn Vector.direction(self) -> Degrees {
   // This is `floor_mod`, in a form that SIMD can do.
