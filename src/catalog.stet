@@ -12,11 +12,18 @@ pub table Column | rule: Str                        | lowest: F64 | highest: F64
   error          | "of arcseconds from 0 to 648000" | 0.0         | 648_000.0
   flux           | "above 0"                        | 5e-324      | F64.max_value()
   mag            | "from -30 to 100"                | -30.0       | 100.0
+  ra_min         | "of degrees from 0 to 360"       | 0.0         | 360.0
+  ra_max         | "of degrees from 0 to 360"       | 0.0         | 360.0
+  dec_min        | "of degrees from -90 to 90"      | -90.0       | 90.0
+  dec_max        | "of degrees from -90 to 90"      | -90.0       | 90.0
+  radius         | "of arcseconds from 0 to 648000" | 0.0         | 648_000.0
 }
 
-pub table Kind | columns: List<Column> {
-  radio        | [:ra, :dec, :error, :flux]
-  optical      | [:ra, :dec, :error, :mag]
+pub table Kind | has_ids: Bool | columns: List<Column> {
+  radio        | true          | [:ra, :dec, :error, :flux]
+  optical      | true          | [:ra, :dec, :error, :mag]
+  coverage     | false         | [:ra_min, :ra_max, :dec_min, :dec_max]
+  mask         | false         | [:ra, :dec, :radius]
 }
 
 // The brightness is a flux in a radio catalog, and a magnitude in an optical one.
@@ -39,6 +46,10 @@ pub fn Numbers.new(kind: Kind) -> Numbers {
 pub fn Numbers.column(self, column: Column) -> [F64] { @columns[Int(column)] }
 
 pub fn Numbers.push(edit self, column: Column, number: F64) { @columns[Int(column)].push(number) }
+
+fn Numbers.is_upside_down(self, row: Int) -> Bool {
+  @column(:dec_min)[row] > @column(:dec_max)[row]
+}
 
 // A piece's numbers, as radio sources or galaxies.
 pub data Rows { ras: [F64], decs: [F64], errors: [F64], brightnesses: [F64] }
@@ -63,7 +74,7 @@ pub data Invalid { message: Text }
 fn invalid_at(line: Int, reason: Str) -> Invalid { Invalid { message: "line {line}: {reason}" } }
 
 // Which cell of a row holds each value.
-pub type Layout { kind: Kind, width: Size, id: Size, numbers: List<(Column, Size)> }
+pub type Layout { kind: Kind, width: Size, id: Size?, numbers: List<(Column, Size)> }
 
 pub fn Layout.new(kind: Kind, header: [u8]) -> Layout {
   text = text_of(header, 1).trim_end()
@@ -72,7 +83,7 @@ pub fn Layout.new(kind: Kind, header: [u8]) -> Layout {
   Layout {
     kind,
     width: names.size,
-    id: find_column(names, "id"),
+    id: if kind.has_ids { find_column(names, "id") } else { none },
     numbers: kind.columns.map(column => (column, find_column(names, column.name))),
   }
 }
@@ -99,14 +110,17 @@ fn Layout.read_row(self, row: [Text], line: Int, edit numbers: Numbers) {
     fail invalid_at(line, "expected {@width} cells, but found {row.size}")
   }
 
-  id = row[@id].trim()
-  if id.is_empty() { fail invalid_at(line, "the id is empty") }
+  if @id is some(id) and row[id].trim().is_empty() { fail invalid_at(line, "the id is empty") }
   for (column, cell) in @numbers {
     if row[cell].trim().to_float() is some(number) and column.lowest <= number <= column.highest {
       numbers.push(column, number)
     } else {
       fail invalid_at(line, "{column.name} must be a number {column.rule}")
     }
+  }
+
+  if @kind is :coverage and numbers.is_upside_down(numbers.column(:dec_min).size - 1) {
+    fail invalid_at(line, "dec_min is above dec_max")
   }
 }
 
@@ -117,7 +131,7 @@ pub fn PieceReader.new(take layout: Layout) -> PieceReader {
   PieceReader { cells: Cells(), numbers: Numbers(layout.kind), layout }
 }
 
-// Reads the whole rows that are between a buffer's margins, and returns their ids.
+// Reads the whole rows that are between a buffer's margins, and returns their ids, if any.
 pub fn PieceReader.read(edit self, buffer: [u8], first_line: Int) -> Names {
   require buffer.size >= 2 * margin
 
@@ -134,7 +148,11 @@ fn PieceReader.read_simple(edit self, buffer: [u8]) -> Names? {
     if not @cells.numbers(buffer, cell, column.lowest, column.highest, edit numbers) { return none }
   }
 
-  Names(@cells, buffer, @layout.id)
+  for row in 0..@numbers.column(:dec_min).size {
+    if @numbers.is_upside_down(row) { return none }
+  }
+
+  if @layout.id is some(id) { Names(@cells, buffer, id) } else { Names.of([]) }
 }
 
 fn PieceReader.read_any(edit self, text: [u8], first_line: Int) -> Names {
@@ -150,6 +168,6 @@ fn PieceReader.read_any(edit self, text: [u8], first_line: Int) -> Names {
 
     if not has_row { return Names.of(ids) else panic("empty ids were refused") }
     @layout.read_row(reader.row, lines_before + reader.line, edit @numbers)
-    ids.push(reader.row[@layout.id])
+    if @layout.id is some(id) { ids.push(reader.row[id]) }
   }
 }

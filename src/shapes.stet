@@ -1,6 +1,8 @@
 // The boxes that a survey observed, and the holes in them. Each includes its edges.
+import ./catalog { Numbers }
 import ./circles { Circle, degrees_per_step }
 import ./grid { Rectangle }
+import ./loading { Store }
 import ./sky { Arcseconds, Declination, Degrees, Point, RightAscension }
 
 // It wraps through longitude 0 if `ra_min` exceeds `ra_max`.
@@ -75,4 +77,29 @@ pub fn Hole.has(self, place: Degrees) -> Bool {
   vector = place.vector()
   squared_chord = @origin.squared_chord_to(vector.x, vector.y, vector.z)
   if @is_inverted { squared_chord >= @edge } else { squared_chord <= @edge }
+}
+
+// These collect the shapes that one core has read. Their order doesn't matter.
+pub data BoxStore { boxes: List<SkyBox> = [] }
+pub data HoleStore { holes: List<Hole> = [] }
+
+pub BoxStore is Store {
+  fn add(edit self, _piece: Size, numbers: Numbers) {
+    for row, ra_min in numbers.column(:ra_min) {
+      @boxes.push(SkyBox {
+        ra_min,
+        ra_max: numbers.column(:ra_max)[row],
+        dec_min: numbers.column(:dec_min)[row],
+        dec_max: numbers.column(:dec_max)[row],
+      })
+    }
+  }
+}
+
+pub HoleStore is Store {
+  fn add(edit self, _piece: Size, numbers: Numbers) {
+    for row, radius in numbers.column(:radius) {
+      @holes.push(Hole(Point(numbers.column(:ra)[row], numbers.column(:dec)[row]), radius))
+    }
+  }
 }

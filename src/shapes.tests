@@ -1,6 +1,11 @@
+import io
 import random
+import system { FakeDisk }
+import ./catalog { Invalid, Kind }
 import ./fixtures { Place, scattered }
 import ./sky { Heading }
+
+with Fs, Disk, FileInfo, FileControl = FakeDisk.new()
 
 fn SkyBox.holds(self, ra: F64, dec: F64) -> Bool {
   @rectangles().any(rectangle => rectangle.has(normalized(Degrees { ra, dec })))
@@ -65,4 +70,60 @@ test "that holds where it's widest in right ascension" {
     edge = Point((center.ra + side * half_width.to_degrees()).floor_mod(360.0), dec)
     expect Hole(center, sky.arcseconds_of(center.squared_chord(edge))).holds(edge)
   }
+}
+
+fn read_stores<S: Store + Copy + Owned>(
+  text: Str,
+  kind: Kind,
+  empty: S,
+  piece_size: Size,
+) -> List<S> {
+  Fs.files["shapes.csv"] = copy text.bytes
+  loading.load("shapes.csv", kind, empty, piece_size).stores
+}
+
+test "shapes are read by their columns' names, and any ids are ignored" {
+  piece_size = each(1, 1000)
+  row = each(
+    "x,4.5,-3,0.5,359.5,40,1,2\n",
+    "\"a,\nb\", 4.5 ,-3,0.5,359.5,4e1,1,2\r\n\r\n",
+    ",4.5,-3,0.5,359.5,40,1,2\n",
+  )
+  text = "\u{feff}id,DEC_MAX,dec_min,ra_max,ra_min, Radius ,ra,dec\n{row}{row}"
+  box = SkyBox { ra_min: 359.5, ra_max: 0.5, dec_min: -3.0, dec_max: 4.5 }
+  expect read_stores(text, :coverage, BoxStore {}, piece_size).flat_map(store => store.boxes)
+    == [box, box]
+  hole = Hole(Point(1.0, 2.0), 40.0)
+  expect read_stores(text, :mask, HoleStore {}, piece_size).flat_map(store => store.holes)
+    == [hole, hole]
+}
+
+test "a bad box is refused, with its line" {
+  (row, reason) = each(
+    ("-1,1,1,1", "ra_min must be a number of degrees from 0 to 360"),
+    ("1,360.1,1,1", "ra_max must be a number of degrees from 0 to 360"),
+    ("1,1,-90.1,1", "dec_min must be a number of degrees from -90 to 90"),
+    ("1,1,1,nan", "dec_max must be a number of degrees from -90 to 90"),
+    ("1,2,1.1,1", "dec_min is above dec_max"),
+    ("1,1,1", "expected 4 cells, but found 3"),
+  )
+  text = "ra_min,ra_max,dec_min,dec_max\n0,360,90,90\n{row}\n1,1,1,1\n"
+  expect refusal(text, :coverage, BoxStore {}) == "line 3: {reason}"
+}
+
+test "a bad radius is refused, with its line" {
+  text = "ra,dec,radius\n1,1,0\n1,1,648000\n1,1,{each("-1", "648000.1", "")}\n"
+  expect refusal(text, :mask, HoleStore {})
+    == "line 4: radius must be a number of arcseconds from 0 to 648000"
+}
+
+fn refusal<S: Store + Copy + Owned>(text: Str, kind: Kind, empty: S) -> Text {
+  _ = read_stores(text, kind, empty, 10) catch e {
+    return match e {
+      Invalid(invalid) => invalid.message
+      io.Error(error) => "{error}"
+    }
+  }
+
+  "accepted"
 }
