@@ -38,13 +38,18 @@ pub fn source_at(point: Point, error: F64 = 0.0, brightness: F64 = 20.0) -> Sour
 }
 
 // Each galaxy's address is its position in the list.
-pub fn galaxies_of(sources: [Source], field: F64 = 120.0) -> Galaxies {
-  Galaxies(dealt(sources, piece_rows, 1), field)
+pub fn galaxies_of(sources: [Source], field: F64 = 120.0, given: Shapes = Shapes {}) -> Galaxies {
+  Galaxies(dealt(sources, piece_rows, 1, given), field)
 }
 
 // Deals pieces of so many rows to the stores in turn, as if each were a core's.
-pub fn dealt(sources: [Source], piece_size: Size, store_count: Size) -> List<GalaxyStore> {
-  var stores = List.filled(store_count, GalaxyStore())
+pub fn dealt(
+  sources: [Source],
+  piece_size: Size,
+  store_count: Size,
+  given: Shapes = Shapes {},
+) -> List<GalaxyStore> {
+  var stores = List.filled(store_count, GalaxyStore(outline_of(given)))
   for piece, some_sources in sources.chunks(piece_size).list() {
     var numbers = Numbers(:optical)
     for source in some_sources {

@@ -1,4 +1,4 @@
-// Keeps the optical catalog, exactly, in about 13 bytes for each galaxy.
+// Keeps the optical catalog's covered galaxies, exactly, in about 13 bytes each.
 part proofs/galaxies
 
 import cpu/simd512
@@ -7,6 +7,7 @@ import ./catalog { Numbers, Rows, variance_of }
 import ./circles { Circle, Spot, degrees_per_step }
 import ./ids { Address, piece_rows }
 import ./loading { Store, in_order }
+import ./outline { Outline }
 import ./packed { Decimals, rounded }
 import ./sky { Arcseconds, Degrees }
 
@@ -50,6 +51,10 @@ spec fn galaxy_in(piece: Size, rows: Rows, row: Int) -> Galaxy {
   }
 
   Galaxy { entry, ra, dec, error: rows.errors.get(row) else 0.0 }
+}
+
+spec fn covered_among(outline: Outline, given: [Galaxy]) -> [Galaxy] {
+  given.filter(galaxy => outline.covers(Degrees { ra: galaxy.ra, dec: galaxy.dec }))
 }
 
 pub spec fn entries_of(given: [Galaxy]) -> [Entry] { given.map(galaxy => galaxy.entry) }
@@ -108,8 +113,9 @@ fn Tier.new(take parts: List<NewTier>) -> Tier {
   }
 }
 
-// Collects the galaxies that one core has read.
+// Collects the covered galaxies that one core has read.
 pub type GalaxyStore {
+  outline: Frozen<Outline>,
   tiers: List<NewTier> = [],
   details: List<(Size, Details)> = [],
   class_sizes: [Int; class_count] = [0; class_count],
@@ -121,7 +127,9 @@ pub type GalaxyStore {
 // How many times it has a galaxy.
 pub spec fn GalaxyStore.times(self, galaxy: Galaxy) -> Int { times_among(@tiers, galaxy) }
 
-pub fn GalaxyStore.new() -> GalaxyStore { GalaxyStore {} }
+pub fn GalaxyStore.new(take outline: Outline) -> GalaxyStore {
+  GalaxyStore { outline: Frozen.of(outline) }
+}
 
 pub GalaxyStore is Store {
   fn add(edit self, piece: Size, numbers: Numbers) { @add_rows(piece, numbers.rows()) }
@@ -130,15 +138,19 @@ pub GalaxyStore is Store {
 simd fn GalaxyStore.add_rows(edit self, piece: Size, rows: Rows) {
   require rows.ras.size <= piece_rows, piece < (1 << 56) / piece_rows
 
-  // Each row is kept once, and counted once in its class.
+  // Each covered row is kept once, and counted once in its class. No other row is.
   claim every galaxy: Galaxy {
-    @times(galaxy) == (old self).times(galaxy) + galaxies_in(piece, rows).count_of(galaxy)
+    @times(galaxy)
+      == (old self).times(galaxy)
+        + covered_among(@outline, galaxies_in(piece, rows)).count_of(galaxy)
   }
 
   claim every class in 0..class_count {
     @class_sizes[class]
       == (old @class_sizes)[class]
-        + galaxies_in(piece, rows).map(galaxy => galaxy.entry.tag).count_of(u32(class))
+        + covered_among(@outline, galaxies_in(piece, rows))
+          .map(galaxy => galaxy.entry.tag)
+          .count_of(u32(class))
   }
 
   simd512.enable()
@@ -152,14 +164,25 @@ simd fn GalaxyStore.add_rows(edit self, piece: Size, rows: Rows) {
     if has_details(old @details, galaxy) { has_details(@details, galaxy) }
   }
 
-  count_classes(edit @class_sizes, columns.classes)
-  add_to_tiers(
-    edit @tiers,
-    columns,
-    rows.errors[..rows.ras.size],
-    piece * piece_rows,
-    proof_only(given),
-  )
+  covered =
+    @outline.covers_each(rows.size(), row => Degrees { ra: rows.ras[row], dec: rows.decs[row] })
+  var start: Size = 0
+  while start < covered.size {
+    end = start + (covered[start..].find(not covered[start]) else (covered.size - start))
+    if covered[start] {
+      count_classes(edit @class_sizes, columns.classes[start..end])
+      add_to_tiers(
+        edit @tiers,
+        columns,
+        rows.errors[..end],
+        start,
+        piece * piece_rows,
+        proof_only(given),
+      )
+    }
+
+    start = end
+  }
 }
 
 // What the bands keep of a piece's rows, and whether any position needs more than that.
@@ -223,21 +246,24 @@ inline fn count_classes(edit sizes: [Int; class_count], classes: [u32]) {
   for one in classes { sizes[one] += 1 }
 }
 
-// Each run of rows in the same tier is added at once, and that's usually the whole piece.
+// Adds the rows from `first` to the end of the errors. Each run of rows in the same tier is added
+// at once, and that's usually all of them.
 inline fn add_to_tiers(
   edit tiers: List<NewTier>,
   columns: Columns,
   errors: [F64],
+  first: Size,
   first_address: Size,
   given: ProofOnly<List<Galaxy>>,
 ) {
-  proved require columns.have(first_address, given) and errors.size == given.size
+  proved require columns.have(first_address, given) and first <= errors.size <= given.size
   proved require every row in 0..errors.size { identical(given[row].error, errors[row]) }
   claim every galaxy: Galaxy {
-    times_among(tiers, galaxy) == times_among(old tiers, galaxy) + given.count_of(galaxy)
+    times_among(tiers, galaxy)
+      == times_among(old tiers, galaxy) + given[first..errors.size].count_of(galaxy)
   }
 
-  var start: Size = 0
+  var start = first
   while start < errors.size {
     number = tier_of(errors[start])
     (end, largest) = run_of_tier(errors, start, number)
@@ -310,6 +336,7 @@ inline fn run_of_tier(errors: [F64], start: Size, tier: Int) -> (Size, Arcsecond
 
 // A field is the circle in which crowding is measured.
 pub type Galaxies {
+  pub readonly outline: Frozen<Outline>,
   pub readonly tiers: List<Tier>,
   details: List<Details>,
   pub readonly class_sizes: [Int; class_count],
@@ -322,7 +349,10 @@ pub type Galaxies {
 
 pub spec fn Galaxies.all(self) -> [Galaxy] { @tiers.flat_map(tier => tier.given) }
 
+// The stores all began as copies of one, so they have the same outline.
 pub fn Galaxies.new(take stores: List<GalaxyStore>, field_radius: Arcseconds) -> Galaxies {
+  require not stores.is_empty()
+
   // It has each core's galaxies once, and counts them all.
   claim every galaxy: Galaxy {
     result.all().count_of(galaxy) == (old stores).sum(store => store.times(galaxy))
@@ -332,6 +362,7 @@ pub fn Galaxies.new(take stores: List<GalaxyStore>, field_radius: Arcseconds) ->
     result.class_sizes[class] == (old stores).sum(store => store.class_sizes[class])
   }
 
+  outline = copy stores[0].outline
   var details = List<(Size, Details)>(), class_sizes = [0; class_count]
   var parts = List<List<NewTier>>()
   for at, store in take stores {
@@ -350,6 +381,7 @@ pub fn Galaxies.new(take stores: List<GalaxyStore>, field_radius: Arcseconds) ->
   }
 
   Galaxies {
+    outline,
     tiers: tiers_of(parts),
     details: in_order(details),
     class_sizes,

@@ -1,6 +1,7 @@
 import random
 import ./catalog { Source }
-import ./fixtures { class_sizes, dealt, dealt_address }
+import ./fixtures { class_sizes, dealt, dealt_address, patchwork }
+import ./plain { Shapes }
 import ./sky { Point }
 
 test "the classes cover the ends of the magnitude scale" {
@@ -8,10 +9,10 @@ test "the classes cover the ends of the magnitude scale" {
   expect class_of(100.0) == class_count - 1
 }
 
-// Every galaxy is in the bands once, with its own position, error and class, and in a tier that
-// reaches as far as that error.
-fn expect_kept(sources: [Source], piece_size: Size, store_count: Size) {
-  galaxies = Galaxies(dealt(sources, piece_size, store_count), 120.0)
+// Every covered galaxy is in the bands once, with its own position, error and class, and in a tier
+// that reaches as far as that error.
+fn expect_kept(sources: [Source], piece_size: Size, store_count: Size, shapes: Shapes = Shapes {}) {
+  galaxies = Galaxies(dealt(sources, piece_size, store_count, shapes), 120.0)
   var kept = List<(Size, Degrees, F64, Int)>()
   for tier in galaxies.tiers {
     var largest = 0.0
@@ -24,12 +25,14 @@ fn expect_kept(sources: [Source], piece_size: Size, store_count: Size) {
     expect tier.largest_variance == variance_of(largest)
   }
 
-  expect kept.sorted_by(one => one.0) == List.filled_by(sources.size, row => {
+  covered =
+    List.filled_by(sources.size, row => row).filter(row => shapes.cover(sources[row].point()))
+  expect kept.sorted_by(one => one.0) == covered.map(row => {
     Source { ra, dec, error, brightness } = sources[row]
     (dealt_address(row, piece_size), Degrees { ra, dec }, F64(error), Int(class_of(brightness)))
   })
 
-  expect galaxies.class_sizes == class_sizes(sources.map(source => source.brightness))
+  expect galaxies.class_sizes == class_sizes(covered.map(row => sources[row].brightness))
 }
 
 type Count = Int where 0 <= it <= 40
@@ -53,6 +56,7 @@ test "every galaxy is kept as it was, however the pieces are shared among cores"
   })
 
   expect_kept(sources, piece_size, store_count)
+  expect_kept(sources, 4 * piece_size, store_count, patchwork(edit rng, Point(0.0, 0.0), 5, 2000.0))
 }
 
 test "a tier reaches as far as its largest error, whichever row, piece and core that's in" {

@@ -11,6 +11,7 @@ import ./catalog { Invalid, Kind }
 import ./galaxies { Galaxies, GalaxyStore }
 import ./loading { Catalog, Loaded, SourceLists, Store }
 import ./matching
+import ./outline { Outline }
 import ./report { Report }
 import ./settings { Settings }
 
@@ -46,7 +47,7 @@ fn read_catalog<S: Store + Copy + Owned>(file: cli.File, kind: Kind, empty: S) -
 
 fn run(options: Options) {
   radio = Catalog(read_catalog(options.radio, :radio, SourceLists()))
-  optical = read_catalog(options.optical, :optical, GalaxyStore())
+  optical = read_catalog(options.optical, :optical, GalaxyStore(Outline.whole_sky()))
   galaxies = Galaxies(take optical.stores, options.settings.field)
   matches = matching.run(radio.sources, galaxies, options.settings)
   if matches.bystanders.warning() is some(warning) { warn(warning) }
