@@ -2,7 +2,7 @@
 import parallel
 import ./grid { Grid, Item }
 import ./shapes { Hole, SkyBox, normalized }
-import ./sky { Degrees }
+import ./sky { Degrees, Point, Stride }
 
 // With none for its boxes, the survey observed the whole sky.
 pub type Outline { boxes: Grid?, holes: List<Hole>, hole_bounds: Grid }
@@ -58,4 +58,28 @@ pub fn Outline.covers_each(self, count: Size, position: fn(Int) -> Degrees) -> L
 fn Outline.prefetch(self, places: [Degrees]) {
   if @boxes is some(boxes) { boxes.prefetch(places) }
   @hole_bounds.prefetch(places)
+}
+
+// Judges how much of a circle is covered, at its center and on three rings. Most circles are the
+// same size, so it keeps the last one's strides.
+pub type Sampler { squared_chord: F64? = none, strides: List<Stride> = [] }
+
+pub fn Sampler.new() -> Sampler { Sampler {} }
+
+pub fn Sampler.covered_share(
+  edit self,
+  outline: Outline,
+  center: Point,
+  squared_chord: F64,
+) -> F64 {
+  if outline.is_whole_sky() { return 1.0 }
+  if @squared_chord != squared_chord {
+    radius = sky.arcseconds_of(squared_chord)
+    @strides = [1, 2, 3].flat_map(ring => sky.ring_of(8 * ring, radius * F64(2 * ring) / 7.0))
+    @squared_chord = squared_chord
+  }
+
+  places = center.after_each(@strides)
+  count = Int(outline.covers(center.degrees())) + places.count(place => outline.covers(place))
+  F64(count) / F64(1 + places.size)
 }

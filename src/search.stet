@@ -11,6 +11,7 @@ import ./catalog { variance_of }
 import ./circles { Circle, Circles, batch_circle, batch_size }
 import ./galaxies { Class, Galaxies, Tier, class_count, entries_of }
 import ./ids { Address }
+import ./outline { Sampler }
 import ./sky { Point }
 
 // A candidate is within this many times the combined position error. A true host is further away
@@ -78,6 +79,8 @@ pub type Search {
   ceilings: List<F64> = [],
   neighbors: List<Int> = [],
   offsets: List<Offset> = [],
+  sampler: Sampler = Sampler(),
+  pub readonly covered: List<Bool> = [],  // for each target
   pub readonly found: Lists,
 }
 
@@ -98,6 +101,10 @@ spec fn candidates_among(galaxies: Galaxies, target: Target, entries: [Entry]) -
   entries.filter(entry => is_candidate(galaxies, target, entry)).map(entry => entry.address)
 }
 
+spec fn is_covered(galaxies: Galaxies, target: Target) -> Bool {
+  galaxies.outline.covers(target.point.degrees())
+}
+
 spec fn full_comparison(galaxies: Galaxies, target: Target) -> [Address] {
   candidates_among(galaxies, target, entries_of(galaxies.all()))
 }
@@ -115,18 +122,20 @@ spec fn is_encircled(galaxies: Galaxies, tier: Tier, target: Target) -> Bool {
 
 pub fn Search.new(galaxies: read Galaxies) -> Search { Search { galaxies, found: Lists() } }
 
-// Leaves each target's candidates in `found`.
+// Leaves each target's candidates in `found`. An uncovered target has none.
 pub fn Search.run(edit self, targets: [Target]) {
   // No candidate is missed, made up or repeated, if the circles are drawn large enough.
   claim every number, target in targets {
-    if every tier in @galaxies.tiers { is_encircled(@galaxies, tier, target) } {
+    if not is_covered(@galaxies, target) {
+      @found.galaxies(number).is_empty()
+    } else if every tier in @galaxies.tiers { is_encircled(@galaxies, tier, target) } {
       is_permutation(@found.galaxies(number), full_comparison(@galaxies, target))
     }
-  } by {
-    near_is_enough(@near, @galaxies, target, number)
   }
 
-  @find_near(targets)
+  claim @covered == targets.map(target => is_covered(@galaxies, target))
+
+  @find_near_covered(targets)
   @count_neighbors(targets)
   @measure(targets)
   @list(targets)
@@ -137,11 +146,36 @@ pub fn Search.run(edit self, targets: [Target]) {
 pub fn Search.run_above(edit self, targets: [Target], bar: Bar) {
   // A list is never left with only some of its candidates.
   claim every number, target in targets {
-    if every tier in @galaxies.tiers { is_encircled(@galaxies, tier, target) } {
+    if not is_covered(@galaxies, target) {
+      @found.galaxies(number).is_empty()
+    } else if every tier in @galaxies.tiers { is_encircled(@galaxies, tier, target) } {
       @found.galaxies(number).is_empty()
         or is_permutation(@found.galaxies(number), full_comparison(@galaxies, target))
     }
   }
+
+  @find_near_covered(targets)
+  @find_ceilings(targets, bar)
+  keep(edit @near, proof_only(targets.size), target => @ceilings[target] >= 1.0)
+  @count_neighbors(targets)
+  keep(edit @near, proof_only(targets.size), target => @ceilings[target] >= F64(@neighbors[target]))
+  @measure(targets)
+  @list(targets)
+}
+
+fn Search.find_near_covered(edit self, targets: [Target]) {
+  claim every number, target in targets {
+    if not is_covered(@galaxies, target) {
+      entries_near(@near, number).is_empty()
+    } else if every tier in @galaxies.tiers { is_encircled(@galaxies, tier, target) } {
+      is_permutation(
+        candidates_among(@galaxies, target, entries_near(@near, number)),
+        full_comparison(@galaxies, target),
+      )
+    }
+  }
+
+  claim @covered == targets.map(target => is_covered(@galaxies, target))
 
   @find_near(targets)
   prove every number, target in targets {
@@ -155,15 +189,14 @@ pub fn Search.run_above(edit self, targets: [Target], bar: Bar) {
     near_is_enough(@near, @galaxies, target, number)
   }
 
-  @find_ceilings(targets, bar)
-  keep(edit @near, proof_only(targets.size), target => @ceilings[target] >= 1.0)
-  @count_neighbors(targets)
-  keep(edit @near, proof_only(targets.size), target => @ceilings[target] >= F64(@neighbors[target]))
-  @measure(targets)
-  @list(targets)
+  @covered = @galaxies.outline.covers_each(targets.size, at => targets[at].point.degrees())
+  if @covered.has(false) {
+    keep(edit @near, proof_only(targets.size), target => @covered[target])
+  }
 }
 
-// Finds how many neighbors each target could have at most, and still reach the bar.
+// Finds how many neighbors each target could have at most, and still reach the bar. A field that's
+// only partly covered allows even fewer.
 simd fn Search.find_ceilings(edit self, targets: [Target], bar: Bar) {
   simd512.enable()
   exponents = @near.map(near => -max(near.least, 0.0) / (2.0 * near.variance))
@@ -184,8 +217,7 @@ simd fn Search.find_ceilings(edit self, targets: [Target], bar: Bar) {
 // Keeps what's near some of the targets. This is `retain`, without a branch to mispredict.
 inline fn keep(edit list: List<Near>, targets: ProofOnly<Size>, is_kept: fn(Size) -> Bool) {
   claim every target in 0..targets {
-    entries_near(list, target).is_empty()
-      or entries_near(list, target) == entries_near(old list, target)
+    entries_near(list, target) == if is_kept(target) { entries_near(old list, target) } else { [] }
   }
 
   var count: Size = 0
@@ -482,19 +514,27 @@ inline fn Search.add_list(edit self, number: Size, target: Target, start: Size) 
   }
 
   @found.ends.push(@found.all.size)
-  weigh_against_neighbors(edit @found.all[first..], @neighbors[number], field_of(@galaxies, target))
+  if first == @found.all.size { return at }
+
+  field = field_of(@galaxies, target)
+  share = @sampler.covered_share(@galaxies.outline.value, target.point, field)
+  weigh_against_neighbors(edit @found.all[first..], @neighbors[number], field, share)
   at
 }
 
 // Sorts a target's candidates, and divides each one's host density by that of the field.
-inline fn weigh_against_neighbors(edit candidates: [Candidate], neighbors: Int, field: F64) {
+inline fn weigh_against_neighbors(
+  edit candidates: [Candidate],
+  neighbors: Int,
+  field: F64,
+  covered_share: F64,
+) {
   claim is_permutation(addresses_of(candidates), addresses_of(old candidates))
 
-  if candidates.is_empty() { return }
   if candidates.size > 1 { candidates.sort_by(candidate => candidate.galaxy) }
 
   // A target's candidates always count as neighbors, even those whose own errors reach it from
   // outside the field, so the density is never 0.
-  density = F64(max(neighbors, candidates.size)) / sky.area_within(field)
+  density = F64(max(neighbors, candidates.size)) / sky.area_within(field) / covered_share
   for edit candidate in candidates { candidate.closeness /= density }
 }

@@ -1,13 +1,14 @@
 import random
 import ./catalog { Source }
 import ./fixtures { Place, dealt, dealt_address, galaxies_of, offset, scattered, source_at }
+import ./plain { Shapes }
 
 fn target_at(point: Point, error: F64) -> Target {
   Target { point, variance: sky.radians(error).powi(2) }
 }
 
-fn candidates(sources: [Source], target: Target) -> List<Candidate> {
-  galaxies = galaxies_of(sources)
+fn candidates(sources: [Source], target: Target, shapes: Shapes = Shapes {}) -> List<Candidate> {
+  galaxies = galaxies_of(sources, 120.0, shapes)
   var search = Search(galaxies)
   search.run([target, target])
   expect search.found.get(0) == search.found.get(1)
@@ -104,4 +105,28 @@ test "a bar only leaves out targets that don't reach it" (place: Place, seed: u3
     screened.run_above(targets, Bar { appeal: [3.0; class_count], weight })
     expect screened.found.get(at) == full.found.get(at)
   }
+}
+
+fn masked(center: Point, radius: F64) -> Shapes {
+  Shapes { circles: [plain.Circle { center, radius }] }
+}
+
+test "there's no candidate unless both it and its target are covered" {
+  center = each(Place.all).point()
+  (target, galaxy) = (target_at(center, 1.0), offset(center, 2.0, 0.0))
+  expect candidates([source_at(galaxy)], target, masked(each(center, galaxy), 1.0)).is_empty()
+  expect candidates([source_at(galaxy)], target, masked(offset(center, 1.0, 0.0), 0.9)).size == 1
+}
+
+test "a hole at one of a field's 49 points takes a 49th of the closeness" {
+  center = each(Place.all).point()
+
+  // A large error widens the field, up to the whole sky.
+  (error, field) = each((1.0, 120.0), (30.0, 600.0), (30_000.0, 648_000.0))
+  (sevenths, share) = each((2.0, 48.0), (3.0, 49.0), (4.0, 48.0), (6.0, 48.0), (7.0, 49.0))
+  hole =
+    masked(center.moved(each(sky.Heading.north, sky.Heading.west), field * sevenths / 7.0), 0.01)
+  (sources, target) = ([source_at(center)], target_at(center, error))
+  ratio = candidates(sources, target, hole)[0].closeness / candidates(sources, target)[0].closeness
+  expect ratio.is_near(share / 49.0, 1e-12)
 }

@@ -3,7 +3,7 @@
 // Distances are chords, the straight lines between unit vectors. A chord needs no trigonometry, has
 // no special case at a pole or at longitude 0, and keeps its precision at tiny angles, where a dot
 // product rounds to 1.
-import math { pi }
+import math { pi, tau }
 import cpu/simd512
 
 pub type RightAscension = F64 where 0.0 <= it <= 360.0
@@ -114,7 +114,7 @@ pub simd fn compasses_of(points: [Point]) -> List<Compass> {
   points.map(point => Compass(point))
 }
 
-type Stride { stay: F64, north: F64, east: F64 }
+pub type Stride { stay: F64, north: F64, east: F64 }
 
 fn Stride.new(heading: Heading, distance: Arcseconds) -> Stride {
   angle = radians(distance)
@@ -150,6 +150,22 @@ pub fn all_moved(
 
   stride = Stride(heading, distance)
   points_toward(List.filled_by(points.size, at => stride.from(points[at], compasses[at])))
+}
+
+// Returns the strides to so many points on a circle, evenly spaced from north.
+pub fn ring_of(count: Size, radius: Arcseconds) -> List<Stride> {
+  (stay, away) = (radians(radius).cos(), radians(radius).sin())
+  List.filled_by(count, at => {
+    bearing = tau * F64(at) / F64(count)
+    Stride { stay, north: bearing.cos() * away, east: bearing.sin() * away }
+  })
+}
+
+// Returns where each stride leads.
+pub simd fn Point.after_each(self, strides: [Stride]) -> List<Degrees> {
+  simd512.enable()
+  compass = Compass(self)
+  strides.map(stride => stride.from(self, compass).direction())
 }
 
 pub fn radians(arcseconds: F64) -> F64 { arcseconds * radians_per_arcsecond }
