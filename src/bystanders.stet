@@ -1,7 +1,8 @@
 // Notices when shifted sources land in emptier sky than the real ones, as they do if the optical
 // data ends there. They then find too few false matches.
 //
-// A bystander of a radio source is a galaxy that's near it, but isn't one of its own candidates.
+// A bystander of a radio source is a galaxy that's near it, but isn't one of its own candidates. An
+// uncovered source has none.
 import cpu/simd512
 import ./circles { Circles }
 import ./galaxies { Galaxies }
@@ -15,12 +16,18 @@ const edge = sky.squared_chord_of(30.0 + 1e-9)
 const enough_to_judge = 100
 
 // Counts the bystanders of a batch of sources, given every candidate of each.
-pub simd fn count(galaxies: Galaxies, sources: [Target], candidates: [Candidate]) -> Int {
+pub simd fn count(
+  galaxies: Galaxies,
+  sources: [Target],
+  covered: [Bool],
+  candidates: [Candidate],
+) -> Int {
   simd512.enable()
   var circles = Circles(), nearby = 0
   circles.fill(sources, source => (source.point, edge, 0.0))
   for tier in galaxies.tiers {
     for at, source in sources {
+      if not covered[at] { continue }
       nearby += count_within(galaxies, tier, circles.get(at), source.point, edge)
     }
   }

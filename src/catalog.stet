@@ -2,7 +2,7 @@
 import csv
 import ./cells { Cells, margin }
 import ./ids { Names }
-import ./sky { Arcseconds, Declination, Point, RightAscension }
+import ./sky { Arcseconds, Declination, Degrees, Point, RightAscension }
 
 // The columns of numbers. Catalogs often write 99 for an unmeasured magnitude, which then counts as
 // very faint.
@@ -30,6 +30,8 @@ pub table Kind | has_ids: Bool | columns: List<Column> {
 pub data Source { ra: RightAscension, dec: Declination, error: Arcseconds, brightness: F64 }
 
 pub fn Source.point(self) -> Point { Point(@ra, @dec) }
+
+pub fn Source.degrees(self) -> Degrees { Degrees { ra: @ra, dec: @dec } }
 
 // The square of the position error along each axis, in radians.
 pub fn variance_of(error: F64) -> F64 { sky.radians(error).powi(2) }

@@ -164,7 +164,9 @@ fn find_in_run(
       // Even a hopeless source needs its whole list, since no candidate is a bystander.
       targets = List.filled_by(rows.size, at => batch.lobe(at).target(settings))
       search.run(targets)
-      findings.shifted_bystanders += bystanders.count(galaxies, targets, search.found.all)
+      findings.shifted_bystanders += bystanders.count(
+        galaxies, targets, search.covered, search.found.all,
+      )
       for at, row in rows {
         candidates = search.found.get(at)
         if could_match(candidates, hosts, settings) {
@@ -264,7 +266,7 @@ fn add_links(
 
   search.run(ends)
   for at, edit link in links[start..] {
-    link.odds /= weight_apart(search.found.get(2 * at), search.found.get(2 * at + 1), hosts)
+    link.odds /= weight_apart(search, 2 * at, 2 * at + 1, hosts)
     is_hopeless = not (link.odds > 1.0 and could_match(link.candidates, hosts, settings))
     if copy_number != real and is_hopeless { link.candidates = [] }
   }
@@ -280,9 +282,21 @@ fn partner_density(pair: Pair, settings: Settings) -> F64 {
   1.0 / (tau * span * max(sky.radians(settings.pair_span), error))
 }
 
-// Returns the weight of every way for two sources to be unrelated: each has its own galaxy, or
-// none. One galaxy that both of them fit is no sign of that. Both lists are in the catalog's order.
-fn weight_apart(a: [Candidate], b: [Candidate], hosts: Hosts) -> F64 {
+// Returns the weight of every way for two of a search's targets to be unrelated: each has its own
+// galaxy, or none. Nothing is known of an uncovered one's galaxy, so it weighs 1.
+fn weight_apart(search: Search, first: Int, second: Int, hosts: Hosts) -> F64 {
+  (a, b) = (search.found.get(first), search.found.get(second))
+  match (search.covered[first], search.covered[second]) {
+    (true, true) => covered_weight_apart(a, b, hosts)
+    (true, false) => hosts.total_weight(a)
+    (false, true) => hosts.total_weight(b)
+    (false, false) => 1.0
+  }
+}
+
+// One galaxy that both sources fit is no sign that they're unrelated. Both lists are in the
+// catalog's order.
+fn covered_weight_apart(a: [Candidate], b: [Candidate], hosts: Hosts) -> F64 {
   b_total = hosts.total_weight(b)
   var total = hosts.weight_of_none() * b_total
   for candidate in a {

@@ -13,7 +13,7 @@ import ./radio { Radio, real, shifted_copies }
 import ./singles { Singles }
 import ./settings { Settings }
 import ./sky { Heading }
-import ./verdict { Chances, lists_just }
+import ./verdict { Chances, Confidence, Status, lists_just }
 
 pub type Matches {
   pub readonly groups: List<Group>,  // one for each line of the output
@@ -24,6 +24,7 @@ pub type Matches {
   pub readonly bystanders: Bystanders,
   pub readonly matched: Int = 0,
   pub readonly unmatched: Int = 0,
+  pub readonly uncovered: Int = 0,
   pub readonly matched_after_shift: F64 = 0.0,  // the mean over the headings
 }
 
@@ -59,7 +60,7 @@ pub fn run(sources: [Source], galaxies: Galaxies, settings: Settings) -> Matches
   )
 
   var matches = Matches { groups, links, rivalries, singles, hosts, bystanders }
-  (matches.matched, matches.unmatched) = matches.tally(settings)
+  (matches.matched, matches.unmatched, matches.uncovered) = matches.tally(settings)
   matches.matched_after_shift = F64(false_count) / F64(Heading.all.size)
   matches
 }
@@ -71,7 +72,8 @@ fn weigh(
 ) -> (Singles, Hosts, List<List<Findings>>) {
   radio = Radio(sources, settings)
   singles = Singles(radio, galaxies)
-  hosts = Hosts.learn(galaxies.class_sizes, sources.size, row => singles.get(row))
+  covered = singles.covered_rows()
+  hosts = Hosts.learn(galaxies.class_sizes, covered.size, at => singles.get(covered[at]))
 
   // The shifted copies keep what was learned from the real one, so that they face the same test.
   (singles, hosts, find_in_copies(radio, singles, galaxies, hosts))
@@ -99,21 +101,22 @@ fn find_in_copies(
   found + lobes.find(further, galaxies, hosts, shifted_copies)
 }
 
-// Returns how many groups are matched, and how many are unmatched.
-fn Matches.tally(self, settings: Settings) -> (Int, Int) {
+// Returns how many groups are matched, unmatched and uncovered.
+fn Matches.tally(self, settings: Settings) -> (Int, Int, Int) {
   counts = parallel.map(@groups.chunks(1024).list(), groups => {
     @prefetch(groups)
-    var matched = 0, unmatched = 0
+    var matched = 0, unmatched = 0, uncovered = 0
     for group in groups {
-      status = @chances(group).status(settings.confidence)
-      (matched, unmatched) =
-        (matched + Int(status is :matched), unmatched + Int(status is :unmatched))
+      status = @status(group, @chances(group), settings.confidence)
+      matched += Int(status is :matched)
+      unmatched += Int(status is :unmatched)
+      uncovered += Int(status is :uncovered)
     }
 
-    (matched, unmatched)
+    (matched, unmatched, uncovered)
   })
 
-  (counts.sum(count => count.0), counts.sum(count => count.1))
+  (counts.sum(count => count.0), counts.sum(count => count.1), counts.sum(count => count.2))
 }
 
 fn count_all_false(edit shifted: [List<Findings>], hosts: Hosts, settings: Settings) -> Int {
@@ -176,6 +179,12 @@ pub fn Matches.chances(self, group: Group) -> Chances {
   }
 
   Chances(@candidates(group), @hosts, @rivalries.of(group).pairing())
+}
+
+// A pair is always covered, since an uncovered midpoint has no candidates, and so doesn't count.
+pub fn Matches.status(self, group: Group, chances: Chances, confidence: Confidence) -> Status {
+  if group is :single(row) and not @singles.covered[row] { return :uncovered }
+  chances.status(confidence)
 }
 
 // Returns a group's likeliest host under the likeliest other pairing.

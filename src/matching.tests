@@ -1,7 +1,7 @@
 import random
 import ./fixtures { Place, galaxies_of, offset, scattered, source_at }
+import ./plain { Circle, Shapes }
 import ./sky
-import ./verdict { Status }
 
 // Sources at these offsets from a place, in arcseconds north and east.
 fn around(place: Place, offsets: [(F64, F64)], error: F64 = 0.0) -> List<Source> {
@@ -13,7 +13,7 @@ fn run_on(sources: [Source], optical: [Source], settings: Settings) -> Matches {
 }
 
 fn statuses(matches: Matches) -> List<Status> {
-  matches.groups.map(group => matches.chances(group).status(0.8))
+  matches.groups.map(group => matches.status(group, matches.chances(group), 0.8))
 }
 
 test "two galaxies that fit equally well are ambiguous, and both are listed" {
@@ -190,4 +190,36 @@ test "any sky can be matched, however tiny or huge its distances and errors" (
   }
 
   expect rows.sorted() == List.filled_by(radio_count, row => row)
+}
+
+// There's a hole of an arcsecond at each hidden place.
+fn run_masked(sources: [Source], optical: [Source], hidden: [Source]) -> Matches {
+  circles = hidden.map(source => Circle { center: source.point(), radius: 1.0 })
+  run(sources, galaxies_of(optical, 120.0, Shapes { circles }), Settings {})
+}
+
+test "an uncovered source has no candidates or bystanders, and teaches nothing about hosts" {
+  place = each(Place.all)
+  (seen, hidden) = (around(place, [(1000.0, 0.0)], 1.0), around(place, [(0.0, 0.0)], 1.0))
+  optical = around(place, [(1000.0, 0.0), (2.0, 0.0), (20.0, 0.0)])
+  found = run_masked(hidden + seen, optical, hidden)
+  expect statuses(found) == [:uncovered, :matched] and found.bystanders.real == 0
+  expect (found.matched, found.unmatched, found.uncovered) == (1, 0, 1)
+  expect found.hosts == run_on(seen, optical, Settings {}).hosts
+}
+
+test "a pair needs its midpoint covered, and an uncovered lobe weighs 1 apart" {
+  place = each(Place.all)
+  (sources, host) = (around(place, [(20.0, 0.0), (-20.0, 0.0)], 1.0), around(place, [(0.0, 2.0)]))
+  expect statuses(run_masked(sources, host, around(place, [(0.0, 0.0)])))
+    == [:unmatched, :unmatched]
+
+  prior_odds = [0, 1, 2].map(hidden => {
+    found = run_masked(sources, host, sources[..hidden])
+    expect statuses(found) == [:matched]
+    (link, hosts) = (found.links[0], found.hosts)
+    link.odds * hosts.weight_of_none().powi(2 - hidden) / hosts.total_weight(link.candidates)
+  })
+
+  expect prior_odds.all(odds => odds.is_near(prior_odds[0], 1e-9))
 }

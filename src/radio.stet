@@ -9,7 +9,7 @@ import ./bands { Bands, Builder, Entry, Hit, Hits, Tags }
 import ./catalog { Source }
 import ./circles { Circle, Circles, Spot }
 import ./settings { Settings }
-import ./sky { Degrees, Heading, Point }
+import ./sky { Heading, Point }
 
 // A shift is at least this many times an error, which is twice as far as candidates reach.
 const shift_sigmas = 10.0
@@ -170,7 +170,7 @@ pub fn Radio.sources_at(self, rows: [Size]) -> List<Source> {
 }
 
 pub fn points_of(sources: [Source]) -> List<Point> {
-  sky.points_at(sources.map(source => Degrees { ra: source.ra, dec: source.dec }))
+  sky.points_at(sources.map(source => source.degrees()))
 }
 
 pub fn Radio.is_similar(self, a: Source, b: Source) -> Bool {

@@ -6,10 +6,24 @@ import ./galaxies { Galaxies }
 import ./radio { Radio, points_of, run_size, single_variance }
 import ./search { Candidate, Lists, Search, Target }
 
-pub type Singles { blocks: List<Lists>, pub readonly bystander_count: Int }
+pub type Singles {
+  blocks: List<Lists>,
+  pub readonly covered: List<Bool>,  // for each row
+  pub readonly bystander_count: Int,
+}
 
 pub inline fn Singles.get(self, row: Int) -> [Candidate] {
   @blocks[row / run_size].get(row % run_size)
+}
+
+pub fn Singles.covered_rows(self) -> List<Size> {
+  var rows = List<Size>()
+  rows.reserve_exact(@covered.size)
+  for row, is_covered in @covered {
+    if is_covered { rows.push(row) }
+  }
+
+  rows
 }
 
 // Searches in the order of the bands, and then puts the lists in the order of the rows.
@@ -32,7 +46,8 @@ pub fn Singles.new(radio: Radio, galaxies: Galaxies) -> Singles {
     lists
   })
 
-  Singles { blocks, bystander_count: found.sum(run => run.bystander_count) }
+  covered = parallel.map(radio.sources, source => galaxies.outline.covers(source.degrees()))
+  Singles { blocks, covered, bystander_count: found.sum(run => run.bystander_count) }
 }
 
 type Searched { lists: Lists, bystander_count: Int }
@@ -52,7 +67,7 @@ fn search_run(radio: Radio, rows: [Size], galaxies: Galaxies) -> Searched {
     })
 
     search.run(targets)
-    bystander_count += bystanders.count(galaxies, targets, search.found.all)
+    bystander_count += bystanders.count(galaxies, targets, search.covered, search.found.all)
     for at in 0..batch.size { lists.push(search.found.get(at)) }
   }
 

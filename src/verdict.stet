@@ -9,7 +9,7 @@ pub type Probability = Fraction where 0 <= it <= 1
 // Below this range, a winner could have a rival with half of its probability.
 pub type Confidence = Fraction where 0.7 <= it <= 0.999
 
-pub type Status = matched | ambiguous | unmatched
+pub type Status = matched | ambiguous | unmatched | uncovered
 
 pub data Chance { galaxy: Size, squared_chord: F64, probability: Probability }
 
@@ -102,6 +102,7 @@ pub fn Chances.status(self, confidence: Confidence) -> Status {
   claim (result is :matched) == (@galaxies.size > 0 and @galaxies[0].probability >= confidence)
   claim (result is :matched) == any chance in @galaxies { chance.probability >= confidence }
   claim (result is :unmatched) == (@no_galaxy >= confidence)
+  claim result is not :uncovered
 
   // Whatever the confidence, no rival of a match has even half of its probability.
   claim if result is :matched {
