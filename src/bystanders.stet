@@ -6,6 +6,7 @@
 import cpu/simd512
 import ./circles { Circles }
 import ./galaxies { Galaxies }
+import ./outline { CoveredSources }
 import ./search { Candidate, Target, count_within }
 import ./sky { Heading }
 
@@ -40,14 +41,27 @@ pub data Bystanders { real: Int, shifted: Int }
 
 pub fn Bystanders.mean_after_shift(self) -> F64 { F64(@shifted) / F64(Heading.all.size) }
 
-pub fn Bystanders.warning(self) -> Str? {
-  // The mean of four copies is below three quarters just if their sum is below three times.
-  claim (result is not none) == (@real >= 100 and @shifted < 3 * @real)
+// The shifted bystanders are first scaled to as many covered sources as the real ones have.
+pub fn Bystanders.warning(self, covered: CoveredSources) -> Str? {
+  claim (result is not none)
+    == (@real >= 100
+      and covered.real > 0
+      and covered.shifted > 0
+      and 4 * @shifted * covered.real < 3 * @real * covered.shifted)
 
-  // Sky that's as full gives no false alarm, and a large loss never passes without a word.
-  claim if @shifted >= Heading.all.size * @real { result is none }
-  claim if @real >= 100 and 2 * @shifted <= Heading.all.size * @real { result is not none }
+  // If the shift leaves as many covered, the mean of four copies is below three quarters just if
+  // their sum is below three times.
+  claim if covered.shifted == 4 * covered.real and covered.real > 0 {
+    (result is not none) == (@real >= 100 and @shifted < 3 * @real)
+  }
 
-  if @real < enough_to_judge or 4 * @shifted >= 3 * Heading.all.size * @real { return none }
+  // Covered sky that's as full gives no false alarm, and a large loss never passes without a word.
+  claim if @shifted * covered.real >= @real * covered.shifted { result is none }
+  claim if @real >= 100 and covered.real > 0 and covered.shifted > 0 {
+    if 2 * @shifted * covered.real <= @real * covered.shifted { result is not none }
+  }
+
+  if @real < enough_to_judge or not covered.can_compare() { return none }
+  if 4 * i128(@shifted) * covered.real >= 3 * i128(@real) * covered.shifted { return none }
   "shifted sources land in emptier sky, so the false match rate may be too low"
 }

@@ -1,6 +1,6 @@
 // Weighs the pairs of radio sources that could be one galaxy's lobes, in the real catalog and in
 // its shifted copies, and picks out the shifted sources that could be matched by themselves. It
-// counts the shifted sources' bystanders too.
+// also counts the shifted sources that are covered, and their bystanders.
 //
 // Each batch of sources goes through every copy, while the galaxies around it are in the cache.
 import math { tau }
@@ -48,6 +48,7 @@ pub data Findings {
   links: List<Link> = [],
   prospects: List<Prospect> = [],
   shifted_bystanders: Int = 0,
+  shifted_covered: Int = 0,
 }
 
 // Returns the findings for some copies, given in order, in parts that have yet to be joined.
@@ -67,6 +68,7 @@ pub fn joined(take parts: List<Findings>) -> Findings {
     all.links.append(take part.links)
     all.prospects.append(take part.prospects)
     all.shifted_bystanders += part.shifted_bystanders
+    all.shifted_covered += part.shifted_covered
   }
 
   all.links.sort_by_int(link => link.first)
@@ -167,6 +169,7 @@ fn find_in_run(
       findings.shifted_bystanders += bystanders.count(
         galaxies, targets, search.covered, search.found.all,
       )
+      findings.shifted_covered += search.covered.count(is_covered => is_covered)
       for at, row in rows {
         candidates = search.found.get(at)
         if could_match(candidates, hosts, settings) {

@@ -50,7 +50,7 @@ fn run(options: Options) {
   optical = read_catalog(options.optical, :optical, GalaxyStore(Outline.whole_sky()))
   galaxies = Galaxies(take optical.stores, options.settings.field)
   matches = matching.run(radio.sources, galaxies, options.settings)
-  if matches.bystanders.warning() is some(warning) { warn(warning) }
+  if matches.warning() is some(warning) { warn(warning) }
   report = Report { matches, radio, optical: optical.ids, confidence: options.settings.confidence }
 
   // This fails if any output was lost.

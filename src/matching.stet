@@ -9,6 +9,7 @@ import ./grouping { Group, Rivalries, has_own_link, times_in }
 import ./hosts { Hosts }
 import ./ids { Address }
 import ./lobes { Findings, Link }
+import ./outline { CoveredSources }
 import ./radio { Radio, real, shifted_copies }
 import ./singles { Singles }
 import ./settings { Settings }
@@ -22,6 +23,7 @@ pub type Matches {
   singles: Singles,
   pub readonly hosts: Hosts,
   pub readonly bystanders: Bystanders,
+  pub readonly covered: CoveredSources,
   pub readonly matched: Int = 0,
   pub readonly unmatched: Int = 0,
   pub readonly uncovered: Int = 0,
@@ -31,8 +33,11 @@ pub type Matches {
 // This errs on the high side. Every shifted source is open to a false match, while a real one whose
 // host is in the catalog hardly ever is.
 pub fn Matches.false_match_rate(self) -> F64? {
-  if @matched == 0 { none } else { @matched_after_shift / F64(@matched) }
+  if @matched == 0 or not @covered.can_compare() { return none }
+  @matched_after_shift * F64(@covered.real) / @covered.mean_after_shift() / F64(@matched)
 }
+
+pub fn Matches.warning(self) -> Str? { @bystanders.warning(@covered) }
 
 pub fn run(sources: [Source], galaxies: Galaxies, settings: Settings) -> Matches {
   // Every radio source appears exactly once, alone or in a pair.
@@ -49,6 +54,11 @@ pub fn run(sources: [Source], galaxies: Galaxies, settings: Settings) -> Matches
     shifted: shifted.sum(found => found.sum(part => part.shifted_bystanders)),
   }
 
+  covered = CoveredSources {
+    real: singles.covered.count(is_covered => is_covered),
+    shifted: shifted.sum(found => found.sum(part => part.shifted_covered)),
+  }
+
   (false_count, (links, groups, rivalries)) = parallel.both_complete(
     () => count_all_false(edit shifted, hosts, settings),
     () => {
@@ -59,7 +69,7 @@ pub fn run(sources: [Source], galaxies: Galaxies, settings: Settings) -> Matches
     },
   )
 
-  var matches = Matches { groups, links, rivalries, singles, hosts, bystanders }
+  var matches = Matches { groups, links, rivalries, singles, hosts, bystanders, covered }
   (matches.matched, matches.unmatched, matches.uncovered) = matches.tally(settings)
   matches.matched_after_shift = F64(false_count) / F64(Heading.all.size)
   matches

@@ -223,3 +223,30 @@ test "a pair needs its midpoint covered, and an uncovered lobe weighs 1 apart" {
 
   expect prior_odds.all(odds => odds.is_near(prior_odds[0], 1e-9))
 }
+
+fn landings(source: Source) -> List<Source> {
+  Heading.all.map(heading => source_at(source.point().moved(heading, 120.0)))
+}
+
+test "the false match rate counts only the shifted sources that land on covered sky" {
+  sources = around(each(Place.all), [(0.0, 0.0)], 1.0)
+  (hidden, rate): (Int, F64?) = each((0, 0.25), (2, 0.5), (3, 1.0), (4, none))
+  shifted = landings(sources[0])
+  found = run_masked(sources, [sources[0], shifted[3]], shifted[..hidden])
+  expect found.covered == CoveredSources { real: 1, shifted: 4 - hidden }
+  expect found.false_match_rate() == rate
+}
+
+test "with no covered source there's no false match rate, even if a pair is matched" {
+  sources = around(:ordinary, [(20.0, 0.0), (-20.0, 0.0)], 1.0)
+  found = run_masked(sources, around(:ordinary, [(0.0, 0.0)]), sources)
+  expect found.matched == 1 and found.covered.shifted == 8 and found.false_match_rate() is none
+}
+
+test "bystanders that are lost to uncovered sky give no warning, but others do" {
+  sources = around(:ordinary, [(0.0, 0.0)], 1.0)
+  (hidden, kept, warns) = each((0, 100, true), (3, 75, false), (3, 74, true), (4, 0, false))
+  optical = around(:ordinary, List.filled(100, (10.0, 0.0)) + List.filled(kept, (10.0, -120.0)))
+  found = run_masked(sources, optical, landings(sources[0])[..hidden])
+  expect (found.warning() is not none) == warns
+}

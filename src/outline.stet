@@ -2,7 +2,7 @@
 import parallel
 import ./grid { Grid, Item }
 import ./shapes { Hole, SkyBox, normalized }
-import ./sky { Degrees, Point, Stride }
+import ./sky { Degrees, Heading, Point, Stride }
 
 // With none for its boxes, the survey observed the whole sky.
 pub type Outline { boxes: Grid?, holes: List<Hole>, hole_bounds: Grid }
@@ -83,3 +83,11 @@ pub fn Sampler.covered_share(
   count = Int(outline.covers(center.degrees())) + places.count(place => outline.covers(place))
   F64(count) / F64(1 + places.size)
 }
+
+// How many radio sources are covered where they are, and in all of the shifted copies together.
+pub data CoveredSources { real: Size, shifted: Size }
+
+pub fn CoveredSources.mean_after_shift(self) -> F64 { F64(@shifted) / F64(Heading.all.size) }
+
+// Says whether a total for the shifted copies can be scaled to compare with the real one.
+pub fn CoveredSources.can_compare(self) -> Bool { @real > 0 and @shifted > 0 }

@@ -129,7 +129,7 @@ fn Report.head(self) -> Text {
   bystanders = matches.bystanders
   text.add("# bystanders: {bystanders.real}\n")
   text.add("# bystanders_after_shift: {bystanders.mean_after_shift().to_fixed(2)}\n")
-  if bystanders.warning() is some(warning) { text.add("# warning: {warning}\n") }
+  if matches.warning() is some(warning) { text.add("# warning: {warning}\n") }
   csv.add_exact_row(edit text, columns, ',', :lf)
   text
 }
