@@ -14,15 +14,20 @@ import ./matching
 import ./outline { Outline }
 import ./report { Report }
 import ./settings { Settings }
+import ./shapes { BoxStore, HoleStore }
 
 // Says which galaxy produced each radio source.
 data Options {
-  radio: cli.File,    // CSV with the columns id, ra, dec, error and flux
-  optical: cli.File,  // CSV with the columns id, ra, dec, error and mag
+  radio: cli.File,      // CSV with the columns id, ra, dec, error and flux
+  optical: cli.File,    // CSV with the columns id, ra, dec, error and mag
+  coverage: cli.File?,  // CSV of the observed boxes: ra_min, ra_max, dec_min and dec_max
+  mask: cli.File?,      // CSV of the unusable circles: ra, dec and radius
   settings: Settings,
 }
 
-Options is cli.Cli { radio as "RADIO", optical as "OPTICAL" }
+Options is cli.Cli {
+  radio as "RADIO", optical as "OPTICAL", coverage as "--coverage FILE", mask as "--mask FILE"
+}
 
 type Failure { exit_code: u8, message: Text }
 
@@ -45,13 +50,30 @@ fn read_catalog<S: Store + Copy + Owned>(file: cli.File, kind: Kind, empty: S) -
   loaded
 }
 
+fn read_outline(options: Options) -> Outline {
+  boxes = options.coverage.map(
+    file => read_catalog(file, :coverage, BoxStore {}).stores.flat_map(store => store.boxes)
+  )
+  holes = options.mask.map(
+    file => read_catalog(file, :mask, HoleStore {}).stores.flat_map(store => store.holes)
+  )
+  Outline(boxes, holes else [])
+}
+
 fn run(options: Options) {
   radio = Catalog(read_catalog(options.radio, :radio, SourceLists()))
-  optical = read_catalog(options.optical, :optical, GalaxyStore(Outline.whole_sky()))
+  optical = read_catalog(options.optical, :optical, GalaxyStore(read_outline(options)))
   galaxies = Galaxies(take optical.stores, options.settings.field)
   matches = matching.run(radio.sources, galaxies, options.settings)
   if matches.warning() is some(warning) { warn(warning) }
-  report = Report { matches, radio, optical: optical.ids, confidence: options.settings.confidence }
+  has_outline = options.coverage is not none or options.mask is not none
+  report = Report {
+    matches,
+    radio,
+    optical: optical.ids,
+    confidence: options.settings.confidence,
+    covered_galaxies: if has_outline { galaxies.class_sizes.sum() } else { none },
+  }
 
   // This fails if any output was lost.
   io.with_stdout(_ => report.print()) catch e {

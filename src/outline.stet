@@ -16,8 +16,6 @@ pub fn Outline.new(boxes: List<SkyBox>?, take holes: List<Hole>) -> Outline {
   Outline { boxes: box_grid, holes, hole_bounds }
 }
 
-pub fn Outline.whole_sky() -> Outline { Outline(none, []) }
-
 pub inline fn Outline.is_whole_sky(self) -> Bool { @boxes is none and @holes.is_empty() }
 
 fn grid_of(boxes: [SkyBox]) -> Grid {

@@ -10,7 +10,7 @@ fn expect_as_plain(shapes: Shapes, points: [Point]) {
 
 test "with no boxes nothing is covered, and with no list of them everything is" {
   place = each(Place.all).point().degrees()
-  expect not Outline(List<SkyBox>(), []).covers(place) and Outline.whole_sky().covers(place)
+  expect not Outline(List<SkyBox>(), []).covers(place) and Outline(none, []).covers(place)
 }
 
 type Count = Int where 0 <= it <= 150

@@ -24,6 +24,7 @@ pub data Report {
   radio: read Catalog,
   optical: read Ids,
   confidence: Confidence,
+  covered_galaxies: Int?,  // none if no outline was given, which leaves out its totals
 }
 
 // It stops if output is lost.
@@ -120,8 +121,10 @@ fn Report.head(self) -> Text {
   matches = @matches
   var text = "# radio_sources: {@radio.sources.size}\n# galaxies: {@optical.count}\n"
   text.add("# pairs: {@radio.sources.size - matches.groups.size}\n# matched: {matches.matched}\n")
-  text.add("# ambiguous: {matches.groups.size - matches.matched - matches.unmatched}\n")
+  ambiguous = matches.groups.size - matches.matched - matches.unmatched - matches.uncovered
+  text.add("# ambiguous: {ambiguous}\n")
   text.add("# unmatched: {matches.unmatched}\n")
+  if @covered_galaxies is not none { text.add("# uncovered: {matches.uncovered}\n") }
   text.add("# host_fraction: {matches.hosts.fraction.to_fixed(4)}\n")
   text.add("# matched_after_shift: {matches.matched_after_shift.to_fixed(2)}\n")
   rate = matches.false_match_rate().map(rate => rate.to_fixed(6)) else "undefined"
@@ -129,6 +132,11 @@ fn Report.head(self) -> Text {
   bystanders = matches.bystanders
   text.add("# bystanders: {bystanders.real}\n")
   text.add("# bystanders_after_shift: {bystanders.mean_after_shift().to_fixed(2)}\n")
+  if @covered_galaxies is some(galaxies) {
+    text.add("# covered_galaxies: {galaxies}\n# covered_sources: {matches.covered.real}\n")
+    text.add("# covered_after_shift: {matches.covered.mean_after_shift().to_fixed(2)}\n")
+  }
+
   if matches.warning() is some(warning) { text.add("# warning: {warning}\n") }
   csv.add_exact_row(edit text, columns, ',', :lf)
   text
@@ -173,7 +181,7 @@ fn Report.add_row(self, edit out: List<u8>, group: Group, chances: Chances) {
   out.push(',')
   add_degrees(edit out, dec)
 
-  status = chances.status(@confidence)
+  status = @matches.status(group, chances, @confidence)
   out.push(',')
   out.extend(status.name)
   out.push(',')
@@ -190,7 +198,12 @@ fn Report.add_row(self, edit out: List<u8>, group: Group, chances: Chances) {
   }
 
   @add_alternatives(edit out, alternatives)
-  add_probability(edit out, chances.no_galaxy, ',')
+  if status is :uncovered {
+    out.push(',')
+  } else {
+    add_probability(edit out, chances.no_galaxy, ',')
+  }
+
   add_probability(edit out, chances.other_pairing, ',')
   if chances.other_pairing > 0 and @matches.other_pairing_galaxy(group) is some(galaxy) {
     add_id(edit out, @optical, galaxy, '\n')
