@@ -3,8 +3,8 @@ import random
 import sim
 import server/scenarios { CommandResult, main_host, run_command }
 import ./catalog { Source }
-import ./fixtures { Place, Style, catalog_text, scattered, source_at, survey }
-import ./plain
+import ./fixtures { Place, Style, catalog_text, patchwork, scattered, source_at, survey }
+import ./plain { Shapes }
 import ./sky
 import ./verdict { Confidence }
 
@@ -91,8 +91,13 @@ test "the plain version prints the example" {
 }
 
 // Returns how a run on the files r and o should end.
-fn plain_result(radio: Str, optical: Str, settings: Settings = Settings {}) -> CommandResult {
-  stdout = plain.output(radio, optical, settings)
+fn plain_result(
+  radio: Str,
+  optical: Str,
+  settings: Settings = Settings {},
+  given: Shapes = Shapes {},
+) -> CommandResult {
+  stdout = plain.output(radio, optical, settings, given)
   var stderr = ""
   if not radio.ends_with("\n") { stderr.add(cut_short("r")) }
   if not optical.ends_with("\n") { stderr.add(cut_short("o")) }
@@ -100,13 +105,16 @@ fn plain_result(radio: Str, optical: Str, settings: Settings = Settings {}) -> C
   CommandResult { stdout, stderr }
 }
 
-fn expect_as_plain(sources: [Source], galaxies: [Source], style: Style, settings: Settings) {
-  (radio, optical) = (catalog_text(sources, "flux", style), catalog_text(galaxies, "mag", style))
-  options = "--confidence {settings.confidence} --systematic {settings.systematic}"
+fn options_for(settings: Settings) -> Text {
+  "--confidence {settings.confidence} --systematic {settings.systematic}"
     + " --field {settings.field} --pair-span {settings.pair_span}"
     + " --pair-ratio {settings.pair_ratio} --shift {settings.shift}"
+}
+
+fn expect_as_plain(sources: [Source], galaxies: [Source], style: Style, settings: Settings) {
+  (radio, optical) = (catalog_text(sources, "flux", style), catalog_text(galaxies, "mag", style))
   with_catalogs(radio, optical, () => {
-    expect run_command("r o {options}") == plain_result(radio, optical, settings)
+    expect run_command("r o {options_for(settings)}") == plain_result(radio, optical, settings)
   })
 }
 
@@ -523,9 +531,16 @@ test "an accepted catalog's warning stands if the other is refused" with scenari
 }
 
 // Runs with an option for each file of shapes that's given.
-fn expect_outlined(radio: Str, optical: Str, coverage: Str?, mask: Str?, expected: CommandResult) {
+fn expect_outlined(
+  radio: Str,
+  optical: Str,
+  coverage: Str?,
+  mask: Str?,
+  expected: CommandResult,
+  settings: Settings = Settings {},
+) {
   files = [("r", radio), ("o", optical), ("c", coverage else ""), ("m", mask else "")]
-  var arguments = "r o"
+  var arguments = "r o {options_for(settings)}"
   if coverage is not none { arguments.add(" --coverage c") }
   if mask is not none { arguments.add(" --mask m") }
   scenarios.run(main, autostart: false, files: files.map(x => (x.0, x.1.bytes)), () => {
@@ -950,4 +965,84 @@ test "an outline that can't be read is refused" with scenarios {
     expect run_command("r o {each("--coverage", "--mask")} x")
       == CommandResult { exit_code: 2, stderr: "skymatch: \"x\": no such file or folder\n" }
   })
+}
+
+fn expect_with_shapes(
+  radio: Str,
+  optical: Str,
+  given: Shapes,
+  expected: CommandResult,
+  settings: Settings,
+) {
+  coverage = given.boxes.map(boxes => {
+    box_names + boxes.map(box => "{box.ra_min},{box.ra_max},{box.dec_min},{box.dec_max}\n").join("")
+  })
+
+  mask = given.circles.map(circles => {
+    "ra,dec,radius\n"
+      + circles.map(one => "{one.center.ra},{one.center.dec},{one.radius}\n").join("")
+  })
+
+  expect_outlined(radio, optical, coverage, mask, expected, settings)
+}
+
+test "an empty coverage file covers nothing, and an empty mask hides nothing" with scenarios {
+  (given, totals) = each(
+    (Shapes { boxes: [] }, "# covered_galaxies: 0\n# covered_sources: 0\n"),
+    (Shapes { circles: [] }, "# covered_galaxies: 7\n# covered_sources: 6\n"),
+  )
+  expected = plain_result(example_radio, example_optical, Settings {}, given)
+  expect expected.stdout.contains(totals)
+  expect_with_shapes(example_radio, example_optical, given, expected, Settings {})
+}
+
+test "the output is the plain version's with any outline" (
+  place: Place,
+  style: Style,
+  seed: u32,
+  shape_count: Count,
+  exponent: Scale,
+) with scenarios {
+  var rng = random.new(seed)
+  scale = if rng.below(2) == 0 { 1.0 } else { 2.0.powi(exponent) }
+  (sources, galaxies) = survey(edit rng, place.point(), 15, scale)
+  given = patchwork(edit rng, place.point(), shape_count, scale)
+  settings = Settings {
+    systematic: 0.1 * scale,
+    field: [0.0, 120.0 * scale, 120.0 * scale, 648_000.0][rng.below(4)],
+    pair_span: 60.0 * scale,
+    shift: 120.0 * scale,
+  }
+
+  (radio, optical) = (catalog_text(sources, "flux", style), catalog_text(galaxies, "mag", style))
+  expect_with_shapes(radio, optical, given, plain_result(radio, optical, settings, given), settings)
+}
+
+// The added galaxies are bright, some have huge errors, and their ids need quotes.
+test "uncovered galaxies change nothing but the count of galaxies" (place: Place, seed: u32)
+    with scenarios {
+  var rng = random.new(seed)
+  (sources, galaxies) = survey(edit rng, place.point(), 10, 1.0)
+  given = patchwork(edit rng, place.point(), 10, 1.0)
+  covered = galaxies.filter(galaxy => given.cover(galaxy.point()))
+  lines = catalog_text(covered, "mag", :exact).replace(";", "").lines().map(line => "{line}\n")
+  var more = copy lines
+  for at in 0..100 {
+    point = scattered(edit rng, place.point(), 200.0)
+    if given.cover(point) { continue }
+    line = "\"a;{at}\",{point.ra},{point.dec},{1e4 * rng.float().powi(9)},{at % 20}\n"
+    more.insert(1 + rng.below(more.size), line)
+  }
+
+  radio = catalog_text(sources, "flux", :exact)
+  answer = plain_result(radio, lines.join(""), Settings {}, given)
+  optical = each(lines, more)
+  stdout = answer.stdout.replace("# galaxies: {covered.size}\n", "# galaxies: {optical.size - 1}\n")
+  expect_with_shapes(
+    radio,
+    optical.join(""),
+    given,
+    CommandResult { ..answer, stdout },
+    Settings {},
+  )
 }

@@ -39,9 +39,12 @@ fn toward(x: F64, y: F64, z: F64) -> Point {
 }
 
 pub fn moved(from: Point, heading: Heading, distance: F64) -> Point {
+  moved_along(from, heading.northward, heading.eastward, distance)
+}
+
+fn moved_along(from: Point, northward: F64, eastward: F64, distance: F64) -> Point {
   (longitude, angle) = (from.ra.to_radians(), sky.radians(distance))
-  (stay, north, east) =
-    (angle.cos(), heading.northward * angle.sin(), heading.eastward * angle.sin())
+  (stay, north, east) = (angle.cos(), northward * angle.sin(), eastward * angle.sin())
   toward(
     stay * from.x - north * from.z * longitude.cos() - east * longitude.sin(),
     stay * from.y - north * from.z * longitude.sin() + east * longitude.cos(),
@@ -77,17 +80,34 @@ pub fn Shapes.cover(self, point: Point) -> Bool {
   not (@circles is some(circles) and circles.any(circle => circle.has(point)))
 }
 
+fn Shapes.covered_share(self, center: Point, radius: F64) -> F64 {
+  if not @are_given() { return 1.0 }
+  var points: List<Point> = [center]
+  for (count, sevenths) in [(8, 2.0), (16, 4.0), (24, 6.0)] {
+    for at in 0..count {
+      bearing = tau * F64(at) / F64(count)
+      points.push(moved_along(center, bearing.cos(), bearing.sin(), radius * sevenths / 7.0))
+    }
+  }
+
+  F64(points.count(point => @cover(point))) / 49.0
+}
+
+fn Shapes.are_given(self) -> Bool { @boxes is not none or @circles is not none }
+
 pub data Candidate { galaxy: Int, squared_chord: F64, class: Int, closeness: F64 }
 
 fn class_of(magnitude: F64) -> Int {
   (2.0 * (magnitude + 30.0)).floor().to_int() else panic("NaN")
 }
 
-data Model { optical: [Row], settings: Settings }
+// It has only the covered galaxies.
+data Model { optical: [Row], settings: Settings, shapes: read Shapes }
 
 fn Model.frame_variance(self) -> F64 { sky.radians(@settings.systematic).powi(2) }
 
 fn Model.candidates(self, point: Point, target_variance: F64) -> List<Candidate> {
+  if not @shapes.cover(point) { return [] }
   field = max(sky.squared_chord_of(@settings.field), 400.0 * target_variance)
   var found = List<Candidate>(), neighbors = 0
   for galaxy, row in @optical {
@@ -99,7 +119,9 @@ fn Model.candidates(self, point: Point, target_variance: F64) -> List<Candidate>
     found.push(Candidate { galaxy, squared_chord, class: class_of(row.brightness), closeness })
   }
 
-  density = F64(max(neighbors, found.size)) / sky.area_within(field)
+  if found.is_empty() { return found }
+  share = @shapes.covered_share(point, sky.arcseconds_of(field))
+  density = F64(max(neighbors, found.size)) / sky.area_within(field) / share
   for edit candidate in found { candidate.closeness /= density }
   found
 }
@@ -113,6 +135,7 @@ fn Model.bystanders(self, radio: [Row], singles: [List<Candidate>]) -> Int {
   edge = sky.squared_chord_of(30.000_000_001)
   var count = 0
   for at, source in radio {
+    if not @shapes.cover(source.point) { continue }
     for galaxy, row in @optical {
       is_near = source.point.squared_chord(row.point) <= edge
       if is_near and not singles[at].any(candidate => candidate.galaxy == galaxy) { count += 1 }
@@ -198,6 +221,7 @@ fn Model.links(self, radio: [Row], singles: [List<Candidate>], hosts: Hosts) -> 
       (a, b) = (radio[bright], radio[faint])
       squared_span = a.point.squared_chord(b.point)
       midpoint = toward(a.point.x + b.point.x, a.point.y + b.point.y, a.point.z + b.point.z)
+      if not @shapes.cover(midpoint) { continue }
       variance =
         (a.variance() + b.variance()) / 4.0 + 0.05 * 0.05 * squared_span + @frame_variance()
       candidates = @candidates(midpoint, variance)
@@ -208,13 +232,22 @@ fn Model.links(self, radio: [Row], singles: [List<Candidate>], hosts: Hosts) -> 
       error = (a.variance() + b.variance() + @frame_variance()).sqrt()
       partner =
         1.0 / (tau * max(squared_span.sqrt(), error) * max(sky.radians(@settings.pair_span), error))
-      apart = weight_apart(singles[bright], singles[faint], hosts)
+      apart = if @shapes.cover(a.point) and @shapes.cover(b.point) {
+        weight_apart(singles[bright], singles[faint], hosts)
+      } else {
+        @weight_alone(a, singles[bright], hosts) * @weight_alone(b, singles[faint], hosts)
+      }
+
       odds = 0.1 * partner / density * hosts.total(candidates) / apart
       links.push(Link { first, second, midpoint, candidates, odds })
     }
   }
 
   links
+}
+
+fn Model.weight_alone(self, source: Row, candidates: [Candidate], hosts: Hosts) -> F64 {
+  if @shapes.cover(source.point) { hosts.total(candidates) } else { 1.0 }
 }
 
 fn weight_apart(a: [Candidate], b: [Candidate], hosts: Hosts) -> F64 {
@@ -339,6 +372,7 @@ fn Entry.probability(self, weight: F64, hosts: Hosts) -> Fraction {
 }
 
 fn Model.status(self, entry: Entry, hosts: Hosts) -> Text {
+  if not @shapes.cover(entry.point) { return "uncovered" }
   if entry.candidates.any(
     one => entry.probability(hosts.weight(one), hosts) >= @settings.confidence
   ) {
@@ -409,6 +443,7 @@ fn Model.cells(self, radio: [Row], entry: Entry, hosts: Hosts) -> List<Text> {
   cells.push(list_cell(ranked.map(one => "{entry.probability(hosts.weight(one), hosts)}")))
   other_pairing = rounded_down(1.0 - 1.0 / (1.0 + entry.against))
   cells.append(["{entry.probability(hosts.absent(), hosts)}", "{other_pairing}"])
+  if status == "uncovered" { cells[11] = "" }
   rivals = entry.best_rival.sorted_by(one => one.galaxy)
   if other_pairing > 0 and rivals.max_by(one => hosts.weight(one)) is some(rival) {
     cells.push(@optical[rival.galaxy].id)
@@ -419,41 +454,63 @@ fn Model.cells(self, radio: [Row], entry: Entry, hosts: Hosts) -> List<Text> {
 }
 
 // Returns what the program should print for two sound catalogs.
-pub fn output(radio_text: Str, optical_text: Str, settings: Settings) -> Text {
+pub fn output(
+  radio_text: Str,
+  optical_text: Str,
+  settings: Settings,
+  shapes: Shapes = Shapes {},
+) -> Text {
   radio = rows_of(radio_text, "flux")
-  optical = rows_of(optical_text, "mag")
-  model = Model { optical, settings }
+  all_galaxies = rows_of(optical_text, "mag")
+  optical = all_galaxies.filter(row => shapes.cover(row.point))
+  model = Model { optical, settings, shapes }
+  covered = radio.filter(row => shapes.cover(row.point))
   singles = model.singles(radio)
-  hosts = learn(optical, singles)
+  hosts = learn(optical, model.singles(covered))
   entries = model.entries(radio, singles, hosts)
 
   shifts = model.shifts(radio, singles, hosts)
-  var false_count = 0, after_shift = 0.0
+  var false_count = 0, after_shift = 0.0, covered_after_shift = 0.0
   for heading in Heading.all {
     shifted = List.filled_by(radio.size, row => {
       Row { ..radio[row], point: moved(radio[row].point, heading, shifts[row]) }
     })
 
+    covered_after_shift += F64(shifted.count(row => shapes.cover(row.point))) / 4.0
     shifted_singles = model.singles(shifted)
     after_shift += F64(model.bystanders(shifted, shifted_singles)) / 4.0
     found = model.entries(shifted, shifted_singles, hosts)
     false_count += found.count(entry => model.status(entry, hosts) == "matched")
   }
 
-  var text = "# radio_sources: {radio.size}\n# galaxies: {optical.size}\n"
+  var text = "# radio_sources: {radio.size}\n# galaxies: {all_galaxies.size}\n"
   text.add("# pairs: {radio.size - entries.size}\n")
-  for status in ["matched", "ambiguous", "unmatched"] {
+  for status in ["matched", "ambiguous", "unmatched", "uncovered"] {
+    if status == "uncovered" and not shapes.are_given() { continue }
     text.add("# {status}: {entries.count(entry => model.status(entry, hosts) == status)}\n")
   }
 
   matched = entries.count(entry => model.status(entry, hosts) == "matched")
   mean = F64(false_count) / 4.0
-  rate: Text = if matched == 0 { "undefined" } else { (mean / F64(matched)).to_fixed(6) }
+  scale = if shapes.are_given() { F64(covered.size) / covered_after_shift } else { 1.0 }
+  is_comparable = not covered.is_empty() and covered_after_shift > 0.0
+  rate: Text = if matched == 0 or not is_comparable {
+    "undefined"
+  } else {
+    (mean * scale / F64(matched)).to_fixed(6)
+  }
+
   text.add("# host_fraction: {hosts.fraction.to_fixed(4)}\n")
   text.add("# matched_after_shift: {mean.to_fixed(2)}\n# false_match_rate: {rate}\n")
   bystanders = model.bystanders(radio, singles)
   text.add("# bystanders: {bystanders}\n# bystanders_after_shift: {after_shift.to_fixed(2)}\n")
-  if bystanders >= 100 and after_shift < 0.75 * F64(bystanders) {
+  if shapes.are_given() {
+    text.add("# covered_galaxies: {optical.size}\n# covered_sources: {covered.size}\n")
+    text.add("# covered_after_shift: {covered_after_shift.to_fixed(2)}\n")
+    after_shift = after_shift * F64(covered.size) / covered_after_shift
+  }
+
+  if is_comparable and bystanders >= 100 and after_shift < 0.75 * F64(bystanders) {
     text.add("# warning: shifted sources land in emptier sky,")
     text.add(" so the false match rate may be too low\n")
   }
