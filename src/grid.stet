@@ -168,7 +168,7 @@ pub fn Grid.prefetch(self, places: [Degrees]) {
   for place in places { @cells.prefetch(@cell_at(place)) }
   for place in places {
     if @cells[@cell_at(place)] is :few(items) {
-      for at in 0..4 { items.prefetch(at) }
+      for at in 0..items.size { items.prefetch(at) }
     }
   }
 }

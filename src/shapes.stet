@@ -1,4 +1,5 @@
 // The boxes that a survey observed, and the holes in them. Each includes its edges.
+import hint
 import ./catalog { Numbers }
 import ./circles { Circle, degrees_per_step }
 import ./grid { Rectangle }
@@ -74,6 +75,9 @@ fn box_around(circle: Circle) -> SkyBox {
 }
 
 pub fn Hole.has(self, place: Degrees) -> Bool {
+  // If it's inlined, the vector is worked out ahead of the test that nearly always makes it
+  // needless.
+  hint.no_inline()
   vector = place.vector()
   squared_chord = @origin.squared_chord_to(vector.x, vector.y, vector.z)
   if @is_inverted { squared_chord >= @edge } else { squared_chord <= @edge }
