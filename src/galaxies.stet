@@ -54,7 +54,11 @@ spec fn galaxy_in(piece: Size, rows: Rows, row: Int) -> Galaxy {
 }
 
 spec fn covered_among(outline: Outline, given: [Galaxy]) -> [Galaxy] {
-  given.filter(galaxy => outline.covers(Degrees { ra: galaxy.ra, dec: galaxy.dec }))
+  given.filter(galaxy => outline.has(Degrees { ra: galaxy.ra, dec: galaxy.dec }))
+}
+
+spec fn count_in_class(given: [Galaxy], class: Class) -> Int {
+  given.map(galaxy => galaxy.entry.tag).count_of(u32(class))
 }
 
 pub spec fn entries_of(given: [Galaxy]) -> [Entry] { given.map(galaxy => galaxy.entry) }
@@ -148,16 +152,13 @@ simd fn GalaxyStore.add_rows(edit self, piece: Size, rows: Rows) {
   claim every class in 0..class_count {
     @class_sizes[class]
       == (old @class_sizes)[class]
-        + covered_among(@outline, galaxies_in(piece, rows))
-          .map(galaxy => galaxy.entry.tag)
-          .count_of(u32(class))
+        + count_in_class(covered_among(@outline, galaxies_in(piece, rows)), class)
   }
 
   simd512.enable()
   columns = Columns(rows)
   spec given = galaxies_in(piece, rows)
   prove columns.have(piece * piece_rows, given)
-  prove columns.classes == given.map(galaxy => galaxy.entry.tag)
   @details.push((piece, Details(proof_only(piece), rows, columns)))
   prove every galaxy in given { has_details(@details, galaxy) }
   prove every galaxy: Galaxy {
@@ -166,19 +167,60 @@ simd fn GalaxyStore.add_rows(edit self, piece: Size, rows: Rows) {
 
   covered =
     @outline.covers_each(rows.size(), row => Degrees { ra: rows.ras[row], dec: rows.decs[row] })
+  add_covered(
+    edit @tiers,
+    edit @class_sizes,
+    columns,
+    rows.errors[..rows.ras.size],
+    covered,
+    piece * piece_rows,
+    proof_only(given),
+  )
+  proof marks_covered(@outline.value, given, covered, given.size)
+}
+
+// Each run of covered rows is added at once.
+inline fn add_covered(
+  edit tiers: List<NewTier>,
+  edit class_sizes: [Int; class_count],
+  columns: Columns,
+  errors: [F64],
+  covered: [Bool],
+  first_address: Size,
+  given: ProofOnly<List<Galaxy>>,
+) {
+  proved require columns.have(first_address, given)
+    and errors.size == given.size
+    and covered.size == given.size
+  proved require every row in 0..errors.size { identical(given[row].error, errors[row]) }
+  claim every galaxy: Galaxy {
+    times_among(tiers, galaxy)
+      == times_among(old tiers, galaxy) + marked(given, covered, given.size).count_of(galaxy)
+  }
+
+  claim every class in 0..class_count {
+    class_sizes[class]
+      == (old class_sizes)[class] + count_in_class(marked(given, covered, given.size), class)
+  }
+
   var start: Size = 0
   while start < covered.size {
+    invariant start <= given.size and every galaxy: Galaxy {
+      times_among(tiers, galaxy)
+        == times_among(old tiers, galaxy) + marked(given, covered, start).count_of(galaxy)
+    }
+
+    invariant every class in 0..class_count {
+      class_sizes[class]
+        == (old class_sizes)[class] + count_in_class(marked(given, covered, start), class)
+    }
+
     end = start + (covered[start..].find(not covered[start]) else (covered.size - start))
+    proof marks_run(given, covered, start, end)
     if covered[start] {
-      count_classes(edit @class_sizes, columns.classes[start..end])
-      add_to_tiers(
-        edit @tiers,
-        columns,
-        rows.errors[..end],
-        start,
-        piece * piece_rows,
-        proof_only(given),
-      )
+      prove columns.classes[start..end] == given[start..end].map(galaxy => galaxy.entry.tag)
+      count_classes(edit class_sizes, columns.classes[start..end])
+      add_to_tiers(edit tiers, columns, errors[..end], start, first_address, given)
     }
 
     start = end

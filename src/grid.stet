@@ -2,6 +2,8 @@
 //
 // A grid spans its rectangles, and each of its cells lists those that touch it. A crowded cell has
 // a grid of its own. The number of cells only affects the speed.
+part proofs/grid
+
 import ./sky { Declination, Degrees, RightAscension }
 
 // It includes its edges, and doesn't wrap.
@@ -31,6 +33,8 @@ type Cell = few(List<Item>) | crowded(Box<Grid>)
 
 // Divides some degrees into equal parts. The first and last parts go on without end.
 type Axis { start: F64, parts_per_degree: F64, count: Count }
+  where start.is_finite() and parts_per_degree.is_finite() and parts_per_degree > 0.0
+
 type Count = Int where 1 <= it <= 1 << 24
 
 fn Axis.new(start: F64, end: F64, count: Count) -> Axis {
@@ -46,14 +50,27 @@ fn Axis.start_of(self, part: Int) -> F64 { @start + F64(part) / @parts_per_degre
 // The part of the sky that a grid will be asked about.
 data Region { west: F64 = 0.0, east: F64 = 360.0, south: F64 = -90.0, north: F64 = 90.0 }
 
-pub fn Grid.new(items: [Item]) -> Grid { Grid.over(Region {}, items, 0) }
+pub fn Grid.new(items: [Item]) -> Grid {
+  // No item is missed or made up.
+  claim every place: Degrees { result.finds(items, place) }
+
+  Grid.over(Region {}, items, 0)
+}
 
 fn Grid.over(region: Region, items: [Item], level: Size) -> Grid {
+  claim every place: Degrees { result.finds(items, place) }
+
   extent = extent_of(items)
   (columns, rows) = axes_for(items, region.within(extent), most_copies[level])
   var cells = List<Cell>()
   cells.reserve_exact(columns.count * rows.count)
-  for at, list in take deal(items, columns, rows) {
+  lists = deal(items, columns, rows)
+  spec dealt = lists
+  for at, list in take lists {
+    invariant cells.size == at and every done in 0..at {
+      every place: Degrees { cells[done].finds(dealt[done], place) }
+    }
+
     if list.size <= crowd or level + 1 == most_copies.size {
       cells.push(:few(list))
       continue
@@ -70,10 +87,17 @@ fn Grid.over(region: Region, items: [Item], level: Size) -> Grid {
     cells.push(:crowded(Box.of(Grid.over(inner, list, level + 1))))
   }
 
-  Grid { extent, columns, rows, cells }
+  grid = Grid { extent, columns, rows, cells }
+  prove every place: Degrees { grid.finds(items, place) } by {
+    cells_find_all(grid, items, dealt, place)
+  }
+
+  grid
 }
 
 fn extent_of(items: [Item]) -> Rectangle {
+  claim every item in items { result.encloses(item.rectangle) }
+
   var extent = Rectangle { west: 360.0, east: 0.0, south: 90.0, north: -90.0 }
   for item in items {
     extent = Rectangle {
@@ -138,16 +162,59 @@ fn MeanSize.copies(self, columns: Int, rows: Int) -> F64 {
 
 // Returns the items that touch each cell, row by row.
 fn deal(items: [Item], columns: Axis, rows: Axis) -> List<List<Item>> {
+  claim is_dealt(items, result, columns, rows)
+
   var lists = List.filled(columns.count * rows.count, List<Item>())
-  for item in items {
-    Rectangle { west, east, south, north } = item.rectangle
-    (first, end) = (columns.part(west), columns.part(east) + 1)
-    for row in rows.part(south)..rows.part(north) + 1 {
-      for cell in row * columns.count + first..row * columns.count + end { lists[cell].push(item) }
-    }
+  for at, item in items {
+    invariant is_dealt(items[..at], lists, columns, rows)
+
+    add_to_cells(edit lists, item, columns, rows)
   }
 
   lists
+}
+
+inline fn add_to_cells(edit lists: [List<Item>], item: Item, columns: Axis, rows: Axis) {
+  claim every cell, list in lists {
+    identical(
+      list,
+      if touches(item, cell, columns, rows) {
+        (old lists)[cell] + [item]
+      } else {
+        (old lists)[cell]
+      },
+    )
+  } by {
+    unfold touches(item, cell, columns, rows)
+  }
+
+  Rectangle { west, east, south, north } = item.rectangle
+  (first, last, bottom) = (columns.part(west), columns.part(east), rows.part(south))
+  for row in bottom..rows.part(north) + 1 {
+    invariant every cell, list in lists {
+      identical(
+        list,
+        if first <= cell % columns.count <= last and bottom <= cell / columns.count < row {
+          (old lists)[cell] + [item]
+        } else {
+          (old lists)[cell]
+        },
+      )
+    }
+
+    add_to_each(edit lists, item, row * columns.count + first, row * columns.count + last + 1)
+  }
+}
+
+inline fn add_to_each(edit lists: [List<Item>], item: Item, start: Int, end: Int) {
+  claim every cell, list in lists {
+    identical(
+      list,
+      if start <= cell < end { (old lists)[cell] + [item] } else { (old lists)[cell] },
+    )
+  }
+
+  for cell in start..end { lists[cell].push(item) }
 }
 
 inline fn Grid.cell_at(self, place: Degrees) -> Int {
@@ -156,6 +223,8 @@ inline fn Grid.cell_at(self, place: Degrees) -> Int {
 
 // Returns every item that has a position, and perhaps some others.
 pub fn Grid.near(self, place: Degrees) -> [Item] {
+  claim identical(result, @items_near(place))
+
   if not @extent.has(place) { return [] }
   match @cells[@cell_at(place)] {
     :few(items) => items

@@ -46,6 +46,7 @@ pub fn run(sources: [Source], galaxies: Galaxies, settings: Settings) -> Matches
   }
 
   claim every group in result.groups { has_own_link(group, result.links) }
+  claim result.singles.covered == sources.map(source => galaxies.outline.has(source.degrees()))
 
   var (singles, hosts, shifted) = weigh(sources, galaxies, settings)
   var parts = shifted.remove(real)
@@ -80,6 +81,8 @@ fn weigh(
   galaxies: Galaxies,
   settings: Settings,
 ) -> (Singles, Hosts, List<List<Findings>>) {
+  claim result.0.covered == sources.map(source => galaxies.outline.has(source.degrees()))
+
   radio = Radio(sources, settings)
   singles = Singles(radio, galaxies)
   covered = singles.covered_rows()
@@ -193,6 +196,12 @@ pub fn Matches.chances(self, group: Group) -> Chances {
 
 // A pair is always covered, since an uncovered midpoint has no candidates, and so doesn't count.
 pub fn Matches.status(self, group: Group, chances: Chances, confidence: Confidence) -> Status {
+  claim (result is :uncovered) == (group is :single(row) and not @singles.covered[row])
+  claim result is :uncovered or result == chances.status(confidence)
+
+  // A source on sky that nobody observed is never said to lack a host, or to have one.
+  claim if group is :single(row) and result is :unmatched | :matched { @singles.covered[row] }
+
   if group is :single(row) and not @singles.covered[row] { return :uncovered }
   chances.status(confidence)
 }

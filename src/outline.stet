@@ -1,13 +1,23 @@
 // Knows where the optical survey looked. A position is covered if it's in some box and in no hole.
 import parallel
 import ./grid { Grid, Item }
-import ./shapes { Hole, SkyBox, normalized }
+import ./shapes { Hole, SkyBox, is_on_sky, normalized }
 import ./sky { Degrees, Heading, Point, Stride }
 
 // With none for its boxes, the survey observed the whole sky.
 pub type Outline { boxes: Grid?, holes: List<Hole>, hole_bounds: Grid }
 
 pub fn Outline.new(boxes: List<SkyBox>?, take holes: List<Hole>) -> Outline {
+  // A position is covered just when trying every box and hole says so, if the holes' bounds are
+  // large enough.
+  claim every place: Degrees {
+    if is_on_sky(place)
+        and every hole in old holes { hole.bounds.has(place) or not hole.has(place) } {
+      result.has(place)
+        == (is_observed(boxes, place) and every hole in old holes { not hole.has(place) })
+    }
+  }
+
   (box_grid, hole_bounds) = parallel.both_complete(
     () => boxes.map(list => grid_of(list)),
     () => grid_of(holes.map(hole => hole.bounds)),
@@ -16,32 +26,90 @@ pub fn Outline.new(boxes: List<SkyBox>?, take holes: List<Hole>) -> Outline {
   Outline { boxes: box_grid, holes, hole_bounds }
 }
 
+spec fn is_observed(boxes: List<SkyBox>?, place: Degrees) -> Bool {
+  if boxes is some(list) {
+    any box in list { box.has(place) }
+  }
+}
+
+// What `covers` gives.
+pub spec fn Outline.has(self, place: Degrees) -> Bool {
+  opaque
+
+  (if @boxes is some(boxes) { is_in_box(boxes, normalized(place)) }) and not @is_in_hole(place)
+}
+
+spec fn is_in_box(boxes: Grid, place: Degrees) -> Bool {
+  any item in boxes.items_near(place) { item.rectangle.has(place) }
+}
+
+spec fn Outline.is_in_hole(self, place: Degrees) -> Bool {
+  any item in @hole_bounds.items_near(normalized(place)) {
+    item.rectangle.has(normalized(place))
+      and @holes.get(item.number) is some(hole)
+      and hole.has(place)
+  }
+}
+
+// An item that has the position is of a box that does, and each such box has such an item.
+spec fn stand_for(items: [Item], boxes: [SkyBox], place: Degrees) -> Bool {
+  (every item in items {
+    if item.rectangle.has(normalized(place)) {
+      item.number < boxes.size and boxes[item.number].has(place)
+    }
+  })
+    and every number, box in boxes {
+      if box.has(place) {
+        any item in items {
+          item.number == number and item.rectangle.has(normalized(place))
+        }
+      }
+    }
+}
+
 pub inline fn Outline.is_whole_sky(self) -> Bool { @boxes is none and @holes.is_empty() }
 
 fn grid_of(boxes: [SkyBox]) -> Grid {
+  claim every place: Degrees {
+    if is_on_sky(place) {
+      stand_for(result.items_near(normalized(place)), boxes, place)
+    }
+  }
+
   var items = List<Item>()
   for number, box in boxes {
-    for rectangle in box.rectangles() { items.push(Item { rectangle, number }) }
+    invariant every place: Degrees {
+      if is_on_sky(place) { stand_for(items, boxes[..number], place) }
+    }
+
+    items.extend(box.rectangles().map(rectangle => Item { rectangle, number }))
   }
 
   Grid(items)
 }
 
 pub fn Outline.covers(self, position: Degrees) -> Bool {
+  claim result == @has(position)
+
   place = normalized(position)
   if @boxes is some(boxes) and not boxes.near(place).any(item => item.rectangle.has(place)) {
     return false
   }
 
-  not @hole_bounds.near(place)
-    .any(item => item.rectangle.has(place) and @holes[item.number].has(position))
+  for item in @hole_bounds.near(place) {
+    if item.rectangle.has(place) and @holes[item.number].has(position) { return false }
+  }
+
+  true
 }
 
 // So many positions' waits for memory overlap.
 const batch_size = 64
 
 // Gives the same as `covers` of each.
-pub fn Outline.covers_each(self, count: Size, position: fn(Int) -> Degrees) -> List<Bool> {
+pub inline fn Outline.covers_each(self, count: Size, position: fn(Int) -> Degrees) -> List<Bool> {
+  claim result.size == count and every at in 0..count { result[at] == @has(position(at)) }
+
   var covered = List.filled(count, true)
   if @is_whole_sky() { return covered }
   places = List.filled_by(count, position)

@@ -102,7 +102,7 @@ spec fn candidates_among(galaxies: Galaxies, target: Target, entries: [Entry]) -
 }
 
 spec fn is_covered(galaxies: Galaxies, target: Target) -> Bool {
-  galaxies.outline.covers(target.point.degrees())
+  galaxies.outline.has(target.point.degrees())
 }
 
 spec fn full_comparison(galaxies: Galaxies, target: Target) -> [Address] {

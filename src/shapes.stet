@@ -14,6 +14,24 @@ pub data SkyBox {
   dec_max: Declination,
 }
 
+// Longitudes 0 and 360 are one, and a box that reaches a pole holds it at any longitude.
+pub spec fn SkyBox.has(self, place: Degrees) -> Bool {
+  @dec_min <= place.dec <= @dec_max
+    and (place.dec == 90.0
+      or place.dec == -90.0
+      or @spans(place.ra)
+      or (place.ra == 0.0 and @spans(360.0))
+      or (place.ra == 360.0 and @spans(0.0)))
+}
+
+spec fn SkyBox.spans(self, ra: F64) -> Bool {
+  if @ra_min > @ra_max { ra >= @ra_min or ra <= @ra_max } else { @ra_min <= ra <= @ra_max }
+}
+
+pub spec fn is_on_sky(place: Degrees) -> Bool {
+  0.0 <= place.ra <= 360.0 and -90.0 <= place.dec <= 90.0
+}
+
 // Gives each place just one pair of coordinates. Longitude 360 becomes 0, and so does a pole's.
 pub inline fn normalized(place: Degrees) -> Degrees {
   Degrees {
@@ -24,6 +42,12 @@ pub inline fn normalized(place: Degrees) -> Degrees {
 
 // Returns rectangles that have just the normalized positions in the box.
 pub fn SkyBox.rectangles(self) -> List<Rectangle> {
+  claim every place: Degrees {
+    if is_on_sky(place) {
+      @has(place) == any part in result { part.has(normalized(place)) }
+    }
+  }
+
   whole = Rectangle { west: @ra_min, east: @ra_max, south: @dec_min, north: @dec_max }
   if @ra_min > @ra_max {
     return [Rectangle { ..whole, east: 360.0 }, Rectangle { ..whole, west: 0.0 }]

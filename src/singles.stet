@@ -28,6 +28,8 @@ pub fn Singles.covered_rows(self) -> List<Size> {
 
 // Searches in the order of the bands, and then puts the lists in the order of the rows.
 pub fn Singles.new(radio: Radio, galaxies: Galaxies) -> Singles {
+  claim result.covered == radio.sources.map(source => galaxies.outline.has(source.degrees()))
+
   found = parallel.map(radio.runs, run => search_run(radio, run.rows, galaxies))
   var slots = List.filled(radio.sources.size, 0)
   for number, run in radio.runs {

@@ -69,3 +69,31 @@ proof fn variance_rises(error: F64, largest: Arcseconds) {
     prove low * high <= high * high
   }
 }
+
+// Those of the first so many galaxies that are marked as covered.
+spec fn marked(given: [Galaxy], covered: [Bool], count: Int) -> [Galaxy] {
+  last = given.get(count - 1) else return []
+  marked(given, covered, count - 1) + if covered.get(count - 1) == true { [last] } else { [] }
+}
+
+proof fn marks_run(given: [Galaxy], covered: [Bool], start: Int, end: Int) {
+  require 0 <= start <= end <= given.size, start < covered.size, covered.size == given.size
+  require every row in start..end { covered[row] == covered[start] }
+  claim identical(
+    marked(given, covered, end),
+    marked(given, covered, start) + if covered[start] { given[start..end] } else { [] },
+  )
+
+  if start < end { marks_run(given, covered, start, end - 1) }
+}
+
+proof fn marks_covered(outline: Outline, given: [Galaxy], covered: [Bool], count: Int) {
+  require 0 <= count <= given.size, covered.size == given.size
+  require every row, galaxy in given {
+    covered[row] == outline.has(Degrees { ra: galaxy.ra, dec: galaxy.dec })
+  }
+
+  claim identical(marked(given, covered, count), covered_among(outline, given[..count]))
+
+  if count > 0 { marks_covered(outline, given, covered, count - 1) }
+}
