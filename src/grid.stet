@@ -165,11 +165,7 @@ fn deal(items: [Item], columns: Axis, rows: Axis) -> List<List<Item>> {
   claim is_dealt(items, result, columns, rows)
 
   var lists = List.filled(columns.count * rows.count, List<Item>())
-  for at, item in items {
-    invariant is_dealt(items[..at], lists, columns, rows)
-
-    add_to_cells(edit lists, item, columns, rows)
-  }
+  for item in items { add_to_cells(edit lists, item, columns, rows) }
 
   lists
 }
@@ -184,8 +180,6 @@ inline fn add_to_cells(edit lists: [List<Item>], item: Item, columns: Axis, rows
         (old lists)[cell]
       },
     )
-  } by {
-    unfold touches(item, cell, columns, rows)
   }
 
   Rectangle { west, east, south, north } = item.rectangle

@@ -58,7 +58,6 @@ proof fn touches_own_cell(item: Item, place: Degrees, columns: Axis, rows: Axis)
   part_rises(columns, place.ra, item.rectangle.east)
   part_rises(rows, item.rectangle.south, place.dec)
   part_rises(rows, place.dec, item.rectangle.north)
-  unfold touches(item, rows.part(place.dec) * columns.count + columns.part(place.ra), columns, rows)
 }
 
 spec fn is_dealt(items: [Item], lists: [List<Item>], columns: Axis, rows: Axis) -> Bool {
@@ -74,14 +73,11 @@ proof fn cells_find_all(grid: Grid, items: [Item], lists: [List<Item>], place: D
   claim grid.finds(items, place)
 
   own = grid.cell_at(place)
-  prove 0 <= own < lists.size
   prove every item in items {
     if item.rectangle.has(place) { touches(item, own, grid.columns, grid.rows) }
   } by {
     touches_own_cell(item, place, grid.columns, grid.rows)
   }
 
-  prove agree_at(lists[own], items, place)
-  unfold grid.cells[own].finds(lists[own], place)
   if grid.extent.has(place) { prove agree_at(grid.items_near(place), lists[own], place) }
 }
