@@ -1,0 +1,95 @@
+#!/usr/bin/env python3
+"""Runs the built program on a half-covered survey, with an outline as large as a real one."""
+import csv
+import math
+import os
+import random
+import subprocess
+import sys
+
+sys.dont_write_bytecode = True
+import mock_survey
+
+OPTIONS = ["--coverage", "coverage.csv", "--mask", "mask.csv"]
+rng = random.Random(3)
+
+
+def vector(ra, dec):
+    ra, dec = math.radians(ra), math.radians(dec)
+    return math.cos(dec) * math.cos(ra), math.cos(dec) * math.sin(ra), math.sin(dec)
+
+
+def write(name, header, rows):
+    with open(name, "w") as file:
+        csv.writer(file, lineterminator="\n").writerows([header.split(","), *rows])
+
+
+def stars(count, south, north):
+    return [(round(rng.uniform(0, 360), 7), round(rng.uniform(south, north), 7), rng.randrange(60))
+            for _ in range(count)]
+
+
+# The boxes go from longitude 270.125 through 0 to 90.125. Most circles are clear of the survey, so
+# that the rest can all be tried here.
+boxes = [((270.125 + column / 4) % 360, (270.375 + column / 4) % 360, row / 4 - 90, row / 4 - 89.75)
+         for column in range(720) for row in range(417)]
+near = stars(200, -90, -85) + [(0, -87, 3600), (200, -89.95, 600)]
+circles = near + stars(1_000_000, -84, 14) + [(0, -30, 20_000)]
+holes = [(vector(ra, dec), 2 * math.sin(radius * mock_survey.ARCSECOND / 2))
+         for ra, dec, radius in near]
+
+
+def write_outline():
+    write("coverage.csv", "ra_min,ra_max,dec_min,dec_max", boxes)
+    write("mask.csv", "ra,dec,radius", circles)
+
+
+def is_observed(ra):
+    return not 90.125 < float(ra) < 270.125
+
+
+def is_covered(row):
+    place = vector(float(row["ra"]), float(row["dec"]))
+    return is_observed(row["ra"]) and all(math.dist(place, center) > chord for center, chord in holes)
+
+
+def output(*options, piped=None, cores="4"):
+    done = subprocess.run([os.environ["PROGRAM"], "radio.csv", "optical.csv", *options], input=piped,
+                          env={**os.environ, "STET_CORES": cores}, capture_output=True, text=True)
+    assert (done.returncode, done.stderr) == (0, ""), done.stderr
+    return done.stdout
+
+
+def text_of(name):
+    with open(name) as file:
+        return file.read()
+
+
+truth = mock_survey.write(40_000)
+write_outline()
+summary, rows = mock_survey.run(truth, *OPTIONS)
+for row in rows:
+    assert (row["status"] != "uncovered") == is_covered(row), row
+
+# The covered half is matched as well as a whole survey is.
+seen = {name: truth[name] for row in rows if row["status"] != "uncovered"
+        for name in (row["radio"], row["partner"]) if name}
+mock_survey.check_quality(seen, summary, [row for row in rows if row["radio"] in seen])
+
+# Nothing depends on the order of the shapes, on how many cores read them, or from what.
+expected = text_of("matches.csv")
+rng.shuffle(boxes)
+rng.shuffle(circles)
+write_outline()
+for cores, name in ("1", "coverage.csv"), ("7", "mask.csv"):
+    options = ["/dev/stdin" if option == name else option for option in OPTIONS]
+    assert output(*options, piped=text_of(name), cores=cores) == expected, name
+
+header, *galaxies = text_of("optical.csv").splitlines()
+kept = [cells for cells in csv.reader(galaxies) if is_observed(cells[1])]
+write("optical.csv", header, kept)
+assert output(*OPTIONS) == expected.replace(f"# galaxies: {len(galaxies)}", f"# galaxies: {len(kept)}")
+
+# A mask's rows can be shorter than any catalog's, so that more of them fit in a piece.
+write("mask.csv", "ra,dec,radius", [(1, 1, 1)] * 200_000)
+assert "# uncovered: 0\n" in output("--mask", "mask.csv")
