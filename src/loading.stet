@@ -6,8 +6,8 @@ import ./catalog { Invalid, Kind, Layout, Numbers, PieceReader, Source }
 import ./cells { margin }
 import ./ids { Ids, Names, piece_rows }
 
-// A piece has the rows that start within this many bytes. The shortest row, such as `a,1,1,1,1`,
-// has 10 with its line feed.
+// A piece has the rows that start within this many bytes. The shortest row with an id, such as
+// `a,1,1,1,1`, has 10 with its line feed. Rows without ids need no addresses.
 const piece_bytes = 8 * piece_rows
 type PieceBytes = Int where 1 <= it <= piece_bytes
 
