@@ -13,6 +13,11 @@ Positions with more than seven decimal places, or ids that aren't simply numbere
 more memory: 1.1 to 1.6 GB in trials. If any error is large enough that it might lengthen a shift,
 which by default is above 8″, a run takes 10% to 15% longer.
 
+With an outline of 300,000 quarter-degree boxes and a million circles, mostly under an arcminute and
+ten of 1 to 4 degrees, that run takes about 3.5 seconds and 0.9 GB. If the boxes overlap seven deep,
+it takes about 6.5 seconds. It's far slower for thousands of long strips that cross each other, or
+for many circles that each take in much of the sky.
+
 The build uses the profile in src/main.counts, which saves about 3%. After rewriting the busiest
 code, take it again with `stet build --profile`, on small catalogs and with `STET_CORES=1`.
 
@@ -32,6 +37,8 @@ may have been cut short. A cut between rows goes unnoticed.
 
 | Option | Default | Meaning |
 |-|-|-|
+| `--coverage` | | A file of the boxes that the optical survey observed, as below |
+| `--mask` | | A file of the circles where it's unusable |
 | `--confidence` | 0.8 | The probability that an answer needs, from 0.7 to 0.999 |
 | `--systematic` | 0.1″ | The error between the catalogs' frames, added in quadrature |
 | `--field` | 120″ | The radius in which crowding is measured |
@@ -51,7 +58,7 @@ each single source or pair, in the radio catalog's order.
 |-|-|
 | `kind`, `radio`, `partner` | `single` or `pair`, and the ids of its sources |
 | `ra`, `dec` | The source's position, or the pair's midpoint |
-| `status` | `matched` if one galaxy's probability reaches the confidence, `unmatched` if `no_galaxy` does, and otherwise `ambiguous` |
+| `status` | `matched` if one galaxy's probability reaches the confidence, `unmatched` if `no_galaxy` does, and otherwise `ambiguous`. But it's `uncovered` if the optical survey didn't cover that position |
 | `galaxy`, `separation`, `probability` | The likeliest galaxy and its distance in arcseconds, unless the row is unmatched |
 | `alternatives`, `alternative_probabilities` | Every other candidate, likeliest first, separated by semicolons |
 | `no_galaxy` | The probability that the host isn't in the catalog |
@@ -67,6 +74,52 @@ less than three quarters of it, this line follows them, and standard error says 
     # warning: shifted sources land in emptier sky, so the false match rate may be too low
 
 Small catalogs and mild losses pass unwarned, and strong clustering may set it off.
+
+## Where the optical survey looked
+Give its outline with `--coverage`, `--mask` or both:
+
+    tmp/main example/radio.csv example/optical.csv \
+      --coverage example/coverage.csv --mask example/mask.csv
+
+That prints [example/covered_matches.csv](example/covered_matches.csv), in which `polar` is outside
+both boxes, and `blank` is behind a star. The two files are:
+
+    ra_min,ra_max,dec_min,dec_max
+    149.9,150.3,-30.2,-29.9
+    359.8,0.2,-45.2,-44.8
+
+    ra,dec,radius
+    150.202,-30.101,15
+
+They follow the catalogs' rules, but need no ids. A `radius` is from 0 to 648000 arcseconds, and the
+rest are degrees. A box wraps through 0 if `ra_min` exceeds `ra_max`. Longitudes 0 and 360 are one,
+0 to 360 goes right round, and a box that reaches a pole holds it at any longitude. A `dec_min`
+above `dec_max` is damage.
+
+A position is *covered* if it's in some box and in no circle. Shapes include their edges, and may
+overlap. Without `--coverage` only the circles matter, and a coverage file with no rows covers
+nothing. With either option:
+- An uncovered galaxy is checked for damage and counted in `galaxies`, and is otherwise ignored.
+- An uncovered source has no candidates or bystanders, and no part in what's learned about hosts.
+  Unless it's paired, it's `uncovered`, and its cells from `galaxy` to `no_galaxy` are empty.
+- A midpoint counts only if it's covered, but its lobes needn't be. In weighing two sources as
+  unrelated, an uncovered one weighs 1, and a covered one with no candidates 1 − `host_fraction`.
+- The density of galaxies is divided by the covered share of the circle it's measured in. That's
+  judged at 49 points: the center, and rings of 8, 16 and 24 at 2/7, 4/7 and 6/7 of its radius.
+- Every source is shifted, and faces these rules where it lands.
+- There are four more totals: the `uncovered` rows, `covered_galaxies`, `covered_sources`, paired or
+  not, and `covered_after_shift`, the mean count of covered sources in the four shifted copies.
+- The false match rate and the warning of emptier sky first multiply their shifted totals by
+  `covered_sources` / `covered_after_shift`, though those totals are printed unscaled. If either
+  count is 0, the rate is `undefined` and there's no such warning.
+
+Its limits:
+- Coverage is judged at a position, whatever its error. A source just inside an edge can be
+  `unmatched` because its host is just outside.
+- 49 points can miss small holes.
+- Lobes whose midpoint is hidden are treated as unrelated, so they may both be `unmatched`.
+- Rounding may decide within a microarcsecond of a circle's edge, and for a computed position, such
+  as a midpoint, that near a box's edge.
 
 ## Method
 1. **Candidates** are the galaxies within five times the combined error. The sky is divided into
@@ -88,39 +141,45 @@ Small catalogs and mild losses pass unwarned, and strong clustering may set it o
    source lacks a host: on the made-up survey in the tests it says 3.4%, and the truth is 1.2%. A
    source is shifted further than `--shift` if its own error or its host's calls for that.
 
-The program doesn't know a survey's outline. Within `--field` of an edge it sees too few neighbors,
-and a source that's shifted off the edge matches nothing, which makes the false match rate too low.
-So give it optical data that reaches a few arcminutes past the radio sources, and not just the
-galaxies nearest to each. The warning above catches only a large loss.
+Unless it's given a survey's outline, the program sees too few neighbors within `--field` of an
+edge, and a source that's shifted off the edge matches nothing, which makes the false match rate too
+low. So give it the outline, or optical data that reaches a few arcminutes past the radio sources,
+and not just the galaxies nearest to each. The warning above catches only a large loss.
 
 Every two similar sources within `--pair-span` are tried, so take out any rows that share a
 placeholder position. 3,000 at one spot take about 6 seconds, and that grows as their square.
 
 ## What's proved and what's tested
 **Proved,** for every input on which the program doesn't panic:
+- **A position is covered just when trying every box and circle says so, if each circle's bounding
+  box takes it in.** That holds for any order of rows, at the poles and where longitude wraps. The
+  bounding boxes, and whether a position is in one given circle, are trigonometry, and only tested.
+  So is reading the shapes.
 - **Candidate lists equal those of a full comparison, if the search circles are large enough.** No
   galaxy is missed, made up or listed twice, in any band, and where longitude wraps. A midpoint gets
   either that list or, if it's skipped as hopeless, none. The proof assumes that each circle's box
   and its rounded test take in all of its candidates. That's trigonometry, which is where the poles
   come in, and it's only tested. So are which midpoints are skipped, and filing each list under its
-  own source or pair.
-- **Every galaxy is kept once,** with its own position, error and class of magnitude, however the
-  pieces of the catalog are shared among cores. The counts of magnitudes take in every core's, and
-  so do the largest errors, which set how far a search looks. The proof starts from each piece's
-  numbers. Cutting a file into pieces, and parsing them, are only tested.
+  own source or pair. All this is for covered positions, and any other's list is proved empty.
+- **Every covered galaxy is kept once, and no other is.** Each has its own position, error and class
+  of magnitude, however the pieces of the catalog are shared among cores. The counts of magnitudes
+  take in every core's, and so do the largest errors, which set how far a search looks. The proof
+  starts from each piece's numbers. Cutting a file into pieces, and parsing them, are only tested.
 - **Packed numbers and ids come back as they were,** except that -0 is 0 and the spaces around an id
   are dropped. Finding an id's cell, and finding a repeated id, are only tested.
 - **Every radio source appears exactly once** in the list of singles and pairs. Unless output is
   lost, the report writes its head and then one row for each of those, in order. The cells that
   name a row's sources have their ids, if none in that piece of the catalog needs quotes. Quoting,
   the rest of a row's text and the totals are only tested.
+- **A single source is `uncovered` just if its position isn't covered,** and a pair never is. That
+  every pair's midpoint is covered is only tested.
 - **A row's probabilities are for just its own candidates, likeliest first,** and its status follows
   from them as the table above says. At any confidence, no rival of a match has even half of its
   probability, be it another galaxy, no galaxy or another pairing. An unmatched row has no galaxy
   above 0.3. Working out the probabilities is only tested, and so is the order of two that round to
   the same digits.
-- **The warning of emptier sky is chosen just when the bystander totals call for it.** Counting the
-  bystanders, and printing the warning, are only tested.
+- **The warning of emptier sky is chosen just when the scaled bystander totals call for it.**
+  Counting the bystanders and the covered sources, and printing the warning, are only tested.
 
 Each of those is about one stage. That main hands each stage's result to the next is only tested.
 The claims are beside the code, and most of their lemmas are in src/proofs/. To read a file without
@@ -135,6 +194,10 @@ them, run `stet doc FILE --code`.
 - The whole output equals that of a plain version of the program, src/plain.tests, which compares
   everything with everything. That's tried on generated surveys, in several styles of CSV, with
   every option varied, and on catalogs that three cores read in pieces.
+- That's tried with generated outlines too, which checks the covered share of a field, the weights
+  of uncovered lobes and the scaled rate. Adding uncovered galaxies changes only their total.
+- The covered half of a made-up survey is matched as well as a whole one. Its outline is full-size,
+  and gives the same output when it's shuffled, piped, or read by 1 or 7 cores.
 - The built program prints the same on 1, 3 and 7 cores, from a file or a pipe, for 800,000 galaxies
   with differing errors.
 - Search circles take in the points on their edges, at the poles, where longitude wraps, and from a

@@ -23,6 +23,11 @@ expect_exit 0 "$PROGRAM" "$example/radio.csv" "$example/optical.csv"
 diff "$example/matches.csv" out
 test ! -s err
 
+expect_exit 0 "$PROGRAM" "$example/radio.csv" "$example/optical.csv" \
+  --coverage "$example/coverage.csv" --mask "$example/mask.csv"
+diff "$example/covered_matches.csv" out
+test ! -s err
+
 # A catalog may come through a pipe, as from zcat.
 cat "$example/optical.csv" | expect_exit 0 "$PROGRAM" "$example/radio.csv" /dev/stdin
 diff "$example/matches.csv" out

@@ -1,0 +1,2 @@
+ra,dec,radius
+150.202,-30.101,15
