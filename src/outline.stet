@@ -14,9 +14,9 @@ pub fn Outline.new(boxes: List<SkyBox>?, take holes: List<Hole>) -> Outline {
   // large enough.
   claim every place: Degrees {
     if is_on_sky(place)
-        and every hole in old holes { hole.bounds.has(place) or not hole.has(place) } {
+        and every hole in old holes { hole.bounds.has(place) or not hole.has(place.vector()) } {
       result.has(place)
-        == (is_observed(boxes, place) and every hole in old holes { not hole.has(place) })
+        == (is_observed(boxes, place) and every hole in old holes { not hole.has(place.vector()) })
     }
   }
 
@@ -70,8 +70,12 @@ pub fn Outline.covers(self, position: Degrees) -> Bool {
     return false
   }
 
-  for item in @hole_bounds.near(place) {
-    if item.rectangle.has(place) and @holes[item.number].has(position) { return false }
+  // Most positions are outside every hole's bounds, and don't need their costly vectors.
+  near = @hole_bounds.near(place)
+  if not near.any(item => item.rectangle.has(place)) { return true }
+  vector = position.vector()
+  for item in near {
+    if item.rectangle.has(place) and @holes[item.number].has(vector) { return false }
   }
 
   true

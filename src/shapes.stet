@@ -1,10 +1,9 @@
 // The boxes that a survey observed, and the holes in them. Each includes its edges.
-import hint
 import ./catalog { Numbers }
 import ./circles { Circle, degrees_per_step }
 import ./grid { Rectangle }
 import ./loading { Store }
-import ./sky { Arcseconds, Declination, Degrees, Point, RightAscension }
+import ./sky { Arcseconds, Declination, Degrees, Point, RightAscension, Vector }
 
 // It wraps through longitude 0 if `ra_min` exceeds `ra_max`.
 pub data SkyBox {
@@ -98,11 +97,7 @@ fn box_around(circle: Circle) -> SkyBox {
   }
 }
 
-pub fn Hole.has(self, place: Degrees) -> Bool {
-  // If it's inlined, the vector is worked out ahead of the test that nearly always makes it
-  // needless.
-  hint.no_inline()
-  vector = place.vector()
+pub fn Hole.has(self, vector: Vector) -> Bool {
   squared_chord = @origin.squared_chord_to(vector.x, vector.y, vector.z)
   if @is_inverted { squared_chord >= @edge } else { squared_chord <= @edge }
 }

@@ -12,7 +12,7 @@ fn SkyBox.holds(self, ra: F64, dec: F64) -> Bool {
 }
 
 fn Hole.holds(self, point: Point) -> Bool {
-  is_inside = @has(point.degrees())
+  is_inside = @has(point.degrees().vector())
   expect @bounds.holds(point.ra, point.dec) or not is_inside
   is_inside
 }

@@ -9,7 +9,7 @@ spec fn Outline.is_in_hole(self, place: Degrees) -> Bool {
   any item in @hole_bounds.items_near(normalized(place)) {
     item.rectangle.has(normalized(place))
       and @holes.get(item.number) is some(hole)
-      and hole.has(place)
+      and hole.has(place.vector())
   }
 }
 
