@@ -4,8 +4,11 @@ import ./cells { Cells, margin }
 import ./ids { Names }
 import ./sky { Arcseconds, Declination, Degrees, Point, RightAscension }
 
-// The columns of numbers. Catalogs often write 99 for an unmeasured magnitude, which then counts as
-// very faint.
+// Catalogs often write 99 for an unmeasured magnitude, which then counts as very faint.
+pub type Magnitude = F64 where -30.0 <= it <= 100.0
+pub type Flux = F64 where it > 0.0
+
+// The columns of numbers. The fast reader leaves anything outside these ranges to the slow one.
 pub table Column | rule: Str                        | lowest: F64 | highest: F64 {
   ra             | "of degrees from 0 to 360"       | 0.0         | 360.0
   dec            | "of degrees from -90 to 90"      | -90.0       | 90.0
@@ -17,6 +20,16 @@ pub table Column | rule: Str                        | lowest: F64 | highest: F64
   dec_min        | "of degrees from -90 to 90"      | -90.0       | 90.0
   dec_max        | "of degrees from -90 to 90"      | -90.0       | 90.0
   radius         | "of arcseconds from 0 to 648000" | 0.0         | 648_000.0
+}
+
+fn Column.allows(self, number: F64) -> Bool {
+  match self {
+    :ra | :ra_min | :ra_max => RightAscension.of(number) is not none
+    :dec | :dec_min | :dec_max => Declination.of(number) is not none
+    :error | :radius => Arcseconds.of(number) is not none
+    :flux => Flux.of(number) is not none
+    :mag => Magnitude.of(number) is not none
+  }
 }
 
 pub table Kind | has_ids: Bool | columns: List<Column> {
@@ -114,7 +127,7 @@ fn Layout.read_row(self, row: [Text], line: Int, edit numbers: Numbers) {
 
   if @id is some(id) and row[id].trim().is_empty() { fail invalid_at(line, "the id is empty") }
   for (column, cell) in @numbers {
-    if row[cell].trim().to_float() is some(number) and column.lowest <= number <= column.highest {
+    if row[cell].trim().to_float() is some(number) and column.allows(number) {
       numbers.push(column, number)
     } else {
       fail invalid_at(line, "{column.name} must be a number {column.rule}")
