@@ -15,7 +15,7 @@ which by default is above 8″, a run takes 10% to 15% longer.
 
 With an outline of 300,000 quarter-degree boxes and a million circles, mostly under an arcminute and
 ten of 1 to 4 degrees, that run takes about 3.5 seconds and 0.9 GB. If the boxes overlap seven deep,
-it takes about 6.5 seconds. It's far slower for thousands of long strips that cross each other, or
+it takes 6 to 8 seconds. It's far slower for thousands of long strips that cross each other, or
 for many circles that each take in much of the sky.
 
 The build uses the profile in src/main.counts, which saves about 3%. After rewriting the busiest
