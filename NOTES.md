@@ -1,15 +1,20 @@
 # Notes
 
 ## Open questions about the spec
-None.
+Should `--accept-within` accept a row that has a close rival? Its ticket accepts any ambiguous row
+that's near enough, and doesn't mention rivals. But SPEC.md says "Close rivals are marked as
+ambiguous", which is rule 3. That rule is kept, so such a row stays `ambiguous`, in the shifted
+copies too. One is `blended` in the example: its galaxy is 1.440″ away, at 0.5354 against 0.4642. If
+the owner wants those accepted, SPEC.md and rule 3 need an exception.
 
 ## Rules that must always hold
 1. No candidate is missed or made up. Each list equals that of a plain full comparison, including at
    the poles and where longitude wraps. Only covered galaxies are candidates, and only of covered
    positions.
 2. Every radio source appears exactly once, alone or in a pair.
-3. A source with close rivals is never called matched. It's marked as ambiguous, unless its row is
-   `uncovered`.
+3. A source with close rivals is never called matched, even by `--accept-within`. It's marked as
+   ambiguous, unless its row is `uncovered`. A rival is another galaxy, no galaxy or another pairing,
+   and it's close if it has at least half of the named galaxy's probability, as printed.
 4. A galaxy counts for less where a random neighbor is likelier.
 5. The false match rate doesn't flatter the matches: shifted sources face the same test as real
    ones, well clear of their own hosts. The catalogs can't show where the optical data ends, so
@@ -27,6 +32,9 @@ None.
 11. A row is `uncovered` exactly when its position isn't covered, so sky that nobody observed is
     never called `unmatched`.
 12. Adding or removing sound rows for uncovered galaxies changes nothing but the `galaxies` total.
+13. `--accept-within` changes no cell of a row but `status`, and that only from `ambiguous` to
+    `matched`.
+14. `--accept-within` never accepts a row whose printed separation is above its value.
 
 ## Other rules
 The owner has decided these, which the spec leaves open:
@@ -60,6 +68,8 @@ The rest:
 - Whatever `--shift` says, a source is shifted by at least 10 times its error, combined with that of
   any galaxy that may be its host. For a host at their midpoint, two possible lobes both go further
   still, by up to their span. No shift is over 180 degrees.
+- The value of `--accept-within` isn't rounded to three places, so 1.9996 doesn't accept 2.000. Like
+  the other distances, it's read as a 64-bit float, which keeps about 16 digits.
 - Ties between galaxies, or between pairings, go to the earlier row.
 - A pair is listed where its earlier source would be.
 - In a small catalog, the starting guesses decide: 70% of sources have a host, and hosts are bright.
