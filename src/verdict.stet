@@ -1,6 +1,7 @@
 // Turns the weights of a target's candidates into probabilities, and decides whether one has won.
 import ./search { Candidate }
 import ./hosts { Hosts }
+import ./sky { Arcseconds }
 
 // Decisions are made on the digits that are printed, so a reader can check them.
 pub type Fraction = Decimal(4)
@@ -98,13 +99,16 @@ fn rounded_down(probability: F64) -> Probability {
   )
 }
 
-pub fn Chances.status(self, confidence: Confidence) -> Status {
-  claim (result is :matched) == (@galaxies.size > 0 and @galaxies[0].probability >= confidence)
-  claim (result is :matched) == any chance in @galaxies { chance.probability >= confidence }
+pub fn Chances.status(self, confidence: Confidence, accept_within: Arcseconds? = none) -> Status {
+  claim (result is :matched)
+    == (@is_accepted(accept_within)
+      or (@galaxies.size > 0 and @galaxies[0].probability >= confidence))
+  claim (result is :matched)
+    == (@is_accepted(accept_within) or any chance in @galaxies { chance.probability >= confidence })
   claim (result is :unmatched) == (@no_galaxy >= confidence)
   claim result is not :uncovered
 
-  // Whatever the confidence, no rival of a match has even half of its probability.
+  // Whatever the options, no rival of a match has even half of its probability.
   claim if result is :matched {
     every rank in 1..@galaxies.size { is_far_behind(@galaxies[rank].probability, @galaxies[0]) }
   }
@@ -119,7 +123,44 @@ pub fn Chances.status(self, confidence: Confidence) -> Status {
   }
 
   if @galaxies.first() is some(best) and best.probability >= confidence { return :matched }
-  if @no_galaxy >= confidence { :unmatched } else { :ambiguous }
+  if @no_galaxy >= confidence { return :unmatched }
+  if @is_accepted(accept_within) { :matched } else { :ambiguous }
+}
+
+// A galaxy that's near enough needn't reach the confidence, but it still mustn't have a close
+// rival.
+fn Chances.is_accepted(self, accept_within: Arcseconds?) -> Bool {
+  claim result
+    == (accept_within is some(limit)
+      and @galaxies.first() is some(best)
+      and best.printed_separation() <= limit
+      and is_far_behind(@no_galaxy, best)
+      and is_far_behind(@other_pairing, best)
+      and every rank in 1..@galaxies.size { is_far_behind(@galaxies[rank].probability, best) })
+
+  limit = accept_within else return false
+  best = @galaxies.first() else return false
+  var rival = max(@no_galaxy, @other_pairing)
+  if @galaxies.get(1) is some(second) { rival = max(rival, second.probability) }
+  2 * rival.units < best.probability.units and best.printed_separation() <= limit
+}
+
+fn Chance.printed_separation(self) -> F64 {
+  sky.arcseconds_of(@squared_chord).to_fixed(3).to_float() else panic("a separation is a number")
+}
+
+// All that a limit can change is `ambiguous` to `matched`, and never for a galaxy that's beyond it.
+pub proof fn accepts_only_near_ambiguous(
+  chances: Chances,
+  confidence: Confidence,
+  limit: Arcseconds,
+) {
+  claim if chances.status(confidence, limit) != chances.status(confidence) {
+    chances.status(confidence) is :ambiguous
+      and chances.status(confidence, limit) is :matched
+      and chances.galaxies.first() is some(best)
+      and best.printed_separation() <= limit
+  }
 }
 
 spec fn is_far_behind(rival: Probability, best: Chance) -> Bool {
