@@ -122,8 +122,14 @@ fn confidence_of(settings: Settings) -> F64 { F64(settings.confidence.units) / 1
 // more than rounding can take.
 fn could_match(candidates: [Candidate], hosts: Hosts, settings: Settings) -> Bool {
   if candidates.is_empty() { return false }
-  needed = 0.999_999 * confidence_of(settings) * hosts.total_weight(candidates)
-  candidates.any(candidate => hosts.weight(candidate) >= needed)
+  needed = if settings.accept_within is none {
+    confidence_of(settings) * hosts.total_weight(candidates)
+  } else {
+    // A match is likelier than no galaxy. It needn't be twice as likely until both are rounded.
+    hosts.weight_of_none()
+  }
+
+  candidates.any(candidate => hosts.weight(candidate) >= 0.999_999 * needed)
 }
 
 fn find_in_run(

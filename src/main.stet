@@ -71,7 +71,7 @@ fn run(options: Options) {
     matches,
     radio,
     optical: optical.ids,
-    confidence: options.settings.confidence,
+    settings: options.settings,
     covered_galaxies: if has_outline { galaxies.class_sizes.sum() } else { none },
   }
 

@@ -14,7 +14,7 @@ import ./radio { Radio, real, shifted_copies }
 import ./singles { Singles }
 import ./settings { Settings }
 import ./sky { Heading }
-import ./verdict { Chances, Confidence, Status, lists_just }
+import ./verdict { Chances, Status, lists_just }
 
 pub type Matches {
   pub readonly groups: List<Group>,  // one for each line of the output
@@ -120,7 +120,7 @@ fn Matches.tally(self, settings: Settings) -> (Int, Int, Int) {
     @prefetch(groups)
     var matched = 0, unmatched = 0, uncovered = 0
     for group in groups {
-      status = @status(group, @chances(group), settings.confidence)
+      status = @status(group, @chances(group), settings)
       matched += Int(status is :matched)
       unmatched += Int(status is :unmatched)
       uncovered += Int(status is :uncovered)
@@ -163,10 +163,8 @@ fn count_false(take findings: Findings, hosts: Hosts, settings: Settings) -> Int
     }
 
     if candidates.is_empty() { continue }
-    count += Int(
-      Chances(candidates, hosts, rivalries.of(group).pairing()).status(settings.confidence)
-        is :matched
-    )
+    chances = Chances(candidates, hosts, rivalries.of(group).pairing())
+    count += Int(chances.status(settings.confidence, settings.accept_within) is :matched)
   }
 
   count
@@ -195,15 +193,16 @@ pub fn Matches.chances(self, group: Group) -> Chances {
 }
 
 // A pair is always covered, since an uncovered midpoint has no candidates, and so doesn't count.
-pub fn Matches.status(self, group: Group, chances: Chances, confidence: Confidence) -> Status {
+pub fn Matches.status(self, group: Group, chances: Chances, settings: Settings) -> Status {
   claim (result is :uncovered) == (group is :single(row) and not @singles.covered[row])
-  claim result is :uncovered or result == chances.status(confidence)
+  claim result is :uncovered
+    or result == chances.status(settings.confidence, settings.accept_within)
 
   // A source on sky that nobody observed is never said to lack a host, or to have one.
   claim if group is :single(row) and result is :unmatched | :matched { @singles.covered[row] }
 
   if group is :single(row) and not @singles.covered[row] { return :uncovered }
-  chances.status(confidence)
+  chances.status(settings.confidence, settings.accept_within)
 }
 
 // Returns a group's likeliest host under the likeliest other pairing.

@@ -13,7 +13,7 @@ fn run_on(sources: [Source], optical: [Source], settings: Settings) -> Matches {
 }
 
 fn statuses(matches: Matches) -> List<Status> {
-  matches.groups.map(group => matches.status(group, matches.chances(group), 0.8))
+  matches.groups.map(group => matches.status(group, matches.chances(group), Settings {}))
 }
 
 test "two galaxies that fit equally well are ambiguous, and both are listed" {
@@ -129,6 +129,19 @@ test "a midpoint with a doubtful host is a rival, where the sources are and once
     found = run_on(sources, optical, Settings {})
     expect F64(found.matched) + 4.0 * found.matched_after_shift == count
   }
+}
+
+// The galaxy's probability is below any confidence, but each of its rivals is far behind.
+test "a near galaxy is accepted for a single or a pair, where the sources are and once shifted" {
+  (norths, rival) = each(([0.0][..], 2.0), ([10.0, -10.0][..], 2.4))
+  sources = around(:origin, norths.map(north => (north, 0.0)), 1.0)
+  east = each(0.0, 120.0, -120.0)
+  optical = around(:origin, [(0.5, east)] + List.filled(10, (0.0, east + rival)))
+  twin = around(:origin, [(-0.5, east)])
+  (galaxies, accept_within, count) =
+    each((optical, 0.5, 1.0), (optical, 0.499, 0.0), (optical + twin, 0.5, 0.0))
+  found = run_on(sources, galaxies, Settings { accept_within })
+  expect F64(found.matched) + 4.0 * found.matched_after_shift == count
 }
 
 test "a source with a large error is shifted clear of its own host" {

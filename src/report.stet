@@ -8,7 +8,8 @@ import ./grouping { Group }
 import ./ids { Address, Ids }
 import ./loading { Catalog }
 import ./matching { Matches }
-import ./verdict { Chance, Chances, Confidence, Probability }
+import ./settings { Settings }
+import ./verdict { Chance, Chances, Probability }
 import ./sky
 
 const columns: List<Text> = [
@@ -23,7 +24,7 @@ pub data Report {
   matches: read Matches,
   radio: read Catalog,
   optical: read Ids,
-  confidence: Confidence,
+  settings: Settings,
   covered_galaxies: Int?,  // none if no outline was given, which leaves out its totals
 }
 
@@ -181,7 +182,7 @@ fn Report.add_row(self, edit out: List<u8>, group: Group, chances: Chances) {
   out.push(',')
   add_degrees(edit out, dec)
 
-  status = @matches.status(group, chances, @confidence)
+  status = @matches.status(group, chances, @settings)
   out.push(',')
   out.extend(status.name)
   out.push(',')
