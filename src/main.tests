@@ -172,6 +172,7 @@ test "the output is the plain version's with each option far from its default" w
     Settings { pair_span: 200.0, shift: 400.0, field: 30.0 },
     Settings { shift: 1500.0 },
     Settings { shift: 648_000.0 },
+    Settings { accept_within: 648_000.0 },
   )
   expect_plain_output_with(settings, :before_wrap, 1)
 }
@@ -187,6 +188,7 @@ test "the output is the plain version's with any mix of options" (place: Place, 
     pair_span,
     pair_ratio: [1.0, 1.2, 2.0, 2.5, 5.0, 100.0][rng.below(6)],
     shift: 2.0 * pair_span + [0.0, 10.0, 100.0, 1000.0][rng.below(4)],
+    accept_within: each(none, [0.0, 1.0, 2.5, 648_000.0][rng.below(4)]),
   }
 
   expect_plain_output_with(settings, place, seed)
@@ -1013,6 +1015,7 @@ test "the output is the plain version's with any outline" (
     field: [0.0, 120.0 * scale, 120.0 * scale, 648_000.0][rng.below(4)],
     pair_span: 60.0 * scale,
     shift: 120.0 * scale,
+    accept_within: each(none, 4.0 * scale),
   }
 
   (radio, optical) = (catalog_text(sources, "flux", style), catalog_text(galaxies, "mag", style))
@@ -1335,5 +1338,27 @@ test "--accept-within is in the help, and refuses all but a number from 0 to 648
     )
     expect outcome.exit_code == 2 and outcome.stdout == ""
     expect outcome.stderr.contains("--accept-within")
+  })
+}
+
+// This reads just the two outputs, and owes nothing to the plain version.
+test "--accept-within changes only ambiguous to matched, and never beyond its limit" (
+  place: Place,
+  seed: u32,
+) with scenarios {
+  var rng = random.new(seed)
+  (sources, galaxies) = survey(edit rng, place.point(), 25, 1.0)
+  limit = F64(rng.below(6000)) / 1000.0
+  (radio, optical) =
+    (catalog_text(sources, "flux", :printf), catalog_text(galaxies, "mag", :printf))
+  with_catalogs(radio, optical, () => {
+    before = rows("r o --confidence 0.99")
+    after = rows("r o --confidence 0.99 --accept-within {limit}")
+    expect after.size == before.size
+    for at, row in after {
+      if row == before[at] { continue }
+      expect row == before[at].replace(",ambiguous,", ",matched,")
+      expect row.split(',').list()[7].to_float() is some(separation) and separation <= limit
+    }
   })
 }

@@ -381,9 +381,23 @@ fn Model.status(self, entry: Entry, hosts: Hosts) -> Text {
 
   if entry.probability(hosts.absent(), hosts) >= @settings.confidence {
     "unmatched"
+  } else if @settings.accept_within is some(limit) and entry.is_accepted(limit, hosts) {
+    "matched"
   } else {
     "ambiguous"
   }
+}
+
+// The row names a galaxy that's printed as within the limit, and that has no close rival.
+fn Entry.is_accepted(self, limit: F64, hosts: Hosts) -> Bool {
+  ranked = @candidates.sorted_by(candidate => -hosts.weight(candidate))
+  if ranked.is_empty() { return false }
+  separation = sky.arcseconds_of(ranked[0].squared_chord).to_fixed(3)
+  if (separation.to_float() else panic("not a number")) > limit { return false }
+
+  var printed = ranked.map(one => @probability(hosts.weight(one), hosts))
+  printed.extend([@probability(hosts.absent(), hosts), rounded_down(1.0 - 1.0 / (1.0 + @against))])
+  not printed[1..].any(rival => rival + rival >= printed[0])
 }
 
 // Returns the variances of the candidates that may be the host.
