@@ -12,3 +12,4 @@ import mock_survey
 
 truth = mock_survey.write(1_000_000)
 mock_survey.check_quality(truth, *mock_survey.run(truth))
+mock_survey.check_acceptance(truth, "2", "--confidence", "0.95")

@@ -2,6 +2,7 @@ import random
 import ./fixtures { Place, galaxies_of, offset, scattered, source_at }
 import ./galaxies { class_of }
 import ./radio { shifted_copies }
+import ./verdict { Chances }
 
 fn links_of(sources: [Source], optical: [Source], settings: Settings = Settings {}) -> List<Link> {
   galaxies = galaxies_of(optical, settings.field)
@@ -106,5 +107,18 @@ test "in every copy, a midpoint counts just if its odds are at least 1 to 4" (
     counts = a.squared_chord(b) <= sky.squared_chord_of(settings.pair_span)
       and host_odds(a, b, optical, hosts, settings) >= 0.25
     expect joined(parts).links.size == Int(counts)
+  }
+}
+
+// In the largest crowd, a galaxy can be accepted only because no galaxy's probability rounds down.
+test "the shortcut for shifted copies drops nothing that would be matched or accepted" {
+  settings = Settings { confidence: each(0.7, 0.999), accept_within: each(none, 1.0) }
+  hosts = Hosts.learn(galaxies_of([source_at(Place.origin.point())]).class_sizes, 0, _ => [])
+  weak = Candidate { galaxy: 0, squared_chord: 0.0, class: class_of(20.0), closeness: 0.3 }
+  crowd = List.filled(each(0, 1, 10, 1100), weak)
+  for step in 1..=200 {
+    candidates = crowd + [Candidate { ..weak, closeness: F64(step) / 50.0 }]
+    status = Chances(candidates, hosts, 1.0).status(settings.confidence, settings.accept_within)
+    if status is :matched { expect could_match(candidates, hosts, settings) }
   }
 }

@@ -9,6 +9,7 @@ import os
 import random
 import subprocess
 import time
+from decimal import Decimal
 
 ARCSECOND = math.radians(1 / 3600)
 
@@ -118,3 +119,28 @@ def check_quality(truth, summary, rows):
     assert false_rate < 0.02
     assert false_rate <= estimate < 5 * false_rate
     assert singles_found > 0.85 and doubles_found > 0.5 and paired > 0.75
+
+
+def check_acceptance(truth, limit, *options):
+    """Works out from a run's printed cells what adding --accept-within has to change."""
+    before, expected = run(truth, *options)
+    for row in expected:
+        if row["status"] != "ambiguous" or not row["galaxy"]:
+            continue
+        rivals = [*row["alternative_probabilities"].split(";"), row["no_galaxy"], row["other_pairing"]]
+        is_clear = all(2 * Decimal(rival) < Decimal(row["probability"]) for rival in rivals if rival)
+        if is_clear and Decimal(row["separation"]) <= Decimal(limit):
+            row["status"] = "matched"
+
+    after, rows = run(truth, *options, "--accept-within", limit)
+    print(before, after, sep="\n")
+    assert rows == expected
+    for status in "matched", "ambiguous":
+        assert int(after[status]) == sum(row["status"] == status for row in rows)
+    changed = {total for total in after if after[total] != before[total]}
+    assert changed == {"matched", "ambiguous", "matched_after_shift", "false_match_rate"}
+
+    # The estimate still doesn't flatter the matches.
+    wrong = sum(any(truth[name][0] != row["galaxy"] for name in (row["radio"], row["partner"]) if name)
+                for row in rows if row["status"] == "matched")
+    assert wrong / int(after["matched"]) <= float(after["false_match_rate"])

@@ -67,6 +67,7 @@ def text_of(name):
 
 truth = mock_survey.write(40_000)
 write_outline()
+mock_survey.check_acceptance(truth, "2", "--confidence", "0.95", *OPTIONS)
 summary, rows = mock_survey.run(truth, *OPTIONS)
 for row in rows:
     assert (row["status"] != "uncovered") == is_covered(row), row

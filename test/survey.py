@@ -116,6 +116,7 @@ check_any_cores()
 
 truth = mock_survey.write(40_000)
 mock_survey.check_quality(truth, *mock_survey.run(truth))
+mock_survey.check_acceptance(truth, "2", "--confidence", "0.95")
 vary_errors()
 check_candidates(mock_survey.run(truth)[1][::8000])
 check_any_cores()
