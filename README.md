@@ -40,6 +40,7 @@ may have been cut short. A cut between rows goes unnoticed.
 | `--coverage` | | A file of the boxes that the optical survey observed, as below |
 | `--mask` | | A file of the circles where it's unusable |
 | `--confidence` | 0.8 | The probability that an answer needs, from 0.7 to 0.999 |
+| `--accept-within` | | Match an ambiguous row whose galaxy is this near and has no close rival, as below. From 0 to 648000″ |
 | `--systematic` | 0.1″ | The error between the catalogs' frames, added in quadrature |
 | `--field` | 120″ | The radius in which crowding is measured |
 | `--pair-span` | 60″ | How far apart two lobes may be, or 0 for no pairs |
@@ -58,7 +59,7 @@ each single source or pair, in the radio catalog's order.
 |-|-|
 | `kind`, `radio`, `partner` | `single` or `pair`, and the ids of its sources |
 | `ra`, `dec` | The source's position, or the pair's midpoint |
-| `status` | `matched` if one galaxy's probability reaches the confidence, `unmatched` if `no_galaxy` does, and otherwise `ambiguous`. But it's `uncovered` if the optical survey didn't cover that position |
+| `status` | `matched` if one galaxy's probability reaches the confidence, `unmatched` if `no_galaxy` does, and otherwise `ambiguous`, unless `--accept-within` makes it `matched`. But it's `uncovered` if the optical survey didn't cover that position |
 | `galaxy`, `separation`, `probability` | The likeliest galaxy and its distance in arcseconds, unless the row is unmatched |
 | `alternatives`, `alternative_probabilities` | Every other candidate, likeliest first, separated by semicolons |
 | `no_galaxy` | The probability that the host isn't in the catalog |
@@ -74,6 +75,23 @@ less than three quarters of it, this line follows them, and standard error says 
     # warning: shifted sources land in emptier sky, so the false match rate may be too low
 
 Small catalogs and mild losses pass unwarned, and strong clustering may set it off.
+
+## Accepting a host that's near enough
+`--accept-within ARCSEC` leaves fewer rows to inspect by eye, without lowering the confidence for the
+rest. A row that would be `ambiguous` is `matched` if both of these hold, as printed:
+- Its `separation` is at most ARCSEC, so 2 accepts 2.000 and not 2.001. That's to the galaxy that the
+  row names, even if an alternative is nearer. A pair's is from its midpoint.
+- It has no close rival: its `probability` is more than twice that of each alternative, of
+  `no_galaxy` and of `other_pairing`. So `blended` in the example, at 0.5354 against 0.4642, stays
+  ambiguous whatever ARCSEC is.
+
+No other row or cell changes, so an accepted row's `probability` is below `--confidence`, and in a
+crowd of weak rivals it can be below a half. `matched` and `ambiguous` count the rows as printed. The
+shifted copies are judged in the same way, for `matched_after_shift` and the false match rate.
+
+On the largest made-up survey at `--confidence 0.95`, 34,919 of the 115,718 ambiguous rows name a
+galaxy within 2″. `--accept-within 2` accepts 29,976 of those, and the rest have close rivals. The
+false match rate goes from 1.5% to 2.5%.
 
 ## Where the optical survey looked
 Give its outline with `--coverage`, `--mask` or both:
@@ -174,10 +192,13 @@ placeholder position. 3,000 at one spot take about 6 seconds, and that grows as 
 - **A single source is `uncovered` just if its position isn't covered,** and a pair never is. That
   every pair's midpoint is covered is only tested.
 - **A row's probabilities are for just its own candidates, likeliest first,** and its status follows
-  from them as the table above says. At any confidence, no rival of a match has even half of its
-  probability, be it another galaxy, no galaxy or another pairing. An unmatched row has no galaxy
-  above 0.3. Working out the probabilities is only tested, and so is the order of two that round to
-  the same digits.
+  from them and its separation as said above. At any confidence, with `--accept-within` or without,
+  no rival of a match has even half of its probability, be it another galaxy, no galaxy or another
+  pairing. An unmatched row has no galaxy above 0.3. Working out the probabilities is only tested,
+  and so is the order of two that round to the same digits.
+- **`--accept-within` changes a status only from `ambiguous` to `matched`, and never for a separation
+  above ARCSEC.** That the separation it judges is the one that's printed, and that a row's other
+  cells stay the same, are only tested.
 - **The warning of emptier sky is chosen just when the scaled bystander totals call for it.**
   Counting the bystanders and the covered sources, and printing the warning, are only tested.
 
@@ -196,6 +217,8 @@ them, run `stet doc FILE --code`.
   every option varied, and on catalogs that three cores read in pieces.
 - That's tried with generated outlines too, which checks the covered share of a field, the weights
   of uncovered lobes and the scaled rate. Adding uncovered galaxies changes only their total.
+- On made-up surveys, with an outline or without, `--accept-within` accepts just the rows that their
+  printed cells call for. The shortcut for shifted copies drops nothing that it would accept.
 - The covered half of a made-up survey is matched as well as a whole one. Its outline is full-size,
   and gives the same output when it's shuffled, piped, or read by 1 or 7 cores.
 - The built program prints the same on 1, 3 and 7 cores, from a file or a pipe, for 800,000 galaxies
