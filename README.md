@@ -168,41 +168,45 @@ Every two similar sources within `--pair-span` are tried, so take out any rows t
 placeholder position. 3,000 at one spot take about 6 seconds, and that grows as their square.
 
 ## What's proved and what's tested
+Each proof is about one stage of a run. So for all of them, these jobs are only tested:
+- Reading the options and the files, and handing each stage's result to the next.
+- Working out distances, midpoints, combined errors and probabilities.
+- Turning the answers into the text of rows, totals and warnings.
+
+No proof says that a match is the true host, or that the false match rate is right.
+
 **Proved,** for every input on which the program doesn't panic:
-- **A position is covered just when trying every box and circle says so, if each circle's bounding
-  box takes it in.** That holds for any order of rows, at the poles and where longitude wraps. The
-  bounding boxes, and whether a position is in one given circle, are trigonometry, and only tested.
-  So is reading the shapes.
-- **Candidate lists equal those of a full comparison, if the search circles are large enough.** No
-  galaxy is missed, made up or listed twice, in any band, and where longitude wraps. A midpoint gets
-  either that list or, if it's skipped as hopeless, none. The proof assumes that each circle's box
-  and its rounded test take in all of its candidates. That's trigonometry, which is where the poles
-  come in, and it's only tested. So are which midpoints are skipped, and filing each list under its
-  own source or pair. All this is for covered positions, and any other's list is proved empty.
-- **Every covered galaxy is kept once, and no other is.** Each has its own position, error and class
-  of magnitude, however the pieces of the catalog are shared among cores. The counts of magnitudes
-  take in every core's, and so do the largest errors, which set how far a search looks. The proof
-  starts from each piece's numbers. Cutting a file into pieces, and parsing them, are only tested.
-- **Packed numbers and ids come back as they were,** except that -0 is 0 and the spaces around an id
-  are dropped. Finding an id's cell, and finding a repeated id, are only tested.
-- **Every radio source appears exactly once** in the list of singles and pairs. Unless output is
-  lost, the report writes its head and then one row for each of those, in order. The cells that
-  name a row's sources have their ids, if none in that piece of the catalog needs quotes. Quoting,
-  the rest of a row's text and the totals are only tested.
-- **A single source is `uncovered` just if its position isn't covered,** and a pair never is. That
-  every pair's midpoint is covered is only tested.
-- **A row's probabilities are for just its own candidates, likeliest first,** and its status follows
-  from them and its separation as said above. At any confidence, with `--accept-within` or without,
-  no rival of a match has even half of its probability, be it another galaxy, no galaxy or another
-  pairing. An unmatched row has no galaxy above 0.3. Working out the probabilities is only tested,
-  and so is the order of two that round to the same digits.
+- **A position is covered exactly when trying every box and circle says so,** in any order of rows.
+  For boxes, that includes the poles and where longitude wraps. For circles, the proof assumes that
+  the box drawn around each is large enough. That, and whether one circle holds a position, are only
+  tested.
+- **Candidate lists equal those of a full comparison, if the search reaches far enough.** No galaxy
+  is missed, made up or listed twice, and an uncovered position has none. The proof assumes that the
+  first, rough search around a position takes in all of its candidates. That's only tested, at the
+  poles and where longitude wraps too. A midpoint may be skipped as hopeless, and get no candidates.
+  Which ones are skipped is only tested.
+- **Every covered galaxy that's read is kept once, and no other is,** on any number of cores. Each
+  keeps its own position, error and class of magnitude, and is counted once in that class.
+- **Storing a number or an id doesn't change it,** except that -0 becomes 0 and the spaces around an
+  id are dropped. Finding a repeated id is only tested.
+- **Every radio source that's read appears exactly once,** alone or in a pair. Unless output is lost,
+  each single or pair is written once, in order. The step that names its sources gives their own
+  ids, but that's only tested for catalogs with odd ids, such as those that need quotes.
+- **A single source is `uncovered` exactly when its position isn't covered,** and a pair never is.
+  That every pair's midpoint is covered is only tested.
+- **A row has a probability for each of its own candidates, likeliest first,** and its status follows
+  from its probabilities and its separation as said above. An unmatched row has no galaxy above 0.3.
+  The order of two galaxies that round to the same digits is only tested.
+- **A match has no close rival in its row,** at any confidence, with `--accept-within` or without.
+  Its probability is more than twice that of each alternative, of `no_galaxy` and of `other_pairing`.
+  Finding the other pairings is only tested. An uncovered galaxy is no rival, and nor is a pair
+  whose midpoint doesn't count.
 - **`--accept-within` changes a status only from `ambiguous` to `matched`, and never for a separation
   above ARCSEC.** That the separation it judges is the one that's printed, and that a row's other
   cells stay the same, are only tested.
-- **The warning of emptier sky is chosen just when the scaled bystander totals call for it.**
-  Counting the bystanders and the covered sources, and printing the warning, are only tested.
+- **The warning of emptier sky is chosen exactly when the scaled bystander totals call for it.**
+  Counting the bystanders and the covered sources is only tested.
 
-Each of those is about one stage. That main hands each stage's result to the next is only tested.
 The claims are beside the code, and most of their lemmas are in src/proofs/. To read a file without
 them, run `stet doc FILE --code`.
 
