@@ -1,11 +1,7 @@
 # Notes
 
 ## Open questions about the spec
-Should `--accept-within` accept a row that has a close rival? Its ticket accepts any ambiguous row
-that's near enough, and doesn't mention rivals. But SPEC.md says "Close rivals are marked as
-ambiguous", which is rule 3. That rule is kept, so such a row stays `ambiguous`, in the shifted
-copies too. One is `blended` in the example: its galaxy is 1.440″ away, at 0.5354 against 0.4642. If
-the owner wants those accepted, SPEC.md and rule 3 need an exception.
+None.
 
 ## Rules that must always hold
 1. No candidate is missed or made up. Each list equals that of a plain full comparison, including at
