@@ -1362,3 +1362,47 @@ test "--accept-within changes only ambiguous to matched, and never beyond its li
     }
   })
 }
+
+test "a pair counts as one source with a host in what's learned" with scenarios {
+  var radio = "id,ra,dec,error,flux\n", optical = "id,ra,dec,error,mag\n"
+  for at in 0..10 {
+    radio.add("S{at},10.{at},4.996,1,10\nN{at},10.{at},5.004,1,10\n")
+    optical.add("H{at},10.{at},5.{(12 * at).zero_pad(5)},0.1,20\n")
+  }
+
+  radio.add("lone,11.0,5,1,10\nblank,11.1,5,1,10\n")
+  optical.add("H10,11.0,5.0012,0.1,20\n")
+  totals = """
+    # radio_sources: 22
+    # galaxies: 11
+    # pairs: 10
+    # matched: 10
+    # ambiguous: 1
+    # unmatched: 1
+    # host_fraction: 0.7366
+    # matched_after_shift: 0.00
+    # false_match_rate: 0.000000
+    # bystanders: 20
+    # bystanders_after_shift: 0.00
+
+    """
+
+  lines = """
+    pair,S0,N0,10.0000000,5.0000000,matched,H0,0.000,0.9998,,,0.0001,0.0000,
+    pair,S1,N1,10.1000000,5.0000000,matched,H1,0.432,0.9998,,,0.0001,0.0000,
+    pair,S2,N2,10.2000000,5.0000000,matched,H2,0.864,0.9998,,,0.0001,0.0000,
+    pair,S3,N3,10.3000000,5.0000000,matched,H3,1.296,0.9997,,,0.0001,0.0000,
+    pair,S4,N4,10.4000000,5.0000000,matched,H4,1.728,0.9997,,,0.0002,0.0000,
+    pair,S5,N5,10.5000000,5.0000000,matched,H5,2.160,0.9996,,,0.0003,0.0000,
+    pair,S6,N6,10.6000000,5.0000000,matched,H6,2.592,0.9994,,,0.0004,0.0000,
+    pair,S7,N7,10.7000000,5.0000000,matched,H7,3.024,0.9991,,,0.0007,0.0000,
+    pair,S8,N8,10.8000000,5.0000000,matched,H8,3.456,0.9985,,,0.0012,0.0001,
+    pair,S9,N9,10.9000000,5.0000000,matched,H9,3.888,0.9973,,,0.0023,0.0002,
+    single,lone,,11.0000000,5.0000000,ambiguous,H10,4.320,0.6775,,,0.3224,0.0000,
+    single,blank,,11.1000000,5.0000000,unmatched,,,,,,1.0000,0.0000,
+
+    """
+
+  stdout = totals + column_names + lines
+  with_catalogs(radio, optical, () => { expect run_command("r o") == CommandResult { stdout } })
+}

@@ -1,0 +1,27 @@
+#!/usr/bin/env python3
+"""Runs the built program on large catalogs that could mislead it about what hosts are like."""
+import random
+import sys
+
+sys.dont_write_bytecode = True
+import mock_survey
+
+
+def run(sources, galaxies):
+    for name, brightness, rows in ("radio.csv", "flux", sources), ("optical.csv", "mag", galaxies):
+        with open(name, "w") as file:
+            file.write(f"id,ra,dec,error,{brightness}\n")
+            file.writelines(",".join(map(str, row)) + "\n" for row in rows)
+    return mock_survey.run([source[0] for source in sources])
+
+
+# Every source is a lobe, and every pair has a bright galaxy at its midpoint.
+uniform = random.Random(1).uniform
+places = [(10 + n % 50 / 20, n // 50 / 20) for n in range(2000)]
+galaxies = [(f"H{n}", *place, 0.1, uniform(18, 22)) for n, place in enumerate(places)]
+galaxies += [(f"G{n}", uniform(9.7, 12.7), uniform(-0.3, 2.2), 0.1, uniform(18, 24))
+             for n in range(75_000)]
+lobes = [(f"{side}{n}", ra, dec + north, 1, 10)
+         for n, (ra, dec) in enumerate(places) for side, north in (("S", -0.004), ("N", 0.004))]
+summary, _ = run(lobes, galaxies)
+assert (summary["matched"], summary["host_fraction"]) == ("1982", "0.9793"), summary
