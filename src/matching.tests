@@ -263,3 +263,42 @@ test "bystanders that are lost to uncovered sky give no warning, but others do" 
   found = run_masked(sources, optical, landings(sources[0])[..hidden])
   expect (found.warning() is not none) == warns
 }
+
+// What a radio survey can see of an object, and how many times that counts in `host_fraction`.
+// Nothing shows that two lobes belong together if they have no visible host.
+table Object   | sources: Int | hidden: Int | has_host: Bool | counts: Int {
+  compact      | 1            | 0           | true           | 1
+  blank        | 1            | 0           | false          | 1
+  unobserved   | 1            | 1           | false          | 0
+  double       | 2            | 0           | true           | 1
+  hidden_lobe  | 2            | 1           | true           | 1
+  hidden_lobes | 2            | 2           | true           | 1
+  blank_double | 2            | 0           | false          | 2
+}
+
+test "host_fraction is the share of objects with a host, whatever their shapes" (
+  place: Place,
+  seed: u32,
+  count: u8,
+) {
+  var rng = random.new(seed)
+  mix = List.filled_by(3, _ => Object.all[rng.below(Object.all.size)])
+  objects = List.filled_by(count, _ => mix[rng.below(3)])
+  var sources = List<Source>(), optical = List<Source>(), hidden = List<Source>()
+  for at, object in objects {
+    center = offset(place.point(), 1000.0 * F64(at), 0.0)
+    arm = if object.sources == 2 { 6.0 + 20.0 * rng.float() } else { 0.0 }
+    ends = [arm, -arm].map(east => source_at(offset(center, 0.0, east), 1.0))
+    sources.extend(ends[..object.sources])
+    hidden.extend(ends[..object.hidden])
+    if object.has_host { optical.push(source_at(center)) }
+  }
+
+  rng.shuffle(edit sources)
+  found = run_masked(sources, optical, hidden)
+  expect found.matched == optical.size
+
+  // The starting guesses are worth 35 hosts among 50 sources.
+  expected = F64(optical.size + 35) / F64(objects.sum(object => object.counts) + 50)
+  expect found.hosts.fraction.is_near(expected, 0.001)
+}
