@@ -118,8 +118,8 @@ A position is *covered* if it's in some box and in no circle. Shapes include the
 overlap. Without `--coverage` only the circles matter, and a coverage file with no rows covers
 nothing. With either option:
 - An uncovered galaxy is checked for damage and counted in `galaxies`, and is otherwise ignored.
-- An uncovered source has no candidates or bystanders, and no part in what's learned about hosts.
-  Unless it's paired, it's `uncovered`, and its cells from `galaxy` to `no_galaxy` are empty.
+- An uncovered source has no candidates or bystanders. Unless it's paired, it's `uncovered`, has no
+  part in what's learned about hosts, and has empty cells from `galaxy` to `no_galaxy`.
 - A midpoint counts only if it's covered, but its lobes needn't be. In weighing two sources as
   unrelated, an uncovered one weighs 1, and a covered one with no candidates 1 − `host_fraction`.
 - The density of galaxies is divided by the covered share of the circle it's measured in. That's
@@ -146,7 +146,10 @@ Its limits:
    near the edge of the field to tell. So the rounding changes no answer.
 2. **Each is weighed against a random neighbor** by a likelihood ratio, from its offset, its
    magnitude and the density of galaxies around it. How many sources have a host (`host_fraction`),
-   and how bright hosts are, is learned from the catalogs.
+   and how bright hosts are, is learned from the rows that the starting guesses alone would give.
+   Each row that isn't `uncovered` counts once, and a pair counts with its midpoint's candidates. A
+   double with no visible host isn't paired, so it still counts twice, which lowers `host_fraction`.
+   Everything, pairing included, is then decided afresh with what was learned, just once.
 3. **Two similar sources become a pair** if their midpoint may have a host, and that explains them
    better than being unrelated does. Its candidates together need odds of at least 1 to 4 against no
    galaxy, whatever `--confidence` says, so a pair can have any status. Below that the pair isn't

@@ -19,7 +19,7 @@ const parts = 16
 type PerClass = [F64; class_count]
 
 pub type Hosts {
-  pub readonly fraction: F64,  // of radio sources, those with a host in the optical catalog
+  pub readonly fraction: F64,  // of singles and pairs, those with a host in the optical catalog
   preference: PerClass,        // a class's share of the hosts, over its share of all galaxies
 }
 
@@ -52,7 +52,12 @@ pub fn Hosts.total_weight(self, candidates: [Candidate]) -> F64 {
   @weight_of_none() + @weight_of_any(candidates)
 }
 
-// Learns by expectation maximization, from a list of candidates for each radio source. Each round
+// Returns the starting guesses alone.
+pub fn Hosts.guess(class_sizes: [Int; class_count]) -> Hosts {
+  Hosts.from_counts(shares_of(class_sizes), [0.0; class_count], 0)
+}
+
+// Learns by expectation maximization, from a list of candidates for each single or pair. Each round
 // counts the hosts that the last one's probabilities imply.
 pub inline fn Hosts.learn(
   class_sizes: [Int; class_count],

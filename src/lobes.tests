@@ -6,7 +6,7 @@ import ./verdict { Chances }
 
 fn links_of(sources: [Source], optical: [Source], settings: Settings = Settings {}) -> List<Link> {
   galaxies = galaxies_of(optical, settings.field)
-  hosts = Hosts.learn(galaxies.class_sizes, 0, _ => [])
+  hosts = Hosts.guess(galaxies.class_sizes)
   joined(find(Radio(sources, settings), galaxies, hosts, [real])[0]).links
 }
 
@@ -101,7 +101,7 @@ test "in every copy, a midpoint counts just if its odds are at least 1 to 4" (
   }
 
   galaxies = galaxies_of(optical)
-  hosts = Hosts.learn(galaxies.class_sizes, 0, _ => [])
+  hosts = Hosts.guess(galaxies.class_sizes)
   for number, parts in find(radio, galaxies, hosts, copies) {
     (a, b) = ends[number]
     counts = a.squared_chord(b) <= sky.squared_chord_of(settings.pair_span)
@@ -113,7 +113,7 @@ test "in every copy, a midpoint counts just if its odds are at least 1 to 4" (
 // In the largest crowd, a galaxy can be accepted only because no galaxy's probability rounds down.
 test "the shortcut for shifted copies drops nothing that would be matched or accepted" {
   settings = Settings { confidence: each(0.7, 0.999), accept_within: each(none, 1.0) }
-  hosts = Hosts.learn(galaxies_of([source_at(Place.origin.point())]).class_sizes, 0, _ => [])
+  hosts = Hosts.guess(galaxies_of([source_at(Place.origin.point())]).class_sizes)
   weak = Candidate { galaxy: 0, squared_chord: 0.0, class: class_of(20.0), closeness: 0.3 }
   crowd = List.filled(each(0, 1, 10, 1100), weak)
   for step in 1..=200 {

@@ -444,10 +444,10 @@ fn doubtful_host(ra: Str) -> Text { "id,ra,dec,error,mag\nG1,{ra},-30,0.1,20\n" 
 test "lobes whose host is in doubt are an ambiguous pair" with scenarios {
   with_catalogs(two_lobes, doubtful_host("150.00262"), () => {
     stdout = "# radio_sources: 2\n# galaxies: 1\n# pairs: 1\n# matched: 0\n# ambiguous: 1\n"
-      + "# unmatched: 0\n# host_fraction: 0.6731\n# matched_after_shift: 0.00\n"
+      + "# unmatched: 0\n# host_fraction: 0.6937\n# matched_after_shift: 0.00\n"
       + "# false_match_rate: undefined\n# bystanders: 2\n# bystanders_after_shift: 0.00\n"
       + column_names
-      + "pair,north,south,150.0000000,-30.0000000,ambiguous,G1,8.168,0.3471,,,0.6281,0.0246,\n"
+      + "pair,north,south,150.0000000,-30.0000000,ambiguous,G1,8.168,0.3696,,,0.6080,0.0223,\n"
     expect run_command("r o" + each("", " --confidence 0.7", " --confidence 0.999"))
       == CommandResult { stdout }
   })
@@ -465,7 +465,7 @@ test "lobes stay single if the odds of a host are below 1 to 4" with scenarios {
 test "a pair can be unmatched" with scenarios {
   with_catalogs(two_lobes, doubtful_host("150.00273"), () => {
     expect rows("r o --confidence 0.7")
-      == ["pair,north,south,150.0000000,-30.0000000,unmatched,,,,G1,0.1990,0.7707,0.0302,"]
+      == ["pair,north,south,150.0000000,-30.0000000,unmatched,,,,G1,0.2125,0.7592,0.0281,"]
     expect run_command("r o --confidence 0.7").stdout
       .contains("# pairs: 1\n# matched: 0\n# ambiguous: 0\n# unmatched: 1\n")
   })
@@ -474,7 +474,7 @@ test "a pair can be unmatched" with scenarios {
 test "a lobe isn't matched by itself if a pair with a doubtful host is likelier" with scenarios {
   with_catalogs(two_lobes, doubtful_host("150.00262") + "G2,150,-29.99395,0.1,20\n", () => {
     expect rows("r o")
-      == ["pair,north,south,150.0000000,-30.0000000,ambiguous,G1,8.168,0.1865,,,0.6245,0.1889,G2"]
+      == ["pair,north,south,150.0000000,-30.0000000,ambiguous,G1,8.168,0.1870,,,0.6239,0.1889,G2"]
   })
 }
 
@@ -752,7 +752,7 @@ test "a pair's midpoint has to be covered, but its lobes don't" with scenarios {
     # ambiguous: 0
     # unmatched: 2
     # uncovered: 1
-    # host_fraction: 0.6667
+    # host_fraction: 0.6907
     # matched_after_shift: 0.00
     # false_match_rate: 0.000000
     # bystanders: 4
@@ -764,12 +764,12 @@ test "a pair's midpoint has to be covered, but its lobes don't" with scenarios {
     """
 
   lines = """
-    pair,A1,A2,60.0000000,-35.0000000,matched,GA,5.000,0.9919,,,0.0071,0.0008,
+    pair,A1,A2,60.0000000,-35.0000000,matched,GA,5.000,0.9927,,,0.0064,0.0007,
     single,B1,,60.9938961,-34.9999998,unmatched,,,,,,1.0000,0.0000,
     single,B2,,61.0061039,-34.9999998,unmatched,,,,,,1.0000,0.0000,
-    single,C1,,61.9938961,-34.9999998,uncovered,,,,,,,0.1209,GC
-    single,C2,,62.0061039,-34.9999998,matched,GC2,1.000,0.8788,,,0.0002,0.1209,GC
-    pair,D1,D2,63.0000000,-35.0000000,matched,GD,5.000,0.9902,,,0.0071,0.0025,
+    single,C1,,61.9938961,-34.9999998,uncovered,,,,,,,0.1207,GC
+    single,C2,,62.0061039,-34.9999998,matched,GC2,1.000,0.8790,,,0.0001,0.1207,GC
+    pair,D1,D2,63.0000000,-35.0000000,matched,GD,5.000,0.9910,,,0.0064,0.0024,
 
     """
 
@@ -1211,7 +1211,7 @@ test "--accept-within measures from a pair's midpoint" with scenarios {
     # matched: 1
     # ambiguous: 1
     # unmatched: 0
-    # host_fraction: 0.6481
+    # host_fraction: 0.7113
     # matched_after_shift: 0.00
     # false_match_rate: 0.000000
     # bystanders: 4
@@ -1220,8 +1220,8 @@ test "--accept-within measures from a pair's midpoint" with scenarios {
     """
 
   lines = """
-    pair,W,E,0.0003928,-45.0000000,matched,G1,1.414,0.9961,,,0.0037,0.0001,
-    pair,A,B,10.0003928,-45.0000000,ambiguous,G2,3.162,0.9858,,,0.0136,0.0005,
+    pair,W,E,0.0003928,-45.0000000,matched,G1,1.414,0.9971,,,0.0028,0.0000,
+    pair,A,B,10.0003928,-45.0000000,ambiguous,G2,3.162,0.9894,,,0.0102,0.0003,
 
     """
 

@@ -85,11 +85,20 @@ fn weigh(
 
   radio = Radio(sources, settings)
   singles = Singles(radio, galaxies)
-  covered = singles.covered_rows()
-  hosts = Hosts.learn(galaxies.class_sizes, covered.size, at => singles.get(covered[at]))
+  hosts = learn_hosts(radio, singles, galaxies)
 
   // The shifted copies keep what was learned from the real one, so that they face the same test.
   (singles, hosts, find_in_copies(radio, singles, galaxies, hosts))
+}
+
+// Learns from the rows that the starting guesses alone would give. A lobe has no host of its own,
+// so learning from the sources one by one would count each double as two that lack one.
+fn learn_hosts(radio: Radio, singles: Singles, galaxies: Galaxies) -> Hosts {
+  var found = lobes.find(radio, galaxies, Hosts.guess(galaxies.class_sizes), [real])
+  links = lobes.joined(found.remove(real)).links
+  var groups = grouping.groups(radio.sources.size, links)
+  groups.retain(group => is_covered(group, singles))
+  Hosts.learn(galaxies.class_sizes, groups.size, at => candidates_of(groups[at], singles, links))
 }
 
 // It's quickest to go through all the copies at once. But if some errors are large, how far to
@@ -170,16 +179,24 @@ fn count_false(take findings: Findings, hosts: Hosts, settings: Settings) -> Int
   count
 }
 
-inline fn Matches.candidates(self, group: Group) -> [Candidate] {
+inline fn candidates_of(group: Group, singles: Singles, links: [Link]) -> [Candidate] {
   match group {
-    :single(row) => @singles.get(row)
-    :pair(_, _, link) => @links[link].candidates[..]
+    :single(row) => singles.get(row)
+    :pair(_, _, link) => links[link].candidates[..]
+  }
+}
+
+// A pair is always covered, since an uncovered midpoint has no candidates, and so doesn't count.
+inline fn is_covered(group: Group, singles: Singles) -> Bool {
+  match group {
+    :single(row) => singles.covered[row]
+    :pair(_, _, _) => true
   }
 }
 
 // Starts to fetch what `chances` needs for some groups.
 pub fn Matches.prefetch(self, groups: [Group]) {
-  for group in groups { @candidates(group).prefetch(0) }
+  for group in groups { candidates_of(group, @singles, @links).prefetch(0) }
 }
 
 pub fn Matches.chances(self, group: Group) -> Chances {
@@ -189,10 +206,9 @@ pub fn Matches.chances(self, group: Group) -> Chances {
     :pair(_, _, link) => lists_just(result.galaxies, @links[link].candidates)
   }
 
-  Chances(@candidates(group), @hosts, @rivalries.of(group).pairing())
+  Chances(candidates_of(group, @singles, @links), @hosts, @rivalries.of(group).pairing())
 }
 
-// A pair is always covered, since an uncovered midpoint has no candidates, and so doesn't count.
 pub fn Matches.status(self, group: Group, chances: Chances, settings: Settings) -> Status {
   claim (result is :uncovered) == (group is :single(row) and not @singles.covered[row])
   claim result is :uncovered
@@ -201,7 +217,7 @@ pub fn Matches.status(self, group: Group, chances: Chances, settings: Settings) 
   // A source on sky that nobody observed is never said to lack a host, or to have one.
   claim if group is :single(row) and result is :unmatched | :matched { @singles.covered[row] }
 
-  if group is :single(row) and not @singles.covered[row] { return :uncovered }
+  if not is_covered(group, @singles) { return :uncovered }
   chances.status(settings.confidence, settings.accept_within)
 }
 

@@ -480,7 +480,9 @@ pub fn output(
   model = Model { optical, settings, shapes }
   covered = radio.filter(row => shapes.cover(row.point))
   singles = model.singles(radio)
-  hosts = learn(optical, model.singles(covered))
+  guessed = model.entries(radio, singles, learn(optical, []))
+  counted = guessed.filter(entry => shapes.cover(entry.point))
+  hosts = learn(optical, counted.map(entry => entry.candidates))
   entries = model.entries(radio, singles, hosts)
 
   shifts = model.shifts(radio, singles, hosts)

@@ -16,16 +16,6 @@ pub inline fn Singles.get(self, row: Int) -> [Candidate] {
   @blocks[row / run_size].get(row % run_size)
 }
 
-pub fn Singles.covered_rows(self) -> List<Size> {
-  var rows = List<Size>()
-  rows.reserve_exact(@covered.size)
-  for row, is_covered in @covered {
-    if is_covered { rows.push(row) }
-  }
-
-  rows
-}
-
 // Searches in the order of the bands, and then puts the lists in the order of the rows.
 pub fn Singles.new(radio: Radio, galaxies: Galaxies) -> Singles {
   claim result.covered == radio.sources.map(source => galaxies.outline.has(source.degrees()))
