@@ -1406,3 +1406,26 @@ test "a pair counts as one source with a host in what's learned" with scenarios 
   stdout = totals + column_names + lines
   with_catalogs(radio, optical, () => { expect run_command("r o") == CommandResult { stdout } })
 }
+
+const one_source = "id,ra,dec,error,flux\nR,10,0,1,1\n"
+
+test "a neighbor of a rare magnitude doesn't take the match from a bright host" with scenarios {
+  optical = "id,ra,dec,error,mag\nH,10,0,0.1,18.5\nFAINT,10,0.0005,0.1,{each(23.6, 99.0)}\n"
+    + numbered_rows("B", "11,1,0.1,18.5", 1000)
+    + numbered_rows("F", "11,1,0.1,23", 1000)
+  with_catalogs(one_source, optical, () => {
+    expect rows("r o")
+      == ["single,R,,10.0000000,0.0000000,matched,H,0.000,0.9233,FAINT,0.0765,0.0000,0.0000,"]
+  })
+}
+
+test "two galaxies in 200 are a class, and one that's left over joins the last" with scenarios {
+  optical = "id,ra,dec,error,mag\nM14,10,0.0004,0.1,14\nM17,10,-0.0004,0.1,17.4\n"
+    + "M99,10.0002,0,0.1,99\nA,11,1,0.1,16\nB,11,1,0.1,17\n"
+    + numbered_rows("F", "11,1,0.1,22", 195)
+  with_catalogs(one_source, optical, () => {
+    row = "single,R,,10.0000000,0.0000000,ambiguous,M14,1.440,0.6323,"
+      + "M17;M99,0.2619;0.1056,0.0000,0.0000,"
+    expect rows("r o") == [row]
+  })
+}
