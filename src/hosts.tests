@@ -68,3 +68,26 @@ test "what's learned is the plain version's, to the last bit" (seed: u32, count:
   expect learn(optical(), lists)
     == Hosts { fraction: expected.fraction, preference: expected.preference }
 }
+
+// Returns a catalog's magnitudes, and its classes, which have from one galaxy to a million.
+fn uneven_catalog(edit rng: random.Rng) -> (List<F64>, [Int; class_count]) {
+  magnitudes = List.filled_by(1 + rng.below(30), _ => 130.0 * rng.float() - 30.0)
+  var sizes = [0; class_count]
+  for magnitude in magnitudes { sizes[class_of(magnitude)] += 1 << rng.below(21) }
+  (magnitudes, sizes)
+}
+
+// A source adds at most a fiftieth to a class's share of the hosts, which is twice the least share
+// of the galaxies that a class may have.
+test "a few sources teach little about any magnitude, however rare it is" (seed: u32) {
+  var rng = random.new(seed)
+  (magnitudes, sizes) = uneven_catalog(edit rng)
+  lists = List.filled_by(1 + rng.below(5), _ => List.filled_by(1 + rng.below(3), _ => {
+    candidate(magnitudes[rng.below(magnitudes.size)], 10.0.pow(8.0 * rng.float() - 4.0))
+  }))
+
+  (guessed, learned) = (Hosts.guess(sizes), learn(sizes, lists))
+  for class in magnitudes.map(magnitude => class_of(magnitude)) {
+    expect 0.0 < learned.preference[class] <= guessed.preference[class] + 2.0 * F64(lists.size)
+  }
+}
