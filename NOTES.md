@@ -31,6 +31,8 @@ None.
 13. `--accept-within` changes no cell of a row but `status`, and that only from `ambiguous` to
     `matched`.
 14. `--accept-within` never accepts a row whose printed separation is above its value.
+15. Every covered galaxy is in exactly one class of magnitude, and every class holds at least 1% of
+    them.
 
 ## Other rules
 The owner has decided these, which the spec leaves open:
@@ -56,7 +58,7 @@ The rest:
 - A box from 360 to 0, or with `ra_min` equal to `ra_max`, is just a stretch of one meridian.
 - A mask's circles reach a billionth of an arcsecond further, so rounding can't lose their edges.
 - At a pole, north is the way that the position's own meridian would carry on.
-- A blank value is damage. A magnitude of 99 counts as very faint, and one of -99 is refused.
+- A blank value is damage. A magnitude of 99 counts among the faintest, and one of -99 is refused.
 - A repeated id is reported by the id, and other damage by its line.
 - Distances are compared as chords, which are within 0.01% of the angles below 2 degrees.
 - Bystanders reach a billionth of an arcsecond past 30″, so rounding can't lose one at just 30″.

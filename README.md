@@ -150,6 +150,11 @@ Its limits:
    Each row that isn't `uncovered` counts once, and a pair counts with its midpoint's candidates. A
    double with no visible host isn't paired, so it still counts twice, which lowers `host_fraction`.
    Everything, pairing included, is then decided afresh with what was learned, just once.
+
+   Brightness goes by classes, and magnitudes within a class aren't told apart. Starting from the
+   brightest, half-magnitude steps are joined until they hold at least 1% of the covered galaxies, and
+   then another class begins. A remainder with less joins the class before it. So a rare magnitude of
+   99 counts the same as the faintest ordinary ones.
 3. **Two similar sources become a pair** if their midpoint may have a host, and that explains them
    better than being unrelated does. Its candidates together need odds of at least 1 to 4 against no
    galaxy, whatever `--confidence` says, so a pair can have any status. Below that the pair isn't
@@ -189,7 +194,10 @@ No proof says that a match is the true host, or that the false match rate is rig
   poles and where longitude wraps too. A midpoint may be skipped as hopeless, and get no candidates.
   Which ones are skipped is only tested.
 - **Every covered galaxy that's read is kept once, and no other is,** on any number of cores. Each
-  keeps its own position, error and class of magnitude, and is counted once in that class.
+  keeps its own position, error and half-magnitude step, and is counted once in that step.
+- **Every covered galaxy is in exactly one joined class, and each of those holds at least 1% of
+  them.** No class could have ended at a brighter magnitude. Using the classes in the starting guesses
+  and in learning is only tested.
 - **Storing a number or an id doesn't change it,** except that -0 becomes 0 and the spaces around an
   id are dropped. Finding a repeated id is only tested.
 - **Every radio source that's read appears exactly once,** alone or in a pair. Unless output is lost,

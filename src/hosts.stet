@@ -3,6 +3,7 @@
 // This is the likelihood ratio method of Sutherland and Saunders (1992). Each explanation of a
 // target has a weight, and its probability is its share of their total.
 import parallel
+import ./classes { JoinedClass }
 import ./galaxies { class_count }
 import ./search { Bar, Candidate }
 
@@ -20,7 +21,7 @@ type PerClass = [F64; class_count]
 
 pub type Hosts {
   pub readonly fraction: F64,  // of singles and pairs, those with a host in the optical catalog
-  preference: PerClass,        // a class's share of the hosts, over its share of all galaxies
+  preference: PerClass,        // a joined class's share of the hosts, over that of the galaxies
 }
 
 pub fn Hosts.weight(self, candidate: Candidate) -> F64 {
@@ -54,7 +55,7 @@ pub fn Hosts.total_weight(self, candidates: [Candidate]) -> F64 {
 
 // Returns the starting guesses alone.
 pub fn Hosts.guess(class_sizes: [Int; class_count]) -> Hosts {
-  Hosts.from_counts(shares_of(class_sizes), [0.0; class_count], 0)
+  Hosts.from_counts(classes.joined(class_sizes), [0.0; class_count], 0)
 }
 
 // Learns by expectation maximization, from a list of candidates for each single or pair. Each round
@@ -75,11 +76,11 @@ pub inline fn Hosts.learn(
     part
   })
 
-  Hosts.learn_from(shares_of(class_sizes), radio_count, evidence)
+  Hosts.learn_from(classes.joined(class_sizes), radio_count, evidence)
 }
 
-fn Hosts.learn_from(shares: PerClass, radio_count: Size, evidence: [Evidence]) -> Hosts {
-  var hosts = Hosts.from_counts(shares, [0.0; class_count], 0)
+fn Hosts.learn_from(joined: [JoinedClass], radio_count: Size, evidence: [Evidence]) -> Hosts {
+  var hosts = Hosts.from_counts(joined, [0.0; class_count], 0)
   for _ in 0..learning_rounds {
     expected = parallel.fold(
       evidence.size,
@@ -90,17 +91,10 @@ fn Hosts.learn_from(shares: PerClass, radio_count: Size, evidence: [Evidence]) -
         for class in 0..class_count { counts[class] += part[class] }
       },
     )
-    hosts = Hosts.from_counts(shares, expected, radio_count)
+    hosts = Hosts.from_counts(joined, expected, radio_count)
   }
 
   hosts
-}
-
-fn shares_of(class_sizes: [Int; class_count]) -> PerClass {
-  var shares = [0.0; class_count]
-  one = 1.0 / F64(class_sizes.sum())
-  for class, size in class_sizes { shares[class] = added_up(one, size) }
-  shares
 }
 
 // Returns just what adding a term so many times does. Between two powers of two, every addition
@@ -156,19 +150,26 @@ simd fn Evidence.count_hosts(self, hosts: Hosts, edit counts: PerClass) {
 
 // The guess is that hosts are bright: half of them are among the brightest quarter of galaxies, a
 // tenth among the brightest hundredth, and so on.
-fn Hosts.from_counts(shares: PerClass, counts: PerClass, radio_count: Int) -> Hosts {
-  var host_count = 0.0
-  for count in counts { host_count += count }
-
+fn Hosts.from_counts(joined: [JoinedClass], counts: PerClass, radio_count: Int) -> Hosts {
+  host_count = total_of(counts)
+  share_of_one = 1.0 / F64(joined.sum(class => class.size))
   var preference = [0.0; class_count], brighter = 0.0
-  for class, share in shares {
-    if share == 0.0 { continue }
+  for class in joined {
+    if class.size == 0 { continue }
+    share = added_up(share_of_one, class.size)
     guess = (brighter + share).sqrt() - brighter.sqrt()
-    share_of_hosts = (counts[class] + guess_strength * guess) / (host_count + guess_strength)
-    preference[class] = share_of_hosts / share
+    count = total_of(counts[class.start..class.end])
+    share_of_hosts = (count + guess_strength * guess) / (host_count + guess_strength)
+    preference[class.start..class.end].fill(share_of_hosts / share)
     brighter += share
   }
 
   fraction = (host_count + guess_strength * guessed_fraction) / (F64(radio_count) + guess_strength)
   Hosts { fraction, preference }
+}
+
+fn total_of(counts: [F64]) -> F64 {
+  var total = 0.0
+  for count in counts { total += count }
+  total
 }

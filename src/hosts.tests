@@ -50,11 +50,18 @@ test "adding up a term at once gives what a loop does" (total: u32, times: u16, 
 
 test "what's learned is the plain version's, to the last bit" (seed: u32, count: u8) {
   var rng = random.new(seed)
+
+  // These thin out at both ends, so that classes are joined there.
+  more = List.filled_by(each(0, 196, rng.below(600)), _ => {
+    20.0 + 20.0 * (2.0 * rng.float() - 1.0).powi(5)
+  })
+
+  magnitudes = more + [18.0, 22.0, 22.0, 22.0]
   lists = List.filled_by(count, _ => List.filled_by(rng.below(4), _ => {
-    candidate(if rng.below(2) == 0 { 18.0 } else { 22.0 }, 100.0 * rng.float())
+    candidate(magnitudes[rng.below(magnitudes.size)], 100.0 * rng.float())
   }))
 
-  rows = [18.0, 22.0, 22.0, 22.0].map(brightness => plain.Row {
+  rows = magnitudes.map(brightness => plain.Row {
     id: "",
     point: Point(0.0, 0.0),
     error: 0.0,
@@ -65,7 +72,7 @@ test "what's learned is the plain version's, to the last bit" (seed: u32, count:
     plain.Candidate { galaxy: 0, squared_chord: 0.0, class: one.class, closeness: one.closeness }
   })))
 
-  expect learn(optical(), lists)
+  expect learn(class_sizes(magnitudes), lists)
     == Hosts { fraction: expected.fraction, preference: expected.preference }
 }
 

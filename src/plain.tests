@@ -162,9 +162,26 @@ fn Hosts.present(self, candidates: [Candidate]) -> F64 {
 
 fn Hosts.total(self, candidates: [Candidate]) -> F64 { @absent() + @present(candidates) }
 
+// Returns the half-magnitude classes in each joined one, and its share of the galaxies.
+fn joined_classes(optical: [Row]) -> List<(List<Int>, F64)> {
+  own = optical.map(row => class_of(row.brightness))
+  var joined = List<List<Int>>(), open = List<Int>(), held = 0
+  for class in 0..261 {
+    open.push(class)
+    held += own.count(one => one == class)
+    if 100 * held < own.size { continue }
+    joined.push(open.take())
+    held = 0
+  }
+
+  joined[joined.size - 1].append(open)
+  joined.map(classes => {
+    (classes, added(0.0, own.filter(one => classes.has(one)).map(_ => 1.0 / F64(own.size))))
+  })
+}
+
 pub fn learn(optical: [Row], lists: [List<Candidate>]) -> Hosts {
-  var shares = [0.0; 261]
-  for row in optical { shares[class_of(row.brightness)] += 1.0 / F64(optical.size) }
+  shares = joined_classes(optical)
   var hosts = hosts_from(shares, [0.0; 261], 0)
   for _ in 0..20 {
     expected = parallel.fold(
@@ -185,13 +202,17 @@ pub fn learn(optical: [Row], lists: [List<Candidate>]) -> Hosts {
   hosts
 }
 
-fn hosts_from(shares: PerClass, counts: PerClass, radio_count: Int) -> Hosts {
+fn hosts_from(shares: [(List<Int>, F64)], counts: PerClass, radio_count: Int) -> Hosts {
   var host_count = 0.0, preference = [0.0; 261], brighter = 0.0
   for count in counts { host_count += count }
-  for class, share in shares {
+  for (classes, share) in shares {
     if share == 0.0 { continue }
     guess = (brighter + share).sqrt() - brighter.sqrt()
-    preference[class] = (counts[class] + 50.0 * guess) / (host_count + 50.0) / share
+    count = added(0.0, classes.map(class => counts[class]))
+    for class in classes {
+      preference[class] = (count + 50.0 * guess) / (host_count + 50.0) / share
+    }
+
     brighter += share
   }
 
