@@ -1429,3 +1429,32 @@ test "two galaxies in 200 are a class, and one that's left over joins the last" 
     expect rows("r o") == [row]
   })
 }
+
+test "a second file of an outline is refused, and not used in place of the first" with scenarios {
+  (option, first, second) = each(
+    ("--mask", "ra,dec,radius\n150.202,-30.101,15\n", "ra,dec,radius\n150,-30,5\n"),
+    ("--coverage", "{box_names}149,151,-31,-29\n", "{box_names}359,1,-46,-44\n"),
+  )
+  files = [("r", example_radio), ("o", example_optical), ("a", first[..]), ("b", second[..])]
+  scenarios.run(main, autostart: false, files: files.map(x => (x.0, x.1.bytes)), () => {
+    expect run_command("r o {option} a {option} b") == given_twice(option)
+  })
+}
+
+// The options come from the help, so that one that's added later is tried too.
+test "any option that takes a value is refused if it's given twice" with scenarios {
+  with_catalogs(example_radio, example_optical, () => {
+    help = run_command("--help").stdout
+    lines = help.lines().filter(line => line.trim().starts_with("--"))
+    expect lines.size >= 9
+    for line in lines {
+      option = line.trim().cut(' ').0
+      expect run_command("r o {option} 0.9 {option} 0.9") == given_twice(option)
+      expect run_command("{option}=0.8 r o {option} 0.9") == given_twice(option)
+    }
+  })
+}
+
+fn given_twice(option: Str) -> CommandResult {
+  CommandResult { exit_code: 2, stderr: "skymatch: {option} was given twice (see --help)\n" }
+}
