@@ -33,6 +33,7 @@ None.
 14. `--accept-within` never accepts a row whose printed separation is above its value.
 15. Every covered galaxy is in exactly one class of magnitude, and every class holds at least 1% of
     them.
+16. No file that's given for the outline is silently ignored.
 
 ## Other rules
 The owner has decided these, which the spec leaves open:

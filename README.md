@@ -48,7 +48,8 @@ may have been cut short. A cut between rows goes unnoticed.
 | `--shift` | 120″ | How far to shift the radio sources. It must be at least twice the pair span |
 
 The exit code is 1 for a damaged catalog, 2 for a wrong option or a file that can't be read, and 3
-if output was lost. A file that's written to while it's being read counts as one that can't be read.
+if output was lost. An option that's given twice is wrong, even with the same value, so put all of a
+mask in one file. A file that's written to while it's being read counts as one that can't be read.
 Warnings leave the exit code at 0. A successful run with none writes nothing on standard error.
 
 ## Output

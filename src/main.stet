@@ -86,7 +86,7 @@ fn run(options: Options) {
 
 fn main() -> u8 {
   cores.use_huge_pages()
-  options = cli.read<Options>("skymatch") catch e { return cli.report(e) }
+  options = cli.read<Options>("skymatch", reject_repeats: true) catch e { return cli.report(e) }
   run(options) catch failure {
     return io.report(failure.exit_code, "skymatch: {system.unquoted_line(failure.message)}")
   }
