@@ -1458,3 +1458,16 @@ test "any option that takes a value is refused if it's given twice" with scenari
 fn given_twice(option: Str) -> CommandResult {
   CommandResult { exit_code: 2, stderr: "skymatch: {option} was given twice (see --help)\n" }
 }
+
+test "badly placed galaxies a degree away don't spoil a sure match" with scenarios {
+  (count, probability) = each((40, "0.9899"), (900, "0.9898"))
+  far = List.filled_by(count, at => 100 + at)
+  optical = "id,ra,dec,error,mag\nG,10,0.0009,0.1,20\n"
+    + far.map(number => "F{number},10.{number},1,999,20\n").join("")
+  (ids, chances) = (far.map(number => "F{number}").join(";"), far.map(_ => "0.0000").join(";"))
+  with_catalogs(one_source, optical, () => {
+    row = "single,R,,10.0000000,0.0000000,matched,G,3.240,{probability},"
+      + "{ids},{chances},0.0100,0.0000,"
+    expect rows("r o") == [row]
+  })
+}
