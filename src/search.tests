@@ -130,3 +130,24 @@ test "a hole at one of a field's 49 points takes a 49th of the closeness" {
   ratio = candidates(sources, target, hole)[0].closeness / candidates(sources, target)[0].closeness
   expect ratio.is_near(share / 49.0, 1e-12)
 }
+
+test "only the galaxies in a field crowd it, whatever their errors" (place: Place, seed: u32) {
+  var rng = random.new(seed)
+  (error, field) = each((1.0, 120.0), (30.0, 600.0))
+  (inside, outside) = (rng.below(4), rng.below(30))
+  distances = List.filled_by(inside + outside, row => {
+    field * if row < inside { 0.999 * rng.float() } else { 1.001 + 10.0 * rng.float() }
+  })
+
+  sources = List.filled_by(distances.size, row => {
+    point = place.point().moved(sky.Heading.all[rng.below(4)], distances[row])
+    source_at(point, distances[row] * rng.float())
+  })
+
+  for candidate in candidates(sources, target_at(place.point(), error)) {
+    variance = error.powi(2) + sources[candidate.galaxy].error.powi(2)
+    falloff = (-distances[candidate.galaxy].powi(2) / (2.0 * variance)).exp()
+    crowd = field * field / (2.0 * variance) * falloff / candidate.closeness
+    expect crowd.is_near(F64(max(inside, 1)), 0.01)
+  }
+}
