@@ -63,7 +63,8 @@ The rest:
 - A repeated id is reported by the id, and other damage by its line.
 - Distances are compared as chords, which are within 0.01% of the angles below 2 degrees.
 - Bystanders reach a billionth of an arcsecond past 30″, so rounding can't lose one at just 30″.
-- Crowding is measured over at least 20 times a source's error, whatever `--field` says.
+- Crowding is measured over at least 20 times a source's error, whatever `--field` says. It counts
+  the covered galaxies whose positions are in that circle, or one if there are none.
 - Whatever `--shift` says, a source is shifted by at least 10 times its error, combined with that of
   any galaxy that may be its host. For a host at their midpoint, two possible lobes both go further
   still, by up to their span. No shift is over 180 degrees.

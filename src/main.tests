@@ -1464,7 +1464,9 @@ test "badly placed galaxies a degree away don't spoil a sure match" with scenari
   far = List.filled_by(count, at => 100 + at)
   optical = "id,ra,dec,error,mag\nG,10,0.0009,0.1,20\n"
     + far.map(number => "F{number},10.{number},1,999,20\n").join("")
-  (ids, chances) = (far.map(number => "F{number}").join(";"), far.map(_ => "0.0000").join(";"))
+  listed = far.filter(number => number < 962)  // The rest are more than five errors away.
+  ids = listed.map(number => "F{number}").join(";")
+  chances = listed.map(_ => "0.0000").join(";")
   with_catalogs(one_source, optical, () => {
     row = "single,R,,10.0000000,0.0000000,matched,G,3.240,{probability},"
       + "{ids},{chances},0.0100,0.0000,"

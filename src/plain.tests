@@ -121,7 +121,7 @@ fn Model.candidates(self, point: Point, target_variance: F64) -> List<Candidate>
 
   if found.is_empty() { return found }
   share = @shapes.covered_share(point, sky.arcseconds_of(field))
-  density = F64(max(neighbors, found.size)) / sky.area_within(field) / share
+  density = F64(max(neighbors, 1)) / sky.area_within(field) / share
   for edit candidate in found { candidate.closeness /= density }
   found
 }

@@ -533,8 +533,8 @@ inline fn weigh_against_neighbors(
 
   if candidates.size > 1 { candidates.sort_by(candidate => candidate.galaxy) }
 
-  // A target's candidates always count as neighbors, even those whose own errors reach it from
-  // outside the field, so the density is never 0.
-  density = F64(max(neighbors, candidates.size)) / sky.area_within(field) / covered_share
+  // A candidate's own error may reach a target from outside an empty field, which counts as having
+  // one galaxy, so that the density is never 0.
+  density = F64(max(neighbors, 1)) / sky.area_within(field) / covered_share
   for edit candidate in candidates { candidate.closeness /= density }
 }
