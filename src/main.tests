@@ -1473,3 +1473,25 @@ test "badly placed galaxies a degree away don't spoil a sure match" with scenari
     expect rows("r o") == [row]
   })
 }
+
+test "lobes that are exactly at --pair-ratio or --pair-span are a pair" with scenarios {
+  radio = "id,ra,dec,error,flux\nA,10,10,1,0.7\nB,10,10.01,1,2.1\n"
+  stdout = "# radio_sources: 2\n# galaxies: 1\n# pairs: 1\n# matched: 1\n# ambiguous: 0\n"
+    + "# unmatched: 0\n# host_fraction: 0.7059\n# matched_after_shift: 0.00\n"
+    + "# false_match_rate: 0.000000\n# bystanders: 2\n# bystanders_after_shift: 0.00\n"
+    + column_names
+    + "pair,A,B,10.0000000,10.0050000,matched,G,0.000,0.9997,,,0.0002,0.0000,\n"
+  with_catalogs(radio, "id,ra,dec,error,mag\nG,10,10.005,0.1,18\n", () => {
+    expect run_command("r o {each("--pair-ratio 3", "--pair-span 36")}") == CommandResult { stdout }
+  })
+}
+
+test "lobes that are just past --pair-ratio or --pair-span stay single" with scenarios {
+  radio = "id,ra,dec,error,flux\nA,10,10,1,0.7\nB,10,10.009,1,2.100001\n"
+    + "C,20,10,1,1\nD,20,10.0100001,1,1\n"
+  with_catalogs(radio, "id,ra,dec,error,mag\nG,10,10.0045,0.1,18\nH,20,10.005,0.1,18\n", () => {
+    expect run_command("r o --pair-ratio 3 --pair-span 36").stdout.contains(
+      "# pairs: 0\n# matched: 0\n# ambiguous: 0\n# unmatched: 4\n# host_fraction: 0.6481\n"
+    )
+  })
+}
