@@ -122,3 +122,62 @@ test "the shortcut for shifted copies drops nothing that would be matched or acc
     if status is :matched { expect could_match(candidates, hosts, settings) }
   }
 }
+
+// Reads so many times a power of ten from its decimal text, as from a catalog or an option.
+fn written(digits: Int, exponent: Int) -> F64 {
+  "{digits}e{exponent}".to_float() else panic("not a number")
+}
+
+const steps_per_degree = 10_000_000
+
+// Returns two places that are exactly so many steps apart as written: along a meridian, along the
+// equator, across longitude 0 or across a pole.
+fn steps_apart(edit rng: random.Rng, steps: Int) -> List<Point> {
+  (quarter, turn) = (90 * steps_per_degree, 360 * steps_per_degree)
+  (ra, dec) = (rng.below(turn), rng.below(2 * quarter - steps) - quarter)
+  (part, pole) = (rng.below(steps), 2 * rng.below(2) - 1)
+  ends = match rng.below(4) {
+    0 => [(ra, dec), (ra, dec + steps)]
+    1 => [(ra, 0), ((ra + steps) % turn, 0)]
+    2 => [(turn - part, 0), (steps - part, 0)]
+    else => [
+      (ra, pole * (quarter - part)),
+      ((ra + turn / 2) % turn, pole * (quarter - steps + part)),
+    ]
+  }
+
+  ends.map(((x, y)) => Point(written(x, -7), written(y, -7)))
+}
+
+test "both limits include their edges and no more, anywhere and in any unit of flux" (seed: u32) {
+  var rng = random.new(seed)
+  steps = 1 + rng.below(1 << rng.below(30))
+  (flux, unit, percent) = (1 + rng.below(9999), rng.below(600) - 300, 101 + rng.below(2000))
+  [a, b] = steps_apart(edit rng, steps) else panic("two places")
+  var sources = [
+    source_at(a, brightness: written(100 * flux, unit)),
+    source_at(b, brightness: written(percent * flux, unit)),
+  ]
+  rng.shuffle(edit sources)
+
+  // A limit may fall short by a microarcsecond, of which a step has 360, or by a billionth.
+  (microarcseconds, billionths, count) = each((0, 0, 1), (1, 0, 0), (0, 1, 0))
+  pair_span = written(360 * steps - microarcseconds, -6)
+  pair_ratio = written(percent * (1_000_000_000 - billionths), -11)
+  settings = Settings { pair_span, pair_ratio, shift: 2.0 * pair_span }
+  host = source_at(sky.points_toward([a.plus(b)])[0])
+  expect links_of(sources, [host], settings).size == count
+}
+
+test "sources at exactly the ratio count as similar, in any unit of flux" (seed: u32) {
+  var rng = random.new(seed)
+  (flux, unit, tenths) = (1 + rng.below(999), rng.below(600) - 300, 10 + rng.below(90))
+  (low, high) = (written(100 * flux, unit), written(tenths * tenths * flux, unit))
+  middle = written(10 * tenths * flux, unit)
+  center = each(Place.ordinary, Place.north_pole).point()
+  pair = lobes(center, 40.0).map(lobe => Source { ..lobe, brightness: middle })
+  others = [low, high].map(brightness => source_at(offset(center, 300.0, 0.0), 1.0, brightness))
+  (host, settings) = ([source_at(center)], Settings { pair_ratio: written(tenths, -1) })
+  alone = links_of(pair, host, settings)[0].odds
+  expect (alone / links_of(pair + others, host, settings)[0].odds).is_near(3.0, 1e-9)
+}
