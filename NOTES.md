@@ -34,6 +34,8 @@ None.
 15. Every covered galaxy is in exactly one class of magnitude, and every class holds at least 1% of
     them.
 16. No file that's given for the outline is silently ignored.
+17. Two sources within both pair limits, edges included, are always tried as a pair, unless
+    `--pair-span` is 0.
 
 ## Other rules
 The owner has decided these, which the spec leaves open:
@@ -63,6 +65,9 @@ The rest:
 - A repeated id is reported by the id, and other damage by its line.
 - Distances are compared as chords, which are within 0.01% of the angles below 2 degrees.
 - Bystanders reach a billionth of an arcsecond past 30″, so rounding can't lose one at just 30″.
+- `--pair-span` reaches a tenth of a microarcsecond further, and `--pair-ratio` a ten-billionth of
+  itself, so rounding can't lose their edges. A flux below about 1e-314 keeps fewer than nine digits,
+  and counts as within the ratio if it may have been so as written.
 - Crowding is measured over at least 20 times a source's error, whatever `--field` says. It counts
   the covered galaxies whose positions are in that circle, or one if there are none.
 - Whatever `--shift` says, a source is shifted by at least 10 times its error, combined with that of

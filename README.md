@@ -47,6 +47,9 @@ may have been cut short. A cut between rows goes unnoticed.
 | `--pair-ratio` | 4 | How many times brighter one lobe may be than the other |
 | `--shift` | 120″ | How far to shift the radio sources. It must be at least twice the pair span |
 
+`--pair-span` and `--pair-ratio` include their edges, for the numbers as written. Rounding may decide
+only for lobes that are over by less than a microarcsecond, or a billionth of the ratio.
+
 The exit code is 1 for a damaged catalog, 2 for a wrong option or a file that can't be read, and 3
 if output was lost. An option that's given twice is wrong, even with the same value, so put all of a
 mask in one file. A file that's written to while it's being read counts as one that can't be read.

@@ -5,7 +5,9 @@ import ./catalog { variance_of }
 import ./galaxies { Galaxies }
 import ./hosts { Hosts }
 import ./lobes { Findings, lopsided_variance }
-import ./radio { Radio, Shift, clearance_of, frame_variance, run_size, single_variance }
+import ./radio {
+  Radio, Shift, clearance_of, frame_variance, longest_span, run_size, single_variance,
+}
 import ./search { Candidate }
 import ./singles { Singles }
 import ./sky
@@ -38,7 +40,7 @@ pub fn usual_shift_clears_all(radio: Radio, galaxies: Galaxies) -> Bool {
   var host_variance = 0.0
   for tier in galaxies.tiers { host_variance = max(host_variance, tier.largest_variance) }
   variance = variance_of(largest_error) + frame_variance(settings) + host_variance
-  lobe_clearance(variance, sky.squared_chord_of(settings.pair_span)) < 0.999 * settings.shift
+  lobe_clearance(variance, longest_span(settings)) < 0.999 * settings.shift
 }
 
 fn for_singles(radio: Radio, singles: Singles, galaxies: Galaxies, hosts: Hosts) -> List<Shift> {

@@ -10,7 +10,9 @@ import ./catalog { Source }
 import ./circles { Spot, batch_size }
 import ./galaxies { Galaxies }
 import ./hosts { Hosts }
-import ./radio { Couple, Radio, Run, frame_variance, points_of, real, single_variance, transposed }
+import ./radio {
+  Couple, Radio, Run, frame_variance, longest_span, points_of, real, single_variance, transposed,
+}
 import ./search { Bar, Candidate, Search, Target }
 import ./settings { Settings }
 import ./sky { Compass, Degrees, Heading, Point }
@@ -28,6 +30,12 @@ const least_midpoint_odds = 0.25
 
 // Radio crowding is measured over this many times the longest span.
 const field_spans = 10.0
+
+// Returns that as a squared chord. It takes in a lobe's partner however short --pair-span is, so
+// the density of similar sources is never 0.
+fn radio_field(settings: Settings) -> F64 {
+  max(field_spans * field_spans * sky.squared_chord_of(settings.pair_span), longest_span(settings))
+}
 
 // Two sources that may be lobes, and the candidates at their midpoint. The odds are that they're a
 // pair rather than unrelated.
@@ -140,7 +148,7 @@ fn find_in_run(
   copies: [Int],
 ) -> List<Findings> {
   settings = radio.settings()
-  longest = sky.squared_chord_of(settings.pair_span)
+  longest = longest_span(settings)
   has_pairs = settings.pair_span > 0.0
   var found = List.filled(copies.size, Findings {}), search = Search(galaxies)
   for rows in run.rows.chunks(batch_size) {
@@ -249,13 +257,12 @@ fn add_links(
   bar = hosts.bar(odds: least_midpoint_odds)
   search.run_above(targets, bar)
   var ends = List<Target>(), similar_counts = Map<Size, Int>()
-  start = links.size
+  (start, field) = (links.size, radio_field(settings))
   for at, pair in pairs {
     candidates = search.found.get(at)
     if hosts.weight_of_any(candidates) < bar.weight { continue }
 
     // Bright sources are rare, so they seldom meet by chance.
-    field = field_spans * field_spans * sky.squared_chord_of(settings.pair_span)
     similar = similar_counts.get_or_insert_by(
       pair.bright.row,
       () => radio.count_similar(pair.bright.row, pair.bright.point, field, copy_number),

@@ -181,3 +181,21 @@ test "sources at exactly the ratio count as similar, in any unit of flux" (seed:
   alone = links_of(pair, host, settings)[0].odds
   expect (alone / links_of(pair + others, host, settings)[0].odds).is_near(3.0, 1e-9)
 }
+
+test "lobes at exactly the ratio are linked even if their fluxes are too tiny to keep their digits" {
+  center = each(Place.ordinary, Place.north_pole).point()
+  (flux, unit, ratio) = (each(5, 7, 13), each(-324..=-308), each(3, 1_000_000_000_000_000))
+  var sources = lobes(center, 40.0)
+  (sources[0].brightness, sources[1].brightness) =
+    (written(flux, unit), written(flux * ratio, unit))
+  if each(false, true) { sources.reverse() }
+  links = links_of(sources, [source_at(center)], Settings { pair_ratio: F64(ratio) })
+  expect links.size == 1 and links[0].odds.is_finite()
+}
+
+test "a link's odds are finite even if its span is all margin" {
+  center = each(Place.all).point()
+  settings = Settings { pair_span: each(1e-300, 1e-9) }
+  links = links_of(lobes(center, 5e-8), [source_at(center)], settings)
+  expect links.size == 1 and links[0].odds.is_finite()
+}

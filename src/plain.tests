@@ -221,15 +221,17 @@ fn hosts_from(shares: [(List<Int>, F64)], counts: PerClass, radio_count: Int) ->
 
 data Link { first: Int, second: Int, midpoint: Point, candidates: List<Candidate>, odds: F64 }
 
+// Sources at just the ratio or the span are within it, however their numbers were rounded.
 fn Model.is_similar(self, a: Row, b: Row, squared_chord: F64) -> Bool {
+  (faint, bright) = (min(a.brightness, b.brightness), max(a.brightness, b.brightness))
   a.point.squared_chord(b.point) <= squared_chord
-    and max(a.brightness, b.brightness) <= @settings.pair_ratio * min(a.brightness, b.brightness)
+    and bright <= @settings.pair_ratio * (faint + 5e-324) * 1.000_000_000_1
 }
 
 fn Model.links(self, radio: [Row], singles: [List<Candidate>], hosts: Hosts) -> List<Link> {
   var links = List<Link>()
   if @settings.pair_span == 0.0 { return links }
-  longest = sky.squared_chord_of(@settings.pair_span)
+  longest = sky.squared_chord_of(@settings.pair_span + 1e-7)
   for first in 0..radio.size {
     for second in first + 1..radio.size {
       if not @is_similar(radio[first], radio[second], longest) { continue }
@@ -248,7 +250,7 @@ fn Model.links(self, radio: [Row], singles: [List<Candidate>], hosts: Hosts) -> 
       candidates = @candidates(midpoint, variance)
       if 4.0 * hosts.present(candidates) < hosts.absent() { continue }
 
-      field = 100.0 * longest
+      field = max(100.0 * sky.squared_chord_of(@settings.pair_span), longest)
       density = F64(radio.count(other => @is_similar(a, other, field)) - 1) / sky.area_within(field)
       error = (a.variance() + b.variance() + @frame_variance()).sqrt()
       partner =

@@ -31,6 +31,20 @@ const band_height = 21
 // A tag is a flux on a logarithmic scale, with 64 to an octave, around the catalog's typical flux.
 const tag_count = 1 << (32 - band_height)
 
+// The limits on a pair include their edges, for the numbers as they were written. So each has a
+// margin that's far more than rounding can take. The span's is in arcseconds, and has to stay below
+// a millionth. The ratio's is a fraction of it, and has to stay below a billionth.
+const span_margin = 1e-7
+const ratio_margin = 1e-10
+
+// The tiniest floats are this far apart, which no fraction of them can make up for.
+const least_flux = 5e-324
+
+// Returns how far apart two lobes may be, as a squared chord.
+pub fn longest_span(settings: Settings) -> F64 {
+  sky.squared_chord_of(settings.pair_span + span_margin)
+}
+
 // The copies of the catalog, by number: the real one, and then one for each heading.
 pub const real = 0
 pub const copy_count = 1 + Heading.all.size
@@ -87,12 +101,19 @@ inline fn Plan.tag(self, flux: F64) -> i32 {
   (i32(flux.bits() >> 46) - i32(@typical_flux.bits() >> 46) + tag_count / 2).clamp(0, tag_count - 1)
 }
 
+inline fn Plan.greatest_similar(self, flux: F64) -> F64 {
+  (flux + least_flux) * @settings.pair_ratio * (1.0 + ratio_margin)
+}
+
 // Returns the tags of fluxes that may be similar to this one, and of those that surely are.
 inline fn Plan.similar_tags(self, flux: F64) -> (Tags, Tags) {
   (low, high) = (flux / @settings.pair_ratio, flux * @settings.pair_ratio)
-  (down, up) = (1.0 - 1e-9, 1.0 + 1e-9)
+  (down, up) = (1.0 - 10.0 * ratio_margin, 1.0 + 10.0 * ratio_margin)
   (
-    Tags { low: @tag(low * down), high: @tag(high * up) },
+    Tags {
+      low: @tag(max(low * down - 4.0 * least_flux, 0.0)),
+      high: @tag(@greatest_similar(flux)),
+    },
     Tags { low: @tag(low * up) + 1, high: @tag(high * down) - 1 },
   )
 }
@@ -174,7 +195,7 @@ pub fn points_of(sources: [Source]) -> List<Point> {
 }
 
 pub fn Radio.is_similar(self, a: Source, b: Source) -> Bool {
-  max(a.brightness, b.brightness) <= @plan.settings.pair_ratio * min(a.brightness, b.brightness)
+  max(a.brightness, b.brightness) <= @plan.greatest_similar(min(a.brightness, b.brightness))
 }
 
 // Returns the doubt in a circle around where a steady source really is, if it's to have the steady
