@@ -7,14 +7,17 @@ and pairs of radio lobes, and estimates how many of its matches are false.
     tmp/main example/radio.csv example/optical.csv
 
 That prints [example/matches.csv](example/matches.csv). A million radio sources and 40 million
-galaxies take about 1.2 seconds on four cores with AVX-512, and 0.8 GB of memory, if the files are
-already cached. About 6% of that is for counting bystanders. A pipe takes about twice as long.
+galaxies take about 1.5 seconds on four cores with AVX-512, and 0.8 GB of memory, if the files are
+already cached. About 5% of that is for counting bystanders. A pipe takes about twice as long.
 Positions with more than seven decimal places, or ids that aren't simply numbered in order, take
 more memory: 1.1 to 1.6 GB in trials. If any error is large enough that it might lengthen a shift,
 which by default is above 8″, a run takes 10% to 15% longer.
 
+Pairs are sought once more in order to learn about hosts. That's about 0.3 seconds of the run above,
+so it adds about 20%. Where nearly all of the time goes on pairs, it added up to 45% in trials.
+
 With an outline of 300,000 quarter-degree boxes and a million circles, mostly under an arcminute and
-ten of 1 to 4 degrees, that run takes about 3.5 seconds and 0.9 GB. If the boxes overlap seven deep,
+ten of 1 to 4 degrees, that run takes about 4 seconds and 0.9 GB. If the boxes overlap seven deep,
 it takes 6 to 8 seconds. It's far slower for thousands of long strips that cross each other, or
 for many circles that each take in much of the sky.
 
@@ -93,9 +96,9 @@ No other row or cell changes, so an accepted row's `probability` is below `--con
 crowd of weak rivals it can be below a half. `matched` and `ambiguous` count the rows as printed. The
 shifted copies are judged in the same way, for `matched_after_shift` and the false match rate.
 
-On the largest made-up survey at `--confidence 0.95`, 34,919 of the 115,718 ambiguous rows name a
-galaxy within 2″. `--accept-within 2` accepts 29,976 of those, and the rest have close rivals. The
-false match rate goes from 1.5% to 2.5%.
+On the largest made-up survey at `--confidence 0.95`, 28,230 of the 99,368 ambiguous rows name a
+galaxy within 2″. `--accept-within 2` accepts 25,060 of those, and the rest have close rivals. The
+false match rate goes from 2.0% to 3.2%.
 
 ## Where the optical survey looked
 Give its outline with `--coverage`, `--mask` or both:
@@ -156,9 +159,9 @@ Its limits:
    Everything, pairing included, is then decided afresh with what was learned, just once.
 
    Brightness goes by classes, and magnitudes within a class aren't told apart. Starting from the
-   brightest, half-magnitude steps are joined until they hold at least 1% of the covered galaxies, and
-   then another class begins. A remainder with less joins the class before it. So a rare magnitude of
-   99 counts the same as the faintest ordinary ones.
+   brightest, half-magnitude steps are joined until they hold at least 1% of the covered galaxies,
+   and then another class begins. A remainder with less joins the class before it. So a rare
+   magnitude of 99 counts the same as the faintest ordinary ones.
 3. **Two similar sources become a pair** if their midpoint may have a host, and that explains them
    better than being unrelated does. Its candidates together need odds of at least 1 to 4 against no
    galaxy, whatever `--confidence` says, so a pair can have any status. Below that the pair isn't
@@ -168,7 +171,7 @@ Its limits:
    err high, which can only make a row ambiguous.
 4. **The false match rate** is the mean number of matches when the radio catalog is shifted north,
    east, south and west, over the number of real matches. It usually errs high, since every shifted
-   source lacks a host: on the made-up survey in the tests it says 3.4%, and the truth is 1.2%. A
+   source lacks a host: on the made-up survey in the tests it says 4.4%, and the truth is 1.5%. A
    source is shifted further than `--shift` if its own error or its host's calls for that.
 
 Unless it's given a survey's outline, the program sees too few neighbors within `--field` of an
@@ -199,9 +202,9 @@ No proof says that a match is the true host, or that the false match rate is rig
   Which ones are skipped is only tested.
 - **Every covered galaxy that's read is kept once, and no other is,** on any number of cores. Each
   keeps its own position, error and half-magnitude step, and is counted once in that step.
-- **Every covered galaxy is in exactly one joined class, and each of those holds at least 1% of
-  them.** No class could have ended at a brighter magnitude. Using the classes in the starting guesses
-  and in learning is only tested.
+- **Every covered galaxy is in exactly one class of magnitude, and every class holds at least 1% of
+  them.** No class could have ended at a brighter magnitude. Using the classes in the starting
+  guesses and in learning is only tested.
 - **Storing a number or an id doesn't change it,** except that -0 becomes 0 and the spaces around an
   id are dropped. Finding a repeated id is only tested.
 - **Every radio source that's read appears exactly once,** alone or in a pair. Unless output is lost,
@@ -247,6 +250,12 @@ them, run `stet doc FILE --code`.
   the neighbors of shifted radio sources.
 - Both bystander totals equal those of a full comparison, at the poles, where longitude wraps and
   however the galaxies thin out. Rows are the plain version's with a warning or without.
+- Lobes at exactly `--pair-span` and `--pair-ratio` are tried as a pair, anywhere on the sky and in
+  any unit of flux, and sources at exactly the ratio count as similar.
+- `host_fraction` counts each object once, in any mix of singles and doubles with hosts. A few
+  sources can teach little about any magnitude, however rare it is.
+- Only the galaxies in a field crowd it, whatever their errors.
+- Every option that takes a value is refused if it's given twice.
 - A midpoint counts just if its odds are at least 1 to 4, real or shifted. The shortcut that skips a
   hopeless one skips nothing that could count.
 - `other_pairing` is what trying every pairing gives, among up to six sources, and never less among
