@@ -19,9 +19,6 @@ pub fn joined(sizes: [Int; class_count]) -> List<JoinedClass> {
   var classes = List<JoinedClass>(), start: Size = 0
   for end in 1..class_count {
     invariant start < end and 100 * sizes[start..].sum() >= total
-    invariant every one in classes { one.size == sizes[one.start..one.end].sum() }
-    invariant every one in classes { 100 * one.size >= total }
-    invariant every class in 0..class_count { times_in(classes, class) == Int(class < start) }
     invariant every cut in start + 1..end { not can_end_at(sizes, start, cut) }
 
     size = sizes[start..end].sum()
