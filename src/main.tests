@@ -12,95 +12,127 @@ const example_radio: Str = embed "../example/radio.csv"
 const example_optical: Str = embed "../example/optical.csv"
 const example_matches: Str = embed "../example/matches.csv"
 
-fn with_catalogs(radio: Str, optical: Str, scene: fn()) {
-  scenarios.run(main, autostart: false, files: [("r", radio), ("o", optical)], scene)
+// The text of each file that a run is given.
+pub data Files { radio: Text, optical: Text, coverage: Text? = none, mask: Text? = none }
+
+// Runs a scene on a machine that has these files as r, o, c and m. A test calls this only to act
+// during a run, or to choose the whole command line or the environment.
+pub fn Files.on_machine(self, environment: [Str] = [], scene: fn()) {
+  var named: List<(Str, [u8])> = [("r", @radio.bytes), ("o", @optical.bytes)]
+  if @coverage is some(coverage) { named.push(("c", coverage.bytes)) }
+  if @mask is some(mask) { named.push(("m", mask.bytes)) }
+  scenarios.run(main, autostart: false, settings: environment, files: named, scene)
 }
 
-// Returns the rows of a run's output, after its summary and header.
-fn rows(arguments: Str) -> List<Text> {
-  outcome = run_command(arguments)
+// Runs the command on these files, with any other options.
+pub fn Files.run(self, options: Str = "") -> CommandResult {
+  var arguments = "r o", outcome = CommandResult {}
+  if @coverage is not none { arguments.add(" --coverage c") }
+  if @mask is not none { arguments.add(" --mask m") }
+  @on_machine(scene: () => { outcome = run_command("{arguments} {options}") })
+  outcome
+}
+
+// Returns the rows that a successful run prints, after its totals and the names of its columns.
+pub fn Files.rows(self, options: Str = "") -> List<Text> {
+  outcome = @run(options)
   expect outcome.exit_code == 0
   outcome.stdout.lines().filter(line => not line.starts_with("#"))[1..].map(line => "{line}")
 }
 
-test "the example" with scenarios {
-  with_catalogs(example_radio, example_optical, () => {
-    expect run_command("r o") == CommandResult { stdout: example_matches }
+pub fn example() -> Files { Files { radio: example_radio, optical: example_optical } }
+
+// Writes out made-up catalogs, and a file for each list of shapes that's given.
+pub fn files_of(
+  sources: [Source],
+  galaxies: [Source],
+  style: Style,
+  given: Shapes = Shapes {},
+) -> Files {
+  coverage = given.boxes.map(boxes => {
+    box_names + boxes.map(box => "{box.ra_min},{box.ra_max},{box.dec_min},{box.dec_max}\n").join("")
   })
+
+  mask = given.circles.map(circles => {
+    "ra,dec,radius\n"
+      + circles.map(one => "{one.center.ra},{one.center.dec},{one.radius}\n").join("")
+  })
+
+  Files {
+    radio: catalog_text(sources, "flux", style),
+    optical: catalog_text(galaxies, "mag", style),
+    coverage,
+    mask,
+  }
+}
+
+test "the example" with scenarios {
+  expect example().run() == CommandResult { stdout: example_matches }
 }
 
 test "options change the answers" with scenarios {
-  with_catalogs(example_radio, example_optical, () => {
-    expect rows("r o --pair-span 0").size == 6
-    expect rows("r o --pair-ratio 1.2").size == 6
-    expect rows("r o --systematic 5")[0].contains(",ambiguous,G1,")
-    expect rows("r o --field 0 --confidence 0.999")[3].contains(",ambiguous,G6,")
-  })
+  expect example().rows("--pair-span 0").size == 6
+  expect example().rows("--pair-ratio 1.2").size == 6
+  expect example().rows("--systematic 5")[0].contains(",ambiguous,G1,")
+  expect example().rows("--field 0 --confidence 0.999")[3].contains(",ambiguous,G6,")
 }
 
 test "with no radio sources, there are no rows" with scenarios {
-  with_catalogs("id,ra,dec,error,flux\n", example_optical, () => { expect rows("r o").is_empty() })
+  expect Files { ..example(), radio: "id,ra,dec,error,flux\n" }.rows().is_empty()
 }
 
 test "with no galaxies, every source is unmatched" with scenarios {
-  with_catalogs("id,ra,dec,error,flux\na,360,-0.00000001,1,1", "id,ra,dec,error,mag", () => {
-    expect rows("r o") == ["single,a,,360.0000000,0.0000000,unmatched,,,,,,1.0000,0.0000,"]
-    expect run_command("r o").stdout.contains("# false_match_rate: undefined\n")
-  })
+  files = Files {
+    radio: "id,ra,dec,error,flux\na,360,-0.00000001,1,1",
+    optical: "id,ra,dec,error,mag",
+  }
+
+  expect files.rows() == ["single,a,,360.0000000,0.0000000,unmatched,,,,,,1.0000,0.0000,"]
+  expect files.run().stdout.contains("# false_match_rate: undefined\n")
 }
 
 test "an unmatched source lists all its candidates, and odd ids are quoted" with scenarios {
   radio = "id,ra,dec,error,flux\n\"a,b\",0,0,1,1"
   optical = "id,ra,dec,error,mag\nx;y,0,0.00135,0,20\nz,0,-0.00137,0,20"
-  with_catalogs(radio, optical, () => {
-    expect rows("r o")[0]
-      .starts_with(`single,"a,b",,0.0000000,0.0000000,unmatched,,,,"""x;y"";z",0.0`)
-  })
+  expect Files { radio, optical }.rows()[0]
+    .starts_with(`single,"a,b",,0.0000000,0.0000000,unmatched,,,,"""x;y"";z",0.0`)
 }
 
 test "a host's own error doesn't make it a false match" with scenarios {
-  with_catalogs("id,ra,dec,error,flux\nR,10,10,0.1,1", "id,ra,dec,error,mag\nG,10,10,1,20", () => {
-    expect run_command("r o --pair-span 0 --shift 0").stdout
-      .contains("# false_match_rate: 0.000000\n")
-  })
+  (radio, optical) = ("id,ra,dec,error,flux\nR,10,10,0.1,1", "id,ra,dec,error,mag\nG,10,10,1,20")
+  expect Files { radio, optical }.run("--pair-span 0 --shift 0").stdout
+    .contains("# false_match_rate: 0.000000\n")
+}
+
+// Returns how a run ends if it prints no matches, and just this message.
+pub fn refusal(exit_code: Int, message: Str) -> CommandResult {
+  CommandResult { exit_code, stderr: "skymatch: {message}\n" }
 }
 
 test "each kind of failure has its message and exit code, and prints no matches" with scenarios {
-  with_catalogs(example_radio, "{example_optical}G8,1,91,0,20\n", () => {
-    expect run_command("r o") == CommandResult {
-      exit_code: 1,
-      stderr: "skymatch: o: line 9: dec must be a number of degrees from -90 to 90\n",
-    }
-
-    expect run_command("r x")
-      == CommandResult { exit_code: 2, stderr: "skymatch: \"x\": no such file or folder\n" }
-    expect run_command("r o --pair-span 61") == CommandResult {
-      exit_code: 2,
-      stderr: "skymatch: --shift must be at least twice --pair-span (see --help)\n",
-    }
-
-    expect run_command("r o --confidence 0.5") == CommandResult {
-      exit_code: 2,
-      stderr: "skymatch: --confidence must be 0.7 to 0.999 (see --help)\n",
-    }
+  files = Files { ..example(), optical: "{example_optical}G8,1,91,0,20\n" }
+  expect files.run() == refusal(1, "o: line 9: dec must be a number of degrees from -90 to 90")
+  files.on_machine(scene: () => {
+    expect run_command("r x") == refusal(2, `"x": no such file or folder`)
   })
+
+  expect files.run("--pair-span 61")
+    == refusal(2, "--shift must be at least twice --pair-span (see --help)")
+  expect files.run("--confidence 0.5")
+    == refusal(2, "--confidence must be 0.7 to 0.999 (see --help)")
 }
 
 test "the plain version prints the example" {
   expect plain.output(example_radio, example_optical, Settings {}) == example_matches
 }
 
-// Returns how a run on the files r and o should end.
-fn plain_result(
-  radio: Str,
-  optical: Str,
-  settings: Settings = Settings {},
-  given: Shapes = Shapes {},
-) -> CommandResult {
-  stdout = plain.output(radio, optical, settings, given)
+// Returns how the plain version says that a run on sound files should end.
+pub fn plain_result(files: Files, settings: Settings = Settings {}) -> CommandResult {
+  shapes = plain.shapes_of(files.coverage, files.mask)
+  stdout = plain.output(files.radio, files.optical, settings, shapes)
   var stderr = ""
-  if not radio.ends_with("\n") { stderr.add(cut_short("r")) }
-  if not optical.ends_with("\n") { stderr.add(cut_short("o")) }
+  if not files.radio.ends_with("\n") { stderr.add(cut_short("r")) }
+  if not files.optical.ends_with("\n") { stderr.add(cut_short("o")) }
   if stdout.contains("\n# {emptier_sky}") { stderr.add("skymatch: {emptier_sky}") }
   CommandResult { stdout, stderr }
 }
@@ -110,13 +142,6 @@ fn options_for(settings: Settings) -> Text {
     + " --field {settings.field} --pair-span {settings.pair_span}"
     + " --pair-ratio {settings.pair_ratio} --shift {settings.shift}"
     + (settings.accept_within.map(limit => " --accept-within {limit}") else "")
-}
-
-fn expect_as_plain(sources: [Source], galaxies: [Source], style: Style, settings: Settings) {
-  (radio, optical) = (catalog_text(sources, "flux", style), catalog_text(galaxies, "mag", style))
-  with_catalogs(radio, optical, () => {
-    expect run_command("r o {options_for(settings)}") == plain_result(radio, optical, settings)
-  })
 }
 
 fn expect_plain_output(place: Place, style: Style, seed: Int, objects: Int, scale: F64) {
@@ -130,7 +155,8 @@ fn expect_plain_output(place: Place, style: Style, seed: Int, objects: Int, scal
     shift: 120.0 * scale,
   }
 
-  expect_as_plain(sources, galaxies, style, settings)
+  files = files_of(sources, galaxies, style)
+  expect files.run(options_for(settings)) == plain_result(files, settings)
 }
 
 test "the output is the plain version's, in every place and style" with scenarios {
@@ -153,7 +179,8 @@ test "the output is the plain version's on any sky" (
 fn expect_plain_output_with(settings: Settings, place: Place, seed: Int) {
   var rng = random.new(seed)
   (sources, galaxies) = survey(edit rng, place.point(), 25, 1.0, settings.shift)
-  expect_as_plain(sources, galaxies, :printf, settings)
+  files = files_of(sources, galaxies, :printf)
+  expect files.run(options_for(settings)) == plain_result(files, settings)
 }
 
 test "the output is the plain version's with each option far from its default" with scenarios {
@@ -199,7 +226,8 @@ test "an id is quoted as the library quotes it, wherever it's printed" with scen
   radio = "id,ra,dec,error,flux\n\"{id}\",0,0,1,1\n"
   near = each("0.0001", "0.0005")
   optical = "id,ra,dec,error,mag\n\"{id}\",0,{near},0,20\n" + each("", "z,0,0.0003,0,20\n")
-  with_catalogs(radio, optical, () => { expect run_command("r o") == plain_result(radio, optical) })
+  files = Files { radio, optical }
+  expect files.run() == plain_result(files)
 }
 
 // Adds a column that's ignored, and so wide that a piece has fewer than 70 rows.
@@ -212,23 +240,16 @@ test "the output is the plain version's when several cores each read some pieces
   var rng = random.new(3)
   (place, style) = each((Place.north_pole, Style.printf), (Place.full_turn, Style.finer))
   (sources, galaxies) = survey(edit rng, place.point(), 60, 1.0)
-  (radio, optical) = (catalog_text(sources, "flux", style), catalog_text(galaxies, "mag", style))
-  expected = plain_result(radio, optical)
-  (wide_radio, wide_optical) = (widened(radio), widened(optical))
-  scenarios.run(
-    main,
-    autostart: false,
-    settings: ["STET_CORES=3"],
-    files: [("r", wide_radio), ("o", wide_optical)],
-    () => { expect run_command("r o") == expected },
-  )
+  files = files_of(sources, galaxies, style)
+  wide = Files { radio: widened(files.radio), optical: widened(files.optical) }
+  wide.on_machine(["STET_CORES=3"], () => { expect run_command("r o") == plain_result(files) })
 }
 
 test "a large catalog that's replaced as it's opened isn't read by the old one's columns"
     with scenarios {
   before = widened("id,ra,dec,error,mag\n" + numbered_rows("G", "10,20,1,20", 70))
   after = widened("id,dec,ra,error,mag\n" + numbered_rows("G", "20,10,1,20", 70))
-  with_catalogs("id,ra,dec,error,flux\nR,10,20,1,1\n", before, () => {
+  Files { radio: "id,ra,dec,error,flux\nR,10,20,1,1\n", optical: before }.on_machine(scene: () => {
     expected = run_command("r o")
     (outcome, _) = sim.pause_at_file_operation(
       each(1..=14),
@@ -253,8 +274,8 @@ test "whenever a catalog changes, a run answers for one version of it, or refuse
   })
 
   radio = "id,ra,dec,error,flux\nR,10,20,1,1\n"
-  answers = [before, after].map(optical => plain_result(radio, optical))
-  with_catalogs(radio, before, () => {
+  answers = [before, after].map(optical => plain_result(Files { radio, optical }))
+  Files { radio, optical: before }.on_machine(scene: () => {
     operation = each(1..=24)
     (outcome, changed) = sim.pause_at_file_operation(
       operation,
@@ -270,11 +291,7 @@ test "whenever a catalog changes, a run answers for one version of it, or refuse
     )
 
     if operation == 24 { expect changed is none }  // So no operation was left out.
-    is_refused = outcome == CommandResult {
-      exit_code: 2,
-      stderr: "skymatch: \"o\": it has changed since it was read\n",
-    }
-
+    is_refused = outcome == refusal(2, `"o": it has changed since it was read`)
     expect answers.has(outcome) or (is_refused and change is not :replaced)
   })
 }
@@ -342,9 +359,8 @@ fn ring(stem: Str, count: Size, ra: F64, dec: F64) -> List<Text> {
 // The rows are the same with a warning as without.
 fn expect_huddle(others: [Text], last_totals: Str, stderr: Str = "") {
   head = "# radio_sources: 5\n# galaxies: {5 + others.size}\n{huddle_totals}{last_totals}"
-  with_catalogs(huddle_radio, huddle_hosts + others.join(""), () => {
-    expect run_command("r o") == CommandResult { stdout: head + column_names + huddle_rows, stderr }
-  })
+  files = Files { radio: huddle_radio, optical: huddle_hosts + others.join("") }
+  expect files.run() == CommandResult { stdout: head + column_names + huddle_rows, stderr }
 }
 
 test "there's a warning if 100 bystanders are gone after the shift" with scenarios {
@@ -379,17 +395,12 @@ test "a warning takes the loss of more than a quarter of the bystanders" with sc
 }
 
 test "lost bystanders give a warning even with no matches" with scenarios {
-  with_catalogs(
-    huddle_radio,
-    "id,ra,dec,error,mag\n" + ring("B", 20, 150.0, -30.0).join(""),
-    () => {
-      outcome = run_command("r o")
-      expect outcome.stdout.contains(
-        "undefined\n# bystanders: 100\n# bystanders_after_shift: 0.00\n# {emptier_sky}kind,"
-      )
-      expect outcome.exit_code == 0 and outcome.stderr == "skymatch: {emptier_sky}"
-    },
+  optical = "id,ra,dec,error,mag\n" + ring("B", 20, 150.0, -30.0).join("")
+  outcome = Files { radio: huddle_radio, optical }.run()
+  expect outcome.stdout.contains(
+    "undefined\n# bystanders: 100\n# bystanders_after_shift: 0.00\n# {emptier_sky}kind,"
   )
+  expect outcome.exit_code == 0 and outcome.stderr == "skymatch: {emptier_sky}"
 }
 
 // The second galaxy is that far from where the source lands when it's shifted toward the equator.
@@ -401,12 +412,10 @@ test "bystanders include a galaxy at just 30 arcseconds, and none beyond" with s
     Source { ..source_at(place.point()), dec: place.dec + toward_equator * arcseconds / 3600.0 }
   })
 
-  radio = catalog_text([source_at(place.point())], "flux", :exact)
-  with_catalogs(radio, catalog_text(galaxies, "mag", :exact), () => {
-    mean = (F64(count) / 4.0).to_fixed(2)
-    expect run_command("r o").stdout
-      .contains("# bystanders: {count}\n# bystanders_after_shift: {mean}\n")
-  })
+  mean = (F64(count) / 4.0).to_fixed(2)
+  expect files_of([source_at(place.point())], galaxies, :exact)
+    .run().stdout
+    .contains("# bystanders: {count}\n# bystanders_after_shift: {mean}\n")
 }
 
 // Every galaxy near a radio source is kept, and some share of the rest. Some errors are so large
@@ -433,49 +442,48 @@ test "bystanders and their warning are the plain version's, however the galaxies
     if is_near or rng.float() < share { kept.push(galaxy) }
   }
 
-  expect_as_plain(sources, kept, :printf, Settings { pair_span: 15.0 })
+  files = files_of(sources, kept, :printf)
+  expect files.run("--pair-span 15") == plain_result(files, Settings { pair_span: 15.0 })
 }
 
-const two_lobes = "id,ra,dec,error,flux\nnorth,150,-29.995,1,10\nsouth,150,-30.005,1,10\n"
-
-// A catalog with a galaxy that's east of their midpoint.
-fn doubtful_host(ra: Str) -> Text { "id,ra,dec,error,mag\nG1,{ra},-30,0.1,20\n" }
+// Two lobes, and a galaxy that's east of their midpoint.
+fn doubtful_host(ra: Str) -> Files {
+  Files {
+    radio: "id,ra,dec,error,flux\nnorth,150,-29.995,1,10\nsouth,150,-30.005,1,10\n",
+    optical: "id,ra,dec,error,mag\nG1,{ra},-30,0.1,20\n",
+  }
+}
 
 test "lobes whose host is in doubt are an ambiguous pair" with scenarios {
-  with_catalogs(two_lobes, doubtful_host("150.00262"), () => {
-    stdout = "# radio_sources: 2\n# galaxies: 1\n# pairs: 1\n# matched: 0\n# ambiguous: 1\n"
-      + "# unmatched: 0\n# host_fraction: 0.6937\n# matched_after_shift: 0.00\n"
-      + "# false_match_rate: undefined\n# bystanders: 2\n# bystanders_after_shift: 0.00\n"
-      + column_names
-      + "pair,north,south,150.0000000,-30.0000000,ambiguous,G1,8.168,0.3696,,,0.6080,0.0223,\n"
-    expect run_command("r o" + each("", " --confidence 0.7", " --confidence 0.999"))
-      == CommandResult { stdout }
-  })
+  stdout = "# radio_sources: 2\n# galaxies: 1\n# pairs: 1\n# matched: 0\n# ambiguous: 1\n"
+    + "# unmatched: 0\n# host_fraction: 0.6937\n# matched_after_shift: 0.00\n"
+    + "# false_match_rate: undefined\n# bystanders: 2\n# bystanders_after_shift: 0.00\n"
+    + column_names
+    + "pair,north,south,150.0000000,-30.0000000,ambiguous,G1,8.168,0.3696,,,0.6080,0.0223,\n"
+  expect doubtful_host("150.00262").run(each("", "--confidence 0.7", "--confidence 0.999"))
+    == CommandResult { stdout }
 }
 
 test "lobes stay single if the odds of a host are below 1 to 4" with scenarios {
-  with_catalogs(two_lobes, doubtful_host("150.00281"), () => {
-    expect rows("r o" + each("", " --confidence 0.7", " --confidence 0.999")) == [
-      "single,north,,150.0000000,-29.9950000,unmatched,,,,,,1.0000,0.0000,",
-      "single,south,,150.0000000,-30.0050000,unmatched,,,,,,1.0000,0.0000,",
-    ]
-  })
+  expect doubtful_host("150.00281").rows(each("", "--confidence 0.7", "--confidence 0.999")) == [
+    "single,north,,150.0000000,-29.9950000,unmatched,,,,,,1.0000,0.0000,",
+    "single,south,,150.0000000,-30.0050000,unmatched,,,,,,1.0000,0.0000,",
+  ]
 }
 
 test "a pair can be unmatched" with scenarios {
-  with_catalogs(two_lobes, doubtful_host("150.00273"), () => {
-    expect rows("r o --confidence 0.7")
-      == ["pair,north,south,150.0000000,-30.0000000,unmatched,,,,G1,0.2125,0.7592,0.0281,"]
-    expect run_command("r o --confidence 0.7").stdout
-      .contains("# pairs: 1\n# matched: 0\n# ambiguous: 0\n# unmatched: 1\n")
-  })
+  files = doubtful_host("150.00273")
+  expect files.rows("--confidence 0.7")
+    == ["pair,north,south,150.0000000,-30.0000000,unmatched,,,,G1,0.2125,0.7592,0.0281,"]
+  expect files.run("--confidence 0.7").stdout
+    .contains("# pairs: 1\n# matched: 0\n# ambiguous: 0\n# unmatched: 1\n")
 }
 
 test "a lobe isn't matched by itself if a pair with a doubtful host is likelier" with scenarios {
-  with_catalogs(two_lobes, doubtful_host("150.00262") + "G2,150,-29.99395,0.1,20\n", () => {
-    expect rows("r o")
-      == ["pair,north,south,150.0000000,-30.0000000,ambiguous,G1,8.168,0.1870,,,0.6239,0.1889,G2"]
-  })
+  var files = doubtful_host("150.00262")
+  files.optical.add("G2,150,-29.99395,0.1,20\n")
+  expect files.rows()
+    == ["pair,north,south,150.0000000,-30.0000000,ambiguous,G1,8.168,0.1870,,,0.6239,0.1889,G2"]
 }
 
 fn cut_short(name: Str) -> Text {
@@ -490,9 +498,7 @@ test "a catalog that stops inside its last cell is accepted, with a warning" wit
     + "# false_match_rate: 0.000000\n# bystanders: 0\n# bystanders_after_shift: 0.00\n"
     + column_names
     + "single,R1,,150.0000000,-30.0000000,matched,G1,0.624,0.9999,,,0.0000,0.0000,\n"
-  with_catalogs(radio, optical, () => {
-    expect run_command("r o") == CommandResult { stdout, stderr: cut_short("o") }
-  })
+  expect Files { radio, optical }.run() == CommandResult { stdout, stderr: cut_short("o") }
 }
 
 test "wherever a catalog is cut inside a line, it's refused or named in a warning" with scenarios {
@@ -502,15 +508,14 @@ test "wherever a catalog is cut inside a line, it's refused or named in a warnin
   text = whole.replace("\n", each("\n", "\r\n"))
   cut = text.first_bytes(each(0..=text.size))
   (radio, optical) = each((cut, text[..]), (text[..], cut), (cut, cut))
-  with_catalogs(radio, optical, () => {
-    outcome = run_command("r o")
-    if outcome.exit_code == 1 {
-      refused = if outcome.stderr.contains("skymatch: r: ") { "r" } else { "o" }
-      expect outcome.stdout == "" and not outcome.stderr.contains(cut_short(refused))
-    } else {
-      expect outcome == plain_result(radio, optical)
-    }
-  })
+  files = Files { radio, optical }
+  outcome = files.run()
+  if outcome.exit_code == 1 {
+    refused = if outcome.stderr.contains("skymatch: r: ") { "r" } else { "o" }
+    expect outcome.stdout == "" and not outcome.stderr.contains(cut_short(refused))
+  } else {
+    expect outcome == plain_result(files)
+  }
 }
 
 test "a cut is noticed in a large catalog, and in a long line of names" with scenarios {
@@ -520,35 +525,14 @@ test "a cut is noticed in a large catalog, and in a long line of names" with sce
     "{names},note\n" + numbered_rows("G", "10,20,1,20,\"{"x\n".repeat(2000)}\"", 70),
     "{names},{"x".repeat(10_000)}\n",
   )
-  optical = catalog[..catalog.size - each(0, 1)]
-  with_catalogs(example_radio, optical, () => {
-    expect run_command("r o") == plain_result(example_radio, optical)
-  })
+  files = Files { ..example(), optical: catalog[..catalog.size - each(0, 1)] }
+  expect files.run() == plain_result(files)
 }
 
 test "an accepted catalog's warning stands if the other is refused" with scenarios {
-  with_catalogs("id,ra,dec,error,flux", "id", () => {
-    stderr = cut_short("r") + "skymatch: o: line 1: no column is named ra\n"
-    expect run_command("r o") == CommandResult { exit_code: 1, stderr }
-  })
-}
-
-// Runs with an option for each file of shapes that's given.
-fn expect_outlined(
-  radio: Str,
-  optical: Str,
-  coverage: Str?,
-  mask: Str?,
-  expected: CommandResult,
-  settings: Settings = Settings {},
-) {
-  files = [("r", radio), ("o", optical), ("c", coverage else ""), ("m", mask else "")]
-  var arguments = "r o {options_for(settings)}"
-  if coverage is not none { arguments.add(" --coverage c") }
-  if mask is not none { arguments.add(" --mask m") }
-  scenarios.run(main, autostart: false, files: files.map(x => (x.0, x.1.bytes)), () => {
-    expect run_command(arguments) == expected
-  })
+  stderr = cut_short("r") + "skymatch: o: line 1: no column is named ra\n"
+  expect Files { radio: "id,ra,dec,error,flux", optical: "id" }.run()
+    == CommandResult { exit_code: 1, stderr }
 }
 
 const box_names = "ra_min,ra_max,dec_min,dec_max\n"
@@ -610,7 +594,7 @@ test "boxes include their edges, and may wrap and overlap" with scenarios {
     """
 
   stdout = totals + column_names + lines
-  expect_outlined(radio, optical, coverage, none, CommandResult { stdout })
+  expect Files { radio, optical, coverage }.run() == CommandResult { stdout }
 }
 
 test "a mask hides sources and galaxies, and gets a warning if it's cut short" with scenarios {
@@ -659,7 +643,7 @@ test "a mask hides sources and galaxies, and gets a warning if it's cut short" w
     """
 
   stdout = totals + column_names + lines
-  expect_outlined(radio, optical, none, mask, CommandResult { stdout, stderr: cut_short("m") })
+  expect Files { radio, optical, mask }.run() == CommandResult { stdout, stderr: cut_short("m") }
 }
 
 test "a match is less sure at a survey's edge, and less still in its corner" with scenarios {
@@ -707,7 +691,7 @@ test "a match is less sure at a survey's edge, and less still in its corner" wit
     """
 
   stdout = totals + column_names + lines
-  expect_outlined(radio, optical, coverage, none, CommandResult { stdout })
+  expect Files { radio, optical, coverage }.run() == CommandResult { stdout }
 }
 
 test "a pair's midpoint has to be covered, but its lobes don't" with scenarios {
@@ -774,7 +758,7 @@ test "a pair's midpoint has to be covered, but its lobes don't" with scenarios {
     """
 
   stdout = totals + column_names + lines
-  expect_outlined(radio, optical, none, mask, CommandResult { stdout })
+  expect Files { radio, optical, mask }.run() == CommandResult { stdout }
 }
 
 test "every source is shifted, and faces the outline where it lands" with scenarios {
@@ -829,7 +813,7 @@ test "every source is shifted, and faces the outline where it lands" with scenar
     """
 
   stdout = totals + column_names + lines
-  expect_outlined(radio, optical, coverage, mask, CommandResult { stdout })
+  expect Files { radio, optical, coverage, mask }.run() == CommandResult { stdout }
 }
 
 test "shifting off the survey's edge gives no warning" with scenarios {
@@ -877,7 +861,7 @@ test "shifting off the survey's edge gives no warning" with scenarios {
     """
 
   stdout = totals + column_names + lines
-  expect_outlined(radio, optical, coverage, none, CommandResult { stdout })
+  expect Files { radio, optical, coverage }.run() == CommandResult { stdout }
 }
 
 test "boxes and circles hold the poles" with scenarios {
@@ -931,7 +915,7 @@ test "boxes and circles hold the poles" with scenarios {
     """
 
   stdout = totals + column_names + lines
-  expect_outlined(radio, optical, coverage, mask, CommandResult { stdout })
+  expect Files { radio, optical, coverage, mask }.run() == CommandResult { stdout }
 }
 
 test "a damaged outline is refused, even if there's nothing to match" with scenarios {
@@ -944,14 +928,8 @@ test "a damaged outline is refused, even if there's nothing to match" with scena
     ("{box_names}", "ra,dec\n", "m: line 1: no column is named radius"),
     ("{box_names}", "", "m: line 1: expected the names of the columns"),
   )
-  refusal = CommandResult { exit_code: 1, stderr: "skymatch: {message}\n" }
-  expect_outlined(
-    each(example_radio, "id,ra,dec,error,flux\n"),
-    example_optical,
-    coverage,
-    mask,
-    refusal,
-  )
+  radio = each(example_radio, "id,ra,dec,error,flux\n")
+  expect Files { radio, optical: example_optical, coverage, mask }.run() == refusal(1, message)
 }
 
 test "an uncovered galaxy is still checked for damage" with scenarios {
@@ -959,44 +937,26 @@ test "an uncovered galaxy is still checked for damage" with scenarios {
     ("G8,1,1,0,-99", "line 9: mag must be a number from -30 to 100"),
     ("G1,1,1,0,20", "more than one row has the id G1"),
   )
-  refusal = CommandResult { exit_code: 1, stderr: "skymatch: o: {message}\n" }
-  expect_outlined(example_radio, "{example_optical}{row}\n", box_names, none, refusal)
+  files = Files { ..example(), optical: "{example_optical}{row}\n", coverage: box_names }
+  expect files.run() == refusal(1, "o: {message}")
 }
 
 test "an outline that can't be read is refused" with scenarios {
-  with_catalogs(example_radio, example_optical, () => {
-    expect run_command("r o {each("--coverage", "--mask")} x")
-      == CommandResult { exit_code: 2, stderr: "skymatch: \"x\": no such file or folder\n" }
-  })
-}
-
-fn expect_with_shapes(
-  radio: Str,
-  optical: Str,
-  given: Shapes,
-  expected: CommandResult,
-  settings: Settings,
-) {
-  coverage = given.boxes.map(boxes => {
-    box_names + boxes.map(box => "{box.ra_min},{box.ra_max},{box.dec_min},{box.dec_max}\n").join("")
-  })
-
-  mask = given.circles.map(circles => {
-    "ra,dec,radius\n"
-      + circles.map(one => "{one.center.ra},{one.center.dec},{one.radius}\n").join("")
-  })
-
-  expect_outlined(radio, optical, coverage, mask, expected, settings)
+  expect example().run("{each("--coverage", "--mask")} x")
+    == refusal(2, `"x": no such file or folder`)
 }
 
 test "an empty coverage file covers nothing, and an empty mask hides nothing" with scenarios {
-  (given, totals) = each(
-    (Shapes { boxes: [] }, "# covered_galaxies: 0\n# covered_sources: 0\n"),
-    (Shapes { circles: [] }, "# covered_galaxies: 7\n# covered_sources: 6\n"),
+  (files, totals) = each(
+    (Files { ..example(), coverage: box_names }, "# covered_galaxies: 0\n# covered_sources: 0\n"),
+    (
+      Files { ..example(), mask: "ra,dec,radius\n" },
+      "# covered_galaxies: 7\n# covered_sources: 6\n",
+    ),
   )
-  expected = plain_result(example_radio, example_optical, Settings {}, given)
+  expected = plain_result(files)
   expect expected.stdout.contains(totals)
-  expect_with_shapes(example_radio, example_optical, given, expected, Settings {})
+  expect files.run() == expected
 }
 
 test "the output is the plain version's with any outline" (
@@ -1018,8 +978,8 @@ test "the output is the plain version's with any outline" (
     accept_within: each(none, 4.0 * scale),
   }
 
-  (radio, optical) = (catalog_text(sources, "flux", style), catalog_text(galaxies, "mag", style))
-  expect_with_shapes(radio, optical, given, plain_result(radio, optical, settings, given), settings)
+  files = files_of(sources, galaxies, style, given)
+  expect files.run(options_for(settings)) == plain_result(files, settings)
 }
 
 // The added galaxies are bright, some have huge errors, and their ids need quotes.
@@ -1038,17 +998,11 @@ test "uncovered galaxies change nothing but the count of galaxies" (place: Place
     more.insert(1 + rng.below(more.size), line)
   }
 
-  radio = catalog_text(sources, "flux", :exact)
-  answer = plain_result(radio, lines.join(""), Settings {}, given)
+  files = Files { ..files_of(sources, [], :exact, given), optical: lines.join("") }
+  answer = plain_result(files)
   optical = each(lines, more)
   stdout = answer.stdout.replace("# galaxies: {covered.size}\n", "# galaxies: {optical.size - 1}\n")
-  expect_with_shapes(
-    radio,
-    optical.join(""),
-    given,
-    CommandResult { ..answer, stdout },
-    Settings {},
-  )
+  expect Files { ..files, optical: optical.join("") }.run() == CommandResult { ..answer, stdout }
 }
 
 test "--accept-within 2 accepts a separation of 2.000, and not 2.001" with scenarios {
@@ -1095,9 +1049,9 @@ test "--accept-within 2 accepts a separation of 2.000, and not 2.001" with scena
 
     """
 
-  settings = Settings { confidence: 0.999, field: 10.0, accept_within: 2.0 }
   stdout = totals + column_names + lines
-  expect_outlined(radio, optical, none, none, CommandResult { stdout }, settings)
+  expect Files { radio, optical }.run("--confidence 0.999 --field 10 --accept-within 2")
+    == CommandResult { stdout }
 }
 
 test "--accept-within leaves an unmatched row alone" with scenarios {
@@ -1139,9 +1093,8 @@ test "--accept-within leaves an unmatched row alone" with scenarios {
 
     """
 
-  settings = Settings { accept_within: 5.0 }
   stdout = totals + column_names + lines
-  expect_outlined(radio, optical, none, none, CommandResult { stdout }, settings)
+  expect Files { radio, optical }.run("--accept-within 5") == CommandResult { stdout }
 }
 
 test "--accept-within goes by the galaxy that's named, even if another is nearer" with scenarios {
@@ -1182,9 +1135,9 @@ test "--accept-within goes by the galaxy that's named, even if another is nearer
 
     """
 
-  settings = Settings { confidence: 0.99, accept_within: 2.0 }
   stdout = totals + column_names + lines
-  expect_outlined(radio, optical, none, none, CommandResult { stdout }, settings)
+  expect Files { radio, optical }.run("--confidence 0.99 --accept-within 2")
+    == CommandResult { stdout }
 }
 
 test "--accept-within measures from a pair's midpoint" with scenarios {
@@ -1225,9 +1178,9 @@ test "--accept-within measures from a pair's midpoint" with scenarios {
 
     """
 
-  settings = Settings { confidence: 0.999, field: 10.0, accept_within: 2.0 }
   stdout = totals + column_names + lines
-  expect_outlined(radio, optical, none, none, CommandResult { stdout }, settings)
+  expect Files { radio, optical }.run("--confidence 0.999 --field 10 --accept-within 2")
+    == CommandResult { stdout }
 }
 
 test "--accept-within judges the shifted copies too" with scenarios {
@@ -1268,9 +1221,9 @@ test "--accept-within judges the shifted copies too" with scenarios {
 
     """
 
-  settings = Settings { confidence: 0.999, field: 10.0, accept_within: 2.0 }
   stdout = totals + column_names + lines
-  expect_outlined(radio, optical, none, none, CommandResult { stdout }, settings)
+  expect Files { radio, optical }.run("--confidence 0.999 --field 10 --accept-within 2")
+    == CommandResult { stdout }
 }
 
 test "--accept-within 0 accepts only 0.000, and leaves an uncovered row alone" with scenarios {
@@ -1317,28 +1270,27 @@ test "--accept-within 0 accepts only 0.000, and leaves an uncovered row alone" w
     """
 
   mask = "ra,dec,radius\n62,-35,5\n"
-  settings = Settings { confidence: 0.999, field: 10.0, accept_within: 0.0 }
   stdout = totals + column_names + lines
-  expect_outlined(radio, optical, none, mask, CommandResult { stdout }, settings)
+  expect Files { radio, optical, mask }.run("--confidence 0.999 --field 10 --accept-within 0")
+    == CommandResult { stdout }
 }
 
 test "--accept-within leaves the example's close rivals ambiguous" with scenarios {
-  with_catalogs(example_radio, example_optical, () => {
-    expect rows("r o --accept-within {each(2, 648_000)}")[1]
-      .contains(",ambiguous,G3,1.440,0.5354,G4,0.4642,")
-  })
+  expect example()
+    .rows("--accept-within {each(2, 648_000)}")[1]
+    .contains(",ambiguous,G3,1.440,0.5354,G4,0.4642,")
 }
 
 test "--accept-within is in the help, and refuses all but a number from 0 to 648000"
     with scenarios {
-  with_catalogs(example_radio, example_optical, () => {
+  example().on_machine(scene: () => {
     expect run_command("--help").stdout.contains("--accept-within ARCSEC")
-    outcome = run_command(
-      "r o --accept-within" + each(" -1", " 648000.5", " nan", " inf", " near", "=", "")
-    )
-    expect outcome.exit_code == 2 and outcome.stdout == ""
-    expect outcome.stderr.contains("--accept-within")
   })
+
+  outcome =
+    example().run("--accept-within" + each(" -1", " 648000.5", " nan", " inf", " near", "=", ""))
+  expect outcome.exit_code == 2 and outcome.stdout == ""
+  expect outcome.stderr.contains("--accept-within")
 }
 
 // This reads just the two outputs, and owes nothing to the plain version.
@@ -1349,18 +1301,15 @@ test "--accept-within changes only ambiguous to matched, and never beyond its li
   var rng = random.new(seed)
   (sources, galaxies) = survey(edit rng, place.point(), 25, 1.0)
   limit = F64(rng.below(6000)) / 1000.0
-  (radio, optical) =
-    (catalog_text(sources, "flux", :printf), catalog_text(galaxies, "mag", :printf))
-  with_catalogs(radio, optical, () => {
-    before = rows("r o --confidence 0.99")
-    after = rows("r o --confidence 0.99 --accept-within {limit}")
-    expect after.size == before.size
-    for at, row in after {
-      if row == before[at] { continue }
-      expect row == before[at].replace(",ambiguous,", ",matched,")
-      expect row.split(',').list()[7].to_float() is some(separation) and separation <= limit
-    }
-  })
+  files = files_of(sources, galaxies, :printf)
+  before = files.rows("--confidence 0.99")
+  after = files.rows("--confidence 0.99 --accept-within {limit}")
+  expect after.size == before.size
+  for at, row in after {
+    if row == before[at] { continue }
+    expect row == before[at].replace(",ambiguous,", ",matched,")
+    expect row.split(',').list()[7].to_float() is some(separation) and separation <= limit
+  }
 }
 
 test "a pair counts as one source with a host in what's learned" with scenarios {
@@ -1404,7 +1353,7 @@ test "a pair counts as one source with a host in what's learned" with scenarios 
     """
 
   stdout = totals + column_names + lines
-  with_catalogs(radio, optical, () => { expect run_command("r o") == CommandResult { stdout } })
+  expect Files { radio, optical }.run() == CommandResult { stdout }
 }
 
 const one_source = "id,ra,dec,error,flux\nR,10,0,1,1\n"
@@ -1413,21 +1362,17 @@ test "a neighbor of a rare magnitude doesn't take the match from a bright host" 
   optical = "id,ra,dec,error,mag\nH,10,0,0.1,18.5\nFAINT,10,0.0005,0.1,{each(23.6, 99.0)}\n"
     + numbered_rows("B", "11,1,0.1,18.5", 1000)
     + numbered_rows("F", "11,1,0.1,23", 1000)
-  with_catalogs(one_source, optical, () => {
-    expect rows("r o")
-      == ["single,R,,10.0000000,0.0000000,matched,H,0.000,0.9233,FAINT,0.0765,0.0000,0.0000,"]
-  })
+  expect Files { radio: one_source, optical }.rows()
+    == ["single,R,,10.0000000,0.0000000,matched,H,0.000,0.9233,FAINT,0.0765,0.0000,0.0000,"]
 }
 
 test "two galaxies in 200 are a class, and one that's left over joins the last" with scenarios {
   optical = "id,ra,dec,error,mag\nM14,10,0.0004,0.1,14\nM17,10,-0.0004,0.1,17.4\n"
     + "M99,10.0002,0,0.1,99\nA,11,1,0.1,16\nB,11,1,0.1,17\n"
     + numbered_rows("F", "11,1,0.1,22", 195)
-  with_catalogs(one_source, optical, () => {
-    row = "single,R,,10.0000000,0.0000000,ambiguous,M14,1.440,0.6323,"
-      + "M17;M99,0.2619;0.1056,0.0000,0.0000,"
-    expect rows("r o") == [row]
-  })
+  row = "single,R,,10.0000000,0.0000000,ambiguous,M14,1.440,0.6323,"
+    + "M17;M99,0.2619;0.1056,0.0000,0.0000,"
+  expect Files { radio: one_source, optical }.rows() == [row]
 }
 
 test "a second file of an outline is refused, and not used in place of the first" with scenarios {
@@ -1435,15 +1380,16 @@ test "a second file of an outline is refused, and not used in place of the first
     ("--mask", "ra,dec,radius\n150.202,-30.101,15\n", "ra,dec,radius\n150,-30,5\n"),
     ("--coverage", "{box_names}149,151,-31,-29\n", "{box_names}359,1,-46,-44\n"),
   )
-  files = [("r", example_radio), ("o", example_optical), ("a", first[..]), ("b", second[..])]
-  scenarios.run(main, autostart: false, files: files.map(x => (x.0, x.1.bytes)), () => {
+  example().on_machine(scene: () => {
+    scenarios.write_file("a", first)
+    scenarios.write_file("b", second)
     expect run_command("r o {option} a {option} b") == given_twice(option)
   })
 }
 
 // The options come from the help, so that one that's added later is tried too.
 test "any option that takes a value is refused if it's given twice" with scenarios {
-  with_catalogs(example_radio, example_optical, () => {
+  example().on_machine(scene: () => {
     help = run_command("--help").stdout
     lines = help.lines().filter(line => line.trim().starts_with("--"))
     expect lines.size >= 9
@@ -1455,9 +1401,7 @@ test "any option that takes a value is refused if it's given twice" with scenari
   })
 }
 
-fn given_twice(option: Str) -> CommandResult {
-  CommandResult { exit_code: 2, stderr: "skymatch: {option} was given twice (see --help)\n" }
-}
+fn given_twice(option: Str) -> CommandResult { refusal(2, "{option} was given twice (see --help)") }
 
 test "badly placed galaxies a degree away don't spoil a sure match" with scenarios {
   (count, probability) = each((40, "0.9899"), (900, "0.9898"))
@@ -1467,11 +1411,9 @@ test "badly placed galaxies a degree away don't spoil a sure match" with scenari
   listed = far.filter(number => number < 962)  // The rest are more than five errors away.
   ids = listed.map(number => "F{number}").join(";")
   chances = listed.map(_ => "0.0000").join(";")
-  with_catalogs(one_source, optical, () => {
-    row = "single,R,,10.0000000,0.0000000,matched,G,3.240,{probability},"
-      + "{ids},{chances},0.0100,0.0000,"
-    expect rows("r o") == [row]
-  })
+  row = "single,R,,10.0000000,0.0000000,matched,G,3.240,{probability},"
+    + "{ids},{chances},0.0100,0.0000,"
+  expect Files { radio: one_source, optical }.rows() == [row]
 }
 
 test "lobes that are exactly at --pair-ratio or --pair-span are a pair" with scenarios {
@@ -1481,17 +1423,14 @@ test "lobes that are exactly at --pair-ratio or --pair-span are a pair" with sce
     + "# false_match_rate: 0.000000\n# bystanders: 2\n# bystanders_after_shift: 0.00\n"
     + column_names
     + "pair,A,B,10.0000000,10.0050000,matched,G,0.000,0.9997,,,0.0002,0.0000,\n"
-  with_catalogs(radio, "id,ra,dec,error,mag\nG,10,10.005,0.1,18\n", () => {
-    expect run_command("r o {each("--pair-ratio 3", "--pair-span 36")}") == CommandResult { stdout }
-  })
+  files = Files { radio, optical: "id,ra,dec,error,mag\nG,10,10.005,0.1,18\n" }
+  expect files.run(each("--pair-ratio 3", "--pair-span 36")) == CommandResult { stdout }
 }
 
 test "lobes that are just past --pair-ratio or --pair-span stay single" with scenarios {
   radio = "id,ra,dec,error,flux\nA,10,10,1,0.7\nB,10,10.009,1,2.100001\n"
     + "C,20,10,1,1\nD,20,10.0100001,1,1\n"
-  with_catalogs(radio, "id,ra,dec,error,mag\nG,10,10.0045,0.1,18\nH,20,10.005,0.1,18\n", () => {
-    expect run_command("r o --pair-ratio 3 --pair-span 36").stdout.contains(
-      "# pairs: 0\n# matched: 0\n# ambiguous: 0\n# unmatched: 4\n# host_fraction: 0.6481\n"
-    )
-  })
+  optical = "id,ra,dec,error,mag\nG,10,10.0045,0.1,18\nH,20,10.005,0.1,18\n"
+  expect Files { radio, optical }.run("--pair-ratio 3 --pair-span 36").stdout
+    .contains("# pairs: 0\n# matched: 0\n# ambiguous: 0\n# unmatched: 4\n# host_fraction: 0.6481\n")
 }

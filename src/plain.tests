@@ -14,11 +14,16 @@ pub data Row { id: Text, point: Point, error: F64, brightness: F64 }
 
 fn Row.variance(self) -> F64 { sky.radians(@error).powi(2) }
 
-// The text has to be a sound catalog. One with no rows may stop at the CR after its names.
-pub fn rows_of(text: Str, brightness_column: Str) -> List<Row> {
+// Reads each row from the names of the columns and its cells. The text has to be a sound catalog.
+// One with no rows may stop at the CR after its names.
+fn read_each<T: Owned>(text: Str, read_row: fn([Text], [Text]) -> T) -> List<T> {
   lines = csv.rows(text.trim_suffix("\r"), ',') catch e { panic("{e}") }
   names = lines[0].map(name => name.trim().lower_ascii())
-  lines[1..].map(cells => Row {
+  lines[1..].map(cells => read_row(names, cells))
+}
+
+pub fn rows_of(text: Str, brightness_column: Str) -> List<Row> {
+  read_each(text, (names, cells) => Row {
     id: cell(names, cells, "id"),
     point: Point(number(names, cells, "ra"), number(names, cells, "dec")),
     error: number(names, cells, "error"),
@@ -74,6 +79,21 @@ fn Circle.has(self, point: Point) -> Bool {
 
 // The rows of --coverage and --mask, if those are given.
 pub data Shapes { boxes: List<Bounds>? = none, circles: List<Circle>? = none }
+
+pub fn shapes_of(coverage: Text?, mask: Text?) -> Shapes {
+  Shapes {
+    boxes: coverage.map(text => read_each(text, (names, cells) => Bounds {
+      ra_min: number(names, cells, "ra_min"),
+      ra_max: number(names, cells, "ra_max"),
+      dec_min: number(names, cells, "dec_min"),
+      dec_max: number(names, cells, "dec_max"),
+    })),
+    circles: mask.map(text => read_each(text, (names, cells) => Circle {
+      center: Point(number(names, cells, "ra"), number(names, cells, "dec")),
+      radius: number(names, cells, "radius"),
+    })),
+  }
+}
 
 pub fn Shapes.cover(self, point: Point) -> Bool {
   if @boxes is some(boxes) and not boxes.any(box => box.has(point)) { return false }
