@@ -3,6 +3,9 @@ import random
 import sim
 import server/scenarios { CommandResult, main_host, run_command }
 import ./catalog { Source }
+import ./command/expected {
+  Covered, Mean, OtherTotals, answer, cut_short, emptier_sky, plain_result, refusal,
+}
 import ./fixtures { Place, Style, catalog_text, patchwork, scattered, source_at, survey }
 import ./plain { Shapes }
 import ./sky
@@ -104,11 +107,6 @@ test "a host's own error doesn't make it a false match" with scenarios {
     .contains("# false_match_rate: 0.000000\n")
 }
 
-// Returns how a run ends if it prints no matches, and just this message.
-pub fn refusal(exit_code: Int, message: Str) -> CommandResult {
-  CommandResult { exit_code, stderr: "skymatch: {message}\n" }
-}
-
 test "each kind of failure has its message and exit code, and prints no matches" with scenarios {
   files = Files { ..example(), optical: "{example_optical}G8,1,91,0,20\n" }
   expect files.run() == refusal(1, "o: line 9: dec must be a number of degrees from -90 to 90")
@@ -124,17 +122,6 @@ test "each kind of failure has its message and exit code, and prints no matches"
 
 test "the plain version prints the example" {
   expect plain.output(example_radio, example_optical, Settings {}) == example_matches
-}
-
-// Returns how the plain version says that a run on sound files should end.
-pub fn plain_result(files: Files, settings: Settings = Settings {}) -> CommandResult {
-  shapes = plain.shapes_of(files.coverage, files.mask)
-  stdout = plain.output(files.radio, files.optical, settings, shapes)
-  var stderr = ""
-  if not files.radio.ends_with("\n") { stderr.add(cut_short("r")) }
-  if not files.optical.ends_with("\n") { stderr.add(cut_short("o")) }
-  if stdout.contains("\n# {emptier_sky}") { stderr.add("skymatch: {emptier_sky}") }
-  CommandResult { stdout, stderr }
 }
 
 fn options_for(settings: Settings) -> Text {
@@ -321,17 +308,6 @@ const huddle_hosts = """
 
   """
 
-const huddle_totals = """
-  # pairs: 0
-  # matched: 5
-  # ambiguous: 0
-  # unmatched: 0
-  # host_fraction: 0.7273
-  # matched_after_shift: 0.00
-  # false_match_rate: 0.000000
-
-  """
-
 const huddle_rows = """
   single,R1,,150.0000000,-29.9991670,matched,H1,0.200,0.9999,,,0.0000,0.0000,
   single,R2,,150.0009150,-29.9997420,matched,H2,0.200,0.9999,,,0.0000,0.0000,
@@ -340,12 +316,6 @@ const huddle_rows = """
   single,R5,,149.9990850,-29.9997420,matched,H5,0.200,0.9999,,,0.0000,0.0000,
 
   """
-
-const column_names = "kind,radio,partner,ra,dec,status,galaxy,separation,probability,alternatives,"
-  + "alternative_probabilities,no_galaxy,other_pairing,other_pairing_galaxy\n"
-
-const emptier_sky =
-  "warning: shifted sources land in emptier sky, so the false match rate may be too low\n"
 
 // Returns the rows of galaxies that are spread around a circle, 20 arcseconds in radius.
 fn ring(stem: Str, count: Size, ra: F64, dec: F64) -> List<Text> {
@@ -357,24 +327,26 @@ fn ring(stem: Str, count: Size, ra: F64, dec: F64) -> List<Text> {
 }
 
 // The rows are the same with a warning as without.
-fn expect_huddle(others: [Text], last_totals: Str, stderr: Str = "") {
-  head = "# radio_sources: 5\n# galaxies: {5 + others.size}\n{huddle_totals}{last_totals}"
+fn expect_huddle(others: [Text], bystanders: Int, after_shift: Mean, warns: Bool) {
   files = Files { radio: huddle_radio, optical: huddle_hosts + others.join("") }
-  expect files.run() == CommandResult { stdout: head + column_names + huddle_rows, stderr }
+  totals = OtherTotals {
+    host_fraction: 0.7273,
+    bystanders,
+    bystanders_after_shift: after_shift,
+    warns_of_emptier_sky: warns,
+  }
+
+  expect files.run() == answer(files, huddle_rows, totals)
 }
 
 test "there's a warning if 100 bystanders are gone after the shift" with scenarios {
-  expect_huddle(
-    ring("B", 16, 150.0, -30.0),
-    "# bystanders: 100\n# bystanders_after_shift: 0.00\n# {emptier_sky}",
-    stderr: "skymatch: {emptier_sky}",
-  )
+  expect_huddle(ring("B", 16, 150.0, -30.0), bystanders: 100, after_shift: 0, warns: true)
 }
 
 test "99 bystanders are too few for a warning" with scenarios {
   var others = ring("B", 16, 150.0, -30.0)
   others[15] = "B16,150.0,-30.007778,0.1,22\n"
-  expect_huddle(others, "# bystanders: 99\n# bystanders_after_shift: 0.00\n")
+  expect_huddle(others, bystanders: 99, after_shift: 0, warns: false)
 }
 
 test "a warning takes the loss of more than a quarter of the bystanders" with scenarios {
@@ -383,15 +355,11 @@ test "a warning takes the loss of more than a quarter of the bystanders" with sc
     + ring("E", 15, 150.038_49, -29.999_994)
     + ring("S", 15, 150.0, -30.033_333)
     + ring("W", 15, 149.961_51, -29.999_994)
-  expect_huddle(others, "# bystanders: 100\n# bystanders_after_shift: 75.00\n")
+  expect_huddle(others, bystanders: 100, after_shift: 75, warns: false)
 
   // This takes a galaxy out of just one shifted source's reach.
   others[16] = "N1,150.0,-29.974445,0.1,22\n"
-  expect_huddle(
-    others,
-    "# bystanders: 100\n# bystanders_after_shift: 74.75\n# {emptier_sky}",
-    stderr: "skymatch: {emptier_sky}",
-  )
+  expect_huddle(others, bystanders: 100, after_shift: 74.75, warns: true)
 }
 
 test "lost bystanders give a warning even with no matches" with scenarios {
@@ -455,13 +423,10 @@ fn doubtful_host(ra: Str) -> Files {
 }
 
 test "lobes whose host is in doubt are an ambiguous pair" with scenarios {
-  stdout = "# radio_sources: 2\n# galaxies: 1\n# pairs: 1\n# matched: 0\n# ambiguous: 1\n"
-    + "# unmatched: 0\n# host_fraction: 0.6937\n# matched_after_shift: 0.00\n"
-    + "# false_match_rate: undefined\n# bystanders: 2\n# bystanders_after_shift: 0.00\n"
-    + column_names
-    + "pair,north,south,150.0000000,-30.0000000,ambiguous,G1,8.168,0.3696,,,0.6080,0.0223,\n"
-  expect doubtful_host("150.00262").run(each("", "--confidence 0.7", "--confidence 0.999"))
-    == CommandResult { stdout }
+  files = doubtful_host("150.00262")
+  row = "pair,north,south,150.0000000,-30.0000000,ambiguous,G1,8.168,0.3696,,,0.6080,0.0223,\n"
+  expect files.run(each("", "--confidence 0.7", "--confidence 0.999"))
+    == answer(files, row, OtherTotals { host_fraction: 0.6937, bystanders: 2 })
 }
 
 test "lobes stay single if the odds of a host are below 1 to 4" with scenarios {
@@ -486,19 +451,15 @@ test "a lobe isn't matched by itself if a pair with a doubtful host is likelier"
     == ["pair,north,south,150.0000000,-30.0000000,ambiguous,G1,8.168,0.1870,,,0.6239,0.1889,G2"]
 }
 
-fn cut_short(name: Str) -> Text {
-  "skymatch: warning: {name} doesn't end in a line feed, so it may have been cut short\n"
-}
-
 test "a catalog that stops inside its last cell is accepted, with a warning" with scenarios {
-  (radio, optical) =
-    ("id,ra,dec,error,flux\nR1,150,-30,1,10\n", "id,ra,dec,error,mag\nG1,150.0002,-30,0.1,2")
-  stdout = "# radio_sources: 1\n# galaxies: 1\n# pairs: 0\n# matched: 1\n# ambiguous: 0\n"
-    + "# unmatched: 0\n# host_fraction: 0.7059\n# matched_after_shift: 0.00\n"
-    + "# false_match_rate: 0.000000\n# bystanders: 0\n# bystanders_after_shift: 0.00\n"
-    + column_names
-    + "single,R1,,150.0000000,-30.0000000,matched,G1,0.624,0.9999,,,0.0000,0.0000,\n"
-  expect Files { radio, optical }.run() == CommandResult { stdout, stderr: cut_short("o") }
+  files = Files {
+    radio: "id,ra,dec,error,flux\nR1,150,-30,1,10\n",
+    optical: "id,ra,dec,error,mag\nG1,150.0002,-30,0.1,2",
+  }
+
+  row = "single,R1,,150.0000000,-30.0000000,matched,G1,0.624,0.9999,,,0.0000,0.0000,\n"
+  expect files.run() == answer(files, row, OtherTotals { host_fraction: 0.7059 })
+  expect files.run().stderr == cut_short("o")
 }
 
 test "wherever a catalog is cut inside a line, it's refused or named in a warning" with scenarios {
@@ -563,26 +524,7 @@ test "boxes include their edges, and may wrap and overlap" with scenarios {
 
   coverage =
     box_names + "359.8,0.2,-30.004,-29.996\n0,0.3,-40.004,-39.996\n0.05,0.15,-30.002,-29.998\n"
-  totals = """
-    # radio_sources: 7
-    # galaxies: 6
-    # pairs: 0
-    # matched: 4
-    # ambiguous: 0
-    # unmatched: 1
-    # uncovered: 2
-    # host_fraction: 0.7058
-    # matched_after_shift: 0.00
-    # false_match_rate: 0.000000
-    # bystanders: 0
-    # bystanders_after_shift: 0.00
-    # covered_galaxies: 5
-    # covered_sources: 5
-    # covered_after_shift: 2.00
-
-    """
-
-  lines = """
+  rows = """
     single,Inside,,359.9000000,-30.0000000,matched,G1,3.000,0.9670,,,0.0329,0.0000,
     single,OnEdge,,0.2000000,-30.0000000,matched,G2,3.000,0.9437,,,0.0562,0.0000,
     single,OnCorner,,359.8000000,-29.9960000,matched,G3,2.829,0.9647,,,0.0352,0.0000,
@@ -593,8 +535,13 @@ test "boxes include their edges, and may wrap and overlap" with scenarios {
 
     """
 
-  stdout = totals + column_names + lines
-  expect Files { radio, optical, coverage }.run() == CommandResult { stdout }
+  files = Files { radio, optical, coverage }
+  totals = OtherTotals {
+    host_fraction: 0.7058,
+    covered: Covered { galaxies: 5, sources: 5, after_shift: 2.00 },
+  }
+
+  expect files.run() == answer(files, rows, totals)
 }
 
 test "a mask hides sources and galaxies, and gets a warning if it's cut short" with scenarios {
@@ -616,34 +563,21 @@ test "a mask hides sources and galaxies, and gets a warning if it's cut short" w
     """
 
   mask = "Star,Radius,RA,Dec\n\"bright, red\",40,60,-35"
-  totals = """
-    # radio_sources: 3
-    # galaxies: 4
-    # pairs: 0
-    # matched: 2
-    # ambiguous: 0
-    # unmatched: 0
-    # uncovered: 1
-    # host_fraction: 0.7107
-    # matched_after_shift: 0.00
-    # false_match_rate: 0.000000
-    # bystanders: 0
-    # bystanders_after_shift: 0.00
-    # covered_galaxies: 2
-    # covered_sources: 2
-    # covered_after_shift: 3.00
-
-    """
-
-  lines = """
+  rows = """
     single,Behind,,60.0033910,-35.0000000,uncovered,,,,,,,0.0000,
     single,Rim,,60.0000000,-34.9886111,matched,G1,3.500,0.9575,,,0.0424,0.0000,
     single,Clear,,60.3051927,-34.9996181,matched,G2,3.000,0.9966,,,0.0033,0.0000,
 
     """
 
-  stdout = totals + column_names + lines
-  expect Files { radio, optical, mask }.run() == CommandResult { stdout, stderr: cut_short("m") }
+  files = Files { radio, optical, mask }
+  totals = OtherTotals {
+    host_fraction: 0.7107,
+    covered: Covered { galaxies: 2, sources: 2, after_shift: 3.00 },
+  }
+
+  expect files.run() == answer(files, rows, totals)
+  expect files.run().stderr == cut_short("m")
 }
 
 test "a match is less sure at a survey's edge, and less still in its corner" with scenarios {
@@ -664,34 +598,20 @@ test "a match is less sure at a survey's edge, and less still in its corner" wit
     """
 
   coverage = box_names + "60,61,-36,-35\n"
-  totals = """
-    # radio_sources: 3
-    # galaxies: 3
-    # pairs: 0
-    # matched: 1
-    # ambiguous: 2
-    # unmatched: 0
-    # uncovered: 0
-    # host_fraction: 0.7046
-    # matched_after_shift: 0.00
-    # false_match_rate: 0.000000
-    # bystanders: 0
-    # bystanders_after_shift: 0.00
-    # covered_galaxies: 3
-    # covered_sources: 3
-    # covered_after_shift: 2.25
-
-    """
-
-  lines = """
+  rows = """
     single,Middle,,60.5000000,-35.5000000,matched,G1,4.000,0.8685,,,0.1314,0.0000,
     single,Edge,,60.5000000,-35.0027778,ambiguous,G2,4.000,0.7905,,,0.2094,0.0000,
     single,Corner,,60.0034334,-35.9972222,ambiguous,G3,4.000,0.6831,,,0.3168,0.0000,
 
     """
 
-  stdout = totals + column_names + lines
-  expect Files { radio, optical, coverage }.run() == CommandResult { stdout }
+  files = Files { radio, optical, coverage }
+  totals = OtherTotals {
+    host_fraction: 0.7046,
+    covered: Covered { galaxies: 3, sources: 3, after_shift: 2.25 },
+  }
+
+  expect files.run() == answer(files, rows, totals)
 }
 
 test "a pair's midpoint has to be covered, but its lobes don't" with scenarios {
@@ -728,26 +648,7 @@ test "a pair's midpoint has to be covered, but its lobes don't" with scenarios {
 
     """
 
-  totals = """
-    # radio_sources: 8
-    # galaxies: 5
-    # pairs: 2
-    # matched: 3
-    # ambiguous: 0
-    # unmatched: 2
-    # uncovered: 1
-    # host_fraction: 0.6907
-    # matched_after_shift: 0.00
-    # false_match_rate: 0.000000
-    # bystanders: 4
-    # bystanders_after_shift: 0.00
-    # covered_galaxies: 5
-    # covered_sources: 4
-    # covered_after_shift: 8.00
-
-    """
-
-  lines = """
+  rows = """
     pair,A1,A2,60.0000000,-35.0000000,matched,GA,5.000,0.9927,,,0.0064,0.0007,
     single,B1,,60.9938961,-34.9999998,unmatched,,,,,,1.0000,0.0000,
     single,B2,,61.0061039,-34.9999998,unmatched,,,,,,1.0000,0.0000,
@@ -757,8 +658,14 @@ test "a pair's midpoint has to be covered, but its lobes don't" with scenarios {
 
     """
 
-  stdout = totals + column_names + lines
-  expect Files { radio, optical, mask }.run() == CommandResult { stdout }
+  files = Files { radio, optical, mask }
+  totals = OtherTotals {
+    host_fraction: 0.6907,
+    bystanders: 4,
+    covered: Covered { galaxies: 5, sources: 4, after_shift: 8.00 },
+  }
+
+  expect files.run() == answer(files, rows, totals)
 }
 
 test "every source is shifted, and faces the outline where it lands" with scenarios {
@@ -785,26 +692,7 @@ test "every source is shifted, and faces the outline where it lands" with scenar
 
   coverage = box_names + "60,61,-36,-35\n"
   mask = "ra,dec,radius\n60.1590558,-35.4999931,10\n"
-  totals = """
-    # radio_sources: 4
-    # galaxies: 7
-    # pairs: 0
-    # matched: 3
-    # ambiguous: 0
-    # unmatched: 0
-    # uncovered: 1
-    # host_fraction: 0.7169
-    # matched_after_shift: 0.50
-    # false_match_rate: 0.222222
-    # bystanders: 0
-    # bystanders_after_shift: 0.00
-    # covered_galaxies: 5
-    # covered_sources: 3
-    # covered_after_shift: 2.25
-
-    """
-
-  lines = """
+  rows = """
     single,Middle,,60.2000000,-35.5000000,matched,G1,2.000,0.9996,,,0.0003,0.0000,
     single,Edge,,60.5000000,-35.0083333,matched,G2,2.000,0.9994,,,0.0005,0.0000,
     single,Outside,,60.8000000,-34.9916667,uncovered,,,,,,,0.0000,
@@ -812,8 +700,17 @@ test "every source is shifted, and faces the outline where it lands" with scenar
 
     """
 
-  stdout = totals + column_names + lines
-  expect Files { radio, optical, coverage, mask }.run() == CommandResult { stdout }
+  files = Files { radio, optical, coverage, mask }
+
+  // The rate is 0.50 over 3 matches, scaled by 3 covered sources over 2.25.
+  totals = OtherTotals {
+    host_fraction: 0.7169,
+    matched_after_shift: 0.50,
+    false_match_rate: 0.222222,
+    covered: Covered { galaxies: 5, sources: 3, after_shift: 2.25 },
+  }
+
+  expect files.run() == answer(files, rows, totals)
 }
 
 test "shifting off the survey's edge gives no warning" with scenarios {
@@ -832,26 +729,7 @@ test "shifting off the survey's edge gives no warning" with scenarios {
     + ring("W", 15, 59.959_307_5, -34.999_993_2)
   optical = "id,ra,dec,error,mag\n" + rings.join("")
   coverage = box_names + "59,61,-35.02,-34.98\n"
-  totals = """
-    # radio_sources: 5
-    # galaxies: 50
-    # pairs: 0
-    # matched: 0
-    # ambiguous: 0
-    # unmatched: 5
-    # uncovered: 0
-    # host_fraction: 0.6364
-    # matched_after_shift: 0.00
-    # false_match_rate: undefined
-    # bystanders: 100
-    # bystanders_after_shift: 37.50
-    # covered_galaxies: 50
-    # covered_sources: 5
-    # covered_after_shift: 2.50
-
-    """
-
-  lines = """
+  rows = """
     single,R1,,60.0000000,-35.0005556,unmatched,,,,,,1.0000,0.0000,
     single,R2,,60.0000000,-35.0002778,unmatched,,,,,,1.0000,0.0000,
     single,R3,,60.0000000,-35.0000000,unmatched,,,,,,1.0000,0.0000,
@@ -860,8 +738,17 @@ test "shifting off the survey's edge gives no warning" with scenarios {
 
     """
 
-  stdout = totals + column_names + lines
-  expect Files { radio, optical, coverage }.run() == CommandResult { stdout }
+  files = Files { radio, optical, coverage }
+
+  // Half of the shifted sources are covered, so 37.50 bystanders count as 75.
+  totals = OtherTotals {
+    host_fraction: 0.6364,
+    bystanders: 100,
+    bystanders_after_shift: 37.50,
+    covered: Covered { galaxies: 50, sources: 5, after_shift: 2.50 },
+  }
+
+  expect files.run() == answer(files, rows, totals)
 }
 
 test "boxes and circles hold the poles" with scenarios {
@@ -886,26 +773,7 @@ test "boxes and circles hold the poles" with scenarios {
 
   coverage = box_names + "12,102,89,90\n0,360,-90,-89\n"
   mask = "ra,dec,radius\n10,-89.99,125\n"
-  totals = """
-    # radio_sources: 5
-    # galaxies: 4
-    # pairs: 0
-    # matched: 2
-    # ambiguous: 0
-    # unmatched: 0
-    # uncovered: 3
-    # host_fraction: 0.7087
-    # matched_after_shift: 0.00
-    # false_match_rate: 0.000000
-    # bystanders: 0
-    # bystanders_after_shift: 0.50
-    # covered_galaxies: 2
-    # covered_sources: 2
-    # covered_after_shift: 2.50
-
-    """
-
-  lines = """
+  rows = """
     single,North,,200.0000000,90.0000000,matched,G1,3.600,0.8880,,,0.1119,0.0000,
     single,Beside,,200.0000000,89.9700000,uncovered,,,,,,,0.0000,
     single,South,,0.0000000,-90.0000000,uncovered,,,,,,,0.0000,
@@ -914,8 +782,14 @@ test "boxes and circles hold the poles" with scenarios {
 
     """
 
-  stdout = totals + column_names + lines
-  expect Files { radio, optical, coverage, mask }.run() == CommandResult { stdout }
+  files = Files { radio, optical, coverage, mask }
+  totals = OtherTotals {
+    host_fraction: 0.7087,
+    bystanders_after_shift: 0.50,
+    covered: Covered { galaxies: 2, sources: 2, after_shift: 2.50 },
+  }
+
+  expect files.run() == answer(files, rows, totals)
 }
 
 test "a damaged outline is refused, even if there's nothing to match" with scenarios {
@@ -1025,22 +899,7 @@ test "--accept-within 2 accepts a separation of 2.000, and not 2.001" with scena
 
     """
 
-  totals = """
-    # radio_sources: 5
-    # galaxies: 4
-    # pairs: 0
-    # matched: 3
-    # ambiguous: 1
-    # unmatched: 1
-    # host_fraction: 0.7085
-    # matched_after_shift: 0.00
-    # false_match_rate: 0.000000
-    # bystanders: 0
-    # bystanders_after_shift: 0.00
-
-    """
-
-  lines = """
+  rows = """
     single,Near,,60.0000000,-35.0000000,matched,G1,1.200,0.9958,,,0.0041,0.0000,
     single,OnEdge,,61.0000000,-35.0000000,matched,G2,2.000,0.9854,,,0.0145,0.0000,
     single,JustOut,,62.0000000,-35.0000000,ambiguous,G3,2.001,0.9854,,,0.0145,0.0000,
@@ -1049,9 +908,9 @@ test "--accept-within 2 accepts a separation of 2.000, and not 2.001" with scena
 
     """
 
-  stdout = totals + column_names + lines
-  expect Files { radio, optical }.run("--confidence 0.999 --field 10 --accept-within 2")
-    == CommandResult { stdout }
+  files = Files { radio, optical }
+  totals = OtherTotals { host_fraction: 0.7085 }
+  expect files.run("--confidence 0.999 --field 10 --accept-within 2") == answer(files, rows, totals)
 }
 
 test "--accept-within leaves an unmatched row alone" with scenarios {
@@ -1071,30 +930,16 @@ test "--accept-within leaves an unmatched row alone" with scenarios {
 
     """
 
-  totals = """
-    # radio_sources: 3
-    # galaxies: 3
-    # pairs: 0
-    # matched: 2
-    # ambiguous: 0
-    # unmatched: 1
-    # host_fraction: 0.6952
-    # matched_after_shift: 0.00
-    # false_match_rate: 0.000000
-    # bystanders: 0
-    # bystanders_after_shift: 0.00
-
-    """
-
-  lines = """
+  rows = """
     single,Likely,,60.0000000,-35.0000000,matched,G1,4.180,0.7541,,,0.2458,0.0000,
     single,Unlikely,,61.0000000,-35.0000000,unmatched,,,,G2,0.0890,0.9109,0.0000,
     single,Sure,,62.0000000,-35.0000000,matched,G3,0.500,0.9999,,,0.0000,0.0000,
 
     """
 
-  stdout = totals + column_names + lines
-  expect Files { radio, optical }.run("--accept-within 5") == CommandResult { stdout }
+  files = Files { radio, optical }
+  totals = OtherTotals { host_fraction: 0.6952 }
+  expect files.run("--accept-within 5") == answer(files, rows, totals)
 }
 
 test "--accept-within goes by the galaxy that's named, even if another is nearer" with scenarios {
@@ -1114,30 +959,15 @@ test "--accept-within goes by the galaxy that's named, even if another is nearer
 
     """
 
-  totals = """
-    # radio_sources: 2
-    # galaxies: 4
-    # pairs: 0
-    # matched: 1
-    # ambiguous: 1
-    # unmatched: 0
-    # host_fraction: 0.7115
-    # matched_after_shift: 0.00
-    # false_match_rate: 0.000000
-    # bystanders: 0
-    # bystanders_after_shift: 0.00
-
-    """
-
-  lines = """
+  rows = """
     single,Faint,,60.0000000,-35.0000000,ambiguous,G1,2.500,0.8673,Vague,0.1305,0.0021,0.0000,
     single,Bright,,61.0000000,-35.0000000,matched,G2,1.500,0.9643,G3,0.0352,0.0003,0.0000,
 
     """
 
-  stdout = totals + column_names + lines
-  expect Files { radio, optical }.run("--confidence 0.99 --accept-within 2")
-    == CommandResult { stdout }
+  files = Files { radio, optical }
+  totals = OtherTotals { host_fraction: 0.7115 }
+  expect files.run("--confidence 0.99 --accept-within 2") == answer(files, rows, totals)
 }
 
 test "--accept-within measures from a pair's midpoint" with scenarios {
@@ -1157,30 +987,15 @@ test "--accept-within measures from a pair's midpoint" with scenarios {
 
     """
 
-  totals = """
-    # radio_sources: 4
-    # galaxies: 2
-    # pairs: 2
-    # matched: 1
-    # ambiguous: 1
-    # unmatched: 0
-    # host_fraction: 0.7113
-    # matched_after_shift: 0.00
-    # false_match_rate: 0.000000
-    # bystanders: 4
-    # bystanders_after_shift: 0.00
-
-    """
-
-  lines = """
+  rows = """
     pair,W,E,0.0003928,-45.0000000,matched,G1,1.414,0.9971,,,0.0028,0.0000,
     pair,A,B,10.0003928,-45.0000000,ambiguous,G2,3.162,0.9894,,,0.0102,0.0003,
 
     """
 
-  stdout = totals + column_names + lines
-  expect Files { radio, optical }.run("--confidence 0.999 --field 10 --accept-within 2")
-    == CommandResult { stdout }
+  files = Files { radio, optical }
+  totals = OtherTotals { host_fraction: 0.7113, bystanders: 4 }
+  expect files.run("--confidence 0.999 --field 10 --accept-within 2") == answer(files, rows, totals)
 }
 
 test "--accept-within judges the shifted copies too" with scenarios {
@@ -1200,30 +1015,22 @@ test "--accept-within judges the shifted copies too" with scenarios {
 
     """
 
-  totals = """
-    # radio_sources: 2
-    # galaxies: 4
-    # pairs: 0
-    # matched: 2
-    # ambiguous: 0
-    # unmatched: 0
-    # host_fraction: 0.7114
-    # matched_after_shift: 0.25
-    # false_match_rate: 0.125000
-    # bystanders: 0
-    # bystanders_after_shift: 0.00
-
-    """
-
-  lines = """
+  rows = """
     single,A,,60.0000000,-35.0000000,matched,G1,1.000,0.9966,,,0.0033,0.0000,
     single,B,,61.0000000,-35.0000000,matched,G2,1.500,0.9938,,,0.0061,0.0000,
 
     """
 
-  stdout = totals + column_names + lines
-  expect Files { radio, optical }.run("--confidence 0.999 --field 10 --accept-within 2")
-    == CommandResult { stdout }
+  files = Files { radio, optical }
+
+  // One of the four copies accepts Chance, and none accepts Wide.
+  totals = OtherTotals {
+    host_fraction: 0.7114,
+    matched_after_shift: 0.25,
+    false_match_rate: 0.125000,
+  }
+
+  expect files.run("--confidence 0.999 --field 10 --accept-within 2") == answer(files, rows, totals)
 }
 
 test "--accept-within 0 accepts only 0.000, and leaves an uncovered row alone" with scenarios {
@@ -1243,26 +1050,7 @@ test "--accept-within 0 accepts only 0.000, and leaves an uncovered row alone" w
 
     """
 
-  totals = """
-    # radio_sources: 3
-    # galaxies: 3
-    # pairs: 0
-    # matched: 1
-    # ambiguous: 1
-    # unmatched: 0
-    # uncovered: 1
-    # host_fraction: 0.7115
-    # matched_after_shift: 0.00
-    # false_match_rate: 0.000000
-    # bystanders: 0
-    # bystanders_after_shift: 0.00
-    # covered_galaxies: 2
-    # covered_sources: 2
-    # covered_after_shift: 3.00
-
-    """
-
-  lines = """
+  rows = """
     single,Exact,,60.0000000,-35.0000000,matched,G1,0.000,0.9979,,,0.0020,0.0000,
     single,Off,,61.0000000,-35.0000000,ambiguous,G2,0.002,0.9979,,,0.0020,0.0000,
     single,Hidden,,62.0000000,-35.0000000,uncovered,,,,,,,0.0000,
@@ -1270,9 +1058,13 @@ test "--accept-within 0 accepts only 0.000, and leaves an uncovered row alone" w
     """
 
   mask = "ra,dec,radius\n62,-35,5\n"
-  stdout = totals + column_names + lines
-  expect Files { radio, optical, mask }.run("--confidence 0.999 --field 10 --accept-within 0")
-    == CommandResult { stdout }
+  files = Files { radio, optical, mask }
+  totals = OtherTotals {
+    host_fraction: 0.7115,
+    covered: Covered { galaxies: 2, sources: 2, after_shift: 3.00 },
+  }
+
+  expect files.run("--confidence 0.999 --field 10 --accept-within 0") == answer(files, rows, totals)
 }
 
 test "--accept-within leaves the example's close rivals ambiguous" with scenarios {
@@ -1321,22 +1113,7 @@ test "a pair counts as one source with a host in what's learned" with scenarios 
 
   radio.add("lone,11.0,5,1,10\nblank,11.1,5,1,10\n")
   optical.add("H10,11.0,5.0012,0.1,20\n")
-  totals = """
-    # radio_sources: 22
-    # galaxies: 11
-    # pairs: 10
-    # matched: 10
-    # ambiguous: 1
-    # unmatched: 1
-    # host_fraction: 0.7366
-    # matched_after_shift: 0.00
-    # false_match_rate: 0.000000
-    # bystanders: 20
-    # bystanders_after_shift: 0.00
-
-    """
-
-  lines = """
+  rows = """
     pair,S0,N0,10.0000000,5.0000000,matched,H0,0.000,0.9998,,,0.0001,0.0000,
     pair,S1,N1,10.1000000,5.0000000,matched,H1,0.432,0.9998,,,0.0001,0.0000,
     pair,S2,N2,10.2000000,5.0000000,matched,H2,0.864,0.9998,,,0.0001,0.0000,
@@ -1352,8 +1129,9 @@ test "a pair counts as one source with a host in what's learned" with scenarios 
 
     """
 
-  stdout = totals + column_names + lines
-  expect Files { radio, optical }.run() == CommandResult { stdout }
+  files = Files { radio, optical }
+  totals = OtherTotals { host_fraction: 0.7366, bystanders: 20 }
+  expect files.run() == answer(files, rows, totals)
 }
 
 const one_source = "id,ra,dec,error,flux\nR,10,0,1,1\n"
@@ -1418,13 +1196,10 @@ test "badly placed galaxies a degree away don't spoil a sure match" with scenari
 
 test "lobes that are exactly at --pair-ratio or --pair-span are a pair" with scenarios {
   radio = "id,ra,dec,error,flux\nA,10,10,1,0.7\nB,10,10.01,1,2.1\n"
-  stdout = "# radio_sources: 2\n# galaxies: 1\n# pairs: 1\n# matched: 1\n# ambiguous: 0\n"
-    + "# unmatched: 0\n# host_fraction: 0.7059\n# matched_after_shift: 0.00\n"
-    + "# false_match_rate: 0.000000\n# bystanders: 2\n# bystanders_after_shift: 0.00\n"
-    + column_names
-    + "pair,A,B,10.0000000,10.0050000,matched,G,0.000,0.9997,,,0.0002,0.0000,\n"
   files = Files { radio, optical: "id,ra,dec,error,mag\nG,10,10.005,0.1,18\n" }
-  expect files.run(each("--pair-ratio 3", "--pair-span 36")) == CommandResult { stdout }
+  row = "pair,A,B,10.0000000,10.0050000,matched,G,0.000,0.9997,,,0.0002,0.0000,\n"
+  expect files.run(each("--pair-ratio 3", "--pair-span 36"))
+    == answer(files, row, OtherTotals { host_fraction: 0.7059, bystanders: 2 })
 }
 
 test "lobes that are just past --pair-ratio or --pair-span stay single" with scenarios {
