@@ -174,3 +174,16 @@ pub fn outline_of(given: Shapes) -> Outline {
 
   Outline(boxes, (given.circles else []).map(circle => Hole(circle.center, circle.radius)))
 }
+
+pub fn numbered_rows(stem: Str, cells: Str, count: Size) -> Text {
+  List.filled_by(count, row => "{stem}{row},{cells}\n").join("")
+}
+
+// Returns the rows of galaxies that are spread around a circle, 20 arcseconds in radius.
+pub fn ring(stem: Str, count: Size, ra: F64, dec: F64) -> List<Text> {
+  List.filled_by(count, at => {
+    (bearing, radius) = ((360.0 * F64(at) / F64(count)).to_radians(), 20.0 / 3600.0)
+    (east, north) = (radius * bearing.sin() / dec.to_radians().cos(), radius * bearing.cos())
+    "{stem}{at + 1},{(ra + east).to_fixed(6)},{(dec + north).to_fixed(6)},0.1,22\n"
+  })
+}
