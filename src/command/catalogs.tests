@@ -28,6 +28,18 @@ test "an unmatched source lists all its candidates, and odd ids are quoted" with
     .starts_with(`single,"a,b",,0.0000000,0.0000000,unmatched,,,,"""x;y"";z",0.0`)
 }
 
+test "a spreadsheet's CSV is read, and a tie goes to the earlier galaxy" with scenarios {
+  files = Files {
+    radio: "\u{feff}Flux, Dec ,note,RA,error,ID\r\n10, 0 ,\"two\r\nlines\",1e1,1,\"J0040,1\"\r\n\r\n",
+    optical: "id,ra,dec,error,mag\nTie2,10,0.0003,0.1,20\n\nTie;1,10,-0.0003,0.1,20\n"
+      + " Far ,10.001,0,0.1,20\n",
+  }
+
+  row = `single,"J0040,1",,10.0000000,0.0000000,ambiguous,Tie2,1.080,0.4991,`
+    + `"""Tie;1"";Far",0.4991;0.0015,0.0001,0.0000,`
+  expect files.run() == answer(files, "{row}\n", OtherTotals { host_fraction: 0.7059 })
+}
+
 test "an id is quoted as the library quotes it, wherever it's printed" with scenarios {
   id = each(`\.`, "\u{feff}a", "a\rb", "a;1", "a,1", "a b")
   radio = "id,ra,dec,error,flux\n\"{id}\",0,0,1,1\n"

@@ -141,6 +141,35 @@ test "an empty coverage file covers nothing, and an empty mask hides nothing" wi
   expect files.run() == expected
 }
 
+test "if nothing is covered, lobes stay single and the starting guesses stand" with scenarios {
+  radio = """
+    id,ra,dec,error,flux
+    A,10,10,1,10
+    B,10,10.01,1,10
+
+    """
+
+  optical = """
+    id,ra,dec,error,mag
+    G,10,10.005,0.1,20
+
+    """
+
+  rows = """
+    single,A,,10.0000000,10.0000000,uncovered,,,,,,,0.0000,
+    single,B,,10.0000000,10.0100000,uncovered,,,,,,,0.0000,
+
+    """
+
+  files = Files { radio, optical, coverage: box_names }
+  totals = OtherTotals {
+    host_fraction: 0.7000,
+    covered: Covered { galaxies: 0, sources: 0, after_shift: 0 },
+  }
+
+  expect files.run() == answer(files, rows, totals)
+}
+
 test "a match is less sure at a survey's edge, and less still in its corner" with scenarios {
   radio = """
     id,ra,dec,error,flux
@@ -356,6 +385,28 @@ test "an uncovered galaxy is still checked for damage" with scenarios {
   )
   files = Files { ..example(), optical: "{example().optical}{row}\n", coverage: box_names }
   expect files.run() == refusal(1, "o: {message}")
+}
+
+test "an id mustn't repeat, even if both of its galaxies are uncovered" with scenarios {
+  files = Files {
+    radio: "id,ra,dec,error,flux\nR,10,0,1,10\n",
+    optical: "id,ra,dec,error,mag\nG1,10,0,0.1,20\nTwin7,50,0,0.1,20\n"
+      + "G2,11,0,0.1,20\nTwin7,51,0,0.1,20\n",
+    coverage: box_names + "9,12,-1,1\n",
+  }
+
+  expect files.run() == refusal(1, "o: more than one row has the id Twin7")
+}
+
+test "damage in a mask is reported before any in the optical catalog" with scenarios {
+  files = Files {
+    radio: "id,ra,dec,error,flux\nR,10,0,1,10\n",
+    optical: "id,ra,dec,error,mag\nG1,10,91,0.1,20\n",
+    mask: "ra,dec,radius\n10,0,5\n11,0,-1\n",
+  }
+
+  expect files.run()
+    == refusal(1, "m: line 3: radius must be a number of arcseconds from 0 to 648000")
 }
 
 test "an outline that can't be read is refused" with scenarios {

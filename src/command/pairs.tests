@@ -55,3 +55,100 @@ test "lobes that are just past --pair-ratio or --pair-span stay single" with sce
   expect Files { radio, optical }.run("--pair-ratio 3 --pair-span 36").stdout
     .contains("# pairs: 0\n# matched: 0\n# ambiguous: 0\n# unmatched: 4\n# host_fraction: 0.6481\n")
 }
+
+test "a core and its lobes name one galaxy, and the pair is listed where its first lobe is"
+    with scenarios {
+  radio = """
+    id,ra,dec,error,flux
+    north,60.0,-34.9941667,1,10
+    other,61,-35,1,10
+    core,60.0001017,-34.9998889,1,1
+    south,60.0006783,-35.0052778,1,14
+
+    """
+
+  optical = """
+    id,ra,dec,error,mag
+    Host,60,-35,0.1,18.2
+    G2,61.0003391,-34.9993056,0.1,21
+
+    """
+
+  rows = """
+    pair,north,south,60.0003391,-34.9997223,matched,Host,1.414,0.9997,,,0.0002,0.0000,
+    single,other,,61.0000000,-35.0000000,matched,G2,2.692,0.9967,,,0.0032,0.0000,
+    single,core,,60.0001017,-34.9998889,matched,Host,0.500,0.9999,,,0.0000,0.0000,
+
+    """
+
+  files = Files { radio, optical }
+  totals = OtherTotals { host_fraction: 0.7169, bystanders: 2 }
+  expect files.run() == answer(files, rows, totals)
+}
+
+test "the best odds go first, and the rows name the hosts of a likelier way to pair"
+    with scenarios {
+  radio = """
+    id,ra,dec,error,flux
+    A,60.0,-35.0,1,10
+    B,60.0,-34.9861111,1,10
+    C,60.0,-34.9805556,1,10
+    D,60.0,-34.9663889,1,10
+
+    """
+
+  optical = """
+    id,ra,dec,error,mag
+    AB,60.0003391,-34.9930556,0.1,20
+    BC,60.000339,-34.9833333,0.1,20
+    CD,60.000678,-34.9734722,0.1,20
+
+    """
+
+  rows = """
+    single,A,,60.0000000,-35.0000000,ambiguous,,,,,,0.0028,0.9971,AB
+    pair,B,C,60.0000000,-34.9833334,ambiguous,BC,1.000,0.0025,,,0.0000,0.9974,AB
+    single,D,,60.0000000,-34.9663889,ambiguous,,,,,,0.0028,0.9971,CD
+
+    """
+
+  files = Files { radio, optical }
+  totals = OtherTotals { host_fraction: 0.6792, bystanders: 6, bystanders_after_shift: 0.50 }
+  expect files.run() == answer(files, rows, totals)
+}
+
+test "lobes are paired across a pole, and shifted lobes can make a false pair" with scenarios {
+  radio = """
+    id,ra,dec,error,flux
+    A,30,89.995,1,10
+    B,210,89.994,1,25
+    C,100,-20.005,1,10
+    D,100,-19.995,1,10
+
+    """
+
+  optical = """
+    id,ra,dec,error,mag
+    Polar,120,89.9997,0.1,20
+    Mid,100.0003,-20,0.1,20
+    Chance,100.0354725,-19.9997187,0.1,20
+
+    """
+
+  rows = """
+    pair,A,B,210.0000000,89.9995000,matched,Polar,2.099,0.9995,,,0.0004,0.0000,
+    pair,C,D,100.0000000,-20.0000000,matched,Mid,1.015,0.9997,,,0.0002,0.0000,
+
+    """
+
+  files = Files { radio, optical }
+  totals = OtherTotals {
+    host_fraction: 0.7115,
+    matched_after_shift: 0.25,
+    false_match_rate: 0.125000,
+    bystanders: 4,
+    bystanders_after_shift: 0.50,
+  }
+
+  expect files.run() == answer(files, rows, totals)
+}

@@ -14,6 +14,42 @@ test "a host's own error doesn't make it a false match" with scenarios {
     .contains("# false_match_rate: 0.000000\n")
 }
 
+test "with --shift 0, each source goes just as far as its own error and its host's call for"
+    with scenarios {
+  radio = """
+    id,ra,dec,error,flux
+    R1,60,-35,0.5,10
+    R2,61,-35,0.5,10
+
+    """
+
+  optical = """
+    id,ra,dec,error,mag
+    Blurred,60.0003391,-34.9997222,2,20
+    Chance,60.0,-34.9942131,0.1,20
+    Sharp,61.0,-34.9995833,0.1,20
+    Missed,61.0,-34.9942131,0.1,20
+
+    """
+
+  rows = """
+    single,R1,,60.0000000,-35.0000000,matched,Blurred,1.414,0.9993,,,0.0006,0.0000,
+    single,R2,,61.0000000,-35.0000000,matched,Sharp,1.500,0.9990,,,0.0009,0.0000,
+
+    """
+
+  files = Files { radio, optical }
+  totals = OtherTotals {
+    host_fraction: 0.7115,
+    matched_after_shift: 0.25,
+    false_match_rate: 0.125000,
+    bystanders: 2,
+    bystanders_after_shift: 3.50,
+  }
+
+  expect files.run("--systematic 0.3 --pair-span 0 --shift 0") == answer(files, rows, totals)
+}
+
 // Five sources that are 3 arcseconds from one spot, and their hosts.
 const huddle_radio = """
   id,ra,dec,error,flux
