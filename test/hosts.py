@@ -4,15 +4,13 @@ import random
 import sys
 
 sys.dont_write_bytecode = True
-import mock_survey
+import harness
 
 
 def run(sources, galaxies):
-    for name, brightness, rows in ("radio.csv", "flux", sources), ("optical.csv", "mag", galaxies):
-        with open(name, "w") as file:
-            file.write(f"id,ra,dec,error,{brightness}\n")
-            file.writelines(",".join(map(str, row)) + "\n" for row in rows)
-    return mock_survey.run([source[0] for source in sources])
+    harness.write("radio.csv", sources)
+    harness.write("optical.csv", galaxies)
+    return harness.run([source[0] for source in sources])
 
 
 # Every source is a lobe, and every pair has a bright galaxy at its midpoint.

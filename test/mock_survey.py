@@ -3,13 +3,11 @@
 The survey is a cap around the south pole, so it has every longitude. It has 10,000 galaxies and 500
 radio sources to the square degree, and a fifth of the galaxies are in clusters.
 """
-import csv
 import math
-import os
 import random
-import subprocess
-import time
 from decimal import Decimal
+
+import harness
 
 ARCSECOND = math.radians(1 / 3600)
 
@@ -42,21 +40,19 @@ def write(radio_count, related=True):
     def galaxy_place():
         return blurred(rng.choice(clusters), 90) if rng.random() < 0.2 else anywhere()
 
-    with open("radio.csv", "w") as radio, open("optical.csv", "w") as optical:
-        radio.write("id,ra,dec,error,flux\n")
-        optical.write("id,ra,dec,error,mag\n")
-
+    with harness.writer("radio.csv") as radio, harness.writer("optical.csv") as optical:
         def add_galaxy(place, magnitude):
             nonlocal galaxy_count
             galaxy_count += 1
-            optical.write(f"G{galaxy_count},{place[0]:.7f},{place[1]:.7f},0.1,{magnitude:.2f}\n")
-            return f"G{galaxy_count}"
+            name = f"G{galaxy_count}"
+            optical.writerow([name, f"{place[0]:.7f}", f"{place[1]:.7f}", 0.1, f"{magnitude:.2f}"])
+            return name
 
         def add_source(place, flux, host, partner=None):
             error = 0.3 + 0.4 / flux
             ra, dec = blurred(place, error)
             name = f"R{len(truth)}"
-            radio.write(f"{name},{ra:.7f},{dec:.7f},{error:.3f},{flux:.3f}\n")
+            radio.writerow([name, f"{ra:.7f}", f"{dec:.7f}", f"{error:.3f}", f"{flux:.3f}"])
             truth[name] = (host, partner)
 
         while len(truth) < radio_count:
@@ -77,26 +73,6 @@ def write(radio_count, related=True):
             add_galaxy(galaxy_place(), 24 - min(rng.expovariate(0.8), 14))
 
     return truth
-
-
-def run(truth, *options):
-    """Returns the summary and the rows, after checking that each source appears exactly once."""
-    start = time.monotonic()
-    with open("matches.csv", "w") as out:
-        command = [os.environ["PROGRAM"], "radio.csv", "optical.csv", *options]
-        done = subprocess.run(command, stdout=out, stderr=subprocess.PIPE, text=True)
-    assert done.returncode == 0, done.stderr
-    print(f"matched {len(truth)} radio sources in {time.monotonic() - start:.1f} s")
-
-    with open("matches.csv") as out:
-        lines = out.read().splitlines()
-    summary = dict(line[2:].split(": ") for line in lines if line.startswith("#"))
-    rows = list(csv.DictReader(lines[len(summary):]))
-    listed = [name for row in rows for name in (row["radio"], row["partner"]) if name]
-    assert sorted(listed) == sorted(truth)
-    warnings = [f"skymatch: {line[2:]}" for line in lines if line.startswith("# warning")]
-    assert done.stderr.splitlines() == warnings
-    return summary, rows
 
 
 def check_quality(truth, summary, rows):
@@ -123,7 +99,7 @@ def check_quality(truth, summary, rows):
 
 def check_acceptance(truth, limit, *options):
     """Works out from a run's printed cells what adding --accept-within has to change."""
-    before, expected = run(truth, *options)
+    before, expected = harness.run(truth, *options)
     for row in expected:
         if row["status"] != "ambiguous" or not row["galaxy"]:
             continue
@@ -132,7 +108,7 @@ def check_acceptance(truth, limit, *options):
         if is_clear and Decimal(row["separation"]) <= Decimal(limit):
             row["status"] = "matched"
 
-    after, rows = run(truth, *options, "--accept-within", limit)
+    after, rows = harness.run(truth, *options, "--accept-within", limit)
     print(before, after, sep="\n")
     assert rows == expected
     for status in "matched", "ambiguous":

@@ -1,13 +1,11 @@
 #!/usr/bin/env python3
 """Runs the built program on a half-covered survey, with an outline as large as a real one."""
-import csv
 import math
-import os
 import random
-import subprocess
 import sys
 
 sys.dont_write_bytecode = True
+import harness
 import mock_survey
 
 OPTIONS = ["--coverage", "coverage.csv", "--mask", "mask.csv"]
@@ -17,11 +15,6 @@ rng = random.Random(3)
 def vector(ra, dec):
     ra, dec = math.radians(ra), math.radians(dec)
     return math.cos(dec) * math.cos(ra), math.cos(dec) * math.sin(ra), math.sin(dec)
-
-
-def write(name, header, rows):
-    with open(name, "w") as file:
-        csv.writer(file, lineterminator="\n").writerows([header.split(","), *rows])
 
 
 def stars(count, south, north):
@@ -40,8 +33,8 @@ holes = [(vector(ra, dec), 2 * math.sin(radius * mock_survey.ARCSECOND / 2))
 
 
 def write_outline():
-    write("coverage.csv", "ra_min,ra_max,dec_min,dec_max", boxes)
-    write("mask.csv", "ra,dec,radius", circles)
+    harness.write("coverage.csv", boxes)
+    harness.write("mask.csv", circles)
 
 
 def is_observed(ra):
@@ -53,22 +46,10 @@ def is_covered(row):
     return is_observed(row["ra"]) and all(math.dist(place, center) > chord for center, chord in holes)
 
 
-def output(*options, piped=None, cores="4"):
-    done = subprocess.run([os.environ["PROGRAM"], "radio.csv", "optical.csv", *options], input=piped,
-                          env={**os.environ, "STET_CORES": cores}, capture_output=True, text=True)
-    assert (done.returncode, done.stderr) == (0, ""), done.stderr
-    return done.stdout
-
-
-def text_of(name):
-    with open(name) as file:
-        return file.read()
-
-
 truth = mock_survey.write(40_000)
 write_outline()
 mock_survey.check_acceptance(truth, "2", "--confidence", "0.95", *OPTIONS)
-summary, rows = mock_survey.run(truth, *OPTIONS)
+summary, rows = harness.run(truth, *OPTIONS)
 for row in rows:
     assert (row["status"] != "uncovered") == is_covered(row), row
 
@@ -78,19 +59,20 @@ seen = {name: truth[name] for row in rows if row["status"] != "uncovered"
 mock_survey.check_quality(seen, summary, [row for row in rows if row["radio"] in seen])
 
 # Nothing depends on the order of the shapes, on how many cores read them, or from what.
-expected = text_of("matches.csv")
+expected = harness.output(*OPTIONS)
 rng.shuffle(boxes)
 rng.shuffle(circles)
 write_outline()
-for cores, name in ("1", "coverage.csv"), ("7", "mask.csv"):
-    options = ["/dev/stdin" if option == name else option for option in OPTIONS]
-    assert output(*options, piped=text_of(name), cores=cores) == expected, name
+for cores, piped in (1, "coverage.csv"), (7, "mask.csv"):
+    assert harness.output(*OPTIONS, cores=cores, piped=piped) == expected, piped
 
-header, *galaxies = text_of("optical.csv").splitlines()
-kept = [cells for cells in csv.reader(galaxies) if is_observed(cells[1])]
-write("optical.csv", header, kept)
-assert output(*OPTIONS) == expected.replace(f"# galaxies: {len(galaxies)}", f"# galaxies: {len(kept)}")
+galaxies = harness.read("optical.csv")
+kept = [cells for cells in galaxies if is_observed(cells[1])]
+harness.write("optical.csv", kept)
+expected = expected.replace(f"# galaxies: {len(galaxies)}", f"# galaxies: {len(kept)}")
+assert harness.output(*OPTIONS, cores=4) == expected
 
 # A mask's rows can be shorter than any catalog's, so that more of them fit in a piece.
-write("mask.csv", "ra,dec,radius", [(1, 1, 1)] * 200_000)
-assert "# uncovered: 0\n" in output("--mask", "mask.csv")
+harness.write("mask.csv", [(1, 1, 1)] * 200_000)
+printed = harness.output("--mask", "mask.csv", cores=4)
+assert "# uncovered: 0\n" in printed and "# warning" not in printed

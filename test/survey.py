@@ -1,21 +1,19 @@
 #!/usr/bin/env python3
 """Runs the built program on made-up surveys, and compares its answers with the truth."""
 import bisect
-import csv
 import math
-import os
 import random
-import subprocess
 import sys
 
 sys.dont_write_bytecode = True
+import harness
 import mock_survey
 
 
-def read(name):
-    with open(name) as file:
-        return {row["id"]: (math.radians(float(row["ra"])), math.radians(float(row["dec"])),
-                            float(row["error"])) for row in csv.DictReader(file)}
+def places(name):
+    """Returns each id's ra and dec in radians, and its error."""
+    return {row_id: (math.radians(float(ra)), math.radians(float(dec)), float(error))
+            for row_id, ra, dec, error, _ in harness.read(name)}
 
 
 def chord(a, b):
@@ -26,7 +24,7 @@ def chord(a, b):
 
 def check_candidates(rows):
     """Compares every printed list, for a source or a midpoint, with a full comparison."""
-    radio, optical = read("radio.csv"), read("optical.csv")
+    radio, optical = places("radio.csv"), places("optical.csv")
     for row in rows:
         a = center = radio[row["radio"]]
         variance = a[2] ** 2
@@ -56,7 +54,7 @@ def cone_search(optical):
 
 def check_bystanders(summary):
     """Counts them afresh. No error may be so large that it lengthens a shift."""
-    radio, optical = read("radio.csv"), read("optical.csv")
+    radio, optical = places("radio.csv"), places("optical.csv")
     within = cone_search(optical)
 
     def total(shift, bearing):
@@ -75,55 +73,48 @@ def check_bystanders(summary):
 
 def keep_cones(radius):
     """Keeps only the galaxies within some arcseconds of a radio source."""
-    within = cone_search(read("optical.csv"))
-    kept = {name for source in read("radio.csv").values() for name in within(source, radius)}
-    with open("optical.csv") as file:
-        header, *lines = file
-    with open("optical.csv", "w") as file:
-        file.writelines([header, *(line for line in lines if line.split(",")[0] in kept)])
+    within = cone_search(places("optical.csv"))
+    kept = {name for source in places("radio.csv").values() for name in within(source, radius)}
+    harness.write("optical.csv", [row for row in harness.read("optical.csv") if row[0] in kept])
 
 
 def vary_errors():
     """Gives each galaxy its own error. They shrink through the file, and a few are large."""
     rng = random.Random(2)
-    with open("optical.csv") as file:
-        header, *rows = csv.reader(file)
+    rows = harness.read("optical.csv")
+    error = harness.COLUMNS["optical.csv"].index("error")
     for at, row in enumerate(rows):
         largest = 40 if rng.random() < 0.005 else 2 * (1 - at / len(rows))
-        row[header.index("error")] = f"{largest * rng.random():.3f}"
-    with open("optical.csv", "w") as file:
-        csv.writer(file, lineterminator="\n").writerows([header, *rows])
+        row[error] = f"{largest * rng.random():.3f}"
+    harness.write("optical.csv", rows)
 
 
 def check_any_cores():
-    """The last run's output doesn't depend on how many cores read the galaxies, or from what."""
-    with open("matches.csv", "rb") as matches, open("optical.csv", "rb") as optical:
-        expected, galaxies = matches.read(), optical.read()
-    for cores in "1", "3", "7":
-        for path, piped in ("optical.csv", None), ("/dev/stdin", galaxies):
-            output = subprocess.check_output([os.environ["PROGRAM"], "radio.csv", path], input=piped,
-                                             env={**os.environ, "STET_CORES": cores})
-            assert output == expected, (cores, path)
+    """The output doesn't depend on how many cores read the galaxies, or from what."""
+    expected = harness.output()
+    for cores in 1, 3, 7:
+        for piped in None, "optical.csv":
+            assert harness.output(cores=cores, piped=piped) == expected, (cores, piped)
 
 
 truth = mock_survey.write(400)
-summary, rows = mock_survey.run(truth)
+summary, rows = harness.run(truth)
 check_candidates(rows)
 check_bystanders(summary)
 vary_errors()
-check_candidates(mock_survey.run(truth)[1])
+check_candidates(harness.run(truth)[1])
 check_any_cores()
 
 truth = mock_survey.write(40_000)
-mock_survey.check_quality(truth, *mock_survey.run(truth))
+mock_survey.check_quality(truth, *harness.run(truth))
 mock_survey.check_acceptance(truth, "2", "--confidence", "0.95")
 vary_errors()
-check_candidates(mock_survey.run(truth)[1][::8000])
+check_candidates(harness.run(truth)[1][::8000])
 check_any_cores()
 
 # When the catalogs have nothing to do with each other, that has to show.
 truth = mock_survey.write(10_000, related=False)
-summary, _ = mock_survey.run(truth)
+summary, _ = harness.run(truth)
 print(summary)
 assert float(summary["host_fraction"]) < 0.05
 assert int(summary["matched"]) < 10 or float(summary["false_match_rate"]) > 0.5
@@ -132,7 +123,7 @@ assert int(summary["matched"]) < 10 or float(summary["false_match_rate"]) > 0.5
 truth = mock_survey.write(2000)
 for radius in 60, 30, 10:
     keep_cones(radius)
-    summary, _ = mock_survey.run(truth)
+    summary, _ = harness.run(truth)
     print(summary)
     assert "emptier sky" in summary["warning"]
 check_bystanders(summary)
