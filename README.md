@@ -159,7 +159,7 @@ Its limits:
    Everything, pairing included, is then decided afresh with what was learned, just once.
 
    Brightness goes by classes, and magnitudes within a class aren't told apart. Starting from the
-   brightest, half-magnitude steps are joined until they hold at least 1% of the covered galaxies,
+   brightest, half-magnitude bins are joined until they hold at least 1% of the covered galaxies,
    and then another class begins. A remainder with less joins the class before it. So a rare
    magnitude of 99 counts the same as the faintest ordinary ones.
 3. **Two similar sources become a pair** if their midpoint may have a host, and that explains them
@@ -201,7 +201,7 @@ No proof says that a match is the true host, or that the false match rate is rig
   poles and where longitude wraps too. A midpoint may be skipped as hopeless, and get no candidates.
   Which ones are skipped is only tested.
 - **Every covered galaxy that's read is kept once, and no other is,** on any number of cores. Each
-  keeps its own position, error and half-magnitude step, and is counted once in that step.
+  keeps its own position, error and half-magnitude bin, and is counted once in that bin.
 - **Every covered galaxy is in exactly one class of magnitude, and every class holds at least 1% of
   them.** No class could have ended at a brighter magnitude. Using the classes in the starting
   guesses and in learning is only tested.

@@ -1,6 +1,6 @@
-// Returns the sizes of the joined classes. The given ones have empty classes between them.
+// Returns the sizes of the classes. The given bins have empty ones between them.
 fn joined_sizes(given: [Int]) -> List<Int> {
-  var sizes = [0; class_count]
+  var sizes = [0; bin_count]
   for at, size in given { sizes[65 * at] = size }
   joined(sizes).map(class => class.size)
 }
@@ -14,4 +14,4 @@ test joined_sizes {
 }
 
 // With no galaxies, even an empty class holds enough.
-expect joined_sizes([]) == List.filled(class_count, 0)
+expect joined_sizes([]) == List.filled(bin_count, 0)

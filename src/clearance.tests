@@ -11,7 +11,7 @@ fn expect_clear(sources: [Source], optical: [Source], settings: Settings) -> Int
   galaxies = galaxies_of(optical, settings.field)
   unshifted = Radio(sources, settings)
   singles = Singles(unshifted, galaxies)
-  hosts = Hosts.guess(galaxies.class_sizes)
+  hosts = Hosts.guess(galaxies.bin_sizes)
   var lists = List.filled_by(sources.size, row => singles.get(row).list())
   found = lobes.joined(lobes.find(unshifted, galaxies, hosts, [real])[0])
   for link in found.links {

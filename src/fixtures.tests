@@ -1,7 +1,7 @@
 // Made-up sources for tests.
 import random
 import ./catalog { Numbers, Source }
-import ./galaxies { Galaxies, GalaxyStore, class_count, class_of }
+import ./galaxies { Galaxies, GalaxyStore, bin_count, bin_of }
 import ./ids { piece_rows }
 import ./outline { Outline }
 import ./plain { Bounds, Circle, Shapes }
@@ -69,9 +69,9 @@ pub fn dealt_address(row: Size, piece_size: Size) -> Size {
   row / piece_size * piece_rows + row % piece_size
 }
 
-pub fn class_sizes(magnitudes: [F64]) -> [Int; class_count] {
-  var sizes = [0; class_count]
-  for magnitude in magnitudes { sizes[class_of(magnitude)] += 1 }
+pub fn bin_sizes(magnitudes: [F64]) -> [Int; bin_count] {
+  var sizes = [0; bin_count]
+  for magnitude in magnitudes { sizes[bin_of(magnitude)] += 1 }
   sizes
 }
 

@@ -11,17 +11,17 @@ import ./outline { Outline }
 import ./packed { Decimals, rounded }
 import ./sky { Arcseconds, Degrees }
 
-// Only a magnitude's class matters. A class is half a magnitude wide, and they cover every
-// magnitude that a catalog may have.
-pub const class_count = 261
-pub type Class = Int where 0 <= it < class_count
+// Only a magnitude's bin matters. A bin is half a magnitude wide, and they cover every
+// magnitude that a catalog may have. classes.stet joins them into classes.
+pub const bin_count = 261
+pub type Bin = Int where 0 <= it < bin_count
 
 // The caller checks that it's in range.
-pub inline fn class_of(magnitude: F64) -> Class {
-  (2.0 * (magnitude + 30.0)).to_int_clamped(0, class_count - 1)
+pub inline fn bin_of(magnitude: F64) -> Bin {
+  (2.0 * (magnitude + 30.0)).to_int_clamped(0, bin_count - 1)
 }
 
-// Bands are 79 arcseconds tall, so most searches for candidates touch only one. A tag is a class.
+// Bands are 79 arcseconds tall, so most searches for candidates touch only one. A tag is a bin.
 const band_height = 18
 
 // What a piece's galaxies have beyond their entries in the bands. A position with up to seven
@@ -46,7 +46,7 @@ spec fn galaxy_in(piece: Size, rows: Rows, row: Int) -> Galaxy {
   (ra, dec) = (rows.ras.get(row) else 0.0, rows.decs.get(row) else 0.0)
   entry = Entry {
     spot: Spot(ra, dec),
-    tag: u32(class_of(rows.brightnesses.get(row) else 0.0)),
+    tag: u32(bin_of(rows.brightnesses.get(row) else 0.0)),
     address: Size.of(piece * piece_rows + row) else 0,
   }
 
@@ -57,8 +57,8 @@ spec fn covered_among(outline: Outline, given: [Galaxy]) -> [Galaxy] {
   given.filter(galaxy => outline.has(Degrees { ra: galaxy.ra, dec: galaxy.dec }))
 }
 
-spec fn count_in_class(given: [Galaxy], class: Class) -> Int {
-  given.map(galaxy => galaxy.entry.tag).count_of(u32(class))
+spec fn count_in_bin(given: [Galaxy], bin: Bin) -> Int {
+  given.map(galaxy => galaxy.entry.tag).count_of(u32(bin))
 }
 
 pub spec fn entries_of(given: [Galaxy]) -> [Entry] { given.map(galaxy => galaxy.entry) }
@@ -122,7 +122,7 @@ pub type GalaxyStore {
   outline: Frozen<Outline>,
   tiers: List<NewTier> = [],
   details: List<(Size, Details)> = [],
-  class_sizes: [Int; class_count] = [0; class_count],
+  bin_sizes: [Int; bin_count] = [0; bin_count],
 }
   claim every galaxy: Galaxy {
     times_among(@tiers, galaxy) == 0 or has_details(@details, galaxy)
@@ -142,17 +142,17 @@ pub GalaxyStore is Store {
 simd fn GalaxyStore.add_rows(edit self, piece: Size, rows: Rows) {
   require rows.ras.size <= piece_rows, piece < (1 << 56) / piece_rows
 
-  // Each covered row is kept once, and counted once in its class. No other row is.
+  // Each covered row is kept once, and counted once in its bin. No other row is.
   claim every galaxy: Galaxy {
     @times(galaxy)
       == (old self).times(galaxy)
         + covered_among(@outline, galaxies_in(piece, rows)).count_of(galaxy)
   }
 
-  claim every class in 0..class_count {
-    @class_sizes[class]
-      == (old @class_sizes)[class]
-        + count_in_class(covered_among(@outline, galaxies_in(piece, rows)), class)
+  claim every bin in 0..bin_count {
+    @bin_sizes[bin]
+      == (old @bin_sizes)[bin]
+        + count_in_bin(covered_among(@outline, galaxies_in(piece, rows)), bin)
   }
 
   simd512.enable()
@@ -169,7 +169,7 @@ simd fn GalaxyStore.add_rows(edit self, piece: Size, rows: Rows) {
     @outline.covers_each(rows.size(), row => Degrees { ra: rows.ras[row], dec: rows.decs[row] })
   add_covered(
     edit @tiers,
-    edit @class_sizes,
+    edit @bin_sizes,
     columns,
     rows.errors[..rows.ras.size],
     covered,
@@ -182,7 +182,7 @@ simd fn GalaxyStore.add_rows(edit self, piece: Size, rows: Rows) {
 // Each run of covered rows is added at once.
 inline fn add_covered(
   edit tiers: List<NewTier>,
-  edit class_sizes: [Int; class_count],
+  edit bin_sizes: [Int; bin_count],
   columns: Columns,
   errors: [F64],
   covered: [Bool],
@@ -198,9 +198,8 @@ inline fn add_covered(
       == times_among(old tiers, galaxy) + marked(given, covered, given.size).count_of(galaxy)
   }
 
-  claim every class in 0..class_count {
-    class_sizes[class]
-      == (old class_sizes)[class] + count_in_class(marked(given, covered, given.size), class)
+  claim every bin in 0..bin_count {
+    bin_sizes[bin] == (old bin_sizes)[bin] + count_in_bin(marked(given, covered, given.size), bin)
   }
 
   var start: Size = 0
@@ -210,16 +209,15 @@ inline fn add_covered(
         == times_among(old tiers, galaxy) + marked(given, covered, start).count_of(galaxy)
     }
 
-    invariant every class in 0..class_count {
-      class_sizes[class]
-        == (old class_sizes)[class] + count_in_class(marked(given, covered, start), class)
+    invariant every bin in 0..bin_count {
+      bin_sizes[bin] == (old bin_sizes)[bin] + count_in_bin(marked(given, covered, start), bin)
     }
 
     end = start + (covered[start..].find(not covered[start]) else (covered.size - start))
     proof marks_run(given, covered, start, end)
     if covered[start] {
-      prove columns.classes[start..end] == given[start..end].map(galaxy => galaxy.entry.tag)
-      count_classes(edit class_sizes, columns.classes[start..end])
+      prove columns.bins[start..end] == given[start..end].map(galaxy => galaxy.entry.tag)
+      count_bins(edit bin_sizes, columns.bins[start..end])
       add_to_tiers(edit tiers, columns, errors[..end], start, first_address, given)
     }
 
@@ -228,7 +226,7 @@ inline fn add_covered(
 }
 
 // What the bands keep of a piece's rows, and whether any position needs more than that.
-type Columns { xs: List<u32>, ys: List<u32>, classes: List<u32>, has_finer: Bool }
+type Columns { xs: List<u32>, ys: List<u32>, bins: List<u32>, has_finer: Bool }
 
 inline fn Columns.new(rows: Rows) -> Columns {
   claim result.are_of(rows)
@@ -237,24 +235,24 @@ inline fn Columns.new(rows: Rows) -> Columns {
   (ras, decs, magnitudes) = (rows.ras[..count], rows.decs[..count], rows.brightnesses[..count])
   var xs = List.filled(count, u32(0))
   var ys = List.filled(count, u32(0))
-  var classes = List.filled(count, u32(0))
+  var bins = List.filled(count, u32(0))
   var misfits = 0, strays = 0
   for row in 0..count {
     invariant every done in 0..row {
       Spot { x: xs[done], y: ys[done] } == Spot(ras[done], decs[done])
-        and classes[done] == class_of(magnitudes[done])
+        and bins[done] == bin_of(magnitudes[done])
         and (misfits != 0 or is_usual(Spot { x: xs[done], y: ys[done] }, ras[done], decs[done]))
     }
 
     spot = Spot(ras[row], decs[row])
-    (xs[row], ys[row], classes[row]) = (spot.x, spot.y, u32(class_of(magnitudes[row])))
+    (xs[row], ys[row], bins[row]) = (spot.x, spot.y, u32(bin_of(magnitudes[row])))
     strays |= Int(not ((-30.0 <= magnitudes[row]) & (magnitudes[row] <= 100.0)))
     misfits |= Int(not is_usual(spot, ras[row], decs[row]))
   }
 
   // This is checked after the loop, so that the loop has no branch.
   if strays != 0 { panic("a magnitude is out of range") }
-  Columns { xs, ys, classes, has_finer: misfits != 0 }
+  Columns { xs, ys, bins, has_finer: misfits != 0 }
 }
 
 // Says whether a position follows from its spot.
@@ -280,12 +278,10 @@ inline fn Details.new(piece: ProofOnly<Size>, rows: Rows, columns: Columns) -> D
   Details { errors, finer: Box.of(finer) }
 }
 
-inline fn count_classes(edit sizes: [Int; class_count], classes: [u32]) {
-  claim every class in 0..class_count {
-    sizes[class] == (old sizes)[class] + classes.count_of(u32(class))
-  }
+inline fn count_bins(edit sizes: [Int; bin_count], bins: [u32]) {
+  claim every bin in 0..bin_count { sizes[bin] == (old sizes)[bin] + bins.count_of(u32(bin)) }
 
-  for one in classes { sizes[one] += 1 }
+  for one in bins { sizes[one] += 1 }
 }
 
 // Adds the rows from `first` to the end of the errors. Each run of rows in the same tier is added
@@ -339,7 +335,7 @@ inline fn NewTier.add(
   @builder.add_all(
     columns.xs[start..end],
     columns.ys[start..end],
-    columns.classes[start..end],
+    columns.bins[start..end],
     first_address + start,
   )
   prove every entry: Entry {
@@ -381,7 +377,7 @@ pub type Galaxies {
   pub readonly outline: Frozen<Outline>,
   pub readonly tiers: List<Tier>,
   details: List<Details>,
-  pub readonly class_sizes: [Int; class_count],
+  pub readonly bin_sizes: [Int; bin_count],
   pub readonly field_squared_chord: F64,
 }
   // Every galaxy's position and error come back as they were given.
@@ -400,12 +396,12 @@ pub fn Galaxies.new(take stores: List<GalaxyStore>, field_radius: Arcseconds) ->
     result.all().count_of(galaxy) == (old stores).sum(store => store.times(galaxy))
   }
 
-  claim every class in 0..class_count {
-    result.class_sizes[class] == (old stores).sum(store => store.class_sizes[class])
+  claim every bin in 0..bin_count {
+    result.bin_sizes[bin] == (old stores).sum(store => store.bin_sizes[bin])
   }
 
   outline = copy stores[0].outline
-  var details = List<(Size, Details)>(), class_sizes = [0; class_count]
+  var details = List<(Size, Details)>(), bin_sizes = [0; bin_count]
   var parts = List<List<NewTier>>()
   for at, store in take stores {
     invariant every galaxy: Galaxy {
@@ -416,7 +412,7 @@ pub fn Galaxies.new(take stores: List<GalaxyStore>, field_radius: Arcseconds) ->
       times_in_lists(parts, galaxy) == 0 or has_details(details, galaxy)
     }
 
-    add_sizes(edit class_sizes, store.class_sizes)
+    add_sizes(edit bin_sizes, store.bin_sizes)
 
     details.append(take store.details)
     add_parts(edit parts, take store.tiers)
@@ -426,15 +422,15 @@ pub fn Galaxies.new(take stores: List<GalaxyStore>, field_radius: Arcseconds) ->
     outline,
     tiers: tiers_of(parts),
     details: in_order(details),
-    class_sizes,
+    bin_sizes,
     field_squared_chord: sky.squared_chord_of(field_radius),
   }
 }
 
-fn add_sizes(edit sizes: [Int; class_count], more: [Int; class_count]) {
-  claim every class in 0..class_count { sizes[class] == (old sizes)[class] + more[class] }
+fn add_sizes(edit sizes: [Int; bin_count], more: [Int; bin_count]) {
+  claim every bin in 0..bin_count { sizes[bin] == (old sizes)[bin] + more[bin] }
 
-  for class, size in more { sizes[class] += size }
+  for bin, size in more { sizes[bin] += size }
 }
 
 // Adds one core's part of each tier.

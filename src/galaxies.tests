@@ -1,15 +1,15 @@
 import random
 import ./catalog { Source }
-import ./fixtures { class_sizes, dealt, dealt_address, patchwork }
+import ./fixtures { bin_sizes, dealt, dealt_address, patchwork }
 import ./plain { Shapes }
 import ./sky { Point }
 
-test "the classes cover the ends of the magnitude scale" {
-  expect class_of(-30.0) == 0 and class_of(99.9) == class_count - 2
-  expect class_of(100.0) == class_count - 1
+test "the bins cover the ends of the magnitude scale" {
+  expect bin_of(-30.0) == 0 and bin_of(99.9) == bin_count - 2
+  expect bin_of(100.0) == bin_count - 1
 }
 
-// Every covered galaxy is in the bands once, with its own position, error and class, and in a tier
+// Every covered galaxy is in the bands once, with its own position, error and bin, and in a tier
 // that reaches as far as that error.
 fn expect_kept(sources: [Source], piece_size: Size, store_count: Size, shapes: Shapes = Shapes {}) {
   galaxies = Galaxies(dealt(sources, piece_size, store_count, shapes), 120.0)
@@ -29,10 +29,10 @@ fn expect_kept(sources: [Source], piece_size: Size, store_count: Size, shapes: S
     List.filled_by(sources.size, row => row).filter(row => shapes.cover(sources[row].point()))
   expect kept.sorted_by(one => one.0) == covered.map(row => {
     Source { ra, dec, error, brightness } = sources[row]
-    (dealt_address(row, piece_size), Degrees { ra, dec }, F64(error), Int(class_of(brightness)))
+    (dealt_address(row, piece_size), Degrees { ra, dec }, F64(error), Int(bin_of(brightness)))
   })
 
-  expect galaxies.class_sizes == class_sizes(covered.map(row => sources[row].brightness))
+  expect galaxies.bin_sizes == bin_sizes(covered.map(row => sources[row].brightness))
 }
 
 type Count = Int where 0 <= it <= 40

@@ -3,8 +3,8 @@
 // This is the likelihood ratio method of Sutherland and Saunders (1992). Each explanation of a
 // target has a weight, and its probability is its share of their total.
 import parallel
-import ./classes { JoinedClass }
-import ./galaxies { class_count }
+import ./classes { Class }
+import ./galaxies { bin_count }
 import ./search { Bar, Candidate }
 
 // The starting guesses count as much as this many sources, so they decide in a small catalog and
@@ -17,19 +17,19 @@ const learning_rounds = 20
 // A fixed number of parts keeps the sums the same on any number of cores.
 const parts = 16
 
-type PerClass = [F64; class_count]
+type PerBin = [F64; bin_count]
 
 pub type Hosts {
   pub readonly fraction: F64,  // of singles and pairs, those with a host in the optical catalog
-  preference: PerClass,        // a joined class's share of the hosts, over that of the galaxies
+  preference: PerBin,          // its class's share of the hosts, over its share of the galaxies
 }
 
 pub fn Hosts.weight(self, candidate: Candidate) -> F64 {
-  @fraction * @preference[candidate.class] * candidate.closeness
+  @fraction * @preference[candidate.bin] * candidate.closeness
 }
 
-// Returns the weight of a candidate of each class whose closeness is 1.
-fn Hosts.appeal(self) -> PerClass {
+// Returns the weight of a candidate of each bin whose closeness is 1.
+fn Hosts.appeal(self) -> PerBin {
   var appeal = @preference
   for edit one in appeal { one *= @fraction }
   appeal
@@ -54,14 +54,14 @@ pub fn Hosts.total_weight(self, candidates: [Candidate]) -> F64 {
 }
 
 // Returns the starting guesses alone.
-pub fn Hosts.guess(class_sizes: [Int; class_count]) -> Hosts {
-  Hosts.from_counts(classes.joined(class_sizes), [0.0; class_count], 0)
+pub fn Hosts.guess(bin_sizes: [Int; bin_count]) -> Hosts {
+  Hosts.from_counts(classes.joined(bin_sizes), [0.0; bin_count], 0)
 }
 
 // Learns by expectation maximization, from a list of candidates for each single or pair. Each round
 // counts the hosts that the last one's probabilities imply.
 pub inline fn Hosts.learn(
-  class_sizes: [Int; class_count],
+  bin_sizes: [Int; bin_count],
   radio_count: Size,
   candidates_of: pure fn(Int) -> [Candidate],
 ) -> Hosts {
@@ -76,19 +76,19 @@ pub inline fn Hosts.learn(
     part
   })
 
-  Hosts.learn_from(classes.joined(class_sizes), radio_count, evidence)
+  Hosts.learn_from(classes.joined(bin_sizes), radio_count, evidence)
 }
 
-fn Hosts.learn_from(joined: [JoinedClass], radio_count: Size, evidence: [Evidence]) -> Hosts {
-  var hosts = Hosts.from_counts(joined, [0.0; class_count], 0)
+fn Hosts.learn_from(joined: [Class], radio_count: Size, evidence: [Evidence]) -> Hosts {
+  var hosts = Hosts.from_counts(joined, [0.0; bin_count], 0)
   for _ in 0..learning_rounds {
     expected = parallel.fold(
       evidence.size,
       parts,
-      [0.0; class_count],
+      [0.0; bin_count],
       (edit counts, part) => evidence[part].count_hosts(hosts, edit counts),
       (edit counts, take part) => {
-        for class in 0..class_count { counts[class] += part[class] }
+        for bin in 0..bin_count { counts[bin] += part[bin] }
       },
     )
     hosts = Hosts.from_counts(joined, expected, radio_count)
@@ -119,7 +119,7 @@ fn added_up(term: F64, times: Int) -> F64 {
 // Each has the number of its source, and a `carry` that's 0 for a source's first and 1 for the
 // rest.
 type Evidence { clues: List<Clue> = [], source_count: Size = 0 }
-type Clue { closeness: F64, source: Size, carry: F32, class: u16 }
+type Clue { closeness: F64, source: Size, carry: F32, bin: u16 }
 
 inline fn Evidence.add(edit self, candidates: [Candidate]) {
   for at, candidate in candidates {
@@ -127,33 +127,32 @@ inline fn Evidence.add(edit self, candidates: [Candidate]) {
       closeness: candidate.closeness,
       source: @source_count,
       carry: F32(min(at, 1)),
-      class: u16(candidate.class),
+      bin: u16(candidate.bin),
     })
   }
 
   @source_count += Int(not candidates.is_empty())
 }
 
-simd fn Evidence.count_hosts(self, hosts: Hosts, edit counts: PerClass) {
+simd fn Evidence.count_hosts(self, hosts: Hosts, edit counts: PerBin) {
   (appeal, weight_of_none) = (hosts.appeal(), hosts.weight_of_none())
   var totals = List.filled(@source_count, 0.0), sum = 0.0
   for clue in @clues {
-    sum = sum.mul_add(F64(clue.carry), appeal[clue.class] * clue.closeness)
+    sum = sum.mul_add(F64(clue.carry), appeal[clue.bin] * clue.closeness)
     totals[clue.source] = sum
   }
 
   for clue in @clues {
-    counts[clue.class] += appeal[clue.class] * clue.closeness
-      / (weight_of_none + totals[clue.source])
+    counts[clue.bin] += appeal[clue.bin] * clue.closeness / (weight_of_none + totals[clue.source])
   }
 }
 
 // The guess is that hosts are bright: half of them are among the brightest quarter of galaxies, a
 // tenth among the brightest hundredth, and so on.
-fn Hosts.from_counts(joined: [JoinedClass], counts: PerClass, radio_count: Int) -> Hosts {
+fn Hosts.from_counts(joined: [Class], counts: PerBin, radio_count: Int) -> Hosts {
   host_count = total_of(counts)
   share_of_one = 1.0 / F64(joined.sum(class => class.size))
-  var preference = [0.0; class_count], brighter = 0.0
+  var preference = [0.0; bin_count], brighter = 0.0
   for class in joined {
     if class.size == 0 { continue }
     share = added_up(share_of_one, class.size)

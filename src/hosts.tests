@@ -1,18 +1,18 @@
 import random
 import ./plain
 import ./sky { Point }
-import ./fixtures { class_sizes }
-import ./galaxies { class_of }
+import ./fixtures { bin_sizes }
+import ./galaxies { bin_of }
 
 // A quarter of the galaxies have magnitude 18, and the rest 22.
-fn optical() -> [Int; class_count] { class_sizes([18.0, 22.0, 22.0, 22.0]) }
+fn optical() -> [Int; bin_count] { bin_sizes([18.0, 22.0, 22.0, 22.0]) }
 
-fn learn(sizes: [Int; class_count], lists: [List<Candidate>]) -> Hosts {
+fn learn(sizes: [Int; bin_count], lists: [List<Candidate>]) -> Hosts {
   Hosts.learn(sizes, lists.size, row => lists[row])
 }
 
 fn candidate(magnitude: F64, closeness: F64) -> Candidate {
-  Candidate { galaxy: 0, squared_chord: 0.0, class: class_of(magnitude), closeness }
+  Candidate { galaxy: 0, squared_chord: 0.0, bin: bin_of(magnitude), closeness }
 }
 
 test "with nothing to learn from, a bright galaxy counts for more" {
@@ -38,7 +38,7 @@ test "no explanation is ever ruled out, whether every source has a host or none 
   expect hosts.weight_of_none() > 0.0 and hosts.weight(candidate(22.0, 1.0)) > 0.0
 }
 
-test "a catalog may be empty" { expect learn(class_sizes([]), []).fraction == 0.7 }
+test "a catalog may be empty" { expect learn(bin_sizes([]), []).fraction == 0.7 }
 
 test "adding up a term at once gives what a loop does" (total: u32, times: u16, tie: u8) {
   for term in [1.0 / F64(Int(total) + 1), 1.0 + 1.0.ldexp(-40 - Int(tie % 13))] {
@@ -51,7 +51,7 @@ test "adding up a term at once gives what a loop does" (total: u32, times: u16, 
 test "what's learned is the plain version's, to the last bit" (seed: u32, count: u8) {
   var rng = random.new(seed)
 
-  // These thin out at both ends, so that classes are joined there.
+  // These thin out at both ends, so that bins are joined there.
   more = List.filled_by(each(0, 196, rng.below(600)), _ => {
     20.0 + 20.0 * (2.0 * rng.float() - 1.0).powi(5)
   })
@@ -69,18 +69,18 @@ test "what's learned is the plain version's, to the last bit" (seed: u32, count:
   })
 
   expected = plain.learn(rows, lists.map(list => list.map(one => {
-    plain.Candidate { galaxy: 0, squared_chord: 0.0, class: one.class, closeness: one.closeness }
+    plain.Candidate { galaxy: 0, squared_chord: 0.0, bin: one.bin, closeness: one.closeness }
   })))
 
-  expect learn(class_sizes(magnitudes), lists)
+  expect learn(bin_sizes(magnitudes), lists)
     == Hosts { fraction: expected.fraction, preference: expected.preference }
 }
 
-// Returns a catalog's magnitudes, and its classes, which have from one galaxy to a million.
-fn uneven_catalog(edit rng: random.Rng) -> (List<F64>, [Int; class_count]) {
+// Returns a catalog's magnitudes, and its bins, which have from one galaxy to a million.
+fn uneven_catalog(edit rng: random.Rng) -> (List<F64>, [Int; bin_count]) {
   magnitudes = List.filled_by(1 + rng.below(30), _ => 130.0 * rng.float() - 30.0)
-  var sizes = [0; class_count]
-  for magnitude in magnitudes { sizes[class_of(magnitude)] += 1 << rng.below(21) }
+  var sizes = [0; bin_count]
+  for magnitude in magnitudes { sizes[bin_of(magnitude)] += 1 << rng.below(21) }
   (magnitudes, sizes)
 }
 
@@ -94,7 +94,7 @@ test "a few sources teach little about any magnitude, however rare it is" (seed:
   }))
 
   (guessed, learned) = (Hosts.guess(sizes), learn(sizes, lists))
-  for class in magnitudes.map(magnitude => class_of(magnitude)) {
-    expect 0.0 < learned.preference[class] <= guessed.preference[class] + 2.0 * F64(lists.size)
+  for bin in magnitudes.map(magnitude => bin_of(magnitude)) {
+    expect 0.0 < learned.preference[bin] <= guessed.preference[bin] + 2.0 * F64(lists.size)
   }
 }

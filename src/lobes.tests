@@ -1,12 +1,12 @@
 import random
 import ./fixtures { Place, galaxies_of, offset, scattered, source_at }
-import ./galaxies { class_of }
+import ./galaxies { bin_of }
 import ./radio { shifted_copies }
 import ./verdict { Chances }
 
 fn links_of(sources: [Source], optical: [Source], settings: Settings = Settings {}) -> List<Link> {
   galaxies = galaxies_of(optical, settings.field)
-  hosts = Hosts.guess(galaxies.class_sizes)
+  hosts = Hosts.guess(galaxies.bin_sizes)
   joined(find(Radio(sources, settings), galaxies, hosts, [real])[0]).links
 }
 
@@ -71,8 +71,8 @@ fn host_odds(a: Point, b: Point, optical: [Source], hosts: Hosts, settings: Sett
     if squared_chord > 25.0 * variance { continue }
     density = (-squared_chord / (2.0 * variance)).exp() / (tau * variance)
     closeness = density * sky.area_within(field) / F64(neighbors)
-    class = class_of(source.brightness)
-    total += hosts.weight(Candidate { galaxy, squared_chord, class, closeness })
+    bin = bin_of(source.brightness)
+    total += hosts.weight(Candidate { galaxy, squared_chord, bin, closeness })
   }
 
   total / hosts.weight_of_none()
@@ -101,7 +101,7 @@ test "in every copy, a midpoint counts just if its odds are at least 1 to 4" (
   }
 
   galaxies = galaxies_of(optical)
-  hosts = Hosts.guess(galaxies.class_sizes)
+  hosts = Hosts.guess(galaxies.bin_sizes)
   for number, parts in find(radio, galaxies, hosts, copies) {
     (a, b) = ends[number]
     counts = a.squared_chord(b) <= sky.squared_chord_of(settings.pair_span)
@@ -113,8 +113,8 @@ test "in every copy, a midpoint counts just if its odds are at least 1 to 4" (
 // In the largest crowd, a galaxy can be accepted only because no galaxy's probability rounds down.
 test "the shortcut for shifted copies drops nothing that would be matched or accepted" {
   settings = Settings { confidence: each(0.7, 0.999), accept_within: each(none, 1.0) }
-  hosts = Hosts.guess(galaxies_of([source_at(Place.origin.point())]).class_sizes)
-  weak = Candidate { galaxy: 0, squared_chord: 0.0, class: class_of(20.0), closeness: 0.3 }
+  hosts = Hosts.guess(galaxies_of([source_at(Place.origin.point())]).bin_sizes)
+  weak = Candidate { galaxy: 0, squared_chord: 0.0, bin: bin_of(20.0), closeness: 0.3 }
   crowd = List.filled(each(0, 1, 10, 1100), weak)
   for step in 1..=200 {
     candidates = crowd + [Candidate { ..weak, closeness: F64(step) / 50.0 }]

@@ -72,7 +72,7 @@ fn run(options: Options) {
     radio,
     optical: optical.ids,
     settings: options.settings,
-    covered_galaxies: if has_outline { galaxies.class_sizes.sum() } else { none },
+    covered_galaxies: if has_outline { galaxies.bin_sizes.sum() } else { none },
   }
 
   // This fails if any output was lost.

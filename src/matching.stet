@@ -94,11 +94,11 @@ fn weigh(
 // Learns from the rows that the starting guesses alone would give. A lobe has no host of its own,
 // so learning from the sources one by one would count each double as two that lack one.
 fn learn_hosts(radio: Radio, singles: Singles, galaxies: Galaxies) -> Hosts {
-  var found = lobes.find(radio, galaxies, Hosts.guess(galaxies.class_sizes), [real])
+  var found = lobes.find(radio, galaxies, Hosts.guess(galaxies.bin_sizes), [real])
   links = lobes.joined(found.remove(real)).links
   var groups = grouping.groups(radio.sources.size, links)
   groups.retain(group => is_covered(group, singles))
-  Hosts.learn(galaxies.class_sizes, groups.size, at => candidates_of(groups[at], singles, links))
+  Hosts.learn(galaxies.bin_sizes, groups.size, at => candidates_of(groups[at], singles, links))
 }
 
 // It's quickest to go through all the copies at once. But if some errors are large, how far to

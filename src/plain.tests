@@ -115,9 +115,9 @@ fn Shapes.covered_share(self, center: Point, radius: F64) -> F64 {
 
 fn Shapes.are_given(self) -> Bool { @boxes is not none or @circles is not none }
 
-pub data Candidate { galaxy: Int, squared_chord: F64, class: Int, closeness: F64 }
+pub data Candidate { galaxy: Int, squared_chord: F64, bin: Int, closeness: F64 }
 
-fn class_of(magnitude: F64) -> Int {
+fn bin_of(magnitude: F64) -> Int {
   (2.0 * (magnitude + 30.0)).floor().to_int() else panic("NaN")
 }
 
@@ -136,7 +136,7 @@ fn Model.candidates(self, point: Point, target_variance: F64) -> List<Candidate>
     if squared_chord <= field { neighbors += 1 }
     if squared_chord > 25.0 * variance { continue }
     closeness = (-squared_chord / (2.0 * variance)).exp() / (tau * variance)
-    found.push(Candidate { galaxy, squared_chord, class: class_of(row.brightness), closeness })
+    found.push(Candidate { galaxy, squared_chord, bin: bin_of(row.brightness), closeness })
   }
 
   if found.is_empty() { return found }
@@ -165,11 +165,11 @@ fn Model.bystanders(self, radio: [Row], singles: [List<Candidate>]) -> Int {
   count
 }
 
-pub type PerClass = [F64; 261]
-pub data Hosts { fraction: F64, preference: PerClass }
+pub type PerBin = [F64; 261]
+pub data Hosts { fraction: F64, preference: PerBin }
 
 fn Hosts.weight(self, candidate: Candidate) -> F64 {
-  @fraction * @preference[candidate.class] * candidate.closeness
+  @fraction * @preference[candidate.bin] * candidate.closeness
 }
 
 fn Hosts.absent(self) -> F64 { 1.0 - @fraction }
@@ -182,21 +182,21 @@ fn Hosts.present(self, candidates: [Candidate]) -> F64 {
 
 fn Hosts.total(self, candidates: [Candidate]) -> F64 { @absent() + @present(candidates) }
 
-// Returns the half-magnitude classes in each joined one, and its share of the galaxies.
+// Returns the half-magnitude bins in each class, and its share of the galaxies.
 fn joined_classes(optical: [Row]) -> List<(List<Int>, F64)> {
-  own = optical.map(row => class_of(row.brightness))
+  own = optical.map(row => bin_of(row.brightness))
   var joined = List<List<Int>>(), open = List<Int>(), held = 0
-  for class in 0..261 {
-    open.push(class)
-    held += own.count(one => one == class)
+  for bin in 0..261 {
+    open.push(bin)
+    held += own.count(one => one == bin)
     if 100 * held < own.size { continue }
     joined.push(open.take())
     held = 0
   }
 
   joined[joined.size - 1].append(open)
-  joined.map(classes => {
-    (classes, added(0.0, own.filter(one => classes.has(one)).map(_ => 1.0 / F64(own.size))))
+  joined.map(bins => {
+    (bins, added(0.0, own.filter(one => bins.has(one)).map(_ => 1.0 / F64(own.size))))
   })
 }
 
@@ -210,10 +210,10 @@ pub fn learn(optical: [Row], lists: [List<Candidate>]) -> Hosts {
       [0.0; 261],
       (edit counts, row) => {
         total = hosts.total(lists[row])
-        for candidate in lists[row] { counts[candidate.class] += hosts.weight(candidate) / total }
+        for candidate in lists[row] { counts[candidate.bin] += hosts.weight(candidate) / total }
       },
       (edit counts, take part) => {
-        for class in 0..261 { counts[class] += part[class] }
+        for bin in 0..261 { counts[bin] += part[bin] }
       },
     )
     hosts = hosts_from(shares, expected, lists.size)
@@ -222,15 +222,15 @@ pub fn learn(optical: [Row], lists: [List<Candidate>]) -> Hosts {
   hosts
 }
 
-fn hosts_from(shares: [(List<Int>, F64)], counts: PerClass, radio_count: Int) -> Hosts {
+fn hosts_from(shares: [(List<Int>, F64)], counts: PerBin, radio_count: Int) -> Hosts {
   var host_count = 0.0, preference = [0.0; 261], brighter = 0.0
   for count in counts { host_count += count }
-  for (classes, share) in shares {
+  for (bins, share) in shares {
     if share == 0.0 { continue }
     guess = (brighter + share).sqrt() - brighter.sqrt()
-    count = added(0.0, classes.map(class => counts[class]))
-    for class in classes {
-      preference[class] = (count + 50.0 * guess) / (host_count + 50.0) / share
+    count = added(0.0, bins.map(bin => counts[bin]))
+    for bin in bins {
+      preference[bin] = (count + 50.0 * guess) / (host_count + 50.0) / share
     }
 
     brighter += share

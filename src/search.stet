@@ -9,7 +9,7 @@ import cpu/simd512
 import ./bands { Entry, Hit, Hits }
 import ./catalog { variance_of }
 import ./circles { Circle, Circles, batch_circle, batch_size }
-import ./galaxies { Class, Galaxies, Tier, class_count, entries_of }
+import ./galaxies { Bin, Galaxies, Tier, bin_count, entries_of }
 import ./ids { Address }
 import ./outline { Sampler }
 import ./sky { Point }
@@ -27,7 +27,7 @@ const field_sigmas = 20.0
 pub data Target { point: Point, variance: F64 } where variance > 0.0
 
 // The closeness is how many times likelier a host is to be just there than a random neighbor is.
-pub data Candidate { galaxy: Address, squared_chord: F64, class: Class, closeness: F64 }
+pub data Candidate { galaxy: Address, squared_chord: F64, bin: Bin, closeness: F64 }
 
 // A list of candidates for each of several targets, in the optical catalog's order.
 pub type Lists { pub readonly all: List<Candidate>, ends: List<Size> }
@@ -63,8 +63,8 @@ pub inline fn Lists.push(edit self, candidates: [Candidate]) {
 }
 
 // A target is of interest only if its candidates' weights add up to this much. A weight is a
-// closeness times the appeal of its class.
-pub data Bar { appeal: [F64; class_count], weight: F64 }
+// closeness times the appeal of its bin.
+pub data Bar { appeal: [F64; bin_count], weight: F64 }
 
 // A galaxy that may be a candidate of the target at a position in the batch. If so, their squared
 // chord is at least `least`, and their combined variance at most `variance`.
@@ -505,7 +505,7 @@ inline fn Search.add_list(edit self, number: Size, target: Target, start: Size) 
       @found.all.push(Candidate {
         galaxy: entry.address,
         squared_chord: offset.squared_chord,
-        class: entry.tag,
+        bin: entry.tag,
         closeness: offset.host_density,
       })
     }

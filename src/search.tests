@@ -102,7 +102,7 @@ test "a bar only leaves out targets that don't reach it" (place: Place, seed: u3
   for at in 0..targets.size {
     var weight = 0.0
     for candidate in full.found.get(at) { weight += 3.0 * candidate.closeness }
-    screened.run_above(targets, Bar { appeal: [3.0; class_count], weight })
+    screened.run_above(targets, Bar { appeal: [3.0; bin_count], weight })
     expect screened.found.get(at) == full.found.get(at)
   }
 }

@@ -1,13 +1,13 @@
-import ./fixtures { class_sizes }
-import ./galaxies { class_of }
+import ./fixtures { bin_sizes }
+import ./galaxies { bin_of }
 
 // With these hosts, a candidate's weight is 0.7 of its closeness, and no galaxy's is 0.3.
 fn chances(closenesses: [F64], pairing: F64 = 1.0) -> Chances {
   candidates = List.filled_by(closenesses.size, galaxy => {
-    Candidate { galaxy, squared_chord: 0.0, class: class_of(20.0), closeness: closenesses[galaxy] }
+    Candidate { galaxy, squared_chord: 0.0, bin: bin_of(20.0), closeness: closenesses[galaxy] }
   })
 
-  Chances(candidates, Hosts.learn(class_sizes([20.0]), 0, _ => []), pairing)
+  Chances(candidates, Hosts.learn(bin_sizes([20.0]), 0, _ => []), pairing)
 }
 
 test "candidates are ranked by probability, and a tie keeps the catalog's order" {

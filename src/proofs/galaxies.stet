@@ -28,12 +28,12 @@ spec fn Columns.are_of(self, rows: Rows) -> Bool {
   count = rows.ras.size
   @xs.size == count
     and @ys.size == count
-    and @classes.size == count
+    and @bins.size == count
     and rows.decs.size >= count
     and rows.brightnesses.size >= count
     and every row in 0..count {
       Spot { x: @xs[row], y: @ys[row] } == Spot(rows.ras[row], rows.decs[row])
-        and @classes[row] == class_of(rows.brightnesses[row])
+        and @bins[row] == bin_of(rows.brightnesses[row])
         and (@has_finer
           or is_usual(Spot { x: @xs[row], y: @ys[row] }, rows.ras[row], rows.decs[row]))
     }
@@ -42,12 +42,12 @@ spec fn Columns.are_of(self, rows: Rows) -> Bool {
 spec fn Columns.have(self, first_address: Int, given: [Galaxy]) -> Bool {
   @xs.size == given.size
     and @ys.size == given.size
-    and @classes.size == given.size
+    and @bins.size == given.size
     and every row, galaxy in given {
       galaxy.entry.address == first_address + row
         and galaxy.entry.spot == Spot { x: @xs[row], y: @ys[row] }
-        and galaxy.entry.tag == @classes[row]
-        and @classes[row] < class_count
+        and galaxy.entry.tag == @bins[row]
+        and @bins[row] < bin_count
     }
 }
 
