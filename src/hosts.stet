@@ -1,13 +1,14 @@
 // What the galaxies that produce radio sources are like, as learned from the catalogs themselves.
 //
 // This is the likelihood ratio method of Sutherland and Saunders (1992). Each explanation of a
-// target has a weight, and its probability is its share of their total.
+// target has a weight, and its probability is its share of their total. It learns from groups, each
+// of which is a single source or a pair of lobes.
 import parallel
 import ./classes { Class }
 import ./galaxies { bin_count }
 import ./search { Bar, Candidate }
 
-// The starting guesses count as much as this many sources, so they decide in a small catalog and
+// The starting guesses count as much as this many groups, so they decide in a small catalog and
 // vanish in a large one.
 const guess_strength = 50.0
 const guessed_fraction = 0.7
@@ -20,7 +21,7 @@ const parts = 16
 type PerBin = [F64; bin_count]
 
 pub type Hosts {
-  pub readonly fraction: F64,  // of singles and pairs, those with a host in the optical catalog
+  pub readonly fraction: F64,  // the share of groups that have a host in the optical catalog
   preference: PerBin,          // its class's share of the hosts, over its share of the galaxies
 }
 
@@ -58,28 +59,28 @@ pub fn Hosts.guess(bin_sizes: [Int; bin_count]) -> Hosts {
   Hosts.from_counts(classes.joined(bin_sizes), [0.0; bin_count], 0)
 }
 
-// Learns by expectation maximization, from a list of candidates for each single or pair. Each round
+// Learns by expectation maximization, from a list of candidates for each group. Each round
 // counts the hosts that the last one's probabilities imply.
 pub inline fn Hosts.learn(
   bin_sizes: [Int; bin_count],
-  radio_count: Size,
+  group_count: Size,
   candidates_of: pure fn(Int) -> [Candidate],
 ) -> Hosts {
-  part_size = max(radio_count.ceil_div(parts), 1)
-  evidence = parallel.filled_by(radio_count.ceil_div(part_size), number => {
+  part_size = max(group_count.ceil_div(parts), 1)
+  evidence = parallel.filled_by(group_count.ceil_div(part_size), number => {
     var part = Evidence {}
-    for row in number * part_size..min((number + 1) * part_size, radio_count) {
-      part.add(candidates_of(row))
+    for group in number * part_size..min((number + 1) * part_size, group_count) {
+      part.add(candidates_of(group))
     }
 
     part.clues.shrink_to_fit()
     part
   })
 
-  Hosts.learn_from(classes.joined(bin_sizes), radio_count, evidence)
+  Hosts.learn_from(classes.joined(bin_sizes), group_count, evidence)
 }
 
-fn Hosts.learn_from(joined: [Class], radio_count: Size, evidence: [Evidence]) -> Hosts {
+fn Hosts.learn_from(joined: [Class], group_count: Size, evidence: [Evidence]) -> Hosts {
   var hosts = Hosts.from_counts(joined, [0.0; bin_count], 0)
   for _ in 0..learning_rounds {
     expected = parallel.fold(
@@ -91,7 +92,7 @@ fn Hosts.learn_from(joined: [Class], radio_count: Size, evidence: [Evidence]) ->
         for bin in 0..bin_count { counts[bin] += part[bin] }
       },
     )
-    hosts = Hosts.from_counts(joined, expected, radio_count)
+    hosts = Hosts.from_counts(joined, expected, group_count)
   }
 
   hosts
@@ -115,41 +116,41 @@ fn added_up(term: F64, times: Int) -> F64 {
   sum
 }
 
-// The candidates of some sources, one after another, so that a round has no branches to mispredict.
-// Each has the number of its source, and a `carry` that's 0 for a source's first and 1 for the
-// rest.
-type Evidence { clues: List<Clue> = [], source_count: Size = 0 }
-type Clue { closeness: F64, source: Size, carry: F32, bin: u16 }
+// The candidates of some groups, one after another, so that a round has no branches to mispredict.
+// Groups that have none aren't counted. Each clue has the number of its group, and a `carry` that's
+// 0 for a group's first and 1 for the rest.
+type Evidence { clues: List<Clue> = [], group_count: Size = 0 }
+type Clue { closeness: F64, group: Size, carry: F32, bin: u16 }
 
 inline fn Evidence.add(edit self, candidates: [Candidate]) {
   for at, candidate in candidates {
     @clues.push(Clue {
       closeness: candidate.closeness,
-      source: @source_count,
+      group: @group_count,
       carry: F32(min(at, 1)),
       bin: u16(candidate.bin),
     })
   }
 
-  @source_count += Int(not candidates.is_empty())
+  @group_count += Int(not candidates.is_empty())
 }
 
 simd fn Evidence.count_hosts(self, hosts: Hosts, edit counts: PerBin) {
   (appeal, weight_of_none) = (hosts.appeal(), hosts.weight_of_none())
-  var totals = List.filled(@source_count, 0.0), sum = 0.0
+  var totals = List.filled(@group_count, 0.0), sum = 0.0
   for clue in @clues {
     sum = sum.mul_add(F64(clue.carry), appeal[clue.bin] * clue.closeness)
-    totals[clue.source] = sum
+    totals[clue.group] = sum
   }
 
   for clue in @clues {
-    counts[clue.bin] += appeal[clue.bin] * clue.closeness / (weight_of_none + totals[clue.source])
+    counts[clue.bin] += appeal[clue.bin] * clue.closeness / (weight_of_none + totals[clue.group])
   }
 }
 
 // The guess is that hosts are bright: half of them are among the brightest quarter of galaxies, a
 // tenth among the brightest hundredth, and so on.
-fn Hosts.from_counts(joined: [Class], counts: PerBin, radio_count: Int) -> Hosts {
+fn Hosts.from_counts(joined: [Class], counts: PerBin, group_count: Int) -> Hosts {
   host_count = total_of(counts)
   share_of_one = 1.0 / F64(joined.sum(class => class.size))
   var preference = [0.0; bin_count], brighter = 0.0
@@ -163,7 +164,7 @@ fn Hosts.from_counts(joined: [Class], counts: PerBin, radio_count: Int) -> Hosts
     brighter += share
   }
 
-  fraction = (host_count + guess_strength * guessed_fraction) / (F64(radio_count) + guess_strength)
+  fraction = (host_count + guess_strength * guessed_fraction) / (F64(group_count) + guess_strength)
   Hosts { fraction, preference }
 }
 

@@ -222,7 +222,7 @@ pub fn learn(optical: [Row], lists: [List<Candidate>]) -> Hosts {
   hosts
 }
 
-fn hosts_from(shares: [(List<Int>, F64)], counts: PerBin, radio_count: Int) -> Hosts {
+fn hosts_from(shares: [(List<Int>, F64)], counts: PerBin, group_count: Int) -> Hosts {
   var host_count = 0.0, preference = [0.0; 261], brighter = 0.0
   for count in counts { host_count += count }
   for (bins, share) in shares {
@@ -236,7 +236,7 @@ fn hosts_from(shares: [(List<Int>, F64)], counts: PerBin, radio_count: Int) -> H
     brighter += share
   }
 
-  Hosts { fraction: (host_count + 50.0 * 0.7) / (F64(radio_count) + 50.0), preference }
+  Hosts { fraction: (host_count + 50.0 * 0.7) / (F64(group_count) + 50.0), preference }
 }
 
 data Link { first: Int, second: Int, midpoint: Point, candidates: List<Candidate>, odds: F64 }
