@@ -1,4 +1,5 @@
 import random
+import ./circles { Cone }
 import ./fixtures { Place, scattered }
 import ./sky { Point }
 
@@ -24,7 +25,7 @@ fn expect_full_comparison(bands: Bands, points: [Point], center: Point, squared_
   expect found.sorted() == expected
 
   var circles = Circles(), hits = Hits(), in_batch = List<Int>()
-  circles.fill([0.0, squared_chord], chord => (center, chord, 0.0))
+  circles.fill([0.0, squared_chord], chord => Cone { center, squared_chord: chord })
   bands.find_hits(circles, edit hits)
   for Hit { circle: number, entry } in hits.list {
     row = entry.address % segment_size

@@ -4,7 +4,7 @@
 // A bystander of a radio source is a galaxy that's near it, but isn't one of its own candidates. An
 // uncovered source has none.
 import cpu/simd512
-import ./circles { Circles }
+import ./circles { Circles, Cone }
 import ./galaxies { Galaxies }
 import ./outline { CoveredSources }
 import ./search { Candidate, Target, count_within }
@@ -25,7 +25,7 @@ pub simd fn count(
 ) -> Int {
   simd512.enable()
   var circles = Circles(), nearby = 0
-  circles.fill(sources, source => (source.point, edge, 0.0))
+  circles.fill(sources, source => Cone { center: source.point, squared_chord: edge })
   for tier in galaxies.tiers {
     for at, source in sources {
       if not covered[at] { continue }

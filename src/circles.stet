@@ -42,6 +42,10 @@ const rounding = 1e-5
 const narrow_width = 0.03
 const narrow_ring = 0.01
 
+// The exact circle that a Circle is drawn for: the points within a squared chord of a center. With
+// some `doubt`, the radius may really be longer or shorter by that fraction.
+pub data Cone { center: Point, squared_chord: F64, doubt: F64 = 0.0 }
+
 // An estimate is a squared chord, in steps. A point is inside if its estimate is at most `inner`,
 // and outside if it's above `outer`.
 pub data Circle {
@@ -71,7 +75,7 @@ pub spec fn Circle.may_have(self, spot: Spot) -> Bool {
     <= @outer
 }
 
-// With some `doubt`, the radius may really be longer or shorter by that fraction.
+// Takes the fields of a Cone.
 pub fn Circle.new(point: Point, squared_chord: F64, doubt: F64 = 0.0) -> Circle {
   center = Center { ra: point.ra, dec: point.dec, ring: point.ring(), z: point.z }
   narrow = Circle.if_narrow(center, squared_chord, doubt)
@@ -169,20 +173,20 @@ pub type Circles {
 
 pub fn Circles.new() -> Circles { Circles {} }
 
-// Makes a circle for each item, from its center, squared chord and doubt.
-pub inline fn Circles.fill<T: Plain>(edit self, items: [T], outline: fn(T) -> (Point, F64, F64)) {
+// Makes a circle for each item's cone.
+pub inline fn Circles.fill<T: Plain>(edit self, items: [T], cone_of: fn(T) -> Cone) {
   require items.size <= batch_size
   claim @size == items.size
-  claim every at, item in items { identical(@get(at), batch_circle(outline(item))) } by {
-    unfold batch_circle(outline(item))
+  claim every at, item in items { identical(@get(at), batch_circle(cone_of(item))) } by {
+    unfold batch_circle(cone_of(item))
   }
 
   for at, item in items {
     invariant every done in 0..at {
-      identical(@narrow_at(done), narrow_circle(outline(items[done])))
+      identical(@narrow_at(done), narrow_circle(cone_of(items[done])))
     }
 
-    (point, squared_chord, doubt) = outline(item)
+    Cone { center: point, squared_chord, doubt } = cone_of(item)
     (@ras[at], @decs[at], @squared_rings[at], @zs[at]) =
       (point.ra, point.dec, point.x * point.x + point.y * point.y, point.z)
     (@squared_chords[at], @doubts[at]) = (squared_chord, doubt)
@@ -196,32 +200,36 @@ pub inline fn Circles.fill<T: Plain>(edit self, items: [T], outline: fn(T) -> (P
       identical(
         @get(other),
         if other < at {
-          batch_circle(outline(items[other]))
+          batch_circle(cone_of(items[other]))
         } else {
-          narrow_circle(outline(items[other])).stored()
+          narrow_circle(cone_of(items[other])).stored()
         },
       )
     }
 
-    (point, squared_chord, doubt) = outline(item)
+    Cone { center: point, squared_chord, doubt } = cone_of(item)
     if @rings[at] == 0.0 { @set(at, Circle(point, squared_chord, doubt)) }
   }
 }
 
-// The circle that a batch has for a center, a squared chord and a doubt.
-pub spec fn batch_circle(outline: (Point, F64, F64)) -> Circle {
+// The circle that a batch has for a cone.
+pub spec fn batch_circle(cone: Cone) -> Circle {
   opaque
 
-  narrow = narrow_circle(outline).stored()
-  if narrow.is_narrow { narrow } else { Circle(outline.0, outline.1, outline.2).stored() }
+  narrow = narrow_circle(cone).stored()
+  if narrow.is_narrow {
+    narrow
+  } else {
+    Circle(cone.center, cone.squared_chord, cone.doubt).stored()
+  }
 }
 
-spec fn narrow_circle(outline: (Point, F64, F64)) -> Circle {
-  point = outline.0
+spec fn narrow_circle(cone: Cone) -> Circle {
+  point = cone.center
   Circle.if_narrow(
     Center { ra: point.ra, dec: point.dec, ring: point.ring(), z: point.z },
-    outline.1,
-    outline.2,
+    cone.squared_chord,
+    cone.doubt,
   )
 }
 

@@ -5,7 +5,7 @@ import ./fixtures { Place, offset, scattered }
 // little too small, since it goes through whole bands and blocks.
 fn expect_encircled(center: Point, edge: Point) {
   var circles = Circles()
-  circles.fill([center.squared_chord(edge)], squared_chord => (center, squared_chord, 0.0))
+  circles.fill([center.squared_chord(edge)], squared_chord => Cone { center, squared_chord })
   (circle, spot) = (circles.get(0), Spot(edge.ra, edge.dec))
   expect circle.south <= spot.y <= circle.north and spot.x -% circle.west <= circle.width
   estimate = if circle.is_narrow {

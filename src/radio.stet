@@ -7,7 +7,7 @@ import parallel
 import cpu/simd512
 import ./bands { Bands, Builder, Entry, Hit, Hits, Tags }
 import ./catalog { Source }
-import ./circles { Circle, Circles, Spot }
+import ./circles { Circle, Circles, Cone, Spot }
 import ./settings { Settings }
 import ./sky { Heading, Point }
 
@@ -226,7 +226,7 @@ pub simd fn Radio.steady_couples(
 ) -> List<Couple> {
   simd512.enable()
   var couples = List<Couple>(), circles = Circles(), hits = Hits()
-  circles.fill(points, point => (point, squared_chord, @doubt(point)))
+  circles.fill(points, center => Cone { center, squared_chord, doubt: @doubt(center) })
   @steady.find_hits(circles, edit hits)
   for Hit { circle: at, entry } in hits.list {
     if entry.address > rows[at]

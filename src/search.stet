@@ -8,7 +8,7 @@ import math { tau }
 import cpu/simd512
 import ./bands { Entry, Hit, Hits }
 import ./catalog { variance_of }
-import ./circles { Circle, Circles, batch_circle, batch_size }
+import ./circles { Circle, Circles, Cone, batch_circle, batch_size }
 import ./galaxies { Bin, Galaxies, Tier, bin_count, entries_of }
 import ./ids { Address }
 import ./outline { Sampler }
@@ -112,7 +112,7 @@ spec fn full_comparison(galaxies: Galaxies, target: Target) -> [Address] {
 // The circle that's drawn for a tier has each of its candidates in its box, and its estimate rules
 // none out. This is trigonometry on floats, and is only tested.
 spec fn is_encircled(galaxies: Galaxies, tier: Tier, target: Target) -> Bool {
-  circle = batch_circle(outline_of(target, tier.largest_variance))
+  circle = batch_circle(candidate_cone(target, tier.largest_variance))
   every entry: Entry {
     if tier.bands.times(entry) > 0 and is_candidate(galaxies, target, entry) {
       circle.has_in_box(entry.spot) and circle.may_have(entry.spot)
@@ -242,8 +242,9 @@ fn field_of(galaxies: Galaxies, target: Target) -> F64 {
   max(galaxies.field_squared_chord, field_sigmas * field_sigmas * target.variance)
 }
 
-inline fn outline_of(target: Target, largest_variance: F64) -> (Point, F64, F64) {
-  (target.point, reach(target.variance + largest_variance), 0.0)
+// It has all of a target's candidates among galaxies whose variances are at most this.
+inline fn candidate_cone(target: Target, largest_variance: F64) -> Cone {
+  Cone { center: target.point, squared_chord: reach(target.variance + largest_variance) }
 }
 
 simd fn Search.find_near(edit self, targets: [Target]) {
@@ -326,7 +327,7 @@ inline fn Search.find_in_batch(edit self, targets: [Target], first: Size, tier: 
   }
 
   batch = targets[first..].first_items(batch_size)
-  @circles.fill(batch, target => outline_of(target, tier.largest_variance))
+  @circles.fill(batch, target => candidate_cone(target, tier.largest_variance))
   tier.bands.find_hits(@circles, edit @hits)
   for at, hit in @hits.list {
     invariant every number: Size {
@@ -364,10 +365,11 @@ simd fn Search.count_neighbors(edit self, targets: [Target]) {
   @neighbors.clear()
   @neighbors.grow_to(targets.size, 0)
   for wanted in numbers[1..count + 1].chunks(batch_size) {
-    @circles.fill(
-      wanted.map(number => targets[number]),
-      target => (target.point, field_of(galaxies, target), 0.0),
-    )
+    @circles.fill(wanted.map(number => targets[number]), target => Cone {
+      center: target.point,
+      squared_chord: field_of(galaxies, target),
+    })
+
     for tier in galaxies.tiers {
       for at, number in wanted {
         target = targets[number]
