@@ -5,17 +5,15 @@
 // Each batch of sources goes through every copy, while the galaxies around it are in the cache.
 import math { tau }
 import parallel
-import ./bystanders
-import ./catalog { Source }
+import ./batches { Pair, SourceBatch }
 import ./circles { Spot, batch_size }
 import ./galaxies { Galaxies }
 import ./hosts { Hosts }
-import ./radio {
-  Couple, Radio, Run, frame_variance, longest_span, points_of, real, single_variance, transposed,
-}
+import ./radio { Radio, Run, frame_variance, longest_span, real, transposed }
 import ./search { Bar, Candidate, Search, Target }
 import ./settings { Settings }
-import ./sky { Compass, Degrees, Heading, Point }
+import ./singles
+import ./sky { Degrees }
 
 // There's about one pair of lobes for every ten radio sources.
 const pairs_per_source = 0.1
@@ -90,40 +88,6 @@ pub fn joined(take parts: List<Findings>) -> Findings {
   all
 }
 
-// Some sources, with their rows, where they really are, and where they are in one copy.
-data Placed {
-  rows: List<Size>,
-  sources: List<Source>,
-  homes: List<Point>,
-  compasses: List<Compass>,
-  points: List<Point>,
-}
-
-fn Placed.new(radio: Radio, take rows: List<Size>) -> Placed {
-  sources = radio.sources_at(rows)
-  homes = points_of(sources)
-  Placed { rows, sources, compasses: sky.compasses_of(homes), points: homes, homes }
-}
-
-fn Placed.shift(edit self, radio: Radio, is_steady: Bool, copy_number: Int) {
-  if copy_number == real { return }
-  @points = if is_steady {
-    sky.all_moved(@homes, @compasses, Heading.all[copy_number - 1], radio.settings().shift)
-  } else {
-    @rows.map(row => radio.point(row, copy_number))
-  }
-}
-
-data Lobe { row: Size, source: Source, point: Point }
-
-inline fn Placed.lobe(self, at: Int) -> Lobe {
-  Lobe { row: @rows[at], source: @sources[at], point: @points[at] }
-}
-
-inline fn Lobe.target(self, settings: Settings) -> Target {
-  Target { point: @point, variance: single_variance(@source, settings) }
-}
-
 fn confidence_of(settings: Settings) -> F64 { F64(settings.confidence.units) / 10_000.0 }
 
 // Returns false only if these can't give a match, even with no rival pairing. The margin is far
@@ -148,40 +112,25 @@ fn find_in_run(
   copies: [Int],
 ) -> List<Findings> {
   settings = radio.settings()
-  longest = longest_span(settings)
-  has_pairs = settings.pair_span > 0.0
   var found = List.filled(copies.size, Findings {}), search = Search(galaxies)
   for rows in run.rows.chunks(batch_size) {
-    var batch = Placed(radio, rows)
-    var couples: List<Couple> = if has_pairs and run.is_steady {
-      radio.steady_couples(rows, batch.points, longest)
-    } else {
-      []
-    }
-
-    var partners = Placed(radio, couples.map(couple => couple.row))
+    var batch = SourceBatch(radio, rows, run.is_steady)
     galaxies.prefetch_around(
-      batch.points.map(point => Spot(point.ra, point.dec)),
+      batch.placed.points.map(point => Spot(point.ra, point.dec)),
       settings.shift + settings.field,
     )
     for position, edit findings in found {
       copy_number = copies[position]
-      batch.shift(radio, run.is_steady, copy_number)
-      if has_pairs and not run.is_steady {
-        couples = radio.stray_couples(rows, batch.points, longest, copy_number)
-        partners = Placed(radio, couples.map(couple => couple.row))
-      }
-
-      partners.shift(radio, run.is_steady, copy_number)
-      pairs = pairs_of(radio, batch, couples, partners, longest)
-      add_links(edit findings.links, edit search, radio, hosts, pairs, copy_number)
+      if copy_number != real { batch.shift(copy_number) }
+      add_links(edit findings.links, edit search, batch, hosts)
       if copy_number == real { continue }
 
       // Even a hopeless source needs its whole list, since no candidate is a bystander.
-      targets = List.filled_by(rows.size, at => batch.lobe(at).target(settings))
-      search.run(targets)
-      findings.shifted_bystanders += bystanders.count(
-        galaxies, targets, search.covered, search.found.all,
+      findings.shifted_bystanders += singles.search_batch(
+        edit search,
+        batch.placed.sources,
+        batch.placed.points,
+        settings,
       )
       findings.shifted_covered += search.covered.count(is_covered => is_covered)
       for at, row in rows {
@@ -201,36 +150,6 @@ fn find_in_run(
   found
 }
 
-// If their fluxes are the same, the later row counts as the brighter.
-data Pair { bright: Lobe, faint: Lobe }
-
-// Returns the couples that really are similar and near enough.
-fn pairs_of(
-  radio: Radio,
-  batch: Placed,
-  couples: [Couple],
-  partners: Placed,
-  longest: F64,
-) -> List<Pair> {
-  var pairs = List<Pair>()
-  pairs.reserve(couples.size)
-  for number, couple in couples {
-    lobes = [batch.lobe(couple.at), partners.lobe(number)]
-    (a, b) = (lobes[0], lobes[1])
-    if not radio.is_similar(a.source, b.source) or a.point.squared_chord(b.point) > longest {
-      continue
-    }
-
-    bright = Int(
-      (b.source.brightness > a.source.brightness)
-        | ((b.source.brightness == a.source.brightness) & (b.row > a.row))
-    )
-    pairs.push(Pair { bright: lobes[bright], faint: lobes[1 - bright] })
-  }
-
-  pairs
-}
-
 fn targets_of(pairs: [Pair], settings: Settings) -> List<Target> {
   midpoints = sky.points_toward(pairs.map(pair => pair.bright.point.plus(pair.faint.point)))
   List.filled_by(pairs.size, at => {
@@ -244,15 +163,8 @@ fn targets_of(pairs: [Pair], settings: Settings) -> List<Target> {
   })
 }
 
-fn add_links(
-  edit links: List<Link>,
-  edit search: Search,
-  radio: Radio,
-  hosts: Hosts,
-  pairs: [Pair],
-  copy_number: Int,
-) {
-  settings = radio.settings()
+fn add_links(edit links: List<Link>, edit search: Search, batch: SourceBatch, hosts: Hosts) {
+  (radio, settings, pairs) = (batch.radio, batch.radio.settings(), batch.pairs())
   targets = targets_of(pairs, settings)
   bar = hosts.bar(odds: least_midpoint_odds)
   search.run_above(targets, bar)
@@ -265,7 +177,7 @@ fn add_links(
     // Bright sources are rare, so they seldom meet by chance.
     similar = similar_counts.get_or_insert_by(
       pair.bright.row,
-      () => radio.count_similar(pair.bright.row, pair.bright.point, field, copy_number),
+      () => radio.count_similar(pair.bright.row, pair.bright.point, field, batch.copy_number),
     )
     prior_odds =
       pairs_per_source * partner_density(pair, settings) / (F64(similar) / sky.area_within(field))
@@ -277,14 +189,16 @@ fn add_links(
       candidates,
     })
 
-    ends.extend([pair.bright.target(settings), pair.faint.target(settings)])
+    for lobe in [pair.bright, pair.faint] {
+      ends.push(singles.target_of(lobe.source, lobe.point, settings))
+    }
   }
 
   search.run(ends)
   for at, edit link in links[start..] {
     link.odds /= weight_apart(search, 2 * at, 2 * at + 1, hosts)
     is_hopeless = not (link.odds > 1.0 and could_match(link.candidates, hosts, settings))
-    if copy_number != real and is_hopeless { link.candidates = [] }
+    if batch.copy_number != real and is_hopeless { link.candidates = [] }
   }
 }
 

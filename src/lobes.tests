@@ -1,7 +1,9 @@
 import random
+import ./catalog { Source }
 import ./fixtures { Place, galaxies_of, offset, scattered, source_at }
 import ./galaxies { bin_of }
 import ./radio { shifted_copies }
+import ./sky { Heading, Point }
 import ./verdict { Chances }
 
 fn links_of(sources: [Source], optical: [Source], settings: Settings = Settings {}) -> List<Link> {

@@ -72,7 +72,7 @@ data Near { target: Size, entry: Entry, least: F64, variance: F64 }
 
 // Its lists are only kept so that their memory is used again.
 pub type Search {
-  galaxies: read Galaxies,
+  pub readonly galaxies: read Galaxies,
   circles: Circles = Circles(),
   hits: Hits = Hits(),
   near: List<Near> = [],

@@ -1,10 +1,13 @@
 // Finds the candidates of each radio source by itself, and counts their bystanders.
 import parallel
 import ./bystanders
+import ./catalog { Source }
 import ./circles { Spot, batch_size }
 import ./galaxies { Galaxies }
 import ./radio { Radio, points_of, run_size, single_variance }
 import ./search { Candidate, Lists, Search, Target }
+import ./settings { Settings }
+import ./sky { Point }
 
 pub type Singles {
   blocks: List<Lists>,
@@ -52,17 +55,27 @@ fn search_run(radio: Radio, rows: [Size], galaxies: Galaxies) -> Searched {
       sources.map(source => Spot(source.ra, source.dec)),
       radio.settings().field,
     )
-    points = points_of(sources)
-    targets = List.filled_by(batch.size, at => Target {
-      point: points[at],
-      variance: single_variance(sources[at], radio.settings()),
-    })
-
-    search.run(targets)
-    bystander_count += bystanders.count(galaxies, targets, search.covered, search.found.all)
+    bystander_count += search_batch(edit search, sources, points_of(sources), radio.settings())
     for at in 0..batch.size { lists.push(search.found.get(at)) }
   }
 
   lists.shrink_to_fit()
   Searched { lists, bystander_count }
+}
+
+// Leaves the candidates of a batch of sources in `search.found`, and returns how many bystanders
+// they have. The points are where the sources are, whether real or shifted.
+pub fn search_batch(
+  edit search: Search,
+  sources: [Source],
+  points: [Point],
+  settings: Settings,
+) -> Int {
+  targets = List.filled_by(sources.size, at => target_of(sources[at], points[at], settings))
+  search.run(targets)
+  bystanders.count(search.galaxies, targets, search.covered, search.found.all)
+}
+
+pub inline fn target_of(source: Source, point: Point, settings: Settings) -> Target {
+  Target { point, variance: single_variance(source, settings) }
 }
