@@ -1,7 +1,7 @@
 // Takes a batch of radio sources from one copy of the catalog to the next, and finds the pairs that
 // they could make in each.
 import ./catalog { Source }
-import ./radio { Couple, Radio, longest_span, points_of, real }
+import ./radio { Couple, Radio, copy_toward, heading_of, longest_span, points_of, real }
 import ./sky { Compass, Heading, Point }
 
 // Some sources, with their rows, where they really are, and where they are in one copy.
@@ -21,7 +21,7 @@ fn Placed.new(radio: Radio, take rows: List<Size>) -> Placed {
 
 fn Placed.shift(edit self, radio: Radio, is_steady: Bool, copy_number: Int) {
   @points = if is_steady {
-    sky.all_moved(@homes, @compasses, Heading.all[copy_number - 1], radio.settings().shift)
+    sky.all_moved(@homes, @compasses, heading_of(copy_number), radio.settings().shift)
   } else {
     @rows.map(row => radio.point(row, copy_number))
   }
@@ -60,12 +60,10 @@ pub fn SourceBatch.new(radio: read Radio, rows: [Size], is_steady: Bool) -> Sour
   SourceBatch { radio, copy_number: real, placed, is_steady, steady_couples, steady_partners }
 }
 
-pub fn SourceBatch.shift(edit self, copy_number: Int) {
-  require copy_number != real
-
-  @copy_number = copy_number
-  @placed.shift(@radio, @is_steady, copy_number)
-  if @is_steady { @steady_partners.shift(@radio, @is_steady, copy_number) }
+pub fn SourceBatch.shift(edit self, heading: Heading) {
+  @copy_number = copy_toward(heading)
+  @placed.shift(@radio, @is_steady, @copy_number)
+  if @is_steady { @steady_partners.shift(@radio, @is_steady, @copy_number) }
 }
 
 // Returns its pairs that are within both limits in this copy. No other batch has any of them.

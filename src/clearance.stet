@@ -4,7 +4,7 @@ import parallel
 import ./catalog { variance_of }
 import ./galaxies { Galaxies }
 import ./hosts { Hosts }
-import ./lobes { Findings, lopsided_variance }
+import ./lobes { LinkParts, lopsided_variance }
 import ./radio {
   Radio, Shift, clearance_of, frame_variance, longest_span, run_size, single_variance,
 }
@@ -20,11 +20,11 @@ const host_odds = 0.1
 pub fn longer_shifts(
   radio: Radio,
   singles: Singles,
-  found: [Findings],
+  links: LinkParts,
   galaxies: Galaxies,
   hosts: Hosts,
 ) -> List<Shift> {
-  for_singles(radio, singles, galaxies, hosts) + for_lobes(radio, found, galaxies, hosts)
+  for_singles(radio, singles, galaxies, hosts) + for_lobes(radio, links, galaxies, hosts)
 }
 
 // Returns true only if there can be no longer shifts. The margin is far more than rounding can
@@ -61,11 +61,11 @@ fn for_singles(radio: Radio, singles: Singles, galaxies: Galaxies, hosts: Hosts)
 }
 
 // Both lobes get the same shift, so that they can still make a false pair.
-fn for_lobes(radio: Radio, found: [Findings], galaxies: Galaxies, hosts: Hosts) -> List<Shift> {
+fn for_lobes(radio: Radio, links: LinkParts, galaxies: Galaxies, hosts: Hosts) -> List<Shift> {
   settings = radio.settings()
-  parts = parallel.map(found, findings => {
+  parts = parallel.map(links, part => {
     var shifts = List<Shift>()
-    for link in findings.links {
+    for link in part {
       host_variance = largest_host_variance(link.candidates, galaxies, hosts) else continue
       (a, b) = (radio.sources[link.first], radio.sources[link.second])
       variance = max(single_variance(a, settings), single_variance(b, settings)) + host_variance

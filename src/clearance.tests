@@ -1,9 +1,10 @@
 import random
 import ./catalog { Source }
 import ./fixtures { Place, galaxies_of, offset, source_at, survey }
-import ./radio { copy_count, real }
+import ./radio { copy_count }
 import ./settings { Settings }
 import ./sky
+import ./sweep
 
 // No copy of a source has a galaxy for a candidate that has odds of 1 to 10 of being its host, or
 // the host of a pair that it may be in. Returns how many such hosts there are.
@@ -13,12 +14,12 @@ fn expect_clear(sources: [Source], optical: [Source], settings: Settings) -> Int
   singles = Singles(unshifted, galaxies)
   hosts = Hosts.guess(galaxies.bin_sizes)
   var lists = List.filled_by(sources.size, row => singles.get(row).list())
-  found = lobes.joined(lobes.find(unshifted, galaxies, hosts, [real])[0])
-  for link in found.links {
+  links = sweep.real_copy(unshifted, galaxies, hosts)
+  for link in lobes.joined(links) {
     for row in [link.first, link.second] { lists[row].extend(link.candidates) }
   }
 
-  shifts = longer_shifts(unshifted, singles, [found], galaxies, hosts)
+  shifts = longer_shifts(unshifted, singles, links, galaxies, hosts)
   expect shifts.is_empty() or not usual_shift_clears_all(unshifted, galaxies)
   shifted = Radio(sources, settings, shifts)
   var count = 0

@@ -1,16 +1,9 @@
-// Weighs the pairs of radio sources that could be one galaxy's lobes, in the real catalog and in
-// its shifted copies, and picks out the shifted sources that could be matched by themselves. It
-// also counts the shifted sources that are covered, and their bystanders.
-//
-// Each batch of sources goes through every copy, while the galaxies around it are in the cache.
+// Weighs the pairs of radio sources that could be one galaxy's lobes.
 import math { tau }
-import parallel
 import ./batches { Pair, SourceBatch }
-import ./circles { Spot, batch_size }
-import ./galaxies { Galaxies }
 import ./hosts { Hosts }
-import ./radio { Radio, Run, frame_variance, longest_span, real, transposed }
-import ./search { Bar, Candidate, Search, Target }
+import ./radio { frame_variance, longest_span }
+import ./search { Candidate, Search, Target }
 import ./settings { Settings }
 import ./singles
 import ./sky { Degrees }
@@ -45,109 +38,24 @@ pub data Link {
   odds: F64,
 } where first < second
 
-// A shifted source whose candidates may be enough for a match.
-pub data Prospect { row: Size, candidates: List<Candidate> }
-
-// A copy has a link for every two similar sources whose midpoint counts. A shifted one's links keep
-// their candidates only if those could give a match.
-pub data Findings {
-  links: List<Link> = [],
-  prospects: List<Prospect> = [],
-  shifted_bystanders: Int = 0,
-  shifted_covered: Int = 0,
-}
-
-// Returns the findings for some copies, given in order, in parts that have yet to be joined.
-pub fn find(radio: Radio, galaxies: Galaxies, hosts: Hosts, copies: [Int]) -> List<List<Findings>> {
-  transposed(
-    parallel.map(radio.runs, run => find_in_run(radio, run, galaxies, hosts, copies)),
-    copies.size,
-  )
-}
+// The links of one copy, as the cores found them, with a list for each run of sources.
+pub type LinkParts = List<List<Link>>
 
 // Puts the links in order of rows.
-pub fn joined(take parts: List<Findings>) -> Findings {
-  var all = Findings {}
-  all.links.reserve_exact(parts.sum(part => part.links.size))
-  all.prospects.reserve_exact(parts.sum(part => part.prospects.size))
-  for part in take parts {
-    all.links.append(take part.links)
-    all.prospects.append(take part.prospects)
-    all.shifted_bystanders += part.shifted_bystanders
-    all.shifted_covered += part.shifted_covered
-  }
+pub fn joined(take parts: LinkParts) -> List<Link> {
+  var links = List<Link>()
+  links.reserve_exact(parts.sum(part => part.size))
+  for part in take parts { links.append(part) }
 
-  all.links.sort_by_int(link => link.first)
+  links.sort_by_int(link => link.first)
   var start: Size = 0
-  for end in 1..=all.links.size {
-    if end < all.links.size and all.links[end].first == all.links[start].first { continue }
-    if end - start > 1 { all.links[start..end].sort_by(link => link.second) }
+  for end in 1..=links.size {
+    if end < links.size and links[end].first == links[start].first { continue }
+    if end - start > 1 { links[start..end].sort_by(link => link.second) }
     start = end
   }
 
-  all
-}
-
-fn confidence_of(settings: Settings) -> F64 { F64(settings.confidence.units) / 10_000.0 }
-
-// Returns false only if these can't give a match, even with no rival pairing. The margin is far
-// more than rounding can take.
-fn could_match(candidates: [Candidate], hosts: Hosts, settings: Settings) -> Bool {
-  if candidates.is_empty() { return false }
-  needed = if settings.accept_within is none {
-    confidence_of(settings) * hosts.total_weight(candidates)
-  } else {
-    // A match is likelier than no galaxy. It needn't be twice as likely until both are rounded.
-    hosts.weight_of_none()
-  }
-
-  candidates.any(candidate => hosts.weight(candidate) >= 0.999_999 * needed)
-}
-
-fn find_in_run(
-  radio: Radio,
-  run: Run,
-  galaxies: Galaxies,
-  hosts: Hosts,
-  copies: [Int],
-) -> List<Findings> {
-  settings = radio.settings()
-  var found = List.filled(copies.size, Findings {}), search = Search(galaxies)
-  for rows in run.rows.chunks(batch_size) {
-    var batch = SourceBatch(radio, rows, run.is_steady)
-    galaxies.prefetch_around(
-      batch.placed.points.map(point => Spot(point.ra, point.dec)),
-      settings.shift + settings.field,
-    )
-    for position, edit findings in found {
-      copy_number = copies[position]
-      if copy_number != real { batch.shift(copy_number) }
-      add_links(edit findings.links, edit search, batch, hosts)
-      if copy_number == real { continue }
-
-      // Even a hopeless source needs its whole list, since no candidate is a bystander.
-      findings.shifted_bystanders += singles.search_batch(
-        edit search,
-        batch.placed.sources,
-        batch.placed.points,
-        settings,
-      )
-      findings.shifted_covered += search.covered.count(is_covered => is_covered)
-      for at, row in rows {
-        candidates = search.found.get(at)
-        if could_match(candidates, hosts, settings) {
-          findings.prospects.push(Prospect { row, candidates })
-        }
-      }
-    }
-  }
-
-  for edit findings in found {
-    findings.links.shrink_to_fit()
-    findings.prospects.shrink_to_fit()
-  }
-
-  found
+  links
 }
 
 fn targets_of(pairs: [Pair], settings: Settings) -> List<Target> {
@@ -163,7 +71,8 @@ fn targets_of(pairs: [Pair], settings: Settings) -> List<Target> {
   })
 }
 
-fn add_links(edit links: List<Link>, edit search: Search, batch: SourceBatch, hosts: Hosts) {
+// Adds a link for each of a batch's pairs whose midpoint counts, in the copy that it's in.
+pub fn add_links(edit links: List<Link>, edit search: Search, batch: SourceBatch, hosts: Hosts) {
   (radio, settings, pairs) = (batch.radio, batch.radio.settings(), batch.pairs())
   targets = targets_of(pairs, settings)
   bar = hosts.bar(odds: least_midpoint_odds)
@@ -197,8 +106,6 @@ fn add_links(edit links: List<Link>, edit search: Search, batch: SourceBatch, ho
   search.run(ends)
   for at, edit link in links[start..] {
     link.odds /= weight_apart(search, 2 * at, 2 * at + 1, hosts)
-    is_hopeless = not (link.odds > 1.0 and could_match(link.candidates, hosts, settings))
-    if batch.copy_number != real and is_hopeless { link.candidates = [] }
   }
 }
 

@@ -2,14 +2,14 @@ import random
 import ./catalog { Source }
 import ./fixtures { Place, galaxies_of, offset, scattered, source_at }
 import ./galaxies { bin_of }
-import ./radio { shifted_copies }
+import ./radio { Radio, copy_count }
 import ./sky { Heading, Point }
-import ./verdict { Chances }
+import ./sweep
 
 fn links_of(sources: [Source], optical: [Source], settings: Settings = Settings {}) -> List<Link> {
   galaxies = galaxies_of(optical, settings.field)
   hosts = Hosts.guess(galaxies.bin_sizes)
-  joined(find(Radio(sources, settings), galaxies, hosts, [real])[0]).links
+  joined(sweep.real_copy(Radio(sources, settings), galaxies, hosts))
 }
 
 fn lobes(center: Point, span: F64, flux_ratio: F64 = 1.0) -> List<Source> {
@@ -91,8 +91,7 @@ test "in every copy, a midpoint counts just if its odds are at least 1 to 4" (
   span = 5.0 + 50.0 * rng.float()
   sources = lobes(scattered(edit rng, place.point(), 300.0), span)
   radio = Radio(sources, settings)
-  copies = [real] + shifted_copies
-  ends = copies.map(number => (radio.point(0, number), radio.point(1, number)))
+  ends = List.filled_by(copy_count, number => (radio.point(0, number), radio.point(1, number)))
   var optical = List<Source>()
   for (a, b) in ends {
     for heading in Heading.all[..1 + rng.below(4)] {
@@ -104,24 +103,14 @@ test "in every copy, a midpoint counts just if its odds are at least 1 to 4" (
 
   galaxies = galaxies_of(optical)
   hosts = Hosts.guess(galaxies.bin_sizes)
-  for number, parts in find(radio, galaxies, hosts, copies) {
+  found = sweep.all_copies(radio, galaxies, hosts)
+  shifted = found.shifted.map(one => one.runs.map(run => run.links))
+  expect 1 + shifted.size == copy_count
+  for number, parts in [found.real] + shifted {
     (a, b) = ends[number]
     counts = a.squared_chord(b) <= sky.squared_chord_of(settings.pair_span)
       and host_odds(a, b, optical, hosts, settings) >= 0.25
-    expect joined(parts).links.size == Int(counts)
-  }
-}
-
-// In the largest crowd, a galaxy can be accepted only because no galaxy's probability rounds down.
-test "the shortcut for shifted copies drops nothing that would be matched or accepted" {
-  settings = Settings { confidence: each(0.7, 0.999), accept_within: each(none, 1.0) }
-  hosts = Hosts.guess(galaxies_of([source_at(Place.origin.point())]).bin_sizes)
-  weak = Candidate { galaxy: 0, squared_chord: 0.0, bin: bin_of(20.0), closeness: 0.3 }
-  crowd = List.filled(each(0, 1, 10, 1100), weak)
-  for step in 1..=200 {
-    candidates = crowd + [Candidate { ..weak, closeness: F64(step) / 50.0 }]
-    status = Chances(candidates, hosts, 1.0).status(settings.confidence, settings.accept_within)
-    if status is :matched { expect could_match(candidates, hosts, settings) }
+    expect joined(parts).size == Int(counts)
   }
 }
 

@@ -8,12 +8,14 @@ import ./search { Candidate }
 import ./grouping { Group, Rivalries, has_own_link, times_in }
 import ./hosts { Hosts }
 import ./ids { Address }
-import ./lobes { Findings, Link }
+import ./lobes { Link }
 import ./outline { CoveredSources }
-import ./radio { Radio, real, shifted_copies }
+import ./radio { Radio }
+import ./shifted
 import ./singles { Singles }
 import ./settings { Settings }
 import ./sky { Heading }
+import ./sweep { AllCopies }
 import ./verdict { Chances, Status, lists_just }
 
 pub type Matches {
@@ -48,39 +50,30 @@ pub fn run(sources: [Source], galaxies: Galaxies, settings: Settings) -> Matches
   claim every group in result.groups { has_own_link(group, result.links) }
   claim result.singles.covered == sources.map(source => galaxies.outline.has(source.degrees()))
 
-  var (singles, hosts, shifted) = weigh(sources, galaxies, settings)
-  var parts = shifted.remove(real)
-  bystanders = Bystanders {
-    real: singles.bystander_count,
-    shifted: shifted.sum(found => found.sum(part => part.shifted_bystanders)),
-  }
-
-  covered = CoveredSources {
-    real: singles.covered.count(is_covered => is_covered),
-    shifted: shifted.sum(found => found.sum(part => part.shifted_covered)),
-  }
-
-  (false_count, (links, groups, rivalries)) = parallel.both_complete(
-    () => count_all_false(edit shifted, hosts, settings),
+  var (singles, hosts, found) = weigh(sources, galaxies, settings)
+  (after_shift, (links, groups, rivalries)) = parallel.both_complete(
+    () => shifted.add_up(edit found.shifted, hosts, settings),
     () => {
-      found = lobes.joined(parts.take()).links
-      chosen = grouping.groups(sources.size, found)
-      found_rivalries = Rivalries(sources.size, found)
-      (found, chosen, found_rivalries)
+      joined = lobes.joined(found.real.take())
+      chosen = grouping.groups(sources.size, joined)
+      found_rivalries = Rivalries(sources.size, joined)
+      (joined, chosen, found_rivalries)
     },
   )
 
+  bystanders = Bystanders { real: singles.bystander_count, shifted: after_shift.bystanders }
+  covered = CoveredSources {
+    real: singles.covered.count(is_covered => is_covered),
+    shifted: after_shift.covered_sources,
+  }
+
   var matches = Matches { groups, links, rivalries, singles, hosts, bystanders, covered }
   (matches.matched, matches.unmatched, matches.uncovered) = matches.tally(settings)
-  matches.matched_after_shift = F64(false_count) / F64(Heading.all.size)
+  matches.matched_after_shift = F64(after_shift.matches) / F64(Heading.all.size)
   matches
 }
 
-fn weigh(
-  sources: [Source],
-  galaxies: Galaxies,
-  settings: Settings,
-) -> (Singles, Hosts, List<List<Findings>>) {
+fn weigh(sources: [Source], galaxies: Galaxies, settings: Settings) -> (Singles, Hosts, AllCopies) {
   claim result.0.covered == sources.map(source => galaxies.outline.has(source.degrees()))
 
   radio = Radio(sources, settings)
@@ -94,8 +87,7 @@ fn weigh(
 // Learns from the rows that the starting guesses alone would give. A lobe has no host of its own,
 // so learning from the sources one by one would count each double as two that lack one.
 fn learn_hosts(radio: Radio, singles: Singles, galaxies: Galaxies) -> Hosts {
-  var found = lobes.find(radio, galaxies, Hosts.guess(galaxies.bin_sizes), [real])
-  links = lobes.joined(found.remove(real)).links
+  links = lobes.joined(sweep.real_copy(radio, galaxies, Hosts.guess(galaxies.bin_sizes)))
   var groups = grouping.groups(radio.sources.size, links)
   groups.retain(group => is_covered(group, singles))
   Hosts.learn(galaxies.bin_sizes, groups.size, at => candidates_of(groups[at], singles, links))
@@ -103,24 +95,19 @@ fn learn_hosts(radio: Radio, singles: Singles, galaxies: Galaxies) -> Hosts {
 
 // It's quickest to go through all the copies at once. But if some errors are large, how far to
 // shift a source depends on what's found in the real one.
-fn find_in_copies(
-  radio: Radio,
-  singles: Singles,
-  galaxies: Galaxies,
-  hosts: Hosts,
-) -> List<List<Findings>> {
+fn find_in_copies(radio: Radio, singles: Singles, galaxies: Galaxies, hosts: Hosts) -> AllCopies {
   if clearance.usual_shift_clears_all(radio, galaxies) {
-    return lobes.find(radio, galaxies, hosts, [real] + shifted_copies)
+    return sweep.all_copies(radio, galaxies, hosts)
   }
 
-  found = lobes.find(radio, galaxies, hosts, [real])
-  shifts = clearance.longer_shifts(radio, singles, found[real], galaxies, hosts)
+  real = sweep.real_copy(radio, galaxies, hosts)
+  shifts = clearance.longer_shifts(radio, singles, real, galaxies, hosts)
   if shifts.is_empty() {
-    return found + lobes.find(radio, galaxies, hosts, shifted_copies)
+    return AllCopies { real, shifted: sweep.shifted_copies(radio, galaxies, hosts) }
   }
 
   further = Radio(radio.sources, radio.settings(), shifts)
-  found + lobes.find(further, galaxies, hosts, shifted_copies)
+  AllCopies { real, shifted: sweep.shifted_copies(further, galaxies, hosts) }
 }
 
 // Returns how many groups are matched, unmatched and uncovered.
@@ -139,44 +126,6 @@ fn Matches.tally(self, settings: Settings) -> (Int, Int, Int) {
   })
 
   (counts.sum(count => count.0), counts.sum(count => count.1), counts.sum(count => count.2))
-}
-
-fn count_all_false(edit shifted: [List<Findings>], hosts: Hosts, settings: Settings) -> Int {
-  var counts = List.filled(shifted.size, 0)
-  parallel.each_index(shifted.size, at => {
-    counts[at] = count_false(lobes.joined(shifted[at].take()), hosts, settings)
-  })
-
-  counts.sum()
-}
-
-// Counts the matches in a shifted copy. Only its prospects and the ends of its links can be in one,
-// so it numbers those afresh, with the prospects first, and groups just them.
-fn count_false(take findings: Findings, hosts: Hosts, settings: Settings) -> Int {
-  var numbers = Map<Size, Size>()
-  for number, prospect in findings.prospects { numbers[prospect.row] = number }
-  for edit link in findings.links {
-    a: Size = numbers.get_or_insert(link.first, numbers.size)
-    b: Size = numbers.get_or_insert(link.second, numbers.size)
-    link = Link { ..link, first: min(a, b), second: max(a, b) }
-  }
-
-  groups = grouping.groups(numbers.size, findings.links)
-  rivalries = Rivalries(numbers.size, findings.links)
-  var count = 0
-  for group in groups {
-    candidates = match group {
-      :single(number) if number < findings.prospects.size => findings.prospects[number].candidates
-      :single(_) => continue
-      :pair(_, _, link) => findings.links[link].candidates
-    }
-
-    if candidates.is_empty() { continue }
-    chances = Chances(candidates, hosts, rivalries.of(group).pairing())
-    count += Int(chances.status(settings.confidence, settings.accept_within) is :matched)
-  }
-
-  count
 }
 
 inline fn candidates_of(group: Group, singles: Singles, links: [Link]) -> [Candidate] {

@@ -48,7 +48,10 @@ pub fn longest_span(settings: Settings) -> F64 {
 // The copies of the catalog, by number: the real one, and then one for each heading.
 pub const real = 0
 pub const copy_count = 1 + Heading.all.size
-pub const shifted_copies: List<Int> = List.filled_by(Heading.all.size, at => 1 + at)
+
+pub fn copy_toward(heading: Heading) -> Int { 1 + Int(heading) }
+
+pub fn heading_of(copy_number: Int) -> Heading { Heading.all[copy_number - 1] }
 
 // A core takes a run of sources that are near each other.
 pub const run_size = 4096
@@ -93,7 +96,7 @@ inline fn Plan.is_steady(self, row: Size, source: Source) -> Bool {
 fn Plan.point(self, row: Size, source: Source, copy_number: Int) -> Point {
   if copy_number == real { return source.point() }
   clearance = max(clearance_of(single_variance(source, @settings)), @least_shift(row))
-  source.point().moved(Heading.all[copy_number - 1], max(@settings.shift, clearance))
+  source.point().moved(heading_of(copy_number), max(@settings.shift, clearance))
 }
 
 // A greater flux never has a lower tag. The first and last tags have all that are far from typical.
