@@ -10,7 +10,7 @@ import tasks
 import ./catalog { Invalid, Kind }
 import ./galaxies { Galaxies, GalaxyStore }
 import ./loading { Catalog, Loaded, SourceLists, Store }
-import ./matching
+import ./matching { Outcome }
 import ./outline { Outline }
 import ./report { Report }
 import ./settings { Settings }
@@ -64,15 +64,15 @@ fn run(options: Options) {
   radio = Catalog(read_catalog(options.radio, :radio, SourceLists()))
   optical = read_catalog(options.optical, :optical, GalaxyStore(read_outline(options)))
   galaxies = Galaxies(take optical.stores, options.settings.field)
-  matches = matching.run(radio.sources, galaxies, options.settings)
-  if matches.warning() is some(warning) { warn(warning) }
-  has_outline = options.coverage is not none or options.mask is not none
+  Outcome { matches, totals } = matching.run(radio.sources, galaxies, options.settings)
+  if totals.warning() is some(warning) { warn(warning) }
   report = Report {
     matches,
+    totals,
     radio,
     optical: optical.ids,
     settings: options.settings,
-    covered_galaxies: if has_outline { galaxies.bin_sizes.sum() } else { none },
+    has_outline: options.coverage is not none or options.mask is not none,
   }
 
   // This fails if any output was lost.

@@ -1,6 +1,5 @@
 // Matches a whole radio catalog, and then shifted copies of it, whose matches can only be false.
 import parallel
-import ./bystanders { Bystanders }
 import ./catalog { Source }
 import ./clearance
 import ./galaxies { Galaxies }
@@ -9,13 +8,12 @@ import ./grouping { Group, Rivalries, has_own_link, times_in }
 import ./hosts { Hosts }
 import ./ids { Address }
 import ./lobes { Link }
-import ./outline { CoveredSources }
 import ./radio { Radio }
 import ./shifted
 import ./singles { Singles }
 import ./settings { Settings }
-import ./sky { Heading }
 import ./sweep { AllCopies }
+import ./totals { Bystanders, CoveredSources, StatusCounts, Totals }
 import ./verdict { Chances, Status, lists_just }
 
 pub type Matches {
@@ -23,32 +21,20 @@ pub type Matches {
   pub readonly links: List<Link>,
   rivalries: Rivalries,
   singles: Singles,
-  pub readonly hosts: Hosts,
-  pub readonly bystanders: Bystanders,
-  pub readonly covered: CoveredSources,
-  pub readonly matched: Int = 0,
-  pub readonly unmatched: Int = 0,
-  pub readonly uncovered: Int = 0,
-  pub readonly matched_after_shift: F64 = 0.0,  // the mean over the headings
+  hosts: Hosts,
 }
 
-// This errs on the high side. Every shifted source is open to a false match, while a real one whose
-// host is in the catalog hardly ever is.
-pub fn Matches.false_match_rate(self) -> F64? {
-  if @matched == 0 or not @covered.can_compare() { return none }
-  @matched_after_shift * F64(@covered.real) / @covered.mean_after_shift() / F64(@matched)
-}
+pub data Outcome { matches: Matches, totals: Totals }
 
-pub fn Matches.warning(self) -> Str? { @bystanders.warning(@covered) }
-
-pub fn run(sources: [Source], galaxies: Galaxies, settings: Settings) -> Matches {
+pub fn run(sources: [Source], galaxies: Galaxies, settings: Settings) -> Outcome {
   // Every radio source appears exactly once, alone or in a pair.
   claim every row: Int {
-    result.groups.sum(group => times_in(group, row)) == Int(0 <= row < sources.size)
+    result.matches.groups.sum(group => times_in(group, row)) == Int(0 <= row < sources.size)
   }
 
-  claim every group in result.groups { has_own_link(group, result.links) }
-  claim result.singles.covered == sources.map(source => galaxies.outline.has(source.degrees()))
+  claim every group in result.matches.groups { has_own_link(group, result.matches.links) }
+  claim result.matches.singles.covered
+    == sources.map(source => galaxies.outline.has(source.degrees()))
 
   var (singles, hosts, found) = weigh(sources, galaxies, settings)
   (after_shift, (links, groups, rivalries)) = parallel.both_complete(
@@ -61,16 +47,24 @@ pub fn run(sources: [Source], galaxies: Galaxies, settings: Settings) -> Matches
     },
   )
 
-  bystanders = Bystanders { real: singles.bystander_count, shifted: after_shift.bystanders }
-  covered = CoveredSources {
-    real: singles.covered.count(is_covered => is_covered),
-    shifted: after_shift.covered_sources,
+  matches = Matches { groups, links, rivalries, singles, hosts }
+  totals = Totals {
+    pairs: sources.size - matches.groups.size,
+    statuses: matches.count_statuses(settings),
+    host_fraction: matches.hosts.fraction,
+    shifted_matches: after_shift.matches,
+    bystanders: Bystanders {
+      real: matches.singles.bystander_count,
+      shifted: after_shift.bystanders,
+    },
+    covered_galaxies: galaxies.bin_sizes.sum(),
+    covered_sources: CoveredSources {
+      real: matches.singles.covered.count(is_covered => is_covered),
+      shifted: after_shift.covered_sources,
+    },
   }
 
-  var matches = Matches { groups, links, rivalries, singles, hosts, bystanders, covered }
-  (matches.matched, matches.unmatched, matches.uncovered) = matches.tally(settings)
-  matches.matched_after_shift = F64(after_shift.matches) / F64(Heading.all.size)
-  matches
+  Outcome { matches, totals }
 }
 
 fn weigh(sources: [Source], galaxies: Galaxies, settings: Settings) -> (Singles, Hosts, AllCopies) {
@@ -110,22 +104,15 @@ fn find_in_copies(radio: Radio, singles: Singles, galaxies: Galaxies, hosts: Hos
   AllCopies { real, shifted: sweep.shifted_copies(further, galaxies, hosts) }
 }
 
-// Returns how many groups are matched, unmatched and uncovered.
-fn Matches.tally(self, settings: Settings) -> (Int, Int, Int) {
-  counts = parallel.map(@groups.chunks(1024).list(), groups => {
+fn Matches.count_statuses(self, settings: Settings) -> StatusCounts {
+  parts = parallel.map(@groups.chunks(1024).list(), groups => {
     @prefetch(groups)
-    var matched = 0, unmatched = 0, uncovered = 0
-    for group in groups {
-      status = @status(group, @chances(group), settings)
-      matched += Int(status is :matched)
-      unmatched += Int(status is :unmatched)
-      uncovered += Int(status is :uncovered)
-    }
-
-    (matched, unmatched, uncovered)
+    var counts = StatusCounts {}
+    for group in groups { counts.add(@status(group, @chances(group), settings)) }
+    counts
   })
 
-  (counts.sum(count => count.0), counts.sum(count => count.1), counts.sum(count => count.2))
+  StatusCounts.sum_of(parts)
 }
 
 inline fn candidates_of(group: Group, singles: Singles, links: [Link]) -> [Candidate] {

@@ -1,18 +1,19 @@
 import random
 import ./fixtures { Place, galaxies_of, offset, scattered, source_at }
 import ./plain { Circle, Shapes }
-import ./sky
+import ./sky { Heading }
 
 // Sources at these offsets from a place, in arcseconds north and east.
 fn around(place: Place, offsets: [(F64, F64)], error: F64 = 0.0) -> List<Source> {
   offsets.map(((north, east)) => source_at(offset(place.point(), north, east), error))
 }
 
-fn run_on(sources: [Source], optical: [Source], settings: Settings) -> Matches {
+fn run_on(sources: [Source], optical: [Source], settings: Settings) -> Outcome {
   run(sources, galaxies_of(optical, settings.field), settings)
 }
 
-fn statuses(matches: Matches) -> List<Status> {
+fn statuses(found: Outcome) -> List<Status> {
+  matches = found.matches
   matches.groups.map(group => matches.status(group, matches.chances(group), Settings {}))
 }
 
@@ -21,7 +22,8 @@ test "two galaxies that fit equally well are ambiguous, and both are listed" {
   found =
     run_on(around(place, [(0.0, 0.0)], 1.0), around(place, [(1.0, 0.0), (0.0, -1.1)]), Settings {})
   expect statuses(found) == [:ambiguous]
-  expect found.chances(found.groups[0]).galaxies.map(chance => chance.galaxy) == [0, 1]
+  expect found.matches.chances(found.matches.groups[0]).galaxies.map(chance => chance.galaxy)
+    == [0, 1]
 }
 
 test "a galaxy that's a match in an empty field is not one in a crowd" {
@@ -37,7 +39,7 @@ test "a core and its lobes all name their galaxy" {
   place = each(Place.all)
   sources = around(place, [(20.0, 0.0), (0.0, 0.0), (-20.0, 0.0)], 1.0)
   found = run_on(sources, around(place, [(0.0, 0.0)]), Settings {})
-  expect found.groups == [:pair(0, 2, 0), :single(1)]
+  expect found.matches.groups == [:pair(0, 2, 0), :single(1)]
   expect statuses(found) == [:matched, :matched]
 }
 
@@ -45,10 +47,10 @@ test "a lobe with two equally good partners makes them all ambiguous" {
   place = each(Place.all)
   sources = around(place, [(0.0, 0.0), (50.0, 0.0), (0.0, 51.0)], 1.0)
   found = run_on(sources, around(place, [(25.0, 0.0), (0.0, 25.5)]), Settings {})
-  expect found.groups == [:pair(0, 1, 0), :single(2)]
+  expect found.matches.groups == [:pair(0, 1, 0), :single(2)]
   expect statuses(found) == [:ambiguous, :ambiguous]
-  expect found.other_pairing_galaxy(found.groups[0]) == 1
-    and found.other_pairing_galaxy(found.groups[1]) == 1
+  expect found.matches.other_pairing_galaxy(found.matches.groups[0]) == 1
+    and found.matches.other_pairing_galaxy(found.matches.groups[1]) == 1
 }
 
 test "four sources that pair equally well in two ways are ambiguous" {
@@ -63,21 +65,23 @@ test "the inner lobes of two doubles in a line aren't matched to a galaxy betwee
   sources = around(:ordinary, [(0.0, 0.0), (50.0, 0.0), (70.0, 0.0), (120.0, 0.0)], 1.0)
   found = run_on(sources, around(:ordinary, [(25.0, 0.0), (60.0, 0.0), (95.0, 0.0)]), Settings {})
   expect statuses(found) == [:ambiguous, :ambiguous, :ambiguous]
-  expect found.other_pairing_galaxy(found.groups[0]) == 0
-    and found.other_pairing_galaxy(found.groups[2]) == 2
+  expect found.matches.other_pairing_galaxy(found.matches.groups[0]) == 0
+    and found.matches.other_pairing_galaxy(found.matches.groups[2]) == 2
 }
 
 test "a pair whose lobe may have a galaxy of its own names that galaxy too" {
   sources = around(:ordinary, [(20.0, 0.0), (-20.0, 0.0)], 1.0)
   found = run_on(sources, around(:ordinary, [(0.0, 0.0), (-20.0, 0.0)]), Settings {})
-  expect found.groups == [:pair(0, 1, 0)] and found.other_pairing_galaxy(found.groups[0]) == 1
+  expect found.matches.groups == [:pair(0, 1, 0)]
+    and found.matches.other_pairing_galaxy(found.matches.groups[0]) == 1
 }
 
 test "if a pair's lobes have equally good galaxies of their own, it names the earlier" {
   sources = around(:origin, [(20.0, 0.0), (-20.0, 0.0)], 1.0)
   optical = around(:origin, [(0.0, 0.0), (-23.0, 0.0), (23.0, 0.0)])
   found = run_on(sources, optical, Settings {})
-  expect found.groups == [:pair(0, 1, 0)] and found.other_pairing_galaxy(found.groups[0]) == 1
+  expect found.matches.groups == [:pair(0, 1, 0)]
+    and found.matches.other_pairing_galaxy(found.matches.groups[0]) == 1
 }
 
 // The sky is mirrored in the equator, so each galaxy ties with its twin wherever both are in reach.
@@ -94,10 +98,10 @@ test "of galaxies that tie, a row names the earlier, however the catalogs are or
   rng.shuffle(edit sources)
   rng.shuffle(edit optical)
   found = run_on(sources, optical, Settings { pair_span: 50.0 })
-  for group in found.groups {
+  for group in found.matches.groups {
     if group is :single(row) and sources[row].dec != 0.0 { continue }
-    best = found.chances(group).galaxies.first()?.galaxy
-    for named in [best, found.other_pairing_galaxy(group)] {
+    best = found.matches.chances(group).galaxies.first()?.galaxy
+    for named in [best, found.matches.other_pairing_galaxy(group)] {
       row = named else continue
       expect not optical[..row].has(Source { ..optical[row], dec: -optical[row].dec })
     }
@@ -108,17 +112,17 @@ test "the false match rate counts the galaxies that shifted sources land on" {
   place = each(Place.all)
   sources = around(place, [(0.0, 0.0)], 1.0)
   host = around(place, [(0.0, 0.0)])
-  expect run_on(sources, host, Settings {}).false_match_rate() == 0.0
-  expect run_on(sources, [], Settings {}).false_match_rate() is none
+  expect run_on(sources, host, Settings {}).totals.false_match_rate() == 0.0
+  expect run_on(sources, [], Settings {}).totals.false_match_rate() is none
 
   bystander = source_at(sources[0].point().moved(each(Heading.all), 120.0))
-  expect run_on(sources, host + [bystander], Settings {}).false_match_rate() == 0.25
+  expect run_on(sources, host + [bystander], Settings {}).totals.false_match_rate() == 0.25
 }
 
 test "shifted lobes can make a false pair" {
   sources = around(:ordinary, [(20.0, 0.0), (-20.0, 0.0)], 1.0)
   found = run_on(sources, around(:ordinary, [(0.0, 0.0), (0.0, 120.0)]), Settings {})
-  expect found.matched == 1 and found.matched_after_shift == 0.25
+  expect found.totals.statuses.matched == 1 and found.totals.matched_after_shift() == 0.25
 }
 
 test "a midpoint with a doubtful host is a rival, where the sources are and once shifted" {
@@ -127,7 +131,7 @@ test "a midpoint with a doubtful host is a rival, where the sources are and once
   (own, doubtful) = (around(:origin, [(21.8, east)]), around(:origin, [(0.0, east + 8.1)]))
   for (optical, count) in [(own, 1.0), (own + doubtful, 0.0)] {
     found = run_on(sources, optical, Settings {})
-    expect F64(found.matched) + 4.0 * found.matched_after_shift == count
+    expect F64(found.totals.statuses.matched) + 4.0 * found.totals.matched_after_shift() == count
   }
 }
 
@@ -141,13 +145,13 @@ test "a near galaxy is accepted for a single or a pair, where the sources are an
   (galaxies, accept_within, count) =
     each((optical, 0.5, 1.0), (optical, 0.499, 0.0), (optical + twin, 0.5, 0.0))
   found = run_on(sources, galaxies, Settings { accept_within })
-  expect F64(found.matched) + 4.0 * found.matched_after_shift == count
+  expect F64(found.totals.statuses.matched) + 4.0 * found.totals.matched_after_shift() == count
 }
 
 test "a source with a large error is shifted clear of its own host" {
   found =
     run_on(around(:ordinary, [(0.0, 0.0)], 100.0), around(:ordinary, [(0.0, 0.0)]), Settings {})
-  expect found.matched == 1 and found.matched_after_shift == 0.0
+  expect found.totals.statuses.matched == 1 and found.totals.matched_after_shift() == 0.0
 }
 
 test "a source is shifted clear of a host with a large error, however short --shift is" {
@@ -159,13 +163,13 @@ test "a source is shifted clear of a host with a large error, however short --sh
   )
   host = around(place, [(each(0.0, 2.0) * error, 0.0)], error)
   found = run_on(around(place, [(0.0, 0.0)], 0.1), host, settings)
-  expect found.matched == 1 and found.matched_after_shift == 0.0
+  expect found.totals.statuses.matched == 1 and found.totals.matched_after_shift() == 0.0
 }
 
 test "a source that's shifted further can still land on a galaxy" {
   sources = around(:ordinary, [(0.0, 0.0)], 0.1)
   optical = around(:ordinary, [(0.0, 0.0), (10.0, 0.0)], 1.0)
-  expect run_on(sources, optical, Settings { pair_span: 0.0, shift: 0.0 }).false_match_rate()
+  expect run_on(sources, optical, Settings { pair_span: 0.0, shift: 0.0 }).totals.false_match_rate()
     == 0.25
 }
 
@@ -173,7 +177,7 @@ test "a galaxy that could be anywhere doesn't shift the sources off the survey" 
   sources = around(:ordinary, [(0.0, 0.0)], 1.0)
   vague = around(:ordinary, [(0.0, 500.0)], each(1000.0, 648_000.0))
   optical = around(:ordinary, [(0.0, 0.0), (120.0, 0.0)]) + vague
-  expect run_on(sources, optical, Settings {}).false_match_rate() == 0.25
+  expect run_on(sources, optical, Settings {}).totals.false_match_rate() == 0.25
 }
 
 type Count = Int where 0 <= it <= 12
@@ -195,7 +199,7 @@ test "any sky can be matched, however tiny or huge its distances and errors" (
   })
 
   var rows = List<Int>()
-  for group in run_on(sources[..radio_count], sources[radio_count..], settings).groups {
+  for group in run_on(sources[..radio_count], sources[radio_count..], settings).matches.groups {
     match group {
       :single(row) => rows.push(row)
       :pair(first, second, _) => rows.extend([first, second])
@@ -206,7 +210,7 @@ test "any sky can be matched, however tiny or huge its distances and errors" (
 }
 
 // There's a hole of an arcsecond at each hidden place.
-fn run_masked(sources: [Source], optical: [Source], hidden: [Source]) -> Matches {
+fn run_masked(sources: [Source], optical: [Source], hidden: [Source]) -> Outcome {
   circles = hidden.map(source => Circle { center: source.point(), radius: 1.0 })
   run(sources, galaxies_of(optical, 120.0, Shapes { circles }), Settings {})
 }
@@ -216,9 +220,9 @@ test "an uncovered source has no candidates or bystanders, and teaches nothing a
   (seen, hidden) = (around(place, [(1000.0, 0.0)], 1.0), around(place, [(0.0, 0.0)], 1.0))
   optical = around(place, [(1000.0, 0.0), (2.0, 0.0), (20.0, 0.0)])
   found = run_masked(hidden + seen, optical, hidden)
-  expect statuses(found) == [:uncovered, :matched] and found.bystanders.real == 0
-  expect (found.matched, found.unmatched, found.uncovered) == (1, 0, 1)
-  expect found.hosts == run_on(seen, optical, Settings {}).hosts
+  expect statuses(found) == [:uncovered, :matched] and found.totals.bystanders.real == 0
+  expect found.totals.statuses == StatusCounts { matched: 1, uncovered: 1 }
+  expect found.matches.hosts == run_on(seen, optical, Settings {}).matches.hosts
 }
 
 test "a pair needs its midpoint covered, and an uncovered lobe weighs 1 apart" {
@@ -230,7 +234,7 @@ test "a pair needs its midpoint covered, and an uncovered lobe weighs 1 apart" {
   prior_odds = [0, 1, 2].map(hidden => {
     found = run_masked(sources, host, sources[..hidden])
     expect statuses(found) == [:matched]
-    (link, hosts) = (found.links[0], found.hosts)
+    (link, hosts) = (found.matches.links[0], found.matches.hosts)
     link.odds * hosts.weight_of_none().powi(2 - hidden) / hosts.total_weight(link.candidates)
   })
 
@@ -246,14 +250,16 @@ test "the false match rate counts only the shifted sources that land on covered 
   (hidden, rate): (Int, F64?) = each((0, 0.25), (2, 0.5), (3, 1.0), (4, none))
   shifted = landings(sources[0])
   found = run_masked(sources, [sources[0], shifted[3]], shifted[..hidden])
-  expect found.covered == CoveredSources { real: 1, shifted: 4 - hidden }
-  expect found.false_match_rate() == rate
+  expect found.totals.covered_sources == CoveredSources { real: 1, shifted: 4 - hidden }
+  expect found.totals.false_match_rate() == rate
 }
 
 test "with no covered source there's no false match rate, even if a pair is matched" {
   sources = around(:ordinary, [(20.0, 0.0), (-20.0, 0.0)], 1.0)
   found = run_masked(sources, around(:ordinary, [(0.0, 0.0)]), sources)
-  expect found.matched == 1 and found.covered.shifted == 8 and found.false_match_rate() is none
+  expect found.totals.statuses.matched == 1
+    and found.totals.covered_sources.shifted == 8
+    and found.totals.false_match_rate() is none
 }
 
 test "bystanders that are lost to uncovered sky give no warning, but others do" {
@@ -261,7 +267,7 @@ test "bystanders that are lost to uncovered sky give no warning, but others do" 
   (hidden, kept, warns) = each((0, 100, true), (3, 75, false), (3, 74, true), (4, 0, false))
   optical = around(:ordinary, List.filled(100, (10.0, 0.0)) + List.filled(kept, (10.0, -120.0)))
   found = run_masked(sources, optical, landings(sources[0])[..hidden])
-  expect (found.warning() is not none) == warns
+  expect (found.totals.warning() is not none) == warns
 }
 
 // What a radio survey can see of an object, and how many times that counts in `host_fraction`.
@@ -296,9 +302,9 @@ test "host_fraction is the share of objects with a host, whatever their shapes" 
 
   rng.shuffle(edit sources)
   found = run_masked(sources, optical, hidden)
-  expect found.matched == optical.size
+  expect found.totals.statuses.matched == optical.size
 
   // The starting guesses are worth 35 hosts among 50 sources.
   expected = F64(optical.size + 35) / F64(objects.sum(object => object.counts) + 50)
-  expect found.hosts.fraction.is_near(expected, 0.001)
+  expect found.totals.host_fraction.is_near(expected, 0.001)
 }

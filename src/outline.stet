@@ -4,7 +4,7 @@ part proofs/outline
 import parallel
 import ./grid { Grid, Item }
 import ./shapes { Hole, SkyBox, is_on_sky, normalized }
-import ./sky { Degrees, Heading, Point, Stride }
+import ./sky { Degrees, Point, Stride }
 
 // With none for its boxes, the survey observed the whole sky.
 pub type Outline { boxes: Grid?, holes: List<Hole>, hole_bounds: Grid }
@@ -127,11 +127,3 @@ pub fn Sampler.covered_share(
   count = Int(outline.covers(center.degrees())) + places.count(place => outline.covers(place))
   F64(count) / F64(1 + places.size)
 }
-
-// How many radio sources are covered where they are, and in all of the shifted copies together.
-pub data CoveredSources { real: Size, shifted: Size }
-
-pub fn CoveredSources.mean_after_shift(self) -> F64 { F64(@shifted) / F64(Heading.all.size) }
-
-// Says whether a total for the shifted copies can be scaled to compare with the real one.
-pub fn CoveredSources.can_compare(self) -> Bool { @real > 0 and @shifted > 0 }

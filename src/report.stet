@@ -9,6 +9,7 @@ import ./ids { Address, Ids }
 import ./loading { Catalog }
 import ./matching { Matches }
 import ./settings { Settings }
+import ./totals { Totals }
 import ./verdict { Chance, Chances, Probability }
 import ./sky
 
@@ -22,10 +23,11 @@ const pieces_per_batch = 64
 
 pub data Report {
   matches: read Matches,
+  totals: Totals,
   radio: read Catalog,
   optical: read Ids,
   settings: Settings,
-  covered_galaxies: Int?,  // none if no outline was given, which leaves out its totals
+  has_outline: Bool,  // Without one, the totals about coverage are left out.
 }
 
 // It stops if output is lost.
@@ -119,26 +121,26 @@ fn Report.fill_all(self, edit pieces: [List<u8>], first: Size) {
 }
 
 fn Report.head(self) -> Text {
-  matches = @matches
+  (totals, statuses) = (@totals, @totals.statuses)
   var text = "# radio_sources: {@radio.sources.size}\n# galaxies: {@optical.count}\n"
-  text.add("# pairs: {@radio.sources.size - matches.groups.size}\n# matched: {matches.matched}\n")
-  ambiguous = matches.groups.size - matches.matched - matches.unmatched - matches.uncovered
-  text.add("# ambiguous: {ambiguous}\n")
-  text.add("# unmatched: {matches.unmatched}\n")
-  if @covered_galaxies is not none { text.add("# uncovered: {matches.uncovered}\n") }
-  text.add("# host_fraction: {matches.hosts.fraction.to_fixed(4)}\n")
-  text.add("# matched_after_shift: {matches.matched_after_shift.to_fixed(2)}\n")
-  rate = matches.false_match_rate().map(rate => rate.to_fixed(6)) else "undefined"
+  text.add("# pairs: {totals.pairs}\n")
+  text.add("# matched: {statuses.matched}\n")
+  text.add("# ambiguous: {statuses.ambiguous}\n")
+  text.add("# unmatched: {statuses.unmatched}\n")
+  if @has_outline { text.add("# uncovered: {statuses.uncovered}\n") }
+  text.add("# host_fraction: {totals.host_fraction.to_fixed(4)}\n")
+  text.add("# matched_after_shift: {totals.matched_after_shift().to_fixed(2)}\n")
+  rate = totals.false_match_rate().map(rate => rate.to_fixed(6)) else "undefined"
   text.add("# false_match_rate: {rate}\n")
-  bystanders = matches.bystanders
-  text.add("# bystanders: {bystanders.real}\n")
-  text.add("# bystanders_after_shift: {bystanders.mean_after_shift().to_fixed(2)}\n")
-  if @covered_galaxies is some(galaxies) {
-    text.add("# covered_galaxies: {galaxies}\n# covered_sources: {matches.covered.real}\n")
-    text.add("# covered_after_shift: {matches.covered.mean_after_shift().to_fixed(2)}\n")
+  text.add("# bystanders: {totals.bystanders.real}\n")
+  text.add("# bystanders_after_shift: {totals.bystanders.mean_after_shift().to_fixed(2)}\n")
+  if @has_outline {
+    text.add("# covered_galaxies: {totals.covered_galaxies}\n")
+    text.add("# covered_sources: {totals.covered_sources.real}\n")
+    text.add("# covered_after_shift: {totals.covered_sources.mean_after_shift().to_fixed(2)}\n")
   }
 
-  if matches.warning() is some(warning) { text.add("# warning: {warning}\n") }
+  if totals.warning() is some(warning) { text.add("# warning: {warning}\n") }
   csv.add_exact_row(edit text, columns, ',', :lf)
   text
 }
