@@ -1,7 +1,8 @@
 // Takes a batch of radio sources from one copy of the catalog to the next, and finds the pairs that
 // they could make in each.
 import ./catalog { Source }
-import ./radio { Couple, Radio, copy_toward, heading_of, longest_span, points_of, real }
+import ./pair_limits { are_similar, longest_span }
+import ./radio { Couple, Radio, copy_toward, heading_of, points_of, real }
 import ./sky { Compass, Heading, Point }
 
 // Some sources, with their rows, where they really are, and where they are in one copy.
@@ -80,13 +81,14 @@ pub fn SourceBatch.pairs(self) -> List<Pair> {
 
 // Returns the couples that really are similar and near enough.
 fn SourceBatch.pairs_among(self, couples: [Couple], partners: Placed) -> List<Pair> {
-  longest = longest_span(@radio.settings())
+  settings = @radio.settings()
+  longest = longest_span(settings)
   var pairs = List<Pair>()
   pairs.reserve(couples.size)
   for number, couple in couples {
     lobes = [@placed.lobe(couple.at), partners.lobe(number)]
     (a, b) = (lobes[0], lobes[1])
-    if not @radio.is_similar(a.source, b.source) or a.point.squared_chord(b.point) > longest {
+    if not are_similar(a.source, b.source, settings) or a.point.squared_chord(b.point) > longest {
       continue
     }
 

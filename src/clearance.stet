@@ -5,9 +5,8 @@ import ./catalog { variance_of }
 import ./galaxies { Galaxies }
 import ./hosts { Hosts }
 import ./lobes { LinkParts, lopsided_variance }
-import ./radio {
-  Radio, Shift, clearance_of, frame_variance, longest_span, run_size, single_variance,
-}
+import ./pair_limits { longest_span }
+import ./radio { Radio, Shift, clearance_of, frame_variance, run_size, single_variance }
 import ./search { Candidate }
 import ./singles { Singles }
 import ./sky

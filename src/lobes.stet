@@ -2,7 +2,8 @@
 import math { tau }
 import ./batches { Pair, SourceBatch }
 import ./hosts { Hosts }
-import ./radio { frame_variance, longest_span }
+import ./pair_limits { radio_field }
+import ./radio { frame_variance }
 import ./search { Candidate, Search, Target }
 import ./settings { Settings }
 import ./singles
@@ -18,15 +19,6 @@ pub fn lopsided_variance(squared_span: F64) -> F64 { lopsidedness * lopsidedness
 
 // A midpoint counts if its candidates together have at least these odds against no galaxy.
 const least_midpoint_odds = 0.25
-
-// Radio crowding is measured over this many times the longest span.
-const field_spans = 10.0
-
-// Returns that as a squared chord. It takes in a lobe's partner however short --pair-span is, so
-// the density of similar sources is never 0.
-fn radio_field(settings: Settings) -> F64 {
-  max(field_spans * field_spans * sky.squared_chord_of(settings.pair_span), longest_span(settings))
-}
 
 // Two sources that may be lobes, and the candidates at their midpoint. The odds are that they're a
 // pair rather than unrelated.

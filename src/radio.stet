@@ -8,6 +8,7 @@ import cpu/simd512
 import ./bands { Bands, Builder, Entry, Hit, Hits, Tags }
 import ./catalog { Source }
 import ./circles { Circle, Circles, Cone, Spot }
+import ./pair_limits
 import ./settings { Settings }
 import ./sky { Heading, Point }
 
@@ -30,20 +31,6 @@ const band_height = 21
 
 // A tag is a flux on a logarithmic scale, with 64 to an octave, around the catalog's typical flux.
 const tag_count = 1 << (32 - band_height)
-
-// The limits on a pair include their edges, for the numbers as they were written. So each has a
-// margin that's far more than rounding can take. The span's is in arcseconds, and has to stay below
-// a millionth. The ratio's is a fraction of it, and has to stay below a billionth.
-const span_margin = 1e-7
-const ratio_margin = 1e-10
-
-// The tiniest floats are this far apart, which no fraction of them can make up for.
-const least_flux = 5e-324
-
-// Returns how far apart two lobes may be, as a squared chord.
-pub fn longest_span(settings: Settings) -> F64 {
-  sky.squared_chord_of(settings.pair_span + span_margin)
-}
 
 // The copies of the catalog, by number: the real one, and then one for each heading.
 pub const real = 0
@@ -104,21 +91,17 @@ inline fn Plan.tag(self, flux: F64) -> i32 {
   (i32(flux.bits() >> 46) - i32(@typical_flux.bits() >> 46) + tag_count / 2).clamp(0, tag_count - 1)
 }
 
-inline fn Plan.greatest_similar(self, flux: F64) -> F64 {
-  (flux + least_flux) * @settings.pair_ratio * (1.0 + ratio_margin)
+// Returns the tags that a flux may have if it's similar to this one.
+inline fn Plan.possible_tags(self, flux: F64) -> Tags {
+  fluxes = pair_limits.possibly_similar(flux, @settings)
+  Tags { low: @tag(fluxes.low), high: @tag(fluxes.high) }
 }
 
-// Returns the tags of fluxes that may be similar to this one, and of those that surely are.
-inline fn Plan.similar_tags(self, flux: F64) -> (Tags, Tags) {
-  (low, high) = (flux / @settings.pair_ratio, flux * @settings.pair_ratio)
-  (down, up) = (1.0 - 10.0 * ratio_margin, 1.0 + 10.0 * ratio_margin)
-  (
-    Tags {
-      low: @tag(max(low * down - 4.0 * least_flux, 0.0)),
-      high: @tag(@greatest_similar(flux)),
-    },
-    Tags { low: @tag(low * up) + 1, high: @tag(high * down) - 1 },
-  )
+// Returns the tags whose fluxes are all similar to this one. The tag at each end of the range is
+// left out, since it may also have fluxes that are outside it.
+inline fn Plan.sure_tags(self, flux: F64) -> Tags {
+  fluxes = pair_limits.surely_similar(flux, @settings)
+  Tags { low: @tag(fluxes.low) + 1, high: @tag(fluxes.high) - 1 }
 }
 
 pub type Radio {
@@ -197,10 +180,6 @@ pub fn points_of(sources: [Source]) -> List<Point> {
   sky.points_at(sources.map(source => source.degrees()))
 }
 
-pub fn Radio.is_similar(self, a: Source, b: Source) -> Bool {
-  max(a.brightness, b.brightness) <= @plan.greatest_similar(min(a.brightness, b.brightness))
-}
-
 // Returns the doubt in a circle around where a steady source really is, if it's to have the steady
 // sources that are near it in any copy. It may be up to five shifts in radius. Within that, a shift
 // stretches or shears the sky by less than 1.2 times its length over the distance from the polar
@@ -233,7 +212,7 @@ pub simd fn Radio.steady_couples(
   @steady.find_hits(circles, edit hits)
   for Hit { circle: at, entry } in hits.list {
     if entry.address > rows[at]
-        and @plan.similar_tags(@sources[rows[at]].brightness).0.has(entry.tag) {
+        and @plan.possible_tags(@sources[rows[at]].brightness).has(entry.tag) {
       couples.push(Couple { at, row: entry.address })
     }
   }
@@ -253,7 +232,7 @@ pub simd fn Radio.stray_couples(
   simd512.enable()
   var couples = List<Couple>()
   for at, point in points {
-    (tags, _) = @plan.similar_tags(@sources[rows[at]].brightness)
+    tags = @plan.possible_tags(@sources[rows[at]].brightness)
     @strays[copy_number].each_near(Circle(point, squared_chord), entry => {
       if entry.address > rows[at] and tags.has(entry.tag) {
         couples.push(Couple { at, row: entry.address })
@@ -280,7 +259,7 @@ pub simd fn Radio.count_similar(
 ) -> Int {
   simd512.enable()
   source = @sources[row]
-  (possible, sure) = @plan.similar_tags(source.brightness)
+  (possible, sure) = (@plan.possible_tags(source.brightness), @plan.sure_tags(source.brightness))
   var count = -1
   for is_steady in [true, false] {
     bands = if is_steady { @steady } else { @strays[copy_number] }
@@ -295,7 +274,7 @@ pub simd fn Radio.count_similar(
     }
 
     count += bands.count_tagged(circle, possible, sure, entry => {
-      @is_similar(source, @sources[entry.address])
+      pair_limits.are_similar(source, @sources[entry.address], @plan.settings)
         and point.squared_chord(@point(entry.address, copy_number)) <= squared_chord
     })
   }

@@ -49,7 +49,10 @@ fn expect_full_comparison(dec: F64, shift: F64, seed: Int, pair_ratio: F64 = 4.0
     for row, source in sources {
       var count = 0
       for other in 0..sources.size {
-        if other == row or not radio.is_similar(source, sources[other]) { continue }
+        if other == row or not pair_limits.are_similar(source, sources[other], settings) {
+          continue
+        }
+
         squared_chord = points[row].squared_chord(points[other])
         if squared_chord <= 100.0 * longest { count += 1 }
         if squared_chord <= longest { expect couples.has((min(row, other), max(row, other))) }
