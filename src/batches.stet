@@ -1,8 +1,8 @@
 // Takes a batch of radio sources from one copy of the catalog to the next, and finds the pairs that
 // they could make in each.
-import ./catalog { Source }
+import ./catalog { Source, points_of }
 import ./pair_limits { are_similar, longest_span }
-import ./radio { Couple, Radio, copy_toward, heading_of, points_of, real }
+import ./radio { Couple, Radio, copy_toward, heading_of, real }
 import ./sky { Compass, Heading, Point }
 
 // Some sources, with their rows, where they really are, and where they are in one copy.

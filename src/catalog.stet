@@ -46,6 +46,10 @@ pub fn Source.point(self) -> Point { Point(@ra, @dec) }
 
 pub fn Source.degrees(self) -> Degrees { Degrees { ra: @ra, dec: @dec } }
 
+pub fn points_of(sources: [Source]) -> List<Point> {
+  sky.points_at(sources.map(source => source.degrees()))
+}
+
 // The square of the position error along each axis, in radians.
 pub fn variance_of(error: F64) -> F64 { sky.radians(error).powi(2) }
 

@@ -4,12 +4,30 @@ import parallel
 import ./catalog { variance_of }
 import ./galaxies { Galaxies }
 import ./hosts { Hosts }
-import ./lobes { LinkParts, lopsided_variance }
+import ./lobes { LinkParts }
 import ./pair_limits { longest_span }
-import ./radio { Radio, Shift, clearance_of, frame_variance, run_size, single_variance }
+import ./radio { Radio, run_size }
 import ./search { Candidate }
 import ./singles { Singles }
-import ./sky
+import ./sky { Arcseconds }
+import ./variances { frame_variance, lopsided_variance, single_variance }
+
+// A shift is at least this many times an error, which is twice as far as candidates reach.
+const shift_sigmas = 10.0
+
+// Returns the least shift for an error, in arcseconds.
+pub fn clearance_of(variance: F64) -> F64 {
+  sky.arcseconds_of(shift_sigmas * shift_sigmas * variance)
+}
+
+// Returns a variance that's surely cleared by a shift. The margin is far more than rounding can
+// take.
+pub fn variance_cleared_by(shift: Arcseconds) -> F64 {
+  0.999 * sky.squared_chord_of(shift) / (shift_sigmas * shift_sigmas)
+}
+
+// A source has to be shifted by at least this many arcseconds.
+pub data Shift { row: Size, distance: F64 }
 
 // A candidate may be the host if it has these odds against there being none. A galaxy whose error
 // is degrees wide is every source's candidate, and mustn't shift them all off the survey.

@@ -3,19 +3,14 @@ import math { tau }
 import ./batches { Pair, SourceBatch }
 import ./hosts { Hosts }
 import ./pair_limits { radio_field }
-import ./radio { frame_variance }
 import ./search { Candidate, Search, Target }
 import ./settings { Settings }
 import ./singles
 import ./sky { Degrees }
+import ./variances { frame_variance, lopsided_variance }
 
 // There's about one pair of lobes for every ten radio sources.
 const pairs_per_source = 0.1
-
-// Lobes are lopsided, so their host misses the midpoint by about this fraction of their span.
-const lopsidedness = 0.05
-
-pub fn lopsided_variance(squared_span: F64) -> F64 { lopsidedness * lopsidedness * squared_span }
 
 // A midpoint counts if its candidates together have at least these odds against no galaxy.
 const least_midpoint_odds = 0.25

@@ -8,20 +8,11 @@ import cpu/simd512
 import ./bands { Bands, Builder, Entry, Hit, Hits, Tags }
 import ./catalog { Source }
 import ./circles { Circle, Circles, Cone, Spot }
+import ./clearance { Shift, clearance_of, variance_cleared_by }
 import ./pair_limits
 import ./settings { Settings }
 import ./sky { Heading, Point }
-
-// A shift is at least this many times an error, which is twice as far as candidates reach.
-const shift_sigmas = 10.0
-
-// Returns the least shift for an error, in arcseconds.
-pub fn clearance_of(variance: F64) -> F64 {
-  sky.arcseconds_of(shift_sigmas * shift_sigmas * variance)
-}
-
-// A source has to be shifted by at least this many arcseconds.
-pub data Shift { row: Size, distance: F64 }
+import ./variances { single_variance }
 
 // A steady source is shifted by at most this fraction of its distance from the polar axis.
 const steady_shift = 0.01
@@ -65,7 +56,7 @@ fn Plan.new(sources: [Source], settings: Settings, shifts: [Shift] = []) -> Plan
     settings,
     least_shifts,
     steady_dec: if least_ring < 1.0 { least_ring.acos().to_degrees() } else { -1.0 },
-    steady_variance: 0.999 * sky.squared_chord_of(settings.shift) / (shift_sigmas * shift_sigmas),
+    steady_variance: variance_cleared_by(settings.shift),
     typical_flux: fluxes.get(fluxes.size / 2) else 1.0,
   }
 }
@@ -160,12 +151,6 @@ pub fn transposed<T>(take lists: List<List<T>>, size: Size) -> List<List<T>> {
 
 pub fn Radio.settings(self) -> read Settings { @plan.settings }
 
-pub fn frame_variance(settings: Settings) -> F64 { sky.radians(settings.systematic).powi(2) }
-
-pub fn single_variance(source: Source, settings: Settings) -> F64 {
-  source.variance() + frame_variance(settings)
-}
-
 pub fn Radio.point(self, row: Size, copy_number: Int) -> Point {
   @plan.point(row, @sources[row], copy_number)
 }
@@ -174,10 +159,6 @@ pub fn Radio.point(self, row: Size, copy_number: Int) -> Point {
 pub fn Radio.sources_at(self, rows: [Size]) -> List<Source> {
   for row in rows { @sources.prefetch(row) }
   rows.map(row => @sources[row])
-}
-
-pub fn points_of(sources: [Source]) -> List<Point> {
-  sky.points_at(sources.map(source => source.degrees()))
 }
 
 // Returns the doubt in a circle around where a steady source really is, if it's to have the steady

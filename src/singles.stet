@@ -1,13 +1,14 @@
 // Finds the candidates of each radio source by itself, and counts their bystanders.
 import parallel
 import ./bystanders
-import ./catalog { Source }
+import ./catalog { Source, points_of }
 import ./circles { Spot, batch_size }
 import ./galaxies { Galaxies }
-import ./radio { Radio, points_of, run_size, single_variance }
+import ./radio { Radio, run_size }
 import ./search { Candidate, Lists, Search, Target }
 import ./settings { Settings }
 import ./sky { Point }
+import ./variances { single_variance }
 
 pub type Singles {
   blocks: List<Lists>,
