@@ -103,33 +103,39 @@ pub type Radio {
   pub readonly runs: List<Run>,
 }
 
+// What one core adds to each index.
+type Builders { steady: Builder, strays: List<Builder> }
+
 pub fn Radio.new(sources: [Source], settings: Settings, shifts: [Shift] = []) -> Radio {
   plan = Plan(sources, settings, shifts)
   share = max(sources.size / 4 + 1, run_size)
   parts = parallel.filled_by(sources.size.ceil_div(share), part => {
-    var builders = List.filled(1 + copy_count, Builder(band_height))
+    var steady = Builder(band_height), strays = List.filled(copy_count, Builder(band_height))
     for at, source in sources.chunk_up_to(part, share) {
       (tag, address) = (u32(plan.tag(source.brightness)), part * share + at)
       if plan.is_steady(address, source) {
-        builders[copy_count].add(Entry { spot: Spot(source.ra, source.dec), tag, address })
+        steady.add(Entry { spot: Spot(source.ra, source.dec), tag, address })
         continue
       }
 
       for copy_number in 0..copy_count {
         point = plan.point(address, source, copy_number)
-        builders[copy_number].add(Entry { spot: Spot(point.ra, point.dec), tag, address })
+        strays[copy_number].add(Entry { spot: Spot(point.ra, point.dec), tag, address })
       }
     }
 
-    builders
+    Builders { steady, strays }
   })
 
-  var strays = List<Bands>()
-  for builders in take transposed(parts, 1 + copy_count) {
-    strays.push(Bands(band_height, builders))
+  var steady_parts = List<Builder>(), stray_parts = List.filled(copy_count, List<Builder>())
+  for part in take parts {
+    steady_parts.push(take part.steady)
+    for copy_number, builder in take part.strays { stray_parts[copy_number].push(builder) }
   }
 
-  steady = strays.remove(copy_count)
+  steady = Bands(band_height, steady_parts)
+  var strays = List<Bands>()
+  for builders in take stray_parts { strays.push(Bands(band_height, builders)) }
 
   // A small catalog has shorter runs, so that there are some for every core.
   size = (sources.size / 64).clamp(16, run_size)
@@ -137,16 +143,6 @@ pub fn Radio.new(sources: [Source], settings: Settings, shifts: [Shift] = []) ->
   for rows in take steady.runs(size) { runs.push(Run { rows, is_steady: true }) }
   for rows in take strays[real].runs(size) { runs.push(Run { rows, is_steady: false }) }
   Radio { sources, plan, steady, strays, runs }
-}
-
-// Turns lists that each have `size` items into `size` lists.
-pub fn transposed<T>(take lists: List<List<T>>, size: Size) -> List<List<T>> {
-  var columns = List.filled_by(size, _ => List<T>())
-  for list in take lists {
-    for at, item in take list { columns[at].push(item) }
-  }
-
-  columns
 }
 
 pub fn Radio.settings(self) -> read Settings { @plan.settings }
