@@ -495,7 +495,7 @@ inline fn Search.add_list(edit self, number: Size, target: Target, start: Size) 
   )
 
   first = @found.all.size
-  var at = start
+  var at = start, known_density: F64? = none
   while at < @near.size and @near[at].target == number {
     invariant start <= at <= @near.size and every one in @near[start..at] { one.target == number }
     invariant first <= @found.all.size and identical(@found.all[..first], old @found.all)
@@ -504,11 +504,14 @@ inline fn Search.add_list(edit self, number: Size, target: Target, start: Size) 
 
     (entry, offset) = (@near[at].entry, @offsets[at])
     if offset.is_in_reach() {
+      // The density is costly with an outline, so it's only found once there's a candidate.
+      density = known_density else @neighbor_density(number, target)
+      known_density = density
       @found.all.push(Candidate {
         galaxy: entry.address,
         squared_chord: offset.squared_chord,
         bin: entry.tag,
-        closeness: offset.host_density,
+        closeness: offset.host_density / density,
       })
     }
 
@@ -516,27 +519,22 @@ inline fn Search.add_list(edit self, number: Size, target: Target, start: Size) 
   }
 
   @found.ends.push(@found.all.size)
-  if first == @found.all.size { return at }
-
-  field = field_of(@galaxies, target)
-  share = @sampler.covered_share(@galaxies.outline.value, target.point, field)
-  weigh_against_neighbors(edit @found.all[first..], @neighbors[number], field, share)
+  sort_by_galaxy(edit @found.all[first..])
   at
 }
 
-// Sorts a target's candidates, and divides each one's host density by that of the field.
-inline fn weigh_against_neighbors(
-  edit candidates: [Candidate],
-  neighbors: Int,
-  field: F64,
-  covered_share: F64,
-) {
-  claim is_permutation(addresses_of(candidates), addresses_of(old candidates))
-
-  if candidates.size > 1 { candidates.sort_by(candidate => candidate.galaxy) }
+// Returns how many galaxies there are to a steradian, in the covered part of a target's field.
+inline fn Search.neighbor_density(edit self, number: Size, target: Target) -> F64 {
+  field = field_of(@galaxies, target)
+  covered_share = @sampler.covered_share(@galaxies.outline.value, target.point, field)
 
   // A candidate's own error may reach a target from outside an empty field, which counts as having
   // one galaxy, so that the density is never 0.
-  density = F64(max(neighbors, 1)) / sky.area_within(field) / covered_share
-  for edit candidate in candidates { candidate.closeness /= density }
+  F64(max(@neighbors[number], 1)) / sky.area_within(field) / covered_share
+}
+
+inline fn sort_by_galaxy(edit candidates: [Candidate]) {
+  claim is_permutation(addresses_of(candidates), addresses_of(old candidates))
+
+  if candidates.size > 1 { candidates.sort_by(candidate => candidate.galaxy) }
 }
