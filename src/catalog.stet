@@ -4,11 +4,9 @@ import ./cells { Cells, margin }
 import ./ids { Names }
 import ./sky { Arcseconds, Declination, Degrees, Point, RightAscension }
 
-// Catalogs often write 99 for an unmeasured magnitude, which then counts as very faint.
-pub type Magnitude = F64 where -30.0 <= it <= 100.0
-pub type Flux = F64 where it > 0.0
-
-// The columns of numbers. The fast reader leaves anything outside these ranges to the slow one.
+// The columns of numbers, and the range that both readers hold each to. Catalogs often write 99 for
+// an unmeasured magnitude, which then counts as very faint. The lowest flux is the least float
+// above 0.
 pub table Column | rule: Str                        | lowest: F64 | highest: F64 {
   ra             | "of degrees from 0 to 360"       | 0.0         | 360.0
   dec            | "of degrees from -90 to 90"      | -90.0       | 90.0
@@ -23,13 +21,15 @@ pub table Column | rule: Str                        | lowest: F64 | highest: F64
 }
 
 fn Column.allows(self, number: F64) -> Bool {
-  match self {
-    :ra | :ra_min | :ra_max => RightAscension.of(number) is not none
-    :dec | :dec_min | :dec_max => Declination.of(number) is not none
-    :error | :radius => Arcseconds.of(number) is not none
-    :flux => Flux.of(number) is not none
-    :mag => Magnitude.of(number) is not none
+  // A range in the table is just that of the type that its numbers are kept in.
+  claim match self {
+    :ra | :ra_min | :ra_max => result == (RightAscension.of(number) is not none)
+    :dec | :dec_min | :dec_max => result == (Declination.of(number) is not none)
+    :error | :radius => result == (Arcseconds.of(number) is not none)
+    :flux | :mag => true
   }
+
+  @lowest <= number <= @highest
 }
 
 pub table Kind | has_ids: Bool | columns: List<Column> {
