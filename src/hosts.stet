@@ -98,8 +98,13 @@ fn Hosts.learn_from(joined: [Class], group_count: Size, evidence: [Evidence]) ->
   hosts
 }
 
-// Returns just what adding a term so many times does. Between two powers of two, every addition
-// after the first is rounded in the same way, so those are done at once.
+// Returns just what adding a term so many times does, without a step for each of millions of
+// galaxies. A class's share is defined as that sum, as it is in plain.tests. Multiplying would
+// round once and not at every addition, which changes the share's last bits, and now and then a
+// printed digit or a status with them.
+//
+// Between two powers of two, every addition after the first is rounded in the same way, so those
+// are done at once.
 fn added_up(term: F64, times: Int) -> F64 {
   var sum = 0.0, left = times
   while left > 0 {
