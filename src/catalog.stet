@@ -21,12 +21,13 @@ pub table Column | rule: Str                        | lowest: F64 | highest: F64
 }
 
 fn Column.allows(self, number: F64) -> Bool {
-  // A range in the table is just that of the type that its numbers are kept in.
+  // The table allows just what the rest of the program can keep, in its types and its bins.
   claim match self {
     :ra | :ra_min | :ra_max => result == (RightAscension.of(number) is not none)
     :dec | :dec_min | :dec_max => result == (Declination.of(number) is not none)
     :error | :radius => result == (Arcseconds.of(number) is not none)
-    :flux | :mag => true
+    :flux => result == (0.0 < number < F64.infinity())
+    :mag => result == (-30.0 <= number <= 100.0)
   }
 
   @lowest <= number <= @highest
