@@ -70,5 +70,4 @@ The rest:
 - Ties between galaxies, or between pairings, go to the earlier row.
 - A pair is listed where its earlier source would be.
 - In a small catalog, the starting guesses decide: 70% of sources have a host, and hosts are bright.
-- With no matches, the false match rate is `undefined`. For unrelated catalogs it can be above 1.
 - An id in `alternatives` that has a semicolon or a quote is quoted as in CSV.

@@ -1,28 +1,49 @@
 # skymatch
 
-Says which optical galaxy produced each radio source. It allows for position errors, crowded fields
-and pairs of radio lobes, and estimates how many of its matches are false.
+skymatch says which optical galaxy produced each radio source. You give it a radio catalog and an
+optical one, and it prints each source's likeliest galaxy, called its *host*, with a probability. It
+allows for position errors, for crowded fields and for pairs of radio lobes that lie on either side
+of one galaxy. It also estimates how many of its matches are false.
+
+## An example
+Run these two commands in this folder:
 
     stet build
     tmp/main example/radio.csv example/optical.csv
 
-That prints [example/matches.csv](example/matches.csv). A million radio sources and 40 million
-galaxies take about 1.5 seconds on four cores with AVX-512, and 0.8 GB of memory, if the files are
-already cached. About 5% of that is for counting bystanders. A pipe takes about twice as long.
-Positions with more than seven decimal places, or ids that aren't simply numbered in order, take
-more memory: 1.1 to 1.6 GB in trials. If any error is large enough that it might lengthen a shift,
-which by default is above 8″, a run takes 10% to 15% longer.
+The second matches the six sources in [example/radio.csv](example/radio.csv) to the seven galaxies in
+[example/optical.csv](example/optical.csv), and prints this:
 
-Pairs are sought once more in order to learn about hosts. That's about 0.3 seconds of the run above,
-so it adds about 20%. Where nearly all of the time goes on pairs, it added up to 45% in trials.
+    # radio_sources: 6
+    # galaxies: 7
+    # pairs: 1
+    # matched: 3
+    # ambiguous: 1
+    # unmatched: 1
+    # host_fraction: 0.7091
+    # matched_after_shift: 0.00
+    # false_match_rate: 0.000000
+    # bystanders: 2
+    # bystanders_after_shift: 0.00
+    kind,radio,partner,ra,dec,status,galaxy,separation,probability,alternatives,alternative_probabilities,no_galaxy,other_pairing,other_pairing_galaxy
+    single,compact,,150.0000000,-30.0000000,matched,G1,0.476,0.9998,G2,0.0000,0.0000,0.0000,
+    single,blended,,150.1000000,-30.0000000,ambiguous,G3,1.440,0.5354,G4,0.4642,0.0003,0.0000,
+    pair,west lobe,east lobe,0.0010000,-45.0000002,matched,G5,0.881,0.9999,,,0.0000,0.0000,
+    single,polar,,10.0000000,-89.9998000,matched,G6,1.080,0.9998,,,0.0001,0.0000,
+    single,blank,,150.2000000,-30.1000000,unmatched,,,,,,1.0000,0.0000,
 
-With an outline of 300,000 quarter-degree boxes and a million circles, mostly under an arcminute and
-ten of 1 to 4 degrees, that run takes about 4 seconds and 0.9 GB. If the boxes overlap seven deep,
-it takes 6 to 8 seconds. It's far slower for thousands of long strips that cross each other, or
-for many circles that each take in much of the sky.
+The lines that begin with `#` are [totals](#the-totals). The rest is CSV, with [a row](#the-rows) for
+each single source or pair. Here is how to read them:
+- **A matched row.** The host of `compact` is G1, which is 0.476″ away, with a probability of 0.9998.
+  G2 is near enough to be listed as an alternative, but its probability rounds down to 0.
+- **An ambiguous row.** The likeliest host of `blended` is G3, at 0.5354, but G4 is close behind at
+  0.4642. Neither reaches the 0.8 that an answer needs, so someone should look at this one.
+- **A paired row.** `west lobe` and `east lobe` are taken to be one galaxy's lobes, so they share a
+  row. Its position is their midpoint, and their host G5 is 0.881″ from there.
+- **An unmatched row.** `blank` has no galaxy near it, so `no_galaxy` is 1.
 
-The build uses the profile in src/main.counts, which saves about 3%. After rewriting the busiest
-code, take it again with `stet build --profile`, on small catalogs and with `STET_CORES=1`.
+To match your own catalogs, name them in place of the example's, and send the output to a file. Read
+[the limits](#limits) before you rely on the answers.
 
 ## Input
 Each catalog is a CSV file or a pipe, whose first line names its columns. Other columns are ignored.
@@ -36,8 +57,9 @@ Each catalog is a CSV file or a pipe, whose first line names its columns. Other 
 | `mag` | Optical only: from -30 to 100 |
 
 A catalog whose last byte isn't a line feed is accepted, with a warning on standard error that it
-may have been cut short. A cut between rows goes unnoticed.
+may have been cut short.
 
+## Options
 | Option | Default | Meaning |
 |-|-|-|
 | `--coverage` | | A file of the boxes that the optical survey observed, as below |
@@ -53,14 +75,15 @@ may have been cut short. A cut between rows goes unnoticed.
 `--pair-span` and `--pair-ratio` include their edges, for the numbers as written. Rounding may decide
 only for lobes that are over by less than a microarcsecond, or a billionth of the ratio.
 
+## Exit codes
 The exit code is 1 for a damaged catalog, 2 for a wrong option or a file that can't be read, and 3
 if output was lost. An option that's given twice is wrong, even with the same value, so put all of a
 mask in one file. A file that's written to while it's being read counts as one that can't be read.
 Warnings leave the exit code at 0. A successful run with none writes nothing on standard error.
 
-## Output
-Lines that begin with `#` give the totals and the false match rate. Then comes CSV, with a row for
-each single source or pair, in the radio catalog's order.
+## The rows
+There is a row for each single source or pair, in the radio catalog's order. A *candidate* is a
+galaxy that's near enough to be weighed as its host.
 
 | Column | Meaning |
 |-|-|
@@ -74,14 +97,34 @@ each single source or pair, in the radio catalog's order.
 
 A row's probabilities add up to 1, before they're rounded down.
 
-A *bystander* of a radio source is a galaxy within 30″ of it, inclusive, that isn't one of its own
-candidates. `bystanders` is the sum over all sources, paired or not, and `bystanders_after_shift` is
-the mean of that sum over the four shifted copies. If the first is at least 100, and the second is
-less than three quarters of it, this line follows them, and standard error says the same:
+## The totals
+To estimate false matches, the program also matches four *shifted copies* of the radio catalog, which
+are moved north, east, south and west by `--shift`. Any match there can only be chance. The totals
+marked † are printed only if you give [the survey's outline](#where-the-optical-survey-looked).
+
+| Total | Meaning |
+|-|-|
+| `radio_sources`, `galaxies` | How many rows each catalog has |
+| `pairs` | How many rows of the output are pairs |
+| `matched`, `ambiguous`, `unmatched`, `uncovered`† | How many rows are printed with each status. A pair counts once |
+| `host_fraction` | The estimated share of singles and pairs whose host is in the optical catalog |
+| `matched_after_shift` | The mean number of matched rows in the shifted copies |
+| `false_match_rate` | The estimated share of matches that are false, which is `matched_after_shift` / `matched`. It's `undefined` if nothing is matched, and can be above 1 for unrelated catalogs |
+| `bystanders` | How many bystanders the sources have in all, paired or not. A source's *bystander* is a galaxy within 30″ of it, inclusive, that isn't one of its own candidates |
+| `bystanders_after_shift` | The mean of that sum over the shifted copies |
+| `covered_galaxies`† | How many galaxies are on sky that the survey covered |
+| `covered_sources`† | How many radio sources are, paired or not |
+| `covered_after_shift`† | The mean number of covered sources in the shifted copies |
+
+The bystanders show whether the shifted copies were a fair test. If `bystanders` is at least 100, and
+`bystanders_after_shift` is less than three quarters of it, this line follows the totals, and
+standard error says the same:
 
     # warning: shifted sources land in emptier sky, so the false match rate may be too low
 
-Small catalogs and mild losses pass unwarned, and strong clustering may set it off.
+With an outline, the false match rate and this warning first multiply their shifted totals by
+`covered_sources` / `covered_after_shift`, though those totals are printed unscaled. If either count
+is 0, the rate is `undefined` and there's no such warning.
 
 ## Accepting a host that's near enough
 `--accept-within ARCSEC` leaves fewer rows to inspect by eye, without lowering the confidence for the
@@ -92,16 +135,16 @@ rest. A row that would be `ambiguous` is `matched` if both of these hold, as pri
   `no_galaxy` and of `other_pairing`. So `blended` in the example, at 0.5354 against 0.4642, stays
   ambiguous whatever ARCSEC is.
 
-No other row or cell changes, so an accepted row's `probability` is below `--confidence`, and in a
-crowd of weak rivals it can be below a half. `matched` and `ambiguous` count the rows as printed. The
+No other row or cell changes, so an accepted row's `probability` is below `--confidence`. The
 shifted copies are judged in the same way, for `matched_after_shift` and the false match rate.
 
-On the largest made-up survey at `--confidence 0.95`, 28,230 of the 99,368 ambiguous rows name a
-galaxy within 2″. `--accept-within 2` accepts 25,060 of those, and the rest have close rivals. The
-false match rate goes from 2.0% to 3.2%.
+On a made-up survey of a million sources at `--confidence 0.95`, 28,230 of the 99,368 ambiguous rows
+name a galaxy within 2″. `--accept-within 2` accepts 25,060 of those, and the rest have close rivals.
+The false match rate goes from 2.0% to 3.2%.
 
 ## Where the optical survey looked
-Give its outline with `--coverage`, `--mask` or both:
+If the optical survey didn't observe all of the sky around your sources, give its *outline* with
+`--coverage`, `--mask` or both:
 
     tmp/main example/radio.csv example/optical.csv \
       --coverage example/coverage.csv --mask example/mask.csv
@@ -132,21 +175,8 @@ nothing. With either option:
 - The density of galaxies is divided by the covered share of the circle it's measured in. That's
   judged at 49 points: the center, and rings of 8, 16 and 24 at 2/7, 4/7 and 6/7 of its radius.
 - Every source is shifted, and faces these rules where it lands.
-- There are four more totals: the `uncovered` rows, `covered_galaxies`, `covered_sources`, paired or
-  not, and `covered_after_shift`, the mean count of covered sources in the four shifted copies.
-- The false match rate and the warning of emptier sky first multiply their shifted totals by
-  `covered_sources` / `covered_after_shift`, though those totals are printed unscaled. If either
-  count is 0, the rate is `undefined` and there's no such warning.
 
-Its limits:
-- Coverage is judged at a position, whatever its error. A source just inside an edge can be
-  `unmatched` because its host is just outside.
-- 49 points can miss small holes.
-- Lobes whose midpoint is hidden are treated as unrelated, so they may both be `unmatched`.
-- Rounding may decide within a microarcsecond of a circle's edge, and for a computed position, such
-  as a midpoint, that near a box's edge.
-
-## Method
+## How it decides
 1. **Candidates** are the galaxies within five times the combined error. The sky is divided into
    bands of declination, and the directions in reach, rounded to 32 bits, are compared 16 at a time
    with SIMD. Exact unit vectors then decide for each candidate, and for each neighbor that's too
@@ -154,8 +184,7 @@ Its limits:
 2. **Each is weighed against a random neighbor** by a likelihood ratio, from its offset, its
    magnitude and the density of galaxies around it. How many sources have a host (`host_fraction`),
    and how bright hosts are, is learned from the rows that the starting guesses alone would give.
-   Each row that isn't `uncovered` counts once, and a pair counts with its midpoint's candidates. A
-   double with no visible host isn't paired, so it still counts twice, which lowers `host_fraction`.
+   Each row that isn't `uncovered` counts once, and a pair counts with its midpoint's candidates.
    Everything, pairing included, is then decided afresh with what was learned, just once.
 
    Brightness goes by classes, and magnitudes within a class aren't told apart. Starting from the
@@ -174,16 +203,75 @@ Its limits:
    source lacks a host: on the made-up survey in the tests it says 4.4%, and the truth is 1.5%. A
    source is shifted further than `--shift` if its own error or its host's calls for that.
 
-Unless it's given a survey's outline, the program sees too few neighbors within `--field` of an
-edge, and a source that's shifted off the edge matches nothing, which makes the false match rate too
-low. So give it the outline, or optical data that reaches a few arcminutes past the radio sources,
-and not just the galaxies nearest to each. The warning above catches only a large loss.
+## Limits
+**The catalogs**
+- An offset between the catalogs' frames isn't measured or removed, and loses matches without a
+  warning. Moving a made-up survey's radio sources by 2″ lost a quarter of its matches, and left the
+  false match rate about the same. Remove any offset first. `--systematic` only widens the errors.
+- A catalog that's cut short between two rows looks whole, so it gets no warning.
+- Two lone quotes in an ignored column, such as ditto marks, make one cell of all that's between
+  them, and so swallow a row. That's valid CSV, so there's no warning.
+- A catalog with one stray quote is refused, but that can take memory of twice the file's size, or a
+  little more.
 
-Every two similar sources within `--pair-span` are tried, so take out any rows that share a
-placeholder position. 3,000 at one spot take about 6 seconds, and that grows as their square.
+**Edges and masks**
+- Without an outline, the program sees too few neighbors within `--field` of the survey's edge. A
+  source that's shifted off the edge matches nothing, which makes the false match rate too low. So
+  give it the outline, or optical data that reaches a few arcminutes past the radio sources, and not
+  just the galaxies nearest to each.
+- With small cutouts around each source and their outline, the false match rate rests on very few
+  shifted sources, and there's no warning. Don't trust it if `covered_after_shift` is small.
+- A mask that hides a rival can make a match look sure. In the example, a 1″ circle on G4 makes
+  `blended` `matched` at 0.9997.
+- Coverage is judged at a position, whatever its error. A source just inside an edge can be
+  `unmatched` because its host is just outside.
+- Lobes whose midpoint is hidden are treated as unrelated, so they may both be `unmatched`.
+- The 49 points at which a field's coverage is judged can miss small holes.
+- Rounding may decide within a microarcsecond of a circle's edge, and for a computed position, such
+  as a midpoint, that near a box's edge.
+
+**The answers**
+- A `--field` far wider than the survey lets more wrong matches through, even with the true outline,
+  since the sky then seems less crowded than it is.
+- In a crowd of weak rivals, `--accept-within` can accept a galaxy whose probability is below a half.
+- A double with no visible host isn't paired, so it counts as two sources that lack one, which lowers
+  `host_fraction`.
+- The warning of emptier sky misses mild losses, and small catalogs. Strong clustering can set it
+  off, and so can a catalog of mostly doubles, since a pair's own host is usually a bystander of
+  both lobes.
+- No real survey has been tried.
+
+**Time**
+- Every two similar sources within `--pair-span` are tried, so wide pairs and very deep radio fields
+  are slow. Take out any rows that share a placeholder position, since their time grows as the square
+  of their number.
+- An outline is slow if it has thousands of long strips that cross each other, or many circles that
+  each take in much of the sky.
+
+## Speed
+These times were measured on four cores with AVX-512, with made-up catalogs that were already cached.
+They varied by a fifth or so from one run to the next.
+
+| Radio sources and galaxies | Run | Seconds | Memory in GB |
+|-|-|-|-|
+| 1 million and 20 million | With the default options | 1.3 | 0.5 |
+| | With `--pair-span 0` | 1.0 | 0.4 |
+| | With the galaxies from a pipe | 2.2 | 0.5 |
+| | With 300,000 boxes and a million circles | 3.9 | 0.7 |
+| 100,000 and 2 million | With the default options | 0.2 | 0.07 |
+| | With ids that are names, and not numbered in order | 0.2 | 0.16 |
+| | With `--pair-span 600 --shift 1200` | 17 | 2.5 |
+| 100,000 of each, in two square degrees | With the default options | 1.5 | 0.15 |
+| | With `--pair-span 0` | 0.05 | 0.03 |
+| 3,000 and one, all at one spot | With the default options | 5 | 0.9 |
+
+Pairs are sought twice, the first time in order to learn about hosts. That costs about a tenth of the
+first run above, and about a third of the run in two square degrees or at one spot. It was measured
+by timing a build that repeats that step.
 
 ## What's proved and what's tested
-Each proof is about one stage of a run. So for all of them, these jobs are only tested:
+`stet prove` checks the proofs, each of which is about one stage of a run. So for all of them, these
+jobs are only tested:
 - Reading the options and the files, and handing each stage's result to the next.
 - Working out distances, midpoints, combined errors and probabilities.
 - Turning the answers into the text of rows, totals and warnings.
@@ -233,7 +321,7 @@ them, run `stet doc FILE --code`.
 - The pieces of a catalog are numbered with no gap or repeat, and none has too many rows.
 - The galaxies that a search finds are in the order of their targets, so none is passed over.
 
-**Only tested:**
+**Only tested,** by `stet test --scripts`:
 - The whole output equals that of a plain version of the program, src/plain.tests, which compares
   everything with everything. That's tried on generated surveys, in several styles of CSV, with
   every option varied, and on catalogs that three cores read in pieces.
@@ -264,5 +352,27 @@ them, run `stet doc FILE --code`.
 - Cores that read one file in several places get what reading it from the start does.
 - If a catalog is replaced or written to during a run, the run answers for one version or refuses.
 - Crowding, brightness, the choice of pairs and the false match rate, on small cases and on made-up
-  surveys whose hosts are known. No real survey has been tried. slow/large_survey.py is the largest.
+  surveys whose hosts are known. slow/large_survey.py is the largest.
 - Damaged catalogs are refused. One that's cut inside a line is refused, or named in a warning.
+
+## Finding your way in the code
+| Where | What it does |
+|-|-|
+| main, settings | Read the command line, and call the rest |
+| loading, catalog, cells, ids | Read the files |
+| outline, shapes, grid | Say which sky is covered |
+| galaxies, bands, circles, packed, sky | Keep the galaxies, and find those near a position |
+| radio, pair_limits, clearance, batches | Arrange the radio sources, shift them and find possible pairs |
+| search, variances, singles, lobes, bystanders | Find the candidates of sources and midpoints |
+| hosts, classes, grouping, verdict | Weigh them, choose the pairs and give each row its status |
+| matching, sweep, shifted, totals | Run those steps on the real and the shifted copies |
+| report, digits | Print the output |
+
+Those are the modules in src/, and their own tests are beside them. The tests of the whole command are
+in src/command/, by feature, and src/main.tests has their way to run it. The scripts in test/ try the
+built program on large catalogs. [NOTES.md](NOTES.md) has the rules that must always hold.
+
+The build is tuned by the profile in src/main.counts. After rewriting or renaming the busiest code,
+take it again:
+
+    stet build --profile -- slow/typical_work.py tmp/main

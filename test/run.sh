@@ -23,6 +23,9 @@ expect_exit 0 "$PROGRAM" "$example/radio.csv" "$example/optical.csv"
 diff "$example/matches.csv" out
 test ! -s err
 
+# README.md shows that output.
+sed -n '/^    # radio_sources/,/^$/s/^    //p' "$example/../README.md" | diff - out
+
 expect_exit 0 "$PROGRAM" "$example/radio.csv" "$example/optical.csv" \
   --coverage "$example/coverage.csv" --mask "$example/mask.csv"
 diff "$example/covered_matches.csv" out
